@@ -1,0 +1,89 @@
+// The model of a building: its homes, and the pipes and circuits that they share.
+import json { Json }
+
+// This is as large a building as the drawing can show legibly.
+pub const max_floors = 12
+pub const max_doors = 8
+
+pub type Floor = Int where 1 <= it <= max_floors, "must be from 1 to 12"
+pub type Door = Int where 1 <= it <= max_doors, "must be from 1 to 8"
+
+// A line is one water stack, heating riser or circuit. Each service numbers its own from 1.
+pub type Line = Int where 1 <= it <= max_floors
+
+pub table Service | label: Str | line_noun: Str | source: Str {
+  water           | "Water"    | "Stack"        | "Water main"
+  heating         | "Heating"  | "Riser"        | "Boiler"
+  wiring          | "Wiring"   | "Circuit"      | "Switchboard"
+}
+
+pub data Address is Json { floor: Floor, door: Door }
+
+pub fn letter(number: Line) -> Str { "ABCDEFGHIJKL"[number - 1..number] }
+
+pub fn Address.label(self) -> Text { "{@floor}{letter(@door)}" }
+
+// A home with no line for a service has a supply of its own, such as a heat pump.
+pub data Home is Json {
+  tenant: Text = "",
+  phone: Text = "",
+  stack: Line? = none,
+  riser: Line? = none,
+  circuit: Line? = none,
+}
+
+pub fn Home.line(self, service: Service) -> Line? {
+  match service {
+    :water => @stack
+    :heating => @riser
+    :wiring => @circuit
+  }
+}
+
+// A place where a fault can be.
+pub type Part = inside(Address) | line(Service, Line) | source(Service) | roof
+pub Part is Json
+
+pub data Building is Json { name: Text, floors: Floor, doors: Door, homes: Map<Address, Home> }
+
+// Lays out the usual plan: a stack for each column of homes, a riser for each pair of columns and a
+// circuit for each floor.
+pub fn Building.new(name: Str, floors: Floor, doors: Door) -> Building {
+  var homes = Map<Address, Home>()
+  for floor in 1..=floors {
+    for door in 1..=doors {
+      homes[Address { floor, door }] = Home { stack: door, riser: (door + 1) / 2, circuit: floor }
+    }
+  }
+
+  Building { name, floors, doors, homes }
+}
+
+pub fn Building.line_count(self, service: Service) -> Line {
+  match service {
+    :water => @doors
+    :heating => (@doors + 1) / 2
+    :wiring => @floors
+  }
+}
+
+pub fn Building.line_of(self, address: Address, service: Service) -> Line? {
+  home = try @homes.get(address)
+  home.line(service)
+}
+
+pub fn Building.above(self, address: Address) -> Address? {
+  if address.floor >= @floors { return none }
+  Address { floor: address.floor + 1, door: address.door }
+}
+
+// The homes on one line, from the ground up.
+pub fn Building.homes_on(self, service: Service, line: Line) -> List<Address> {
+  @homes.keys()
+    .filter(address => @line_of(address, service) == line)
+    .sorted_by(address => (address.floor, address.door))
+}
+
+pub fn Building.find(self, label: Str) -> Address? {
+  @homes.keys().first_where(address => address.label().equals_no_case_ascii(label))
+}

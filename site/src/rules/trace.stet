@@ -1,0 +1,58 @@
+// Follows a complaint back through the building, to the parts that could be causing it.
+import ./building { Address, Building, Part }
+import ./report { Report }
+
+// What it means for the model to connect a part to a complaint. Water comes down, so a wet ceiling
+// belongs to the pipes of the home overhead, or to the roof if there's no home there.
+pub spec fn connects(building: Building, part: Part, report: Report) -> Bool {
+  (home, symptom) = (report.home, report.symptom)
+  is_from_above = symptom == :wet_ceiling
+  match part {
+    :roof => is_from_above and home.floor >= building.floors
+    :inside(other) => is_origin(building, other, report)
+    :line(service, line) => symptom.fault.service == service
+      and symptom.reach != :home
+      and any origin: Address {
+        is_origin(building, origin, report) and building.homes.get(origin)?.line(service) == line
+      }
+    :source(service) => symptom.fault.service == service
+      and symptom.reach == :source
+      and building.homes.get(home)?.line(service) is not none
+  }
+}
+
+spec fn is_origin(building: Building, origin: Address, report: Report) -> Bool {
+  if report.symptom == :wet_ceiling {
+    origin.door == report.home.door
+      and origin.floor == report.home.floor + 1
+      and origin.floor <= building.floors
+  } else {
+    origin == report.home
+  }
+}
+
+// Lists the parts that could cause a complaint, nearest first.
+pub fn suspects(building: Building, report: Report) -> List<Part> {
+  claim not result.is_empty()
+  claim every part: Part { result.has(part) == connects(building, part, report) }
+
+  symptom = report.symptom
+  origin = if symptom == :wet_ceiling {
+    building.above(report.home) else return [:roof]
+  } else {
+    report.home
+  }
+
+  var parts: List<Part> = [:inside(origin)]
+  service = symptom.fault.service else return parts
+  line = building.line_of(origin, service) else return parts
+  if symptom.reach != :home { parts.push(:line(service, line)) }
+  if symptom.reach == :source { parts.push(:source(service)) }
+  parts
+}
+
+pub fn could_cause(building: Building, part: Part, report: Report) -> Bool {
+  claim result == connects(building, part, report)
+
+  suspects(building, report).has(part)
+}
