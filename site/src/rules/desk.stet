@@ -1,0 +1,155 @@
+// The repairs desk: every report that has come in, every job, and which belongs to which.
+import json { Json }
+import ./building { Part }
+import ./report { Fault, Report, Urgency }
+
+// Nothing is ever removed from the desk's lists, so a position serves as an id.
+pub type ReportId = Size
+pub type JobId = Size
+
+pub table Hold | label: Str {
+  details      | "Waiting for details"
+  no_answer    | "Tenant didn't answer"
+  inspection   | "Waiting for an inspection"
+}
+
+// A report has one place, so it can't be on two jobs, or on none without waiting.
+pub type Place = inbox | held(Hold) | job(JobId)
+pub Place is Json
+
+pub data Entry is Json { report: Report, place: Place }
+
+pub fn Entry.job(self) -> JobId? {
+  if @place is :job(id) { id } else { none }
+}
+
+pub data Repair is Json { at: Moment, note: Text = "" }
+
+// A job has no urgency or deadline of its own. Both are worked out from its reports, in
+// summary.stet. It's open while it has no `repair`, and `failed` has the repairs that didn't hold.
+pub data Job is Json { fault: Fault, part: Part, repair: Repair? = none, failed: List<Repair> = [] }
+
+// Waiting reports and existing jobs that are to become one job, on `part`. The first of the jobs
+// takes in the rest, and if there are none, a new job is opened.
+pub data Plan { reports: List<ReportId>, jobs: List<JobId>, fault: Fault, part: Part }
+
+// What was asked for no longer fits the desk, as when another tab has already settled the report.
+pub data Stale {}
+
+pub type Desk { pub readonly entries: List<Entry> = [], pub readonly jobs: List<Job> = [] }
+  // No report is attached to a job that doesn't exist.
+  claim every entry in @entries {
+    if entry.place is :job(id) { id < @jobs.size }
+  }
+
+pub Desk is Json
+
+pub fn Desk.new() -> Desk { Desk {} }
+
+pub fn Desk.is_waiting(self, id: ReportId) -> Bool {
+  id < @entries.size and @entries[id].place is not :job(_)
+}
+
+pub fn Desk.is_open(self, id: JobId) -> Bool { id < @jobs.size and @jobs[id].repair is none }
+
+pub fn Desk.receive(edit self, report: Report) -> ignorable ReportId {
+  claim @entries == old @entries + [Entry { report, place: :inbox }]
+  claim result == old @entries.size
+
+  @entries.push(Entry { report, place: :inbox })
+  @entries.size - 1
+}
+
+// Only a waiting report can be corrected, so a correction never changes a job's deadline.
+pub fn Desk.correct(edit self, id: ReportId, report: Report) {
+  claim succeeds == old @is_waiting(id)
+
+  if not @is_waiting(id) { fail Stale {} }
+  @entries[id] = Entry { report, place: :inbox }
+}
+
+pub fn Desk.hold(edit self, id: ReportId, reason: Hold) {
+  claim keeps_reports(old self, self)
+
+  if not @is_waiting(id) { fail Stale {} }
+  @entries[id].place = :held(reason)
+}
+
+// Takes a report off its job, or off hold.
+pub fn Desk.return_to_inbox(edit self, id: ReportId) {
+  claim keeps_reports(old self, self)
+
+  if id >= @entries.size { fail Stale {} }
+  @entries[id].place = :inbox
+}
+
+pub fn Desk.finish(edit self, id: JobId, repair: Repair) {
+  claim @entries == old @entries
+
+  if not @is_open(id) { fail Stale {} }
+  @jobs[id].repair = repair
+}
+
+pub fn Desk.reopen(edit self, id: JobId) {
+  claim @entries == old @entries
+
+  if id >= @jobs.size or @is_open(id) { fail Stale {} }
+  @jobs[id].reopen()
+}
+
+fn Job.reopen(edit self) {
+  if @repair.take() is some(repair) { @failed.push(repair) }
+}
+
+pub fn Desk.accepts(self, plan: Plan) -> Bool {
+  not plan.reports.is_empty()
+    and plan.reports.all(id => @is_waiting(id))
+    and plan.jobs.all(id => id < @jobs.size)
+    and (plan.jobs.size == 1 or plan.jobs.all(id => @is_open(id)))
+}
+
+// Carries out a plan, and returns the job that everything in it is now on.
+pub fn Desk.join(edit self, plan: Plan) -> ignorable JobId {
+  claim succeeds == old @accepts(plan)
+  claim if fails { identical(self, old self) }
+  claim keeps_reports(old self, self)
+
+  // What the plan names ends up on the one job, and nothing else moves.
+  claim if succeeds {
+    every id, before in old @entries {
+      @entries[id].place == if plan.moves(id, before) { :job(result) } else { before.place }
+    }
+  }
+
+  claim if succeeds { result == (plan.jobs.first() else old @jobs.size) }
+
+  // A complaint is never buried in a repair that was finished before it came in.
+  claim if succeeds and @jobs[result].repair is some(repair) {
+    every id in plan.reports { @entries[id].report.received <= repair.at }
+  }
+
+  if not @accepts(plan) { fail Stale {} }
+  target = plan.jobs.first() else @jobs.size
+  if plan.jobs.is_empty() { @jobs.push(Job { fault: plan.fault, part: plan.part }) }
+  @jobs[target].part = plan.part
+  if @jobs[target].repair is some(repair)
+      and plan.reports.any(id => @entries[id].report.received > repair.at) {
+    @jobs[target].reopen()
+  }
+
+  for id, edit entry in @entries {
+    if plan.moves(id, entry) { entry.place = :job(target) }
+  }
+
+  target
+}
+
+pub fn Plan.moves(self, id: ReportId, entry: Entry) -> Bool {
+  @reports.has(id) or (entry.place is :job(job) and @jobs.has(job))
+}
+
+// No report has been lost, added or altered, though some may have moved.
+pub spec fn keeps_reports(before: Desk, after: Desk) -> Bool {
+  after.entries.size == before.entries.size
+    and every id, entry in before.entries { after.entries[id].report == entry.report }
+}
