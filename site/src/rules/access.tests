@@ -1,0 +1,28 @@
+import ./building { Part }
+import ./desk { Repair }
+import ./helpers { at, block, complaint, desk_with, hour, join }
+import ./report { Symptom }
+
+fn needs(desk: Desk) -> List<Text> {
+  visits(block(), desk).map(visit => "{visit.home.label()} {visit.need.name}")
+}
+
+fn needs_for(symptom: Symptom, part: Part) -> List<Text> {
+  var desk = desk_with([complaint("3B", symptom), complaint("3B", symptom)])
+  join(edit desk, [0, 1], part)
+  needs(desk)
+}
+
+expect needs_for(:wet_ceiling, :inside(at("4B"))) == ["4B cause", "3B reported"]
+expect needs_for(:leak, :inside(at("3B"))) == ["3B cause"]
+expect needs_for(:slow_drain, :line(:water, 2)) == ["1B shutoff", "3B reported"]
+expect needs_for(:no_heat, :line(:heating, 1)) == ["5B vent", "3B reported"]
+expect needs_for(:no_heat, :source(:heating)) == ["3B reported"]
+expect needs_for(:dead_outlet, :line(:wiring, 3)) == ["3B reported"]
+
+test "a finished job needs no access" {
+  var desk = desk_with([complaint("1A", :leak)])
+  join(edit desk, [0], :inside(at("1A")))
+  desk.finish(0, Repair { at: hour(1) })
+  expect needs(desk) == []
+}

@@ -1,0 +1,57 @@
+import ./desk { Repair }
+import ./helpers { at, block, complaint, desk_with, hour, join }
+
+// Makes every call that's owed, and returns what each was about.
+fn ring_round(desk: Desk, edit contacts: Contacts) -> List<Text> {
+  var said = List<Text>()
+  for call in owed(block(), desk, contacts) {
+    for point in call.points {
+      contacts.cover(point)
+      topic = match point {
+        :tell(:held(_), _) => "held"
+        :tell(:on_job(_), _) => "on job"
+        :tell(:repaired(_, _), _) => "repaired"
+        :ask_access(_) => "access"
+      }
+
+      said.push("{call.home.label()} {topic}")
+    }
+  }
+
+  expect owed(block(), desk, contacts) == []
+  said
+}
+
+test "tenants hear of each turn that their job takes, once" {
+  var contacts = Contacts {}, desk = desk_with([complaint("4B", :leak), complaint("4B", :leak)])
+  bath = at("4B")
+  expect ring_round(desk, edit contacts) == []
+  join(edit desk, [0, 1], :inside(bath))
+  expect ring_round(desk, edit contacts) == ["4B on job", "4B access"]
+
+  // The job becomes urgent, so the access that was agreed for next week won't do.
+  desk.receive(complaint("3B", :wet_ceiling, hours: 1))
+  join(edit desk, [2], :inside(bath), jobs: [0])
+  expect ring_round(desk, edit contacts) == ["4B on job", "4B access", "3B on job", "3B access"]
+
+  desk.finish(0, Repair { at: hour(2) })
+  expect ring_round(desk, edit contacts) == ["4B repaired", "3B repaired"]
+  desk.reopen(0)
+  expect ring_round(desk, edit contacts) == ["4B on job", "4B access", "3B on job", "3B access"]
+}
+
+test "a repeat message is answered without asking for access again" {
+  var contacts = Contacts {}, desk = desk_with([complaint("1C", :slow_drain)])
+  join(edit desk, [0], :inside(at("1C")))
+  _ = ring_round(desk, edit contacts)
+  desk.receive(complaint("1C", :slow_drain, hours: 5))
+  join(edit desk, [1], :inside(at("1C")), jobs: [0])
+  expect ring_round(desk, edit contacts) == ["1C on job"]
+}
+
+test "a report on hold is called about after the open jobs" {
+  var contacts = Contacts {}, desk = desk_with([complaint("1A", :unclear), complaint("2A", :leak)])
+  desk.hold(0, :details)
+  join(edit desk, [1], :inside(at("2A")))
+  expect ring_round(desk, edit contacts) == ["2A on job", "2A access", "1A held"]
+}
