@@ -1,0 +1,17 @@
+// What the clerk is looking at. None of this is saved.
+import ./rules/desk { ReportId }
+import ./state
+
+var picked_report: ReportId? = none
+
+pub live unsettled = state.waiting.filter(id => state.desk.entries[id].place == :inbox)
+pub live on_hold = state.waiting.filter(id => state.desk.entries[id].place != :inbox)
+
+// When the report that was picked is settled, the most pressing of the rest takes its place.
+pub live report: ReportId? = if @picked_report is some(id) and state.desk.is_waiting(id) {
+  id
+} else {
+  @unsettled.first()
+}
+
+pub fn show_report(id: ReportId?) { @picked_report = id }

@@ -1,0 +1,30 @@
+// What's saved in the browser. Other files can read it, and change it only through this one.
+import json { Json }
+import storage
+import ./rules/office { Office }
+import ./rules/sample
+import ./rules/summary
+
+data Saved is Json { sample: Office }
+
+live store = storage.slot("repairs-desk", Saved { sample: sample.monday() })
+var real_time = Clock.now()
+
+pub live office = @store.value.sample
+pub live building = @office.building
+pub live desk = @office.desk
+pub live waiting = summary.waiting(@desk)
+pub live jobs = summary.jobs(@desk)
+
+pub live is_practice = @office.practice_time is not none
+pub live now = @office.practice_time else @real_time
+
+// Practice time is the same everywhere. An empty name stands for the device's own zone.
+pub live time_zone: Text = if @is_practice { "UTC" } else { "" }
+
+task keep_time {
+  loop {
+    await sleep(20s)
+    @real_time = Clock.now()
+  }
+}

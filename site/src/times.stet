@@ -1,0 +1,30 @@
+// Times as the clerk reads them, by the desk's clock.
+import locale
+import time
+import ./state
+
+pub fn day_of(at: Moment) -> time.Date {
+  locale.local_date(at, zone: state.time_zone) else time.date(at)
+}
+
+fn clock(at: Moment) -> Text { locale.moment_time(at, zone: state.time_zone) }
+
+// Such as "today 6:50 AM" or "Thu Jan 14, 4:20 PM".
+pub fn label(at: Moment) -> Text {
+  day = day_of(at)
+  match time.days_between(day_of(state.now), day) {
+    -1 => "yesterday {clock(at)}"
+    0 => "today {clock(at)}"
+    1 => "tomorrow {clock(at)}"
+    else => "{locale.date(day, :short_weekday)} {locale.date(day, :month_and_day)}, {clock(at)}"
+  }
+}
+
+pub fn now_label() -> Text {
+  day = day_of(state.now)
+  "{locale.date(day, :weekday)}, {locale.date(day, :month_and_day)}, {clock(state.now)}"
+}
+
+pub fn deadline(due: Moment) -> Text {
+  if due < state.now { "overdue since {label(due)}" } else { "due {label(due)}" }
+}

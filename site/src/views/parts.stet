@@ -1,0 +1,43 @@
+// Small pieces that several screens share.
+import icons { Icon }
+import ../rules/building { Address }
+import ../rules/report { Symptom, Urgency }
+import ../state
+import ../times
+
+pub fn symptom_icon(symptom: Symptom) -> icons.Drawing {
+  match symptom {
+    :wet_ceiling => icons.cloud_drizzle
+    :leak => icons.droplet
+    :slow_drain => icons.bath
+    :no_water => icons.droplet_off
+    :no_heat => icons.snowflake
+    :dead_outlet => icons.unplug
+    :flicker => icons.lightbulb
+    :no_power => icons.zap_off
+    :sparks => icons.flame
+    :other => icons.wrench
+    :unclear => icons.message_circle_question_mark
+  }
+}
+
+pub fn tenant_of(address: Address) -> Text {
+  name = state.building.homes.get(address)?.tenant else ""
+  if name.is_blank() { "The tenant of {address.label()}" } else { name }
+}
+
+pub view SymptomIcon(symptom: Symptom) {
+  <span class="tile" data-service={symptom.fault.service}>
+    <Icon name={symptom_icon(symptom)}/>
+  </span>
+}
+
+pub view UrgencyBadge(urgency: Urgency) {
+  <span class="badge" class.warning={urgency == :urgent} class.danger={urgency == :emergency}>
+    {urgency.label}
+  </span>
+}
+
+pub view Deadline(due: Moment) {
+  <span class="deadline" class.overdue={due < state.now}>{times.deadline(due)}</span>
+}
