@@ -11,7 +11,6 @@
   --heating: light-dark(#c8431b, #ff8d63);
   --wiring: light-dark(#946a00, #f0c23c);
   --alarm: light-dark(#b3261e, #ff8f87);
-  --top-height: 7rem;
 }
 
 body { background: var(--paper) }
@@ -103,9 +102,9 @@ body { background: var(--paper) }
   border-inline: 1px solid var(--border);
 }
 
-.detail h2 { font-size: 1.5rem }
+.detail h2 { font: 700 1.6rem / 1.15 var(--font-heading) }
 .detail p { margin: 0 }
-.facts { display: flex; flex-wrap: wrap; align-items: center; gap: 0.5rem; padding-top: 0.3rem }
+.facts { display: flex; flex-wrap: wrap; align-items: center; gap: 0.5rem; padding-top: 0.4rem }
 
 .message { margin: 0; padding: 0.1rem 0 0.1rem 0.8rem; border-left: 3px solid var(--border) }
 .message figcaption { margin-top: 0.15rem; font-size: 0.82rem; color: var(--muted-foreground) }

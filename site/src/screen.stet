@@ -1,4 +1,5 @@
 // What the clerk is looking at. None of this is saved.
+import ./rules/building { Address }
 import ./rules/desk { ReportId }
 import ./state
 
@@ -15,3 +16,9 @@ pub live report: ReportId? = if @picked_report is some(id) and state.desk.is_wai
 }
 
 pub fn show_report(id: ReportId?) { @picked_report = id }
+
+pub fn show_home(home: Address) {
+  if state.waiting.first_where(id => state.desk.entries[id].report.home == home) is some(id) {
+    show_report(id)
+  }
+}

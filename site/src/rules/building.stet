@@ -59,12 +59,15 @@ pub fn Building.new(name: Str, floors: Floor, doors: Door) -> Building {
   Building { name, floors, doors, homes }
 }
 
-pub fn Building.line_count(self, service: Service) -> Line {
-  match service {
+// The lines that a home can be put on.
+pub fn Building.lines(self, service: Service) -> List<Line> {
+  count = match service {
     :water => @doors
     :heating => (@doors + 1) / 2
     :wiring => @floors
   }
+
+  List.filled_by(count, index => Line(index + 1))
 }
 
 pub fn Building.line_of(self, address: Address, service: Service) -> Line? {

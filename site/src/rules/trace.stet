@@ -12,8 +12,8 @@ pub spec fn connects(building: Building, part: Part, report: Report) -> Bool {
     :inside(other) => is_origin(building, other, report)
     :line(service, line) => symptom.fault.service == service
       and symptom.reach != :home
-      and any origin: Address {
-        is_origin(building, origin, report) and building.homes.get(origin)?.line(service) == line
+      and any other: Address {
+        is_origin(building, other, report) and building.homes.get(other)?.line(service) == line
       }
     :source(service) => symptom.fault.service == service
       and symptom.reach == :source
@@ -21,14 +21,19 @@ pub spec fn connects(building: Building, part: Part, report: Report) -> Bool {
   }
 }
 
-spec fn is_origin(building: Building, origin: Address, report: Report) -> Bool {
+spec fn is_origin(building: Building, other: Address, report: Report) -> Bool {
   if report.symptom == :wet_ceiling {
-    origin.door == report.home.door
-      and origin.floor == report.home.floor + 1
-      and origin.floor <= building.floors
+    other.door == report.home.door
+      and other.floor == report.home.floor + 1
+      and other.floor <= building.floors
   } else {
-    origin == report.home
+    other == report.home
   }
+}
+
+// The home whose fittings are the first suspect. There's none for a wet ceiling under the roof.
+pub fn origin(building: Building, report: Report) -> Address? {
+  if report.symptom == :wet_ceiling { building.above(report.home) } else { report.home }
 }
 
 // Lists the parts that could cause a complaint, nearest first.
@@ -37,15 +42,10 @@ pub fn suspects(building: Building, report: Report) -> List<Part> {
   claim every part: Part { result.has(part) == connects(building, part, report) }
 
   symptom = report.symptom
-  origin = if symptom == :wet_ceiling {
-    building.above(report.home) else return [:roof]
-  } else {
-    report.home
-  }
-
-  var parts: List<Part> = [:inside(origin)]
+  home = origin(building, report) else return [:roof]
+  var parts: List<Part> = [:inside(home)]
   service = symptom.fault.service else return parts
-  line = building.line_of(origin, service) else return parts
+  line = building.line_of(home, service) else return parts
   if symptom.reach != :home { parts.push(:line(service, line)) }
   if symptom.reach == :source { parts.push(:source(service)) }
   parts

@@ -5,6 +5,7 @@ import ../rules/suggest { Kind }
 import ../screen
 import ../state
 import ../times
+import ./cutaway { Cutaway, Scene }
 import ./parts { Deadline, SymptomIcon, UrgencyBadge }
 
 pub view Inbox() {
@@ -24,8 +25,15 @@ pub view Inbox() {
     </nav>
     if screen.report is some(id) and state.desk.entries.get(id) is some(entry) {
       <article class="detail"><Message report={entry.report}/></article>
+      <Cutaway key={id} scene={best_scene(id, entry.report)} on.pick={screen.show_home(value)}/>
     }
   </div>
+}
+
+fn best_scene(id: ReportId, report: Report) -> Scene {
+  plan = suggest.suggestions(state.building, state.desk, id).first()?.plan
+  reports = (plan?.reports else [id]).map(other => state.desk.entries[other].report)
+  Scene { service: report.symptom.fault.service, cause: plan?.part, reports, focus: report.home }
 }
 
 view ReportRow(id: ReportId) {

@@ -1,0 +1,21 @@
+// Steps and questions that the page tests share.
+import test_tabs { BrowserTab, css }
+
+with test_tabs
+
+// Picks a report or a job from the list at the side.
+pub fn pick(tab: BrowserTab, title: Str) { tab.click(css(".rail-row strong", text: title)) }
+
+// The homes, from the ground up, for which the drawing has an element that matches `selector`.
+pub fn drawn_for(tab: BrowserTab, selector: Str) -> Text {
+  var homes = List<Text>()
+  for floor in 1..=5 {
+    for door in ["A", "B", "C", "D"] {
+      if tab.count(css("{selector}[data-home='{floor}{door}']")) > 0 { homes.push("{floor}{door}") }
+    }
+  }
+
+  homes.join(" ")
+}
+
+pub fn drawn_cause(tab: BrowserTab) -> Text? { tab.attribute(css(".drawing .cause"), "data-part") }
