@@ -118,6 +118,11 @@ body { background: var(--paper) }
   overflow-wrap: anywhere;
 }
 
+.detail h2:focus { outline: none }
+
+.all-done { display: grid; justify-items: center; gap: 0.7rem; margin: auto 0; padding: 2rem 0; text-align: center }
+.all-done > svg { width: 2.75rem; height: 2.75rem; color: var(--primary-text) }
+
 .overdue { color: var(--alarm); font-weight: 600 }
 
 .kind { --hue: var(--muted-foreground); color: var(--hue); background: color-mix(in srgb, var(--hue) 13%, transparent) }

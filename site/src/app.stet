@@ -1,6 +1,7 @@
 // A repairs desk that pairs tenants' new reports with jobs, by following the building's pipes and
 // circuits. The rules are in rules/, and the screens are in views/.
 import icons { Icon }
+import widgets/toasts
 import ./state
 import ./times
 import ./views/inbox { Inbox }
@@ -15,5 +16,6 @@ view Page() {
       </hgroup>
     </header>
     <main><Inbox/></main>
+    <toasts.ToastList/>
   </div>
 }

@@ -19,3 +19,13 @@ pub fn drawn_for(tab: BrowserTab, selector: Str) -> Text {
 }
 
 pub fn drawn_cause(tab: BrowserTab) -> Text? { tab.attribute(css(".drawing .cause"), "data-part") }
+
+// Accepts the best suggestion for each of these reports.
+pub fn accept(tab: BrowserTab, titles: [Str]) {
+  for title in titles {
+    pick(tab, title)
+    tab.click(css("#settle"))
+  }
+}
+
+pub fn unsettled(tab: BrowserTab) -> List<Text> { tab.texts(css("#unsettled strong")) }

@@ -1,7 +1,8 @@
 // What's saved in the browser. Other files can read it, and change it only through this one.
 import json { Json }
 import storage
-import ./rules/office { Office }
+import widgets/toasts
+import ./rules/office { Change, Office }
 import ./rules/sample
 import ./rules/summary
 
@@ -27,4 +28,16 @@ task keep_time {
     await sleep(20s)
     @real_time = Clock.now()
   }
+}
+
+// Returns false, and says so, if the change no longer fits the desk.
+pub fn apply(change: Change) -> ignorable Bool {
+  moment = Clock.now()
+  @real_time = moment
+  @store.change(saved => saved.sample.apply(change, moment)) catch _ {
+    toasts.show("That has already been changed, perhaps in another tab.", kind: :warning)
+    return false
+  }
+
+  true
 }

@@ -144,6 +144,20 @@ pub fn Desk.join(edit self, plan: Plan) -> ignorable JobId {
   target
 }
 
+// Every report that would be on a plan's job.
+pub fn Desk.reports_in(self, plan: Plan) -> List<Report> {
+  claim every report in result {
+    any id, entry in @entries { plan.moves(id, entry) and entry.report == report }
+  }
+
+  var reports = List<Report>()
+  for id, entry in @entries {
+    if plan.moves(id, entry) { reports.push(entry.report) }
+  }
+
+  reports
+}
+
 pub fn Plan.moves(self, id: ReportId, entry: Entry) -> Bool {
   @reports.has(id) or (entry.place is :job(job) and @jobs.has(job))
 }

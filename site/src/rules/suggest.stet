@@ -9,16 +9,16 @@ import ./trace { connects, could_cause }
 pub const guarantee_days = 30
 
 // The cases run from the most convincing to the least.
-pub table Kind   | label: Str         | is_likely: Bool {
-  duplicate      | "Duplicate"        | true
-  known_fault    | "Known fault"      | true
-  already_fixed  | "Already repaired" | true
-  failed_fix     | "Failed repair"    | true
-  building_wide  | "Shared fault"     | true
-  shared_fault   | "Shared fault"     | true
-  separate       | "Separate fault"   | true
-  remote_failure | "Failed repair"    | false
-  remote_shared  | "Shared fault"     | false
+pub table Kind   | label: Str {
+  duplicate      | "Duplicate"
+  known_fault    | "Known fault"
+  already_fixed  | "Already repaired"
+  failed_fix     | "Failed repair"
+  building_wide  | "Shared fault"
+  shared_fault   | "Shared fault"
+  separate       | "Separate fault"
+  remote_failure | "Less likely"
+  remote_shared  | "Less likely"
 }
 
 pub fn Kind.is_shared(self) -> Bool { self is :building_wide | :shared_fault | :remote_shared }
@@ -128,7 +128,7 @@ fn shared_faults(building: Building, desk: Desk, id: ReportId) -> List<Suggestio
     invariant every suggestion in found { is_sound(building, desk, id, suggestion) }
 
     plan = gather(building, desk, id, part)
-    if homes_in(desk, plan).all(home => home == report.home) { continue }
+    if desk.reports_in(plan).all(other => other.home == report.home) { continue }
     if found.any(nearer => nearer.plan.reports == plan.reports and nearer.plan.jobs == plan.jobs) {
       continue
     }
@@ -171,24 +171,11 @@ table distance(part: Part) -> Int {
   :source(_)           => 2
 }
 
-// The homes whose reports a plan would move, each named once.
-pub fn homes_in(desk: Desk, plan: Plan) -> List<Address> {
-  claim every home in result {
-    any id, entry in desk.entries { plan.moves(id, entry) and entry.report.home == home }
-  }
-
-  var homes = List<Address>()
-  for id, entry in desk.entries {
-    if plan.moves(id, entry) and not homes.has(entry.report.home) { homes.push(entry.report.home) }
-  }
-
-  homes
-}
-
 // One home off the worst line may be a coincidence, but two point past the lines to their source.
 fn is_widespread(building: Building, desk: Desk, plan: Plan) -> Bool {
   service = plan.fault.service else return false
-  lines = homes_in(desk, plan).map(home => building.line_of(home, service))
+  homes = Set.of(desk.reports_in(plan).map(report => report.home))
+  lines = homes.map(home => building.line_of(home, service))
   lines.all(line => lines.count(other => other != line) >= 2)
 }
 

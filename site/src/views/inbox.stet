@@ -1,12 +1,12 @@
 // The list of reports that aren't on a job, and the one that's being read.
+import icons { Icon }
 import ../rules/desk { ReportId }
-import ../rules/report { Report }
-import ../rules/suggest { Kind }
+import ../rules/suggest
 import ../screen
 import ../state
-import ../times
 import ./cutaway { Cutaway, Scene }
-import ./parts { Deadline, SymptomIcon, UrgencyBadge }
+import ./decision { Decision }
+import ./parts { Deadline, KindBadge, SymptomIcon, UrgencyBadge }
 
 pub view Inbox() {
   <div class="workspace">
@@ -24,16 +24,25 @@ pub view Inbox() {
       }
     </nav>
     if screen.report is some(id) and state.desk.entries.get(id) is some(entry) {
-      <article class="detail"><Message report={entry.report}/></article>
-      <Cutaway key={id} scene={best_scene(id, entry.report)} on.pick={screen.show_home(value)}/>
+      <Decision key={id} id={id} entry={entry}/>
+    } else {
+      <AllSettled/>
     }
   </div>
 }
 
-fn best_scene(id: ReportId, report: Report) -> Scene {
-  plan = suggest.suggestions(state.building, state.desk, id).first()?.plan
-  reports = (plan?.reports else [id]).map(other => state.desk.entries[other].report)
-  Scene { service: report.symptom.fault.service, cause: plan?.part, reports, focus: report.home }
+view AllSettled() {
+  <article class="detail">
+    <div class="all-done">
+      <Icon name={icons.circle_check_big}/>
+      <h2 id="subject" tabindex="-1">"Nothing left to settle"</h2>
+      <p id="tally">
+        "{(state.desk.entries.size - state.waiting.size).with_noun("report is", "reports are")} on jobs, "
+        "and {screen.on_hold.size.with_noun("is", "are")} on hold."
+      </p>
+    </div>
+  </article>
+  <Cutaway scene={Scene { service: none }} on.pick={screen.show_home(value)}/>
 }
 
 view ReportRow(id: ReportId) {
@@ -64,19 +73,4 @@ view ReportRow(id: ReportId) {
       </span>
     </button>
   </li>
-}
-
-pub view KindBadge(kind: Kind) {
-  <span class="badge kind" data-kind={kind}>{kind.label}</span>
-}
-
-view Message(report: Report) {
-  <header>
-    <h2>"{report.symptom.label} in {report.home.label()}"</h2>
-    <p class="facts"><UrgencyBadge urgency={report.urgency}/> <Deadline due={report.due()}/></p>
-  </header>
-  <figure class="message">
-    if not report.message.is_blank() { <blockquote>{report.message}</blockquote> }
-    <figcaption>"{parts.tenant_of(report.home)}, {times.label(report.received)}"</figcaption>
-  </figure>
 }

@@ -2,6 +2,7 @@
 import icons { Icon }
 import ../rules/building { Address }
 import ../rules/report { Symptom, Urgency }
+import ../rules/suggest { Kind }
 import ../state
 import ../times
 
@@ -40,4 +41,8 @@ pub view UrgencyBadge(urgency: Urgency) {
 
 pub view Deadline(due: Moment) {
   <span class="deadline" class.overdue={due < state.now}>{times.deadline(due)}</span>
+}
+
+pub view KindBadge(kind: Kind) {
+  <span class="badge kind" data-kind={kind}>{kind.label}</span>
 }

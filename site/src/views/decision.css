@@ -1,0 +1,35 @@
+.options { display: grid; gap: 0.5rem; min-width: 0; margin: 0; padding: 0; border: 0 }
+.options legend { margin-bottom: 0.5rem; padding: 0 }
+
+.option {
+  display: grid;
+  gap: 0.65rem;
+  padding: 0.65rem 0.8rem;
+  border: 1px solid var(--border);
+  border-radius: calc(var(--radius) + 2px);
+}
+
+.option:hover { border-color: var(--input) }
+.option.chosen { border-color: var(--primary); box-shadow: 0 0 0 1px var(--primary); padding-bottom: 0.8rem }
+.option > label { display: flex; align-items: center; gap: 0.55rem; cursor: pointer }
+.option > label input { flex: none }
+.option > label strong { flex: 1; line-height: 1.25 }
+
+.members { display: grid; gap: 0.3rem }
+.members:empty { display: none }
+.members label { font-weight: 400 }
+
+.outcome {
+  display: grid;
+  grid-template-columns: auto 1fr;
+  gap: 0.2rem 0.9rem;
+  align-items: baseline;
+  margin: 0;
+  padding: 0.55rem 0.7rem;
+  border-radius: var(--radius);
+  background: var(--paper);
+}
+
+.outcome dt { margin: 0; font-weight: 400; color: var(--muted-foreground) }
+.outcome dd { margin: 0; font-weight: 600; color: var(--foreground) }
+.outcome small { font-size: inherit; font-weight: 400 }

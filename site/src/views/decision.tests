@@ -1,0 +1,85 @@
+import test_tabs { BrowserTab, css, open_tab }
+import ../helpers { accept, drawn_cause, drawn_for, pick, unsettled }
+
+with test_tabs
+
+fn why(tab: BrowserTab) -> Text { tab.texts(css(".why")).join("") }
+
+fn outcome_shown(tab: BrowserTab) -> List<Text> { tab.texts(css(".outcome dd")) }
+
+test "three cold apartments become one job, which is due when the first of them was" {
+  tab = open_tab("/")
+  pick(tab, "5C No heat")
+  expect tab.texts(css(".option strong")) == [
+    "New job: Heating fault on Riser 2",
+    "New job: Heating fault in 5C",
+    "Wider job: Heating fault at the boiler",
+  ]
+  expect why(tab) == "Riser 2 serves 2B, 4D and 5C. One fault there would explain each report."
+  expect outcome_shown(tab) == ["Urgent", "due today 7:20 PM", "2B, 4D, 5C and 5D"]
+  tab.click("Open job 105 for 3 reports")
+  expect unsettled(tab).size == 5 and not unsettled(tab).any(title => title.contains("No heat"))
+  expect tab.is_focused(css("#subject"))
+}
+
+test "a wet ceiling makes the leak overhead urgent" {
+  tab = open_tab("/")
+  pick(tab, "3B Wet ceiling")
+  expect why(tab).starts_with("4B is directly above 3B.")
+  expect outcome_shown(tab)
+    == ["Urgent, up from routine", "due tomorrow 6:50 AM, was Thu Jan 14, 4:20 PM", "3B and 4B"]
+  tab.click("Add to job 103")
+  expect drawn_for(tab, ".markers:has(.job)") == "1A 3A 3B 4A 4B"
+}
+
+test "a failed repair gets no new deadline" {
+  tab = open_tab("/")
+  pick(tab, "2D Dead outlet")
+  expect why(tab).ends_with("Thu Jan 7, 2:30 PM: “Replaced the breaker on the landing.”")
+  expect outcome_shown(tab) == ["Routine", "due tomorrow 10:15 AM, as first promised", "2A and 2D"]
+  expect tab.is_visible("Reopen job 101")
+}
+
+test "a duplicate leaves its job as it was" {
+  tab = open_tab("/")
+  pick(tab, "1A Slow drain")
+  expect why(tab).starts_with("1A first reported this Wed Jan 6, 8:30 AM.")
+  expect outcome_shown(tab) == ["Routine", "due Wed Jan 13, 8:30 AM", "1A and 3A"]
+}
+
+test "a report that's unticked stays waiting, and is then offered the new job" {
+  tab = open_tab("/")
+  pick(tab, "4D No heat")
+  tab.click("With 2B: no heat, yesterday 7:20 PM")
+  expect outcome_shown(tab) == ["Urgent", "due today 10:05 PM", "4D, 5C and 5D"]
+  expect drawn_for(tab, ".trail") == "4D 5C"
+  tab.click("Open job 105 for 2 reports")
+  expect tab.texts(css(".option.chosen strong")) == ["Job 105: Heating fault on Riser 2"]
+  expect outcome_shown(tab)[1] == "due today 7:20 PM, was today 10:05 PM"
+}
+
+test "a choice is forgotten when another option or report is picked" {
+  tab = open_tab("/")
+  tab.click("With 4D: no heat, yesterday 10:05 PM")
+  tab.click("Wider job: Heating fault at the boiler")
+  expect drawn_cause(tab) == "Boiler" and drawn_for(tab, ".trail") == "2B 4A 4D 5C"
+  expect tab.is_visible("Widen job 104")
+  pick(tab, "4D No heat")
+  expect drawn_cause(tab) == "Riser 2"
+}
+
+test "a double click settles one report, and not the next as well" {
+  tab = open_tab("/")
+  accept(tab, ["2B No heat"])
+  tab.double_click(css("#settle"))
+  expect unsettled(tab)
+    == ["2D Dead outlet", "3D Flickering lights", "1A Slow drain", "5A Not clear yet"]
+}
+
+test "what's settled survives a reload, and reaches another tab" {
+  (tab, other) = (open_tab("/"), open_tab("/"))
+  accept(tab, ["2B No heat"])
+  accept(other, ["1A Slow drain"])
+  tab.reload()
+  expect unsettled(tab).size == 4 and unsettled(other) == unsettled(tab)
+}
