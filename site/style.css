@@ -120,6 +120,9 @@ body { background: var(--paper) }
 
 .detail h2:focus { outline: none }
 
+.actions { display: flex; flex-wrap: wrap; gap: 0.5rem }
+.notice { display: grid; justify-items: start; gap: 0.6rem; padding: 0.8rem; border-radius: var(--radius); background: var(--paper) }
+
 .all-done { display: grid; justify-items: center; gap: 0.7rem; margin: auto 0; padding: 2rem 0; text-align: center }
 .all-done > svg { width: 2.75rem; height: 2.75rem; color: var(--primary-text) }
 

@@ -15,7 +15,13 @@ pub live report: ReportId? = if @picked_report is some(id) and state.desk.is_wai
   @unsettled.first()
 }
 
-pub fn show_report(id: ReportId?) { @picked_report = id }
+pub fn show_report(id: ReportId) { @picked_report = id }
+
+// The button that was pressed is about to go, so the focus moves to the next report's heading.
+pub fn show_next_report() {
+  @picked_report = none
+  Window.focus("subject")
+}
 
 pub fn show_home(home: Address) {
   if state.waiting.first_where(id => state.desk.entries[id].report.home == home) is some(id) {

@@ -1,8 +1,14 @@
 // What the desk shows: the reports that are waiting, and each job with its urgency and deadline.
+import ./building { Address }
 import ./desk { Desk, Job, JobId, Plan, ReportId }
 import ./report { Urgency }
 
 pub data Summary { key id: JobId, job: Job, reports: List<ReportId>, urgency: Urgency, due: Moment }
+
+// Whether a home has a report on this job, or is where its fault is thought to be.
+pub fn Summary.involves(self, desk: Desk, home: Address) -> Bool {
+  @job.part == :inside(home) or @reports.any(id => desk.entries[id].report.home == home)
+}
 
 pub fn reports_on(desk: Desk, job: JobId) -> List<ReportId> {
   claim every id: ReportId {

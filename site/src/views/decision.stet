@@ -1,36 +1,50 @@
 // One waiting report, the ways to settle it, and the drawing of whichever is chosen.
-import icons { Icon }
-import widgets/toasts
+import ../rules/by_hand { Target }
 import ../rules/desk { Entry, JobId, Plan, ReportId }
-import ../rules/outcome { Outcome }
 import ../rules/report { Report }
-import ../rules/suggest { Kind }
+import ../rules/suggest { Kind, Suggestion }
 import ../rules/wording { job_number }
 import ../screen
 import ../state
 import ../times
+import ./alternatives { Alternatives, HoldNotice }
 import ./cutaway { Cutaway, Scene }
 import ./parts { Deadline, KindBadge, UrgencyBadge }
 import ./reasons
+import ./settle { Settle }
 
 // Give this a key for the report, so that no choice is carried over to the next one.
 pub view Decision(id: ReportId, entry: Entry) {
   var picked = 0
   var left_out = LeftOut {}
+  var target: Target? = none
 
   live offered = suggest.suggestions(state.building, state.desk, id)
-  live chosen = if @picked < @offered.size { @picked } else { 0 }
-  live plan = @offered.get(@chosen).map(it => @left_out.trim(it.plan))
+  live own_plan = @target?.plan(state.desk, id)
+  live chosen: Int? = if @own_plan is not none {
+    none
+  } else if @picked < @offered.size {
+    @picked
+  } else {
+    0
+  }
 
-  fn choose(index: Int) { (@picked, @left_out) = (index, LeftOut {}) }
+  live plan = if @chosen is some(index) {
+    @offered.get(index).map(it => @left_out.trim(it.plan))
+  } else {
+    @own_plan
+  }
+
+  fn choose(index: Int) { (@picked, @left_out, @target) = (index, LeftOut {}, none) }
 
   report = entry.report
 
   <article class="detail">
     <Message report={report}/>
-    if not @offered.is_empty() {
+    <HoldNotice id={id} entry={entry}/>
+    if @plan is some(plan) {
       <fieldset class="options">
-        <legend class="eyebrow">"What the building suggests"</legend>
+        <legend class="eyebrow">"Where it might belong"</legend>
         for index, suggestion in @offered key index {
           <Option
             title={reasons.title(suggestion.plan)}
@@ -39,19 +53,27 @@ pub view Decision(id: ReportId, entry: Entry) {
             on.choose={choose(index)}
           >
             <p class="why">{reasons.why(suggestion, report)}</p>
-            <Members
-              id={id}
-              plan={suggestion.plan}
-              is_shared={suggestion.kind.is_shared()}
-              left_out={edit @left_out}
-            />
-            if @plan is some(plan) { <Settle plan={plan}/> }
+            <Members id={id} suggestion={suggestion} left_out={edit @left_out}/>
+            <Settle plan={plan}/>
+          </Option>
+        }
+        if @chosen is none {
+          <Option title={reasons.title(plan)} kind={none} is_chosen>
+            if reasons.warning(plan, report) is some(warning) {
+              <p class="why alert warning">{warning}</p>
+            }
+            <Settle plan={plan}/>
           </Option>
         }
       </fieldset>
     }
+    <Alternatives id={id} entry={entry} on.target={@target = value}/>
   </article>
-  <Cutaway key={@chosen} scene={scene_of(report, @plan)} on.pick={screen.show_home(value)}/>
+  <Cutaway
+    key={(@chosen, @target)}
+    scene={scene_of(report, @plan)}
+    on.pick={screen.show_home(value)}
+  />
 }
 
 fn scene_of(report: Report, plan: Plan?) -> Scene {
@@ -74,7 +96,7 @@ view Message(report: Report) {
   </figure>
 }
 
-view Option(title: Str, kind: Kind, is_chosen: Bool, on.choose, children: view()) {
+view Option(title: Str, kind: Kind?, is_chosen: Bool, on.choose, children: view()) {
   <div class="option" class.chosen={is_chosen}>
     <label>
       <input
@@ -85,7 +107,11 @@ view Option(title: Str, kind: Kind, is_chosen: Bool, on.choose, children: view()
         on.change={on.choose()}
       />
       <strong>{title}</strong>
-      <KindBadge kind={kind}/>
+      if kind is some(suggested) {
+        <KindBadge kind={suggested}/>
+      } else {
+        <span class="badge">"Your choice"</span>
+      }
     </label>
     if is_chosen { children() }
   </div>
@@ -107,7 +133,9 @@ fn toggle(edit left_out: Set<Size>, id: Size) {
 }
 
 // What else a suggestion takes in, besides the report `id`.
-view Members(id: ReportId, plan: Plan, is_shared: Bool, edit left_out: LeftOut) {
+view Members(id: ReportId, suggestion: Suggestion, edit left_out: LeftOut) {
+  plan = suggestion.plan
+
   <div class="members">
     for other in plan.reports if other != id {
       report = state.desk.entries[other].report
@@ -120,7 +148,7 @@ view Members(id: ReportId, plan: Plan, is_shared: Bool, edit left_out: LeftOut) 
         "With {report.home.label()}: {report.symptom.label.lower_ascii()}, {times.label(report.received)}"
       </label>
     }
-    for job_id in plan.jobs if is_shared {
+    for job_id in plan.jobs if suggestion.kind.is_shared() {
       job = state.desk.jobs[job_id]
       <label>
         <input
@@ -132,64 +160,4 @@ view Members(id: ReportId, plan: Plan, is_shared: Bool, edit left_out: LeftOut) 
       </label>
     }
   </div>
-}
-
-// What a plan would lead to, and the button that carries it out.
-view Settle(plan: Plan) {
-  live preview = outcome.of(state.building, state.desk, plan)
-
-  result = @preview else return
-  (before, after) = (result.before, result.after)
-
-  <dl class="outcome">
-    <dt>"Urgency"</dt>
-    <dd>
-      {after.urgency.label}
-      if before is some(was) and was.urgency != after.urgency {
-        <small>", up from {was.urgency.name}"</small>
-      }
-    </dd>
-    <dt>"Deadline"</dt>
-    <dd>
-      <Deadline due={after.due}/>
-      if before is some(was) and was.due != after.due {
-        <small>", was {times.label(was.due)}"</small>
-      } else if result.reopens() {
-        <small>", as first promised"</small>
-      }
-    </dd>
-    <dt>"Access"</dt>
-    <dd>
-      if result.access.is_empty() { "None needed" } else { {wording.homes(result.access)} }
-    </dd>
-  </dl>
-  <button id="settle" class="primary" on.click={settle(plan, result)}>
-    <Icon name={icons.check}/>
-    {button_label(plan, result)}
-  </button>
-}
-
-fn button_label(plan: Plan, result: Outcome) -> Text {
-  number = job_number(result.after.id)
-  before = result.before else {
-    return if plan.reports.size == 1 {
-      "Open job {number}"
-    } else {
-      "Open job {number} for {plan.reports.size} reports"
-    }
-  }
-
-  if result.reopens() { return "Reopen job {number}" }
-  if plan.jobs.size > 1 { return "Merge into job {number}" }
-  if before.job.part != plan.part { "Widen job {number}" } else { "Add to job {number}" }
-}
-
-fn settle(plan: Plan, result: Outcome) {
-  homes = wording.homes(plan.reports.map(id => state.desk.entries[id].report.home))
-  notice = "Put {homes} on job {job_number(result.after.id)}."
-  if state.apply(:join(plan)) {
-    toasts.show(notice, kind: :success)
-    screen.show_report(none)
-    Window.focus("subject")
-  }
 }

@@ -44,6 +44,13 @@ pub fn why(suggestion: Suggestion, report: Report) -> Text {
   }
 }
 
+// What's odd about a job that the clerk has chosen by hand, if anything.
+pub fn warning(plan: Plan, report: Report) -> Text? {
+  if plan.fault != report.symptom.fault { return "That job is for a different kind of fault." }
+  if trace.could_cause(state.building, plan.part, report) { return none }
+  "The building model doesn't connect {wording.part_name(plan.part)} to this report."
+}
+
 // How the model connects a part to the homes, as in "Riser 2 serves 2B, 4D and 5C."
 fn connection(part: Part, reports: [Report]) -> Text {
   wet = reports.filter(it => it.symptom == :wet_ceiling).map(it => it.home)

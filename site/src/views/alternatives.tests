@@ -1,0 +1,54 @@
+import test_tabs { css, open_tab }
+import ../helpers { accept, drawn_for, pick, unsettled }
+
+with test_tabs
+
+test "a report on hold stays in sight, with its deadline" {
+  tab = open_tab("/")
+  tab.click("Put on hold")
+  tab.click("Tenant didn't answer")
+  expect tab.texts(css("#on-hold li"))
+    == ["2B No heat due today 7:20 PM Tenant didn't answer Urgent"]
+  expect tab.texts(css(".detail h2")) == ["No heat in 4D"]
+  pick(tab, "2B No heat")
+  tab.click("Take off hold")
+  expect unsettled(tab)[0] == "2B No heat" and tab.count(css("#on-hold")) == 0
+}
+
+test "a job that's chosen by hand comes with a warning if the model doesn't connect it" {
+  tab = open_tab("/")
+  tab.click("Choose a job")
+  expect tab.texts(css("[role=menuitem]")) == [
+    "Job 102: Blockage on Stack A", "Job 103: Leak in 4B", "Job 104: Heating fault in 4A",
+    "New job: Heating fault in 2B", "New job: Heating fault on Riser 2",
+    "New job: Heating fault at the boiler",
+  ]
+  tab.click("Job 104: Heating fault in 4A")
+  expect tab.texts(css(".why")) == ["The building model doesn't connect 4A to this report."]
+  expect drawn_for(tab, ".trail") == ""
+  tab.click("Add to job 104")
+  expect unsettled(tab).size == 7
+}
+
+test "going back to a suggestion drops the choice that was made by hand" {
+  tab = open_tab("/")
+  tab.click("Choose a job")
+  tab.click("Job 103: Leak in 4B")
+  expect tab.texts(css(".why")) == ["That job is for a different kind of fault."]
+  tab.click("New job: Heating fault on Riser 2")
+  expect tab.count(css(".option")) == 3 and tab.is_visible("Open job 105 for 3 reports")
+}
+
+test "once Monday is settled, every report is on a job or on hold" {
+  tab = open_tab("/")
+  accept(tab, [
+    "2B No heat",
+    "3B Wet ceiling",
+    "2D Dead outlet",
+    "3D Flickering lights",
+    "1A Slow drain",
+    "5A Not clear yet",
+  ])
+  expect tab.texts(css("#tally")) == ["13 reports are on jobs, and 1 is on hold."]
+  expect tab.texts(css("#on-hold strong")) == ["5A Not clear yet"]
+}

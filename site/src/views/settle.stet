@@ -1,0 +1,68 @@
+// What a plan would lead to, and the button that carries it out.
+import icons { Icon }
+import widgets/toasts
+import ../rules/desk { Plan }
+import ../rules/outcome { Outcome }
+import ../rules/wording { job_number }
+import ../screen
+import ../state
+import ../times
+import ./parts { Deadline }
+
+pub view Settle(plan: Plan) {
+  live preview = outcome.of(state.building, state.desk, plan)
+
+  result = @preview else return
+  (before, after) = (result.before, result.after)
+
+  <dl class="outcome">
+    <dt>"Urgency"</dt>
+    <dd>
+      {after.urgency.label}
+      if before is some(was) and was.urgency != after.urgency {
+        <small>", up from {was.urgency.name}"</small>
+      }
+    </dd>
+    <dt>"Deadline"</dt>
+    <dd>
+      <Deadline due={after.due}/>
+      if before is some(was) and was.due != after.due {
+        <small>", was {times.label(was.due)}"</small>
+      } else if result.reopens() {
+        <small>", as first promised"</small>
+      }
+    </dd>
+    <dt>"Access"</dt>
+    <dd>
+      if result.access.is_empty() { "None needed" } else { {wording.homes(result.access)} }
+    </dd>
+  </dl>
+  <button id="settle" class="primary" on.click={settle(plan, result)}>
+    <Icon name={icons.check}/>
+    {button_label(plan, result)}
+  </button>
+}
+
+fn button_label(plan: Plan, result: Outcome) -> Text {
+  number = job_number(result.after.id)
+  before = result.before else {
+    return if plan.reports.size == 1 {
+      "Open job {number}"
+    } else {
+      "Open job {number} for {plan.reports.size} reports"
+    }
+  }
+
+  if result.reopens() { return "Reopen job {number}" }
+  if plan.jobs.size > 1 { return "Merge into job {number}" }
+  if before.job.part != plan.part { "Widen job {number}" } else { "Add to job {number}" }
+}
+
+fn settle(plan: Plan, result: Outcome) {
+  homes = wording.homes(plan.reports.map(id => state.desk.entries[id].report.home))
+  notice = "Put {homes} on job {job_number(result.after.id)}."
+  if state.apply(:join(plan)) {
+    toasts.show(notice, kind: :success)
+    screen.show_next_report()
+  }
+}
