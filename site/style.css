@@ -39,6 +39,22 @@ body { background: var(--paper) }
 .top h1 { font-size: 1.2rem; line-height: 1.2 }
 .top hgroup p { margin: 0; font-size: 0.82rem }
 
+.top [role="tablist"] { align-self: stretch; margin: -0.7rem auto calc(-0.7rem - 1px) 1.25rem; box-shadow: none; border: 0 }
+.top [role="tab"] { height: auto; gap: 0.4rem }
+.desk [role="tabpanel"] { height: 100%; margin: 0; padding: 0 }
+
+.count {
+  min-width: 1.35rem;
+  padding: 0 0.35rem;
+  border-radius: 1rem;
+  background: var(--muted);
+  font-size: 0.78rem;
+  line-height: 1.35rem;
+  text-align: center;
+}
+
+[aria-selected="true"] .count { background: var(--primary); color: var(--primary-foreground) }
+
 .logo, .tile {
   display: grid;
   place-items: center;
@@ -119,6 +135,12 @@ body { background: var(--paper) }
 }
 
 .detail h2:focus { outline: none }
+
+.rows { margin: 0; padding: 0; list-style: none }
+.rows > li { display: flex; align-items: center; justify-content: space-between; gap: 0.6rem; margin: 0; padding: 0.45rem 0 }
+.rows > li + li { border-top: 1px solid var(--border) }
+.rows button { flex: none }
+.rows small { color: var(--muted-foreground) }
 
 .actions { display: flex; flex-wrap: wrap; gap: 0.5rem }
 .notice { display: grid; justify-items: start; gap: 0.6rem; padding: 0.8rem; border-radius: var(--radius); background: var(--paper) }

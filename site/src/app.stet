@@ -1,10 +1,13 @@
 // A repairs desk that pairs tenants' new reports with jobs, by following the building's pipes and
 // circuits. The rules are in rules/, and the screens are in views/.
 import icons { Icon }
+import widgets/tabs
 import widgets/toasts
+import ./screen { Tab }
 import ./state
 import ./times
 import ./views/inbox { Inbox }
+import ./views/jobs { Jobs }
 
 view Page() {
   <div class="desk">
@@ -14,8 +17,34 @@ view Page() {
         <h1>"New Reports, Open Repairs"</h1>
         <p id="where">"{state.building.name} · {times.now_label()}"</p>
       </hgroup>
+      <tabs.Tabs
+        id="screens"
+        aria-label="Screens"
+        items={Tab.all}
+        selected={screen.tab}
+        on.select={screen.show_tab(value)}
+      >
+        view label(tab) {
+          {tab.label}
+          if count_on(tab) is some(count) { " " <span class="count">{count}</span> }
+        }
+      </tabs.Tabs>
     </header>
-    <main><Inbox/></main>
+    <main>
+      <tabs.Panel id="screens">
+        match screen.tab {
+          :reports => <Inbox/>
+          :jobs => <Jobs/>
+        }
+      </tabs.Panel>
+    </main>
     <toasts.ToastList/>
   </div>
+}
+
+fn count_on(tab: Tab) -> Int? {
+  match tab {
+    :reports => state.waiting.size
+    :jobs => state.open_jobs.size
+  }
 }

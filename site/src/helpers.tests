@@ -29,3 +29,20 @@ pub fn accept(tab: BrowserTab, titles: [Str]) {
 }
 
 pub fn unsettled(tab: BrowserTab) -> List<Text> { tab.texts(css("#unsettled strong")) }
+
+// Goes to a screen by its number, since a tab's label changes with its count.
+fn go_to(tab: BrowserTab, position: Int) { tab.click(css("[role=tab]:nth-of-type({position})")) }
+
+pub fn go_to_reports(tab: BrowserTab) { go_to(tab, 1) }
+pub fn go_to_jobs(tab: BrowserTab) { go_to(tab, 2) }
+
+pub fn settle_monday(tab: BrowserTab) {
+  accept(tab, [
+    "2B No heat",
+    "3B Wet ceiling",
+    "2D Dead outlet",
+    "3D Flickering lights",
+    "1A Slow drain",
+    "5A Not clear yet",
+  ])
+}

@@ -1,21 +1,33 @@
 // What the clerk is looking at. None of this is saved.
 import ./rules/building { Address }
-import ./rules/desk { ReportId }
+import ./rules/desk { JobId, ReportId }
 import ./state
 
-var picked_report: ReportId? = none
+pub table Tab | label: Str {
+  reports     | "Reports"
+  jobs        | "Jobs"
+}
 
-pub live unsettled = state.waiting.filter(id => state.desk.entries[id].place == :inbox)
-pub live on_hold = state.waiting.filter(id => state.desk.entries[id].place != :inbox)
+pub var tab = Tab.reports
+var picked_report: ReportId? = none
+var picked_job: JobId? = none
 
 // When the report that was picked is settled, the most pressing of the rest takes its place.
 pub live report: ReportId? = if @picked_report is some(id) and state.desk.is_waiting(id) {
   id
 } else {
-  @unsettled.first()
+  state.unsettled.first()
 }
 
-pub fn show_report(id: ReportId) { @picked_report = id }
+pub live job = state.jobs.first_where(it => it.id == @picked_job)
+  else state.open_jobs.first()
+  else state.finished_jobs.first()
+
+pub fn show_tab(chosen: Tab) { @tab = chosen }
+
+pub fn show_report(id: ReportId) { (@tab, @picked_report) = (:reports, id) }
+
+pub fn show_job(id: JobId) { (@tab, @picked_job) = (:jobs, id) }
 
 // The button that was pressed is about to go, so the focus moves to the next report's heading.
 pub fn show_next_report() {
@@ -23,8 +35,13 @@ pub fn show_next_report() {
   Window.focus("subject")
 }
 
+// Goes to a home's waiting report or its open job. If it has both, the tab that's showing wins.
 pub fn show_home(home: Address) {
-  if state.waiting.first_where(id => state.desk.entries[id].report.home == home) is some(id) {
+  its_report = state.waiting.first_where(id => state.desk.entries[id].report.home == home)
+  its_job = state.open_jobs.first_where(it => it.involves(state.desk, home))
+  if its_job is some(found) and (@tab == :jobs or its_report is none) {
+    show_job(found.id)
+  } else if its_report is some(id) {
     show_report(id)
   }
 }

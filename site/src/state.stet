@@ -14,8 +14,15 @@ var real_time = Clock.now()
 pub live office = @store.value.sample
 pub live building = @office.building
 pub live desk = @office.desk
+
 pub live waiting = summary.waiting(@desk)
+pub live unsettled = @waiting.filter(id => @desk.entries[id].place == :inbox)
+pub live on_hold = @waiting.filter(id => @desk.entries[id].place != :inbox)
 pub live jobs = summary.jobs(@desk)
+pub live open_jobs = @jobs.filter(it => it.job.repair is none)
+
+pub live finished_jobs =
+  @jobs.filter(it => it.job.repair is not none).sorted_by(it => -(it.job.repair?.at.ms() else 0))
 
 pub live is_practice = @office.practice_time is not none
 pub live now = @office.practice_time else @real_time

@@ -1,5 +1,5 @@
 import test_tabs { css, open_tab }
-import ../helpers { accept, drawn_for, pick, unsettled }
+import ../helpers { drawn_for, pick, settle_monday, unsettled }
 
 with test_tabs
 
@@ -41,14 +41,7 @@ test "going back to a suggestion drops the choice that was made by hand" {
 
 test "once Monday is settled, every report is on a job or on hold" {
   tab = open_tab("/")
-  accept(tab, [
-    "2B No heat",
-    "3B Wet ceiling",
-    "2D Dead outlet",
-    "3D Flickering lights",
-    "1A Slow drain",
-    "5A Not clear yet",
-  ])
+  settle_monday(tab)
   expect tab.texts(css("#tally")) == ["13 reports are on jobs, and 1 is on hold."]
   expect tab.texts(css("#on-hold strong")) == ["5A Not clear yet"]
 }

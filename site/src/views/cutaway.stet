@@ -232,7 +232,7 @@ view Plate(part: Part, scene: Scene) {
 view Markers(address: Address, service: Service) {
   live reports =
     state.waiting.map(id => state.desk.entries[id].report).filter(report => report.home == address)
-  live jobs = state.jobs.filter(job => job.job.repair is none and job.involves(state.desk, address))
+  live jobs = state.open_jobs.filter(job => job.involves(state.desk, address))
 
   at = geometry.corner(state.building, address)
 

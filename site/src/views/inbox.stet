@@ -12,14 +12,14 @@ pub view Inbox() {
   <div class="workspace">
     <nav class="rail" aria-label="Waiting reports">
       <h2>"To settle"</h2>
-      if screen.unsettled.is_empty() { <p class="muted">"Nothing new."</p> }
+      if state.unsettled.is_empty() { <p class="muted">"Nothing new."</p> }
       <ul id="unsettled">
-        for id in screen.unsettled { <ReportRow id={id}/> }
+        for id in state.unsettled { <ReportRow id={id}/> }
       </ul>
-      if not screen.on_hold.is_empty() {
+      if not state.on_hold.is_empty() {
         <h2>"On hold"</h2>
         <ul id="on-hold">
-          for id in screen.on_hold { <ReportRow id={id}/> }
+          for id in state.on_hold { <ReportRow id={id}/> }
         </ul>
       }
     </nav>
@@ -38,7 +38,7 @@ view AllSettled() {
       <h2 id="subject" tabindex="-1">"Nothing left to settle"</h2>
       <p id="tally">
         "{(state.desk.entries.size - state.waiting.size).with_noun("report is", "reports are")} on jobs, "
-        "and {screen.on_hold.size.with_noun("is", "are")} on hold."
+        "and {state.on_hold.size.with_noun("is", "are")} on hold."
       </p>
     </div>
   </article>

@@ -1,0 +1,15 @@
+.tile { font-size: 0.8rem; font-weight: 700 }
+.said { font: italic 0.98rem / 1.3 var(--font-heading); overflow-wrap: anywhere }
+.detail .eyebrow { margin-bottom: -0.6rem }
+
+.finish {
+  display: flex;
+  flex-flow: row wrap;
+  align-items: end;
+  gap: 0.5rem;
+  padding: 0.8rem;
+  border-radius: var(--radius);
+  background: var(--paper);
+}
+
+.finish label { flex: 1 1 10rem }

@@ -1,0 +1,172 @@
+// The open and finished jobs, and the one that's being read.
+import icons { Icon }
+import widgets/toasts
+import ../rules/access
+import ../rules/desk { JobId, ReportId }
+import ../rules/summary { Summary }
+import ../rules/wording { job_number }
+import ../screen
+import ../state
+import ../times
+import ./cutaway { Cutaway, Scene }
+import ./parts { Deadline, UrgencyBadge }
+
+pub view Jobs() {
+  <div class="workspace">
+    <nav class="rail" aria-label="Jobs">
+      <h2>"Open"</h2>
+      if state.open_jobs.is_empty() { <p class="muted">"No open jobs."</p> }
+      <ul id="open-jobs">
+        for job in state.open_jobs { <JobRow job={job}/> }
+      </ul>
+      if not state.finished_jobs.is_empty() {
+        <h2>"Finished"</h2>
+        <ul id="finished-jobs">
+          for job in state.finished_jobs { <JobRow job={job}/> }
+        </ul>
+      }
+    </nav>
+    if screen.job is some(job) {
+      <JobDetail key={job.id} job={job}/>
+      <Cutaway key={job.id} scene={scene_of(job)} on.pick={screen.show_home(value)}/>
+    } else {
+      <article class="detail">
+        <div class="all-done">
+          <Icon name={icons.wrench}/>
+          <h2 id="subject" tabindex="-1">"No jobs yet"</h2>
+          <p>"A job is opened when you settle a report."</p>
+        </div>
+      </article>
+      <Cutaway scene={Scene { service: none }} on.pick={screen.show_home(value)}/>
+    }
+  </div>
+}
+
+fn scene_of(job: Summary) -> Scene {
+  reports = job.reports.map(id => state.desk.entries[id].report)
+  Scene { service: job.job.fault.service, cause: job.job.part, reports }
+}
+
+view JobRow(job: Summary) {
+  <li>
+    <button
+      class="plain rail-row"
+      aria-current={screen.job?.id == job.id}
+      on.click={screen.show_job(job.id)}
+    >
+      <span class="tile" data-service={job.job.fault.service}>{job_number(job.id)}</span>
+      <strong>{wording.job_title(job.job.fault, job.job.part)}</strong>
+      <small><Progress job={job}/></small>
+      <span class="tags">
+        <span class="badge">{job.reports.size.with_noun("report", "reports")}</span>
+        if job.job.repair is none {
+          if job.urgency != :routine { <UrgencyBadge urgency={job.urgency}/> }
+          if not job.job.failed.is_empty() { <span class="badge danger">"Reopened"</span> }
+        }
+      </span>
+    </button>
+  </li>
+}
+
+view Progress(job: Summary) {
+  if job.job.repair is some(repair) {
+    "finished {times.label(repair.at)}"
+  } else {
+    <Deadline due={job.due}/>
+  }
+}
+
+view JobDetail(job: Summary) {
+  live visits = access.visits_for(state.building, state.desk, job)
+
+  <article class="detail">
+    <header>
+      <h2 id="subject" tabindex="-1">{wording.job_title(job.job.fault, job.job.part)}</h2>
+      <p class="facts">
+        <span class="badge">"Job {job_number(job.id)}"</span>
+        <UrgencyBadge urgency={job.urgency}/>
+        <Progress job={job}/>
+      </p>
+    </header>
+    for index, repair in job.job.failed key index {
+      <p class="alert danger failure">
+        "The repair of {times.label(repair.at)} didn't hold. {repair.note}"
+      </p>
+    }
+    <h3 class="eyebrow">"Reports"</h3>
+    <ul class="rows" id="job-reports">
+      for id in job.reports { <JobReport id={id}/> }
+    </ul>
+    if not @visits.is_empty() {
+      <h3 class="eyebrow">"Access"</h3>
+      <ul class="rows" id="job-access">
+        for visit in @visits key visit.home.label() {
+          <li><span><strong>{visit.home.label()}</strong> " {visit.need.label}"</span></li>
+        }
+      </ul>
+    }
+    if job.job.repair is some(repair) {
+      <div class="notice">
+        <p>"Repaired {times.label(repair.at)}. {repair.note}"</p>
+        <button on.click={reopen(job.id)}>
+          <Icon name={icons.rotate_ccw}/>"It didn't hold: reopen"
+        </button>
+      </div>
+    } else {
+      <FinishForm id={job.id}/>
+    }
+  </article>
+}
+
+view JobReport(id: ReportId) {
+  report = state.desk.entries.get(id)?.report else return
+  name = "{report.home.label()} {report.symptom.label}"
+
+  <li>
+    <div>
+      <strong>{name}</strong>
+      <small>" {report.urgency.label}, {times.label(report.received)}"</small>
+      if not report.message.is_blank() { <p class="said">{report.message}</p> }
+    </div>
+    <button
+      class="ghost small"
+      aria-label="Take off {name}, {times.label(report.received)}"
+      on.click={take_off(id)}
+    >
+      "Take off"
+    </button>
+  </li>
+}
+
+view FinishForm(id: JobId) {
+  var note = ""
+
+  fn finish() {
+    // The job stays on the screen, though it moves down the list.
+    screen.show_job(id)
+    if state.apply(:finish(id, @note.trim())) {
+      toasts.show(
+        "Job {job_number(id)} is finished. Its tenants are on the call list.",
+        kind: :success,
+      )
+      Window.focus("subject")
+    }
+  }
+
+  <form class="finish" on.submit={finish()}>
+    <label>"What was done" <input placeholder="Optional" value={edit @note}/></label>
+    <button class="primary"><Icon name={icons.check}/>"Mark finished"</button>
+  </form>
+}
+
+fn reopen(id: JobId) {
+  screen.show_job(id)
+  if state.apply(:reopen(id)) { Window.focus("subject") }
+}
+
+fn take_off(id: ReportId) {
+  if state.apply(:return_to_inbox(id)) {
+    toasts.show("The report is back with the ones to settle.")
+    Window.focus("subject")
+  }
+}
