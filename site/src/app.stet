@@ -6,6 +6,7 @@ import widgets/toasts
 import ./screen { Tab }
 import ./state
 import ./times
+import ./views/day_sheet { DaySheet }
 import ./views/inbox { Inbox }
 import ./views/jobs { Jobs }
 
@@ -35,6 +36,7 @@ view Page() {
         match screen.tab {
           :reports => <Inbox/>
           :jobs => <Jobs/>
+          :day_sheet => <DaySheet/>
         }
       </tabs.Panel>
     </main>
@@ -46,5 +48,6 @@ fn count_on(tab: Tab) -> Int? {
   match tab {
     :reports => state.waiting.size
     :jobs => state.open_jobs.size
+    :day_sheet => state.calls_owed.size
   }
 }

@@ -6,6 +6,7 @@ import ./state
 pub table Tab | label: Str {
   reports     | "Reports"
   jobs        | "Jobs"
+  day_sheet   | "Calls and access"
 }
 
 pub var tab = Tab.reports

@@ -2,6 +2,8 @@
 import json { Json }
 import storage
 import widgets/toasts
+import ./rules/access
+import ./rules/calls
 import ./rules/office { Change, Office }
 import ./rules/sample
 import ./rules/summary
@@ -23,6 +25,9 @@ pub live open_jobs = @jobs.filter(it => it.job.repair is none)
 
 pub live finished_jobs =
   @jobs.filter(it => it.job.repair is not none).sorted_by(it => -(it.job.repair?.at.ms() else 0))
+
+pub live visits = access.visits(@building, @desk)
+pub live calls_owed = calls.owed(@building, @desk, @office.contacts)
 
 pub live is_practice = @office.practice_time is not none
 pub live now = @office.practice_time else @real_time

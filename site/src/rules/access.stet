@@ -8,7 +8,7 @@ import ./summary { Summary }
 pub table Need | label: Str {
   cause        | "The fault is likely here"
   reported     | "Reported the problem"
-  shutoff      | "Has the stack's shutoff valve"
+  shutoff      | "Has the stack's valve"
   vent         | "Has the riser's air vent"
 }
 

@@ -13,3 +13,4 @@
 }
 
 .finish label { flex: 1 1 10rem }
+.finish button { align-self: end; margin: 0 }

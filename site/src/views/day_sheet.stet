@@ -1,0 +1,97 @@
+// What the clerk takes away from the desk: the tenants to call, and the apartments to get into.
+import icons { Icon }
+import ../rules/access { Need }
+import ../rules/calls { Call, News, Point }
+import ../rules/desk { ReportId }
+import ../rules/wording { job_number }
+import ../state
+import ../times
+import ./access_table { AccessTable }
+import ./parts
+
+pub view DaySheet() {
+  <div class="day-sheet">
+    <section id="calls" tabindex="-1">
+      <header>
+        <h2>"Tenants to call"</h2>
+        <button class="small" on.click={Window.print()}><Icon name={icons.printer}/>"Print"</button>
+      </header>
+      if state.calls_owed.is_empty() {
+        <p class="notice">
+          "Everyone has heard the latest. Settling a report or finishing a job adds calls here."
+        </p>
+      }
+      for call in state.calls_owed key call.home.label() { <CallCard call={call}/> }
+    </section>
+    <section id="access">
+      <header><h2>"Apartments needing access"</h2></header>
+      <AccessTable/>
+    </section>
+  </div>
+}
+
+view CallCard(call: Call) {
+  home = call.home.label()
+  phone = state.building.homes.get(call.home)?.phone else ""
+
+  <article class="call" data-home={home}>
+    <header>
+      <span class="tile">{home}</span>
+      <h3>{parts.tenant_of(call.home)}</h3>
+      if phone.is_blank() {
+        <small class="muted">"No number on file"</small>
+      } else {
+        <a href="tel:{phone}"><Icon name={icons.phone}/>{phone}</a>
+      }
+    </header>
+    <ul class="rows">
+      for point in call.points key point {
+        verb = if point is :ask_access(_) { "Agreed" } else { "Done" }
+        <li>
+          <span class="script">{script(point)}</span>
+          <button
+            class="small"
+            aria-label="{verb}, {home}: {script(point)}"
+            on.click={state.apply(:cover(point))}
+          >
+            <Icon name={icons.check}/>
+            {verb}
+          </button>
+        </li>
+      }
+    </ul>
+  </article>
+}
+
+// What to say on the phone.
+fn script(point: Point) -> Text {
+  match point {
+    :tell(news, reports) => news_script(news, symptoms(reports))
+    :ask_access(visit) => "Ask for access for job {job_number(visit.terms.job)}, {times.deadline(visit.terms.due)}.{excuse(visit.need)}"
+  }
+}
+
+// A tenant who hasn't complained will want to know why.
+table excuse(need: Need) -> Str {
+  :cause    => " The fault is likely in their apartment."
+  :reported => ""
+  :shutoff  => " The stack's shutoff valve is in their apartment."
+  :vent     => " The riser's air vent is in their apartment."
+}
+
+fn news_script(news: News, about: Str) -> Text {
+  match news {
+    :held(:details) => "Ask what is wrong, and where."
+    :held(:no_answer) => "Try them again about their report ({about})."
+    :held(:inspection) => "Say that their report ({about}) is waiting for an inspection."
+    :on_job(terms) if terms.failures > 0 => "Apologize that the repair didn't hold ({about}). Job {job_number(terms.job)} is open again, {times.deadline(terms.due)}."
+    :on_job(terms) => "Say that their report ({about}) is on job {job_number(terms.job)}, {times.deadline(terms.due)}."
+    :repaired(job, _) =>
+      "Job {job_number(job)} is finished. Check that the trouble ({about}) has gone."
+  }
+}
+
+fn symptoms(reports: [ReportId]) -> Text {
+  labels = reports.filter_map(id => state.desk.entries.get(id)?.report.symptom.label.lower_ascii())
+  wording.listed(Set.of(labels).map(label => label))
+}

@@ -1,0 +1,66 @@
+import test_tabs { BrowserTab, css, open_tab }
+import ../helpers { accept, go_to_calls, go_to_jobs, go_to_reports, settle_monday }
+
+with test_tabs
+
+fn to_say(tab: BrowserTab, home: Str) -> List<Text> {
+  tab.texts(css(".call[data-home='{home}'] .script"))
+}
+
+test "Monday's work gives the tenants to call, with the most pressing first" {
+  tab = open_tab("/")
+  go_to_calls(tab)
+  expect tab.count(css(".call")) == 0 and tab.count(css("#calls .notice")) == 1
+  go_to_reports(tab)
+  settle_monday(tab)
+  go_to_calls(tab)
+  expect tab.texts(css(".call .tile")).join(" ") == "2B 4D 5C 5D 4B 3B 2D 2A 1A 3D 5A"
+  expect tab.texts(css("[role=tab]"))[2] == "Calls and access 11"
+  expect tab.texts(css(".call[data-home='5D'] header")) == ["5D Ruth Castillo 555-0130"]
+  expect to_say(tab, "5D") == [
+    "Ask for access for job 105, due today 7:20 PM. The riser's air vent is in their apartment.",
+  ]
+  expect to_say(tab, "1A")
+    == ["Say that their report (slow drain) is on job 102, due Wed Jan 13, 8:30 AM."]
+  expect to_say(tab, "2D")[0]
+    == "Apologize that the repair didn't hold (dead outlet). Job 101 is open again, due tomorrow 10:15 AM."
+  expect to_say(tab, "5A") == ["Ask what is wrong, and where."]
+}
+
+test "the access table has each apartment for each open job" {
+  tab = open_tab("/")
+  accept(tab, ["3B Wet ceiling"])
+  go_to_calls(tab)
+  expect tab.texts(css("#access tbody tr:has(td strong)")) == [
+    "4B 103 The fault is likely here tomorrow 6:50 AM",
+    "3B 103 Reported the problem tomorrow 6:50 AM",
+    "1A 102 Has the stack's valve Wed Jan 13, 8:30 AM",
+    "3A 102 Reported the problem Wed Jan 13, 8:30 AM",
+    "4A 104 The fault is likely here Fri Jan 15, 11:00 AM",
+  ]
+
+  // 4B agreed to a visit by Thursday, and now it has to be by tomorrow.
+  expect not tab.is_checked("Access to 4B agreed for job 103")
+  expect tab.is_checked("Access to 4A agreed for job 104")
+}
+
+test "access that's agreed on a call is ticked in the table, and unticking it asks again" {
+  tab = open_tab("/")
+  accept(tab, ["3B Wet ceiling"])
+  go_to_calls(tab)
+  tab.click(css(".call[data-home='3B'] button", text: "Agreed"))
+  expect tab.is_checked("Access to 3B agreed for job 103") and to_say(tab, "3B").size == 1
+  tab.click(css(".call[data-home='3B'] button", text: "Done"))
+  expect tab.texts(css(".call .tile")) == ["4B"]
+  tab.click("Access to 3B agreed for job 103")
+  expect to_say(tab, "3B") == ["Ask for access for job 103, due tomorrow 6:50 AM."]
+}
+
+test "finishing a job swaps its access for calls to check on it" {
+  tab = open_tab("/")
+  go_to_jobs(tab)
+  tab.click("Mark finished")
+  go_to_calls(tab)
+  expect tab.texts(css("#access td strong")) == ["4B", "4A"]
+  expect to_say(tab, "3A") == ["Job 102 is finished. Check that the trouble (slow drain) has gone."]
+}
