@@ -43,6 +43,8 @@ body { background: var(--paper) }
 .top [role="tab"] { height: auto; gap: 0.4rem }
 .desk [role="tabpanel"] { height: 100%; margin: 0; padding: 0 }
 
+.tools { display: flex; align-items: center; gap: 0.25rem }
+
 .count {
   min-width: 1.35rem;
   padding: 0 0.35rem;
@@ -142,6 +144,7 @@ body { background: var(--paper) }
 .rows button { flex: none }
 .rows small { color: var(--muted-foreground) }
 
+.fields { display: grid; grid-template-columns: repeat(2, minmax(0, 1fr)); gap: 0.8rem }
 .actions { display: flex; flex-wrap: wrap; gap: 0.5rem }
 .notice { display: grid; justify-items: start; gap: 0.6rem; padding: 0.8rem; border-radius: var(--radius); background: var(--paper) }
 

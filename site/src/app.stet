@@ -9,6 +9,7 @@ import ./times
 import ./views/day_sheet { DaySheet }
 import ./views/inbox { Inbox }
 import ./views/jobs { Jobs }
+import ./views/report_form { ReportForm }
 
 view Page() {
   <div class="desk">
@@ -30,6 +31,11 @@ view Page() {
           if count_on(tab) is some(count) { " " <span class="count">{count}</span> }
         }
       </tabs.Tabs>
+      <div class="tools">
+        <button on.click={screen.open_form(:new_report)}>
+          <Icon name={icons.plus}/>"Log a message"
+        </button>
+      </div>
     </header>
     <main>
       <tabs.Panel id="screens">
@@ -40,6 +46,11 @@ view Page() {
         }
       </tabs.Panel>
     </main>
+    match screen.form {
+      some(:new_report) => <ReportForm id={none}/>
+      some(:correction(id)) => <ReportForm id={id}/>
+      none => {}
+    }
     <toasts.ToastList/>
   </div>
 }

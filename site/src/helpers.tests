@@ -47,3 +47,9 @@ pub fn settle_monday(tab: BrowserTab) {
     "5A Not clear yet",
   ])
 }
+
+pub fn log_message(tab: BrowserTab, message: Str) {
+  tab.click("Log a message")
+  tab.type("What the tenant said", message)
+  tab.click("Save report")
+}

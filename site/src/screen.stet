@@ -9,7 +9,10 @@ pub table Tab | label: Str {
   day_sheet   | "Calls and access"
 }
 
+pub type Form = new_report | correction(ReportId)
+
 pub var tab = Tab.reports
+pub var form: Form? = none
 var picked_report: ReportId? = none
 var picked_job: JobId? = none
 
@@ -25,6 +28,10 @@ pub live job = state.jobs.first_where(it => it.id == @picked_job)
   else state.finished_jobs.first()
 
 pub fn show_tab(chosen: Tab) { @tab = chosen }
+
+pub fn open_form(chosen: Form) { @form = chosen }
+
+pub fn close_form() { @form = none }
 
 pub fn show_report(id: ReportId) { (@tab, @picked_report) = (:reports, id) }
 

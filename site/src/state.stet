@@ -42,6 +42,9 @@ task keep_time {
   }
 }
 
+// `now` is only refreshed a few times a minute, which is too coarse for stamping a report.
+pub fn exact_time() -> Moment { @office.practice_time else Clock.now() }
+
 // Returns false, and says so, if the change no longer fits the desk.
 pub fn apply(change: Change) -> ignorable Bool {
   moment = Clock.now()

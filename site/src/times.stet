@@ -7,6 +7,16 @@ pub fn day_of(at: Moment) -> time.Date {
   locale.local_date(at, zone: state.time_zone) else time.date(at)
 }
 
+// The time of day, without its seconds.
+pub fn minute_of(at: Moment) -> time.TimeOfDay? {
+  local = time.time_of_day(at + try locale.utc_offset(at, zone: state.time_zone))
+  time.TimeOfDay.of(local.hour, local.minute, 0)
+}
+
+pub fn moment_at(day: time.Date?, minute: time.TimeOfDay?) -> Moment? {
+  locale.moment_at(try day, try minute, zone: state.time_zone)
+}
+
 fn clock(at: Moment) -> Text { locale.moment_time(at, zone: state.time_zone) }
 
 // Such as "today 6:50 AM" or "Thu Jan 14, 4:20 PM".

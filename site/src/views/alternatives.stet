@@ -29,6 +29,9 @@ pub view Alternatives(id: ReportId, entry: Entry, on.target: Target) {
         <menus.MenuItem on.click={hold(id, reason)}>{reason.label}</menus.MenuItem>
       }
     </menus.Menu>
+    <button on.click={screen.open_form(:correction(id))}>
+      <Icon name={icons.pencil}/>"Correct"
+    </button>
   </div>
 }
 

@@ -1,0 +1,114 @@
+// The dialog for logging a tenant's message, or for correcting one that's still waiting.
+import time
+import widgets/dialog
+import ../rules/desk { ReportId }
+import ../rules/reading
+import ../rules/report { Report, Symptom, Urgency }
+import ../screen
+import ../state
+import ../times
+
+// `id` is the report to correct, or none for a new one.
+pub view ReportForm(id: ReportId?) {
+  var original = if id is some(it) { state.desk.entries.get(it)?.report } else { none }
+  var start = @original?.received else state.exact_time()
+  var message: Text = @original?.message else ""
+  var day: time.Date? = times.day_of(@start)
+  var clock: time.TimeOfDay? = times.minute_of(@start)
+  var problem: Text? = none
+
+  // A field follows the message until the clerk sets it.
+  var picked_home = @original?.home
+  var picked_symptom = @original?.symptom
+  var picked_urgency = if @original is some(it) and it.urgency != it.symptom.usual_urgency {
+    it.urgency
+  } else {
+    none
+  }
+
+  live home = @picked_home else reading.home_in(state.building, @message)
+  live symptom = @picked_symptom else reading.symptom_in(@message) else :unclear
+  live urgency = @picked_urgency else @symptom.usual_urgency
+
+  // The fields drop the seconds, which matter if a repair was finished in the same minute.
+  live received: Moment? = if @day == times.day_of(@start) and @clock == times.minute_of(@start) {
+    @start
+  } else {
+    times.moment_at(@day, @clock)
+  }
+
+  fn refuse(reason: Str) { @problem = reason }
+
+  fn save() {
+    sender = @home else return refuse("Choose the apartment that this is about.")
+    came_in = @received else return refuse("Say when the message came in.")
+    if came_in > state.exact_time() { return refuse("A message can't come in later than now.") }
+    report = Report {
+      home: sender,
+      symptom: @symptom,
+      urgency: @urgency,
+      received: came_in,
+      message: @message.trim(),
+    }
+
+    file(id, report)
+  }
+
+  heading = if id is none { "Log a message" } else { "Correct this report" }
+
+  <dialog.AlertDialog aria-label={heading} on.close={screen.close_form()}>
+    <h2>{heading}</h2>
+    <form on.submit={save()}>
+      <label>
+        "What the tenant said"
+        <textarea
+          autofocus
+          rows="3"
+          placeholder="It's 2C. Our radiators have been cold since last night."
+          value={edit @message}
+        ></textarea>
+      </label>
+      <div class="fields">
+        <label>
+          "Apartment"
+          <select
+            value={@home?.label() else ""}
+            on.change={@picked_home = state.building.find(value)}
+          >
+            <option value="">"Choose…"</option>
+            for address, home in state.building.homes {
+              <option value={address.label()}>"{address.label()} {home.tenant}"</option>
+            }
+          </select>
+        </label>
+        <label>
+          "Problem"
+          <select value={@symptom} on.change={@picked_symptom = value}>
+            for choice in Symptom.all { <option value={choice.name}>{choice.label}</option> }
+          </select>
+        </label>
+        <label>"Received on" <input type="date" value={edit @day}/></label>
+        <label>"Received at" <input type="time" value={edit @clock}/></label>
+      </div>
+      <label>
+        "Urgency"
+        <select value={@urgency} on.change={@picked_urgency = value}>
+          for choice in Urgency.all {
+            <option value={choice.name}>"{choice.label}: {choice.promise}"</option>
+          }
+        </select>
+      </label>
+      if @problem is some(text) { <p class="alert danger" role="alert">{text}</p> }
+      <footer>
+        <button type="button" on.click={screen.close_form()}>"Cancel"</button>
+        <button class="primary">"Save report"</button>
+      </footer>
+    </form>
+  </dialog.AlertDialog>
+}
+
+fn file(id: ReportId?, report: Report) {
+  is_saved = state.apply(if id is some(it) { :correct(it, report) } else { :receive(report) })
+  screen.close_form()
+  if is_saved { screen.show_report(id else state.desk.entries.size - 1) }
+}
