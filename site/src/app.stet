@@ -1,18 +1,28 @@
 // A repairs desk that pairs tenants' new reports with jobs, by following the building's pipes and
 // circuits. The rules are in rules/, and the screens are in views/.
 import icons { Icon }
+import widgets/shortcuts
 import widgets/tabs
 import widgets/toasts
+import widgets/tooltips
+import ./commands
 import ./screen { Tab }
 import ./state
 import ./times
 import ./views/day_sheet { DaySheet }
+import ./views/help { Help }
 import ./views/inbox { Inbox }
 import ./views/jobs { Jobs }
 import ./views/report_form { ReportForm }
+import ./views/tools { Tools }
 
 view Page() {
-  <div class="desk">
+  var listener = shortcuts.Listener()
+
+  <div
+    class="desk"
+    on.keydown={if @listener.press(event, commands.all) is some(id) { commands.run(id) }}
+  >
     <header class="top">
       <span class="logo"><Icon name={icons.building_2}/></span>
       <hgroup>
@@ -31,11 +41,7 @@ view Page() {
           if count_on(tab) is some(count) { " " <span class="count">{count}</span> }
         }
       </tabs.Tabs>
-      <div class="tools">
-        <button on.click={screen.open_form(:new_report)}>
-          <Icon name={icons.plus}/>"Log a message"
-        </button>
-      </div>
+      <Tools/>
     </header>
     <main>
       <tabs.Panel id="screens">
@@ -49,9 +55,11 @@ view Page() {
     match screen.form {
       some(:new_report) => <ReportForm id={none}/>
       some(:correction(id)) => <ReportForm id={id}/>
+      some(:help) => <Help/>
       none => {}
     }
     <toasts.ToastList/>
+    <tooltips.Tooltips/>
   </div>
 }
 

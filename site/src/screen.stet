@@ -9,7 +9,7 @@ pub table Tab | label: Str {
   day_sheet   | "Calls and access"
 }
 
-pub type Form = new_report | correction(ReportId)
+pub type Form = new_report | correction(ReportId) | help
 
 pub var tab = Tab.reports
 pub var form: Form? = none
@@ -52,4 +52,19 @@ pub fn show_home(home: Address) {
   } else if its_report is some(id) {
     show_report(id)
   }
+}
+
+// Moves up or down the list at the side.
+pub fn step(rows: Int) {
+  if @tab == :reports and neighbor(state.unsettled + state.on_hold, @report, rows) is some(id) {
+    show_report(id)
+  }
+
+  job_ids = (state.open_jobs + state.finished_jobs).map(it => it.id)
+  if @tab == :jobs and neighbor(job_ids, @job?.id, rows) is some(id) { show_job(id) }
+}
+
+fn neighbor(ids: [Size], current: Size?, rows: Int) -> Size? {
+  position = if current is some(id) { (try ids.find(id)) + rows } else { 0 }
+  ids.get(position)
 }

@@ -1,6 +1,7 @@
 // What's saved in the browser. Other files can read it, and change it only through this one.
 import json { Json }
 import storage
+import extra/undo
 import widgets/toasts
 import ./rules/access
 import ./rules/calls
@@ -10,7 +11,15 @@ import ./rules/summary
 
 data Saved is Json { sample: Office }
 
-live store = storage.slot("repairs-desk", Saved { sample: sample.monday() })
+var history = undo.History<Saved>.new(max_steps: 50)
+
+// Undoing past another tab's change would erase it.
+live store = storage.slot(
+  "repairs-desk",
+  Saved { sample: sample.monday() },
+  on.outside_change: @history.clear(),
+)
+
 var real_time = Clock.now()
 
 pub live office = @store.value.sample
@@ -28,6 +37,9 @@ pub live finished_jobs =
 
 pub live visits = access.visits(@building, @desk)
 pub live calls_owed = calls.owed(@building, @desk, @office.contacts)
+
+pub live can_undo = @history.can_undo()
+pub live can_redo = @history.can_redo()
 
 pub live is_practice = @office.practice_time is not none
 pub live now = @office.practice_time else @real_time
@@ -49,10 +61,22 @@ pub fn exact_time() -> Moment { @office.practice_time else Clock.now() }
 pub fn apply(change: Change) -> ignorable Bool {
   moment = Clock.now()
   @real_time = moment
+  before = copy @store.value
   @store.change(saved => saved.sample.apply(change, moment)) catch _ {
     toasts.show("That has already been changed, perhaps in another tab.", kind: :warning)
     return false
   }
 
+  @history.record(before)
   true
+}
+
+pub fn undo_last() {
+  var saved = copy @store.value
+  if @history.undo(edit saved) { @store.set(saved) }
+}
+
+pub fn redo_last() {
+  var saved = copy @store.value
+  if @history.redo(edit saved) { @store.set(saved) }
 }
