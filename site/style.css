@@ -105,6 +105,7 @@ body { background: var(--paper) }
   text-align: start;
 }
 
+.rail-row.compact { grid-template-columns: 2.1rem minmax(0, 1fr); overflow-wrap: anywhere }
 .rail-row .tile { grid-row: span 3; margin-top: 0.15rem }
 .rail-row:hover { background: color-mix(in srgb, var(--sheet) 60%, transparent) }
 .rail-row[aria-current="true"] { background: var(--sheet); box-shadow: 0 0 0 1.5px var(--primary) }

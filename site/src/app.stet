@@ -11,6 +11,7 @@ import ./state
 import ./times
 import ./views/day_sheet { DaySheet }
 import ./views/help { Help }
+import ./views/homes { Homes }
 import ./views/inbox { Inbox }
 import ./views/jobs { Jobs }
 import ./views/report_form { ReportForm }
@@ -49,6 +50,7 @@ view Page() {
           :reports => <Inbox/>
           :jobs => <Jobs/>
           :day_sheet => <DaySheet/>
+          :building => <Homes/>
         }
       </tabs.Panel>
     </main>
@@ -68,5 +70,6 @@ fn count_on(tab: Tab) -> Int? {
     :reports => state.waiting.size
     :jobs => state.open_jobs.size
     :day_sheet => state.calls_owed.size
+    :building => none
   }
 }

@@ -36,6 +36,7 @@ fn go_to(tab: BrowserTab, position: Int) { tab.click(css("[role=tab]:nth-of-type
 pub fn go_to_reports(tab: BrowserTab) { go_to(tab, 1) }
 pub fn go_to_jobs(tab: BrowserTab) { go_to(tab, 2) }
 pub fn go_to_calls(tab: BrowserTab) { go_to(tab, 3) }
+pub fn go_to_building(tab: BrowserTab) { go_to(tab, 4) }
 
 pub fn settle_monday(tab: BrowserTab) {
   accept(tab, [

@@ -7,6 +7,7 @@ pub table Tab | label: Str {
   reports     | "Reports"
   jobs        | "Jobs"
   day_sheet   | "Calls and access"
+  building    | "Building"
 }
 
 pub type Form = new_report | correction(ReportId) | help
@@ -15,6 +16,7 @@ pub var tab = Tab.reports
 pub var form: Form? = none
 var picked_report: ReportId? = none
 var picked_job: JobId? = none
+var picked_home: Address? = none
 
 // When the report that was picked is settled, the most pressing of the rest takes its place.
 pub live report: ReportId? = if @picked_report is some(id) and state.desk.is_waiting(id) {
@@ -26,6 +28,12 @@ pub live report: ReportId? = if @picked_report is some(id) and state.desk.is_wai
 pub live job = state.jobs.first_where(it => it.id == @picked_job)
   else state.open_jobs.first()
   else state.finished_jobs.first()
+
+pub live home = if @picked_home is some(it) and state.building.homes.has(it) {
+  it
+} else {
+  Address { floor: 1, door: 1 }
+}
 
 pub fn show_tab(chosen: Tab) { @tab = chosen }
 
@@ -43,14 +51,14 @@ pub fn show_next_report() {
   Window.focus("subject")
 }
 
-// Goes to a home's waiting report or its open job. If it has both, the tab that's showing wins.
-pub fn show_home(home: Address) {
-  its_report = state.waiting.first_where(id => state.desk.entries[id].report.home == home)
-  its_job = state.open_jobs.first_where(it => it.involves(state.desk, home))
-  if its_job is some(found) and (@tab == :jobs or its_report is none) {
-    show_job(found.id)
-  } else if its_report is some(id) {
-    show_report(id)
+// Goes to what a home has on the tab that's showing, or else to whatever else there is about it.
+pub fn show_home(address: Address) {
+  its_report = state.waiting.first_where(id => state.desk.entries[id].report.home == address)
+  its_job = state.open_jobs.first_where(it => it.involves(state.desk, address))?.id
+  match (@tab, its_report, its_job) {
+    (:building, _, _) | (_, none, none) => (@tab, @picked_home) = (:building, address)
+    (:jobs, _, some(id)) | (_, none, some(id)) => show_job(id)
+    (_, some(id), _) => show_report(id)
   }
 }
 

@@ -40,6 +40,14 @@ pub fn Home.line(self, service: Service) -> Line? {
   }
 }
 
+pub fn Home.with_line(self, service: Service, line: Line?) -> Home {
+  match service {
+    :water => Home { ..self, stack: line }
+    :heating => Home { ..self, riser: line }
+    :wiring => Home { ..self, circuit: line }
+  }
+}
+
 // A place where a fault can be.
 pub type Part = inside(Address) | line(Service, Line) | source(Service) | roof
 pub Part is Json

@@ -1,7 +1,7 @@
 // The repairs desk: every report that has come in, every job, and which belongs to which.
 import json { Json }
 import ./building { Part }
-import ./report { Fault, Report, Urgency }
+import ./report { Fault, Report }
 
 // Nothing is ever removed from the desk's lists, so a position serves as an id.
 pub type ReportId = Size
@@ -18,10 +18,6 @@ pub type Place = inbox | held(Hold) | job(JobId)
 pub Place is Json
 
 pub data Entry is Json { report: Report, place: Place }
-
-pub fn Entry.job(self) -> JobId? {
-  if @place is :job(id) { id } else { none }
-}
 
 pub data Repair is Json { at: Moment, note: Text = "" }
 

@@ -1,7 +1,7 @@
 // The building with its front wall taken off, showing one service at a time.
 import icons { Icon }
 import extra/zoomable { Zoomable }
-import ../rules/building { Address, Home, Part, Service }
+import ../rules/building { Address, Home, Line, Part, Service }
 import ../rules/report { Report }
 import ../rules/trace
 import ../rules/wording
@@ -16,6 +16,15 @@ pub data Scene {
   cause: Part? = none,
   reports: List<Report> = [],
   focus: Address? = none,
+}
+
+// With no cause to show, the line that's lit is the one that the home in focus is on.
+fn Scene.lights(self, service: Service, line: Line) -> Bool {
+  if @cause is some(cause) {
+    return cause == :line(service, line) or cause == :source(service)
+  }
+
+  @focus is some(home) and state.building.line_of(home, service) == line
 }
 
 // Give this a key for the subject, so that a look at another service ends when the subject changes.
@@ -129,7 +138,7 @@ view Network(service: Service, scene: Scene) {
   model = state.building
 
   for line in @lines {
-    is_lit = scene.cause == :line(service, line) or scene.cause == :source(service)
+    is_lit = scene.lights(service, line)
     <polyline
       class="pipe"
       class.lit={scene.cause == :source(service)}
