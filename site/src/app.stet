@@ -1,6 +1,7 @@
 // A repairs desk that pairs tenants' new reports with jobs, by following the building's pipes and
 // circuits. The rules are in rules/, and the screens are in views/.
 import icons { Icon }
+import widgets/dialog
 import widgets/shortcuts
 import widgets/tabs
 import widgets/toasts
@@ -10,6 +11,7 @@ import ./screen { Tab }
 import ./state
 import ./times
 import ./views/day_sheet { DaySheet }
+import ./views/desk_menu { Backups, BuildingForm }
 import ./views/help { Help }
 import ./views/homes { Homes }
 import ./views/inbox { Inbox }
@@ -28,7 +30,9 @@ view Page() {
       <span class="logo"><Icon name={icons.building_2}/></span>
       <hgroup>
         <h1>"New Reports, Open Repairs"</h1>
-        <p id="where">"{state.building.name} · {times.now_label()}"</p>
+        <p id="where">
+          {state.building.name} if state.is_practice { " (sample)" } " · {times.now_label()}"
+        </p>
       </hgroup>
       <tabs.Tabs
         id="screens"
@@ -44,7 +48,7 @@ view Page() {
       </tabs.Tabs>
       <Tools/>
     </header>
-    <main>
+    <main key={state.is_practice}>
       <tabs.Panel id="screens">
         match screen.tab {
           :reports => <Inbox/>
@@ -55,11 +59,14 @@ view Page() {
       </tabs.Panel>
     </main>
     match screen.form {
-      some(:new_report) => <ReportForm id={none}/>
-      some(:correction(id)) => <ReportForm id={id}/>
+      some(:new_report) => <ReportForm key={state.is_practice} id={none}/>
+      some(:correction(id)) => <ReportForm key={state.is_practice} id={id}/>
       some(:help) => <Help/>
+      some(:new_building) => <BuildingForm/>
+      some(:backups) => <Backups/>
       none => {}
     }
+    <dialog.ConfirmDialog/>
     <toasts.ToastList/>
     <tooltips.Tooltips/>
   </div>

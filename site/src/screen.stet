@@ -10,7 +10,7 @@ pub table Tab | label: Str {
   building    | "Building"
 }
 
-pub type Form = new_report | correction(ReportId) | help
+pub type Form = new_report | correction(ReportId) | help | new_building | backups
 
 pub var tab = Tab.reports
 pub var form: Form? = none
@@ -33,6 +33,12 @@ pub live home = if @picked_home is some(it) and state.building.homes.has(it) {
   it
 } else {
   Address { floor: 1, door: 1 }
+}
+
+// Forgets what was picked, when another building comes into use.
+pub fn start_over() {
+  (@tab, @form) = (:reports, none)
+  (@picked_report, @picked_job, @picked_home) = (none, none, none)
 }
 
 pub fn show_tab(chosen: Tab) { @tab = chosen }

@@ -1,5 +1,4 @@
 // What's saved in the browser. Other files can read it, and change it only through this one.
-import json { Json }
 import storage
 import extra/undo
 import widgets/toasts
@@ -7,22 +6,23 @@ import ./rules/access
 import ./rules/calls
 import ./rules/office { Change, Office }
 import ./rules/sample
+import ./rules/shelf { Shelf }
 import ./rules/summary
 
-data Saved is Json { sample: Office }
-
-var history = undo.History<Saved>.new(max_steps: 50)
+var history = undo.History<Shelf>.new(max_steps: 50)
 
 // Undoing past another tab's change would erase it.
 live store = storage.slot(
   "repairs-desk",
-  Saved { sample: sample.monday() },
+  Shelf { current: sample.monday() },
   on.outside_change: @history.clear(),
 )
 
 var real_time = Clock.now()
 
-pub live office = @store.value.sample
+pub live office = @store.value.current
+pub live put_away = @store.value.put_away
+pub live own_name = @store.value.own()?.building.name
 pub live building = @office.building
 pub live desk = @office.desk
 
@@ -41,7 +41,7 @@ pub live calls_owed = calls.owed(@building, @desk, @office.contacts)
 pub live can_undo = @history.can_undo()
 pub live can_redo = @history.can_redo()
 
-pub live is_practice = @office.practice_time is not none
+pub live is_practice = @office.is_practice()
 pub live now = @office.practice_time else @real_time
 
 // Practice time is the same everywhere. An empty name stands for the device's own zone.
@@ -62,7 +62,7 @@ pub fn apply(change: Change) -> ignorable Bool {
   moment = Clock.now()
   @real_time = moment
   before = copy @store.value
-  @store.change(saved => saved.sample.apply(change, moment)) catch _ {
+  @store.change(shelf => shelf.current.apply(change, moment)) catch _ {
     toasts.show("That has already been changed, perhaps in another tab.", kind: :warning)
     return false
   }
@@ -71,12 +71,18 @@ pub fn apply(change: Change) -> ignorable Bool {
   true
 }
 
+pub fn open(take chosen: Office) {
+  @real_time = Clock.now()
+  @history.record(@store.value)
+  @store.change(shelf => shelf.open(copy chosen))
+}
+
 pub fn undo_last() {
-  var saved = copy @store.value
-  if @history.undo(edit saved) { @store.set(saved) }
+  var shelf = copy @store.value
+  if @history.undo(edit shelf) { @store.set(shelf) }
 }
 
 pub fn redo_last() {
-  var saved = copy @store.value
-  if @history.redo(edit saved) { @store.set(saved) }
+  var shelf = copy @store.value
+  if @history.redo(edit shelf) { @store.set(shelf) }
 }

@@ -16,6 +16,8 @@ pub data Office is Json {
   practice_time: Moment? = none,
 }
 
+pub fn Office.is_practice(self) -> Bool { @practice_time is not none }
+
 pub type Change =
   | receive(Report)
   | correct(ReportId, Report)
@@ -35,6 +37,10 @@ pub fn Office.apply(edit self, change: Change, real_time: Moment) {
     id < @desk.entries.size
       and (@desk.entries[id].report == entry.report
         or (change is :correct(corrected, _) and corrected == id))
+  }
+
+  if change is :receive(report) | :correct(_, report) and not @building.homes.has(report.home) {
+    fail Stale {}
   }
 
   now = @practice_time else real_time
@@ -61,7 +67,7 @@ pub fn Office.apply(edit self, change: Change, real_time: Moment) {
   }
 
   // Each change takes a minute of practice time, so that a report can come after a repair.
-  if @practice_time is not none {
+  if @is_practice() {
     @practice_time = if change is :skip_to_morning {
       time.date(now).start_of_day() + 33h
     } else {

@@ -32,14 +32,25 @@ pub view Inbox() {
 }
 
 view AllSettled() {
+  on_jobs = state.desk.entries.size - state.waiting.size
+
   <article class="detail">
     <div class="all-done">
-      <Icon name={icons.circle_check_big}/>
-      <h2 id="subject" tabindex="-1">"Nothing left to settle"</h2>
-      <p id="tally">
-        "{(state.desk.entries.size - state.waiting.size).with_noun("report is", "reports are")} on jobs, "
-        "and {state.on_hold.size.with_noun("is", "are")} on hold."
-      </p>
+      if state.desk.entries.is_empty() {
+        <Icon name={icons.inbox}/>
+        <h2 id="subject" tabindex="-1">"No messages yet"</h2>
+        <button class="primary" on.click={screen.open_form(:new_report)}>
+          "Log the first one"
+        </button>
+      } else {
+        <Icon name={icons.circle_check_big}/>
+        <h2 id="subject" tabindex="-1">"Nothing left to settle"</h2>
+        <p id="tally">
+          "{on_jobs.with_noun("report is", "reports are")} on jobs, "
+          "and {state.on_hold.size.with_noun("is", "are")} on hold."
+        </p>
+        <button class="primary" on.click={screen.show_tab(:day_sheet)}>"See who to call"</button>
+      }
     </div>
   </article>
   <Cutaway scene={Scene { service: none }} on.pick={screen.show_home(value)}/>

@@ -2,6 +2,7 @@
 import icons { Icon }
 import ../screen
 import ../state
+import ./desk_menu { DeskMenu }
 
 pub view Tools() {
   <div class="tools">
@@ -22,6 +23,7 @@ pub view Tools() {
       icon={icons.circle_question_mark}
       on.click={screen.open_form(:help)}
     />
+    <DeskMenu/>
     <button on.click={screen.open_form(:new_report)}>
       <Icon name={icons.plus}/>"Log a message"
     </button>

@@ -1,0 +1,134 @@
+// The menu for starting a building, switching between it and the sample, and keeping backups.
+import browser
+import icons { Icon }
+import json
+import uploads
+import widgets/dialog
+import widgets/menus
+import widgets/toasts
+import ../rules/building { Building, Door, Floor }
+import ../rules/office { Office }
+import ../rules/sample
+import ../screen
+import ../state
+import ../times
+
+pub view DeskMenu() {
+  <menus.Menu class="ghost icon" aria-label="More">
+    view label() { <Icon name={icons.ellipsis}/> }
+    if state.is_practice {
+      <menus.MenuItem on.click={state.apply(:skip_to_morning)}>
+        "Skip to tomorrow morning"
+      </menus.MenuItem>
+      <menus.MenuItem on.click={start(sample.monday())}>"Start the sample over"</menus.MenuItem>
+    }
+    if state.put_away is some(other) {
+      <menus.MenuItem on.click={start(other)}>
+        if other.is_practice() { "Switch to the sample" } else { "Switch to {other.building.name}" }
+      </menus.MenuItem>
+    }
+    <menus.MenuItem on.click={screen.open_form(:new_building)}>
+      "Set up your own building…"
+    </menus.MenuItem>
+    <menus.MenuItem on.click={screen.open_form(:backups)}>"Backups…"</menus.MenuItem>
+  </menus.Menu>
+}
+
+fn start(take office: Office) {
+  state.open(office)
+  screen.start_over()
+}
+
+// Asks first if that would replace the clerk's own building.
+action start_if_sure(office: Office) {
+  skip if running
+
+  if not office.is_practice() and state.own_name is some(name) {
+    detail = "Its homes, reports and jobs will go. You can download a backup of them first."
+    if not await dialog.confirm(
+      "Replace {name}?",
+      detail: detail,
+      accept: "Replace",
+      is_destructive: true,
+    ) {
+      return
+    }
+  }
+
+  start(office)
+  if office.desk.entries.is_empty() { screen.show_tab(:building) }
+}
+
+pub view BuildingForm() {
+  var name = ""
+  var floors: Floor? = 4
+  var doors: Door? = 4
+
+  live plan: Building? = if @name.is_blank() {
+    none
+  } else if (@floors, @doors) is (some(high), some(wide)) {
+    Building(@name.trim(), high, wide)
+  } else {
+    none
+  }
+
+  <dialog.AlertDialog aria-label="Your own building" on.close={screen.close_form()}>
+    <h2>"Your own building"</h2>
+    <p>
+      "It starts with a water stack for each column of homes, a heating riser for each pair of columns and a circuit for each floor. You can then move any home to another line."
+    </p>
+    <form on.submit={if @plan is some(it) { start_if_sure(Office { building: it }) }}>
+      <label>"Name" <input autofocus maxlength="40" value={edit @name}/></label>
+      <div class="fields">
+        <label>
+          "Floors"
+          <input inputmode="numeric" value={edit @floors}/>
+          <small>"1 to {building.max_floors}"</small>
+        </label>
+        <label>
+          "Homes on each floor"
+          <input inputmode="numeric" value={edit @doors}/>
+          <small>"1 to {building.max_doors}"</small>
+        </label>
+      </div>
+      <footer>
+        <button type="button" on.click={screen.close_form()}>"Cancel"</button>
+        <button class="primary" disabled={@plan is none}>"Set it up"</button>
+      </footer>
+    </form>
+  </dialog.AlertDialog>
+}
+
+pub view Backups() {
+  <dialog.Dialog aria-label="Backups" on.close={screen.close_form()}>
+    <h2>"Backups"</h2>
+    <p>
+      "Everything is kept in this browser, and nowhere else. A backup of {state.building.name} has its tenants' names and numbers, so keep it safe."
+    </p>
+    <footer>
+      <button on.click={screen.close_form()}>"Close"</button>
+      <uploads.FileButton
+        accept=".json"
+        multiple={false}
+        on.files={for file in value { restore(file) }}
+      >
+        "Restore one"
+      </uploads.FileButton>
+      <button class="primary" on.click={download()}>"Download one"</button>
+    </footer>
+  </dialog.Dialog>
+}
+
+fn download() {
+  Files.download(File([json.encode(state.office)], "repairs-{times.day_of(state.now)}.json"))
+}
+
+action restore(file: File) {
+  skip if running
+
+  if await Files.read_text(file) is some(text) and json.try_decode<Office>(text) is some(office) {
+    start_if_sure(office)
+  } else {
+    toasts.show("That file isn't a backup from this page, so nothing has changed.", kind: :error)
+  }
+}

@@ -1,0 +1,94 @@
+import test_tabs { BrowserTab, css, open_tab, wait }
+import ../helpers { accept, go_to_calls, go_to_jobs, go_to_reports, log_message, unsettled }
+
+with test_tabs
+
+fn choose(tab: BrowserTab, item: Str) {
+  tab.click("More")
+  tab.click(item)
+}
+
+fn set_up(tab: BrowserTab, name: Str) {
+  choose(tab, "Set up your own building…")
+  tab.type("Name", name)
+  tab.type("Floors 1 to 12", "2")
+  tab.type("Homes on each floor 1 to 8", "3")
+  tab.click("Set it up")
+}
+
+fn is_at(tab: BrowserTab, name: Str) -> Bool { tab.texts(css("#where"))[0].starts_with("{name} ·") }
+
+test "a new building starts empty on every screen" {
+  tab = open_tab("/")
+  set_up(tab, "Birch House")
+  expect tab.texts(css(".room .number")) == ["1A", "1B", "1C", "2A", "2B", "2C"]
+  go_to_reports(tab)
+  expect tab.is_visible("No messages yet")
+  go_to_jobs(tab)
+  expect tab.is_visible("No jobs yet")
+  go_to_calls(tab)
+  expect tab.is_visible("No open job needs anyone let in.")
+}
+
+test "a building needs a name and a size that can be drawn" {
+  tab = open_tab("/")
+  choose(tab, "Set up your own building…")
+  expect tab.is_disabled("Set it up")
+  tab.type("Name", "Tower")
+  expect not tab.is_disabled("Set it up")
+  tab.type("Floors 1 to 12", "13")
+  expect tab.is_disabled("Set it up")
+}
+
+test "the clerk's building runs on the real clock, and outlasts a visit to the sample" {
+  tab = open_tab("/")
+  set_up(tab, "Birch House")
+  log_message(tab, "No power in 2C")
+  wait(239m)
+  expect tab.count(css(".overdue")) == 0
+  wait(2m)
+  expect tab.count(css(".rail .overdue")) == 1
+  choose(tab, "Switch to the sample")
+  choose(tab, "Start the sample over")
+  expect unsettled(tab).size == 8
+  choose(tab, "Switch to Birch House")
+  expect unsettled(tab) == ["2C No power"]
+}
+
+test "the clerk's building is only replaced after a question, and Undo brings it back" {
+  tab = open_tab("/")
+  set_up(tab, "Birch House")
+  set_up(tab, "Cedar House")
+  tab.click(css("dialog.confirm button", text: "Cancel"))
+  expect is_at(tab, "Birch House")
+  tab.click("Set it up")
+  tab.click("Replace")
+  expect is_at(tab, "Cedar House")
+  tab.click("Undo")
+  expect is_at(tab, "Birch House")
+}
+
+test "reports that are left until tomorrow fall overdue" {
+  tab = open_tab("/")
+  choose(tab, "Skip to tomorrow morning")
+  expect tab.texts(css("#where")) == ["Alder Court (sample) · Tuesday, Jan 12, 9:00 AM"]
+  expect tab.count(css(".rail .overdue")) == 4
+}
+
+test "a backup restores the desk in another browser, and any other file changes nothing" {
+  tab = open_tab("/")
+  accept(tab, ["2B No heat"])
+  choose(tab, "Backups…")
+  tab.click("Download one")
+  backup = tab.downloads()[0]
+  expect backup.name == "repairs-2027-01-11.json"
+
+  other = open_tab("/", browser: "laptop")
+  other.add_file("backup.json", "application/json", backup.body)
+  other.add_file("other.json", "application/json", `{"building": 7}`.bytes)
+  choose(other, "Backups…")
+  other.type(css("input[type=file]"), "other.json")
+  expect other.is_visible("That file isn't a backup from this page, so nothing has changed.")
+  other.type(css("input[type=file]"), "backup.json")
+  expect other.texts(css(".count")) == ["5", "4", "4"]
+}
