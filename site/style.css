@@ -70,6 +70,9 @@ body { background: var(--paper) }
 .logo { background: var(--primary); color: var(--primary-foreground) }
 .tile { background: color-mix(in srgb, var(--tint) 14%, transparent); color: var(--tint) }
 
+/* Notices go under the list, where they don't cover the drawing. */
+.toasts { --toasts-inset: auto auto 0.75rem 0.75rem; width: 16rem }
+
 /* A workspace has a list, the item that's picked from it, and the drawing. */
 
 .workspace {
@@ -121,8 +124,9 @@ body { background: var(--paper) }
   border-inline: 1px solid var(--border);
 }
 
-.detail h2 { font: 700 1.6rem / 1.15 var(--font-heading) }
+.detail h2 { margin: 0; font: 700 1.6rem / 1.15 var(--font-heading) }
 .detail p { margin: 0 }
+.detail h3 { margin: 0.4rem 0 -0.5rem }
 .facts { display: flex; flex-wrap: wrap; align-items: center; gap: 0.5rem; padding-top: 0.4rem }
 
 .message { margin: 0; padding: 0.1rem 0 0.1rem 0.8rem; border-left: 3px solid var(--border) }
@@ -162,4 +166,35 @@ body { background: var(--paper) }
 
 @media screen and (min-width: 1100px) {
   .desk { height: 100dvh }
+}
+
+/* On a narrower screen the list becomes a strip that scrolls sideways, above the rest. */
+@media (max-width: 1099px) {
+  .top { padding: 0.7rem 1rem 0 }
+  .top hgroup { flex: 1; min-width: 0 }
+  .top [role="tablist"] { order: 1; flex: 1 0 100%; min-height: 2.6rem; margin: 0 0 -1px }
+  .workspace { grid-template-columns: repeat(2, minmax(0, 1fr)); height: auto }
+  .rail { grid-column: 1 / -1; display: flex; align-items: center; overflow-x: auto; padding: 0.5rem }
+  .rail h2 { flex: none; padding: 0 0.3rem; writing-mode: vertical-rl; rotate: 180deg }
+  .rail ul { display: flex }
+  .rail-row { white-space: nowrap }
+  .rail-row .tags { flex-wrap: nowrap }
+  .rail-row, .rail-row.compact { grid-template-columns: auto auto }
+  .detail { border-block: 1px solid var(--border); border-inline-start: 0 }
+}
+
+@media (max-width: 759px) {
+  .logo { display: none }
+  .top hgroup { flex-basis: 100% }
+  .top [role="tablist"] { justify-content: space-between; gap: 0.4rem }
+  .top [role="tab"] { gap: 0.25rem; font-size: 0.8rem }
+  .tools { flex: 1 }
+  .tools > :last-child { margin-inline-start: auto }
+  .workspace { grid-template-columns: minmax(0, 1fr) }
+  .detail { padding-inline: 1rem; border-inline: 0 }
+}
+
+@media print {
+  body { background: none }
+  .tools, .top [role="tablist"] { display: none }
 }

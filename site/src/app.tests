@@ -1,4 +1,5 @@
 import test_tabs { css, open_tab }
+import ./helpers { accept }
 
 with test_tabs
 
@@ -26,4 +27,17 @@ test "picking a report shows its message" {
   expect tab.texts(css(".detail h2")) == ["No heat in 2B"]
   tab.click(css(".rail-row strong", text: "3B Wet ceiling"))
   expect tab.texts(css(".message figcaption")) == ["Nadia Haddad, today 6:50 AM"]
+}
+
+test "every screen fits a phone, and the row that's picked is in view" {
+  tab = open_tab("/")
+  tab.resize(390, 800)
+  tab.click("Apartment 5A")
+  expect 0.0 <= tab.bounding_box(css("#picked")).x < 300.0
+  accept(tab, ["2B No heat"])
+  for position in 1..=4 {
+    tab.click(css("[role=tab]:nth-of-type({position})"))
+    expect not tab.overflows_horizontally(css("html"))
+    expect not tab.overflows_horizontally(css("[role=tablist]"))
+  }
 }

@@ -12,7 +12,8 @@
 }
 
 .frame { width: 100%; height: 100%; min-height: 0 }
-.drawing { width: 100%; height: 100%; font-family: var(--font-sans); user-select: none }
+/* The padding keeps the zoom buttons off the cellar. */
+.drawing { box-sizing: border-box; width: 100%; height: 100%; padding-bottom: 2.25rem; font-family: var(--font-sans); user-select: none }
 .overlay { pointer-events: none }
 
 .earth { fill: light-dark(#e3d9c6, #24211d) }
@@ -73,3 +74,7 @@ polyline { fill: none; stroke-linejoin: round; stroke-linecap: round }
 
 @keyframes toward-cause { to { stroke-dashoffset: 12 } }
 @keyframes pulse { from { stroke-width: 4; opacity: 0.6 } to { stroke-width: 24; opacity: 0 } }
+
+@media (max-width: 1099px) {
+  .cutaway { height: min(44rem, 145vw); padding-inline: 0.25rem }
+}

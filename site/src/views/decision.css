@@ -13,7 +13,7 @@
 .option.chosen { border-color: var(--primary); box-shadow: 0 0 0 1px var(--primary); padding-bottom: 0.8rem }
 .option > label { display: flex; align-items: center; gap: 0.55rem; cursor: pointer }
 .option > label input { flex: none }
-.option > label strong { flex: 1; line-height: 1.25 }
+.option > label strong { flex: 1; line-height: 1.25; text-wrap: balance }
 
 .members { display: grid; gap: 0.3rem }
 .members:empty { display: none }

@@ -16,7 +16,8 @@ test "three cold apartments become one job, which is due when the first of them 
     "Wider job: Heating fault at the boiler",
   ]
   expect why(tab) == "Riser 2 serves 2B, 4D and 5C. One fault there would explain each report."
-  expect outcome_shown(tab) == ["Urgent", "due today 7:20 PM", "2B, 4D, 5C and 5D"]
+  expect outcome_shown(tab)
+    == ["Urgent", "due today 7:20 PM", "2B, 4D, 5C and 5D (5D has the riser's air vent)"]
   tab.click("Open job 105 for 3 reports")
   expect unsettled(tab).size == 5 and not unsettled(tab).any(title => title.contains("No heat"))
   expect tab.is_focused(css("#subject"))
@@ -44,14 +45,16 @@ test "a duplicate leaves its job as it was" {
   tab = open_tab("/")
   pick(tab, "1A Slow drain")
   expect why(tab).starts_with("1A first reported this Wed Jan 6, 8:30 AM.")
-  expect outcome_shown(tab) == ["Routine", "due Wed Jan 13, 8:30 AM", "1A and 3A"]
+  expect outcome_shown(tab)
+    == ["Routine", "due Wed Jan 13, 8:30 AM", "1A and 3A (1A has the stack's valve)"]
 }
 
 test "a report that's unticked stays waiting, and is then offered the new job" {
   tab = open_tab("/")
   pick(tab, "4D No heat")
   tab.click("With 2B: no heat, yesterday 7:20 PM")
-  expect outcome_shown(tab) == ["Urgent", "due today 10:05 PM", "4D, 5C and 5D"]
+  expect outcome_shown(tab)
+    == ["Urgent", "due today 10:05 PM", "4D, 5C and 5D (5D has the riser's air vent)"]
   expect drawn_for(tab, ".trail") == "4D 5C"
   tab.click("Open job 105 for 2 reports")
   expect tab.texts(css(".option.chosen strong")) == ["Job 105: Heating fault on Riser 2"]

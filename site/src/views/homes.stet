@@ -5,6 +5,7 @@ import ../screen
 import ../state
 import ../times
 import ./cutaway { Cutaway, Scene }
+import ./parts { RailRow }
 
 pub view Homes() {
   // The drawing turns to whichever service was last changed.
@@ -63,18 +64,12 @@ pub view Homes() {
 fn save(address: Address, home: Home) { state.apply(:set_home(address, home)) }
 
 view HomeRow(address: Address, home: Home) {
-  <li>
-    <button
-      class="plain rail-row compact"
-      aria-current={screen.home == address}
-      on.click={screen.show_home(address)}
-    >
-      <strong>{address.label()}</strong>
-      <span class.muted={home.tenant.is_empty()}>
-        if home.tenant.is_empty() { "No name yet" } else { "{home.tenant}" }
-      </span>
-    </button>
-  </li>
+  <RailRow is_picked={screen.home == address} is_compact on.pick={screen.show_home(address)}>
+    <strong>{address.label()}</strong>
+    <span class.muted={home.tenant.is_empty()}>
+      if home.tenant.is_empty() { "No name yet" } else { "{home.tenant}" }
+    </span>
+  </RailRow>
 }
 
 view LineField(address: Address, service: Service, on.line: Line?) {

@@ -6,7 +6,7 @@ import ../screen
 import ../state
 import ./cutaway { Cutaway, Scene }
 import ./decision { Decision }
-import ./parts { Deadline, KindBadge, SymptomIcon, UrgencyBadge }
+import ./parts { Deadline, KindBadge, RailRow, SymptomIcon, UrgencyBadge }
 
 pub view Inbox() {
   <div class="workspace">
@@ -63,25 +63,19 @@ view ReportRow(id: ReportId) {
   report = entry.report
   title = "{report.home.label()} {report.symptom.label}"
 
-  <li>
-    <button
-      class="plain rail-row"
-      aria-current={screen.report == id}
-      on.click={screen.show_report(id)}
-    >
-      <SymptomIcon symptom={report.symptom}/>
-      <strong>{title}</strong>
-      <small><Deadline due={report.due()}/></small>
-      <span class="tags">
-        if entry.place is :held(reason) {
-          <span class="badge">{reason.label}</span>
-        } else if @best is some(best) {
-          <KindBadge kind={best.kind}/>
-        } else {
-          <span class="badge">"Needs a call"</span>
-        }
-        if report.urgency != :routine { <UrgencyBadge urgency={report.urgency}/> }
-      </span>
-    </button>
-  </li>
+  <RailRow is_picked={screen.report == id} on.pick={screen.show_report(id)}>
+    <SymptomIcon symptom={report.symptom}/>
+    <strong>{title}</strong>
+    <small><Deadline due={report.due()}/></small>
+    <span class="tags">
+      if entry.place is :held(reason) {
+        <span class="badge">{reason.label}</span>
+      } else if @best is some(best) {
+        <KindBadge kind={best.kind}/>
+      } else {
+        <span class="badge">"Needs a call"</span>
+      }
+      if report.urgency != :routine { <UrgencyBadge urgency={report.urgency}/> }
+    </span>
+  </RailRow>
 }

@@ -1,6 +1,5 @@
 .tile { font-size: 0.8rem; font-weight: 700 }
 .said { font: italic 0.98rem / 1.3 var(--font-heading); overflow-wrap: anywhere }
-.detail .eyebrow { margin-bottom: -0.6rem }
 
 .finish {
   display: flex;

@@ -9,7 +9,7 @@ import ../screen
 import ../state
 import ../times
 import ./cutaway { Cutaway, Scene }
-import ./parts { Deadline, UrgencyBadge }
+import ./parts { Deadline, RailRow, UrgencyBadge }
 
 pub view Jobs() {
   <div class="workspace">
@@ -48,24 +48,18 @@ fn scene_of(job: Summary) -> Scene {
 }
 
 view JobRow(job: Summary) {
-  <li>
-    <button
-      class="plain rail-row"
-      aria-current={screen.job?.id == job.id}
-      on.click={screen.show_job(job.id)}
-    >
-      <span class="tile" data-service={job.job.fault.service}>{job_number(job.id)}</span>
-      <strong>{wording.job_title(job.job.fault, job.job.part)}</strong>
-      <small><Progress job={job}/></small>
-      <span class="tags">
-        <span class="badge">{job.reports.size.with_noun("report", "reports")}</span>
-        if job.job.repair is none {
-          if job.urgency != :routine { <UrgencyBadge urgency={job.urgency}/> }
-          if not job.job.failed.is_empty() { <span class="badge danger">"Reopened"</span> }
-        }
-      </span>
-    </button>
-  </li>
+  <RailRow is_picked={screen.job?.id == job.id} on.pick={screen.show_job(job.id)}>
+    <span class="tile" data-service={job.job.fault.service}>{job_number(job.id)}</span>
+    <strong>{wording.job_title(job.job.fault, job.job.part)}</strong>
+    <small><Progress job={job}/></small>
+    <span class="tags">
+      <span class="badge">{job.reports.size.with_noun("report", "reports")}</span>
+      if job.job.repair is none {
+        if job.urgency != :routine { <UrgencyBadge urgency={job.urgency}/> }
+        if not job.job.failed.is_empty() { <span class="badge danger">"Reopened"</span> }
+      }
+    </span>
+  </RailRow>
 }
 
 view Progress(job: Summary) {

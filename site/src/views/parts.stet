@@ -46,3 +46,24 @@ pub view Deadline(due: Moment) {
 pub view KindBadge(kind: Kind) {
   <span class="badge kind" data-kind={kind}>{kind.label}</span>
 }
+
+// A row of the list at the side. The one that's picked is kept in view.
+pub view RailRow(is_picked: Bool, is_compact: Bool = false, on.pick, children: view()) {
+  task stay_in_view {
+    run while is_picked
+
+    await next_draw()
+    Window.scroll_into_view("picked")
+  }
+
+  <li id={if is_picked { "picked" } else { none }}>
+    <button
+      class="plain rail-row"
+      class.compact={is_compact}
+      aria-current={is_picked}
+      on.click={on.pick()}
+    >
+      children()
+    </button>
+  </li>
+}

@@ -34,7 +34,11 @@ pub view Settle(plan: Plan) {
     </dd>
     <dt>"Access"</dt>
     <dd>
-      if result.access.is_empty() { "None needed" } else { {wording.homes(result.access)} }
+      homes = result.visits.map(visit => visit.home)
+      if homes.is_empty() { "None needed" } else { "{wording.homes(homes)}" }
+      if result.visits.first_where(visit => visit.need is :vent | :shutoff) is some(visit) {
+        <small>" ({visit.home.label()} {visit.need.label.lower_ascii()})"</small>
+      }
     </dd>
   </dl>
   <button id="settle" class="primary" on.click={settle(plan, result)}>
@@ -62,7 +66,7 @@ fn settle(plan: Plan, result: Outcome) {
   homes = wording.homes(plan.reports.map(id => state.desk.entries[id].report.home))
   notice = "Put {homes} on job {job_number(result.after.id)}."
   if state.apply(:join(plan)) {
-    toasts.show(notice, kind: :success)
+    toasts.show(notice, kind: :success, duration: 3s)
     screen.show_next_report()
   }
 }
