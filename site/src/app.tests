@@ -41,3 +41,16 @@ test "every screen fits a phone, and the row that's picked is in view" {
     expect not tab.overflows_horizontally(css("[role=tablist]"))
   }
 }
+
+test "saved data that can't be read gives the sample, and is kept aside" {
+  tab = open_tab("/")
+  tab.store(:local, "repairs-desk", `{"current": 3}`)
+  tab.reload()
+  accept(tab, ["2B No heat"])
+  expect tab.stored(:local, "repairs-desk.unread") == `{"current": 3}`
+}
+
+test "no order of clicks and keys breaks the page" {
+  set_time_limit(120s)
+  open_tab("/").run_random_steps(150)
+}

@@ -119,6 +119,10 @@ pub fn Desk.join(edit self, plan: Plan) -> ignorable JobId {
 
   claim if succeeds { result == (plan.jobs.first() else old @jobs.size) }
 
+  claim if succeeds {
+    @jobs[result].fault == plan.fault and @jobs[result].part == plan.part
+  }
+
   // A complaint is never buried in a repair that was finished before it came in.
   claim if succeeds and @jobs[result].repair is some(repair) {
     every id in plan.reports { @entries[id].report.received <= repair.at }
@@ -127,7 +131,7 @@ pub fn Desk.join(edit self, plan: Plan) -> ignorable JobId {
   if not @accepts(plan) { fail Stale {} }
   target = plan.jobs.first() else @jobs.size
   if plan.jobs.is_empty() { @jobs.push(Job { fault: plan.fault, part: plan.part }) }
-  @jobs[target].part = plan.part
+  (@jobs[target].fault, @jobs[target].part) = (plan.fault, plan.part)
   if @jobs[target].repair is some(repair)
       and plan.reports.any(id => @entries[id].report.received > repair.at) {
     @jobs[target].reopen()

@@ -46,3 +46,9 @@ pub data Report is Json {
 
 // The clock starts when the message comes in, and not when the clerk gets to it.
 pub fn Report.due(self) -> Moment { @received + @urgency.allowed }
+
+// The order of the cases, which is how urgencies are compared, agrees with the time that they
+// allow.
+claim every one: Urgency {
+  every other: Urgency { (Int(one) > Int(other)) == (one.allowed < other.allowed) }
+}

@@ -149,3 +149,12 @@ test "two waiting homes with a part in common are offered one job" (steps: List<
     }
   }
 }
+
+test "a job that's widened takes on the fault that its reports point to" {
+  var desk =
+    desk_with([complaint("1A", :other), complaint("1A", :no_heat), complaint("2A", :no_heat)])
+  join(edit desk, [0, 1], :inside(at("1A")))
+  desk.return_to_inbox(0)
+  desk.join(suggestions(block(), desk, 2)[0].plan)
+  expect (desk.jobs[0].fault, desk.jobs[0].part) == (:heat, west)
+}

@@ -1,5 +1,5 @@
 // Follows a complaint back through the building, to the parts that could be causing it.
-import ./building { Address, Building, Part }
+import ./building { Address, Building, Line, Part, Service }
 import ./report { Report }
 
 // What it means for the model to connect a part to a complaint. Water comes down, so a wet ceiling
@@ -55,4 +55,23 @@ pub fn could_cause(building: Building, part: Part, report: Report) -> Bool {
   claim result == connects(building, part, report)
 
   suspects(building, report).has(part)
+}
+
+// Two homes are only ever linked by something that they really have in common.
+pub proof fn links_are_real(building: Building, part: Part, one: Report, other: Report) {
+  require one.home != other.home
+  require could_cause(building, part, one) and could_cause(building, part, other)
+  claim match part {
+    :inside(_) =>
+      one.home.door == other.home.door and (one.home.floor - other.home.floor).abs() == 1
+    :line(service, line) =>
+      is_on(building, one, service, line) and is_on(building, other, service, line)
+    :source(service) => building.line_of(one.home, service) is not none
+      and building.line_of(other.home, service) is not none
+    :roof => one.home.floor >= building.floors and other.home.floor >= building.floors
+  }
+}
+
+spec fn is_on(building: Building, report: Report, service: Service, line: Line) -> Bool {
+  origin(building, report) is some(home) and building.line_of(home, service) == line
 }

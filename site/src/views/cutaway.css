@@ -73,7 +73,7 @@ polyline { fill: none; stroke-linejoin: round; stroke-linecap: round }
 }
 
 @keyframes toward-cause { to { stroke-dashoffset: 12 } }
-@keyframes pulse { from { stroke-width: 4; opacity: 0.6 } to { stroke-width: 24; opacity: 0 } }
+@keyframes pulse { from { transform: scale(0.9); opacity: 0.6 } to { transform: scale(1.35); opacity: 0 } }
 
 @media (max-width: 1099px) {
   .cutaway { height: min(44rem, 145vw); padding-inline: 0.25rem }
