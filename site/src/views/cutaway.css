@@ -31,49 +31,12 @@
 .number { font-size: 16px; font-weight: 700; fill: var(--foreground) }
 .surname { font-size: 12px; fill: var(--muted-foreground) }
 
-polyline { fill: none; stroke-linejoin: round; stroke-linecap: round }
-.pipe { stroke: var(--pipe); stroke-width: 2.5 }
-.pipe.lit { stroke: var(--tint) }
-.trail { stroke: var(--tint); stroke-width: 7 }
-.flow-dots { stroke: var(--room); stroke-width: 3; stroke-dasharray: 0.1 11.9 }
-
-.drips ellipse { fill: var(--water) }
-.drips path { stroke: var(--water); stroke-width: 4; stroke-linecap: round; stroke-dasharray: 1 11 }
-
-.fixture { color: var(--muted-foreground) }
-.fixture circle, .plate rect { fill: var(--room); stroke: var(--pipe); stroke-width: 1.5 }
-.fixture text { font-size: 11px; font-style: italic; text-anchor: middle; fill: var(--muted-foreground) }
-.plate text { font-size: 12px; font-weight: 600; text-anchor: middle; fill: var(--foreground) }
-
-.cause { color: var(--room) }
-.cause circle, .cause rect { fill: var(--tint); stroke: var(--tint) }
-.plate.cause text { fill: var(--room) }
-.cause .pulse { stroke-width: 12; opacity: 0.25 }
-
-.report { --tint: var(--muted-foreground); color: var(--room) }
-.report[data-service="water"] { --tint: var(--water) }
-.report[data-service="heating"] { --tint: var(--heating) }
-.report[data-service="wiring"] { --tint: var(--wiring) }
-.report circle { fill: var(--tint); stroke: var(--room); stroke-width: 2 }
-.faint { opacity: 0.45 }
-.job rect { fill: var(--foreground) }
-.job text { font-size: 11px; font-weight: 600; fill: var(--room) }
-
 .legend { display: flex; flex-wrap: wrap; gap: 0.2rem 1.1rem; margin: 0; padding: 0; list-style: none }
 .legend li { display: flex; align-items: center; gap: 0.4rem; margin: 0; font-size: 0.8rem; color: var(--muted-foreground) }
 .legend i { height: 0.7rem; width: 1.2rem; border-radius: 1rem; background: var(--tint) }
 .legend .key-report { width: 0.7rem }
 .legend .key-job { border-radius: 2px; background: var(--foreground) }
 .legend .key-cause { box-shadow: 0 0 0 3px color-mix(in srgb, var(--tint) 25%, transparent) }
-
-@media (prefers-reduced-motion: no-preference) {
-  .flow-dots { animation: toward-cause 0.9s linear infinite }
-  .drips path { animation: toward-cause 0.9s linear infinite reverse }
-  .cause .pulse { animation: pulse 1.8s ease-out infinite }
-}
-
-@keyframes toward-cause { to { stroke-dashoffset: 12 } }
-@keyframes pulse { from { transform: scale(0.9); opacity: 0.6 } to { transform: scale(1.35); opacity: 0 } }
 
 @media (max-width: 1099px) {
   .cutaway { height: min(44rem, 145vw); padding-inline: 0.25rem }

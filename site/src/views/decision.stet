@@ -8,9 +8,10 @@ import ../screen
 import ../state
 import ../times
 import ./alternatives { Alternatives, HoldNotice }
-import ./cutaway { Cutaway, Scene }
+import ./cutaway { Cutaway }
 import ./parts { Deadline, KindBadge, UrgencyBadge }
 import ./reasons
+import ./scene { Scene }
 import ./settle { Settle }
 
 // Give this a key for the report, so that no choice is carried over to the next one.

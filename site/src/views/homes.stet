@@ -4,8 +4,9 @@ import ../rules/wording { job_number }
 import ../screen
 import ../state
 import ../times
-import ./cutaway { Cutaway, Scene }
+import ./cutaway { Cutaway }
 import ./parts { RailRow }
+import ./scene { Scene }
 
 pub view Homes() {
   // The drawing turns to whichever service was last changed.

@@ -4,9 +4,10 @@ import ../rules/desk { ReportId }
 import ../rules/suggest
 import ../screen
 import ../state
-import ./cutaway { Cutaway, Scene }
+import ./cutaway { Cutaway }
 import ./decision { Decision }
 import ./parts { Deadline, KindBadge, RailRow, SymptomIcon, UrgencyBadge }
+import ./scene { Scene }
 
 pub view Inbox() {
   <div class="workspace">

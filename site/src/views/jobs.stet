@@ -8,8 +8,9 @@ import ../rules/wording { job_number }
 import ../screen
 import ../state
 import ../times
-import ./cutaway { Cutaway, Scene }
+import ./cutaway { Cutaway }
 import ./parts { Deadline, RailRow, UrgencyBadge }
+import ./scene { Scene }
 
 pub view Jobs() {
   <div class="workspace">
