@@ -86,3 +86,34 @@ test "what's settled survives a reload, and reaches another tab" {
   tab.reload()
   expect unsettled(tab).size == 4 and unsettled(other) == unsettled(tab)
 }
+
+test "two jobs in single homes are merged when a third home on their riser goes cold" {
+  tab = open_tab("/")
+  for home in ["2B", "4D"] {
+    pick(tab, "{home} No heat")
+    tab.click("New job: Heating fault in {home}")
+    tab.click(css("#settle"))
+  }
+
+  pick(tab, "5C No heat")
+  tab.click("With job 105: Heating fault in 2B")
+  expect tab.is_visible("Widen job 106") and outcome_shown(tab)[1] == "due today 10:05 PM"
+
+  // Coming back to an option ticks everything in it again.
+  tab.click("New job: Heating fault in 5C")
+  tab.click("Wider job: Heating fault on Riser 2")
+  expect outcome_shown(tab)[1] == "due today 7:20 PM"
+  tab.click("Merge into job 105")
+  expect tab.texts(css(".count"))[1] == "4"
+    and drawn_for(tab, ".markers:has(.job)").contains("4D 5C")
+}
+
+test "a correction drops a choice that was made for the report as it was" {
+  tab = open_tab("/")
+  tab.click("Choose a job")
+  tab.click(css("[role=menuitem]", text: "New job: Heating fault in 2B"))
+  tab.click("Correct")
+  tab.type("Apartment", "2C Ivan Petrov")
+  tab.click("Save report")
+  expect why(tab).starts_with("Riser 2 serves 2C, 4D and 5C.")
+}

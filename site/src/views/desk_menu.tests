@@ -1,4 +1,4 @@
-import test_tabs { BrowserTab, css, open_tab, wait }
+import test_tabs { BrowserTab, css, open_blank_tab, open_tab, wait }
 import ../helpers { accept, go_to_calls, go_to_jobs, go_to_reports, log_message, unsettled }
 
 with test_tabs
@@ -91,4 +91,20 @@ test "a backup restores the desk in another browser, and any other file changes 
   expect other.is_visible("That file isn't a backup from this page, so nothing has changed.")
   other.type(css("input[type=file]"), "backup.json")
   expect other.texts(css(".count")) == ["5", "4", "4"]
+}
+
+test "the clerk's building keeps local time, and the sample is the same everywhere" {
+  tab = open_blank_tab()
+  tab.set_time_zone("Asia/Tokyo")
+  tab.visit("/")
+  expect tab.texts(css("#where")) == ["Alder Court (sample) · Monday, Jan 11, 9:00 AM"]
+  set_up(tab, "Birch House")
+
+  // The tests' clock starts at 9:00 in the morning, UTC.
+  tab.click("Log a message")
+  expect tab.value("Received at") == "18:00"
+  tab.type("What the tenant said", "No power in 2C")
+  tab.type("Received at", "17:30")
+  tab.click("Save report")
+  expect tab.texts(css(".facts .deadline")) == ["due today 9:30 PM"]
 }

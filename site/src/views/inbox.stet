@@ -25,7 +25,7 @@ pub view Inbox() {
       }
     </nav>
     if screen.report is some(id) and state.desk.entries.get(id) is some(entry) {
-      <Decision key={id} id={id} entry={entry}/>
+      <Decision key={(id, entry.report)} id={id} entry={entry}/>
     } else {
       <AllSettled/>
     }
