@@ -158,3 +158,17 @@ test "a job that's widened takes on the fault that its reports point to" {
   desk.join(suggestions(block(), desk, 2)[0].plan)
   expect (desk.jobs[0].fault, desk.jobs[0].part) == (:heat, west)
 }
+
+test "a boiler repair is blamed when a home that it was meant to warm is cold again" {
+  var desk = cold(["2C"])
+  join(edit desk, [0], boiler)
+  desk.finish(0, Repair { at: hour(10) })
+  desk.receive(complaint("2C", :no_heat, hours: 20))
+  expect kinds(desk, 1) == [:failed_fix, :separate]
+}
+
+test "a new symptom from the same home isn't called a duplicate" {
+  var desk = desk_with([complaint("2C", :flicker), complaint("2C", :sparks)])
+  join(edit desk, [0], :inside(at("2C")))
+  expect kinds(desk, 1) == [:known_fault]
+}

@@ -45,3 +45,12 @@ test "once Monday is settled, every report is on a job or on hold" {
   expect tab.texts(css("#tally")) == ["13 reports are on jobs, and 1 is on hold."]
   expect tab.texts(css("#on-hold strong")) == ["5A Not clear yet"]
 }
+
+test "a finished job can be chosen by hand for a home that was part of it" {
+  tab = open_tab("/")
+  pick(tab, "2D Dead outlet")
+  tab.click("Choose a job")
+  tab.click("Job 101: Wiring fault on Circuit 2 (finished)")
+  expect tab.texts(css(".option.chosen .badge")) == ["Your choice"]
+  expect tab.is_visible("Reopen job 101") and tab.count(css(".why")) == 0
+}

@@ -74,3 +74,14 @@ test "a complaint just after a repair is a failed repair" {
   log_message(tab, "The drain in 3A is still slow.")
   expect tab.texts(css(".option.chosen .badge")) == ["Failed repair"]
 }
+
+test "an urgency that the clerk has raised survives a later correction" {
+  tab = open_tab("/")
+  tab.click("Correct")
+  tab.type("Urgency", "Emergency: within 4 hours")
+  tab.click("Save report")
+  tab.click("Correct")
+  tab.type("What the tenant said", "Still cold.")
+  tab.click("Save report")
+  expect tab.texts(css(".facts > *")) == ["Emergency", "overdue since yesterday 11:20 PM"]
+}
