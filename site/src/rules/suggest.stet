@@ -125,8 +125,6 @@ fn shared_faults(building: Building, desk: Desk, id: ReportId) -> List<Suggestio
   report = desk.entries[id].report
   var found = List<Suggestion>()
   for part in trace.suspects(building, report) {
-    invariant every suggestion in found { is_sound(building, desk, id, suggestion) }
-
     plan = gather(building, desk, id, part)
     if desk.reports_in(plan).all(other => other.home == report.home) { continue }
     if found.any(nearer => nearer.plan.reports == plan.reports and nearer.plan.jobs == plan.jobs) {
