@@ -1,5 +1,5 @@
-import test_tabs { css, open_tab }
-import ../helpers { accept, go_to_jobs, log_message, pick, unsettled }
+import test_tabs { BrowserTab, css, open_tab }
+import ../helpers { accept, go_to_jobs, go_to_reports, log_message, pick, unsettled }
 
 with test_tabs
 
@@ -84,4 +84,102 @@ test "an urgency that the clerk has raised survives a later correction" {
   tab.type("What the tenant said", "Still cold.")
   tab.click("Save report")
   expect tab.texts(css(".facts > *")) == ["Emergency", "overdue since yesterday 11:20 PM"]
+}
+
+fn filled_in(tab: BrowserTab) -> List<Text> {
+  [tab.value("Apartment"), tab.value("Problem"), tab.value("Urgency")]
+}
+
+fn facts(tab: BrowserTab) -> List<Text> { tab.texts(css(".facts > *")) }
+
+fn correct(tab: BrowserTab, field: Str, choice: Str) {
+  tab.click("Correct")
+  tab.type(field, choice)
+  tab.click("Save report")
+}
+
+test "a burst pipe isn't saved until the clerk says how urgent it is" {
+  tab = open_tab("/")
+  message = "4B: a pipe has burst and the kitchen is flooding"
+  log_message(tab, message)
+  expect tab.texts(css("dialog [role=alert]")) == ["Choose how urgent this is."]
+  expect filled_in(tab) == ["4B", "leak", ""] and tab.value("What the tenant said") == message
+  expect tab.texts(css("[role=tab]"))[0] == "Reports 8"
+  tab.type("Urgency", "Emergency: within 4 hours")
+  tab.click("Save report")
+  expect facts(tab) == ["Emergency", "due today 1:00 PM"]
+  tab.click("Add to job 103")
+  go_to_jobs(tab)
+  expect facts(tab) == ["Job 103", "Emergency", "due today 1:00 PM"]
+}
+
+test "a smell of gas gets no urgency, and the one that the clerk chooses stays" {
+  tab = open_tab("/")
+  log_message(tab, "3C: I can smell gas in the kitchen")
+  expect tab.texts(css("dialog [role=alert]")) == ["Choose how urgent this is."]
+  expect filled_in(tab) == ["3C", "unclear", ""]
+  tab.type("Urgency", "Routine: within 7 days")
+  tab.type("What the tenant said", "1B: my sink drains slowly")
+  tab.click("Save report")
+  expect tab.texts(css("#subject")) == ["Slow drain in 1B"]
+  expect facts(tab) == ["Routine", "due Mon Jan 18, 9:00 AM"]
+}
+
+test "water on an outlet isn't filed as Routine" {
+  tab = open_tab("/")
+  log_message(tab, "1D: water is dripping from the ceiling onto the outlet")
+  expect tab.texts(css("dialog [role=alert]")) == ["Choose how urgent this is."]
+  expect unsettled(tab).size == 8
+}
+
+test "the urgency follows the problem, and is empty where that's usually Routine" {
+  tab = open_tab("/")
+  tab.click("Log a message")
+  tab.type("What the tenant said", "2C: our radiators are cold")
+  expect filled_in(tab) == ["2C", "no_heat", "urgent"]
+  tab.type("Problem", "Dead outlet")
+  expect tab.value("Urgency") == ""
+  tab.type("Problem", "No heat")
+  expect tab.value("Urgency") == "urgent"
+  tab.click("Save report")
+  expect facts(tab) == ["Urgent", "due tomorrow 9:00 AM"]
+}
+
+test "correcting the problem doesn't lower the urgency, though the clerk can" {
+  tab = open_tab("/")
+  correct(tab, "Problem", "Leaking pipe")
+  expect tab.texts(css("#subject")) == ["Leaking pipe in 2B"]
+  expect facts(tab) == ["Urgent", "due today 7:20 PM"]
+  correct(tab, "Urgency", "Routine: within 7 days")
+  expect facts(tab) == ["Routine", "due Sun Jan 17, 7:20 PM"]
+}
+
+test "a correction only raises the urgency if it changes the problem" {
+  tab = open_tab("/")
+  pick(tab, "5A Not clear yet")
+  correct(tab, "Problem", "No heat")
+  expect facts(tab) == ["Urgent", "due tomorrow 8:40 AM"]
+
+  go_to_jobs(tab)
+  pick(tab, "Heating fault in 4A")
+  tab.click("Take off 4A No heat, Fri Jan 8, 11:00 AM")
+  go_to_reports(tab)
+  pick(tab, "4A No heat")
+  tab.click("Correct")
+  tab.click("Save report")
+  expect tab.count(css("dialog form")) == 0
+  expect facts(tab) == ["Routine", "due Fri Jan 15, 11:00 AM"]
+
+  // The clerk chose Routine for one cold radiator, and not for sparks.
+  correct(tab, "Problem", "Sparks or burning")
+  expect facts(tab) == ["Emergency", "overdue since Fri Jan 8, 3:00 PM"]
+}
+
+test "a correction doesn't lower an urgency that another tab has raised meanwhile" {
+  (tab, other) = (open_tab("/"), open_tab("/"))
+  tab.click("Correct")
+  correct(other, "Urgency", "Emergency: within 4 hours")
+  tab.type("What the tenant said", "Still cold.")
+  tab.click("Save report")
+  expect facts(tab) == ["Emergency", "overdue since yesterday 11:20 PM"]
 }
