@@ -4,6 +4,7 @@ import widgets/dialog
 import ../rules/desk { ReportId }
 import ../rules/reading
 import ../rules/report { Report, Symptom, Urgency }
+import ../rules/urgency
 import ../screen
 import ../state
 import ../times
@@ -20,15 +21,11 @@ pub view ReportForm(id: ReportId?) {
   // A field follows the message until the clerk sets it.
   var picked_home = @original?.home
   var picked_symptom = @original?.symptom
-  var picked_urgency = if @original is some(it) and it.urgency != it.symptom.usual_urgency {
-    it.urgency
-  } else {
-    none
-  }
+  var picked_urgency: Urgency? = none
 
   live home = @picked_home else reading.home_in(state.building, @message)
   live symptom = @picked_symptom else reading.symptom_in(@message) else :unclear
-  live urgency = @picked_urgency else @symptom.usual_urgency
+  live urgency = urgency.to_file(@symptom, @picked_urgency, @original) else :routine
 
   // The fields drop the seconds, which matter if a repair was finished in the same minute.
   live received: Moment? = if @day == times.day_of(@start) and @clock == times.minute_of(@start) {

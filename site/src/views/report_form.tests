@@ -183,3 +183,59 @@ test "a correction doesn't lower an urgency that another tab has raised meanwhil
   tab.click("Save report")
   expect facts(tab) == ["Emergency", "overdue since yesterday 11:20 PM"]
 }
+
+type Edit =
+  | write(Symptom)
+  | set_problem(Symptom)
+  | set_urgency(Urgency)
+  | correct_in_other_tab(Urgency)
+
+type Edits = List<Edit> where it.size <= 4
+
+fn choose_urgency(tab: BrowserTab, chosen: Urgency) {
+  tab.type("Urgency", "{chosen.label}: {chosen.promise}")
+}
+
+// The claims in urgency.stet can't see what the form passes them, or what it saves.
+test "only the clerk's choice makes a report Routine or less urgent" (is_new: Bool, edits: Edits) {
+  set_time_limit(120s)
+  (tab, other) = (open_tab("/"), open_tab("/"))
+  var chosen: Urgency? = none
+
+  // The report that both tabs open on is 2B's No heat.
+  var filed: Urgency? = if is_new { none } else { :urgent }
+  tab.click(if is_new { "Log a message" } else { "Correct" })
+  tab.type("Apartment", "2B Grace Okafor")
+  for change in edits {
+    match change {
+      :write(symptom) => tab.type("What the tenant said", symptom.label)
+      :set_problem(symptom) => tab.type("Problem", symptom.label)
+      :set_urgency(picked) => {
+        choose_urgency(tab, picked)
+        chosen = picked
+      }
+      :correct_in_other_tab(picked) => {
+        other.click("Correct")
+        choose_urgency(other, picked)
+        other.click("Save report")
+        if not is_new { filed = picked }
+      }
+    }
+  }
+
+  shown = Urgency.from_name(tab.value("Urgency"))
+  tab.click("Save report")
+  saved = shown else {
+    expect is_new and chosen is none
+    expect tab.texts(css("dialog [role=alert]")) == ["Choose how urgent this is."]
+    expect unsettled(tab).size == 8
+    return
+  }
+
+  expect tab.count(css("dialog form")) == 0 and facts(tab)[0] == saved.label
+  match (chosen, filed) {
+    (some(picked), _) => expect saved == picked
+    (none, some(was)) => expect saved.allowed <= was.allowed
+    (none, none) => expect saved != :routine
+  }
+}
