@@ -12,7 +12,7 @@ It's written in Stet, whose pages are experimental. It has only been tried in Ch
 
 It opens on a sample: Monday morning at Alder Court, with eight messages waiting.
 
-- **Reports.** Pick one, and the drawing traces it to the suggested cause. Each option shows the urgency, deadline and access that it would lead to. Take one, choose a job yourself, or put the report on hold. **Log a message** adds a report, and guesses the apartment and the problem from its words.
+- **Reports.** Pick one, and the drawing traces it to the suggested cause. Each option shows the urgency, deadline and access that it would lead to. Take one, choose a job yourself, or put the report on hold. **Log a message** adds a report, and guesses the apartment and the problem from its words. **The page doesn't judge danger from a message's words, and the clerk has to.** A burst pipe is only a Leaking pipe to it, and a smell of gas is Not clear yet.
 - **Jobs.** Finish a job, reopen it, or take a report off it.
 - **Calls and access.** Who to call and what to say, and which apartments the crew has to enter. It can be printed.
 - **Building.** Each home's tenant, water stack, heating riser and circuit. Move 2B to Riser 1, and see the suggestions change.
@@ -32,6 +32,10 @@ The **⋯** menu sets up a building of your own beside the sample, and makes bac
 **A shared cause is suggested only where the building model connects the homes.**
 - Proved: the model connects a suggestion's cause to each report that it would put on a job. For a shared fault, that includes the reports of the jobs that it takes in, and at least two homes are involved. Two homes are only linked by a line or a source that serves both, by one being directly above the other, or by the roof. For a wet ceiling, the line is that of the home overhead.
 - Only tested: that the suggestions which should be made are made, how they're labeled and ranked, and the reasons given for them.
+
+**A report only becomes Routine, or less urgent than it was, because the clerk chose that urgency.** A new report gets its problem's usual urgency if that's Urgent or Emergency, and otherwise can't be saved until the clerk chooses one. A correction keeps the report's own urgency, or with another problem takes the higher of that and the problem's usual one. Whatever the clerk chooses in the form stays, even if it's lower.
+- Proved: the urgency that's worked out from a problem, the clerk's choice and the report being corrected follows all of that. Undo, restoring a backup and the sample's own reports aren't covered.
+- Only tested: that the form passes in the clerk's choice and the report as it is now, even if another tab has corrected it, and that it saves the answer or refuses to save without one.
 
 The calls, the access list, the drawing, the guesses from a message, saving and undo are only tested.
 

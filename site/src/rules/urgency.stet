@@ -25,6 +25,7 @@ pub fn to_file(symptom: Symptom, chosen: Urgency?, filed: Report?) -> Urgency? {
   }
 
   if chosen is not none { return chosen }
-  if filed is some(was) and was.urgency != was.symptom.usual_urgency { return was.urgency }
-  symptom.usual_urgency
+  usual = symptom.usual_urgency
+  was = filed else return if usual == :routine { none } else { usual }
+  if symptom != was.symptom and Int(usual) > Int(was.urgency) { usual } else { was.urgency }
 }

@@ -11,7 +11,9 @@ import ../times
 
 // `id` is the report to correct, or none for a new one.
 pub view ReportForm(id: ReportId?) {
-  var original = if id is some(it) { state.desk.entries.get(it)?.report } else { none }
+  // The urgency goes by the report as it is now, since another tab may raise it meanwhile.
+  live filed = if id is some(it) { state.desk.entries.get(it)?.report } else { none }
+  var original = @filed
   var start = @original?.received else state.exact_time()
   var message: Text = @original?.message else ""
   var day: time.Date? = times.day_of(@start)
@@ -25,7 +27,7 @@ pub view ReportForm(id: ReportId?) {
 
   live home = @picked_home else reading.home_in(state.building, @message)
   live symptom = @picked_symptom else reading.symptom_in(@message) else :unclear
-  live urgency = urgency.to_file(@symptom, @picked_urgency, @original) else :routine
+  live urgency = urgency.to_file(@symptom, @picked_urgency, @filed)
 
   // The fields drop the seconds, which matter if a repair was finished in the same minute.
   live received: Moment? = if @day == times.day_of(@start) and @clock == times.minute_of(@start) {
@@ -40,10 +42,11 @@ pub view ReportForm(id: ReportId?) {
     sender = @home else return refuse("Choose the apartment that this is about.")
     came_in = @received else return refuse("Say when the message came in.")
     if came_in > state.exact_time() { return refuse("A message can't come in later than now.") }
+    how_urgent = @urgency else return refuse("Choose how urgent this is.")
     report = Report {
       home: sender,
       symptom: @symptom,
-      urgency: @urgency,
+      urgency: how_urgent,
       received: came_in,
       message: @message.trim(),
     }
@@ -89,9 +92,18 @@ pub view ReportForm(id: ReportId?) {
       </div>
       <label>
         "Urgency"
-        <select value={@urgency} on.change={@picked_urgency = value}>
+        <select on.change={@picked_urgency = Urgency.from_name(value)}>
+          <option value="" selected={@urgency is none} disabled>"Choose…"</option>
           for choice in Urgency.all {
-            <option value={choice.name}>"{choice.label}: {choice.promise}"</option>
+            label = "{choice.label}: {choice.promise}"
+            <option value={choice.name} selected={choice == @picked_urgency}>{label}</option>
+
+            // A select says nothing when the option that it's on is picked. So an urgency that's
+            // only filled in is shown by a hidden twin, and picking the real one counts as a
+            // choice.
+            if @picked_urgency is none and choice == @urgency {
+              <option value={choice.name} selected hidden>{label}</option>
+            }
           }
         </select>
       </label>

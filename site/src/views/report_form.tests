@@ -1,7 +1,27 @@
+import random
 import test_tabs { BrowserTab, css, open_tab }
 import ../helpers { accept, go_to_jobs, go_to_reports, log_message, pick, unsettled }
 
 with test_tabs
+
+fn filled_in(tab: BrowserTab) -> List<Text> {
+  [tab.value("Apartment"), tab.value("Problem"), tab.value("Urgency")]
+}
+
+fn facts(tab: BrowserTab) -> List<Text> { tab.texts(css(".facts > *")) }
+
+fn correct(tab: BrowserTab, field: Str, choice: Str) {
+  tab.click("Correct")
+  tab.type(field, choice)
+  tab.click("Save report")
+}
+
+// This presses the urgency's first letter, since `type` does nothing if the value is already there.
+// Coming from another field stops two letters from being read as one word.
+fn choose_urgency(tab: BrowserTab, chosen: Urgency) {
+  tab.focus("Problem")
+  tab.press_in("Urgency", chosen.name[..1])
+}
 
 test "a message fills in its own apartment, problem and urgency" {
   tab = open_tab("/")
@@ -71,7 +91,10 @@ test "a complaint just after a repair is a failed repair" {
   tab = open_tab("/")
   go_to_jobs(tab)
   tab.click("Mark finished")
-  log_message(tab, "The drain in 3A is still slow.")
+  tab.click("Log a message")
+  tab.type("What the tenant said", "The drain in 3A is still slow.")
+  choose_urgency(tab, :routine)
+  tab.click("Save report")
   expect tab.texts(css(".option.chosen .badge")) == ["Failed repair"]
 }
 
@@ -84,18 +107,6 @@ test "an urgency that the clerk has raised survives a later correction" {
   tab.type("What the tenant said", "Still cold.")
   tab.click("Save report")
   expect tab.texts(css(".facts > *")) == ["Emergency", "overdue since yesterday 11:20 PM"]
-}
-
-fn filled_in(tab: BrowserTab) -> List<Text> {
-  [tab.value("Apartment"), tab.value("Problem"), tab.value("Urgency")]
-}
-
-fn facts(tab: BrowserTab) -> List<Text> { tab.texts(css(".facts > *")) }
-
-fn correct(tab: BrowserTab, field: Str, choice: Str) {
-  tab.click("Correct")
-  tab.type(field, choice)
-  tab.click("Save report")
 }
 
 test "a burst pipe isn't saved until the clerk says how urgent it is" {
@@ -184,58 +195,80 @@ test "a correction doesn't lower an urgency that another tab has raised meanwhil
   expect facts(tab) == ["Emergency", "overdue since yesterday 11:20 PM"]
 }
 
-type Edit =
-  | write(Symptom)
-  | set_problem(Symptom)
-  | set_urgency(Urgency)
-  | correct_in_other_tab(Urgency)
+test "picking the urgency that's already filled in is a choice too" {
+  tab = open_tab("/")
+  tab.click("Correct")
+  choose_urgency(tab, :urgent)
+  tab.type("Problem", "Sparks or burning")
+  expect tab.value("Urgency") == "urgent"
+  tab.click("Cancel")
 
-type Edits = List<Edit> where it.size <= 4
-
-fn choose_urgency(tab: BrowserTab, chosen: Urgency) {
-  tab.type("Urgency", "{chosen.label}: {chosen.promise}")
+  tab.click("Log a message")
+  tab.type("What the tenant said", "No power in 2C")
+  choose_urgency(tab, :emergency)
+  tab.type("Problem", "No heat")
+  expect tab.value("Urgency") == "emergency"
 }
 
-// The claims in urgency.stet can't see what the form passes them, or what it saves.
-test "only the clerk's choice makes a report Routine or less urgent" (is_new: Bool, edits: Edits) {
-  set_time_limit(120s)
-  (tab, other) = (open_tab("/"), open_tab("/"))
-  var chosen: Urgency? = none
+fn any_symptom(edit rng: random.Rng) -> Symptom { Symptom.all[rng.below(Symptom.all.size)] }
 
-  // The report that both tabs open on is 2B's No heat.
-  var filed: Urgency? = if is_new { none } else { :urgent }
-  tab.click(if is_new { "Log a message" } else { "Correct" })
-  tab.type("Apartment", "2B Grace Okafor")
-  for change in edits {
-    match change {
-      :write(symptom) => tab.type("What the tenant said", symptom.label)
-      :set_problem(symptom) => tab.type("Problem", symptom.label)
-      :set_urgency(picked) => {
-        choose_urgency(tab, picked)
-        chosen = picked
-      }
-      :correct_in_other_tab(picked) => {
-        other.click("Correct")
-        choose_urgency(other, picked)
-        other.click("Save report")
-        if not is_new { filed = picked }
+fn any_urgency(edit rng: random.Rng) -> Urgency { Urgency.all[rng.below(Urgency.all.size)] }
+
+fn start_correcting_2b(tab: BrowserTab) {
+  tab.click(css(".rail-row strong", showing: "2B"))
+  tab.click("Correct")
+}
+
+// The claims in urgency.stet can't see what the form passes them, or what it saves. All the forms
+// are drawn in one pair of tabs, since opening a tab is slow.
+test "only the clerk's choice makes a report Routine or less urgent" {
+  set_time_limit(240s)
+  (tab, other) = (open_tab("/"), open_tab("/"))
+  var rng = random.new(1), filed_for_2b = Urgency.urgent
+  for round in 0..40 {
+    is_new = round % 2 == 0
+    if is_new {
+      tab.click("Log a message")
+      tab.type("Apartment", "1C Lucia Ferraro")
+    } else {
+      start_correcting_2b(tab)
+    }
+
+    var chosen: Urgency? = none
+    for _ in 0..rng.below(5) {
+      match rng.below(4) {
+        0 => tab.type("What the tenant said", any_symptom(edit rng).label)
+        1 => tab.type("Problem", any_symptom(edit rng).label)
+        2 => {
+          picked = any_urgency(edit rng)
+          choose_urgency(tab, picked)
+          chosen = picked
+        }
+        else => {
+          filed_for_2b = any_urgency(edit rng)
+          start_correcting_2b(other)
+          choose_urgency(other, filed_for_2b)
+          other.click("Save report")
+        }
       }
     }
-  }
 
-  shown = Urgency.from_name(tab.value("Urgency"))
-  tab.click("Save report")
-  saved = shown else {
-    expect is_new and chosen is none
-    expect tab.texts(css("dialog [role=alert]")) == ["Choose how urgent this is."]
-    expect unsettled(tab).size == 8
-    return
-  }
+    (shown, waiting) = (Urgency.from_name(tab.value("Urgency")), unsettled(tab))
+    tab.click("Save report")
+    saved = shown else {
+      expect is_new and chosen is none and unsettled(tab) == waiting
+      expect tab.texts(css("dialog [role=alert]")) == ["Choose how urgent this is."]
+      tab.click("Cancel")
+      continue
+    }
 
-  expect tab.count(css("dialog form")) == 0 and facts(tab)[0] == saved.label
-  match (chosen, filed) {
-    (some(picked), _) => expect saved == picked
-    (none, some(was)) => expect saved.allowed <= was.allowed
-    (none, none) => expect saved != :routine
+    expect tab.count(css("dialog form")) == 0 and facts(tab)[0] == saved.label
+    match chosen {
+      some(picked) => expect saved == picked
+      none if is_new => expect saved != :routine
+      none => expect saved.allowed <= filed_for_2b.allowed
+    }
+
+    if not is_new { filed_for_2b = saved }
   }
 }
