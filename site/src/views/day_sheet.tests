@@ -1,5 +1,7 @@
 import test_tabs { BrowserTab, css, open_tab }
-import ../helpers { accept, go_to_calls, go_to_jobs, go_to_reports, settle_monday }
+import ../helpers {
+  accept, go_to_calls, go_to_jobs, go_to_reports, log_message, pick, settle_monday,
+}
 
 with test_tabs
 
@@ -63,4 +65,74 @@ test "finishing a job swaps its access for calls to check on it" {
   go_to_calls(tab)
   expect tab.texts(css("#access td strong")) == ["4B", "4A"]
   expect to_say(tab, "3A") == ["Job 102 is finished. Check that the trouble (slow drain) has gone."]
+}
+
+fn take_option(tab: BrowserTab, title: Str) {
+  tab.click(title)
+  tab.click(css("#settle"))
+}
+
+fn access_on(tab: BrowserTab, job: Str) -> List<Text> {
+  go_to_jobs(tab)
+  pick(tab, job)
+  tab.texts(css("#job-access li"))
+}
+
+test "the homes above two wet ceilings on a stack are asked for access, and told why" {
+  tab = open_tab("/")
+  log_message(tab, "1C: my ceiling is wet")
+  log_message(tab, "3C: my ceiling is wet")
+  tab.click("New job: Leak on Stack C")
+  expect tab.texts(css(".outcome dd"))[2] == "1C, 2C, 3C and 4C (1C has the stack's valve)"
+  tab.click("Open job 105 for 2 reports")
+
+  go_to_calls(tab)
+  expect tab.texts(css(".call .tile")).sorted() == ["1C", "2C", "3C", "4C"]
+  for home in ["2C", "4C"] {
+    expect to_say(tab, home) == [
+      "Ask for access for job 105, due tomorrow 9:00 AM. Their apartment is above a wet ceiling.",
+    ]
+  }
+
+  expect tab.texts(css("#access tbody tr:has(td strong)"))[..4] == [
+    "1C 105 Has the stack's valve tomorrow 9:00 AM",
+    "3C 105 Reported the problem tomorrow 9:00 AM",
+    "2C 105 Is above a wet ceiling tomorrow 9:00 AM",
+    "4C 105 Is above a wet ceiling tomorrow 9:00 AM",
+  ]
+  expect access_on(tab, "Leak on Stack C") == [
+    "1C Has the stack's valve", "3C Reported the problem",
+    "2C Is above a wet ceiling", "4C Is above a wet ceiling",
+  ]
+  tab.click("Take off 3C Wet ceiling, today 9:01 AM")
+  expect tab.texts(css("#job-access li"))
+    == ["1C Has the stack's valve", "2C Is above a wet ceiling"]
+}
+
+test "a home above a wet ceiling that's listed anyway keeps its reason" {
+  tab = open_tab("/")
+  log_message(tab, "2B: my ceiling is wet")
+  take_option(tab, "Wider job: Leak on Stack B")
+  expect access_on(tab, "Leak on Stack B").sorted() == [
+    "1B Has the stack's valve", "2B Reported the problem",
+    "3B Reported the problem", "4B Reported the problem",
+  ]
+  expect tab.texts(css(".facts > *"))[0] == "Job 103"
+}
+
+test "a wet ceiling on the top floor adds no home" {
+  tab = open_tab("/")
+  log_message(tab, "5D: my ceiling is wet")
+  take_option(tab, "New job: Leak in the roof")
+  expect access_on(tab, "Leak in the roof") == ["5D Reported the problem"]
+}
+
+test "the home above a wet ceiling needs access on a job that's chosen by hand" {
+  tab = open_tab("/")
+  pick(tab, "3B Wet ceiling")
+  tab.click("Choose a job")
+  tab.click("Job 104: Heating fault in 4A")
+  tab.click("Add to job 104")
+  expect access_on(tab, "Heating fault in 4A")
+    == ["4A The fault is likely here", "3B Reported the problem", "4B Is above a wet ceiling"]
 }
