@@ -2,7 +2,7 @@
 import json { Json }
 import ./building { Address, Building }
 import ./desk { Desk, JobId }
-import ./report { Urgency }
+import ./report { Report, Urgency }
 import ./summary { Summary }
 
 pub table Need | label: Str {
@@ -23,6 +23,20 @@ pub data Visit { home: Address, need: Need, terms: Terms }
 
 // The homes to enter for one job, each named once. A finished job needs none.
 pub fn visits_for(building: Building, desk: Desk, job: Summary) -> List<Visit> {
+  claim every visit in result { visit.terms.job == job.id }
+  claim every home: Address { result.count(visit => visit.home == home) <= 1 }
+
+  // Whatever the job blames, the crew can get in above each of its wet ceilings.
+  claim if job.job.repair is none {
+    every id in job.reports {
+      every home: Address {
+        if is_over_wet_ceiling(building, home, desk.entries[id].report) {
+          result.any(visit => visit.home == home)
+        }
+      }
+    }
+  }
+
   var needs = Map<Address, Need>()
   if job.job.repair is not none { return [] }
   if job.job.part is :inside(home) { needs[home] = :cause }
@@ -46,5 +60,23 @@ fn fitting(building: Building, job: Summary) -> (Address, Need)? {
 
 // Every visit for every open job, with the earliest deadline first.
 pub fn visits(building: Building, desk: Desk) -> List<Visit> {
+  // While a job is open, the home above each of its wet ceilings is on its access list, once.
+  claim every entry in desk.entries {
+    every home: Address {
+      if entry.place is :job(id)
+          and desk.is_open(id)
+          and is_over_wet_ceiling(building, home, entry.report) {
+        result.count(visit => visit.terms.job == id and visit.home == home) == 1
+      }
+    }
+  }
+
   summary.jobs(desk).flat_map(job => visits_for(building, desk, job))
+}
+
+spec fn is_over_wet_ceiling(building: Building, home: Address, report: Report) -> Bool {
+  report.symptom == :wet_ceiling
+    and home.door == report.home.door
+    and home.floor == report.home.floor + 1
+    and home.floor <= building.floors
 }
