@@ -37,7 +37,11 @@ The **⋯** menu sets up a building of your own beside the sample, and makes bac
 - Proved: the urgency that's worked out from a problem, the clerk's choice and the report being corrected follows all of that. Undo, restoring a backup and the sample's own reports aren't covered.
 - Only tested: that the form passes in the clerk's choice and the report as it is now, even if another tab has corrected it, and that it saves the answer or refuses to save without one.
 
-The calls, the access list, the drawing, the guesses from a message, saving and undo are only tested.
+**While a job is open, the home above each of its wet ceilings is on its access list, once.** That's so whatever the job's cause, and even if it was chosen by hand. A ceiling on the top floor adds no home, and a home that needs access for another reason keeps that reason.
+- Proved: that home is in the job's own list and in the whole access list, once for that job. "Is above a wet ceiling" is only given to a home that is above one on that job, and neither reported to the job nor is its likely cause.
+- Only tested: that a valve or an air vent is kept as the reason, that the tenant is called and told why, and that the page draws the lists.
+
+The calls, the rest of the access list, the drawing, the guesses from a message, saving and undo are only tested.
 
 ## What it decides where the brief is silent
 

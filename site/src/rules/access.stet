@@ -10,6 +10,7 @@ pub table Need | label: Str {
   reported     | "Reported the problem"
   shutoff      | "Has the stack's valve"
   vent         | "Has the riser's air vent"
+  above        | "Is above a wet ceiling"
 }
 
 // What a tenant is told about a job, or agrees to. If any of it changes, they need another call.
@@ -37,12 +38,43 @@ pub fn visits_for(building: Building, desk: Desk, job: Summary) -> List<Visit> {
     }
   }
 
+  // That's only the reason given to a home that really is above one, and hasn't complained itself.
+  claim every visit in result {
+    if visit.need == :above { is_only_above(building, desk, job, visit.home) }
+  }
+
   var needs = Map<Address, Need>()
   if job.job.repair is not none { return [] }
   if job.job.part is :inside(home) { needs[home] = :cause }
   if fitting(building, job) is some((home, need)) { needs[home] = need }
-  for id in job.reports {
+  for at, id in job.reports {
+    invariant every _, need in needs { need != :above }
+    invariant every done in job.reports[..at] { needs.has(desk.entries[done].report.home) }
+    invariant if job.job.part is :inside(home) { needs.has(home) }
+
     _ = needs.get_or_insert(desk.entries[id].report.home, :reported)
+  }
+
+  // These come last, so that a home with any other reason keeps it.
+  for at, id in job.reports {
+    invariant every done in job.reports[..at] {
+      every home: Address {
+        if is_over_wet_ceiling(building, home, desk.entries[done].report) { needs.has(home) }
+      }
+    }
+
+    invariant every home: Address {
+      if job.involves(desk, home) { needs.has(home) }
+    }
+
+    invariant every home, need in needs {
+      if need == :above { is_only_above(building, desk, job, home) }
+    }
+
+    report = desk.entries[id].report
+    if report.symptom == :wet_ceiling and building.above(report.home) is some(home) {
+      _ = needs.get_or_insert(home, :above)
+    }
   }
 
   needs.map((home, need) => Visit { home, need, terms: terms_of(job) })
@@ -71,7 +103,9 @@ pub fn visits(building: Building, desk: Desk) -> List<Visit> {
     }
   }
 
-  summary.jobs(desk).flat_map(job => visits_for(building, desk, job))
+  jobs = summary.jobs(desk)
+  proof listed_once_each(building, desk, jobs)
+  jobs.flat_map(job => visits_for(building, desk, job))
 }
 
 spec fn is_over_wet_ceiling(building: Building, home: Address, report: Report) -> Bool {
@@ -79,4 +113,25 @@ spec fn is_over_wet_ceiling(building: Building, home: Address, report: Report) -
     and home.door == report.home.door
     and home.floor == report.home.floor + 1
     and home.floor <= building.floors
+}
+
+spec fn is_only_above(building: Building, desk: Desk, job: Summary, home: Address) -> Bool {
+  job.reports.any(id => is_over_wet_ceiling(building, home, desk.entries[id].report))
+    and not job.involves(desk, home)
+}
+
+// Putting the jobs' lists together neither drops nor repeats a visit.
+proof fn listed_once_each(building: Building, desk: Desk, jobs: [Summary]) {
+  spec all = jobs.flat_map(job => visits_for(building, desk, job))
+  claim every id: JobId {
+    every home: Address {
+      if jobs.all(
+        job => job.id != id or visits_for(building, desk, job).any(it => it.home == home)
+      ) {
+        all.count(it => it.terms.job == id and it.home == home) == jobs.count(job => job.id == id)
+      }
+    }
+  }
+
+  if not jobs.is_empty() { listed_once_each(building, desk, jobs[..jobs.size - 1]) }
 }

@@ -14,6 +14,8 @@ fn needs_for(symptom: Symptom, part: Part) -> List<Text> {
 }
 
 expect needs_for(:wet_ceiling, :inside(at("4B"))) == ["4B cause", "3B reported"]
+expect needs_for(:wet_ceiling, :line(:water, 2)) == ["1B shutoff", "3B reported", "4B above"]
+expect needs_for(:wet_ceiling, :line(:heating, 1)) == ["5B vent", "3B reported", "4B above"]
 expect needs_for(:leak, :inside(at("3B"))) == ["3B cause"]
 expect needs_for(:slow_drain, :line(:water, 2)) == ["1B shutoff", "3B reported"]
 expect needs_for(:no_heat, :line(:heating, 1)) == ["5B vent", "3B reported"]
@@ -25,4 +27,13 @@ test "a finished job needs no access" {
   join(edit desk, [0], :inside(at("1A")))
   desk.finish(0, Repair { at: hour(1) })
   expect needs(desk) == []
+}
+
+test "a home above a wet ceiling keeps a fitting as its reason, and is listed for each open job" {
+  var desk = desk_with([complaint("4B", :wet_ceiling), complaint("4B", :wet_ceiling, hours: 1)])
+  join(edit desk, [0], :line(:heating, 1))
+  join(edit desk, [1], :roof)
+  expect needs(desk) == ["5B vent", "4B reported", "4B reported", "5B above"]
+  desk.finish(1, Repair { at: hour(2) })
+  expect needs(desk) == ["5B vent", "4B reported"]
 }

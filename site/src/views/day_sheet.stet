@@ -77,6 +77,7 @@ table excuse(need: Need) -> Str {
   :reported => ""
   :shutoff  => " The stack's shutoff valve is in their apartment."
   :vent     => " The riser's air vent is in their apartment."
+  :above    => " Their apartment is above a wet ceiling."
 }
 
 fn news_script(news: News, about: Str) -> Text {
