@@ -43,14 +43,21 @@ pub Desk is Json
 pub fn Desk.new() -> Desk { Desk {} }
 
 pub fn Desk.is_waiting(self, id: ReportId) -> Bool {
+  claim result == (@entries.get(id)?.place is some(:inbox | :held(_)))
+
   id < @entries.size and @entries[id].place is not :job(_)
 }
 
-pub fn Desk.is_open(self, id: JobId) -> Bool { id < @jobs.size and @jobs[id].repair is none }
+pub fn Desk.is_open(self, id: JobId) -> Bool {
+  claim result == (@jobs.get(id) is some(job) and job.repair is none)
+
+  id < @jobs.size and @jobs[id].repair is none
+}
 
 pub fn Desk.receive(edit self, report: Report) -> ignorable ReportId {
   claim @entries == old @entries + [Entry { report, place: :inbox }]
   claim result == old @entries.size
+  claim @jobs == old @jobs
 
   @entries.push(Entry { report, place: :inbox })
   @entries.size - 1
@@ -59,13 +66,22 @@ pub fn Desk.receive(edit self, report: Report) -> ignorable ReportId {
 // Only a waiting report can be corrected, so a correction never changes a job's deadline.
 pub fn Desk.correct(edit self, id: ReportId, report: Report) {
   claim succeeds == old @is_waiting(id)
+  claim if fails {
+    identical(self, old self)
+  } else {
+    @entries[id] == Entry { report, place: :inbox }
+  }
+
+  claim keeps_all_but_report(old self, self, id)
 
   if not @is_waiting(id) { fail Stale {} }
   @entries[id] = Entry { report, place: :inbox }
 }
 
 pub fn Desk.hold(edit self, id: ReportId, reason: Hold) {
-  claim keeps_reports(old self, self)
+  claim succeeds == old @is_waiting(id)
+  claim if fails { identical(self, old self) } else { @entries[id].place == :held(reason) }
+  claim keeps_reports(old self, self) and keeps_all_but_report(old self, self, id)
 
   if not @is_waiting(id) { fail Stale {} }
   @entries[id].place = :held(reason)
@@ -73,21 +89,31 @@ pub fn Desk.hold(edit self, id: ReportId, reason: Hold) {
 
 // Takes a report off its job, or off hold.
 pub fn Desk.return_to_inbox(edit self, id: ReportId) {
-  claim keeps_reports(old self, self)
+  claim succeeds == (id < old @entries.size)
+  claim if fails { identical(self, old self) } else { @entries[id].place == :inbox }
+  claim keeps_reports(old self, self) and keeps_all_but_report(old self, self, id)
 
   if id >= @entries.size { fail Stale {} }
   @entries[id].place = :inbox
 }
 
 pub fn Desk.finish(edit self, id: JobId, repair: Repair) {
+  claim succeeds == old @is_open(id)
+  claim if fails { identical(self, old self) } else { @jobs[id] == Job { ..old @jobs[id], repair } }
   claim @entries == old @entries
+  claim @jobs.size == old @jobs.size and keeps_other_jobs(old self, self, id)
 
   if not @is_open(id) { fail Stale {} }
   @jobs[id].repair = repair
 }
 
 pub fn Desk.reopen(edit self, id: JobId) {
+  claim succeeds == (id < old @jobs.size and not old @is_open(id))
+  claim if fails { identical(self, old self) } else { is_reopened(old @jobs[id], @jobs[id]) }
+  claim @jobs.get(id)?.fault == old @jobs.get(id)?.fault
+    and @jobs.get(id)?.part == old @jobs.get(id)?.part
   claim @entries == old @entries
+  claim @jobs.size == old @jobs.size and keeps_other_jobs(old self, self, id)
 
   if id >= @jobs.size or @is_open(id) { fail Stale {} }
   @jobs[id].reopen()
@@ -128,6 +154,29 @@ pub fn Desk.join(edit self, plan: Plan) -> ignorable JobId {
     every id in plan.reports { @entries[id].report.received <= repair.at }
   }
 
+  // Work that was under way isn't closed by a join, and a repair is only undone by a later report.
+  claim every id, before in old @entries {
+    if before.place is :job(was) and (old self).is_open(was) {
+      @entries[id].place is :job(now) and @is_open(now)
+    }
+  }
+
+  claim if succeeds { keeps_other_jobs(old self, self, result) }
+  claim if succeeds and (old @jobs).get(result) is some(was) {
+    if was.repair is some(repair)
+        and plan.reports.any(id => @entries[id].report.received > repair.at) {
+      is_reopened(was, @jobs[result])
+    } else {
+      @jobs[result].repair == was.repair and @jobs[result].failed == was.failed
+    }
+  }
+
+  claim if succeeds and plan.jobs.is_empty() {
+    @jobs == old @jobs + [Job { fault: plan.fault, part: plan.part }]
+  } else {
+    @jobs.size == old @jobs.size
+  }
+
   if not @accepts(plan) { fail Stale {} }
   target = plan.jobs.first() else @jobs.size
   if plan.jobs.is_empty() { @jobs.push(Job { fault: plan.fault, part: plan.part }) }
@@ -150,6 +199,10 @@ pub fn Desk.reports_in(self, plan: Plan) -> List<Report> {
     any id, entry in @entries { plan.moves(id, entry) and entry.report == report }
   }
 
+  claim every id, entry in @entries {
+    if plan.moves(id, entry) { result.has(entry.report) }
+  }
+
   var reports = List<Report>()
   for id, entry in @entries {
     if plan.moves(id, entry) { reports.push(entry.report) }
@@ -159,6 +212,8 @@ pub fn Desk.reports_in(self, plan: Plan) -> List<Report> {
 }
 
 pub fn Plan.moves(self, id: ReportId, entry: Entry) -> Bool {
+  claim result == (@reports.has(id) or any job in @jobs { entry.place == :job(job) })
+
   @reports.has(id) or (entry.place is :job(job) and @jobs.has(job))
 }
 
@@ -166,4 +221,22 @@ pub fn Plan.moves(self, id: ReportId, entry: Entry) -> Bool {
 pub spec fn keeps_reports(before: Desk, after: Desk) -> Bool {
   after.entries.size == before.entries.size
     and every id, entry in before.entries { after.entries[id].report == entry.report }
+}
+
+// Every job is as it was, and so is every report but one, along with its place.
+spec fn keeps_all_but_report(before: Desk, after: Desk, changed: ReportId) -> Bool {
+  after.jobs == before.jobs
+    and after.entries.size == before.entries.size
+    and every id, entry in before.entries { id == changed or after.entries[id] == entry }
+}
+
+spec fn keeps_other_jobs(before: Desk, after: Desk, changed: JobId) -> Bool {
+  every id, job in before.jobs { id == changed or after.jobs.get(id) == job }
+}
+
+// The job is open again, and remembers the repair that didn't hold.
+pub spec fn is_reopened(before: Job, after: Job) -> Bool {
+  before.repair is some(repair)
+    and after.repair is none
+    and after.failed == before.failed + [repair]
 }

@@ -45,7 +45,15 @@ pub data Report is Json {
 }
 
 // The clock starts when the message comes in, and not when the clerk gets to it.
-pub fn Report.due(self) -> Moment { @received + @urgency.allowed }
+pub fn Report.due(self) -> Moment {
+  claim result == match @urgency {
+    :emergency => @received + 4h
+    :urgent => @received + 24h
+    :routine => @received + 24h * 7
+  }
+
+  @received + @urgency.allowed
+}
 
 // The order of the cases, which is how urgencies are compared, agrees with the time that they
 // allow.
