@@ -4,8 +4,9 @@ import time
 import ./access { Visit }
 import ./building { Address, Building, Home }
 import ./calls { Contacts, Point }
-import ./desk { Desk, Hold, JobId, Plan, Repair, ReportId, Stale }
+import ./desk { Desk, Entry, Hold, JobId, Place, Plan, Repair, ReportId, Stale, is_reopened }
 import ./report { Report }
+import ./summary { handling }
 
 pub data Office is Json {
   building: Building,
@@ -32,12 +33,70 @@ pub type Change =
   | skip_to_morning
 
 pub fn Office.apply(edit self, change: Change, real_time: Moment) {
+  claim succeeds == fits(old self, change)
+  claim if fails { identical(self, old self) }
+
   // No change loses a report, and only a correction alters one.
   claim every id, entry in old @desk.entries {
     id < @desk.entries.size
       and (@desk.entries[id].report == entry.report
         or (change is :correct(corrected, _) and corrected == id))
   }
+
+  // What's logged or corrected is filed just as it was given, and nothing else adds a report.
+  claim if succeeds {
+    match change {
+      :receive(report) => @desk.entries == old @desk.entries + [Entry { report, place: :inbox }]
+      :correct(id, report) =>
+        @desk.entries.size == old @desk.entries.size and @desk.entries[id].report == report
+      else => @desk.entries.size == old @desk.entries.size
+    }
+  }
+
+  // A report only moves if the change names it, or the job that it's on.
+  claim if succeeds {
+    every id, entry in old @desk.entries {
+      @desk.entries[id].place == place_after(old @desk, change, id, entry)
+    }
+  }
+
+  // No report is then handled less urgently or with a later deadline, unless the clerk corrected
+  // it, or took it or another off its job.
+  claim every id in 0..old @desk.entries.size {
+    if not may_ease(old @desk, change, id) {
+      Int(handling(@desk, id).0) >= Int(handling(old @desk, id).0)
+        and handling(@desk, id).1 <= handling(old @desk, id).1
+    }
+  }
+
+  // A job is only closed by finishing it, at the time on the desk's clock.
+  claim every id in 0..old @desk.jobs.size {
+    if old @desk.is_open(id) and not @desk.is_open(id) {
+      change is :finish(finished, _) and finished == id
+    }
+  }
+
+  claim if succeeds {
+    match change {
+      :finish(id, note) => @desk.jobs[id].repair
+        == Repair { at: old @practice_time else real_time, note }
+      :reopen(id) => is_reopened(old @desk.jobs[id], @desk.jobs[id])
+      :join(_) => true
+      else => @desk.jobs == old @desk.jobs
+    }
+  }
+
+  // The model only changes where the clerk corrects it, and the sample stays the sample.
+  claim if succeeds and change is :set_home(address, home) {
+    every other: Address {
+      @building.homes.get(other)
+        == if other == address { home } else { old @building.homes.get(other) }
+    }
+  } else {
+    identical(@building, old @building)
+  }
+
+  claim @is_practice() == old @is_practice()
 
   if change is :receive(report) | :correct(_, report) and not @building.homes.has(report.home) {
     fail Stale {}
@@ -73,5 +132,39 @@ pub fn Office.apply(edit self, change: Change, real_time: Moment) {
     } else {
       now + 1m
     }
+  }
+}
+
+// The changes that are accepted. Any other was meant for a desk that has since moved on.
+spec fn fits(office: Office, change: Change) -> Bool {
+  (building, desk) = (office.building, office.desk)
+  match change {
+    :receive(report) => building.homes.has(report.home)
+    :correct(id, report) => building.homes.has(report.home) and desk.is_waiting(id)
+    :hold(id, _) => desk.is_waiting(id)
+    :return_to_inbox(id) => id < desk.entries.size
+    :join(plan) => desk.accepts(plan)
+    :finish(id, _) => desk.is_open(id)
+    :reopen(id) => id < desk.jobs.size and not desk.is_open(id)
+    :set_home(address, _) => building.homes.has(address)
+    :cover(_) | :set_access(_, _) | :skip_to_morning => true
+  }
+}
+
+spec fn place_after(desk: Desk, change: Change, id: ReportId, entry: Entry) -> Place {
+  match change {
+    :hold(named, reason) if named == id => :held(reason)
+    :correct(named, _) | :return_to_inbox(named) if named == id => :inbox
+    :join(plan) if plan.moves(id, entry) => :job(plan.jobs.first() else desk.jobs.size)
+    else => entry.place
+  }
+}
+
+spec fn may_ease(desk: Desk, change: Change, id: ReportId) -> Bool {
+  match change {
+    :correct(corrected, _) => corrected == id
+    :return_to_inbox(taken_off) => desk.entries[id].place is :job(_)
+      and desk.entries.get(taken_off)?.place == desk.entries[id].place
+    else => false
   }
 }

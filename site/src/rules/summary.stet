@@ -94,7 +94,7 @@ pub fn waiting(desk: Desk) -> List<ReportId> {
 }
 
 // The urgency and the deadline that a report is being handled with: its job's, or else its own.
-spec fn handling(desk: Desk, id: ReportId) -> (Urgency, Moment) {
+pub spec fn handling(desk: Desk, id: ReportId) -> (Urgency, Moment) {
   entry = desk.entries[id]
   if entry.place is :job(job) and summarize(desk, job) is some(summary) {
     (summary.urgency, summary.due)
@@ -107,6 +107,13 @@ spec fn joined(desk: Desk, plan: Plan) -> Desk {
   var after = desk
   after.join(plan) catch _ { return desk }
   after
+}
+
+// Whatever job it's on, a report gets at least its own urgency, and at most its own time.
+pub proof fn no_report_gets_less_than_its_own(desk: Desk, id: ReportId) {
+  require id < desk.entries.size
+  claim handling(desk, id).0.allowed <= desk.entries[id].report.urgency.allowed
+  claim handling(desk, id).1 <= desk.entries[id].report.due()
 }
 
 // Whatever is joined, no report on the desk is then handled less urgently, or with a later
