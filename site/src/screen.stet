@@ -74,7 +74,7 @@ pub fn step(rows: Int) {
     show_report(id)
   }
 
-  job_ids = (state.open_jobs + state.finished_jobs).map(it => it.id)
+  job_ids = state.jobs.map(it => it.id)
   if @tab == :jobs and neighbor(job_ids, @job?.id, rows) is some(id) { show_job(id) }
 }
 

@@ -3,6 +3,7 @@ import storage
 import extra/undo
 import widgets/toasts
 import ./rules/access
+import ./rules/board
 import ./rules/calls
 import ./rules/office { Change, Office }
 import ./rules/sample
@@ -26,14 +27,14 @@ pub live own_name = @store.value.own()?.building.name
 pub live building = @office.building
 pub live desk = @office.desk
 
-pub live waiting = summary.waiting(@desk)
-pub live unsettled = @waiting.filter(id => @desk.entries[id].place == :inbox)
-pub live on_hold = @waiting.filter(id => @desk.entries[id].place != :inbox)
-pub live jobs = summary.jobs(@desk)
-pub live open_jobs = @jobs.filter(it => it.job.repair is none)
+live lists = board.of(@desk)
+pub live unsettled = @lists.unsettled
+pub live on_hold = @lists.on_hold
+pub live open_jobs = @lists.open_jobs
+pub live finished_jobs = @lists.finished_jobs
 
-pub live finished_jobs =
-  @jobs.filter(it => it.job.repair is not none).sorted_by(it => -(it.job.repair?.at.ms() else 0))
+pub live waiting = summary.waiting(@desk)
+pub live jobs = @open_jobs + @finished_jobs
 
 pub live visits = access.visits(@building, @desk)
 pub live calls_owed = calls.owed(@building, @desk, @office.contacts)

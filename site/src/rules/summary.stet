@@ -15,6 +15,8 @@ pub fn reports_on(desk: Desk, job: JobId) -> List<ReportId> {
     result.has(id) == (id < desk.entries.size and desk.entries[id].place == :job(job))
   }
 
+  claim every id: ReportId { result.count(it => it == id) <= 1 }
+
   var found = List<ReportId>()
   for id, entry in desk.entries {
     if entry.place == :job(job) { found.push(id) }
@@ -48,6 +50,7 @@ pub spec fn describes(desk: Desk, summary: Summary) -> Bool {
       summary.reports.has(id)
         == (id < desk.entries.size and desk.entries[id].place == :job(summary.id))
     })
+    and (every id: ReportId { summary.reports.count(it => it == id) <= 1 })
     and (every entry in desk.entries {
       if entry.place == :job(summary.id) {
         Int(summary.urgency) >= Int(entry.report.urgency) and summary.due <= entry.report.due()
@@ -68,6 +71,8 @@ pub fn jobs(desk: Desk) -> List<Summary> {
     if entry.place is :job(id) { result.count(summary => summary.id == id) == 1 }
   }
 
+  claim every at in 1..result.size { result[at - 1].due <= result[at].due }
+
   var found = List<Summary>()
   for id in 0..desk.jobs.size {
     invariant every job: JobId {
@@ -81,9 +86,13 @@ pub fn jobs(desk: Desk) -> List<Summary> {
   found.sorted_by(summary => summary.due)
 }
 
-// Every report that isn't on a job, with the earliest deadline first.
+// Every report that isn't on a job, once, with the earliest deadline first.
 pub fn waiting(desk: Desk) -> List<ReportId> {
   claim every id: ReportId { result.has(id) == desk.is_waiting(id) }
+  claim every id: ReportId { result.count(it => it == id) <= 1 }
+  claim every at in 1..result.size {
+    desk.entries[result[at - 1]].report.due() <= desk.entries[result[at]].report.due()
+  }
 
   var found = List<ReportId>()
   for id in 0..desk.entries.size {

@@ -1,4 +1,4 @@
-import test_tabs { css, open_tab }
+import test_tabs { BrowserTab, css, open_tab }
 import ../helpers {
   drawn_cause, drawn_for, go_to_jobs, go_to_reports, pick, settle_monday, unsettled,
 }
@@ -56,4 +56,29 @@ test "taking off a job's last report sends it back to be settled, and the job go
   expect tab.texts(css("#open-jobs .tile")) == ["102", "103"]
   go_to_reports(tab)
   expect unsettled(tab).has("4A No heat")
+}
+
+test "every report can be found in just one row, whichever list it's in" {
+  tab = open_tab("/")
+  for reason in ["Waiting for details", "Tenant didn't answer", "Waiting for an inspection"] {
+    tab.click("Put on hold")
+    tab.click(css("[role=menuitem]", text: reason))
+  }
+
+  expect tab.texts(css("#on-hold strong")) == ["2B No heat", "4D No heat", "3B Wet ceiling"]
+  expect unsettled(tab)
+    == ["5C No heat", "2D Dead outlet", "3D Flickering lights", "1A Slow drain", "5A Not clear yet"]
+
+  go_to_jobs(tab)
+  tab.click("Mark finished")
+  expect reports_under(tab, "#open-jobs") == ["4B Leaking pipe", "4A No heat"]
+  expect reports_under(tab, "#finished-jobs")
+    == ["1A Slow drain", "3A Slow drain", "2D Dead outlet", "2A Flickering lights"]
+}
+
+fn reports_under(tab: BrowserTab, list: Str) -> List<Text> {
+  tab.texts(css("{list} strong")).flat_map(title => {
+    pick(tab, title)
+    tab.texts(css("#job-reports strong"))
+  })
 }
