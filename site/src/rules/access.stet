@@ -1,9 +1,9 @@
 // Which apartments a repair crew has to get into, and why.
 import json { Json }
-import ./building { Address, Building }
-import ./desk { Desk, JobId }
+import ./building { Address, Building, Part }
+import ./desk { Desk, JobId, ReportId }
 import ./report { Report, Urgency }
-import ./summary { Summary }
+import ./summary { Summary, summarize }
 
 pub table Need | label: Str {
   cause        | "The fault is likely here"
@@ -17,6 +17,9 @@ pub table Need | label: Str {
 pub data Terms is Json { job: JobId, failures: Size, urgency: Urgency, due: Moment }
 
 pub fn terms_of(job: Summary) -> Terms {
+  claim result.job == job.id and result.failures == job.job.failed.size
+  claim result.urgency == job.urgency and result.due == job.due
+
   Terms { job: job.id, failures: job.job.failed.size, urgency: job.urgency, due: job.due }
 }
 
@@ -24,8 +27,12 @@ pub data Visit { home: Address, need: Need, terms: Terms }
 
 // The homes to enter for one job, each named once. A finished job needs none.
 pub fn visits_for(building: Building, desk: Desk, job: Summary) -> List<Visit> {
-  claim every visit in result { visit.terms.job == job.id }
-  claim every home: Address { result.count(visit => visit.home == home) <= 1 }
+  claim every visit in result { visit.terms == terms_of(job) }
+  claim every visit in result { need_for(building, desk, job, visit.home) == visit.need }
+  claim every home: Address {
+    result.count(visit => visit.home == home)
+      == if need_for(building, desk, job, home) is none { 0 } else { 1 }
+  }
 
   // Whatever the job blames, the crew can get in above each of its wet ceilings.
   claim if job.job.repair is none {
@@ -48,27 +55,18 @@ pub fn visits_for(building: Building, desk: Desk, job: Summary) -> List<Visit> {
   if job.job.part is :inside(home) { needs[home] = :cause }
   if fitting(building, job) is some((home, need)) { needs[home] = need }
   for at, id in job.reports {
-    invariant every _, need in needs { need != :above }
-    invariant every done in job.reports[..at] { needs.has(desk.entries[done].report.home) }
-    invariant if job.job.part is :inside(home) { needs.has(home) }
+    invariant every home: Address {
+      needs.get(home) == first_need(building, desk, job.job.part, job.reports[..at], [], home)
+    }
 
     _ = needs.get_or_insert(desk.entries[id].report.home, :reported)
   }
 
   // These come last, so that a home with any other reason keeps it.
   for at, id in job.reports {
-    invariant every done in job.reports[..at] {
-      every home: Address {
-        if is_over_wet_ceiling(building, home, desk.entries[done].report) { needs.has(home) }
-      }
-    }
-
     invariant every home: Address {
-      if job.involves(desk, home) { needs.has(home) }
-    }
-
-    invariant every home, need in needs {
-      if need == :above { is_only_above(building, desk, job, home) }
+      needs.get(home)
+        == first_need(building, desk, job.job.part, job.reports, job.reports[..at], home)
     }
 
     report = desk.entries[id].report
@@ -83,6 +81,11 @@ pub fn visits_for(building: Building, desk: Desk, job: Summary) -> List<Visit> {
 // A stack is shut off from its lowest home, and a riser is bled from its highest, whether or not
 // those tenants have noticed anything. Breakers and plant are in the common parts.
 fn fitting(building: Building, job: Summary) -> (Address, Need)? {
+  claim every home: Address {
+    fitting_in(building, job.job.part, home)
+      == if result is some((at, need)) and at == home { need } else { none }
+  }
+
   match job.job.part {
     :line(:water, line) => (try building.homes_on(:water, line).first(), :shutoff)
     :line(:heating, line) => (try building.homes_on(:heating, line).last(), :vent)
@@ -103,9 +106,88 @@ pub fn visits(building: Building, desk: Desk) -> List<Visit> {
     }
   }
 
+  // So is each tenant who has a report on it.
+  claim every entry in desk.entries {
+    if entry.place is :job(id) and desk.is_open(id) {
+      result.count(visit => visit.terms.job == id and visit.home == entry.report.home) == 1
+    }
+  }
+
+  // Nobody is asked to let a crew in for a job that's finished.
+  claim every visit in result { desk.is_open(visit.terms.job) }
+
+  // The list has just the homes that each job needs, with the reason and the job's present terms.
+  claim every id: JobId {
+    every home: Address {
+      result.count(visit => visit.terms.job == id and visit.home == home)
+        == if is_needed(building, desk, id, home) { 1 } else { 0 }
+    }
+  }
+
+  claim every visit in result {
+    summarize(desk, visit.terms.job) is some(job)
+      and visit.terms == terms_of(job)
+      and need_for(building, desk, job, visit.home) == visit.need
+  }
+
   jobs = summary.jobs(desk)
-  proof listed_once_each(building, desk, jobs)
-  jobs.flat_map(job => visits_for(building, desk, job))
+  all = jobs.flat_map(job => visits_for(building, desk, job))
+  prove every id: JobId {
+    every home: Address {
+      all.count(it => it.terms.job == id and it.home == home)
+        == if is_needed(building, desk, id, home) { jobs.count(job => job.id == id) } else { 0 }
+    }
+  } by {
+    listed_once_each(building, desk, jobs, id, home)
+  }
+
+  all
+}
+
+pub spec fn is_needed(building: Building, desk: Desk, id: JobId, home: Address) -> Bool {
+  summarize(desk, id) is some(job) and need_for(building, desk, job, home) is not none
+}
+
+// Why a job needs a home, if it does.
+pub spec fn need_for(building: Building, desk: Desk, job: Summary, home: Address) -> Need? {
+  if job.job.repair is not none { return none }
+  first_need(building, desk, job.job.part, job.reports, job.reports, home)
+}
+
+// A home that has several reasons is given the first of these.
+spec fn first_need(
+  building: Building,
+  desk: Desk,
+  part: Part,
+  tenants: [ReportId],
+  ceilings: [ReportId],
+  home: Address,
+) -> Need? {
+  if fitting_in(building, part, home) is some(need) { return need }
+  if part == :inside(home) { return :cause }
+  if tenants.any(id => desk.entries.get(id)?.report.home == home) { return :reported }
+  if ceilings.any(
+    id => desk.entries.get(id) is some(entry) and is_over_wet_ceiling(building, home, entry.report)
+  ) {
+    return :above
+  }
+
+  none
+}
+
+spec fn fitting_in(building: Building, part: Part, home: Address) -> Need? {
+  :line(service, line) = part else return none
+  if building.line_of(home, service) != line { return none }
+  is_lowest = every other: Address {
+    building.line_of(other, service) != line or home.is_at_or_before(other)
+  }
+
+  is_highest = every other: Address {
+    building.line_of(other, service) != line or other.is_at_or_before(home)
+  }
+
+  if service == :water and is_lowest { return :shutoff }
+  if service == :heating and is_highest { :vent } else { none }
 }
 
 spec fn is_over_wet_ceiling(building: Building, home: Address, report: Report) -> Bool {
@@ -121,17 +203,27 @@ spec fn is_only_above(building: Building, desk: Desk, job: Summary, home: Addres
 }
 
 // Putting the jobs' lists together neither drops nor repeats a visit.
-proof fn listed_once_each(building: Building, desk: Desk, jobs: [Summary]) {
-  spec all = jobs.flat_map(job => visits_for(building, desk, job))
-  claim every id: JobId {
-    every home: Address {
-      if jobs.all(
-        job => job.id != id or visits_for(building, desk, job).any(it => it.home == home)
-      ) {
-        all.count(it => it.terms.job == id and it.home == home) == jobs.count(job => job.id == id)
-      }
-    }
-  }
+proof fn listed_once_each(
+  building: Building,
+  desk: Desk,
+  jobs: [Summary],
+  id: JobId,
+  home: Address,
+) {
+  require every job in jobs { summarize(desk, job.id) == job }
 
-  if not jobs.is_empty() { listed_once_each(building, desk, jobs[..jobs.size - 1]) }
+  require every job in jobs { visits_for(building, desk, job) returns _ }
+
+  spec all = jobs.flat_map(job => visits_for(building, desk, job))
+  claim all.count(it => it.terms.job == id and it.home == home)
+    == if is_needed(building, desk, id, home) { jobs.count(job => job.id == id) } else { 0 }
+
+  last = jobs.last() else return
+  listed_once_each(building, desk, jobs[..jobs.size - 1], id, home)
+  prove visits_for(building, desk, last).count(it => it.terms.job == id and it.home == home)
+    == if last.id == id {
+      visits_for(building, desk, last).count(it => it.home == home)
+    } else {
+      0
+    }
 }

@@ -22,6 +22,17 @@ expect needs_for(:no_heat, :line(:heating, 1)) == ["5B vent", "3B reported"]
 expect needs_for(:no_heat, :source(:heating)) == ["3B reported"]
 expect needs_for(:dead_outlet, :line(:wiring, 3)) == ["3B reported"]
 
+test "the valve and the vent follow the model, when a home at the end of a line is moved off it" {
+  var building = block()
+  var desk = desk_with([complaint("3B", :slow_drain), complaint("3B", :no_heat)])
+  join(edit desk, [0], :line(:water, 2))
+  join(edit desk, [1], :line(:heating, 1))
+  building.homes[at("1B")].stack = 1
+  building.homes[at("5B")].riser = none
+  expect visits(building, desk).map(visit => "{visit.home.label()} {visit.need.name}")
+    == ["5A vent", "3B reported", "2B shutoff", "3B reported"]
+}
+
 test "a finished job needs no access" {
   var desk = desk_with([complaint("1A", :leak)])
   join(edit desk, [0], :inside(at("1A")))

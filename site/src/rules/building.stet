@@ -23,6 +23,11 @@ pub fn letter(number: Line) -> Str { "ABCDEFGHIJKL"[number - 1..number] }
 
 pub fn Address.label(self) -> Text { "{@floor}{letter(@door)}" }
 
+// From the ground up, and along each floor from its first door.
+pub spec fn Address.is_at_or_before(self, other: Address) -> Bool {
+  @floor < other.floor or (@floor == other.floor and @door <= other.door)
+}
+
 // A home with no line for a service has a supply of its own, such as a heat pump.
 pub data Home is Json {
   tenant: Text = "",
@@ -41,6 +46,12 @@ pub fn Home.line(self, service: Service) -> Line? {
 }
 
 pub fn Home.with_line(self, service: Service, line: Line?) -> Home {
+  claim every each: Service {
+    result.line(each) == if each == service { line } else { @line(each) }
+  }
+
+  claim result.tenant == @tenant and result.phone == @phone
+
   match service {
     :water => Home { ..self, stack: line }
     :heating => Home { ..self, riser: line }
@@ -90,6 +101,14 @@ pub fn Building.above(self, address: Address) -> Address? {
 
 // The homes on one line, from the ground up.
 pub fn Building.homes_on(self, service: Service, line: Line) -> List<Address> {
+  claim every address: Address {
+    result.has(address) == (@homes.get(address)?.line(service) == line)
+  }
+
+  claim every later in 0..result.size {
+    every earlier in 0..later { result[earlier].is_at_or_before(result[later]) }
+  }
+
   @homes.keys()
     .filter(address => @line_of(address, service) == line)
     .sorted_by(address => (address.floor, address.door))

@@ -66,7 +66,10 @@ pub spec fn describes(desk: Desk, summary: Summary) -> Bool {
 
 // Every job that has a report, with the earliest deadline first.
 pub fn jobs(desk: Desk) -> List<Summary> {
-  claim every summary in result { describes(desk, summary) }
+  claim every summary in result {
+    describes(desk, summary) and summarize(desk, summary.id) == summary
+  }
+
   claim every entry in desk.entries {
     if entry.place is :job(id) { result.count(summary => summary.id == id) == 1 }
   }
