@@ -86,6 +86,17 @@ pub fn Office.apply(edit self, change: Change, real_time: Moment) {
     }
   }
 
+  // Only the clerk marks a tenant as told, or access as agreed. What a report's tenant was told is
+  // forgotten when it's put on hold, or turns out to be another home's.
+  claim if succeeds and change is not :cover(_) {
+    every id: ReportId {
+      @contacts.told.get(id)
+        == if is_news_again(old @desk, change, id) { none } else { old @contacts.told.get(id) }
+    }
+  }
+
+  claim if change is not :cover(_) | :set_access(_, _) { @contacts.agreed == old @contacts.agreed }
+
   // The model only changes where the clerk corrects it, and the sample stays the sample.
   claim if succeeds and change is :set_home(address, home) {
     every other: Address {
@@ -105,7 +116,13 @@ pub fn Office.apply(edit self, change: Change, real_time: Moment) {
   now = @practice_time else real_time
   match change {
     :receive(report) => @desk.receive(report)
-    :correct(id, report) => @desk.correct(id, report)
+    :correct(id, report) => {
+      told_home = @desk.entries.get(id)?.report.home
+      @desk.correct(id, report)
+
+      // What was said to one tenant hasn't reached the other.
+      if report.home != told_home { _ = @contacts.told.swap_remove(id) }
+    }
     :hold(id, reason) => {
       @desk.hold(id, reason)
 
@@ -165,6 +182,15 @@ spec fn may_ease(desk: Desk, change: Change, id: ReportId) -> Bool {
     :correct(corrected, _) => corrected == id
     :return_to_inbox(taken_off) => desk.entries[id].place is :job(_)
       and desk.entries.get(taken_off)?.place == desk.entries[id].place
+    else => false
+  }
+}
+
+spec fn is_news_again(desk: Desk, change: Change, id: ReportId) -> Bool {
+  match change {
+    :hold(held, _) => held == id
+    :correct(corrected, report) =>
+      corrected == id and desk.entries.get(id)?.report.home != report.home
     else => false
   }
 }

@@ -1,4 +1,4 @@
-import ./helpers { block, complaint, hour }
+import ./helpers { block, complaint, desk_with, hour, join }
 
 test "the practice clock takes a minute for a change, and skips to nine the next day" {
   var office = Office { building: block(), practice_time: hour(23) }
@@ -19,4 +19,22 @@ test "a report that's held a second time is called about again" {
 
   office.apply(:hold(0, :details), hour(0))
   expect calls.owed(office.building, office.desk, office.contacts).size == 1
+}
+
+test "a correction only means another call about the same job if it's to another home" {
+  for (home, is_told_again) in [("3A", false), ("2A", true)] {
+    var office = Office {
+      building: block(),
+      desk: desk_with([complaint("1A", :leak), complaint("3A", :leak)]),
+    }
+
+    join(edit office.desk, [0, 1], :line(:water, 1))
+    news = calls.News.on_job(access.terms_of(summary.jobs(office.desk)[0]))
+    office.apply(:cover(:tell(news, [0, 1])), hour(1))
+    office.apply(:return_to_inbox(1), hour(1))
+    office.apply(:correct(1, complaint(home, :leak, hours: 1)), hour(1))
+    join(edit office.desk, [1], :line(:water, 1), jobs: [0])
+    points = calls.owed(office.building, office.desk, office.contacts).flat_map(call => call.points)
+    expect points.has(:tell(news, [1])) == is_told_again
+  }
 }

@@ -136,3 +136,21 @@ test "the home above a wet ceiling needs access on a job that's chosen by hand" 
   expect access_on(tab, "Heating fault in 4A")
     == ["4A The fault is likely here", "3B Reported the problem", "4B Is above a wet ceiling"]
 }
+
+test "a report that's corrected to another home is news to that tenant, even on the same job" {
+  tab = open_tab("/")
+  go_to_jobs(tab)
+  tab.click("Take off 3A Slow drain, Wed Jan 6, 1:05 PM")
+  go_to_reports(tab)
+  pick(tab, "3A Slow drain")
+  tab.click("Correct")
+  tab.type("Apartment", "2A Hana Sato")
+  tab.click("Save report")
+  tab.click("Add to job 102")
+  go_to_calls(tab)
+  expect tab.texts(css(".call .tile")) == ["2A"]
+  expect to_say(tab, "2A") == [
+    "Say that their report (slow drain) is on job 102, due Wed Jan 13, 8:30 AM.",
+    "Ask for access for job 102, due Wed Jan 13, 8:30 AM.",
+  ]
+}
