@@ -4,7 +4,7 @@ import json { Json }
 import ./access { Terms, Visit }
 import ./building { Address, Building }
 import ./desk { Desk, Hold, JobId, ReportId }
-import ./summary { Summary }
+import ./summary { Summary, summarize }
 
 pub type News = held(Hold) | on_job(Terms) | repaired(job: JobId, at: Moment)
 pub News is Json
@@ -16,14 +16,47 @@ pub data Call { home: Address, points: List<Point> }
 
 pub data Contacts is Json { told: Map<ReportId, News> = Map(), agreed: List<(Address, Terms)> = [] }
 
-pub fn Contacts.has_access(self, visit: Visit) -> Bool { @agreed.has((visit.home, visit.terms)) }
+pub fn Contacts.has_access(self, visit: Visit) -> Bool {
+  // An agreement only holds for the terms that it was made on.
+  claim if result { @agreed.has((visit.home, visit.terms)) }
+
+  @agreed.has((visit.home, visit.terms))
+    and not @agreed.any(
+      ((home, terms)) => home == visit.home
+        and terms.job == visit.terms.job
+        and terms != visit.terms
+    )
+}
 
 pub fn Contacts.set_access(edit self, visit: Visit, is_agreed: Bool) {
+  // Access is agreed for one home and one job, on just these terms.
+  claim every other: Visit {
+    @has_access(other)
+      == if other.home == visit.home and other.terms.job == visit.terms.job {
+        is_agreed and other.terms == visit.terms
+      } else {
+        old @has_access(other)
+      }
+  }
+
+  claim @told == old @told
+
   @agreed.retain(((home, terms)) => home != visit.home or terms.job != visit.terms.job)
   if is_agreed { @agreed.push((visit.home, visit.terms)) }
 }
 
 pub fn Contacts.cover(edit self, point: Point) {
+  // A call only covers what was said on it.
+  claim match point {
+    :tell(news, reports) => @agreed == old @agreed and every id: ReportId {
+      @told.get(id) == if reports.has(id) { news } else { old @told.get(id) }
+    }
+    :ask_access(visit) => @told == old @told and @has_access(visit) and every other: Visit {
+      other.home == visit.home and other.terms.job == visit.terms.job
+        or @has_access(other) == old @has_access(other)
+    }
+  }
+
   match point {
     :tell(news, reports) => for id in reports { @told[id] = news }
     :ask_access(visit) => @set_access(visit, true)
@@ -33,44 +66,267 @@ pub fn Contacts.cover(edit self, point: Point) {
 // The calls that are owed, one to a home. Open jobs come first, by deadline, then reports on hold,
 // and last the checks on finished repairs.
 pub fn owed(building: Building, desk: Desk, contacts: Contacts) -> List<Call> {
-  var points = Map<Address, List<Point>>()
-  jobs = summary.jobs(desk)
-  for job in jobs.filter(it => it.job.repair is none) {
-    add_news(edit points, desk, contacts, job.reports, :on_job(access.terms_of(job)))
-    for visit in access.visits_for(building, desk, job) {
-      if not contacts.has_access(visit) {
-        points.get_or_insert(visit.home, []).push(:ask_access(visit))
+  // A tenant is called about each report whose latest news they haven't heard.
+  claim every id, entry in desk.entries {
+    if latest_news(desk, id) is some(news) and contacts.told.get(id) != news {
+      result.any(
+        call => call.home == entry.report.home and call.points.any(point => tells(point, id, news))
+      )
+    }
+  }
+
+  // Each home that a job needs is asked, until it has agreed to the job's present terms.
+  claim every job in summary.jobs(desk) {
+    every home: Address {
+      if visit_to(building, desk, job, home) is some(visit) and not contacts.has_access(visit) {
+        result.any(call => call.home == home and call.points.has(:ask_access(visit)))
       }
     }
   }
 
-  for id in summary.waiting(desk) {
-    if desk.entries[id].place is :held(reason) {
-      add_news(edit points, desk, contacts, [id], :held(reason))
+  // Nobody is called for nothing, or twice, or about a neighbor's report.
+  claim every call in result {
+    not call.points.is_empty()
+      and call.points.all(point => is_owed(building, desk, contacts, call.home, point))
+  }
+
+  claim every home: Address { result.count(call => call.home == home) <= 1 }
+
+  by_home(points_owed(building, desk, contacts))
+}
+
+// Each thing to say, with the home to say it to.
+fn points_owed(building: Building, desk: Desk, contacts: Contacts) -> List<(Address, Point)> {
+  claim every id in 0..desk.entries.size { brings_up_to_date(desk, contacts, result, id) }
+  claim every job in summary.jobs(desk) { asks_for_access(building, desk, contacts, result, job) }
+  claim every (home, point) in result { is_owed(building, desk, contacts, home, point) }
+
+  jobs = summary.jobs(desk)
+  prove every id in 0..desk.entries.size {
+    desk.is_waiting(id) or jobs.any(job => job.reports.has(id))
+  }
+
+  about_open(building, desk, contacts, jobs)
+    + about_held(desk, contacts)
+    + about_finished(desk, contacts, jobs)
+}
+
+fn about_open(
+  building: Building,
+  desk: Desk,
+  contacts: Contacts,
+  jobs: [Summary],
+) -> List<(Address, Point)> {
+  proved require every job in jobs { summarize(desk, job.id) == job }
+  claim every job in jobs {
+    every id in job.reports {
+      job.job.repair is not none or brings_up_to_date(desk, contacts, result, id)
     }
   }
 
+  claim every job in jobs { asks_for_access(building, desk, contacts, result, job) }
+  claim every (home, point) in result { is_owed(building, desk, contacts, home, point) }
+
+  var points = List<(Address, Point)>()
   for job in jobs {
-    repair = job.job.repair else continue
-    add_news(edit points, desk, contacts, job.reports, :repaired(job.id, repair.at))
+    if job.job.repair is not none { continue }
+    points += to_tell(desk, contacts, job.reports, :on_job(access.terms_of(job)))
+    points += to_ask(building, desk, contacts, job)
   }
 
-  points.map((home, listed) => Call { home, points: listed })
+  points
 }
 
-fn add_news(
-  edit points: Map<Address, List<Point>>,
+fn about_held(desk: Desk, contacts: Contacts) -> List<(Address, Point)> {
+  claim every id: ReportId {
+    if desk.is_waiting(id) { brings_up_to_date(desk, contacts, result, id) }
+  }
+
+  claim every (home, point) in result { is_news_for(desk, contacts, home, point) }
+
+  var points = List<(Address, Point)>()
+  for id in summary.waiting(desk) {
+    :held(reason) = desk.entries[id].place else continue
+    points += to_tell(desk, contacts, [id], :held(reason))
+  }
+
+  points
+}
+
+fn about_finished(desk: Desk, contacts: Contacts, jobs: [Summary]) -> List<(Address, Point)> {
+  proved require every job in jobs { summarize(desk, job.id) == job }
+  claim every job in jobs {
+    every id in job.reports {
+      job.job.repair is none or brings_up_to_date(desk, contacts, result, id)
+    }
+  }
+
+  claim every (home, point) in result { is_news_for(desk, contacts, home, point) }
+
+  var points = List<(Address, Point)>()
+  for job in jobs {
+    repair = job.job.repair else continue
+    points += to_tell(desk, contacts, job.reports, :repaired(job.id, repair.at))
+  }
+
+  points
+}
+
+fn to_ask(
+  building: Building,
+  desk: Desk,
+  contacts: Contacts,
+  job: Summary,
+) -> List<(Address, Point)> {
+  proved require summarize(desk, job.id) == job
+  claim asks_for_access(building, desk, contacts, result, job)
+  claim every (home, point) in result { is_owed(building, desk, contacts, home, point) }
+
+  access.visits_for(building, desk, job)
+    .filter(visit => not contacts.has_access(visit))
+    .map(visit => (visit.home, Point.ask_access(visit)))
+}
+
+// A tenant who has several of these reports is told once.
+fn to_tell(
   desk: Desk,
   contacts: Contacts,
   reports: [ReportId],
   news: News,
-) {
+) -> List<(Address, Point)> {
+  proved require every id in reports { latest_news(desk, id) == news }
+  claim every id in reports { brings_up_to_date(desk, contacts, result, id) }
+  claim every (home, point) in result { is_news_for(desk, contacts, home, point) }
+
   var untold = Map<Address, List<ReportId>>()
   for id in reports {
+    invariant every home, ids in untold { is_news_for(desk, contacts, home, :tell(news, ids)) }
+
     if contacts.told.get(id) != news {
       untold.get_or_insert(desk.entries[id].report.home, []).push(id)
     }
   }
 
-  for home, ids in untold { points.get_or_insert(home, []).push(:tell(news, ids)) }
+  untold.map((home, ids) => (home, Point.tell(news, ids)))
+}
+
+fn by_home(points: [(Address, Point)]) -> List<Call> {
+  claim every (home, point) in points {
+    result.any(call => call.home == home and call.points.has(point))
+  }
+
+  claim every call in result {
+    not call.points.is_empty() and call.points.all(point => points.has((call.home, point)))
+  }
+
+  claim every home: Address { result.count(call => call.home == home) <= 1 }
+
+  var grouped = Map<Address, List<Point>>()
+  for (home, point) in points { grouped.get_or_insert(home, []).push(point) }
+  grouped.map((home, listed) => Call { home, points: listed })
+}
+
+// If an open job's urgency or deadline isn't what it was, or it has been reopened since, whoever
+// heard the earlier terms is told again, and whoever agreed to them is asked again.
+pub proof fn new_terms_mean_another_call(
+  building: Building,
+  desk: Desk,
+  contacts: Contacts,
+  job: Summary,
+  earlier: Terms,
+  id: ReportId,
+  home: Address,
+) {
+  require summary.jobs(desk).has(job) and job.job.repair is none and earlier.job == job.id
+  require earlier.urgency != job.urgency
+    or earlier.due != job.due
+    or earlier.failures < job.job.failed.size
+
+  spec calls = owed(building, desk, contacts)
+  claim if job.reports.has(id) and contacts.told.get(id) == :on_job(earlier) {
+    calls.any(
+      call => call.home == desk.entries[id].report.home
+        and call.points.any(point => tells(point, id, :on_job(access.terms_of(job))))
+    )
+  }
+
+  claim if visit_to(building, desk, job, home) is some(visit)
+      and contacts.agreed.has((home, earlier)) {
+    calls.any(call => call.home == home and call.points.has(:ask_access(visit)))
+  }
+}
+
+// What's true of a report now. There's nothing to say while it's still to be settled.
+spec fn latest_news(desk: Desk, id: ReportId) -> News? {
+  match (try desk.entries.get(id)).place {
+    :inbox => none
+    :held(reason) => :held(reason)
+    :job(job_id) => {
+      job = try summarize(desk, job_id)
+      if job.job.repair is some(repair) {
+        :repaired(job_id, repair.at)
+      } else {
+        :on_job(access.terms_of(job))
+      }
+    }
+  }
+}
+
+spec fn tells(point: Point, id: ReportId, news: News) -> Bool {
+  point is :tell(said, reports) and said == news and reports.has(id)
+}
+
+spec fn brings_up_to_date(
+  desk: Desk,
+  contacts: Contacts,
+  points: [(Address, Point)],
+  id: ReportId,
+) -> Bool {
+  if latest_news(desk, id) is some(news) and contacts.told.get(id) != news {
+    points.any(
+      ((home, point)) => desk.entries.get(id)?.report.home == home and tells(point, id, news)
+    )
+  } else {
+    true
+  }
+}
+
+spec fn asks_for_access(
+  building: Building,
+  desk: Desk,
+  contacts: Contacts,
+  points: [(Address, Point)],
+  job: Summary,
+) -> Bool {
+  every home: Address {
+    if visit_to(building, desk, job, home) is some(visit) and not contacts.has_access(visit) {
+      points.has((home, :ask_access(visit)))
+    }
+  }
+}
+
+spec fn visit_to(building: Building, desk: Desk, job: Summary, home: Address) -> Visit? {
+  Visit { home, need: try access.need_for(building, desk, job, home), terms: access.terms_of(job) }
+}
+
+spec fn is_owed(
+  building: Building,
+  desk: Desk,
+  contacts: Contacts,
+  home: Address,
+  point: Point,
+) -> Bool {
+  :ask_access(visit) = point else return is_news_for(desk, contacts, home, point)
+  not contacts.has_access(visit)
+    and summarize(desk, visit.terms.job) is some(job)
+    and visit_to(building, desk, job, home) == visit
+}
+
+// The point is true of that home's own reports, and its tenant hasn't heard it.
+spec fn is_news_for(desk: Desk, contacts: Contacts, home: Address, point: Point) -> Bool {
+  point is :tell(news, reports) and not reports.is_empty() and every id in reports {
+    desk.entries.get(id)?.report.home == home
+      and latest_news(desk, id) == news
+      and contacts.told.get(id) != news
+  }
 }

@@ -55,3 +55,28 @@ test "a report on hold is called about after the open jobs" {
   join(edit desk, [1], :inside(at("2A")))
   expect ring_round(desk, edit contacts) == ["2A on job", "2A access", "1A held"]
 }
+
+test "a new deadline by itself means another call, and so does a new urgency" {
+  var contacts = Contacts {}
+  var desk = desk_with([
+    complaint("1A", :flicker, hours: 5),
+    complaint("1B", :flicker),
+    complaint("1B", :flicker, hours: 160, urgency: :urgent),
+  ])
+  join(edit desk, [0], :line(:wiring, 1))
+  _ = ring_round(desk, edit contacts)
+  for id in [1, 2] {
+    join(edit desk, [id], :line(:wiring, 1), jobs: [0])
+    expect ring_round(desk, edit contacts) == ["1A on job", "1A access", "1B on job", "1B access"]
+  }
+}
+
+test "nothing is owed if a job's terms change and change back before anyone is called" {
+  var contacts = Contacts {}
+  var desk = desk_with([complaint("1A", :flicker), complaint("1B", :no_power)])
+  join(edit desk, [0], :line(:wiring, 1))
+  _ = ring_round(desk, edit contacts)
+  join(edit desk, [1], :line(:wiring, 1), jobs: [0])
+  desk.return_to_inbox(1)
+  expect ring_round(desk, edit contacts) == []
+}
