@@ -1,9 +1,13 @@
 // Works out what a waiting report might belong to. The clerk decides, and nothing here changes the
 // desk.
-import ./building { Address, Building, Part }
+import ./building { Address, Building, Line, Part }
 import ./desk { Desk, JobId, Plan, ReportId }
+import ./suggest_spec {
+  answers_for, could_be_shared, explains_all, is_behind, is_free_to_share, is_labeled_truly,
+  is_off_every_line, is_sound, is_traced, is_true_of, offers_job,
+}
 import ./summary
-import ./trace { connects, could_cause }
+import ./trace { could_cause }
 
 // A complaint that comes back within this time counts against the repair.
 pub const guarantee_days = 30
@@ -28,6 +32,57 @@ pub data Suggestion { kind: Kind, plan: Plan }
 // The suggestions for a report, best first. There are none until it's clear what is wrong.
 pub fn suggestions(building: Building, desk: Desk, id: ReportId) -> List<Suggestion> {
   claim every suggestion in result { is_sound(building, desk, id, suggestion) }
+  claim result.is_empty()
+    == (not desk.is_waiting(id) or desk.entries[id].report.symptom == :unclear)
+
+  claim every suggestion in result { is_labeled_truly(building, desk, id, suggestion) }
+
+  // Each job that could be behind the report is offered, under the label that's true of it.
+  claim every job in 0..desk.jobs.size {
+    if desk.is_waiting(id)
+        and is_traced(desk.entries[id].report)
+        and is_behind(building, desk, id, job) {
+      result.any(it => offers_job(desk, id, job, it))
+    }
+  }
+
+  // So is a fault that it may share with another home's waiting report, or with a job nearer home.
+  claim every part: Part {
+    if desk.is_waiting(id) and could_be_shared(building, desk, id, part) {
+      result.any(it => answers_for(building, desk, id, part, it))
+    }
+  }
+
+  // The clerk is never led to send a second crew to a fault that's already open.
+  claim every job in 0..desk.jobs.size {
+    if desk.is_waiting(id)
+        and is_traced(desk.entries[id].report)
+        and desk.is_open(job)
+        and is_behind(building, desk, id, job) {
+      result.first()?.kind is some(:duplicate | :known_fault)
+    }
+  }
+
+  // Nor is a separate job put first, if the fault could be shared through a home, a line or the
+  // roof.
+  claim every part: Part {
+    if desk.is_waiting(id)
+        and part is not :source(_)
+        and could_be_shared(building, desk, id, part) {
+      result.first()?.kind != :separate
+    }
+  }
+
+  // A new fault at a source only comes ahead of anything nearer if no one line accounts for it.
+  claim every later in 0..result.size {
+    every it in result[..later] {
+      if it.kind.is_shared()
+          and it.plan.part is :source(_)
+          and result[later].plan.part is not :source(_) {
+        is_off_every_line(building, desk, it.plan)
+      }
+    }
+  }
 
   if not desk.is_waiting(id) { return [] }
   report = desk.entries[id].report
@@ -42,44 +97,19 @@ pub fn suggestions(building: Building, desk: Desk, id: ReportId) -> List<Suggest
   (existing + fresh).sorted_by(suggestion => Int(suggestion.kind))
 }
 
-// A suggestion can be carried out, and the model connects its cause to each report that it would
-// put on a job. A fault is only called shared if it's in more than one home.
-spec fn is_sound(building: Building, desk: Desk, id: ReportId, suggestion: Suggestion) -> Bool {
-  plan = suggestion.plan
-  settles_it = desk.accepts(plan) and plan.reports.has(id)
-  if suggestion.kind.is_shared() {
-    settles_it and explains_all(building, desk, plan) and has_another_home(desk, id, plan)
-  } else {
-    leaves_cause_alone = plan.jobs.size <= 1
-      and every job in plan.jobs { desk.jobs.get(job)?.part == plan.part }
-    settles_it
-      and leaves_cause_alone
-      and every other in plan.reports { explains(building, desk, plan, other) }
-  }
-}
-
-spec fn explains_all(building: Building, desk: Desk, plan: Plan) -> Bool {
-  every id, entry in desk.entries {
-    if plan.moves(id, entry) { explains(building, desk, plan, id) }
-  }
-}
-
-spec fn has_another_home(desk: Desk, id: ReportId, plan: Plan) -> Bool {
-  any other, entry in desk.entries {
-    plan.moves(other, entry) and desk.entries.get(id)?.report.home != entry.report.home
-  }
-}
-
-spec fn explains(building: Building, desk: Desk, plan: Plan, id: ReportId) -> Bool {
-  desk.entries.get(id) is some(entry)
-    and entry.report.symptom.fault == plan.fault
-    and connects(building, plan.part, entry.report)
-}
-
 // Jobs, open or lately finished, whose fault could be what this tenant is seeing.
 fn existing_jobs(building: Building, desk: Desk, id: ReportId) -> List<Suggestion> {
   require desk.is_waiting(id)
   claim every suggestion in result { is_sound(building, desk, id, suggestion) }
+  claim every suggestion in result {
+    suggestion.plan.jobs.first() is some(job)
+      and is_behind(building, desk, id, job)
+      and offers_job(desk, id, job, suggestion)
+  }
+
+  claim every job in 0..desk.jobs.size {
+    if is_behind(building, desk, id, job) { result.any(it => offers_job(desk, id, job, it)) }
+  }
 
   report = desk.entries[id].report
   var found = List<Suggestion>()
@@ -95,7 +125,11 @@ fn existing_jobs(building: Building, desk: Desk, id: ReportId) -> List<Suggestio
 
 // What a job on a connected part says about a report, if anything.
 fn bearing(building: Building, desk: Desk, id: ReportId, job_id: JobId) -> Kind? {
-  claim if result is some(kind) { not kind.is_shared() }
+  claim if result is some(kind) { is_true_of(desk, id, job_id, kind) }
+  claim (result is none)
+    == (not desk.entries.any(entry => entry.place == :job(job_id))
+      or (desk.jobs[job_id].repair is some(repair)
+        and desk.entries[id].report.received > repair.at + 24h * 30))
 
   (report, job) = (desk.entries[id].report, desk.jobs[job_id])
   earlier = summary.reports_on(desk, job_id).map(other => desk.entries[other].report)
@@ -120,12 +154,41 @@ fn bearing(building: Building, desk: Desk, id: ReportId, job_id: JobId) -> Kind?
 // Follows the report's trace outward, and stops at each part that explains more than the last.
 fn shared_faults(building: Building, desk: Desk, id: ReportId) -> List<Suggestion> {
   require desk.is_waiting(id)
-  claim every suggestion in result { is_sound(building, desk, id, suggestion) }
+  claim every suggestion in result {
+    is_sound(building, desk, id, suggestion) and suggestion.kind.is_shared()
+  }
+
+  claim every suggestion in result { is_labeled_truly(building, desk, id, suggestion) }
+  claim every part: Part {
+    if could_be_shared(building, desk, id, part) {
+      result.any(it => answers_for(building, desk, id, part, it))
+    }
+  }
 
   report = desk.entries[id].report
   var found = List<Suggestion>()
-  for part in trace.suspects(building, report) {
+  suspects = trace.suspects(building, report)
+  for at, part in suspects {
+    invariant every it in found {
+      it.kind.is_shared()
+        and explains_all(building, desk, it.plan)
+        and suspects[..at].has(it.plan.part)
+    }
+
+    invariant every done in suspects[..at] {
+      if could_be_shared(building, desk, id, done) {
+        found.any(it => answers_for(building, desk, id, done, it))
+      }
+    }
+
     plan = gather(building, desk, id, part)
+    prove every it in found { it.plan.part is not :source(_) }
+    prove every it in found {
+      if it.plan.reports == plan.reports and it.plan.jobs == plan.jobs {
+        answers_for(building, desk, id, part, it)
+      }
+    }
+
     if desk.reports_in(plan).all(other => other.home == report.home) { continue }
     if found.any(nearer => nearer.plan.reports == plan.reports and nearer.plan.jobs == plan.jobs) {
       continue
@@ -138,6 +201,10 @@ fn shared_faults(building: Building, desk: Desk, id: ReportId) -> List<Suggestio
 }
 
 fn kind_of_shared(building: Building, desk: Desk, plan: Plan) -> Kind {
+  proved require desk.accepts(plan)
+  claim result.is_shared() and (result == :shared_fault) == (plan.part is not :source(_))
+  claim if result == :building_wide { is_off_every_line(building, desk, plan) }
+
   if plan.part is not :source(_) { return :shared_fault }
   if is_widespread(building, desk, plan) { :building_wide } else { :remote_shared }
 }
@@ -147,6 +214,10 @@ fn kind_of_shared(building: Building, desk: Desk, plan: Plan) -> Kind {
 fn gather(building: Building, desk: Desk, id: ReportId, part: Part) -> Plan {
   require desk.is_waiting(id) and could_cause(building, part, desk.entries[id].report)
   claim desk.accepts(result) and result.reports.has(id) and explains_all(building, desk, result)
+  claim result.part == part
+  claim every other, entry in desk.entries {
+    result.moves(other, entry) == is_free_to_share(building, desk, part, id, other)
+  }
 
   fault = desk.entries[id].report.symptom.fault
   explained = desk.entries.map(entry => {
@@ -155,6 +226,12 @@ fn gather(building: Building, desk: Desk, id: ReportId, part: Part) -> Plan {
 
   var jobs = List<JobId>()
   for job_id, job in desk.jobs {
+    invariant every other, entry in desk.entries {
+      if entry.place is :job(its) {
+        jobs.has(its) == (its < job_id and is_free_to_share(building, desk, part, id, other))
+      }
+    }
+
     if not desk.is_open(job_id) or distance(job.part) >= distance(part) { continue }
     reports = summary.reports_on(desk, job_id)
     if not reports.is_empty() and reports.all(other => explained[other]) { jobs.push(job_id) }
@@ -171,16 +248,54 @@ table distance(part: Part) -> Int {
 
 // One home off the worst line may be a coincidence, but two point past the lines to their source.
 fn is_widespread(building: Building, desk: Desk, plan: Plan) -> Bool {
+  proved require desk.accepts(plan)
+  claim if result { is_off_every_line(building, desk, plan) }
+
   service = plan.fault.service else return false
-  homes = Set.of(desk.reports_in(plan).map(report => report.home))
+  homes = Set.of(desk.reports_in(plan).map(report => report.home)).map(home => home)
   lines = homes.map(home => building.line_of(home, service))
-  lines.all(line => lines.count(other => other != line) >= 2)
+  is_spread = lines.all(line => lines.count(other => other != line) >= 2)
+  prove not homes.is_empty()
+  prove every home in homes {
+    any report in desk.reports_in(plan) { report.home == home }
+  }
+
+  prove every j in 0..homes.size {
+    every i in 0..j { homes[i] != homes[j] }
+  }
+
+  prove every line: Line {
+    if is_spread { lines.count(other => other != line) >= 2 }
+  }
+
+  prove every line: Line {
+    if is_spread {
+      any j in 0..lines.size {
+        any i in 0..j { lines[i] != line and lines[j] != line }
+      }
+    }
+  } by {
+    two_are_off(lines, line)
+  }
+
+  is_spread
+}
+
+proof fn two_are_off(lines: [Line?], line: Line) {
+  claim if lines.count(other => other != line) >= 2 {
+    any j in 0..lines.size {
+      any i in 0..j { lines[i] != line and lines[j] != line }
+    }
+  }
+
+  if not lines.is_empty() { two_are_off(lines[..lines.size - 1], line) }
 }
 
 // A job on the nearest part. A tenant who has written twice about it gets one job for both.
 fn on_its_own(building: Building, desk: Desk, id: ReportId) -> Suggestion {
   require desk.is_waiting(id)
   claim is_sound(building, desk, id, result)
+  claim result.kind == :separate and is_labeled_truly(building, desk, id, result)
 
   report = desk.entries[id].report
   reports = summary.waiting(desk).filter(other_id => {
