@@ -18,6 +18,16 @@ pub fn targets(building: Building, desk: Desk, report: Report) -> List<Target> {
 }
 
 pub fn Target.plan(self, desk: Desk, id: ReportId) -> Plan? {
+  // A choice by hand moves only that report, and doesn't change what an existing job is for.
+  claim if result is some(plan) {
+    plan.reports == [id] and match self {
+      :job(job) => plan.jobs == [job]
+        and desk.jobs.get(job)?.fault == plan.fault
+        and desk.jobs.get(job)?.part == plan.part
+      :new_job(part) => plan.jobs.is_empty() and plan.part == part
+    }
+  }
+
   match self {
     :job(job_id) => {
       job = try desk.jobs.get(job_id)

@@ -200,7 +200,7 @@ fn shared_faults(building: Building, desk: Desk, id: ReportId) -> List<Suggestio
   found
 }
 
-fn kind_of_shared(building: Building, desk: Desk, plan: Plan) -> Kind {
+pub fn kind_of_shared(building: Building, desk: Desk, plan: Plan) -> Kind {
   proved require desk.accepts(plan)
   claim result.is_shared() and (result == :shared_fault) == (plan.part is not :source(_))
   claim if result == :building_wide { is_off_every_line(building, desk, plan) }

@@ -28,7 +28,7 @@ pub spec fn explains_all(building: Building, desk: Desk, plan: Plan) -> Bool {
   }
 }
 
-spec fn has_another_home(desk: Desk, id: ReportId, plan: Plan) -> Bool {
+pub spec fn has_another_home(desk: Desk, id: ReportId, plan: Plan) -> Bool {
   any other, entry in desk.entries {
     plan.moves(other, entry) and desk.entries.get(id)?.report.home != entry.report.home
   }

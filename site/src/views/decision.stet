@@ -1,5 +1,6 @@
 // One waiting report, the ways to settle it, and the drawing of whichever is chosen.
 import ../rules/by_hand { Target }
+import ../rules/choice { Choice, LeftOut }
 import ../rules/desk { Entry, JobId, Plan, ReportId }
 import ../rules/report { Report }
 import ../rules/suggest { Kind, Suggestion }
@@ -16,13 +17,13 @@ import ./settle { Settle }
 
 // Give this a key for the report, so that no choice is carried over to the next one.
 pub view Decision(id: ReportId, entry: Entry) {
-  var picked = 0
+  var picked: Size = 0
   var left_out = LeftOut {}
   var target: Target? = none
 
   live offered = suggest.suggestions(state.building, state.desk, id)
   live own_plan = @target?.plan(state.desk, id)
-  live chosen: Int? = if @own_plan is not none {
+  live chosen: Size? = if @own_plan is not none {
     none
   } else if @picked < @offered.size {
     @picked
@@ -30,13 +31,15 @@ pub view Decision(id: ReportId, entry: Entry) {
     0
   }
 
-  live plan = if @chosen is some(index) {
-    @offered.get(index).map(it => @left_out.trim(it.plan))
+  live ticked = if @chosen is some(index) {
+    choice.of(state.building, state.desk, id, index, @left_out)
   } else {
-    @own_plan
+    none
   }
 
-  fn choose(index: Int) { (@picked, @left_out, @target) = (index, LeftOut {}, none) }
+  live plan = @own_plan else @ticked?.plan
+
+  fn choose(index: Size) { (@picked, @left_out, @target) = (index, LeftOut {}, none) }
 
   report = entry.report
 
@@ -47,13 +50,18 @@ pub view Decision(id: ReportId, entry: Entry) {
       <fieldset class="options">
         <legend class="eyebrow">"Where it might belong"</legend>
         for index, suggestion in @offered key index {
+          shown = if index == @chosen and @ticked is some(it) {
+            it
+          } else {
+            Choice { kind: suggestion.kind, plan: suggestion.plan }
+          }
           <Option
-            title={reasons.title(suggestion.plan)}
-            kind={suggestion.kind}
+            title={reasons.title(shown.plan)}
+            kind={shown.kind}
             is_chosen={index == @chosen}
             on.choose={choose(index)}
           >
-            <p class="why">{reasons.why(suggestion, report)}</p>
+            <p class="why">{reasons.why(shown, report)}</p>
             <Members id={id} suggestion={suggestion} left_out={edit @left_out}/>
             <Settle plan={plan}/>
           </Option>
@@ -116,17 +124,6 @@ view Option(title: Str, kind: Kind?, is_chosen: Bool, on.choose, children: view(
     </label>
     if is_chosen { children() }
   </div>
-}
-
-// The reports and jobs that the clerk has unticked from a suggestion.
-data LeftOut { reports: Set<ReportId> = Set(), jobs: Set<JobId> = Set() }
-
-fn LeftOut.trim(self, plan: Plan) -> Plan {
-  Plan {
-    ..plan,
-    reports: plan.reports.filter(id => not @reports.has(id)),
-    jobs: plan.jobs.filter(id => not @jobs.has(id)),
-  }
 }
 
 fn toggle(edit left_out: Set<Size>, id: Size) {

@@ -1,5 +1,5 @@
 import test_tabs { BrowserTab, css, open_tab }
-import ../helpers { accept, drawn_cause, drawn_for, pick, unsettled }
+import ../helpers { accept, drawn_cause, drawn_for, log_message, pick, unsettled }
 
 with test_tabs
 
@@ -116,4 +116,55 @@ test "a correction drops a choice that was made for the report as it was" {
   tab.type("Apartment", "2C Ivan Petrov")
   tab.click("Save report")
   expect why(tab).starts_with("Riser 2 serves 2C, 4D and 5C.")
+}
+
+// The title and the badge of the option that's chosen.
+fn heading(tab: BrowserTab) -> List<Text> { tab.texts(css(".option.chosen > label > :not(input)")) }
+
+test "an option's label and reason follow what's ticked, and one home isn't a shared fault" {
+  tab = open_tab("/")
+  tab.click("With 4D: no heat, yesterday 10:05 PM")
+  expect heading(tab) == ["New job: Heating fault on Riser 2", "Shared fault"]
+  expect why(tab) == "Riser 2 serves 2B and 5C. One fault there would explain each report."
+  tab.click("With 5C: no heat, today 7:15 AM")
+  expect heading(tab) == ["New job: Heating fault on Riser 2", "Your choice"]
+  expect why(tab) == "No other home is ticked, so nothing here points to a shared fault."
+  expect tab.is_visible("Open job 105")
+  tab.click("With 4D: no heat, yesterday 10:05 PM")
+  expect heading(tab)[1] == "Shared fault" and why(tab).starts_with("Riser 2 serves 2B and 4D.")
+}
+
+test "the boiler is less likely once the homes that are ticked no longer point to it" {
+  tab = open_tab("/")
+  log_message(tab, "1A: no heat")
+  expect heading(tab) == ["Wider job: Heating fault at the boiler", "Shared fault"]
+  expect why(tab) == "The boiler serves 1A, 2B, 4A, 4D and 5C. No single line accounts for them."
+  tab.click("With job 104: Heating fault in 4A")
+  expect heading(tab) == ["New job: Heating fault at the boiler", "Less likely"]
+  expect why(tab)
+    == "The boiler serves 1A, 2B, 4D and 5C. They aren't all on one line, so this may be a coincidence."
+}
+
+test "homes that are all on one riser aren't said to be on several" {
+  tab = open_tab("/")
+  tab.click("With 4D: no heat, yesterday 10:05 PM")
+  tab.click("Open job 105 for 2 reports")
+  tab.click("Wider job: Heating fault at the boiler")
+  tab.click("With job 104: Heating fault in 4A")
+  expect why(tab)
+    == "The boiler serves 2B, 4D and 5C. They're all on Riser 2, so the fault is more likely there."
+}
+
+test "a job that was unticked is still joined, if another tab makes it the known fault" {
+  (tab, other) = (open_tab("/"), open_tab("/"))
+  tab.click("New job: Heating fault in 2B")
+  tab.click("Open job 105")
+  pick(tab, "5C No heat")
+  tab.click("With job 105: Heating fault in 2B")
+
+  pick(other, "4D No heat")
+  other.click("With 5C: no heat, today 7:15 AM")
+  other.click("Widen job 105")
+  expect heading(tab) == ["Job 105: Heating fault on Riser 2", "Known fault"]
+  expect tab.texts(css("#settle")) == ["Add to job 105"]
 }

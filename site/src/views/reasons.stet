@@ -1,8 +1,9 @@
 // The sentences that tell the clerk why something is suggested.
 import ../rules/building { Part }
+import ../rules/choice { Choice }
 import ../rules/desk { Plan }
 import ../rules/report { Report }
-import ../rules/suggest { Suggestion }
+import ../rules/suggest
 import ../rules/summary
 import ../rules/trace
 import ../rules/wording { job_number }
@@ -19,13 +20,13 @@ pub fn title(plan: Plan) -> Text {
   }
 }
 
-pub fn why(suggestion: Suggestion, report: Report) -> Text {
-  plan = suggestion.plan
-  link = connection(
-    plan.part,
-    state.desk.reports_in(plan).filter(it => suggestion.kind.is_shared() or it == report),
-  )
-  match suggestion.kind {
+pub fn why(choice: Choice, report: Report) -> Text {
+  kind =
+    choice.kind else return "No other home is ticked, so nothing here points to a shared fault."
+  plan = choice.plan
+  reports = state.desk.reports_in(plan).filter(it => kind.is_shared() or it == report)
+  link = connection(plan.part, reports)
+  match kind {
     :duplicate => "{report.home.label()} first reported this {first_reported(plan, report)}. It needs a call back, and not a second job."
     :known_fault => "{link} A fault that would cause this is already open there."
     :already_fixed => "{link} It was repaired after this message came in, {repair(plan)}"
@@ -35,7 +36,11 @@ pub fn why(suggestion: Suggestion, report: Report) -> Text {
       "{link} This home wasn't affected last time, but there was a repair {repair(plan)}"
     :shared_fault => "{link} One fault there would explain each report."
     :building_wide => "{link} No single line accounts for them."
-    :remote_shared => "{link} They aren't all on one line, so this may be a coincidence."
+    :remote_shared => if only_line(plan, reports) is some(line) {
+      "{link} They're all on {line}, so the fault is more likely there."
+    } else {
+      "{link} They aren't all on one line, so this may be a coincidence."
+    }
     :separate => if plan.reports.size > 1 {
       "{report.home.label()} has written {plan.reports.size} times about this, which is still only one home."
     } else {
@@ -63,6 +68,14 @@ fn connection(part: Part, reports: [Report]) -> Text {
     :source(_) => "The {wording.part_name(part).strip_prefix("the ") else ""} serves {origins}."
     :roof => "The roof is directly above {wording.homes(wet)}."
   }
+}
+
+// The name of the line that all of these homes are on, if there's such a line.
+fn only_line(plan: Plan, reports: [Report]) -> Text? {
+  service = try plan.fault.service
+  lines = reports.map(it => state.building.line_of(it.home, service))
+  line = try try lines.first()
+  if lines.all(other => other == line) { wording.line_name(service, line) } else { none }
 }
 
 fn first_reported(plan: Plan, report: Report) -> Text {
