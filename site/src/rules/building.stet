@@ -68,25 +68,79 @@ pub data Building is Json { name: Text, floors: Floor, doors: Door, homes: Map<A
 // Lays out the usual plan: a stack for each column of homes, a riser for each pair of columns and a
 // circuit for each floor.
 pub fn Building.new(name: Str, floors: Floor, doors: Door) -> Building {
+  claim result.floors == floors and result.doors == doors and result.is_whole()
+
   var homes = Map<Address, Home>()
   for floor in 1..=floors {
+    invariant every address: Address {
+      homes.get(address)
+        == if address.floor < floor and address.door <= doors { usual_home(address) } else { none }
+    }
+
     for door in 1..=doors {
-      homes[Address { floor, door }] = Home { stack: door, riser: (door + 1) / 2, circuit: floor }
+      invariant every address: Address {
+        homes.get(address)
+          == if (address.floor < floor and address.door <= doors)
+              or (address.floor == floor and address.door < door) {
+                usual_home(address)
+              } else {
+                none
+              }
+      }
+
+      homes[Address { floor, door }] = usual_home(Address { floor, door })
     }
   }
 
   Building { name, floors, doors, homes }
 }
 
+fn usual_home(address: Address) -> Home {
+  Home { stack: address.door, riser: (address.door + 1) / 2, circuit: address.floor }
+}
+
+// It has a home at each place in its grid and at no other, and they're only on lines that exist.
+pub spec fn Building.is_whole(self) -> Bool {
+  every address: Address {
+    @homes.has(address) == (address.floor <= @floors and address.door <= @doors)
+      and every service: Service {
+        if @line_of(address, service) is some(line) { @has_line(service, line) }
+      }
+  }
+}
+
 // The lines that a home can be put on.
 pub fn Building.lines(self, service: Service) -> List<Line> {
-  count = match service {
+  claim every line: Line { result.has(line) == @has_line(service, line) }
+
+  List.filled_by(@line_count(service), index => Line(index + 1))
+}
+
+fn Building.line_count(self, service: Service) -> Int {
+  match service {
     :water => @doors
     :heating => (@doors + 1) / 2
     :wiring => @floors
   }
+}
 
-  List.filled_by(count, index => Line(index + 1))
+pub fn Building.has_line(self, service: Service, line: Line) -> Bool {
+  // There's a stack for each column, a riser for each pair of columns and a circuit for each floor.
+  claim result == match service {
+    :water => line <= @doors
+    :heating => 2 * line - 1 <= @doors
+    :wiring => line <= @floors
+  }
+
+  line <= @line_count(service)
+}
+
+pub fn Building.has_part(self, part: Part) -> Bool {
+  match part {
+    :inside(address) => @homes.has(address)
+    :line(service, line) => @has_line(service, line)
+    :source(_) | :roof => true
+  }
 }
 
 pub fn Building.line_of(self, address: Address, service: Service) -> Line? {

@@ -2,11 +2,12 @@
 import json { Json }
 import time
 import ./access { Visit }
-import ./building { Address, Building, Home }
+import ./building { Address, Building, Home, Service }
 import ./calls { Contacts, Point }
 import ./desk { Desk, Entry, Hold, JobId, Place, Plan, Repair, ReportId, Stale, is_reopened }
 import ./report { Report }
 import ./summary { handling }
+import ./trace
 
 pub data Office is Json {
   building: Building,
@@ -18,6 +19,15 @@ pub data Office is Json {
 }
 
 pub fn Office.is_practice(self) -> Bool { @practice_time is not none }
+
+// Its building is whole, and each report is from a home in it, and each job is on a part of it.
+// This isn't a claim on the type, since an office that was restored before backups were checked
+// would then be unreadable.
+pub spec fn Office.is_whole(self) -> Bool {
+  @building.is_whole()
+    and (every entry in @desk.entries { @building.homes.has(entry.report.home) })
+    and every job in @desk.jobs { @building.has_part(job.part) }
+}
 
 pub type Change =
   | receive(Report)
@@ -108,6 +118,7 @@ pub fn Office.apply(edit self, change: Change, real_time: Moment) {
   }
 
   claim @is_practice() == old @is_practice()
+  claim if old @is_whole() { @is_whole() }
 
   if change is :receive(report) | :correct(_, report) and not @building.homes.has(report.home) {
     fail Stale {}
@@ -130,13 +141,23 @@ pub fn Office.apply(edit self, change: Change, real_time: Moment) {
       _ = @contacts.told.swap_remove(id)
     }
     :return_to_inbox(id) => @desk.return_to_inbox(id)
-    :join(plan) => @desk.join(plan)
+    :join(plan) => {
+      if not @building.has_part(plan.part) { fail Stale {} }
+      @desk.join(plan)
+    }
     :finish(id, note) => @desk.finish(id, Repair { at: now, note })
     :reopen(id) => @desk.reopen(id)
     :cover(point) => @contacts.cover(point)
     :set_access(visit, is_agreed) => @contacts.set_access(visit, is_agreed)
     :set_home(address, home) => {
       if not @building.homes.has(address) { fail Stale {} }
+      for service in Service.all {
+        line = home.line(service) else continue
+        if line != @building.line_of(address, service) and not @building.has_line(service, line) {
+          fail Stale {}
+        }
+      }
+
       @building.homes[address] = home
     }
     :skip_to_morning => {}
@@ -160,10 +181,14 @@ spec fn fits(office: Office, change: Change) -> Bool {
     :correct(id, report) => building.homes.has(report.home) and desk.is_waiting(id)
     :hold(id, _) => desk.is_waiting(id)
     :return_to_inbox(id) => id < desk.entries.size
-    :join(plan) => desk.accepts(plan)
+    :join(plan) => desk.accepts(plan) and building.has_part(plan.part)
     :finish(id, _) => desk.is_open(id)
     :reopen(id) => id < desk.jobs.size and not desk.is_open(id)
-    :set_home(address, _) => building.homes.has(address)
+    :set_home(address, home) => building.homes.has(address) and every service: Service {
+      if home.line(service) is some(line) {
+        building.has_line(service, line) or building.line_of(address, service) == line
+      }
+    }
     :cover(_) | :set_access(_, _) | :skip_to_morning => true
   }
 }
@@ -193,4 +218,12 @@ spec fn is_news_again(desk: Desk, change: Change, id: ReportId) -> Bool {
       corrected == id and desk.entries.get(id)?.report.home != report.home
     else => false
   }
+}
+
+// Whatever the model connects to a waiting report, the desk lets the clerk open a job on it or join
+// one. That covers every suggestion, whatever is unticked from it.
+pub proof fn connected_plans_are_accepted(office: Office, plan: Plan, id: ReportId) {
+  require office.is_whole() and office.desk.accepts(plan) and plan.reports.has(id)
+  require trace.connects(office.building, plan.part, office.desk.entries[id].report)
+  claim fits(office, :join(plan))
 }

@@ -1,4 +1,5 @@
-import ./helpers { block, complaint, desk_with, hour, join }
+import ./building { Part }
+import ./helpers { at, block, complaint, desk_with, hour, join }
 
 test "the practice clock takes a minute for a change, and skips to nine the next day" {
   var office = Office { building: block(), practice_time: hour(23) }
@@ -37,4 +38,24 @@ test "a correction only means another call about the same job if it's to another
     points = calls.owed(office.building, office.desk, office.contacts).flat_map(call => call.points)
     expect points.has(:tell(news, [1])) == is_told_again
   }
+}
+
+test "a home or a job can't be put on a line or in a home that the building doesn't have" {
+  var office = Office { building: block(), desk: desk_with([complaint("1A", :no_heat)]) }
+  expect office.apply(:set_home(at("1A"), Home { riser: 3 }), hour(0)) fails Stale {}
+  for part in [Part.line(:heating, 3), :inside(Address { floor: 6, door: 1 })] {
+    plan = Plan { reports: [0], jobs: [], fault: :heat, part }
+    expect office.apply(:join(plan), hour(0)) fails Stale {}
+  }
+
+  office.apply(:set_home(at("1A"), Home { stack: 4, riser: 2, circuit: 5 }), hour(0))
+  expect office.building.line_of(at("1A"), :heating) == 2
+}
+
+test "a home that an old backup put on missing lines can be mended, a line at a time" {
+  var office = Office { building: block() }
+  office.building.homes[at("1A")] = Home { stack: 9, riser: 9 }
+  office.apply(:set_home(at("1A"), Home { stack: 1, riser: 9 }), hour(0))
+  office.apply(:set_home(at("1A"), Home { stack: 1, riser: 1 }), hour(0))
+  expect office.building.homes.get(at("1A")) == Home { stack: 1, riser: 1 }
 }
