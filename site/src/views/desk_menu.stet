@@ -1,14 +1,15 @@
 // The menu for starting a building, switching between it and the sample, and keeping backups.
 import browser
 import icons { Icon }
-import json
 import uploads
 import widgets/dialog
 import widgets/menus
 import widgets/toasts
+import ../rules/backup { Flaw }
 import ../rules/building { Building, Door, Floor }
 import ../rules/office { Office }
 import ../rules/sample
+import ../rules/wording
 import ../screen
 import ../state
 import ../times
@@ -120,15 +121,30 @@ pub view Backups() {
 }
 
 fn download() {
-  Files.download(File([json.encode(state.office)], "repairs-{times.day_of(state.now)}.json"))
+  Files.download(File([backup.write(state.office)], "repairs-{times.day_of(state.now)}.json"))
 }
 
 action restore(file: File) {
   skip if running
 
-  if await Files.read_text(file) is some(text) and json.try_decode<Office>(text) is some(office) {
-    start_if_sure(office)
-  } else {
-    toasts.show("That file isn't a backup from this page, so nothing has changed.", kind: :error)
+  text = await Files.read_text(file) else ""
+  office = backup.parse(text) catch flaw {
+    toasts.show("{describe(flaw)}, so nothing has changed.", kind: :error)
+    return
+  }
+
+  start_if_sure(office)
+}
+
+fn describe(flaw: Flaw) -> Text {
+  match flaw {
+    :not_a_backup => "That file isn't a backup from this page"
+    :missing_home(home) => "That backup's building is missing {home.label()}"
+    :stray_home(home) => "That backup has a home, {home.label()}, that's outside its building"
+    :missing_line(home, service, line) => "That backup has {home.label()} on {wording.line_name(service, line)}, which isn't in its building"
+    :stray_report(home) =>
+      "That backup has a report from {home.label()}, which isn't in its building"
+    :stray_job(id) =>
+      "That backup has job {wording.job_number(id)} in a place that isn't in its building"
   }
 }

@@ -93,6 +93,28 @@ test "a backup restores the desk in another browser, and any other file changes 
   expect other.texts(css(".count")) == ["5", "4", "4"]
 }
 
+test "a backup that doesn't fit its own building is refused, and the clerk is told why" {
+  tab = open_tab("/")
+  choose(tab, "Backups…")
+  tab.click("Download one")
+  good = tab.downloads()[0].body.utf8_lossy()
+  tab.click(css("dialog footer button", text: "Close"))
+  accept(tab, ["2B No heat"])
+  choose(tab, "Backups…")
+  edits = [
+    (`"home":{"floor":5,"door":1}`, `"home":{"floor":9,"door":1}`, "a report from 9A"),
+    (`"555-0111","stack":1,"riser":1`, `"555-0111","stack":1,"riser":7`, "1A on Riser 7"),
+  ]
+  for index, (was, edited, flaw) in edits {
+    tab.add_file("{index}.json", "application/json", good.replace(was, edited).bytes)
+    tab.type(css("input[type=file]"), "{index}.json")
+    expect tab.is_visible(
+      "That backup has {flaw}, which isn't in its building, so nothing has changed."
+    )
+    expect tab.texts(css(".count")) == ["5", "4", "4"]
+  }
+}
+
 test "the clerk's building keeps local time, and the sample is the same everywhere" {
   tab = open_blank_tab()
   tab.set_time_zone("Asia/Tokyo")
