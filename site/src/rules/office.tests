@@ -1,4 +1,10 @@
-import ./building { Part }
+import random { Rng }
+import ./backup
+import ./building { Door, Floor, Part }
+import ./by_hand
+import ./choice { LeftOut }
+import ./report { Symptom, Urgency }
+import ./suggest { Kind }
 import ./helpers { at, block, complaint, desk_with, hour, join }
 
 test "the practice clock takes a minute for a change, and skips to nine the next day" {
@@ -58,4 +64,151 @@ test "a home that an old backup put on missing lines can be mended, a line at a 
   office.apply(:set_home(at("1A"), Home { stack: 1, riser: 9 }), hour(0))
   office.apply(:set_home(at("1A"), Home { stack: 1, riser: 1 }), hour(0))
   expect office.building.homes.get(at("1A")) == Home { stack: 1, riser: 1 }
+}
+
+// A day at the desk, with every kind of change. It has few homes and problems, so that reports
+// often have something in common, and several come in at once, so that there's something to choose
+// from.
+const problems = [Symptom.no_heat, :flicker, :wet_ceiling, :leak]
+
+fn any_report(edit rng: Rng, hours: Int) -> Report {
+  Report {
+    home: Address { floor: Floor(1 + rng.below(3)), door: Door(1 + rng.below(4)) },
+    symptom: problems[rng.below(problems.size)],
+    urgency: Urgency.all[rng.below(3)],
+    received: hour(hours),
+  }
+}
+
+// Something that the page would let the clerk do, if the dice land on anything.
+fn any_change(edit rng: Rng, office: Office, hours: Int) -> Change? {
+  (building, desk) = (office.building, office.desk)
+  waiting = summary.waiting(desk)
+  jobs = summary.jobs(desk)
+  match rng.below(14) {
+    0..=4 => :receive(any_report(edit rng, hours))
+    5 => :correct(try one_of(edit rng, waiting), any_report(edit rng, hours))
+    6 => :hold(try one_of(edit rng, waiting), :no_answer)
+    7 => :return_to_inbox(try one_of(edit rng, (try one_of(edit rng, jobs)).reports))
+    8 | 9 => {
+      id = try one_of(edit rng, waiting)
+      index = rng.below(suggest.suggestions(building, desk, id).size)
+      left_out = LeftOut {
+        reports: Set.of([Size(rng.below(9))]),
+        jobs: Set.of([Size(rng.below(4))]),
+      }
+
+      :join((try choice.of(building, desk, id, index, left_out)).plan)
+    }
+    10 => {
+      id = try one_of(edit rng, waiting)
+      target = try one_of(edit rng, by_hand.targets(building, desk, desk.entries[id].report))
+      :join(try target.plan(desk, id))
+    }
+    11 | 12 => {
+      job = try one_of(edit rng, jobs)
+      if job.job.repair is none { :finish(job.id, "") } else { :reopen(job.id) }
+    }
+    else => {
+      home = any_report(edit rng, hours).home
+      service = Service.all[rng.below(3)]
+      line = if rng.below(3) == 0 { none } else { one_of(edit rng, building.lines(service)) }
+      :set_home(home, (try building.homes.get(home)).with_line(service, line))
+    }
+  }
+}
+
+fn one_of<T: Copy + Owned>(edit rng: Rng, items: [T]) -> T? {
+  if items.is_empty() { none } else { items[rng.below(items.size)] }
+}
+
+// Every change has to be accepted, and `check` sees the office after each.
+fn play_a_day(seed: u32, check: fn(edit Office)) {
+  var office = Office { building: block() }, rng = random.new(seed)
+  for hours in 0..40 {
+    change = any_change(edit rng, office, hours) else continue
+    office.apply(change, hour(hours))
+    check(edit office)
+  }
+}
+
+test "whatever the clerk does, the backup restores it all" (seed: u32) {
+  play_a_day(seed, (edit office) => {
+    make_calls(edit office)
+    expect backup.parse(backup.write(office)) == office
+  })
+}
+
+fn make_calls(edit office: Office) {
+  for call in calls.owed(office.building, office.desk, office.contacts) {
+    for point in call.points { office.apply(:cover(point), hour(0)) }
+  }
+}
+
+test "whatever the clerk does, each tenant ends up knowing their own job's terms" (seed: u32) {
+  // This is kept from the tenants' side, and never looks at the office's contacts.
+  var heard = Map<(Address, ReportId), calls.News>(), agreed = Map<(Address, JobId), access.Terms>()
+  play_a_day(seed, (edit office) => {
+    for call in calls.owed(office.building, office.desk, office.contacts) {
+      for point in call.points {
+        match point {
+          :tell(news, reports) => for id in reports { heard[(call.home, id)] = news }
+          :ask_access(visit) => agreed[(call.home, visit.terms.job)] = visit.terms
+        }
+      }
+    }
+
+    make_calls(edit office)
+    expect calls.owed(office.building, office.desk, office.contacts) == []
+    for id, entry in office.desk.entries {
+      :job(job_id) = entry.place else continue
+      (home, job) = (entry.report.home, office.desk.jobs[job_id])
+      if job.repair is some(repair) {
+        expect heard.get((home, id)) == :repaired(job_id, repair.at)
+        continue
+      }
+
+      on_job = office.desk.entries.filter(it => it.place == entry.place).map(it => it.report)
+      terms = access.Terms {
+        job: job_id,
+        failures: job.failed.size,
+        urgency: on_job.min_by(it => it.urgency.allowed)?.urgency else :routine,
+        due: on_job.map(it => it.received + it.urgency.allowed).min() else hour(0),
+      }
+
+      expect heard.get((home, id)) == :on_job(terms) and agreed.get((home, job_id)) == terms
+    }
+  })
+}
+
+// The proofs don't say when a source has to be put first, or fix the whole order.
+test "whatever the clerk does, the suggestions are ranked by how much points to them" (seed: u32) {
+  order = [
+    Kind.duplicate,
+    :known_fault,
+    :already_fixed,
+    :failed_fix,
+    :building_wide,
+    :shared_fault,
+    :separate,
+    :remote_failure,
+    :remote_shared,
+  ]
+  play_a_day(seed, (edit office) => {
+    (building, desk) = (office.building, office.desk)
+    for id in summary.waiting(desk) {
+      offered = suggest.suggestions(building, desk, id)
+      expect offered == order.flat_map(kind => offered.filter(it => it.kind == kind))
+      expect Set.of(offered.map(it => it.plan)).size == offered.size
+      for suggestion in offered.filter(it => it.kind.is_shared()) {
+        :source(service) = suggestion.plan.part else continue
+        homes = Set.of(desk.reports_in(suggestion.plan).map(it => it.home))
+        on_worst_line = building.lines(service)
+            .map(line => building.homes_on(service, line).count(home => homes.has(home)))
+            .max()
+          else 0
+        expect (suggestion.kind == :building_wide) == (homes.size - on_worst_line >= 2)
+      }
+    }
+  })
 }

@@ -9,6 +9,15 @@ import ./summary { Summary }
 pub data Outcome { before: Summary?, after: Summary, visits: List<Visit> }
 
 pub fn of(building: Building, desk: Desk, plan: Plan) -> Outcome? {
+  claim (result is not none) == desk.accepts(plan)
+  claim if result is some(outcome) {
+    after = summary.joined(desk, plan)
+    summary.summarize(after, outcome.after.id) == outcome.after
+      and plan.reports.all(id => outcome.after.reports.has(id))
+      and outcome.before == summary.summarize(desk, outcome.after.id)
+      and outcome.visits == access.visits_for(building, after, outcome.after)
+  }
+
   var joined = copy desk
   id = joined.join(plan) catch _ { return none }
   after = try summary.summarize(joined, id)

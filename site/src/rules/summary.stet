@@ -115,7 +115,7 @@ pub spec fn handling(desk: Desk, id: ReportId) -> (Urgency, Moment) {
   }
 }
 
-spec fn joined(desk: Desk, plan: Plan) -> Desk {
+pub spec fn joined(desk: Desk, plan: Plan) -> Desk {
   var after = desk
   after.join(plan) catch _ { return desk }
   after
