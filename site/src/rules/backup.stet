@@ -32,10 +32,6 @@ fn flaw_in(office: Office) -> Flaw? {
 
   building = office.building
   for floor in 1..=max_floors {
-    invariant every address: Address {
-      address.floor >= floor or flaw_at(building, address) is none
-    }
-
     for door in 1..=max_doors {
       invariant every address: Address {
         if address.floor < floor or (address.floor == floor and address.door < door) {
