@@ -22,26 +22,40 @@ The **⋯** menu sets up a building of your own beside the sample, and makes bac
 ## The rules that it keeps
 
 **Every report is on exactly one job, or is visibly waiting.**
-- Proved: a report that's on a job is on one that exists, and that job is in the list of jobs once. The waiting list has just the reports that are on no job. No change to a desk loses a report, and only a correction alters one. Undo, restoring a backup and replacing a building swap the whole desk, and aren't covered.
-- Only tested: that the page draws those lists in full.
+- Proved: each report is in just one row of the page's four lists (to settle, on hold, open jobs and finished jobs), under the right heading. No change loses a report, only a correction alters one, and a report only moves if the change names it or the job that it's on. A job is only finished when the clerk finishes it. A change that fits the desk is accepted, and any other changes nothing. Undo, restoring a backup and replacing a building swap the whole desk, and aren't covered.
+- Only tested: that the page draws those lists in full, and that each button asks for the change that it names.
 
 **Joining reports never lowers their urgency or postpones the earliest deadline.**
-- Proved: a job has the highest urgency and the earliest deadline of its reports. After any join, including a merge of jobs, no report on the desk is handled less urgently or with a later deadline than before. A report that came in after a job's repair can't be joined to that job without reopening it.
-- Only tested: a report's own deadline, and the figures that the page shows.
+- Proved: a report is due 4 hours, 24 hours or 7 days after it came in, and a job has the highest urgency and the earliest deadline of its reports. After any change, including a merge of jobs, no report is handled less urgently or with a later deadline than before. The exceptions are a report that's corrected, and those of a job that a report is taken off. Even then, each gets at least its own urgency and deadline. A report that came in after a job's repair can't be joined to that job without reopening it. An option's outcome has the urgency, deadline and access that taking it leads to.
+- Only tested: how the page shows those figures.
 
 **A shared cause is suggested only where the building model connects the homes.**
-- Proved: the model connects a suggestion's cause to each report that it would put on a job. For a shared fault, that includes the reports of the jobs that it takes in, and at least two homes are involved. Two homes are only linked by a line or a source that serves both, by one being directly above the other, or by the roof. For a wet ceiling, the line is that of the home overhead.
-- Only tested: that the suggestions which should be made are made, how they're labeled and ranked, and the reasons given for them.
+- Proved: the model connects a suggestion's cause to each report that it would put on a job. For a shared fault, that includes the reports of the jobs that it takes in, and at least two homes are involved. All of that still holds when the clerk unticks some of them, and just what's unticked is left out. Two homes are only linked by a line or a source that serves both, by one being directly above the other, or by the roof. For a wet ceiling, the line is that of the home overhead.
+- Only tested: the table of which fault each problem points to and how far it's traced, which the proofs take as given. So are the titles and reasons, and that the page passes in what's ticked and carries out what's left.
+
+**A suggestion that should be made is made.** Something else only gets a separate job, and Not clear yet gets nothing.
+- Proved: a job for the same fault on a connected part is offered, if it has a report and wasn't finished over 30 days before this one came in. Duplicate, Known fault, Already repaired and Failed repair are only said where they're true. If one part would also explain another home's waiting report, or the whole of an open job nearer home that another home is on, a shared fault takes all of those in, or else a job is offered whose part is connected to them all.
+- Proved of the order: if an open job would explain the report, the first suggestion is such a job. A separate job isn't first if the fault could be shared through a home, a line or the roof. A new fault at a source only comes ahead of anything nearer if two of its homes are off every line.
+- Only tested: the rest of the order, that a source does lead when two homes are off every line, when a source's repair is Less likely to have failed, when a separate job is offered beside the others, and that it takes in the tenant's repeat messages.
 
 **A report only becomes Routine, or less urgent than it was, because the clerk chose that urgency.** A new report gets its problem's usual urgency if that's Urgent or Emergency, and otherwise can't be saved until the clerk chooses one. A correction keeps the report's own urgency, or with another problem takes the higher of that and the problem's usual one. Whatever the clerk chooses in the form stays, even if it's lower.
 - Proved: the urgency that's worked out from a problem, the clerk's choice and the report being corrected follows all of that. Undo, restoring a backup and the sample's own reports aren't covered.
 - Only tested: that the form passes in the clerk's choice and the report as it is now, even if another tab has corrected it, and that it saves the answer or refuses to save without one.
 
-**While a job is open, the home above each of its wet ceilings is on its access list, once.** That's so whatever the job's cause, and even if it was chosen by hand. A ceiling on the top floor adds no home, and a home that needs access for another reason keeps that reason.
-- Proved: that home is in the job's own list and in the whole access list, once for that job. "Is above a wet ceiling" is only given to a home that is above one on that job, and neither reported to the job nor is its likely cause.
-- Only tested: that a valve or an air vent is kept as the reason, that the tenant is called and told why, and that the page draws the lists.
+**An open job's access list has just the homes that it needs, once each, and a finished job has none.** Those are the home with its stack's valve or its riser's air vent, the home where the fault is likely to be, each home that has a report on it, and the home above each of its wet ceilings. That's so whatever the job's cause, and even if it was chosen by hand. A ceiling on the top floor adds no home, and a home with several reasons is given the first of those.
+- Proved: all of that, for the job's own list and for the whole access list, and that each visit has the job's present urgency and deadline.
+- Only tested: that the page draws the lists.
 
-The calls, the rest of the access list, the drawing, the guesses from a message, saving and undo are only tested.
+**A tenant is called until they've heard the latest, and each home that a job needs is asked until it has agreed.**
+- Proved: each report that's on a job or on hold has a call to its own home, unless that news is marked as told. Each home on the access list is asked, unless it has agreed to the job's present terms. So both happen again when a job's urgency or deadline differs from what was said, or it has been reopened. A home has at most one call, with nothing in it but what's owed. Only the clerk marks anything as told or agreed, and a call only covers what was said on it. A report counts as untold again when it's put on hold or corrected to another home. Undo and restoring a backup aren't covered.
+- Only tested: the order of the calls, their wording, that a tenant who wrote twice hears once, and that each button marks its own line.
+
+**A backup is only restored if it's whole.** Its building has just the homes of its grid, on lines that exist, each report is from one of those homes, and each job is on a part of that building. Otherwise nothing changes, and the page says what's wrong.
+- Checked at run time, on each restore. That check is proved to accept exactly the files that can be read and are whole. It's also proved that a new building is whole, and that no change spoils one.
+- Only tested: that the page uses that check, that the sample is whole, and that a backup reads back as it was written.
+- Not checked: a backup's times, urgencies and record of calls. Nor is a desk that's already in the browser checked for being whole, so one that was restored before this check still opens. Its stray reports and homes have to be corrected before a job can be put on them, or its backup restored.
+
+The drawing, the guesses from a message, saving and undo are only tested. Saved data is checked as it's read, and is set aside if, say, it has a report on a job that doesn't exist. A proof says nothing about a call that panics.
 
 ## What it decides where the brief is silent
 
@@ -50,11 +64,12 @@ The calls, the rest of the access list, the drawing, the guesses from a message,
 - A new fault at the boiler, the water main or the switchboard is only put ahead of one on a single line when at least two affected homes are off that line.
 - The clerk may put a report on a job that the model doesn't connect it to. The page warns of that, and never suggests it.
 - A stack is shut off from its lowest home and a riser is bled from its highest, so those homes need access even if they haven't complained.
-- When a job's urgency or deadline changes, or it's reopened, its tenants are called again and access has to be agreed again.
+- When a job's urgency or deadline changes, or it's reopened, its tenants are called again and access has to be agreed again. If its urgency and deadline go back to what a tenant last heard, or last agreed to, that still stands. A new tenant's name on a home doesn't undo either.
+- An option's title, label and reason follow what's ticked. A shared fault with only one home left becomes Your choice, and can still be taken.
 - A building is a grid of up to 12 floors of 8 homes. It has at most a stack for each column, a riser for each pair of columns and a circuit for each floor.
 
 ## The code
 
-site/src/rules/ has the rules and their claims, with no vars or views. Start with trace.stet, desk.stet and suggest.stet. state.stet has what's saved, screen.stet has what's being looked at, and views/ has the screens.
+site/src/rules/ has the rules and their claims, with no vars or views. Start with trace.stet, desk.stet and suggest.stet, whose claims are spelled out in suggest_spec.stet. Every change goes through `Office.apply`, in office.stet. state.stet has what's saved, screen.stet has what's being looked at, and views/ has the screens.
 
 It uses Stet's look, icons, tabs, menus, dialogs, toasts, tooltips, shortcuts, uploads, undo, data table and zoomable frame. It leaves out extra/panes, since the three columns have to restack on a phone, and the combobox, since a plain select of apartments can already be typed into. It leaves out extra/tree_view because the drawing shows the same tree in the building's own shape.
