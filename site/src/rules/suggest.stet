@@ -256,7 +256,8 @@ fn is_widespread(building: Building, desk: Desk, plan: Plan) -> Bool {
   lines = homes.map(home => building.line_of(home, service))
   is_spread = lines.all(line => lines.count(other => other != line) >= 2)
 
-  // The homes are all different, so two lines that aren't a given one are two homes that are off it.
+  // The homes are all different, so two lines that aren't a given one are two homes that are off
+  // it.
   prove not homes.is_empty()
   prove every home in homes {
     any report in desk.reports_in(plan) { report.home == home }

@@ -8,7 +8,9 @@ pub data Summary { key id: JobId, job: Job, reports: List<ReportId>, urgency: Ur
 // Whether a home has a report on this job, or is where its fault is thought to be.
 pub fn Summary.involves(self, desk: Desk, home: Address) -> Bool {
   claim if describes(desk, self) {
-    result == (@job.part == :inside(home) or desk.entries.any(entry => entry.place == :job(@id) and entry.report.home == home))
+    result
+      == (@job.part == :inside(home)
+        or desk.entries.any(entry => entry.place == :job(@id) and entry.report.home == home))
   }
 
   @job.part == :inside(home) or @reports.any(id => desk.entries[id].report.home == home)
