@@ -1,5 +1,5 @@
 import test_tabs { css, open_tab }
-import ./helpers { accept }
+import ./helpers { accept, unsettled }
 
 with test_tabs
 
@@ -48,6 +48,25 @@ test "saved data that can't be read gives the sample, and is kept aside" {
   tab.reload()
   accept(tab, ["2B No heat"])
   expect tab.stored(:local, "repairs-desk.unread") == `{"current": 3}`
+}
+
+test "a desk that was saved with a stray report still opens, and the report can be corrected" {
+  tab = open_tab("/")
+  accept(tab, ["2B No heat"])
+  saved = tab.stored(:local, "repairs-desk") else ""
+  tab.store(
+    :local,
+    "repairs-desk",
+    saved.replace(`"home":{"floor":3,"door":4}`, `"home":{"floor":9,"door":4}`),
+  )
+  tab.reload()
+  accept(tab, ["9D Flickering lights"])
+  expect unsettled(tab).has("9D Flickering lights")
+  tab.click("Correct")
+  tab.type("Apartment", "3D Mei Lin")
+  tab.click("Save report")
+  tab.click("Open job 106")
+  expect unsettled(tab) == ["3B Wet ceiling", "2D Dead outlet", "1A Slow drain", "5A Not clear yet"]
 }
 
 test "no order of clicks and keys breaks the page" {
