@@ -87,6 +87,29 @@ test "a correction is turned down if another tab has settled the report" {
   expect tab.texts(css(".facts .deadline")) == ["due today 7:20 PM"]
 }
 
+test "a correction doesn't undo another tab's, and what was typed stays" {
+  (tab, other) = (open_tab("/"), open_tab("/"))
+  tab.click("Correct")
+  tab.type("What the tenant said", "Still cold.")
+  correct(other, "Problem", "Sparks or burning")
+  tab.click("Save report")
+  expect unsettled(other)[0] == "2B Sparks or burning"
+  expect tab.texts(css("dialog [role=alert]"))
+    == ["This wasn't saved. Cancel, and look at the desk as it is now."]
+  expect tab.value("What the tenant said") == "Still cold."
+}
+
+test "a correction doesn't replace another report that has taken its number" {
+  (tab, other) = (open_tab("/"), open_tab("/"))
+  log_message(other, "No heat in 1C")
+  pick(tab, "1C No heat")
+  tab.click("Correct")
+  other.click("Undo")
+  log_message(other, "Sparks in 1B")
+  tab.click("Save report")
+  expect unsettled(other)[0] == "1B Sparks or burning" and not unsettled(other).has("1C No heat")
+}
+
 test "a complaint just after a repair is a failed repair" {
   tab = open_tab("/")
   go_to_jobs(tab)
