@@ -31,7 +31,7 @@ pub spec fn Office.is_whole(self) -> Bool {
 
 pub type Change =
   | receive(Report)
-  | correct(ReportId, Report)
+  | correct(ReportId, seen: Report, corrected: Report)
   | hold(ReportId, Hold)
   | return_to_inbox(ReportId)
   | join(Plan)
@@ -50,14 +50,17 @@ pub fn Office.apply(edit self, change: Change, real_time: Moment) {
   claim every id, entry in old @desk.entries {
     id < @desk.entries.size
       and (@desk.entries[id].report == entry.report
-        or (change is :correct(corrected, _) and corrected == id))
+        or (change is :correct(corrected, _, _) and corrected == id))
   }
+
+  // Nor does a correction replace anything but the report that the clerk had in front of them.
+  claim if change is :correct(id, seen, _) and old @desk.entries.get(id)?.report != seen { fails }
 
   // What's logged or corrected is filed just as it was given, and nothing else adds a report.
   claim if succeeds {
     match change {
       :receive(report) => @desk.entries == old @desk.entries + [Entry { report, place: :inbox }]
-      :correct(id, report) =>
+      :correct(id, _, report) =>
         @desk.entries.size == old @desk.entries.size and @desk.entries[id].report == report
       else => @desk.entries.size == old @desk.entries.size
     }
@@ -120,14 +123,14 @@ pub fn Office.apply(edit self, change: Change, real_time: Moment) {
   claim @is_practice() == old @is_practice()
   claim if old @is_whole() { @is_whole() }
 
-  if change is :receive(report) | :correct(_, report) and not @building.homes.has(report.home) {
+  if change is :receive(report) | :correct(_, _, report) and not @building.homes.has(report.home) {
     fail Stale {}
   }
 
   now = @practice_time else real_time
   match change {
     :receive(report) => @desk.receive(report)
-    :correct(id, report) => {
+    :correct(id, _, report) => {
       told_home = @desk.entries.get(id)?.report.home
       @desk.correct(id, report)
 
@@ -178,7 +181,7 @@ spec fn fits(office: Office, change: Change) -> Bool {
   (building, desk) = (office.building, office.desk)
   match change {
     :receive(report) => building.homes.has(report.home)
-    :correct(id, report) => building.homes.has(report.home) and desk.is_waiting(id)
+    :correct(id, _, report) => building.homes.has(report.home) and desk.is_waiting(id)
     :hold(id, _) => desk.is_waiting(id)
     :return_to_inbox(id) => id < desk.entries.size
     :join(plan) => desk.accepts(plan) and building.has_part(plan.part)
@@ -196,7 +199,7 @@ spec fn fits(office: Office, change: Change) -> Bool {
 spec fn place_after(desk: Desk, change: Change, id: ReportId, entry: Entry) -> Place {
   match change {
     :hold(named, reason) if named == id => :held(reason)
-    :correct(named, _) | :return_to_inbox(named) if named == id => :inbox
+    :correct(named, _, _) | :return_to_inbox(named) if named == id => :inbox
     :join(plan) if plan.moves(id, entry) => :job(plan.jobs.first() else desk.jobs.size)
     else => entry.place
   }
@@ -204,7 +207,7 @@ spec fn place_after(desk: Desk, change: Change, id: ReportId, entry: Entry) -> P
 
 spec fn may_ease(desk: Desk, change: Change, id: ReportId) -> Bool {
   match change {
-    :correct(corrected, _) => corrected == id
+    :correct(corrected, _, _) => corrected == id
     :return_to_inbox(taken_off) => desk.entries[id].place is :job(_)
       and desk.entries.get(taken_off)?.place == desk.entries[id].place
     else => false
@@ -214,7 +217,7 @@ spec fn may_ease(desk: Desk, change: Change, id: ReportId) -> Bool {
 spec fn is_news_again(desk: Desk, change: Change, id: ReportId) -> Bool {
   match change {
     :hold(held, _) => held == id
-    :correct(corrected, report) =>
+    :correct(corrected, _, report) =>
       corrected == id and desk.entries.get(id)?.report.home != report.home
     else => false
   }

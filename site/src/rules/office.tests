@@ -39,7 +39,7 @@ test "a correction only means another call about the same job if it's to another
     news = calls.News.on_job(access.terms_of(summary.jobs(office.desk)[0]))
     office.apply(:cover(:tell(news, [0, 1])), hour(1))
     office.apply(:return_to_inbox(1), hour(1))
-    office.apply(:correct(1, complaint(home, :leak, hours: 1)), hour(1))
+    office.apply(:correct(1, complaint("3A", :leak), complaint(home, :leak, hours: 1)), hour(1))
     join(edit office.desk, [1], :line(:water, 1), jobs: [0])
     points = calls.owed(office.building, office.desk, office.contacts).flat_map(call => call.points)
     expect points.has(:tell(news, [1])) == is_told_again
@@ -87,7 +87,10 @@ fn any_change(edit rng: Rng, office: Office, hours: Int) -> Change? {
   jobs = summary.jobs(desk)
   match rng.below(14) {
     0..=4 => :receive(any_report(edit rng, hours))
-    5 => :correct(try one_of(edit rng, waiting), any_report(edit rng, hours))
+    5 => {
+      id = try one_of(edit rng, waiting)
+      :correct(id, desk.entries[id].report, any_report(edit rng, hours))
+    }
     6 => :hold(try one_of(edit rng, waiting), :no_answer)
     7 => :return_to_inbox(try one_of(edit rng, (try one_of(edit rng, jobs)).reports))
     8 | 9 => {

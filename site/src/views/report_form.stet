@@ -2,6 +2,7 @@
 import time
 import widgets/dialog
 import ../rules/desk { ReportId }
+import ../rules/office { Change }
 import ../rules/reading
 import ../rules/report { Report, Symptom, Urgency }
 import ../rules/urgency
@@ -51,7 +52,16 @@ pub view ReportForm(id: ReportId?) {
       message: @message.trim(),
     }
 
-    file(id, report)
+    // Of the report that's being corrected, only the urgency has been followed since this opened.
+    change: Change = if (id, @original) is (some(it), some(was)) {
+      :correct(it, Report { ..was, urgency: @filed?.urgency else was.urgency }, report)
+    } else {
+      :receive(report)
+    }
+
+    is_saved = state.apply(change)
+    screen.close_form()
+    if is_saved { screen.show_report(id else state.desk.entries.size - 1) }
   }
 
   heading = if id is none { "Log a message" } else { "Correct this report" }
@@ -114,10 +124,4 @@ pub view ReportForm(id: ReportId?) {
       </footer>
     </form>
   </dialog.AlertDialog>
-}
-
-fn file(id: ReportId?, report: Report) {
-  is_saved = state.apply(if id is some(it) { :correct(it, report) } else { :receive(report) })
-  screen.close_form()
-  if is_saved { screen.show_report(id else state.desk.entries.size - 1) }
 }
