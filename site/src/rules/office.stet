@@ -130,12 +130,12 @@ pub fn Office.apply(edit self, change: Change, real_time: Moment) {
   now = @practice_time else real_time
   match change {
     :receive(report) => @desk.receive(report)
-    :correct(id, _, report) => {
-      told_home = @desk.entries.get(id)?.report.home
+    :correct(id, seen, report) => {
+      if @desk.entries.get(id)?.report != seen { fail Stale {} }
       @desk.correct(id, report)
 
       // What was said to one tenant hasn't reached the other.
-      if report.home != told_home { _ = @contacts.told.swap_remove(id) }
+      if report.home != seen.home { _ = @contacts.told.swap_remove(id) }
     }
     :hold(id, reason) => {
       @desk.hold(id, reason)
@@ -181,7 +181,8 @@ spec fn fits(office: Office, change: Change) -> Bool {
   (building, desk) = (office.building, office.desk)
   match change {
     :receive(report) => building.homes.has(report.home)
-    :correct(id, _, report) => building.homes.has(report.home) and desk.is_waiting(id)
+    :correct(id, seen, report) =>
+      building.homes.has(report.home) and desk.is_waiting(id) and desk.entries[id].report == seen
     :hold(id, _) => desk.is_waiting(id)
     :return_to_inbox(id) => id < desk.entries.size
     :join(plan) => desk.accepts(plan) and building.has_part(plan.part)

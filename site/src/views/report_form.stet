@@ -59,9 +59,12 @@ pub view ReportForm(id: ReportId?) {
       :receive(report)
     }
 
-    is_saved = state.apply(change)
+    if not state.apply(change) {
+      return refuse("This wasn't saved. Cancel, and look at the desk as it is now.")
+    }
+
     screen.close_form()
-    if is_saved { screen.show_report(id else state.desk.entries.size - 1) }
+    screen.show_report(id else state.desk.entries.size - 1)
   }
 
   heading = if id is none { "Log a message" } else { "Correct this report" }

@@ -83,6 +83,7 @@ test "a correction is turned down if another tab has settled the report" {
   accept(other, ["2B No heat"])
   tab.click("Save report")
   expect tab.is_visible("That has already been changed, perhaps in another tab.")
+  tab.click("Cancel")
   go_to_jobs(tab)
   expect tab.texts(css(".facts .deadline")) == ["due today 7:20 PM"]
 }
