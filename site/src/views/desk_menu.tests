@@ -68,6 +68,21 @@ test "the clerk's building is only replaced after a question, and Undo brings it
   expect is_at(tab, "Birch House")
 }
 
+test "a message that's being typed outlasts another tab's visit to the sample" {
+  (tab, other) = (open_tab("/"), open_tab("/"))
+  set_up(tab, "Birch House")
+  tab.click("Log a message")
+  tab.type("What the tenant said", "No power in 2C")
+  choose(other, "Switch to the sample")
+  expect tab.value("What the tenant said") == "No power in 2C"
+  tab.click("Save report")
+  expect tab.texts(css("dialog [role=alert]"))
+    == ["This is for Birch House, and another tab has switched to Alder Court (sample)."]
+  choose(other, "Switch to Birch House")
+  tab.click("Save report")
+  expect is_at(tab, "Birch House") and unsettled(tab) == ["2C No power"]
+}
+
 test "reports that are left until tomorrow fall overdue" {
   tab = open_tab("/")
   choose(tab, "Skip to tomorrow morning")
