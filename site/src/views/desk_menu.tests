@@ -83,6 +83,31 @@ test "a message that's being typed outlasts another tab's visit to the sample" {
   expect is_at(tab, "Birch House") and unsettled(tab) == ["2C No power"]
 }
 
+type Swap = switching | replacing | undoing
+
+test "a form keeps its words, and saves nothing, in any building but its own" {
+  (swap, button) =
+    (each(Swap.switching, Swap.replacing, Swap.undoing), each("Log a message", "Correct"))
+  (tab, other) = (open_tab("/"), open_tab("/"))
+  set_up(other, "Birch House")
+  log_message(other, "No heat in 1A")
+  tab.click(button)
+  tab.type("What the tenant said", "No power in 2C")
+  match swap {
+    :switching => choose(other, "Switch to the sample")
+    :replacing => {
+      set_up(other, "Cedar House")
+      other.click("Replace")
+    }
+    :undoing => for _ in 0..2 { other.press("ctrl+z") }
+  }
+
+  saved = tab.stored(:local, "repairs-desk")
+  tab.click("Save report")
+  expect not is_at(tab, "Birch House") and tab.stored(:local, "repairs-desk") == saved
+  expect tab.value("What the tenant said") == "No power in 2C"
+}
+
 test "reports that are left until tomorrow fall overdue" {
   tab = open_tab("/")
   choose(tab, "Skip to tomorrow morning")
