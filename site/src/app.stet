@@ -30,9 +30,7 @@ view Page() {
       <span class="logo"><Icon name={icons.building_2}/></span>
       <hgroup>
         <h1>"New Reports, Open Repairs"</h1>
-        <p id="where">
-          {state.building.name} if state.is_practice { " (sample)" } " · {times.now_label()}"
-        </p>
+        <p id="where">"{state.name} · {times.now_label()}"</p>
       </hgroup>
       <tabs.Tabs
         id="screens"
@@ -59,8 +57,8 @@ view Page() {
       </tabs.Panel>
     </main>
     match screen.form {
-      some(:new_report) => <ReportForm key={state.is_practice} id={none}/>
-      some(:correction(id)) => <ReportForm key={state.is_practice} id={id}/>
+      some(:new_report) => <ReportForm id={none}/>
+      some(:correction(id)) => <ReportForm id={id}/>
       some(:help) => <Help/>
       some(:new_building) => <BuildingForm/>
       some(:backups) => <Backups/>

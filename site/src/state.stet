@@ -43,6 +43,7 @@ pub live can_undo = @history.can_undo()
 pub live can_redo = @history.can_redo()
 
 pub live is_practice = @office.is_practice()
+pub live name: Text = if @is_practice { "{@building.name} (sample)" } else { @building.name }
 pub live now = @office.practice_time else @real_time
 
 // Practice time is the same everywhere. An empty name stands for the device's own zone.

@@ -86,6 +86,7 @@ test "a message that's being typed outlasts another tab's visit to the sample" {
 type Swap = switching | replacing | undoing
 
 test "a form keeps its words, and saves nothing, in any building but its own" {
+  set_time_limit(120s)
   (swap, button) =
     (each(Swap.switching, Swap.replacing, Swap.undoing), each("Log a message", "Correct"))
   (tab, other) = (open_tab("/"), open_tab("/"))

@@ -12,6 +12,8 @@ import ../times
 
 // `id` is the report to correct, or none for a new one.
 pub view ReportForm(id: ReportId?) {
+  var opened_for = state.name
+
   // The urgency goes by the report as it is now, since another tab may raise it meanwhile.
   live filed = if id is some(it) { state.desk.entries.get(it)?.report } else { none }
   var original = @filed
@@ -40,6 +42,10 @@ pub view ReportForm(id: ReportId?) {
   fn refuse(reason: Str) { @problem = reason }
 
   fn save() {
+    if state.name != @opened_for {
+      return refuse("This is for {@opened_for}, and another tab has switched to {state.name}.")
+    }
+
     sender = @home else return refuse("Choose the apartment that this is about.")
     came_in = @received else return refuse("Say when the message came in.")
     if came_in > state.exact_time() { return refuse("A message can't come in later than now.") }
