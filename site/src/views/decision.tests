@@ -1,5 +1,7 @@
 import test_tabs { BrowserTab, css, open_tab }
-import ../helpers { accept, drawn_cause, drawn_for, log_message, pick, unsettled }
+import ../helpers {
+  accept, drawn_cause, drawn_for, go_to_jobs, go_to_reports, log_message, pick, unsettled,
+}
 
 with test_tabs
 
@@ -167,4 +169,23 @@ test "a job that was unticked is still joined, if another tab makes it the known
   other.click("Widen job 105")
   expect heading(tab) == ["Job 105: Heating fault on Riser 2", "Known fault"]
   expect tab.texts(css("#settle")) == ["Add to job 105"]
+}
+
+test "an option promises no deadline if its job would stay finished" {
+  tab = open_tab("/")
+  log_message(tab, "Sparks in 4B")
+  go_to_jobs(tab)
+  pick(tab, "Leak in 4B")
+  tab.click("Mark finished")
+  go_to_reports(tab)
+  notice = "Job 103 stays finished, so no crew is sent. The tenant is called to check that the trouble has gone."
+
+  pick(tab, "4B Sparks or burning")
+  tab.click("Choose a job")
+  tab.click("Job 103: Leak in 4B (finished)")
+  expect outcome_shown(tab) == [] and tab.is_visible(notice)
+
+  pick(tab, "3B Wet ceiling")
+  expect heading(tab) == ["Job 103: Leak in 4B", "Already repaired"]
+  expect outcome_shown(tab) == [] and tab.is_visible(notice)
 }
