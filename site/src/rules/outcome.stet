@@ -2,29 +2,37 @@
 // clerk is shown can't differ from what then happens.
 import ./access { Visit }
 import ./building { Building }
-import ./desk { Desk, Plan }
+import ./desk { Desk, JobId, Plan }
 import ./summary { Summary }
 
-// `before` is none for a new job.
-pub data Outcome { before: Summary?, after: Summary, visits: List<Visit> }
+// `before` is none for a new job, and `after` is none for one that stays finished.
+pub data Outcome { job: JobId, before: Summary?, after: Summary?, visits: List<Visit> }
 
 pub fn of(building: Building, desk: Desk, plan: Plan) -> Outcome? {
+  spec then = summary.joined(desk, plan)
   claim (result is not none) == desk.accepts(plan)
   claim if result is some(outcome) {
-    after = summary.joined(desk, plan)
-    summary.summarize(after, outcome.after.id) == outcome.after
-      and plan.reports.all(id => outcome.after.reports.has(id))
-      and outcome.before == summary.summarize(desk, outcome.after.id)
-      and outcome.visits == access.visits_for(building, after, outcome.after)
+    summary.summarize(then, outcome.job) is some(job)
+      and plan.reports.all(id => job.reports.has(id))
+      and outcome.before == summary.summarize(desk, outcome.job)
+      and (outcome.after is none or outcome.after == job)
+      and outcome.visits == access.visits_for(building, then, job)
   }
 
+  // An urgency and a deadline are promised just when a crew would be sent.
+  claim if result is some(outcome) { (outcome.after is not none) == then.is_open(outcome.job) }
+
   var joined = copy desk
-  id = joined.join(plan) catch _ { return none }
-  after = try summary.summarize(joined, id)
-  visits = access.visits_for(building, joined, after)
-  Outcome { before: summary.summarize(desk, id), after, visits }
+  job = joined.join(plan) catch _ { return none }
+  after = try summary.summarize(joined, job)
+  Outcome {
+    job,
+    before: summary.summarize(desk, job),
+    after,
+    visits: access.visits_for(building, joined, after),
+  }
 }
 
 pub fn Outcome.reopens(self) -> Bool {
-  @before?.job.repair is not none and @after.job.repair is none
+  @before?.job.repair is not none and @after is some(after) and after.job.repair is none
 }

@@ -3,6 +3,7 @@ import icons { Icon }
 import widgets/toasts
 import ../rules/desk { Plan }
 import ../rules/outcome { Outcome }
+import ../rules/summary { Summary }
 import ../rules/wording { job_number }
 import ../screen
 import ../state
@@ -13,7 +14,16 @@ pub view Settle(plan: Plan) {
   live preview = outcome.of(state.building, state.desk, plan)
 
   result = @preview else return
-  (before, after) = (result.before, result.after)
+
+  if result.after is some(after) { <Work result={result} after={after}/> }
+  <button id="settle" class="primary" on.click={settle(plan, result)}>
+    <Icon name={icons.check}/>
+    {button_label(plan, result)}
+  </button>
+}
+
+view Work(result: Outcome, after: Summary) {
+  before = result.before
 
   <dl class="outcome">
     <dt>"Urgency"</dt>
@@ -41,14 +51,10 @@ pub view Settle(plan: Plan) {
       }
     </dd>
   </dl>
-  <button id="settle" class="primary" on.click={settle(plan, result)}>
-    <Icon name={icons.check}/>
-    {button_label(plan, result)}
-  </button>
 }
 
 fn button_label(plan: Plan, result: Outcome) -> Text {
-  number = job_number(result.after.id)
+  number = job_number(result.job)
   before = result.before else {
     return if plan.reports.size == 1 {
       "Open job {number}"
@@ -64,7 +70,7 @@ fn button_label(plan: Plan, result: Outcome) -> Text {
 
 fn settle(plan: Plan, result: Outcome) {
   homes = wording.homes(plan.reports.map(id => state.desk.entries[id].report.home))
-  notice = "Put {homes} on job {job_number(result.after.id)}."
+  notice = "Put {homes} on job {job_number(result.job)}."
   if state.apply(:join(plan)) {
     toasts.show(notice, kind: :success, duration: 3s)
     screen.show_next_report()
