@@ -28,11 +28,9 @@ pub fn of(building: Building, desk: Desk, plan: Plan) -> Outcome? {
   Outcome {
     job,
     before: summary.summarize(desk, job),
-    after,
+    after: if joined.is_open(job) { after } else { none },
     visits: access.visits_for(building, joined, after),
   }
 }
 
-pub fn Outcome.reopens(self) -> Bool {
-  @before?.job.repair is not none and @after is some(after) and after.job.repair is none
-}
+pub fn Outcome.reopens(self) -> Bool { @before?.job.repair is not none and @after is not none }

@@ -15,7 +15,14 @@ pub view Settle(plan: Plan) {
 
   result = @preview else return
 
-  if result.after is some(after) { <Work result={result} after={after}/> }
+  if result.after is some(after) {
+    <Work result={result} after={after}/>
+  } else {
+    <p class="alert warning">
+      "Job {job_number(result.job)} stays finished, so no crew is sent. The tenant is called to check that the trouble has gone."
+    </p>
+  }
+
   <button id="settle" class="primary" on.click={settle(plan, result)}>
     <Icon name={icons.check}/>
     {button_label(plan, result)}
