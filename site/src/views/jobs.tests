@@ -58,6 +58,43 @@ test "taking off a job's last report sends it back to be settled, and the job go
   expect unsettled(tab).has("4A No heat")
 }
 
+test "a repair that didn't hold is still shown once its job is merged into another" {
+  tab = open_tab("/")
+  for home in ["2B", "4D"] {
+    pick(tab, "{home} No heat")
+    tab.click("New job: Heating fault in {home}")
+    tab.click(css("#settle"))
+  }
+
+  go_to_jobs(tab)
+  pick(tab, "Heating fault in 4D")
+  tab.type("What was done", "Bled the radiator.")
+  tab.click("Mark finished")
+  tab.click("It didn't hold: reopen")
+  go_to_reports(tab)
+  pick(tab, "5C No heat")
+  tab.click("Merge into job 105")
+  go_to_jobs(tab)
+  pick(tab, "Heating fault on Riser 2")
+  expect tab.texts(css(".failure")) == [
+    "The repair of today 9:02 AM, on a job that this one took in, didn't hold. Bled the radiator.",
+  ]
+}
+
+test "the clerk is asked before a job goes along with its record of a repair" {
+  tab = open_tab("/")
+  go_to_jobs(tab)
+  pick(tab, "Wiring fault on Circuit 2")
+  tab.click("Take off 2A Flickering lights, Tue Jan 5, 5:40 PM")
+  tab.click("Take off 2D Dead outlet, Tue Jan 5, 10:15 AM")
+  expect tab.texts(css("#finished-jobs .tile")) == ["101"]
+  tab.click(css("dialog.confirm button", text: "Cancel"))
+  expect tab.texts(css("#job-reports strong")) == ["2D Dead outlet"]
+  tab.click("Take off 2D Dead outlet, Tue Jan 5, 10:15 AM")
+  tab.click("Take it off")
+  expect tab.count(css("#finished-jobs")) == 0
+}
+
 test "every report can be found in just one row, whichever list it's in" {
   tab = open_tab("/")
   for reason in ["Waiting for details", "Tenant didn't answer", "Waiting for an inspection"] {
