@@ -25,6 +25,13 @@ pub data Repair is Json { at: Moment, note: Text = "" }
 // summary.stet. It's open while it has no `repair`, and `failed` has the repairs that didn't hold.
 pub data Job is Json { fault: Fault, part: Part, repair: Repair? = none, failed: List<Repair> = [] }
 
+// Every repair that the job has on record, whether or not it held.
+pub fn Job.repairs(self) -> List<Repair> {
+  claim every it: Repair { result.has(it) == (@repair == it or @failed.has(it)) }
+
+  if @repair is some(repair) { @failed + [repair] } else { @failed }
+}
+
 // Waiting reports and existing jobs that are to become one job, on `part`. The first of the jobs
 // takes in the rest, and if there are none, a new job is opened.
 pub data Plan { reports: List<ReportId>, jobs: List<JobId>, fault: Fault, part: Part }

@@ -82,6 +82,13 @@ pub fn Office.apply(edit self, change: Change, real_time: Moment) {
     }
   }
 
+  // A job's repairs stay on record with each of its reports that's still on a job, even another.
+  claim every id, entry in old @desk.entries {
+    if entry.place is :job(was) and @desk.entries[id].place is :job(now) {
+      every repair in old @desk.jobs[was].repairs() { @desk.jobs[now].repairs().has(repair) }
+    }
+  }
+
   // A job is only closed by finishing it, at the time on the desk's clock.
   claim every id in 0..old @desk.jobs.size {
     if old @desk.is_open(id) and not @desk.is_open(id) {
