@@ -23,13 +23,22 @@ pub data Repair is Json { at: Moment, note: Text = "" }
 
 // A job has no urgency or deadline of its own. Both are worked out from its reports, in
 // summary.stet. It's open while it has no `repair`, and `failed` has the repairs that didn't hold.
-pub data Job is Json { fault: Fault, part: Part, repair: Repair? = none, failed: List<Repair> = [] }
+// Those of the jobs that it took in are kept apart, since its own tenants were never promised them.
+pub data Job is Json {
+  fault: Fault,
+  part: Part,
+  repair: Repair? = none,
+  failed: List<Repair> = [],
+  inherited: List<Repair> = [],
+}
 
 // Every repair that the job has on record, whether or not it held.
 pub fn Job.repairs(self) -> List<Repair> {
-  claim every it: Repair { result.has(it) == (@repair == it or @failed.has(it)) }
+  claim every it: Repair {
+    result.has(it) == (@repair == it or @failed.has(it) or @inherited.has(it))
+  }
 
-  if @repair is some(repair) { @failed + [repair] } else { @failed }
+  if @repair is some(repair) { @inherited + @failed + [repair] } else { @inherited + @failed }
 }
 
 // Waiting reports and existing jobs that are to become one job, on `part`. The first of the jobs
@@ -178,6 +187,13 @@ pub fn Desk.join(edit self, plan: Plan) -> ignorable JobId {
     }
   }
 
+  // The job has the repairs of all that went into it on record.
+  claim if succeeds {
+    every id in plan.jobs {
+      every repair in old @jobs[id].repairs() { @jobs[result].repairs().has(repair) }
+    }
+  }
+
   claim if succeeds and plan.jobs.is_empty() {
     @jobs == old @jobs + [Job { fault: plan.fault, part: plan.part }]
   } else {
@@ -188,6 +204,8 @@ pub fn Desk.join(edit self, plan: Plan) -> ignorable JobId {
   target = plan.jobs.first() else @jobs.size
   if plan.jobs.is_empty() { @jobs.push(Job { fault: plan.fault, part: plan.part }) }
   (@jobs[target].fault, @jobs[target].part) = (plan.fault, plan.part)
+  taken_in = plan.jobs.filter(id => id != target).flat_map(id => @jobs[id].repairs())
+  @jobs[target].inherited += taken_in
   if @jobs[target].repair is some(repair)
       and plan.reports.any(id => @entries[id].report.received > repair.at) {
     @jobs[target].reopen()

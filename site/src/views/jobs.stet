@@ -1,5 +1,6 @@
 // The open and finished jobs, and the one that's being read.
 import icons { Icon }
+import widgets/dialog
 import widgets/toasts
 import ../rules/access
 import ../rules/desk { JobId, ReportId }
@@ -83,6 +84,11 @@ view JobDetail(job: Summary) {
         <Progress job={job}/>
       </p>
     </header>
+    for index, repair in job.job.inherited key index {
+      <p class="alert danger failure">
+        "The repair of {times.label(repair.at)}, on a job that this one took in, didn't hold. {repair.note}"
+      </p>
+    }
     for index, repair in job.job.failed key index {
       <p class="alert danger failure">
         "The repair of {times.label(repair.at)} didn't hold. {repair.note}"
@@ -90,7 +96,7 @@ view JobDetail(job: Summary) {
     }
     <h3 class="eyebrow">"Reports"</h3>
     <ul class="rows" id="job-reports">
-      for id in job.reports { <JobReport id={id}/> }
+      for id in job.reports { <JobReport id={id} job={job}/> }
     </ul>
     if not @visits.is_empty() {
       <h3 class="eyebrow">"Access"</h3>
@@ -113,7 +119,7 @@ view JobDetail(job: Summary) {
   </article>
 }
 
-view JobReport(id: ReportId) {
+view JobReport(id: ReportId, job: Summary) {
   report = state.desk.entries.get(id)?.report else return
   name = "{report.home.label()} {report.symptom.label}"
 
@@ -126,7 +132,7 @@ view JobReport(id: ReportId) {
     <button
       class="ghost small"
       aria-label="Take off {name}, {times.label(report.received)}"
-      on.click={take_off(id)}
+      on.click={take_off(id, job)}
     >
       "Take off"
     </button>
@@ -159,7 +165,20 @@ fn reopen(id: JobId) {
   if state.apply(:reopen(id)) { Window.focus("subject") }
 }
 
-fn take_off(id: ReportId) {
+// A job goes with its last report, so this asks first if a record of a repair would go too.
+action take_off(id: ReportId, job: Summary) {
+  skip if running
+
+  if job.reports.size == 1 and not job.job.repairs().is_empty() {
+    is_sure = await dialog.confirm(
+      "Take off job {job_number(job.id)}'s last report?",
+      detail: "The job will go, along with its record of what was repaired.",
+      accept: "Take it off",
+      is_destructive: true,
+    )
+    if not is_sure or not state.jobs.has(job) { return }
+  }
+
   if state.apply(:return_to_inbox(id)) {
     toasts.show("The report is back with the ones to settle.")
     Window.focus("subject")
