@@ -50,6 +50,25 @@ test "saved data that can't be read gives the sample, and is kept aside" {
   expect tab.stored(:local, "repairs-desk.unread") == `{"current": 3}`
 }
 
+test "the clerk is told if saved data can't be read, and can download it then or later" {
+  tab = open_tab("/")
+  expect tab.count(css("#unreadable")) == 0
+  tab.store(:local, "repairs-desk", `{"current": 3}`)
+  tab.reload()
+  expect tab.texts(css("#unreadable p")) == [
+    "What was saved in this browser can't be read, so this is a fresh sample. Nothing has been erased.",
+  ]
+  tab.click("Go to Backups")
+  tab.click("Download what couldn't be read")
+  tab.press("escape")
+
+  accept(tab, ["2B No heat"])
+  tab.click("More")
+  tab.click("Backups…")
+  tab.click("Download what couldn't be read")
+  expect tab.downloads().map(it => it.body.utf8_lossy()) == [`{"current": 3}`, `{"current": 3}`]
+}
+
 test "a desk that was saved with a stray report still opens, and the report can be corrected" {
   tab = open_tab("/")
   accept(tab, ["2B No heat"])
