@@ -43,6 +43,9 @@ body { background: var(--paper) }
 .top [role="tab"] { height: auto; gap: 0.4rem }
 .desk [role="tabpanel"] { height: 100%; margin: 0; padding: 0 }
 
+#unreadable { display: flex; flex-wrap: wrap; align-items: center; gap: 0.5rem 1rem; margin: 0.5rem 1.25rem }
+#unreadable p { margin: 0 }
+
 .tools { display: flex; align-items: center; gap: 0.25rem }
 
 .count {

@@ -11,7 +11,7 @@ import ./screen { Tab }
 import ./state
 import ./times
 import ./views/day_sheet { DaySheet }
-import ./views/desk_menu { Backups, BuildingForm }
+import ./views/desk_menu { Backups, BuildingForm, UnreadableNotice }
 import ./views/help { Help }
 import ./views/homes { Homes }
 import ./views/inbox { Inbox }
@@ -46,6 +46,7 @@ view Page() {
       </tabs.Tabs>
       <Tools/>
     </header>
+    if state.is_unreadable { <UnreadableNotice/> }
     <main key={state.is_practice}>
       <tabs.Panel id="screens">
         match screen.tab {

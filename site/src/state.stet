@@ -10,17 +10,20 @@ import ./rules/sample
 import ./rules/shelf { Shelf }
 import ./rules/summary
 
+const storage_key = "repairs-desk"
+
 var history = undo.History<Shelf>.new(max_steps: 50)
 
 // Undoing past another tab's change would erase it.
 live store = storage.slot(
-  "repairs-desk",
+  storage_key,
   Shelf { current: sample.monday() },
   on.outside_change: @history.clear(),
 )
 
 var real_time = Clock.now()
 
+pub live is_unreadable = @store.is_unreadable
 pub live office = @store.value.current
 pub live put_away = @store.value.put_away
 pub live own_name = @store.value.own()?.building.name
@@ -58,6 +61,11 @@ task keep_time {
 
 // `now` is only refreshed a few times a minute, which is too coarse for stamping a report.
 pub fn exact_time() -> Moment { @office.practice_time else Clock.now() }
+
+// Saved text that couldn't be read. The slot moves it aside at the next save.
+pub fn unread_text() -> Text? {
+  Storage.get(:local, if @is_unreadable { storage_key } else { "{storage_key}.unread" })
+}
 
 // Returns false, and says so, if the change no longer fits the desk.
 pub fn apply(change: Change) -> ignorable Bool {

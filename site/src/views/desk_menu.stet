@@ -100,12 +100,31 @@ pub view BuildingForm() {
   </dialog.AlertDialog>
 }
 
+pub view UnreadableNotice() {
+  <div id="unreadable" class="alert danger" role="alert">
+    <p>
+      "What was saved in this browser can't be read, so this is a fresh sample. Nothing has been erased."
+    </p>
+    <button class="small" on.click={screen.open_form(:backups)}>"Go to Backups"</button>
+  </div>
+}
+
 pub view Backups() {
+  var unread = state.unread_text()
+
   <dialog.Dialog aria-label="Backups" on.close={screen.close_form()}>
     <h2>"Backups"</h2>
     <p>
       "Everything is kept in this browser, and nowhere else. A backup of {state.building.name} has its tenants' names and numbers, so keep it safe."
     </p>
+    if @unread is some(text) {
+      <div class="notice">
+        <p>"Something that was saved here couldn't be read. It has to be mended by hand."</p>
+        <button on.click={Files.download(File([text], "repairs-unread.json"))}>
+          "Download what couldn't be read"
+        </button>
+      </div>
+    }
     <footer>
       <button on.click={screen.close_form()}>"Close"</button>
       <uploads.FileButton
