@@ -189,3 +189,10 @@ test "an option promises no deadline if its job would stay finished" {
   expect heading(tab) == ["Job 103: Leak in 4B", "Already repaired"]
   expect outcome_shown(tab) == [] and tab.is_visible(notice)
 }
+
+test "the option that was picked stays picked when another comes ahead of it" {
+  (tab, other) = (open_tab("/"), open_tab("/"))
+  tab.click("New job: Heating fault in 2B")
+  log_message(other, "1A: no heat")
+  expect heading(tab) == ["New job: Heating fault in 2B", "Separate fault"]
+}
