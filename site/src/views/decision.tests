@@ -196,3 +196,25 @@ test "the option that was picked stays picked when another comes ahead of it" {
   log_message(other, "1A: no heat")
   expect heading(tab) == ["New job: Heating fault in 2B", "Separate fault"]
 }
+
+test "whichever option is picked, it's kept for as long as it's offered" {
+  set_time_limit(120s)
+  (tab, other) = (open_tab("/"), open_tab("/"))
+  for title in tab.texts(css(".option strong")).reversed() {
+    for is_new_job in [false, true] {
+      tab.click(title)
+      if is_new_job {
+        pick(other, "4D No heat")
+        other.click("With 2B: no heat, yesterday 7:20 PM")
+        other.click("Open job 105 for 2 reports")
+      } else {
+        log_message(other, "1A: no heat")
+      }
+
+      offered = tab.texts(css(".option strong"))
+      expect heading(tab)[0] == if offered.has(title) { title } else { offered[0] }
+      other.click("Undo")
+      expect heading(tab)[0] == title
+    }
+  }
+}
