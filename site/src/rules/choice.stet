@@ -1,8 +1,16 @@
 // A suggestion as the clerk takes it, after unticking some of what it would take in.
-import ./building { Building }
+import ./building { Building, Part }
 import ./desk { Desk, JobId, Plan, ReportId }
-import ./suggest { Kind }
+import ./suggest { Kind, Suggestion }
 import ./suggest_spec { explains_all, has_another_home, is_labeled_truly, is_sound }
+
+// What tells a suggestion from the others. Unlike its position, this outlasts a change to the desk.
+pub type Subject = shared(Part) | job(JobId) | separate
+
+pub fn subject_of(suggestion: Suggestion) -> Subject {
+  if suggestion.kind.is_shared() { return :shared(suggestion.plan.part) }
+  if suggestion.plan.jobs.first() is some(job) { :job(job) } else { :separate }
+}
 
 // The reports and jobs that the clerk has unticked. The desk may have changed since, so these
 // needn't be in the suggestion.
@@ -18,8 +26,8 @@ pub fn of(building: Building, desk: Desk, id: ReportId, index: Size, left_out: L
 
   // While it has a label, it's as sound and as truly labeled as any suggestion.
   claim if result is some(choice) and choice.kind is some(kind) {
-    is_sound(building, desk, id, suggest.Suggestion { kind, plan: choice.plan })
-      and is_labeled_truly(building, desk, id, suggest.Suggestion { kind, plan: choice.plan })
+    is_sound(building, desk, id, Suggestion { kind, plan: choice.plan })
+      and is_labeled_truly(building, desk, id, Suggestion { kind, plan: choice.plan })
   }
 
   // It only loses its label along with the last other home, and can still be carried out.

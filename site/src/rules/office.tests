@@ -203,6 +203,7 @@ test "whatever the clerk does, the suggestions are ranked by how much points to 
       offered = suggest.suggestions(building, desk, id)
       expect offered == order.flat_map(kind => offered.filter(it => it.kind == kind))
       expect Set.of(offered.map(it => it.plan)).size == offered.size
+      expect Set.of(offered.map(it => choice.subject_of(it))).size == offered.size
       for suggestion in offered.filter(it => it.kind.is_shared()) {
         :source(service) = suggestion.plan.part else continue
         homes = Set.of(desk.reports_in(suggestion.plan).map(it => it.home))

@@ -1,6 +1,6 @@
 // One waiting report, the ways to settle it, and the drawing of whichever is chosen.
 import ../rules/by_hand { Target }
-import ../rules/choice { Choice, LeftOut }
+import ../rules/choice { Choice, LeftOut, Subject }
 import ../rules/desk { Entry, JobId, Plan, ReportId }
 import ../rules/report { Report }
 import ../rules/suggest { Kind, Suggestion }
@@ -17,7 +17,7 @@ import ./settle { Settle }
 
 // Give this a key for the report, so that no choice is carried over to the next one.
 pub view Decision(id: ReportId, entry: Entry) {
-  var picked: Size = 0
+  var picked: Subject? = none
   var left_out = LeftOut {}
   var target: Target? = none
 
@@ -25,10 +25,8 @@ pub view Decision(id: ReportId, entry: Entry) {
   live own_plan = @target?.plan(state.desk, id)
   live chosen: Size? = if @own_plan is not none {
     none
-  } else if @picked < @offered.size {
-    @picked
   } else {
-    0
+    @offered.find_where(it => choice.subject_of(it) == @picked) else 0
   }
 
   live ticked = if @chosen is some(index) {
@@ -39,7 +37,7 @@ pub view Decision(id: ReportId, entry: Entry) {
 
   live plan = @own_plan else @ticked?.plan
 
-  fn choose(index: Size) { (@picked, @left_out, @target) = (index, LeftOut {}, none) }
+  fn choose(subject: Subject) { (@picked, @left_out, @target) = (subject, LeftOut {}, none) }
 
   report = entry.report
 
@@ -59,7 +57,7 @@ pub view Decision(id: ReportId, entry: Entry) {
             title={reasons.title(shown.plan)}
             kind={shown.kind}
             is_chosen={index == @chosen}
-            on.choose={choose(index)}
+            on.choose={choose(choice.subject_of(suggestion))}
           >
             <p class="why">{reasons.why(shown, report)}</p>
             <Members id={id} suggestion={suggestion} left_out={edit @left_out}/>
