@@ -1,5 +1,7 @@
 import test_tabs { css, open_tab }
-import ../helpers { drawn_for, pick, settle_monday, unsettled }
+import ../helpers {
+  drawn_for, go_to_building, go_to_reports, log_message, pick, settle_monday, unsettled,
+}
 
 with test_tabs
 
@@ -53,4 +55,30 @@ test "a finished job can be chosen by hand for a home that was part of it" {
   tab.click("Job 101: Wiring fault on Circuit 2 (finished)")
   expect tab.texts(css(".option.chosen .badge")) == ["Your choice"]
   expect tab.is_visible("Reopen job 101") and tab.count(css(".why")) == 0
+}
+
+test "a repeat of a report that was put on its job by hand is pointed out" {
+  tab = open_tab("/")
+  tab.click("Choose a job")
+  tab.click("Job 104: Heating fault in 4A")
+  tab.click("Add to job 104")
+  expect tab.texts(css(".repeat")) == []
+  log_message(tab, "2B: still no heat")
+  expect tab.texts(css(".repeat")) == [
+    "2B has also reported this on job 104 (Heating fault in 4A). The model doesn't connect them, so use Choose a job to add it there.",
+  ]
+}
+
+test "a repeat is pointed out after its home has been moved off the job's line" {
+  tab = open_tab("/")
+  pick(tab, "2D Dead outlet")
+  expect tab.texts(css(".repeat")) == []
+  go_to_building(tab)
+  pick(tab, "2D")
+  tab.type("Wiring line", "Circuit 3")
+  go_to_reports(tab)
+  expect tab.texts(css(".repeat")).any(it => it.starts_with("2D has also reported this on job 101"))
+  tab.click("Choose a job")
+  tab.click("Job 101: Wiring fault on Circuit 2 (finished)")
+  expect tab.is_visible("Reopen job 101")
 }
