@@ -15,11 +15,8 @@ const storage_key = "repairs-desk"
 var history = undo.History<Shelf>.new(max_steps: 50)
 
 // Undoing past another tab's change would erase it.
-live store = storage.slot(
-  storage_key,
-  Shelf { current: sample.monday() },
-  on.outside_change: @history.clear(),
-)
+live store =
+  storage.slot(storage_key, Shelf { current: sample.monday() }, on.outside_change: @history.clear())
 
 var real_time = Clock.now()
 

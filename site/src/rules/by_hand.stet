@@ -3,6 +3,8 @@
 import ./building { Building, Part }
 import ./desk { Desk, JobId, Plan, ReportId }
 import ./report { Report }
+import ./suggest
+import ./suggest_spec { is_behind, is_repeat_on, is_traced, offers_job }
 import ./summary
 import ./trace
 
@@ -15,6 +17,26 @@ pub fn targets(building: Building, desk: Desk, report: Report) -> List<Target> {
     .sorted_by(job => job.id)
   jobs.map(job => Target.job(job.id))
     + trace.suspects(building, report).map(part => Target.new_job(part))
+}
+
+// The jobs that already have this complaint from this home, and can't be suggested for it.
+pub fn unconnected_repeats(building: Building, desk: Desk, id: ReportId) -> List<JobId> {
+  // A tenant's repeat message is never passed off as new: its job is suggested, or else named here.
+  claim every job in 0..desk.jobs.size {
+    if desk.is_waiting(id) and is_traced(desk.entries[id].report) and is_repeat_on(desk, id, job) {
+      result.has(job)
+        or suggest.suggestions(building, desk, id).any(it => offers_job(desk, id, job, it))
+    }
+  }
+
+  claim every job in result {
+    job < desk.jobs.size
+      and desk.is_waiting(id)
+      and is_repeat_on(desk, id, job)
+      and not is_behind(building, desk, id, job)
+  }
+
+  []
 }
 
 pub fn Target.plan(self, desk: Desk, id: ReportId) -> Plan? {

@@ -75,6 +75,17 @@ pub spec fn is_behind(building: Building, desk: Desk, id: ReportId, job_id: JobI
     and not (job.repair is some(repair) and report.received > repair.at + 24h * 30)
 }
 
+// The job has the same complaint from the same home, and wasn't finished over 30 days before this
+// one came in.
+pub spec fn is_repeat_on(desk: Desk, id: ReportId, job_id: JobId) -> Bool {
+  (report, job) = (desk.entries[id].report, desk.jobs[job_id])
+  desk.entries.any(
+    entry => entry.place == :job(job_id)
+      and entry.report.home == report.home
+      and entry.report.symptom == report.symptom
+  ) and not (job.repair is some(repair) and report.received > repair.at + 24h * 30)
+}
+
 pub spec fn offers_job(desk: Desk, id: ReportId, job: JobId, suggestion: Suggestion) -> Bool {
   suggestion.plan.reports == [id]
     and suggestion.plan.jobs == [job]
