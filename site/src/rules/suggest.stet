@@ -53,7 +53,7 @@ pub fn suggestions(building: Building, desk: Desk, id: ReportId) -> List<Suggest
     }
   }
 
-  // The clerk is never led to send a second crew to a fault that's already open.
+  // If an open job on a connected part would explain it, a second crew isn't the first suggestion.
   claim every job in 0..desk.jobs.size {
     if desk.is_waiting(id)
         and is_traced(desk.entries[id].report)

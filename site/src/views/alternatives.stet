@@ -4,6 +4,7 @@ import widgets/menus
 import widgets/toasts
 import ../rules/by_hand { Target }
 import ../rules/desk { Entry, Hold, ReportId }
+import ../rules/wording { job_number }
 import ../screen
 import ../state
 import ./reasons
@@ -33,6 +34,20 @@ pub view Alternatives(id: ReportId, entry: Entry, on.target: Target) {
       <Icon name={icons.pencil}/>"Correct"
     </button>
   </div>
+}
+
+// Points out the tenant's other reports of the same thing, where no suggestion can.
+pub view Repeats(id: ReportId, entry: Entry) {
+  live jobs = by_hand.unconnected_repeats(state.building, state.desk, id)
+
+  for job_id in @jobs {
+    job = state.desk.jobs[job_id]
+    title = wording.job_title(job.fault, job.part)
+    <p class="repeat alert warning">
+      "{entry.report.home.label()} has also reported this on job {job_number(job_id)} ({title}). "
+      "The model doesn't connect them, so use Choose a job to add it there."
+    </p>
+  }
 }
 
 // Says that a report is on hold, or that it should be.

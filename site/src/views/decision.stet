@@ -8,7 +8,7 @@ import ../rules/wording { job_number }
 import ../screen
 import ../state
 import ../times
-import ./alternatives { Alternatives, HoldNotice }
+import ./alternatives { Alternatives, HoldNotice, Repeats }
 import ./cutaway { Cutaway }
 import ./parts { Deadline, KindBadge, UrgencyBadge }
 import ./reasons
@@ -44,6 +44,7 @@ pub view Decision(id: ReportId, entry: Entry) {
   <article class="detail">
     <Message report={report}/>
     <HoldNotice id={id} entry={entry}/>
+    <Repeats id={id} entry={entry}/>
     if @plan is some(plan) {
       <fieldset class="options">
         <legend class="eyebrow">"Where it might belong"</legend>
