@@ -61,6 +61,18 @@ test "a message needs an apartment, and a time that has passed" {
   expect tab.value("What the tenant said") == ""
 }
 
+test "a time in another year says so" {
+  tab = open_tab("/")
+  tab.click("Log a message")
+  tab.type("What the tenant said", "No heat in 2C")
+  tab.type("Received on", "2026-01-11")
+  tab.click("Save report")
+  expect tab.texts(css(".message figcaption")) == ["Ivan Petrov, Sun Jan 11, 2026, 9:00 AM"]
+  correct(tab, "Received on", "2026-12-31")
+  expect tab.texts(css(".message figcaption")) == ["Ivan Petrov, Thu Dec 31, 2026, 9:00 AM"]
+  expect facts(tab) == ["Urgent", "overdue since Fri Jan 1, 9:00 AM"]
+}
+
 test "a held message that's made clear gets suggestions, and keeps the time it came in" {
   tab = open_tab("/")
   accept(tab, ["5A Not clear yet"])
