@@ -19,14 +19,15 @@ pub fn moment_at(day: time.Date?, minute: time.TimeOfDay?) -> Moment? {
 
 fn clock(at: Moment) -> Text { locale.moment_time(at, zone: state.time_zone) }
 
-// Such as "today 6:50 AM" or "Thu Jan 14, 4:20 PM".
+// Such as "today 6:50 AM" or "Thu Jan 14, 4:20 PM". The year is given unless it's this one.
 pub fn label(at: Moment) -> Text {
-  day = day_of(at)
-  match time.days_between(day_of(state.now), day) {
+  (day, today) = (day_of(at), day_of(state.now))
+  date = locale.date(day, if day.year == today.year { :month_and_day } else { :medium })
+  match time.days_between(today, day) {
     -1 => "yesterday {clock(at)}"
     0 => "today {clock(at)}"
     1 => "tomorrow {clock(at)}"
-    else => "{locale.date(day, :short_weekday)} {locale.date(day, :month_and_day)}, {clock(at)}"
+    else => "{locale.date(day, :short_weekday)} {date}, {clock(at)}"
   }
 }
 
