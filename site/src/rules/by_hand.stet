@@ -44,8 +44,12 @@ pub fn unconnected_repeats(building: Building, desk: Desk, id: ReportId) -> List
     :job(job_id) = entry.place else continue
     if entry.report.home != report.home or entry.report.symptom != report.symptom { continue }
     job = desk.jobs[job_id]
-    if job.repair is some(repair) and report.received > repair.at + 24h * suggest.guarantee_days { continue }
-    is_connected = job.fault == report.symptom.fault and trace.could_cause(building, job.part, report)
+    if job.repair is some(repair) and report.received > repair.at + 24h * suggest.guarantee_days {
+      continue
+    }
+
+    is_connected =
+      job.fault == report.symptom.fault and trace.could_cause(building, job.part, report)
     if not is_connected and not found.has(job_id) { found.push(job_id) }
   }
 

@@ -117,6 +117,18 @@ pub fn Office.apply(edit self, change: Change, real_time: Moment) {
 
   claim if change is not :cover(_) | :set_access(_, _) { @contacts.agreed == old @contacts.agreed }
 
+  // Marking a call or an agreement records just that one.
+  claim match change {
+    :cover(:tell(news, reports)) => @contacts.agreed == old @contacts.agreed
+      and every id: ReportId {
+        @contacts.told.get(id) == if reports.has(id) { news } else { old @contacts.told.get(id) }
+      }
+    :cover(:ask_access(visit)) =>
+      @contacts.told == old @contacts.told and sets_only(old @contacts, @contacts, visit, true)
+    :set_access(visit, is_agreed) => sets_only(old @contacts, @contacts, visit, is_agreed)
+    else => true
+  }
+
   // The model only changes where the clerk corrects it, and the sample stays the sample.
   claim if succeeds and change is :set_home(address, home) {
     every other: Address {
@@ -228,6 +240,13 @@ spec fn is_news_again(desk: Desk, change: Change, id: ReportId) -> Bool {
     :correct(corrected, _, report) =>
       corrected == id and desk.entries.get(id)?.report.home != report.home
     else => false
+  }
+}
+
+spec fn sets_only(before: Contacts, after: Contacts, visit: Visit, is_agreed: Bool) -> Bool {
+  after.has_access(visit) == is_agreed and every other: Visit {
+    (other.home == visit.home and other.terms.job == visit.terms.job)
+      or after.has_access(other) == before.has_access(other)
   }
 }
 
