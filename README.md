@@ -8,25 +8,38 @@ A housing repairs desk in a web page. It follows each tenant's complaint back th
 
 It's written in Stet, whose pages are experimental. It has only been tried in Chromium.
 
+## Open questions for the owner
+
+The brief doesn't settle these, and each can do harm as it stands.
+
+1. **Should the clerk say when a repair was done?** It's dated when Mark finished is pressed. If Friday's repair is marked on Monday, Saturday's "it's dead again" is suggested as Already repaired, and not as a failed repair.
+2. **Should an Urgent or Emergency report ever be offered Already repaired first?** It is, even if the crew never entered that home. The option says that no crew is sent, and the tenant is then called to check. It could open a job instead.
+3. **Should a new tenant's name undo what was told and agreed?** It doesn't, so a crew may arrive on the last tenant's word. The page could ask whether it's a new tenant or a spelling.
+4. **Should the clerk confirm every guess from a message?** "No heat, and I can smell gas" is saved as Urgent with no question, and "since 3a.m." is taken for apartment 3A.
+5. **Should a backup with times in the future be refused?** It's restored, and a repair that's dated next year makes each connected complaint Already repaired. Refusing it would also refuse a good backup on a device whose clock is behind.
+6. **Should a hold last until the clerk lifts it?** A correction ends it, and a shared fault takes in a held report, ticked, without saying that it's on hold.
+7. **Should unsaved words be kept?** Escape or a reload drops a form's, leaving a job drops its unsent note, and a tenant's name or number is only saved on leaving its field. A browser that's killed can also lose a minute of saves, and two tabs that save in the same instant can lose one.
+
 ## Using it
 
 It opens on a sample: Monday morning at Alder Court, with eight messages waiting.
 
-- **Reports.** Pick one, and the drawing traces it to the suggested cause. Each option shows the urgency, deadline and access that it would lead to. Take one, choose a job yourself, or put the report on hold. **Log a message** adds a report, and guesses the apartment and the problem from its words. **The page doesn't judge danger from a message's words, and the clerk has to.** A burst pipe is only a Leaking pipe to it, and a smell of gas is Not clear yet.
-- **Jobs.** Finish a job, reopen it, or take a report off it.
+- **Reports.** Pick one, and the drawing traces it to the suggested cause. Each option shows the urgency, deadline and access that it would lead to, or says that its job stays finished. Take one, choose a job yourself, or put the report on hold. **Log a message** adds a report, and guesses the apartment and the problem from its words. **The page doesn't judge danger from a message's words, and the clerk has to.** A burst pipe is only a Leaking pipe to it, and a smell of gas is Not clear yet.
+- **Jobs.** Finish a job, reopen it, or take a report off it. A job goes with its last report, so the page asks first if it has a repair on record.
 - **Calls and access.** Who to call and what to say, and which apartments the crew has to enter. It can be printed.
 - **Building.** Each home's tenant, water stack, heating riser and circuit. Move 2B to Riser 1, and see the suggestions change.
 
-The **⋯** menu sets up a building of your own beside the sample, and makes backups. Yours runs on the real clock. The sample's clock moves a minute for each change, and can skip to the next morning. The last 50 changes can be undone, until the page is reloaded or another tab makes one.
+The **⋯** menu sets up a building of your own beside the sample, and makes backups. Yours runs on the real clock. The sample's clock moves a minute for each change, and can skip to the next morning. The last 50 changes can be undone, until the page is reloaded or another tab makes one. Undoing a logged message removes it.
 
 ## The rules that it keeps
 
 **Every report is on exactly one job, or is visibly waiting.**
-- Proved: each report is in just one row of the page's four lists (to settle, on hold, open jobs and finished jobs), under the right heading. No change loses a report, only a correction alters one, and a report only moves if the change names it or the job that it's on. A job is only finished when the clerk finishes it. A change that fits the desk is accepted, and any other changes nothing. Undo, restoring a backup and replacing a building swap the whole desk, and aren't covered.
-- Only tested: that the page draws those lists in full, and that each button asks for the change that it names.
+- Proved: each report is in just one row of the page's four lists (to settle, on hold, open jobs and finished jobs), under the right heading. No change loses a report, only a correction alters one, a correction is refused unless the report is still the one that it was made from, and a report only moves if the change names it or the job that it's on. A job is only finished when the clerk finishes it. A change that fits the desk is accepted, and any other changes nothing. Undo, restoring a backup and replacing a building swap the whole desk, and aren't covered.
+- Only tested: that the page draws those lists in full, and that each button asks for the change that it names. So is the form: that a correction is made from the report as the form found it, apart from its urgency, that a message is only saved in a building of the name that it was begun in, and that a refused save keeps its words.
 
 **Joining reports never lowers their urgency or postpones the earliest deadline.**
-- Proved: a report is due 4 hours, 24 hours or 7 days after it came in, and a job has the highest urgency and the earliest deadline of its reports. After any change, including a merge of jobs, no report is handled less urgently or with a later deadline than before. The exceptions are a report that's corrected, and those of a job that a report is taken off. Even then, each gets at least its own urgency and deadline. A report that came in after a job's repair can't be joined to that job without reopening it. An option's outcome has the urgency, deadline and access that taking it leads to.
+- Proved: a report is due 4 hours, 24 hours or 7 days after it came in, and a job has the highest urgency and the earliest deadline of its reports. After any change, including a merge of jobs, no report is handled less urgently or with a later deadline than before. The exceptions are a report that's corrected, and those of a job that a report is taken off. Even then, each gets at least its own urgency and deadline. A report that came in after a job's repair can't be joined to that job without reopening it. An option's outcome has the urgency, deadline and access that taking it leads to, and has no urgency or deadline if its job would stay finished.
+- Not ruled out: the clerk can put a report that came in before a repair on that finished job, which closes it with no visit, however urgent it was.
 - Only tested: how the page shows those figures.
 
 **A shared cause is suggested only where the building model connects the homes.**
@@ -35,8 +48,9 @@ The **⋯** menu sets up a building of your own beside the sample, and makes bac
 
 **A suggestion that should be made is made.** Something else only gets a separate job, and Not clear yet gets nothing.
 - Proved: a job for the same fault on a connected part is offered, if it has a report and wasn't finished over 30 days before this one came in. Duplicate, Known fault, Already repaired and Failed repair are only said where they're true. If one part would also explain another home's waiting report, or the whole of an open job nearer home that another home is on, a shared fault takes all of those in, or else a job is offered whose part is connected to them all.
+- Proved of repeats: if the same home has the same problem on a job that's open, or was finished no more than 30 days before, that job is either suggested or named. It's only named if it's for another fault, or the model doesn't connect it.
 - Proved of the order: if an open job would explain the report, the first suggestion is such a job. A separate job isn't first if the fault could be shared through a home, a line or the roof. A new fault at a source only comes ahead of anything nearer if two of its homes are off every line.
-- Only tested: the rest of the order, that a source does lead when two homes are off every line, when a source's repair is Less likely to have failed, when a separate job is offered beside the others, and that it takes in the tenant's repeat messages.
+- Only tested: the rest of the order, that a source does lead when two homes are off every line, when a source's repair is Less likely to have failed, when a separate job is offered beside the others, that it takes in the tenant's repeat messages, that the page shows the jobs that are named, and that a picked option stays picked while it's offered.
 
 **A report only becomes Routine, or less urgent than it was, because the clerk chose that urgency.** A new report gets its problem's usual urgency if that's Urgent or Emergency, and otherwise can't be saved until the clerk chooses one. A correction keeps the report's own urgency, or with another problem takes the higher of that and the problem's usual one. Whatever the clerk chooses in the form stays, even if it's lower.
 - Proved: the urgency that's worked out from a problem, the clerk's choice and the report being corrected follows all of that. Undo, restoring a backup and the sample's own reports aren't covered.
@@ -50,19 +64,23 @@ The **⋯** menu sets up a building of your own beside the sample, and makes bac
 - Proved: each report that's on a job or on hold has a call to its own home, unless that news is marked as told. Each home on the access list is asked, unless it has agreed to the job's present terms. So both happen again when a job's urgency or deadline differs from what was said, or it has been reopened. A home has at most one call, with nothing in it but what's owed. Only the clerk marks anything as told or agreed, and a call only covers what was said on it. A report counts as untold again when it's put on hold or corrected to another home. Undo and restoring a backup aren't covered.
 - Only tested: the order of the calls, their wording, that a tenant who wrote twice hears once, and that each button marks its own line.
 
+**A repair stays on record.**
+- Proved: each repair that a job has on record, with its note, is still on the job of each of its reports after any change, including a merge. That leaves out a report that's taken off, and so a job that loses its last one. Undo and restoring a backup aren't covered.
+- Only tested: that the page shows them, and asks before a job's last report takes them with it.
+
 **A backup is only restored if it's whole.** Its building has just the homes of its grid, on lines that exist, each report is from one of those homes, and each job is on a part of that building. Otherwise nothing changes, and the page says what's wrong.
 - Checked at run time, on each restore. That check is proved to accept exactly the files that can be read and are whole. It's also proved that a new building is whole, and that no change spoils one.
 - Only tested: that the page uses that check, that the sample is whole, and that a backup reads back as it was written.
 - Not checked: a backup's times, urgencies and record of calls. Nor is a desk that's already in the browser checked for being whole, so one that was restored before this check still opens. Its stray reports and homes have to be corrected before a job can be put on them, or its backup restored.
 
-The drawing, the guesses from a message, saving and undo are only tested. Saved data is checked as it's read, and is set aside if, say, it has a report on a job that doesn't exist. A proof says nothing about a call that panics.
+The drawing, the guesses from a message, saving and undo are only tested. Saved data is checked as it's read, and is set aside if, say, it has a report on a job that doesn't exist. The page then says so, and Backups offers it as a download. A proof says nothing about a call that panics.
 
 ## What it decides where the brief is silent
 
 - A report is due 4 hours, 24 hours or 7 days after it came in, by its urgency. A hold doesn't stop that clock, and nor does a failed repair, so a reopened job may be overdue at once.
 - A connected complaint within 30 days of a repair suggests that the repair failed.
 - A new fault at the boiler, the water main or the switchboard is only put ahead of one on a single line when at least two affected homes are off that line.
-- The clerk may put a report on a job that the model doesn't connect it to. The page warns of that, and never suggests it.
+- The clerk may put a report on a job that the model doesn't connect it to. The page warns of that, and never suggests it, though it points the job out if that tenant reports the same thing again.
 - A stack is shut off from its lowest home and a riser is bled from its highest, so those homes need access even if they haven't complained.
 - When a job's urgency or deadline changes, or it's reopened, its tenants are called again and access has to be agreed again. If its urgency and deadline go back to what a tenant last heard, or last agreed to, that still stands. A new tenant's name on a home doesn't undo either.
 - An option's title, label and reason follow what's ticked. A shared fault with only one home left becomes Your choice, and can still be taken.
