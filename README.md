@@ -48,7 +48,7 @@ The **⋯** menu sets up a building of your own beside the sample, and makes bac
 
 **A suggestion that should be made is made.** Something else only gets a separate job, and Not clear yet gets nothing.
 - Proved: a job for the same fault on a connected part is offered, if it has a report and wasn't finished over 30 days before this one came in. Duplicate, Known fault, Already repaired and Failed repair are only said where they're true. If one part would also explain another home's waiting report, or the whole of an open job nearer home that another home is on, a shared fault takes all of those in, or else a job is offered whose part is connected to them all.
-- Proved of repeats: if the same home has the same problem on a job that's open, or was finished no more than 30 days before, that job is either suggested or named. It's only named if it's for another fault, or the model doesn't connect it.
+- Proved of repeats, apart from those two problems: if the same home has the same problem on a job that's open, or was finished no more than 30 days before, that job is either suggested or named. It's only named if it's for another fault, or the model doesn't connect it.
 - Proved of the order: if an open job would explain the report, the first suggestion is such a job. A separate job isn't first if the fault could be shared through a home, a line or the roof. A new fault at a source only comes ahead of anything nearer if two of its homes are off every line.
 - Only tested: the rest of the order, that a source does lead when two homes are off every line, when a source's repair is Less likely to have failed, when a separate job is offered beside the others, that it takes in the tenant's repeat messages, that the page shows the jobs that are named, and that a picked option stays picked while it's offered.
 
