@@ -218,3 +218,71 @@ test "whichever option is picked, it's kept for as long as it's offered" {
     }
   }
 }
+
+// Each option's title and label, in order.
+fn options(tab: BrowserTab) -> List<Text> { tab.texts(css(".option > label")) }
+
+// These came in half an hour before job 101's repair.
+fn write_up_thursdays_sparks(tab: BrowserTab) {
+  tab.click("Log a message")
+  tab.type("What the tenant said", "It's 2C. Sparks came out of the kitchen outlet.")
+  tab.type("Received on", "2027-01-07")
+  tab.type("Received at", "14:00")
+}
+
+test "an Emergency from before a repair is offered a crew first, and the finished job last" {
+  tab = open_tab("/")
+  write_up_thursdays_sparks(tab)
+  tab.click("Save report")
+  expect tab.texts(css("#picked .badge")) == ["Shared fault", "Emergency"]
+  expect options(tab) == [
+    "New job: Wiring fault on Circuit 2 Shared fault",
+    "New job: Wiring fault in 2C Separate fault",
+    "Job 101: Wiring fault on Circuit 2 Already repaired",
+  ]
+  expect heading(tab) == ["New job: Wiring fault on Circuit 2", "Shared fault"]
+  expect tab.texts(css(".members label")) == ["With 2D: dead outlet, Sat Jan 9, 11:30 AM"]
+  expect outcome_shown(tab) == ["Emergency", "overdue since Thu Jan 7, 6:00 PM", "2C and 2D"]
+
+  tab.click("Job 101: Wiring fault on Circuit 2")
+  expect tab.texts(css(".option .warning")) == [
+    "Job 101 stays finished, so no crew is sent. The tenant is called to check that the trouble has gone.",
+  ]
+  tab.click("Add to job 101")
+  expect not unsettled(tab).has("2C Sparks or burning")
+  go_to_jobs(tab)
+  expect tab.texts(css("#finished-jobs .badge")) == ["3 reports"]
+}
+
+test "an Urgent report from before a repair is offered the finished job first" {
+  tab = open_tab("/")
+  write_up_thursdays_sparks(tab)
+  tab.type("Urgency", "Urgent: within 24 hours")
+  tab.click("Save report")
+  expect tab.texts(css("#picked .badge")) == ["Already repaired", "Urgent"]
+  expect options(tab) == [
+    "Job 101: Wiring fault on Circuit 2 Already repaired",
+    "New job: Wiring fault in 2C Separate fault",
+  ]
+}
+
+test "an Emergency is offered a new job in a home whose last one has just been finished" {
+  tab = open_tab("/")
+  log_message(tab, "It's 1C. Sparks from the outlet.")
+  tab.click("Open job 105")
+  go_to_jobs(tab)
+  pick(tab, "Wiring fault in 1C")
+  tab.click("Mark finished")
+  expect tab.texts(css(".facts")) == ["Job 105 Emergency finished today 9:02 AM"]
+
+  tab.click("Log a message")
+  tab.type("What the tenant said", "It's 1C. Now there's smoke from the bedroom outlet.")
+  tab.type("Received at", "09:01")
+  tab.click("Save report")
+  expect options(tab) == [
+    "New job: Wiring fault in 1C Separate fault",
+    "Job 105: Wiring fault in 1C Already repaired",
+  ]
+  expect outcome_shown(tab) == ["Emergency", "due today 1:01 PM", "1C"]
+  expect tab.texts(css("#settle")) == ["Open job 106"]
+}
