@@ -1,6 +1,7 @@
 // A suggestion as the clerk takes it, after unticking some of what it would take in.
 import ./building { Building, Part }
 import ./desk { Desk, JobId, Plan, ReportId }
+import ./outcome
 import ./suggest { Kind, Suggestion }
 import ./suggest_spec { explains_all, has_another_home, is_labeled_truly, is_sound }
 
@@ -67,4 +68,17 @@ pub fn of(building: Building, desk: Desk, id: ReportId, index: Size, left_out: L
   home = desk.entries[id].report.home
   if desk.reports_in(plan).all(other => other.home == home) { return Choice { kind: none, plan } }
   Choice { kind: suggest.kind_of_shared(building, desk, plan), plan }
+}
+
+// Taking an Emergency's first option leaves it on an open job, whatever is unticked.
+pub proof fn an_emergency_is_offered_a_crew_first(
+  building: Building,
+  desk: Desk,
+  id: ReportId,
+  left_out: LeftOut,
+) {
+  require desk.entries.get(id)?.report.urgency == :emergency
+  claim if of(building, desk, id, 0, left_out) is some(first) {
+    outcome.of(building, desk, first.plan)?.after is not none
+  }
 }

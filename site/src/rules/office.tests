@@ -216,3 +216,32 @@ test "whatever the clerk does, the suggestions are ranked by how much points to 
     }
   })
 }
+
+// The desk without a job, whose reports are turned into ones that point to nothing.
+fn without_job(take desk: Desk, job: JobId) -> Desk {
+  for id in summary.reports_on(desk, job) {
+    desk.return_to_inbox(id)
+    desk.correct(id, Report { ..desk.entries[id].report, symptom: :unclear })
+  }
+
+  desk
+}
+
+test "whatever the clerk does, an earlier repair takes nothing from an Emergency" (seed: u32) {
+  play_a_day(seed, (edit office) => {
+    (building, desk) = (office.building, office.desk)
+    for id in summary.waiting(desk) {
+      report = desk.entries[id].report
+      if report.urgency != :emergency { continue }
+
+      var less_urgent = copy desk
+      less_urgent.correct(id, Report { ..report, urgency: :urgent })
+      repaired =
+        suggest.suggestions(building, less_urgent, id).filter(it => it.kind == :already_fixed)
+      var cleared = copy desk
+      for it in repaired { cleared = without_job(cleared, it.plan.jobs[0]) }
+      expect suggest.suggestions(building, desk, id)
+        == suggest.suggestions(building, cleared, id) + repaired
+    }
+  })
+}
