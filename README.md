@@ -13,7 +13,6 @@ It's written in Stet, whose pages are experimental. It has only been tried in Ch
 The brief doesn't settle these, and each can do harm as it stands.
 
 1. **Should the clerk say when a repair was done?** It's dated when Mark finished is pressed. If Friday's repair is marked on Monday, Saturday's "it's dead again" is suggested as Already repaired, and not as a failed repair.
-2. **Should an Urgent or Emergency report ever be offered Already repaired first?** It is, even if the crew never entered that home. The option says that no crew is sent, and the tenant is then called to check. It could open a job instead.
 3. **Should a new tenant's name undo what was told and agreed?** It doesn't, so a crew may arrive on the last tenant's word. The page could ask whether it's a new tenant or a spelling.
 4. **Should the clerk confirm every guess from a message?** "No heat, and I can smell gas" is saved as Urgent with no question, and "since 3a.m." is taken for apartment 3A.
 5. **Should a backup with times in the future be refused?** It's restored, and a repair that's dated next year makes each connected complaint Already repaired. Refusing it would also refuse a good backup on a device whose clock is behind.
@@ -39,7 +38,7 @@ The **⋯** menu sets up a building of your own beside the sample, and makes bac
 
 **Joining reports never lowers their urgency or postpones the earliest deadline.**
 - Proved: a report is due 4 hours, 24 hours or 7 days after it came in, and a job has the highest urgency and the earliest deadline of its reports. After any change, including a merge of jobs, no report is handled less urgently or with a later deadline than before. The exceptions are a report that's corrected, and those of a job that a report is taken off. Even then, each gets at least its own urgency and deadline. A report that came in after a job's repair can't be joined to that job without reopening it. An option's outcome has the urgency, deadline and access that taking it leads to, and has no urgency or deadline if its job would stay finished.
-- Not ruled out: the clerk can put a report that came in before a repair on that finished job, which closes it with no visit, however urgent it was.
+- Not ruled out: the clerk can put a report that came in before a repair on that finished job, which closes it with no visit, however urgent it was. For an Emergency, that's never the first option.
 - Only tested: how the page shows those figures.
 
 **A shared cause is suggested only where the building model connects the homes.**
@@ -47,10 +46,14 @@ The **⋯** menu sets up a building of your own beside the sample, and makes bac
 - Only tested: the table of which fault each problem points to and how far it's traced, which the proofs take as given. So are the titles and reasons, and that the page passes in what's ticked and carries out what's left.
 
 **A suggestion that should be made is made.** Something else only gets a separate job, and Not clear yet gets nothing.
-- Proved: a job for the same fault on a connected part is offered, if it has a report and wasn't finished over 30 days before this one came in. Duplicate, Known fault, Already repaired and Failed repair are only said where they're true. If one part would also explain another home's waiting report, or the whole of an open job nearer home that another home is on, a shared fault takes all of those in, or else a job is offered whose part is connected to them all.
+- Proved: a job for the same fault on a connected part is offered, if it has a report and wasn't finished over 30 days before this one came in. Duplicate, Known fault, Already repaired and Failed repair are only said where they're true. If one part would also explain another home's waiting report, or the whole of an open job nearer home that another home is on, a shared fault takes all of those in, or else a job is offered whose part is connected to them all. For an Emergency, an Already repaired job doesn't count as that.
 - Proved of repeats, apart from those two problems: if the same home has the same problem on a job that's open, or was finished no more than 30 days before, that job is either suggested or named. It's only named if it's for another fault, or the model doesn't connect it.
-- Proved of the order: if an open job would explain the report, the first suggestion is such a job. A separate job isn't first if the fault could be shared through a home, a line or the roof. A new fault at a source only comes ahead of anything nearer if two of its homes are off every line.
+- Proved of the order: if an open job would explain the report, the first suggestion is such a job. A separate job isn't first if the fault could be shared through a home, a line or the roof. A new fault at a source only comes ahead of anything nearer if two of its homes are off every line, or the nearer one is an Emergency's Already repaired job.
 - Only tested: the rest of the order, that a source does lead when two homes are off every line, when a source's repair is Less likely to have failed, when a separate job is offered beside the others, that it takes in the tenant's repeat messages, that the page shows the jobs that are named, and that a picked option stays picked while it's offered.
+
+**If an Emergency report has any options, the first one sends a crew.** Its options are worked out as if its Already repaired jobs weren't there, and those are then listed last. The clerk may still take one.
+- Proved: taking the first option leaves the report on an open job, whatever is unticked, and the Already repaired jobs come after all the other options.
+- Only tested: that the others are just what they'd be without those jobs, that the first option is picked to begin with, and that the waiting list shows its label.
 
 **A report only becomes Routine, or less urgent than it was, because the clerk chose that urgency.** A new report gets its problem's usual urgency if that's Urgent or Emergency, and otherwise can't be saved until the clerk chooses one. A correction keeps the report's own urgency, or with another problem takes the higher of that and the problem's usual one. Whatever the clerk chooses in the form stays, even if it's lower.
 - Proved: the urgency that's worked out from a problem, the clerk's choice and the report being corrected follows all of that. Undo, restoring a backup and the sample's own reports aren't covered.

@@ -4,6 +4,7 @@ import ./desk { Desk, JobId, Plan, ReportId }
 import ./outcome
 import ./suggest { Kind, Suggestion }
 import ./suggest_spec { explains_all, has_another_home, is_labeled_truly, is_sound }
+import ./summary
 
 // What tells a suggestion from the others. Unlike its position, this outlasts a change to the desk.
 pub type Subject = shared(Part) | job(JobId) | separate
@@ -81,4 +82,13 @@ pub proof fn an_emergency_is_offered_a_crew_first(
   claim if of(building, desk, id, 0, left_out) is some(first) {
     outcome.of(building, desk, first.plan)?.after is not none
   }
+
+  first = of(building, desk, id, 0, left_out) else return
+  plan = first.plan
+  prove desk.accepts(plan) and plan.reports.has(id)
+  prove every job in plan.jobs {
+    if desk.jobs[job].repair is some(repair) { desk.entries[id].report.received > repair.at }
+  }
+
+  prove summary.joined(desk, plan).is_open(plan.jobs.first() else desk.jobs.size)
 }

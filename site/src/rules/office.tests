@@ -186,8 +186,8 @@ test "whatever the clerk does, each tenant ends up knowing their own job's terms
 
 // The proofs don't say when a source has to be put first, or fix the whole order.
 test "whatever the clerk does, the suggestions are ranked by how much points to them" (seed: u32) {
-  order = [
-    Kind.duplicate,
+  usual: List<Kind> = [
+    :duplicate,
     :known_fault,
     :already_fixed,
     :failed_fix,
@@ -201,6 +201,12 @@ test "whatever the clerk does, the suggestions are ranked by how much points to 
     (building, desk) = (office.building, office.desk)
     for id in summary.waiting(desk) {
       offered = suggest.suggestions(building, desk, id)
+      order = if desk.entries[id].report.urgency == :emergency {
+        usual.filter(kind => kind != :already_fixed) + [Kind.already_fixed]
+      } else {
+        usual
+      }
+
       expect offered == order.flat_map(kind => offered.filter(it => it.kind == kind))
       expect Set.of(offered.map(it => it.plan)).size == offered.size
       expect Set.of(offered.map(it => choice.subject_of(it))).size == offered.size

@@ -2,9 +2,10 @@
 // desk.
 import ./building { Address, Building, Line, Part }
 import ./desk { Desk, JobId, Plan, ReportId }
+import ./report { Urgency }
 import ./suggest_spec {
   answers_for, could_be_shared, explains_all, is_behind, is_free_to_share, is_labeled_truly,
-  is_off_every_line, is_sound, is_traced, is_true_of, offers_job,
+  is_off_every_line, is_set_aside, is_sound, is_traced, is_true_of, offers_job,
 }
 import ./summary
 import ./trace { could_cause }
@@ -49,7 +50,15 @@ pub fn suggestions(building: Building, desk: Desk, id: ReportId) -> List<Suggest
   // So is a fault that it may share with another home's waiting report, or with a job nearer home.
   claim every part: Part {
     if desk.is_waiting(id) and could_be_shared(building, desk, id, part) {
-      result.any(it => answers_for(building, desk, id, part, it))
+      result.any(it => answers_for(building, desk, id, part, it) and not is_set_aside(desk, id, it))
+    }
+  }
+
+  // An Emergency's Already repaired jobs come after everything else, and never alone.
+  claim if result.first() is some(first) { not is_set_aside(desk, id, first) }
+  claim every later in 0..result.size {
+    every it in result[..later] {
+      if is_set_aside(desk, id, it) { is_set_aside(desk, id, result[later]) }
     }
   }
 
@@ -73,12 +82,14 @@ pub fn suggestions(building: Building, desk: Desk, id: ReportId) -> List<Suggest
     }
   }
 
-  // A new fault at a source only comes ahead of anything nearer if no one line accounts for it.
+  // A new fault at a source only comes ahead of anything nearer if no one line accounts for it, or
+  // the nearer one would leave an Emergency without a crew.
   claim every later in 0..result.size {
     every it in result[..later] {
       if it.kind.is_shared()
           and it.plan.part is :source(_)
-          and result[later].plan.part is not :source(_) {
+          and result[later].plan.part is not :source(_)
+          and not is_set_aside(desk, id, result[later]) {
         is_off_every_line(building, desk, it.plan)
       }
     }
@@ -92,9 +103,16 @@ pub fn suggestions(building: Building, desk: Desk, id: ReportId) -> List<Suggest
   // New work is only suggested for a part that has no job to answer for it.
   existing = existing_jobs(building, desk, id)
   fresh = (shared_faults(building, desk, id) + [on_its_own(building, desk, id)]).filter(
-    new => not existing.any(known => known.plan.part == new.plan.part)
+    new => not existing.any(
+      known => known.plan.part == new.plan.part and not is_last_resort(known.kind, report.urgency)
+    )
   )
-  (existing + fresh).sorted_by(suggestion => Int(suggestion.kind))
+  (existing + fresh).sorted_by(it => (is_last_resort(it.kind, report.urgency), Int(it.kind)))
+}
+
+// A job that would stay finished sends nobody, so it doesn't answer for an Emergency.
+fn is_last_resort(kind: Kind, urgency: Urgency) -> Bool {
+  kind == :already_fixed and urgency == :emergency
 }
 
 // Jobs, open or lately finished, whose fault could be what this tenant is seeing.
@@ -214,7 +232,7 @@ pub fn kind_of_shared(building: Building, desk: Desk, plan: Plan) -> Kind {
 fn gather(building: Building, desk: Desk, id: ReportId, part: Part) -> Plan {
   require desk.is_waiting(id) and could_cause(building, part, desk.entries[id].report)
   claim desk.accepts(result) and result.reports.has(id) and explains_all(building, desk, result)
-  claim result.part == part
+  claim result.part == part and every job in result.jobs { desk.is_open(job) }
   claim every other, entry in desk.entries {
     result.moves(other, entry) == is_free_to_share(building, desk, part, id, other)
   }

@@ -7,12 +7,16 @@ import ./suggest { Kind, Suggestion }
 import ./trace { connects }
 
 // A suggestion can be carried out, and the model connects its cause to each report that it would
-// put on a job. A fault is only called shared if it's in more than one home.
+// put on a job. A fault is only called shared if it's in more than one home, and then takes in no
+// finished job.
 pub spec fn is_sound(building: Building, desk: Desk, id: ReportId, suggestion: Suggestion) -> Bool {
   plan = suggestion.plan
   settles_it = desk.accepts(plan) and plan.reports.has(id)
   if suggestion.kind.is_shared() {
-    settles_it and explains_all(building, desk, plan) and has_another_home(desk, id, plan)
+    settles_it
+      and explains_all(building, desk, plan)
+      and has_another_home(desk, id, plan)
+      and every job in plan.jobs { desk.is_open(job) }
   } else {
     leaves_cause_alone = plan.jobs.size <= 1
       and every job in plan.jobs { desk.jobs.get(job)?.part == plan.part }
@@ -110,6 +114,11 @@ pub spec fn is_true_of(desk: Desk, id: ReportId, job_id: JobId, kind: Kind) -> B
     :remote_failure => is_after_repair and job.part is :source(_) and not is_old_home
     else => false
   }
+}
+
+// The report is an Emergency, and the suggestion is that it has already been repaired.
+pub spec fn is_set_aside(desk: Desk, id: ReportId, suggestion: Suggestion) -> Bool {
+  desk.entries.get(id)?.report.urgency == :emergency and suggestion.kind == :already_fixed
 }
 
 // A fault in `part` would explain both the report `id` and the report `other`.
