@@ -1,4 +1,4 @@
-import test_tabs { css, open_tab }
+import test_tabs { BrowserTab, css, open_tab }
 import ../helpers { accept, drawn_for, go_to_building, go_to_calls, go_to_reports, pick }
 
 with test_tabs
@@ -51,4 +51,57 @@ test "a name and a number are kept when the clerk goes straight on to another ho
   expect tab.value("Tenant") == "Tom Becker"
   go_to_calls(tab)
   expect tab.texts(css(".call header")) == ["1A Priya Shah No number on file"]
+}
+
+// Whether each row of the sample's access list is agreed: 1A, 3A, 4B and 4A.
+fn agreed(tab: BrowserTab) -> List<Bool> {
+  rows = [("1A", 102), ("3A", 102), ("4B", 103), ("4A", 104)]
+  rows.map(((home, job)) => tab.is_checked("Access to {home} agreed for job {job}"))
+}
+
+// Ends on the calls and the access list.
+fn change_3a(tab: BrowserTab, field: Str, text: Str) {
+  go_to_building(tab)
+  pick(tab, "3A")
+  tab.type(field, text)
+  go_to_calls(tab)
+}
+
+test "a new name on a home withdraws its agreement to access, until that's undone" {
+  tab = open_tab("/")
+  change_3a(tab, "Phone", "555-0199")
+  expect tab.count(css(".call")) == 0 and agreed(tab) == [true, true, true, true]
+
+  change_3a(tab, "Tenant", "Paul Novak")
+  expect agreed(tab) == [true, false, true, true]
+  expect tab.texts(css(".call header")) == ["3A Paul Novak 555-0199"]
+  expect tab.texts(css(".script")) == ["Ask for access for job 102, due Wed Jan 13, 8:30 AM."]
+
+  tab.click("Undo")
+  expect tab.count(css(".call")) == 0 and agreed(tab) == [true, true, true, true]
+}
+
+test "typing the old name back doesn't restore an agreement, even after a reload" {
+  tab = open_tab("/")
+  change_3a(tab, "Tenant", "Paul Novak")
+  change_3a(tab, "Tenant", "Dev Malhotra")
+  expect agreed(tab) == [true, false, true, true]
+  tab.reload()
+  go_to_calls(tab)
+  expect agreed(tab) == [true, false, true, true]
+  expect tab.texts(css(".call h3")) == ["Dev Malhotra"]
+  expect tab.texts(css(".script")) == ["Ask for access for job 102, due Wed Jan 13, 8:30 AM."]
+}
+
+test "the same name withdraws nothing, and a change to or from a blank does" {
+  (tab, other) = (open_tab("/"), open_tab("/"))
+  go_to_calls(other)
+  change_3a(tab, "Tenant", " Dev Malhotra ")
+  expect agreed(other) == [true, true, true, true]
+  for name in ["", "Paul Novak"] {
+    change_3a(tab, "Tenant", name)
+    expect agreed(other) == [true, false, true, true]
+    other.click(css(".call[data-home='3A'] button", text: "Agreed"))
+    expect agreed(tab) == [true, true, true, true]
+  }
 }
