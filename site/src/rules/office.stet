@@ -1,7 +1,7 @@
 // Everything that's kept about one building, and each change that the clerk can make to it.
 import json { Json }
 import time
-import ./access { Visit }
+import ./access { Terms, Visit }
 import ./building { Address, Building, Home, Service }
 import ./calls { Contacts, Point }
 import ./desk { Desk, Entry, Hold, JobId, Place, Plan, Repair, ReportId, Stale, is_reopened }
@@ -115,7 +115,21 @@ pub fn Office.apply(edit self, change: Change, real_time: Moment) {
     }
   }
 
-  claim if change is not :cover(_) | :set_access(_, _) { @contacts.agreed == old @contacts.agreed }
+  // Whatever the change, no crew goes in on the word of a tenant whose name has left the home.
+  claim every visit: Visit {
+    if is_renamed(old @building, @building, visit.home) { not @contacts.has_access(visit) }
+  }
+
+  // Only that takes an agreement away unasked, and it leaves none for the old name to get back.
+  claim if change is not :cover(_) | :set_access(_, _) {
+    every home: Address {
+      every terms: Terms {
+        @contacts.agreed.has((home, terms))
+          == (old @contacts.agreed.has((home, terms))
+            and not is_renamed(old @building, @building, home))
+      }
+    }
+  }
 
   // Marking a call or an agreement records just that one.
   claim match change {
@@ -241,6 +255,10 @@ spec fn is_news_again(desk: Desk, change: Change, id: ReportId) -> Bool {
       corrected == id and desk.entries.get(id)?.report.home != report.home
     else => false
   }
+}
+
+spec fn is_renamed(before: Building, after: Building, home: Address) -> Bool {
+  after.homes.get(home)?.tenant != before.homes.get(home)?.tenant
 }
 
 spec fn sets_only(before: Contacts, after: Contacts, visit: Visit, is_agreed: Bool) -> Bool {

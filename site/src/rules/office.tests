@@ -85,7 +85,7 @@ fn any_change(edit rng: Rng, office: Office, hours: Int) -> Change? {
   (building, desk) = (office.building, office.desk)
   waiting = summary.waiting(desk)
   jobs = summary.jobs(desk)
-  match rng.below(14) {
+  match rng.below(15) {
     0..=4 => :receive(any_report(edit rng, hours))
     5 => {
       id = try one_of(edit rng, waiting)
@@ -111,6 +111,11 @@ fn any_change(edit rng: Rng, office: Office, hours: Int) -> Change? {
     11 | 12 => {
       job = try one_of(edit rng, jobs)
       if job.job.repair is none { :finish(job.id, "") } else { :reopen(job.id) }
+    }
+    13 => {
+      home = any_report(edit rng, hours).home
+      tenant = ["", "Ann Lee", "Ann Li"][rng.below(3)]
+      :set_home(home, Home { ..try building.homes.get(home), tenant })
     }
     else => {
       home = any_report(edit rng, hours).home
@@ -151,7 +156,11 @@ fn make_calls(edit office: Office) {
 test "whatever the clerk does, each tenant ends up knowing their own job's terms" (seed: u32) {
   // This is kept from the tenants' side, and never looks at the office's contacts.
   var heard = Map<(Address, ReportId), calls.News>(), agreed = Map<(Address, JobId), access.Terms>()
+  var homes = block().homes
   play_a_day(seed, (edit office) => {
+    // Someone who has just moved in has agreed to nothing.
+    agreed.retain((key, _) => office.building.homes.get(key.0)?.tenant == homes.get(key.0)?.tenant)
+    homes = office.building.homes
     for call in calls.owed(office.building, office.desk, office.contacts) {
       for point in call.points {
         match point {
