@@ -13,7 +13,6 @@ It's written in Stet, whose pages are experimental. It has only been tried in Ch
 The brief doesn't settle these, and each can do harm as it stands.
 
 1. **Should the clerk say when a repair was done?** It's dated when Mark finished is pressed. If Friday's repair is marked on Monday, Saturday's "it's dead again" is suggested as Already repaired, and not as a failed repair.
-3. **Should a new tenant's name undo what was told and agreed?** It doesn't, so a crew may arrive on the last tenant's word. The page could ask whether it's a new tenant or a spelling.
 4. **Should the clerk confirm every guess from a message?** "No heat, and I can smell gas" is saved as Urgent with no question, and "since 3a.m." is taken for apartment 3A.
 5. **Should a backup with times in the future be refused?** It's restored, and a repair that's dated next year makes each connected complaint Already repaired. Refusing it would also refuse a good backup on a device whose clock is behind.
 6. **Should a hold last until the clerk lifts it?** A correction ends it, and a shared fault takes in a held report, ticked, without saying that it's on hold.
@@ -67,6 +66,11 @@ The **⋯** menu sets up a building of your own beside the sample, and makes bac
 - Proved: each report that's on a job or on hold has a call to its own home, unless that news is marked as told. Each home on the access list is asked, unless it has agreed to the job's present terms. So both happen again when a job's urgency or deadline differs from what was said, or it has been reopened. A home has at most one call, with nothing in it but what's owed. Only the clerk marks anything as told or agreed, and a call only covers what was said on it. A report counts as untold again when it's put on hold or corrected to another home. Undo and restoring a backup aren't covered.
 - Only tested: the order of the calls, their wording, that a tenant who wrote twice hears once, and that each button marks its own line.
 
+**Access only counts as agreed if the home's tenant name hasn't changed since.** The page can't tell a new tenant from a spelling, so any change to the name, even from or to a blank, withdraws all of that home's agreements, and each open job that needs the home asks again. Typing the old name back doesn't restore them, though Undo does. What was marked as told stays told.
+- Proved: a change of name leaves that home no agreement, and only the clerk's mark makes one. Nothing else withdraws one but the clerk's mark for that home and job. Undo and restoring a backup aren't covered, since they bring back the names along with the agreements.
+- Only tested: that the page saves the name that's typed, and Undo.
+- Not ruled out: a desk or a backup from before this rule doesn't say whose word an agreement was, so its agreements stand until the name next changes.
+
 **A repair stays on record.**
 - Proved: each repair that a job has on record, with its note, is still on the job of each of its reports after any change, including a merge. That leaves out a report that's taken off, and so a job that loses its last one. Undo and restoring a backup aren't covered.
 - Only tested: that the page shows them, and asks before a job's last report takes them with it.
@@ -85,7 +89,7 @@ The drawing, the guesses from a message, saving and undo are only tested. Saved 
 - A new fault at the boiler, the water main or the switchboard is only put ahead of one on a single line when at least two affected homes are off that line.
 - The clerk may put a report on a job that the model doesn't connect it to. The page warns of that, and never suggests it, though it points the job out if that tenant reports the same thing again.
 - A stack is shut off from its lowest home and a riser is bled from its highest, so those homes need access even if they haven't complained.
-- When a job's urgency or deadline changes, or it's reopened, its tenants are called again and access has to be agreed again. If its urgency and deadline go back to what a tenant last heard, or last agreed to, that still stands. A new tenant's name on a home doesn't undo either.
+- When a job's urgency or deadline changes, or it's reopened, its tenants are called again and access has to be agreed again. If its urgency and deadline go back to what a tenant last heard, or last agreed to, that still stands.
 - An option's title, label and reason follow what's ticked. A shared fault with only one home left becomes Your choice, and can still be taken.
 - A building is a grid of up to 12 floors of 8 homes. It has at most a stack for each column, a riser for each pair of columns and a circuit for each floor.
 

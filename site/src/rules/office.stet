@@ -186,7 +186,7 @@ pub fn Office.apply(edit self, change: Change, real_time: Moment) {
     :cover(point) => @contacts.cover(point)
     :set_access(visit, is_agreed) => @contacts.set_access(visit, is_agreed)
     :set_home(address, home) => {
-      if not @building.homes.has(address) { fail Stale {} }
+      tenant = @building.homes.get(address)?.tenant else fail Stale {}
       for service in Service.all {
         line = home.line(service) else continue
         if line != @building.line_of(address, service) and not @building.has_line(service, line) {
@@ -194,6 +194,8 @@ pub fn Office.apply(edit self, change: Change, real_time: Moment) {
         }
       }
 
+      // A new tenant can't be told from a new spelling, so either has to be asked again.
+      if home.tenant != tenant { @contacts.agreed.retain(((other, _)) => other != address) }
       @building.homes[address] = home
     }
     :skip_to_morning => {}
