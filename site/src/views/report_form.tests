@@ -308,3 +308,35 @@ test "only the clerk's choice makes a report Routine or less urgent" {
     if not is_new { filed_for_2b = saved }
   }
 }
+
+const save_or_cancel = "You've made changes. Save the report, or cancel to drop them."
+
+test "Escape closes an untouched form, and leaves a message that's been typed" {
+  tab = open_tab("/")
+  tab.click("Log a message")
+  tab.press("escape")
+  expect tab.count(css("dialog form")) == 0
+
+  message = "It's 2C. No heat since last night."
+  tab.click("Log a message")
+  tab.type("What the tenant said", message)
+  for _ in 0..3 { tab.press("escape") }
+  expect tab.texts(css("dialog [role=alert]")) == [save_or_cancel]
+  expect tab.value("What the tenant said") == message
+  expect filled_in(tab) == ["2C", "no_heat", "urgent"]
+  tab.click("Save report")
+  expect unsettled(tab).has("2C No heat") and tab.texts(css("blockquote")) == [message]
+}
+
+test "Escape leaves a correction that's been begun, and Cancel drops it" {
+  tab = open_tab("/")
+  pick(tab, "3D Flickering lights")
+  before = tab.screen()
+  tab.click("Correct")
+  tab.type("Problem", "No power")
+  tab.press("escape")
+  expect tab.texts(css("dialog [role=alert]")) == [save_or_cancel]
+  expect tab.value("Problem") == "no_power"
+  tab.click("Cancel")
+  expect tab.screen() == before and tab.is_disabled("Undo")
+}
