@@ -340,3 +340,62 @@ test "Escape leaves a correction that's been begun, and Cancel drops it" {
   tab.click("Cancel")
   expect tab.screen() == before and tab.is_disabled("Undo")
 }
+
+const edits = [
+  ("What the tenant said", "Please ring first."),
+  ("Apartment", "1C Lucia Ferraro"),
+  ("Problem", "Slow drain"),
+  ("Received on", "2027-01-04"),
+  ("Received at", "06:05"),
+  ("Urgency", "Emergency: within 4 hours"),
+]
+
+fn contents(tab: BrowserTab) -> List<Text> { edits.map(((field, _)) => tab.value(field)) }
+
+fn expect_escape_keeps_it(tab: BrowserTab) {
+  before = contents(tab)
+
+  // A browser lets a page turn down only the first of several requests to close a dialog.
+  for _ in 0..3 { tab.press("escape") }
+  expect tab.texts(css("dialog[open] [role=alert]")) == [save_or_cancel] and contents(tab) == before
+  tab.click("Cancel")
+}
+
+test "whichever field of either form is changed, Escape keeps it" {
+  set_time_limit(120s)
+  tab = open_tab("/")
+  for button in ["Log a message", "Correct"] {
+    for (field, text) in edits {
+      // What was changed last time doesn't hold this form open.
+      tab.click(button)
+      expect tab.count(css("dialog form :is(input, select, textarea)")) == edits.size
+      tab.press_in(field, "escape")
+      expect tab.count(css("dialog form")) == 0
+
+      tab.click(button)
+      tab.type(field, text)
+      expect_escape_keeps_it(tab)
+    }
+  }
+}
+
+test "a change counts even if it leaves the form looking as it did" {
+  tab = open_tab("/")
+  tab.click("Correct")
+  choose_urgency(tab, :urgent)
+  expect_escape_keeps_it(tab)
+
+  tab.click("Correct")
+  tab.type("Problem", "Slow drain")
+  tab.type("Problem", "No heat")
+  expect_escape_keeps_it(tab)
+}
+
+test "Escape closes a form that only another tab has changed" {
+  (tab, other) = (open_tab("/"), open_tab("/"))
+  tab.click("Correct")
+  correct(other, "Urgency", "Emergency: within 4 hours")
+  expect tab.value("Urgency") == "emergency"
+  tab.press("escape")
+  expect tab.count(css("dialog form")) == 0
+}
