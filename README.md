@@ -16,13 +16,13 @@ The brief doesn't settle these, and each can do harm as it stands.
 4. **Should the clerk confirm every guess from a message?** "No heat, and I can smell gas" is saved as Urgent with no question, and "since 3a.m." is taken for apartment 3A.
 5. **Should a backup with times in the future be refused?** It's restored, and a repair that's dated next year makes each connected complaint Already repaired. Refusing it would also refuse a good backup on a device whose clock is behind.
 6. **Should a hold last until the clerk lifts it?** A correction ends it, and a shared fault takes in a held report, ticked, without saying that it's on hold.
-7. **Should unsaved words be kept?** Escape or a reload drops a form's, leaving a job drops its unsent note, and a tenant's name or number is only saved on leaving its field. A browser that's killed can also lose a minute of saves, and two tabs that save in the same instant can lose one.
+7. **Should unsaved words be kept?** A reload drops a form's, leaving a job drops its unsent note, and a tenant's name or number is only saved on leaving its field. A browser that's killed can also lose a minute of saves, and two tabs that save in the same instant can lose one.
 
 ## Using it
 
 It opens on a sample: Monday morning at Alder Court, with eight messages waiting.
 
-- **Reports.** Pick one, and the drawing traces it to the suggested cause. Each option shows the urgency, deadline and access that it would lead to, or says that its job stays finished. Take one, choose a job yourself, or put the report on hold. **Log a message** adds a report, and guesses the apartment and the problem from its words. **The page doesn't judge danger from a message's words, and the clerk has to.** A burst pipe is only a Leaking pipe to it, and a smell of gas is Not clear yet.
+- **Reports.** Pick one, and the drawing traces it to the suggested cause. Each option shows the urgency, deadline and access that it would lead to, or says that its job stays finished. Take one, choose a job yourself, or put the report on hold. **Log a message** adds a report, and guesses the apartment and the problem from its words. Once anything in that form or in **Correct** has been changed, even if it's changed back, Escape leaves it open and it says to save or cancel. **The page doesn't judge danger from a message's words, and the clerk has to.** A burst pipe is only a Leaking pipe to it, and a smell of gas is Not clear yet.
 - **Jobs.** Finish a job, reopen it, or take a report off it. A job goes with its last report, so the page asks first if it has a repair on record.
 - **Calls and access.** Who to call and what to say, and which apartments the crew has to enter. It can be printed.
 - **Building.** Each home's tenant, water stack, heating riser and circuit. Move 2B to Riser 1, and see the suggestions change.
@@ -33,7 +33,7 @@ The **⋯** menu sets up a building of your own beside the sample, and makes bac
 
 **Every report is on exactly one job, or is visibly waiting.**
 - Proved: each report is in just one row of the page's four lists (to settle, on hold, open jobs and finished jobs), under the right heading. No change loses a report, only a correction alters one, a correction is refused unless the report is still the one that it was made from, and a report only moves if the change names it or the job that it's on. A job is only finished when the clerk finishes it. A change that fits the desk is accepted, and any other changes nothing. Undo, restoring a backup and replacing a building swap the whole desk, and aren't covered.
-- Only tested: that the page draws those lists in full, and that each button asks for the change that it names. So is the form: that a correction is made from the report as the form found it, apart from its urgency, that a message is only saved in a building of the name that it was begun in, and that a refused save keeps its words.
+- Only tested: that the page draws those lists in full, and that each button asks for the change that it names. So is the form: that a correction is made from the report as the form found it, apart from its urgency, that a message is only saved in a building of the name that it was begun in, that a refused save keeps its words, and that Escape only closes it while it's untouched.
 
 **Joining reports never lowers their urgency or postpones the earliest deadline.**
 - Proved: a report is due 4 hours, 24 hours or 7 days after it came in, and a job has the highest urgency and the earliest deadline of its reports. After any change, including a merge of jobs, no report is handled less urgently or with a later deadline than before. The exceptions are a report that's corrected, and those of a job that a report is taken off. Even then, each gets at least its own urgency and deadline. A report that came in after a job's repair can't be joined to that job without reopening it. An option's outcome has the urgency, deadline and access that taking it leads to, and has no urgency or deadline if its job would stay finished.

@@ -22,6 +22,7 @@ pub view ReportForm(id: ReportId?) {
   var day: time.Date? = times.day_of(@start)
   var clock: time.TimeOfDay? = times.minute_of(@start)
   var problem: Text? = none
+  var is_touched = false
 
   // A field follows the message until the clerk sets it.
   var picked_home = @original?.home
@@ -40,6 +41,14 @@ pub view ReportForm(id: ReportId?) {
   }
 
   fn refuse(reason: Str) { @problem = reason }
+
+  fn close_if_untouched() {
+    if @is_touched {
+      return refuse("You've made changes. Save the report, or cancel to drop them.")
+    }
+
+    screen.close_form()
+  }
 
   fn save() {
     if state.name != @opened_for {
@@ -75,9 +84,9 @@ pub view ReportForm(id: ReportId?) {
 
   heading = if id is none { "Log a message" } else { "Correct this report" }
 
-  <dialog.AlertDialog aria-label={heading} on.close={screen.close_form()}>
+  <dialog.AlertDialog aria-label={heading} on.close={close_if_untouched()}>
     <h2>{heading}</h2>
-    <form on.submit={save()}>
+    <form on.input={@is_touched = true} on.submit={save()}>
       <label>
         "What the tenant said"
         <textarea
