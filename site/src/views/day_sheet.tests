@@ -154,3 +154,47 @@ test "a report that's corrected to another home is news to that tenant, even on 
     "Ask for access for job 102, due Wed Jan 13, 8:30 AM.",
   ]
 }
+
+test "a home whose first complaint reopens a job gets no apology for its repair" {
+  tab = open_tab("/")
+  tab.click("Log a message")
+  tab.type("What the tenant said", "It's 2C. Our kitchen outlet is dead.")
+  tab.type("Urgency", "Routine: within 7 days")
+  tab.click("Save report")
+  tab.click("Reopen job 101")
+  go_to_calls(tab)
+  ask = "Ask for access for job 101, due tomorrow 10:15 AM."
+  to_2d: List<Text> = [
+    "Apologize that the repair didn't hold (dead outlet). Job 101 is open again, due tomorrow 10:15 AM.",
+    ask,
+  ]
+  expect tab.texts(css(".call .tile")) == ["2D", "2A", "2C"]
+  expect to_say(tab, "2D") == to_2d
+  expect to_say(tab, "2A") == [
+    "Apologize that the repair didn't hold (flickering lights). Job 101 is open again, due tomorrow 10:15 AM.",
+    ask,
+  ]
+  to_2c: List<Text> = [
+    "Say that their report (dead outlet) is on job 101, due tomorrow 10:15 AM.",
+    ask,
+  ]
+  expect to_say(tab, "2C") == to_2c and tab.is_visible("Done, 2C: {to_2c[0]}")
+
+  go_to_reports(tab)
+  accept(tab, ["2D Dead outlet"])
+  go_to_calls(tab)
+  expect to_say(tab, "2D") == to_2d and to_say(tab, "2C") == to_2c
+}
+
+test "a home that had the repair gets the apology, even on a call about a later report alone" {
+  tab = open_tab("/")
+  go_to_jobs(tab)
+  pick(tab, "Wiring fault on Circuit 2")
+  tab.click("It didn't hold: reopen")
+  go_to_calls(tab)
+  tab.click(css(".call[data-home='2D'] button", text: "Done"))
+  go_to_reports(tab)
+  accept(tab, ["2D Dead outlet"])
+  go_to_calls(tab)
+  expect to_say(tab, "2D")[0].starts_with("Apologize that the repair didn't hold (dead outlet).")
+}
