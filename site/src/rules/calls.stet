@@ -3,7 +3,7 @@
 import json { Json }
 import ./access { Terms, Visit }
 import ./building { Address, Building }
-import ./desk { Desk, Hold, JobId, ReportId }
+import ./desk { Desk, Hold, JobId, Plan, ReportId }
 import ./summary { Summary, summarize }
 
 pub type News = held(Hold) | on_job(Terms) | repaired(job: JobId, at: Moment)
@@ -224,6 +224,40 @@ fn by_home(points: [(Address, Point)]) -> List<Call> {
   var grouped = Map<Address, List<Point>>()
   for (home, point) in points { grouped.get_or_insert(home, []).push(point) }
   grouped.map((home, listed) => Call { home, points: listed })
+}
+
+// Whether a home that's told of an open job gets an apology for its repair.
+pub fn is_owed_apology(desk: Desk, home: Address, job: JobId) -> Bool {
+  // It does just if one of the job's own repairs came after a report of theirs on it, and failed.
+  claim result == any entry in desk.entries {
+    entry.place == :job(job)
+      and entry.report.home == home
+      and any repair in desk.jobs[job].failed { entry.report.received <= repair.at }
+  }
+
+  desk.jobs.get(job) is some(it) and not it.failed.is_empty()
+}
+
+// A home that first complains after a repair reopens its job without an apology, and each home that
+// was waiting for that repair gets one.
+pub proof fn apologies_go_to_those_let_down(desk: Desk, plan: Plan, job: JobId, home: Address) {
+  require desk.accepts(plan) and plan.jobs == [job]
+
+  spec after = summary.joined(desk, plan)
+  claim if every entry in desk.entries {
+    entry.report.home != home
+      or every repair in desk.jobs[job].repairs() { entry.report.received > repair.at }
+  } {
+    not is_owed_apology(after, home, job)
+  }
+
+  claim if desk.jobs[job].repair is some(repair) and after.is_open(job) {
+    every entry in desk.entries {
+      if entry.place == :job(job) and entry.report.received <= repair.at {
+        is_owed_apology(after, entry.report.home, job)
+      }
+    }
+  }
 }
 
 // If an open job's urgency or deadline isn't what it was, or it has been reopened since, whoever

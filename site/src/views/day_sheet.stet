@@ -1,6 +1,7 @@
 // What the clerk takes away from the desk: the tenants to call, and the apartments to get into.
 import icons { Icon }
 import ../rules/access { Need }
+import ../rules/building { Address }
 import ../rules/calls { Call, News, Point }
 import ../rules/desk { ReportId }
 import ../rules/wording { job_number }
@@ -47,11 +48,12 @@ view CallCard(call: Call) {
     <ul class="rows">
       for point in call.points key point {
         verb = if point is :ask_access(_) { "Agreed" } else { "Done" }
+        words = script(call.home, point)
         <li>
-          <span class="script">{script(point)}</span>
+          <span class="script">{words}</span>
           <button
             class="small"
-            aria-label="{verb}, {home}: {script(point)}"
+            aria-label="{verb}, {home}: {words}"
             on.click={state.apply(:cover(point))}
           >
             <Icon name={icons.check}/>
@@ -64,9 +66,9 @@ view CallCard(call: Call) {
 }
 
 // What to say on the phone.
-fn script(point: Point) -> Text {
+fn script(home: Address, point: Point) -> Text {
   match point {
-    :tell(news, reports) => news_script(news, symptoms(reports))
+    :tell(news, reports) => news_script(home, news, symptoms(reports))
     :ask_access(visit) => "Ask for access for job {job_number(visit.terms.job)}, {times.deadline(visit.terms.due)}.{excuse(visit.need)}"
   }
 }
@@ -80,12 +82,12 @@ table excuse(need: Need) -> Str {
   :above    => " Their apartment is above a wet ceiling."
 }
 
-fn news_script(news: News, about: Str) -> Text {
+fn news_script(home: Address, news: News, about: Str) -> Text {
   match news {
     :held(:details) => "Ask what is wrong, and where."
     :held(:no_answer) => "Try them again about their report ({about})."
     :held(:inspection) => "Say that their report ({about}) is waiting for an inspection."
-    :on_job(terms) if terms.failures > 0 => "Apologize that the repair didn't hold ({about}). Job {job_number(terms.job)} is open again, {times.deadline(terms.due)}."
+    :on_job(terms) if calls.is_owed_apology(state.desk, home, terms.job) => "Apologize that the repair didn't hold ({about}). Job {job_number(terms.job)} is open again, {times.deadline(terms.due)}."
     :on_job(terms) => "Say that their report ({about}) is on job {job_number(terms.job)}, {times.deadline(terms.due)}."
     :repaired(job, _) =>
       "Job {job_number(job)} is finished. Check that the trouble ({about}) has gone."
