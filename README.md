@@ -66,6 +66,10 @@ The **⋯** menu sets up a building of your own beside the sample, and makes bac
 - Proved: each report that's on a job or on hold has a call to its own home, unless that news is marked as told. Each home on the access list is asked, unless it has agreed to the job's present terms. So both happen again when a job's urgency or deadline differs from what was said, or it has been reopened. A home has at most one call, with nothing in it but what's owed. Only the clerk marks anything as told or agreed, and a call only covers what was said on it. A report counts as untold again when it's put on hold or corrected to another home. Undo and restoring a backup aren't covered.
 - Only tested: the order of the calls, their wording, that a tenant who wrote twice hears once, and that each button marks its own line.
 
+**A home only gets an apology for a repair that it had.** It needs a report on the job that came in no later than the job's latest failed repair. Any other home is just told that its report is on the job. The repairs of a job that was merged into it don't count.
+- Proved: just those homes are owed one.
+- Only tested: that the call's line follows that.
+
 **Access only counts as agreed if the home's tenant name hasn't changed since.** The page can't tell a new tenant from a spelling, so any change to the name, even from or to a blank, withdraws all of that home's agreements, and each open job that needs the home asks again. Typing the old name back doesn't restore them, though Undo does. What was marked as told stays told.
 - Proved: a change of name leaves that home no agreement, and only the clerk's mark makes one. Nothing else withdraws one but the clerk's mark for that home and job. Undo and restoring a backup aren't covered, since they bring back the names along with the agreements.
 - Only tested: that the page saves the name that's typed, and Undo.

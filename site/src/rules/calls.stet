@@ -3,7 +3,7 @@
 import json { Json }
 import ./access { Terms, Visit }
 import ./building { Address, Building }
-import ./desk { Desk, Hold, JobId, Plan, ReportId }
+import ./desk { Desk, Hold, JobId, Plan, Repair, ReportId }
 import ./summary { Summary, summarize }
 
 pub type News = held(Hold) | on_job(Terms) | repaired(job: JobId, at: Moment)
@@ -235,7 +235,10 @@ pub fn is_owed_apology(desk: Desk, home: Address, job: JobId) -> Bool {
       and any repair in desk.jobs[job].failed { entry.report.received <= repair.at }
   }
 
-  desk.jobs.get(job) is some(it) and not it.failed.is_empty()
+  latest = desk.jobs.get(job)?.failed.map(repair => repair.at).max() else return false
+  summary.reports_on(desk, job)
+    .map(id => desk.entries[id].report)
+    .any(report => report.home == home and report.received <= latest)
 }
 
 // A home that first complains after a repair reopens its job without an apology, and each home that
@@ -244,14 +247,16 @@ pub proof fn apologies_go_to_those_let_down(desk: Desk, plan: Plan, job: JobId, 
   require desk.accepts(plan) and plan.jobs == [job]
 
   spec after = summary.joined(desk, plan)
-  claim if every entry in desk.entries {
-    entry.report.home != home
-      or every repair in desk.jobs[job].repairs() { entry.report.received > repair.at }
-  } {
-    not is_owed_apology(after, home, job)
+  spec was = desk.jobs[job]
+  spec is_newcomer = every entry in desk.entries {
+    entry.report.home != home or every repair: Repair {
+      if was.repair == repair or was.failed.has(repair) { entry.report.received > repair.at }
+    }
   }
 
-  claim if desk.jobs[job].repair is some(repair) and after.is_open(job) {
+  claim if is_newcomer { not is_owed_apology(after, home, job) }
+
+  claim if was.repair is some(repair) and after.is_open(job) {
     every entry in desk.entries {
       if entry.place == :job(job) and entry.report.received <= repair.at {
         is_owed_apology(after, entry.report.home, job)
