@@ -286,3 +286,21 @@ test "an Emergency is offered a new job in a home whose last one has just been f
   expect outcome_shown(tab) == ["Emergency", "due today 1:01 PM", "1C"]
   expect tab.texts(css("#settle")) == ["Open job 106"]
 }
+
+fn put_on_hold(tab: BrowserTab, reason: Str) {
+  tab.click("Put on hold")
+  tab.click(css("[role=menuitem]", text: reason))
+}
+
+test "a shared fault says that a report which it takes in is on hold" {
+  tab = open_tab("/")
+  pick(tab, "4D No heat")
+  put_on_hold(tab, "Waiting for an inspection")
+  pick(tab, "2B No heat")
+  held = "With 4D: no heat, yesterday 10:05 PM (on hold, waiting for an inspection)"
+  expect heading(tab)[0] == "New job: Heating fault on Riser 2"
+  expect tab.texts(css(".members label")) == [held, "With 5C: no heat, today 7:15 AM"]
+  expect tab.is_checked(held) and tab.count(css("#on-hold li")) == 1
+  tab.click("Open job 105 for 3 reports")
+  expect tab.count(css("#on-hold li")) == 0 and not unsettled(tab).has("4D No heat")
+}
