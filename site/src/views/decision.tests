@@ -304,3 +304,27 @@ test "a shared fault says that a report which it takes in is on hold" {
   tab.click("Open job 105 for 3 reports")
   expect tab.count(css("#on-hold li")) == 0 and not unsettled(tab).has("4D No heat")
 }
+
+test "whichever option takes in a held report, its line says why it's held, and no other does" {
+  set_time_limit(120s)
+  (tab, other) = (open_tab("/"), open_tab("/"))
+
+  // A second message from 2B is offered a shared fault, a separate job and a wider job, and each
+  // takes in the first.
+  log_message(tab, "2B: still no heat")
+  titles = tab.texts(css(".option strong"))
+  expect titles.size == 3
+  for reason in desk.Hold.all {
+    other.click(css(".rail-row", showing: "due today 7:20 PM"))
+    put_on_hold(other, reason.label)
+    held = "With 2B: no heat, yesterday 7:20 PM (on hold, {reason.label.lower_ascii()})"
+    for title in titles {
+      tab.click(title)
+      expect tab.texts(css(".members label")).filter(line => line.contains("hold")) == [held]
+      expect tab.is_checked(held)
+    }
+
+    other.click("Undo")
+    expect tab.is_checked("With 2B: no heat, yesterday 7:20 PM")
+  }
+}
