@@ -22,7 +22,7 @@ The brief doesn't settle these, and each can do harm as it stands.
 
 It opens on a sample: Monday morning at Alder Court, with eight messages waiting.
 
-- **Reports.** Pick one, and the drawing traces it to the suggested cause. Each option shows the urgency, deadline and access that it would lead to, or says that its job stays finished. Take one, choose a job yourself, or put the report on hold. **Log a message** adds a report, and guesses the apartment and the problem from its words. Once anything in that form or in **Correct** has been changed, even if it's changed back, Escape leaves it open and it says to save or cancel. **The page doesn't judge danger from a message's words, and the clerk has to.** A burst pipe is only a Leaking pipe to it, and a smell of gas is Not clear yet.
+- **Reports.** Pick one, and the drawing traces it to the suggested cause. Each option shows the urgency, deadline and access that it would lead to, or says that its job stays finished. Any other report that it takes in is ticked to begin with, and its line says if it's on hold, and why. Take one, choose a job yourself, or put the report on hold. **Log a message** adds a report, and guesses the apartment and the problem from its words. Once anything in that form or in **Correct** has been changed, even if it's changed back, Escape leaves it open and it says to save or cancel. **The page doesn't judge danger from a message's words, and the clerk has to.** A burst pipe is only a Leaking pipe to it, and a smell of gas is Not clear yet.
 - **Jobs.** Finish a job, reopen it, or take a report off it. A job goes with its last report, so the page asks first if it has a repair on record.
 - **Calls and access.** Who to call and what to say, and which apartments the crew has to enter. It can be printed.
 - **Building.** Each home's tenant, water stack, heating riser and circuit. Move 2B to Riser 1, and see the suggestions change.
@@ -48,7 +48,7 @@ The **⋯** menu sets up a building of your own beside the sample, and makes bac
 - Proved: a job for the same fault on a connected part is offered, if it has a report and wasn't finished over 30 days before this one came in. Duplicate, Known fault, Already repaired and Failed repair are only said where they're true. If one part would also explain another home's waiting report, or the whole of an open job nearer home that another home is on, a shared fault takes all of those in, or else a job is offered whose part is connected to them all. For an Emergency, an Already repaired job doesn't count as that.
 - Proved of repeats, apart from those two problems: if the same home has the same problem on a job that's open, or was finished no more than 30 days before, that job is either suggested or named. It's only named if it's for another fault, or the model doesn't connect it.
 - Proved of the order: if an open job would explain the report, the first suggestion is such a job. A separate job isn't first if the fault could be shared through a home, a line or the roof. A new fault at a source only comes ahead of anything nearer if two of its homes are off every line, or the nearer one is an Emergency's Already repaired job.
-- Only tested: the rest of the order, that a source does lead when two homes are off every line, when a source's repair is Less likely to have failed, when a separate job is offered beside the others, that it takes in the tenant's repeat messages, that the page shows the jobs that are named, and that a picked option stays picked while it's offered.
+- Only tested: the rest of the order, that a source does lead when two homes are off every line, when a source's repair is Less likely to have failed, when a separate job is offered beside the others, that it takes in the tenant's repeat messages, that the page shows the jobs that are named and which reports are on hold, and that a picked option stays picked while it's offered.
 
 **If an Emergency report has any options, the first one sends a crew.** Its options are worked out as if its Already repaired jobs weren't there, and those are then listed last. The clerk may still take one.
 - Proved: taking the first option leaves the report on an open job, whatever is unticked, and the Already repaired jobs come after all the other options.

@@ -135,14 +135,19 @@ view Members(id: ReportId, suggestion: Suggestion, edit left_out: LeftOut) {
 
   <div class="members">
     for other in plan.reports if other != id {
-      report = state.desk.entries[other].report
+      Entry { report, place } = state.desk.entries[other]
       <label>
         <input
           type="checkbox"
           checked={not @left_out.reports.has(other)}
           on.change={toggle(edit @left_out.reports, other)}
         />
-        "With {report.home.label()}: {report.symptom.label.lower_ascii()}, {times.label(report.received)}"
+        <span>
+          "With {report.home.label()}: {report.symptom.label.lower_ascii()}, {times.label(report.received)}"
+          if place is :held(reason) {
+            " " <strong>"(on hold, {reason.label.lower_ascii()})"</strong>
+          }
+        </span>
       </label>
     }
     for job_id in plan.jobs if suggestion.kind.is_shared() {
