@@ -8,16 +8,6 @@ A housing repairs desk in a web page. It follows each tenant's complaint back th
 
 It's written in Stet, whose pages are experimental. It has only been tried in Chromium.
 
-## Open questions for the owner
-
-The brief doesn't settle these, and each can do harm as it stands.
-
-1. **Should the clerk say when a repair was done?** It's dated when Mark finished is pressed. If Friday's repair is marked on Monday, Saturday's "it's dead again" is suggested as Already repaired, and not as a failed repair.
-4. **Should the clerk confirm every guess from a message?** "No heat, and I can smell gas" is saved as Urgent with no question, and "since 3a.m." is taken for apartment 3A.
-5. **Should a backup with times in the future be refused?** It's restored, and a repair that's dated next year makes each connected complaint Already repaired. Refusing it would also refuse a good backup on a device whose clock is behind.
-6. **Should a hold last until the clerk lifts it?** A correction ends it, and a shared fault takes in a held report, ticked, without saying that it's on hold.
-7. **Should unsaved words be kept?** A reload drops a form's, leaving a job drops its unsent note, and a tenant's name or number is only saved on leaving its field. A browser that's killed can also lose a minute of saves, and two tabs that save in the same instant can lose one.
-
 ## Using it
 
 It opens on a sample: Monday morning at Alder Court, with eight messages waiting.
@@ -27,7 +17,7 @@ It opens on a sample: Monday morning at Alder Court, with eight messages waiting
 - **Calls and access.** Who to call and what to say, and which apartments the crew has to enter. It can be printed.
 - **Building.** Each home's tenant, water stack, heating riser and circuit. Move 2B to Riser 1, and see the suggestions change.
 
-The **⋯** menu sets up a building of your own beside the sample, and makes backups. Yours runs on the real clock. The sample's clock moves a minute for each change, and can skip to the next morning. The last 50 changes can be undone, until the page is reloaded or another tab makes one. Undoing a logged message removes it.
+The **⋯** menu sets up a building of your own beside the sample, and makes backups. Yours runs on the real clock. The sample's clock moves a minute for each change, and can skip to the next morning. The last 50 changes can be undone, until the page is reloaded or another tab makes one.
 
 ## The rules that it keeps
 
@@ -52,7 +42,7 @@ The **⋯** menu sets up a building of your own beside the sample, and makes bac
 
 **If an Emergency report has any options, the first one sends a crew.** Its options are worked out as if its Already repaired jobs weren't there, and those are then listed last. The clerk may still take one.
 - Proved: taking the first option leaves the report on an open job, whatever is unticked, and the Already repaired jobs come after all the other options.
-- Only tested: that the others are just what they'd be without those jobs, that the first option is picked to begin with, and that the waiting list shows its label.
+- Only tested: that the others are just what they'd be without those jobs, that those jobs keep their order, that the first option is picked to begin with, and that the waiting list shows its label.
 
 **A report only becomes Routine, or less urgent than it was, because the clerk chose that urgency.** A new report gets its problem's usual urgency if that's Urgent or Emergency, and otherwise can't be saved until the clerk chooses one. A correction keeps the report's own urgency, or with another problem takes the higher of that and the problem's usual one. Whatever the clerk chooses in the form stays, even if it's lower.
 - Proved: the urgency that's worked out from a problem, the clerk's choice and the report being corrected follows all of that. Undo, restoring a backup and the sample's own reports aren't covered.
@@ -71,7 +61,7 @@ The **⋯** menu sets up a building of your own beside the sample, and makes bac
 - Only tested: that the call's line follows that.
 
 **Access only counts as agreed if the home's tenant name hasn't changed since.** The page can't tell a new tenant from a spelling, so any change to the name, even from or to a blank, withdraws all of that home's agreements, and each open job that needs the home asks again. Typing the old name back doesn't restore them, though Undo does. What was marked as told stays told.
-- Proved: a change of name leaves that home no agreement, and only the clerk's mark makes one. Nothing else withdraws one but the clerk's mark for that home and job. Undo and restoring a backup aren't covered, since they bring back the names along with the agreements.
+- Proved: a change of name leaves that home no agreement, and only the clerk's mark makes one. It leaves other homes' agreements alone, and saving the same name, a phone or a line withdraws none. Undo and restoring a backup aren't covered, since they bring back the names along with the agreements.
 - Only tested: that the page saves the name that's typed, and Undo.
 - Not ruled out: a desk or a backup from before this rule doesn't say whose word an agreement was, so its agreements stand until the name next changes.
 
@@ -89,13 +79,23 @@ The drawing, the guesses from a message, saving and undo are only tested. Saved 
 ## What it decides where the brief is silent
 
 - A report is due 4 hours, 24 hours or 7 days after it came in, by its urgency. A hold doesn't stop that clock, and nor does a failed repair, so a reopened job may be overdue at once.
+- A repair is dated when it's marked finished. So if Friday's repair is marked on Monday, Saturday's "it's dead again" reads as Already repaired.
 - A connected complaint within 30 days of a repair suggests that the repair failed.
+- A correction ends a hold.
+- Undoing a logged message removes it.
 - A new fault at the boiler, the water main or the switchboard is only put ahead of one on a single line when at least two affected homes are off that line.
 - The clerk may put a report on a job that the model doesn't connect it to. The page warns of that, and never suggests it, though it points the job out if that tenant reports the same thing again.
 - A stack is shut off from its lowest home and a riser is bled from its highest, so those homes need access even if they haven't complained.
 - When a job's urgency or deadline changes, or it's reopened, its tenants are called again and access has to be agreed again. If its urgency and deadline go back to what a tenant last heard, or last agreed to, that still stands.
 - An option's title, label and reason follow what's ticked. A shared fault with only one home left becomes Your choice, and can still be taken.
 - A building is a grid of up to 12 floors of 8 homes. It has at most a stack for each column, a riser for each pair of columns and a circuit for each floor.
+
+## Limits
+
+- The guesses from a message are the clerk's to check, the apartment included. "No heat, and I can smell gas" is filled in as Urgent, and "since 3a.m." is taken for apartment 3A.
+- A backup's times aren't checked, so a repair that's dated next year makes each connected complaint Already repaired. A desk that was already restored from a bad backup still opens.
+- A reload drops unsaved words, and leaving a job drops its unsent note. A tenant's name or number is only saved on leaving its field.
+- A browser that's killed can lose a minute of saves, and two tabs that save in the same instant can lose one.
 
 ## The code
 
