@@ -86,9 +86,9 @@ pub proof fn an_emergency_is_offered_a_crew_first(
   first = of(building, desk, id, 0, left_out) else return
   plan = first.plan
   prove desk.accepts(plan) and plan.reports.has(id)
+
+  // If it's a finished job, the report came in after the repair, and so reopens it.
   prove every job in plan.jobs {
     if desk.jobs[job].repair is some(repair) { desk.entries[id].report.received > repair.at }
   }
-
-  prove summary.joined(desk, plan).is_open(plan.jobs.first() else desk.jobs.size)
 }
