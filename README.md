@@ -56,7 +56,7 @@ The **⋯** menu sets up a building of your own beside the sample, and makes bac
 - Proved: each report that's on a job or on hold has a call to its own home, unless that news is marked as told. Each home on the access list is asked, unless it has agreed to the job's present terms. So both happen again when a job's urgency or deadline differs from what was said, or it has been reopened. A home has at most one call, with nothing in it but what's owed. Only the clerk marks anything as told or agreed, and a call only covers what was said on it. A report counts as untold again when it's put on hold or corrected to another home. Undo and restoring a backup aren't covered.
 - Only tested: the order of the calls, their wording, that a tenant who wrote twice hears once, and that each button marks its own line.
 
-**A home only gets an apology for a repair that it had.** It needs a report on the job that came in no later than the job's latest failed repair. Any other home is just told that its report is on the job. The repairs of a job that was merged into it don't count.
+**A home only gets an apology for a repair that came after its report.** It needs a report on the job that came in no later than the job's latest failed repair. Any other home is just told that its report is on the job. The repairs of a job that was merged into it don't count.
 - Proved: just those homes are owed one.
 - Only tested: that the call's line follows that.
 
@@ -83,7 +83,7 @@ The drawing, the guesses from a message, saving and undo are only tested. Saved 
 - A connected complaint within 30 days of a repair suggests that the repair failed.
 - A correction ends a hold.
 - Undoing a logged message removes it.
-- A new fault at the boiler, the water main or the switchboard is only put ahead of one on a single line when at least two affected homes are off that line.
+- A new fault at the boiler, the water main or the switchboard is only put ahead of one on a single line when at least two affected homes are off that line, or the line's is an Emergency's Already repaired job.
 - The clerk may put a report on a job that the model doesn't connect it to. The page warns of that, and never suggests it, though it points the job out if that tenant reports the same thing again.
 - A stack is shut off from its lowest home and a riser is bled from its highest, so those homes need access even if they haven't complained.
 - When a job's urgency or deadline changes, or it's reopened, its tenants are called again and access has to be agreed again. If its urgency and deadline go back to what a tenant last heard, or last agreed to, that still stands.
