@@ -56,6 +56,14 @@ The **⋯** menu sets up a building of your own beside the sample, and makes bac
 - Proved: each report that's on a job or on hold has a call to its own home, unless that news is marked as told. Each home on the access list is asked, unless it has agreed to the job's present terms. So both happen again when a job's urgency or deadline differs from what was said, or it has been reopened. A home has at most one call, with nothing in it but what's owed. Only the clerk marks anything as told or agreed, and a call only covers what was said on it. A report counts as untold again when it's put on hold or corrected to another home. Undo and restoring a backup aren't covered.
 - Only tested: the order of the calls, their wording, that a tenant who wrote twice hears once, and that each button marks its own line.
 
+**An open job has at most one visit, and booking, moving or canceling it never changes a job's urgency or deadline.** A visit's end is after its start, and is still to come when it's booked. Outside the calls, it's marked After the deadline if it ends after its job's present deadline.
+
+**A job is only Ready if every home that it needs has agreed to that very time, and its tenant's name hasn't changed since.** An open job is the first that applies of Not booked, Visit passed, Blocked, Waiting and Ready. A booked job asks each home for its time, until the home agrees or refuses or the visit has passed.
+
+**A tenant who agreed to a visit that's off stays on the call list until told, or until that time has passed.** A visit is off for a home if it's moved or canceled, if its job goes or stops needing that home, or if the job is finished before its start. That line leads its call, and such calls lead the list. A change that's reversed before the home is told or answers again needs no call, and its answer stands.
+
+**A job keeps its visit when a report joins it, and a reopened job has none.** Jobs that merge keep the earliest visit that hasn't passed, by start and then end, with the answers for that time. The rest are canceled.
+
 **A home only gets an apology for a repair that came after its report.** It needs a report on the job that came in no later than the job's latest failed repair. Any other home is just told that its report is on the job. The repairs of a job that was merged into it don't count.
 - Proved: just those homes are owed one.
 - Only tested: that the call's line follows that.
@@ -87,6 +95,10 @@ The drawing, the guesses from a message, saving and undo are only tested. Saved 
 - The clerk may put a report on a job that the model doesn't connect it to. The page warns of that, and never suggests it, though it points the job out if that tenant reports the same thing again.
 - A stack is shut off from its lowest home and a riser is bled from its highest, so those homes need access even if they haven't complained.
 - When a job's urgency or deadline changes, or it's reopened, its tenants are called again and access has to be agreed again. If its urgency and deadline go back to what a tenant last heard, or last agreed to, that still stands.
+- No answer is a try, and not an answer. So it doesn't replace what the home said about another time, or what was said under an earlier name.
+- Changing or clearing an answer in the access list corrects the record. A home whose Agreed is taken back that way isn't told if the visit is then called off.
+- If merged jobs had the same time, and a home agreed for one and refused for the other, the refusal counts.
+- A reopened job asks every home again, even if it's booked for the time that it had before.
 - An option's title, label and reason follow what's ticked. A shared fault with only one home left becomes Your choice, and can still be taken.
 - A building is a grid of up to 12 floors of 8 homes. It has at most a stack for each column, a riser for each pair of columns and a circuit for each floor.
 
