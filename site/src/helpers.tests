@@ -54,3 +54,24 @@ pub fn log_message(tab: BrowserTab, message: Str) {
   tab.type("What the tenant said", message)
   tab.click("Save report")
 }
+
+pub fn choose(tab: BrowserTab, item: Str) {
+  tab.click("More")
+  tab.click(item)
+}
+
+pub fn open_job(tab: BrowserTab, number: Int) {
+  go_to_jobs(tab)
+  tab.click(css(".rail-row .tile", text: "{number}"))
+}
+
+// Books or moves a job's visit. `day` is in January, and the sample's Monday is the 11th.
+pub fn book(tab: BrowserTab, job: Int, day: Int, start: Str, end: Str) {
+  open_job(tab, job)
+  tab.type("Day", "2027-01-{day}")
+  tab.type("Start", start)
+  tab.type("End", end)
+  tab.click(css("#booking button:first-child"))
+}
+
+pub fn visit_shown(tab: BrowserTab) -> List<Text> { tab.texts(css("#booking .visit-time")) }

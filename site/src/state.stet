@@ -26,6 +26,7 @@ pub live put_away = @store.value.put_away
 pub live own_name = @store.value.own()?.building.name
 pub live building = @office.building
 pub live desk = @office.desk
+pub live diary = @office.contacts.diary
 
 live lists = board.of(@desk)
 pub live unsettled = @lists.unsettled

@@ -1,6 +1,7 @@
 // Times as the clerk reads them, by the desk's clock.
 import locale
 import time
+import ./rules/diary { Slot }
 import ./state
 
 pub fn day_of(at: Moment) -> time.Date {
@@ -30,6 +31,9 @@ pub fn label(at: Moment) -> Text {
     else => "{locale.date(day, :short_weekday)} {date}, {clock(at)}"
   }
 }
+
+// Such as "today 1:00 PM to 3:00 PM".
+pub fn span(slot: Slot) -> Text { "{label(slot.start)} to {clock(slot.end)}" }
 
 pub fn now_label() -> Text {
   day = day_of(state.now)

@@ -4,6 +4,7 @@ import json { Json }
 import ./access { Terms, Visit }
 import ./building { Address, Building }
 import ./desk { Desk, Hold, JobId, Plan, Repair, ReportId }
+import ./diary { Diary }
 import ./summary { Summary, summarize }
 
 pub type News = held(Hold) | on_job(Terms) | repaired(job: JobId, at: Moment)
@@ -14,7 +15,12 @@ pub type Point = tell(News, reports: List<ReportId>) | ask_access(Visit)
 
 pub data Call { home: Address, points: List<Point> }
 
-pub data Contacts is Json { told: Map<ReportId, News> = Map(), agreed: List<(Address, Terms)> = [] }
+// `agreed` has the homes that agreed to a job's deadline, and to no particular time.
+pub data Contacts is Json {
+  told: Map<ReportId, News> = Map(),
+  agreed: List<(Address, Terms)> = [],
+  diary: Diary = Diary {},
+}
 
 pub fn Contacts.has_access(self, visit: Visit) -> Bool {
   // An agreement only holds for the terms that it was made on.

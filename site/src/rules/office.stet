@@ -5,8 +5,9 @@ import ./access { Terms, Visit }
 import ./building { Address, Building, Home, Service }
 import ./calls { Contacts, Point }
 import ./desk { Desk, Entry, Hold, JobId, Place, Plan, Repair, ReportId, Stale, is_reopened }
+import ./diary { Slot }
 import ./report { Report }
-import ./summary { handling }
+import ./summary { handling, summarize }
 import ./trace
 
 pub data Office is Json {
@@ -39,11 +40,14 @@ pub type Change =
   | reopen(JobId)
   | cover(Point)
   | set_access(Visit, is_agreed: Bool)
+  | book(JobId, Slot)
+  | cancel_visit(JobId)
   | set_home(Address, Home)
   | skip_to_morning
 
 pub fn Office.apply(edit self, change: Change, real_time: Moment) {
-  claim succeeds == fits(old self, change)
+  spec clock = old @practice_time else real_time
+  claim succeeds == fits(old self, change, clock)
   claim if fails { identical(self, old self) }
 
   // No change loses a report, and only a correction alters one.
@@ -143,6 +147,16 @@ pub fn Office.apply(edit self, change: Change, real_time: Moment) {
     else => true
   }
 
+  // Booking, moving or canceling a visit leaves every job its urgency and deadline.
+  claim if change is :book(_, _) | :cancel_visit(_) {
+    every id: JobId { summarize(@desk, id) == summarize(old @desk, id) }
+  }
+
+  // A job's visit only changes if the change names that job.
+  claim if succeeds {
+    every id: JobId { @contacts.diary.slots.get(id) == slot_after(old self, change, id) }
+  }
+
   // The model only changes where the clerk corrects it, and the sample stays the sample.
   claim if succeeds and change is :set_home(address, home) {
     every other: Address {
@@ -181,10 +195,24 @@ pub fn Office.apply(edit self, change: Change, real_time: Moment) {
       if not @building.has_part(plan.part) { fail Stale {} }
       @desk.join(plan)
     }
-    :finish(id, note) => @desk.finish(id, Repair { at: now, note })
-    :reopen(id) => @desk.reopen(id)
+    :finish(id, note) => {
+      @desk.finish(id, Repair { at: now, note })
+      _ = @contacts.diary.slots.swap_remove(id)
+    }
+    :reopen(id) => {
+      @desk.reopen(id)
+      _ = @contacts.diary.slots.swap_remove(id)
+    }
     :cover(point) => @contacts.cover(point)
     :set_access(visit, is_agreed) => @contacts.set_access(visit, is_agreed)
+    :book(id, slot) => {
+      if not @desk.is_open(id) or summarize(@desk, id) is none or slot.has_passed(now) {
+        fail Stale {}
+      }
+
+      @contacts.diary.slots[id] = slot
+    }
+    :cancel_visit(id) => _ = @contacts.diary.slots.swap_remove(id) else fail Stale {}
     :set_home(address, home) => {
       tenant = @building.homes.get(address)?.tenant else fail Stale {}
       for service in Service.all {
@@ -212,7 +240,7 @@ pub fn Office.apply(edit self, change: Change, real_time: Moment) {
 }
 
 // The changes that are accepted. Any other was meant for a desk that has since moved on.
-spec fn fits(office: Office, change: Change) -> Bool {
+spec fn fits(office: Office, change: Change, now: Moment) -> Bool {
   (building, desk) = (office.building, office.desk)
   match change {
     :receive(report) => building.homes.has(report.home)
@@ -223,6 +251,9 @@ spec fn fits(office: Office, change: Change) -> Bool {
     :join(plan) => desk.accepts(plan) and building.has_part(plan.part)
     :finish(id, _) => desk.is_open(id)
     :reopen(id) => id < desk.jobs.size and not desk.is_open(id)
+    :book(id, slot) =>
+      desk.is_open(id) and desk.entries.any(it => it.place == :job(id)) and slot.end > now
+    :cancel_visit(id) => office.contacts.diary.slots.has(id)
     :set_home(address, home) => building.homes.has(address) and every service: Service {
       if home.line(service) is some(line) {
         building.has_line(service, line) or building.line_of(address, service) == line
@@ -238,6 +269,14 @@ spec fn place_after(desk: Desk, change: Change, id: ReportId, entry: Entry) -> P
     :correct(named, _, _) | :return_to_inbox(named) if named == id => :inbox
     :join(plan) if plan.moves(id, entry) => :job(plan.jobs.first() else desk.jobs.size)
     else => entry.place
+  }
+}
+
+spec fn slot_after(office: Office, change: Change, id: JobId) -> Slot? {
+  match change {
+    :book(named, slot) if named == id => slot
+    :cancel_visit(named) | :finish(named, _) | :reopen(named) if named == id => none
+    else => office.contacts.diary.slots.get(id)
   }
 }
 
@@ -275,5 +314,5 @@ spec fn sets_only(before: Contacts, after: Contacts, visit: Visit, is_agreed: Bo
 pub proof fn connected_plans_are_accepted(office: Office, plan: Plan, id: ReportId) {
   require office.is_whole() and office.desk.accepts(plan) and plan.reports.has(id)
   require trace.connects(office.building, plan.part, office.desk.entries[id].report)
-  claim fits(office, :join(plan))
+  claim every now: Moment { fits(office, :join(plan), now) }
 }

@@ -1,12 +1,7 @@
 import test_tabs { BrowserTab, css, open_blank_tab, open_tab, wait }
-import ../helpers { accept, go_to_calls, go_to_jobs, go_to_reports, log_message, unsettled }
+import ../helpers { accept, choose, go_to_calls, go_to_jobs, go_to_reports, log_message, unsettled }
 
 with test_tabs
-
-fn choose(tab: BrowserTab, item: Str) {
-  tab.click("More")
-  tab.click(item)
-}
 
 fn set_up(tab: BrowserTab, name: Str) {
   choose(tab, "Set up your own building…")

@@ -9,6 +9,7 @@ import ../rules/wording { job_number }
 import ../screen
 import ../state
 import ../times
+import ./booking { Booking }
 import ./cutaway { Cutaway }
 import ./parts { Deadline, RailRow, UrgencyBadge }
 import ./scene { Scene }
@@ -84,6 +85,7 @@ view JobDetail(job: Summary) {
         <Progress job={job}/>
       </p>
     </header>
+    if job.job.repair is none { <Booking job={job}/> }
     for index, repair in job.job.inherited key index {
       <p class="alert danger failure">
         "The repair of {times.label(repair.at)}, on a job that this one took in, didn't hold. {repair.note}"

@@ -1,6 +1,7 @@
 // Small pieces that several screens share.
 import icons { Icon }
 import ../rules/building { Address }
+import ../rules/diary { Slot }
 import ../rules/report { Symptom, Urgency }
 import ../rules/suggest { Kind }
 import ../state
@@ -41,6 +42,14 @@ pub view UrgencyBadge(urgency: Urgency) {
 
 pub view Deadline(due: Moment) {
   <span class="deadline" class.overdue={due < state.now}>{times.deadline(due)}</span>
+}
+
+// `due` is the deadline of the visit's job.
+pub view VisitTime(slot: Slot, due: Moment) {
+  <span class="visit-time">
+    {times.span(slot)}
+    if slot.is_after(due) { " " <span class="badge danger">"After the deadline"</span> }
+  </span>
 }
 
 pub view KindBadge(kind: Kind) {
