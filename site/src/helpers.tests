@@ -75,3 +75,32 @@ pub fn book(tab: BrowserTab, job: Int, day: Int, start: Str, end: Str) {
 }
 
 pub fn visit_shown(tab: BrowserTab) -> List<Text> { tab.texts(css("#booking .visit-time")) }
+
+pub fn to_say(tab: BrowserTab, home: Str) -> List<Text> {
+  tab.texts(css(".call[data-home='{home}'] .script"))
+}
+
+// The homes on the call list, in its order.
+pub fn to_call(tab: BrowserTab) -> Text {
+  go_to_calls(tab)
+  tab.texts(css(".call .tile")).join(" ")
+}
+
+// Presses a button on a home's call, such as "Refused".
+pub fn mark(tab: BrowserTab, home: Str, button: Str) {
+  go_to_calls(tab)
+  tab.click(css(".call[data-home='{home}'] button", text: button))
+}
+
+// Opens job 105 for the three cold homes, and books it for Monday afternoon.
+pub fn book_105(tab: BrowserTab) {
+  accept(tab, ["2B No heat"])
+  book(tab, 105, 11, "13:00", "15:00")
+}
+
+pub fn rename(tab: BrowserTab, home: Str, tenant: Str) {
+  go_to_building(tab)
+  pick(tab, home)
+  tab.type("Tenant", tenant)
+  tab.press("enter")
+}

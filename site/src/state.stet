@@ -38,7 +38,7 @@ pub live waiting = summary.waiting(@desk)
 pub live jobs = @open_jobs + @finished_jobs
 
 pub live visits = access.visits(@building, @desk)
-pub live calls_owed = calls.owed(@building, @desk, @office.contacts)
+pub live calls_owed = calls.owed(@building, @desk, @office.contacts, @now)
 
 pub live can_undo = @history.can_undo()
 pub live can_redo = @history.can_redo()
@@ -50,9 +50,10 @@ pub live now = @office.practice_time else @real_time
 // Practice time is the same everywhere. An empty name stands for the device's own zone.
 pub live time_zone: Text = if @is_practice { "UTC" } else { "" }
 
+// One of these ticks is on each minute, so that a visit is seen to pass as it ends.
 task keep_time {
   loop {
-    await sleep(20s)
+    await sleep(20s - Duration.from_ms(Clock.now().ms().floor_mod(20_000)))
     @real_time = Clock.now()
   }
 }

@@ -22,14 +22,25 @@ fn clock(at: Moment) -> Text { locale.moment_time(at, zone: state.time_zone) }
 
 // Such as "today 6:50 AM" or "Thu Jan 14, 4:20 PM". The year is given unless it's this one.
 pub fn label(at: Moment) -> Text {
+  if nearby_day(at) is some(word) { "{word} {clock(at)}" } else { "{date_of(at)}, {clock(at)}" }
+}
+
+// Such as "today at 9:03 AM".
+pub fn day_and_time(at: Moment) -> Text { "{nearby_day(at) else date_of(at)} at {clock(at)}" }
+
+fn nearby_day(at: Moment) -> Text? {
+  match time.days_between(day_of(state.now), day_of(at)) {
+    -1 => "yesterday"
+    0 => "today"
+    1 => "tomorrow"
+    else => none
+  }
+}
+
+fn date_of(at: Moment) -> Text {
   (day, today) = (day_of(at), day_of(state.now))
   date = locale.date(day, if day.year == today.year { :month_and_day } else { :medium })
-  match time.days_between(today, day) {
-    -1 => "yesterday {clock(at)}"
-    0 => "today {clock(at)}"
-    1 => "tomorrow {clock(at)}"
-    else => "{locale.date(day, :short_weekday)} {date}, {clock(at)}"
-  }
+  "{locale.date(day, :short_weekday)} {date}"
 }
 
 // Such as "today 1:00 PM to 3:00 PM".

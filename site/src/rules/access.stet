@@ -2,6 +2,7 @@
 import json { Json }
 import ./building { Address, Building, Part }
 import ./desk { Desk, JobId, ReportId }
+import ./diary { Ask, Slot }
 import ./report { Report, Urgency }
 import ./summary { Summary, summarize }
 
@@ -23,7 +24,10 @@ pub fn terms_of(job: Summary) -> Terms {
   Terms { job: job.id, failures: job.job.failed.size, urgency: job.urgency, due: job.due }
 }
 
+// One home that a job's crew has to enter. The time that the crew is booked for is a Slot.
 pub data Visit { home: Address, need: Need, terms: Terms }
+
+pub fn Visit.ask(self, slot: Slot) -> Ask { Ask { home: @home, job: @terms.job, slot } }
 
 // The homes to enter for one job, each named once. A finished job needs none.
 pub fn visits_for(building: Building, desk: Desk, job: Summary) -> List<Visit> {

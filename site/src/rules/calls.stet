@@ -1,17 +1,17 @@
 // Who has to be called. A call is owed whenever what a tenant last heard is no longer true, so the
 // list is worked out afresh from the desk, and can't fall behind it.
 import json { Json }
-import ./access { Terms, Visit }
+import ./access { Need, Terms, Visit }
 import ./building { Address, Building }
 import ./desk { Desk, Hold, JobId, Plan, Repair, ReportId }
-import ./diary { Diary }
+import ./diary { Answer, Ask, Diary }
 import ./summary { Summary, summarize }
 
 pub type News = held(Hold) | on_job(Terms) | repaired(job: JobId, at: Moment)
 pub News is Json
 
 // One thing to say on a call. A tenant who wrote twice about one job hears about it once.
-pub type Point = tell(News, reports: List<ReportId>) | ask_access(Visit)
+pub type Point = tell(News, reports: List<ReportId>) | ask_access(Visit) | ask_time(Ask, Need)
 
 pub data Call { home: Address, points: List<Point> }
 
@@ -48,10 +48,21 @@ pub fn Contacts.set_access(edit self, visit: Visit, is_agreed: Bool) {
   claim @told == old @told
 
   @agreed.retain(((home, terms)) => home != visit.home or terms.job != visit.terms.job)
-  if is_agreed { @agreed.push((visit.home, visit.terms)) }
+  if is_agreed {
+    @agreed.push((visit.home, visit.terms))
+    @diary.withdraw(it => it.home == visit.home and it.job == visit.terms.job)
+  }
 }
 
-pub fn Contacts.cover(edit self, point: Point) {
+// Once a home has agreed to a time or refused it, its agreement to the job's deadline is gone.
+pub fn Contacts.answer(edit self, ask: Ask, answer: Answer?, now: Moment) {
+  @diary.record(ask, answer, now)
+  if answer is some(:agreed | :refused) {
+    @agreed.retain(((home, terms)) => home != ask.home or terms.job != ask.job)
+  }
+}
+
+pub fn Contacts.cover(edit self, point: Point, now: Moment) {
   // A call only covers what was said on it.
   claim match point {
     :tell(news, reports) => @agreed == old @agreed and every id: ReportId {
@@ -61,17 +72,19 @@ pub fn Contacts.cover(edit self, point: Point) {
       other.home == visit.home and other.terms.job == visit.terms.job
         or @has_access(other) == old @has_access(other)
     }
+    :ask_time(ask, _) => @told == old @told and @diary.answer_to(ask) == :agreed
   }
 
   match point {
     :tell(news, reports) => for id in reports { @told[id] = news }
     :ask_access(visit) => @set_access(visit, true)
+    :ask_time(ask, _) => @answer(ask, :agreed, now)
   }
 }
 
 // The calls that are owed, one to a home. Open jobs come first, by deadline, then reports on hold,
 // and last the checks on finished repairs.
-pub fn owed(building: Building, desk: Desk, contacts: Contacts) -> List<Call> {
+pub fn owed(building: Building, desk: Desk, contacts: Contacts, now: Moment) -> List<Call> {
   // A tenant is called about each report whose latest news they haven't heard.
   claim every id, entry in desk.entries {
     if latest_news(desk, id) is some(news) and contacts.told.get(id) != news {
@@ -81,11 +94,12 @@ pub fn owed(building: Building, desk: Desk, contacts: Contacts) -> List<Call> {
     }
   }
 
-  // Each home that a job needs is asked, until it has agreed to the job's present terms.
+  // Each home that a job needs is asked, until it has agreed to the job's present terms. If the job
+  // is booked, it's asked for that time instead, until it agrees or refuses, or the time passes.
   claim every job in summary.jobs(desk) {
     every home: Address {
-      if visit_to(building, desk, job, home) is some(visit) and not contacts.has_access(visit) {
-        result.any(call => call.home == home and call.points.has(:ask_access(visit)))
+      if question_for(building, desk, contacts, now, job, home) is some(point) {
+        result.any(call => call.home == home and call.points.has(point))
       }
     }
   }
@@ -93,26 +107,34 @@ pub fn owed(building: Building, desk: Desk, contacts: Contacts) -> List<Call> {
   // Nobody is called for nothing, or twice, or about a neighbor's report.
   claim every call in result {
     not call.points.is_empty()
-      and call.points.all(point => is_owed(building, desk, contacts, call.home, point))
+      and call.points.all(point => is_owed(building, desk, contacts, now, call.home, point))
   }
 
   claim every home: Address { result.count(call => call.home == home) <= 1 }
 
-  by_home(points_owed(building, desk, contacts))
+  by_home(points_owed(building, desk, contacts, now))
 }
 
 // Each thing to say, with the home to say it to.
-fn points_owed(building: Building, desk: Desk, contacts: Contacts) -> List<(Address, Point)> {
+fn points_owed(
+  building: Building,
+  desk: Desk,
+  contacts: Contacts,
+  now: Moment,
+) -> List<(Address, Point)> {
   claim every id in 0..desk.entries.size { brings_up_to_date(desk, contacts, result, id) }
-  claim every job in summary.jobs(desk) { asks_for_access(building, desk, contacts, result, job) }
-  claim every (home, point) in result { is_owed(building, desk, contacts, home, point) }
+  claim every job in summary.jobs(desk) {
+    asks_for_access(building, desk, contacts, now, result, job)
+  }
+
+  claim every (home, point) in result { is_owed(building, desk, contacts, now, home, point) }
 
   jobs = summary.jobs(desk)
   prove every id in 0..desk.entries.size {
     desk.is_waiting(id) or jobs.any(job => job.reports.has(id))
   }
 
-  about_open(building, desk, contacts, jobs)
+  about_open(building, desk, contacts, now, jobs)
     + about_held(desk, contacts)
     + about_finished(desk, contacts, jobs)
 }
@@ -121,6 +143,7 @@ fn about_open(
   building: Building,
   desk: Desk,
   contacts: Contacts,
+  now: Moment,
   jobs: [Summary],
 ) -> List<(Address, Point)> {
   proved require every job in jobs { summarize(desk, job.id) == job }
@@ -130,14 +153,14 @@ fn about_open(
     }
   }
 
-  claim every job in jobs { asks_for_access(building, desk, contacts, result, job) }
-  claim every (home, point) in result { is_owed(building, desk, contacts, home, point) }
+  claim every job in jobs { asks_for_access(building, desk, contacts, now, result, job) }
+  claim every (home, point) in result { is_owed(building, desk, contacts, now, home, point) }
 
   var points = List<(Address, Point)>()
   for job in jobs {
     if job.job.repair is not none { continue }
     points += to_tell(desk, contacts, job.reports, :on_job(access.terms_of(job)))
-    points += to_ask(building, desk, contacts, job)
+    points += to_ask(building, desk, contacts, now, job)
   }
 
   points
@@ -182,15 +205,23 @@ fn to_ask(
   building: Building,
   desk: Desk,
   contacts: Contacts,
+  now: Moment,
   job: Summary,
 ) -> List<(Address, Point)> {
   proved require summarize(desk, job.id) == job
-  claim asks_for_access(building, desk, contacts, result, job)
-  claim every (home, point) in result { is_owed(building, desk, contacts, home, point) }
+  claim asks_for_access(building, desk, contacts, now, result, job)
+  claim every (home, point) in result { is_owed(building, desk, contacts, now, home, point) }
 
-  access.visits_for(building, desk, job)
-    .filter(visit => not contacts.has_access(visit))
-    .map(visit => (visit.home, Point.ask_access(visit)))
+  visits = access.visits_for(building, desk, job)
+  slot = contacts.diary.slots.get(job.id)
+    else return visits
+      .filter(visit => not contacts.has_access(visit))
+      .map(visit => (visit.home, Point.ask_access(visit)))
+
+  if slot.has_passed(now) { return [] }
+  visits
+    .filter(visit => contacts.diary.answer_to(visit.ask(slot)) is none | some(:no_answer))
+    .map(visit => (visit.home, Point.ask_time(visit.ask(slot), visit.need)))
 }
 
 // A tenant who has several of these reports is told once.
@@ -272,11 +303,12 @@ pub proof fn apologies_go_to_those_let_down(desk: Desk, plan: Plan, job: JobId, 
 }
 
 // If an open job's urgency or deadline isn't what it was, or it has been reopened since, whoever
-// heard the earlier terms is told again, and whoever agreed to them is asked again.
+// heard the earlier terms is told again. Unless it's booked, whoever agreed to them is asked again.
 pub proof fn new_terms_mean_another_call(
   building: Building,
   desk: Desk,
   contacts: Contacts,
+  now: Moment,
   job: Summary,
   earlier: Terms,
   id: ReportId,
@@ -287,7 +319,7 @@ pub proof fn new_terms_mean_another_call(
     or earlier.due != job.due
     or earlier.failures < job.job.failed.size
 
-  spec calls = owed(building, desk, contacts)
+  spec calls = owed(building, desk, contacts, now)
   claim if job.reports.has(id) and contacts.told.get(id) == :on_job(earlier) {
     calls.any(
       call => call.home == desk.entries[id].report.home
@@ -296,7 +328,8 @@ pub proof fn new_terms_mean_another_call(
   }
 
   claim if visit_to(building, desk, job, home) is some(visit)
-      and contacts.agreed.has((home, earlier)) {
+      and contacts.agreed.has((home, earlier))
+      and not contacts.diary.slots.has(job.id) {
     calls.any(call => call.home == home and call.points.has(:ask_access(visit)))
   }
 }
@@ -340,14 +373,35 @@ spec fn asks_for_access(
   building: Building,
   desk: Desk,
   contacts: Contacts,
+  now: Moment,
   points: [(Address, Point)],
   job: Summary,
 ) -> Bool {
   every home: Address {
-    if visit_to(building, desk, job, home) is some(visit) and not contacts.has_access(visit) {
-      points.has((home, :ask_access(visit)))
+    if question_for(building, desk, contacts, now, job, home) is some(point) {
+      points.has((home, point))
     }
   }
+}
+
+// What a job still has to ask a home, if anything.
+spec fn question_for(
+  building: Building,
+  desk: Desk,
+  contacts: Contacts,
+  now: Moment,
+  job: Summary,
+  home: Address,
+) -> Point? {
+  visit = try visit_to(building, desk, job, home)
+  slot = contacts.diary.slots.get(job.id)
+    else return if contacts.has_access(visit) { none } else { :ask_access(visit) }
+  ask = Ask { home, job: job.id, slot }
+  if now >= slot.end or contacts.diary.has(ask, :agreed) or contacts.diary.has(ask, :refused) {
+    return none
+  }
+
+  :ask_time(ask, visit.need)
 }
 
 spec fn visit_to(building: Building, desk: Desk, job: Summary, home: Address) -> Visit? {
@@ -358,13 +412,18 @@ spec fn is_owed(
   building: Building,
   desk: Desk,
   contacts: Contacts,
+  now: Moment,
   home: Address,
   point: Point,
 ) -> Bool {
-  :ask_access(visit) = point else return is_news_for(desk, contacts, home, point)
-  not contacts.has_access(visit)
-    and summarize(desk, visit.terms.job) is some(job)
-    and visit_to(building, desk, job, home) == visit
+  id = match point {
+    :tell(_, _) => return is_news_for(desk, contacts, home, point)
+    :ask_access(visit) => visit.terms.job
+    :ask_time(ask, _) => ask.job
+  }
+
+  summarize(desk, id) is some(job)
+    and question_for(building, desk, contacts, now, job, home) == point
 }
 
 // The point is true of that home's own reports, and its tenant hasn't heard it.

@@ -3,21 +3,22 @@ import ./helpers { at, block, complaint, desk_with, hour, join }
 // Makes every call that's owed, and returns what each was about.
 fn ring_round(desk: Desk, edit contacts: Contacts) -> List<Text> {
   var said = List<Text>()
-  for call in owed(block(), desk, contacts) {
+  for call in owed(block(), desk, contacts, hour(0)) {
     for point in call.points {
-      contacts.cover(point)
+      contacts.cover(point, hour(0))
       topic = match point {
         :tell(:held(_), _) => "held"
         :tell(:on_job(_), _) => "on job"
         :tell(:repaired(_, _), _) => "repaired"
         :ask_access(_) => "access"
+        :ask_time(_, _) => "time"
       }
 
       said.push("{call.home.label()} {topic}")
     }
   }
 
-  expect owed(block(), desk, contacts) == []
+  expect owed(block(), desk, contacts, hour(0)) == []
   said
 }
 

@@ -1,5 +1,6 @@
-// When the crew is booked for each job.
+// When the crew is booked for each job, and what each home has said to that.
 import json { Json }
+import ./building { Address }
 import ./desk { JobId }
 
 // The time of one visit by the crew.
@@ -17,5 +18,68 @@ pub fn Slot.is_after(self, deadline: Moment) -> Bool {
   deadline < @end
 }
 
+// What a home is asked: to let one job's crew in, at one time.
+pub data Ask is Json { home: Address, job: JobId, slot: Slot }
+
+pub table Answer | label: Str {
+  agreed         | "Agreed"
+  refused        | "Refused"
+  no_answer      | "No answer"
+}
+
+pub data Reply is Json { ask: Ask, answer: Answer, at: Moment }
+
 // This is kept apart from the desk, which alone decides each job's urgency and deadline.
-pub data Diary is Json { slots: Map<JobId, Slot> = Map() }
+// A reply isn't touched when its visit moves, so it counts again if the visit moves back.
+pub data Diary is Json { slots: Map<JobId, Slot> = Map(), replies: List<Reply> = [] }
+
+pub fn Diary.has(self, ask: Ask, answer: Answer) -> Bool {
+  @replies.any(it => it.ask == ask and it.answer == answer)
+}
+
+// A merge can leave a home with two answers for one time, and then a refusal counts first.
+pub fn Diary.answer_to(self, ask: Ask) -> Answer? {
+  if @has(ask, :refused) { return :refused }
+  if @has(ask, :agreed) { return :agreed }
+  if @has(ask, :no_answer) { :no_answer } else { none }
+}
+
+// When the home was tried, and didn't answer.
+pub fn Diary.tries(self, ask: Ask) -> List<Moment> {
+  @replies.filter(it => it.ask == ask and it.answer == :no_answer).map(it => it.at)
+}
+
+// Records an answer in place of the one that the home has, or with none, clears that.
+pub fn Diary.record(edit self, ask: Ask, answer: Answer?, now: Moment) {
+  claim @slots == old @slots
+  claim @answer_to(ask) == answer
+
+  // Agreeing or refusing ends what the home said about the job's other times. A try doesn't.
+  claim every other: Ask {
+    other == ask or @answer_to(other)
+      == if answer is some(:agreed | :refused) and other.home == ask.home and other.job == ask.job {
+        none
+      } else {
+        old @answer_to(other)
+      }
+  }
+
+  if answer is some(:agreed | :refused) {
+    @withdraw(it => it.home == ask.home and it.job == ask.job)
+  } else {
+    @replies.retain(it => it.ask != ask or (it.answer == :no_answer and answer == :no_answer))
+  }
+
+  if answer is some(given) { @replies.push(Reply { ask, answer: given, at: now }) }
+}
+
+// These answers no longer count, so their homes are asked again.
+pub fn Diary.withdraw(edit self, is_meant: fn(Ask) -> Bool) {
+  @replies.retain(it => not is_meant(it.ask))
+}
+
+// The job has been finished or reopened, so whatever visit it has next is a new one.
+pub fn Diary.close(edit self, job: JobId) {
+  _ = @slots.swap_remove(job)
+  @withdraw(it => it.job == job)
+}

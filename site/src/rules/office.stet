@@ -5,7 +5,7 @@ import ./access { Terms, Visit }
 import ./building { Address, Building, Home, Service }
 import ./calls { Contacts, Point }
 import ./desk { Desk, Entry, Hold, JobId, Place, Plan, Repair, ReportId, Stale, is_reopened }
-import ./diary { Slot }
+import ./diary { Answer, Ask, Slot }
 import ./report { Report }
 import ./summary { handling, summarize }
 import ./trace
@@ -42,6 +42,7 @@ pub type Change =
   | set_access(Visit, is_agreed: Bool)
   | book(JobId, Slot)
   | cancel_visit(JobId)
+  | answer(Ask, Answer?)
   | set_home(Address, Home)
   | skip_to_morning
 
@@ -125,7 +126,7 @@ pub fn Office.apply(edit self, change: Change, real_time: Moment) {
   }
 
   // Only that takes an agreement away unasked, and it leaves none for the old name to get back.
-  claim if change is not :cover(_) | :set_access(_, _) {
+  claim if change is not :cover(_) | :set_access(_, _) | :answer(_, _) {
     every home: Address {
       every terms: Terms {
         @contacts.agreed.has((home, terms))
@@ -144,6 +145,9 @@ pub fn Office.apply(edit self, change: Change, real_time: Moment) {
     :cover(:ask_access(visit)) =>
       @contacts.told == old @contacts.told and sets_only(old @contacts, @contacts, visit, true)
     :set_access(visit, is_agreed) => sets_only(old @contacts, @contacts, visit, is_agreed)
+    :cover(:ask_time(ask, _)) =>
+      @contacts.told == old @contacts.told and answers_only(old @contacts, @contacts, ask, :agreed)
+    :answer(ask, answer) => answers_only(old @contacts, @contacts, ask, answer)
     else => true
   }
 
@@ -154,7 +158,9 @@ pub fn Office.apply(edit self, change: Change, real_time: Moment) {
 
   // A job's visit only changes if the change names that job.
   claim if succeeds {
-    every id: JobId { @contacts.diary.slots.get(id) == slot_after(old self, change, id) }
+    every id: JobId {
+      @contacts.diary.slots.get(id) == slot_after(old self, change, id)
+    }
   }
 
   // The model only changes where the clerk corrects it, and the sample stays the sample.
@@ -197,13 +203,13 @@ pub fn Office.apply(edit self, change: Change, real_time: Moment) {
     }
     :finish(id, note) => {
       @desk.finish(id, Repair { at: now, note })
-      _ = @contacts.diary.slots.swap_remove(id)
+      @contacts.diary.close(id)
     }
     :reopen(id) => {
       @desk.reopen(id)
-      _ = @contacts.diary.slots.swap_remove(id)
+      @contacts.diary.close(id)
     }
-    :cover(point) => @contacts.cover(point)
+    :cover(point) => @contacts.cover(point, now)
     :set_access(visit, is_agreed) => @contacts.set_access(visit, is_agreed)
     :book(id, slot) => {
       if not @desk.is_open(id) or summarize(@desk, id) is none or slot.has_passed(now) {
@@ -213,6 +219,7 @@ pub fn Office.apply(edit self, change: Change, real_time: Moment) {
       @contacts.diary.slots[id] = slot
     }
     :cancel_visit(id) => _ = @contacts.diary.slots.swap_remove(id) else fail Stale {}
+    :answer(ask, answer) => @contacts.answer(ask, answer, now)
     :set_home(address, home) => {
       tenant = @building.homes.get(address)?.tenant else fail Stale {}
       for service in Service.all {
@@ -223,7 +230,11 @@ pub fn Office.apply(edit self, change: Change, real_time: Moment) {
       }
 
       // A new tenant can't be told from a new spelling, so either has to be asked again.
-      if home.tenant != tenant { @contacts.agreed.retain(((other, _)) => other != address) }
+      if home.tenant != tenant {
+        @contacts.agreed.retain(((other, _)) => other != address)
+        @contacts.diary.withdraw(it => it.home == address)
+      }
+
       @building.homes[address] = home
     }
     :skip_to_morning => {}
@@ -259,7 +270,7 @@ spec fn fits(office: Office, change: Change, now: Moment) -> Bool {
         building.has_line(service, line) or building.line_of(address, service) == line
       }
     }
-    :cover(_) | :set_access(_, _) | :skip_to_morning => true
+    :cover(_) | :set_access(_, _) | :answer(_, _) | :skip_to_morning => true
   }
 }
 
@@ -307,6 +318,28 @@ spec fn sets_only(before: Contacts, after: Contacts, visit: Visit, is_agreed: Bo
     (other.home == visit.home and other.terms.job == visit.terms.job)
       or after.has_access(other) == before.has_access(other)
   }
+}
+
+// Agreeing or refusing replaces all that the home has said about that job. Nothing else changes.
+spec fn answers_only(before: Contacts, after: Contacts, ask: Ask, answer: Answer?) -> Bool {
+  is_final = answer is some(:agreed | :refused)
+  after.diary.answer_to(ask) == answer
+    and (every other: Ask {
+      other == ask
+        or after.diary.answer_to(other)
+          == if is_final and other.home == ask.home and other.job == ask.job {
+            none
+          } else {
+            before.diary.answer_to(other)
+          }
+    })
+    and every home: Address {
+      every terms: Terms {
+        after.agreed.has((home, terms))
+          == (before.agreed.has((home, terms))
+            and not (is_final and home == ask.home and terms.job == ask.job))
+      }
+    }
 }
 
 // Whatever the model connects to a waiting report, the desk lets the clerk open a job on it or join

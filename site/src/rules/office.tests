@@ -21,11 +21,11 @@ test "a report that's held a second time is called about again" {
   for _ in 0..2 {
     office.apply(:hold(0, :details), hour(0))
     office.apply(:cover(:tell(:held(:details), [0])), hour(0))
-    expect calls.owed(office.building, office.desk, office.contacts) == []
+    expect calls.owed(office.building, office.desk, office.contacts, hour(0)) == []
   }
 
   office.apply(:hold(0, :details), hour(0))
-  expect calls.owed(office.building, office.desk, office.contacts).size == 1
+  expect calls.owed(office.building, office.desk, office.contacts, hour(0)).size == 1
 }
 
 test "a correction only means another call about the same job if it's to another home" {
@@ -41,7 +41,8 @@ test "a correction only means another call about the same job if it's to another
     office.apply(:return_to_inbox(1), hour(1))
     office.apply(:correct(1, complaint("3A", :leak), complaint(home, :leak, hours: 1)), hour(1))
     join(edit office.desk, [1], :line(:water, 1), jobs: [0])
-    points = calls.owed(office.building, office.desk, office.contacts).flat_map(call => call.points)
+    points = calls.owed(office.building, office.desk, office.contacts, hour(0))
+      .flat_map(call => call.points)
     expect points.has(:tell(news, [1])) == is_told_again
   }
 }
@@ -148,7 +149,7 @@ test "whatever the clerk does, the backup restores it all" (seed: u32) {
 }
 
 fn make_calls(edit office: Office) {
-  for call in calls.owed(office.building, office.desk, office.contacts) {
+  for call in calls.owed(office.building, office.desk, office.contacts, hour(0)) {
     for point in call.points { office.apply(:cover(point), hour(0)) }
   }
 }
@@ -161,17 +162,18 @@ test "whatever the clerk does, each tenant ends up knowing their own job's terms
     // Someone who has just moved in has agreed to nothing.
     agreed.retain((key, _) => office.building.homes.get(key.0)?.tenant == homes.get(key.0)?.tenant)
     homes = office.building.homes
-    for call in calls.owed(office.building, office.desk, office.contacts) {
+    for call in calls.owed(office.building, office.desk, office.contacts, hour(0)) {
       for point in call.points {
         match point {
           :tell(news, reports) => for id in reports { heard[(call.home, id)] = news }
           :ask_access(visit) => agreed[(call.home, visit.terms.job)] = visit.terms
+          else => panic("nothing is booked on these days")
         }
       }
     }
 
     make_calls(edit office)
-    expect calls.owed(office.building, office.desk, office.contacts) == []
+    expect calls.owed(office.building, office.desk, office.contacts, hour(0)) == []
     for id, entry in office.desk.entries {
       :job(job_id) = entry.place else continue
       (home, job) = (entry.report.home, office.desk.jobs[job_id])

@@ -61,8 +61,9 @@ fn add_last_week(edit office: Office) {
 
   repair = Repair { at: january(7, "14:30"), note: "Replaced the breaker on the landing." }
   office.desk.finish(0, repair) catch _ { panic("the sample's first job is open") }
-  for call in calls.owed(office.building, office.desk, office.contacts) {
-    for point in call.points { office.contacts.cover(point) }
+  friday = january(8, "17:00")
+  for call in calls.owed(office.building, office.desk, office.contacts, friday) {
+    for point in call.points { office.contacts.cover(point, friday) }
   }
 }
 

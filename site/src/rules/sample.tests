@@ -12,5 +12,6 @@ test "Monday's messages show each kind of suggestion" {
     "2B shared_fault", "4D shared_fault", "3B known_fault", "5C shared_fault",
     "2D failed_fix", "3D separate", "1A duplicate", "5A none",
   ]
-  expect calls.owed(office.building, office.desk, office.contacts) == []
+  now = office.practice_time else panic("the sample has a clock of its own")
+  expect calls.owed(office.building, office.desk, office.contacts, now) == []
 }

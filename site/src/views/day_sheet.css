@@ -26,6 +26,9 @@ h2 { margin: 0; font: 700 1.4rem var(--font-heading) }
 .call a { display: flex; align-items: center; gap: 0.35rem }
 .call .tile { --tint: var(--primary-text); height: 1.8rem; font-size: 0.9rem; font-weight: 700 }
 .call button { min-width: 5.6rem }
+.call .asking { flex-wrap: wrap; gap: 0.35rem 0.6rem }
+.asking .actions { margin-inline-start: auto; gap: 0.35rem }
+.tries { display: block }
 
 @media (max-width: 1099px) {
   .day-sheet { grid-template-columns: minmax(0, 1fr); padding: 1rem }

@@ -4,6 +4,7 @@ import ../rules/access { Need }
 import ../rules/building { Address }
 import ../rules/calls { Call, News, Point }
 import ../rules/desk { ReportId }
+import ../rules/diary { Answer, Ask }
 import ../rules/wording { job_number }
 import ../state
 import ../times
@@ -49,6 +50,11 @@ view CallCard(call: Call) {
       for point in call.points key point {
         verb = if point is :ask_access(_) { "Agreed" } else { "Done" }
         words = script(call.home, point)
+        if point is :ask_time(ask, _) {
+          <TimeLine ask={ask} words={words}/>
+          continue
+        }
+
         <li>
           <span class="script">{words}</span>
           <button
@@ -65,11 +71,48 @@ view CallCard(call: Call) {
   </article>
 }
 
+view TimeLine(ask: Ask, words: Str) {
+  live tries = state.diary.tries(ask)
+
+  <li class="asking">
+    <div>
+      <span class="script">{words}</span>
+      if @tries.max() is some(last) {
+        <small class="tries">
+          "No answer: {@tries.size.with_noun("try", "tries")}, the last {times.day_and_time(last)}."
+        </small>
+      }
+    </div>
+    <div class="actions">
+      for answer in Answer.all {
+        <button
+          class="small"
+          aria-label="{answer.label}, {ask.home.label()}: {words}"
+          on.click={state.apply(:answer(ask, answer))}
+        >
+          <Icon name={answer_icon(answer)}/>
+          {answer.label}
+        </button>
+      }
+    </div>
+  </li>
+}
+
+fn answer_icon(answer: Answer) -> icons.Drawing {
+  match answer {
+    :agreed => icons.check
+    :refused => icons.x
+    :no_answer => icons.phone_missed
+  }
+}
+
 // What to say on the phone.
 fn script(home: Address, point: Point) -> Text {
   match point {
     :tell(news, reports) => news_script(home, news, symptoms(reports))
     :ask_access(visit) => "Ask for access for job {job_number(visit.terms.job)}, {times.deadline(visit.terms.due)}.{excuse(visit.need)}"
+    :ask_time(ask, need) =>
+      "Ask for access for job {job_number(ask.job)}, {times.span(ask.slot)}.{excuse(need)}"
   }
 }
 

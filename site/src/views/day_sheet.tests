@@ -1,13 +1,9 @@
 import test_tabs { BrowserTab, css, open_tab }
 import ../helpers {
-  accept, go_to_calls, go_to_jobs, go_to_reports, log_message, pick, settle_monday,
+  accept, go_to_calls, go_to_jobs, go_to_reports, log_message, pick, settle_monday, to_say,
 }
 
 with test_tabs
-
-fn to_say(tab: BrowserTab, home: Str) -> List<Text> {
-  tab.texts(css(".call[data-home='{home}'] .script"))
-}
 
 test "Monday's work gives the tenants to call, with the most pressing first" {
   tab = open_tab("/")
