@@ -159,6 +159,9 @@ body { background: var(--paper) }
 .all-done { display: grid; justify-items: center; gap: 0.7rem; margin: auto 0; padding: 2rem 0; text-align: center }
 .all-done > svg { width: 2.75rem; height: 2.75rem; color: var(--primary-text) }
 
+.standing { white-space: normal }
+select.answer { flex: none; width: 7.25rem; min-height: 0; height: 1.9rem; padding-block: 0 }
+
 .overdue { color: var(--alarm); font-weight: 600 }
 
 .kind { --hue: var(--muted-foreground); color: var(--hue); background: color-mix(in srgb, var(--hue) 13%, transparent) }
@@ -180,7 +183,7 @@ body { background: var(--paper) }
   .rail { grid-column: 1 / -1; display: flex; align-items: center; overflow-x: auto; padding: 0.5rem }
   .rail h2 { flex: none; padding: 0 0.3rem; writing-mode: vertical-rl; rotate: 180deg }
   .rail ul { display: flex }
-  .rail-row { white-space: nowrap }
+  .rail-row, .rail-row .standing { white-space: nowrap }
   .rail-row .tags { flex-wrap: nowrap }
   .rail-row, .rail-row.compact { grid-template-columns: auto auto }
   .detail { border-block: 1px solid var(--border); border-inline-start: 0 }

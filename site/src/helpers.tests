@@ -104,3 +104,11 @@ pub fn rename(tab: BrowserTab, home: Str, tenant: Str) {
   tab.type("Tenant", tenant)
   tab.press("enter")
 }
+
+// A job's standing, which its row has to give too.
+pub fn standing_of(tab: BrowserTab, job: Int) -> Text {
+  open_job(tab, job)
+  shown = tab.texts(css("#booking .standing"))
+  expect tab.texts(css("#picked .standing")) == shown
+  shown.join(" ")
+}

@@ -1,9 +1,10 @@
-// The apartments that the open jobs need to get into, and whether each tenant has agreed.
+// The apartments that the open jobs need to get into, and what each tenant has said.
 import fields
 import extra/data_table
 import ../rules/wording { job_number }
 import ../state
 import ../times
+import ./parts { AnswerField, VisitTime }
 
 // The table sorts by these fields. `position` is the visit's place in the desk's list.
 data AccessRow { position: Size, home: Text, job: Int, why: Text, due: Moment, is_agreed: Bool }
@@ -13,9 +14,9 @@ pub view AccessTable() {
   live columns = [
     data_table.column("home", "Home", width: 72),
     data_table.column("job", "Job", width: 64),
-    data_table.column("why", "Why", width: 220),
-    data_table.column("due", "Needed by", width: 170),
-    data_table.column("is_agreed", "Agreed", width: 80),
+    data_table.column("why", "Why", width: 190, cell_class: "wrap"),
+    data_table.column("due", "Needed by", width: 230, cell_class: "wrap"),
+    data_table.column("is_agreed", "Agreed", width: 132),
   ]
   live table =
     data_table.table(access_rows(), row => "{row.home} {row.job}", @columns, is_paged: false)
@@ -27,9 +28,16 @@ pub view AccessTable() {
   >
     view cell(row, field) {
       visit = state.visits.get(row.position) else return
+      slot = state.diary.slots.get(visit.terms.job)
       match field {
         "home" => <strong>{row.home}</strong>
-        "due" => <span class.overdue={row.due < state.now}>{times.label(row.due)}</span>
+        "due" => <div>
+          <span class.overdue={row.due < state.now}>{times.label(row.due)}</span>
+          if slot is some(it) {
+            <div><strong>"Visit "</strong><VisitTime slot={it} due={row.due}/></div>
+          }
+        </div>
+        "is_agreed" if slot is some(it) => <AnswerField ask={visit.ask(it)}/>
         "is_agreed" => <input
           type="checkbox"
           aria-label="Access to {row.home} agreed for job {row.job}"
@@ -46,13 +54,18 @@ pub view AccessTable() {
 fn access_rows() -> List<AccessRow> {
   List.filled_by(state.visits.size, position => {
     visit = state.visits[position]
+    slot = state.diary.slots.get(visit.terms.job)
     AccessRow {
       position,
       home: visit.home.label(),
       job: job_number(visit.terms.job),
       why: visit.need.label,
       due: visit.terms.due,
-      is_agreed: state.office.contacts.has_access(visit),
+      is_agreed: if slot is some(it) {
+        state.diary.answer_to(visit.ask(it)) == :agreed
+      } else {
+        state.office.contacts.has_access(visit)
+      },
     }
   })
 }

@@ -6,14 +6,14 @@ import ../rules/diary { Slot }
 import ../rules/summary { Summary }
 import ../state
 import ../times
-import ./parts { VisitTime }
+import ./parts { StandingBadge, VisitTime }
 
 pub view Booking(job: Summary) {
   live slot = state.diary.slots.get(job.id)
 
-  <section id="booking" class="notice" tabindex="-1" aria-label="The crew's visit">
+  <section id="booking" tabindex="-1" aria-label="The crew's visit">
     <p class="tags">
-      <strong>"Visit"</strong>
+      <StandingBadge job={job}/>
       if @slot is some(slot) { <VisitTime slot={slot} due={job.due}/> }
     </p>
     <BookingForm key={@slot} id={job.id} booked={@slot}/>

@@ -1,6 +1,6 @@
 .day-sheet {
   display: grid;
-  grid-template-columns: minmax(0, 1fr) 41rem;
+  grid-template-columns: minmax(0, 1fr) 44.5rem;
   align-items: start;
   gap: 1.5rem 2rem;
   height: 100%;

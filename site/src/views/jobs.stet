@@ -11,7 +11,7 @@ import ../state
 import ../times
 import ./booking { Booking }
 import ./cutaway { Cutaway }
-import ./parts { Deadline, RailRow, UrgencyBadge }
+import ./parts { AnswerField, Deadline, RailRow, StandingBadge, UrgencyBadge }
 import ./scene { Scene }
 
 pub view Jobs() {
@@ -60,6 +60,7 @@ view JobRow(job: Summary) {
       if job.job.repair is none {
         if job.urgency != :routine { <UrgencyBadge urgency={job.urgency}/> }
         if not job.job.failed.is_empty() { <span class="badge danger">"Reopened"</span> }
+        <StandingBadge job={job}/>
       }
     </span>
   </RailRow>
@@ -104,7 +105,10 @@ view JobDetail(job: Summary) {
       <h3 class="eyebrow">"Access"</h3>
       <ul class="rows" id="job-access">
         for visit in @visits key visit.home.label() {
-          <li><span><strong>{visit.home.label()}</strong> " {visit.need.label}"</span></li>
+          <li>
+            <span><strong>{visit.home.label()}</strong> " {visit.need.label}"</span>
+            if state.diary.slots.get(job.id) is some(slot) { <AnswerField ask={visit.ask(slot)}/> }
+          </li>
         }
       </ul>
     }

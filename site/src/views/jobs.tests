@@ -11,12 +11,12 @@ test "Monday's work updates the jobs, which are listed by deadline" {
   settle_monday(tab)
   go_to_jobs(tab)
   expect tab.texts(css("#open-jobs li")) == [
-    "105 Heating fault on Riser 2 due today 7:20 PM 3 reports Urgent",
-    "103 Leak in 4B due tomorrow 6:50 AM 2 reports Urgent",
-    "101 Wiring fault on Circuit 2 due tomorrow 10:15 AM 3 reports Reopened",
-    "102 Blockage on Stack A due Wed Jan 13, 8:30 AM 3 reports",
-    "104 Heating fault in 4A due Fri Jan 15, 11:00 AM 1 report",
-    "106 Wiring fault in 3D due Sun Jan 17, 8:45 PM 1 report",
+    "105 Heating fault on Riser 2 due today 7:20 PM 3 reports Urgent Not booked",
+    "103 Leak in 4B due tomorrow 6:50 AM 2 reports Urgent Not booked",
+    "101 Wiring fault on Circuit 2 due tomorrow 10:15 AM 3 reports Reopened Not booked",
+    "102 Blockage on Stack A due Wed Jan 13, 8:30 AM 3 reports Not booked",
+    "104 Heating fault in 4A due Fri Jan 15, 11:00 AM 1 report Not booked",
+    "106 Wiring fault in 3D due Sun Jan 17, 8:45 PM 1 report Not booked",
   ]
   expect tab.texts(css("[role=tab]"))[..2] == ["Reports 1", "Jobs 6"]
   expect tab.texts(css("#job-reports strong")) == ["2B No heat", "4D No heat", "5C No heat"]

@@ -1,9 +1,12 @@
 // Small pieces that several screens share.
 import icons { Icon }
 import ../rules/building { Address }
-import ../rules/diary { Slot }
+import ../rules/diary { Answer, Ask, Slot }
 import ../rules/report { Symptom, Urgency }
+import ../rules/standing
 import ../rules/suggest { Kind }
+import ../rules/summary { Summary }
+import ../rules/wording
 import ../state
 import ../times
 
@@ -50,6 +53,38 @@ pub view VisitTime(slot: Slot, due: Moment) {
     {times.span(slot)}
     if slot.is_after(due) { " " <span class="badge danger">"After the deadline"</span> }
   </span>
+}
+
+pub view StandingBadge(job: Summary) {
+  live standing = standing.of(state.building, state.desk, state.diary, job, state.now)
+
+  <span
+    class="badge standing"
+    class.success={@standing == :ready}
+    class.warning={@standing is :waiting(_, _)}
+    class.danger={@standing is :passed | :blocked(_)}
+  >
+    match @standing {
+      :not_booked => "Not booked"
+      :passed => "Visit passed"
+      :blocked(homes) => "Blocked by {wording.homes(homes)}"
+      :waiting(agreed, needed) => "Waiting, {agreed} of {needed} agreed"
+      :ready => "Ready"
+    }
+  </span>
+}
+
+// A home's answer to a visit, which the clerk can change or clear.
+pub view AnswerField(ask: Ask) {
+  <select
+    class="answer"
+    aria-label="Answer from {ask.home.label()} for job {wording.job_number(ask.job)}"
+    value={state.diary.answer_to(ask)}
+    on.change={state.apply(:answer(ask, value))}
+  >
+    <option value="">"Not asked"</option>
+    for answer in Answer.all { <option value={answer.name}>{answer.label}</option> }
+  </select>
 }
 
 pub view KindBadge(kind: Kind) {

@@ -1,0 +1,44 @@
+// How near an open job is to having its crew let in.
+import ./access { need_for }
+import ./building { Address, Building }
+import ./desk { Desk }
+import ./diary { Ask, Diary }
+import ./summary { Summary }
+
+pub type Standing =
+  | not_booked
+  | passed
+  | blocked(by: List<Address>)
+  | waiting(agreed: Size, needed: Size)
+  | ready
+
+pub fn of(building: Building, desk: Desk, diary: Diary, job: Summary, now: Moment) -> Standing {
+  claim (result == :not_booked) == (diary.slots.get(job.id) is none)
+  claim (result == :passed) == (diary.slots.get(job.id) is some(slot) and now >= slot.end)
+
+  // It's Blocked by just the homes that it needs and that refused this time.
+  claim if diary.slots.get(job.id) is some(slot) and now < slot.end {
+    every home: Address {
+      (result is :blocked(homes) and homes.has(home))
+        == (need_for(building, desk, job, home) is not none
+          and diary.has(Ask { home, job: job.id, slot }, :refused))
+    }
+  }
+
+  claim if result is :blocked(homes) { not homes.is_empty() }
+
+  // It's Ready just if every home that it needs has agreed to this very time.
+  claim (result == :ready)
+    == (diary.slots.get(job.id) is some(slot) and now < slot.end and every home: Address {
+      need_for(building, desk, job, home) is none
+        or diary.answer_to(Ask { home, job: job.id, slot }) == :agreed
+    })
+
+  slot = diary.slots.get(job.id) else return :not_booked
+  if slot.has_passed(now) { return :passed }
+  visits = access.visits_for(building, desk, job)
+  refused = visits.filter(visit => diary.answer_to(visit.ask(slot)) == :refused)
+  if not refused.is_empty() { return :blocked(refused.map(visit => visit.home)) }
+  agreed = visits.count(visit => diary.answer_to(visit.ask(slot)) == :agreed)
+  if agreed < visits.size { :waiting(agreed, visits.size) } else { :ready }
+}
