@@ -100,7 +100,7 @@ pub fn book_105(tab: BrowserTab) {
 
 pub fn rename(tab: BrowserTab, home: Str, tenant: Str) {
   go_to_building(tab)
-  pick(tab, home)
+  tab.click("Apartment {home}")
   tab.type("Tenant", tenant)
   tab.press("enter")
 }
@@ -111,4 +111,11 @@ pub fn standing_of(tab: BrowserTab, job: Int) -> Text {
   shown = tab.texts(css("#booking .standing"))
   expect tab.texts(css("#picked .standing")) == shown
   shown.join(" ")
+}
+
+// Marks every line of every call Done or Agreed.
+pub fn make_calls(tab: BrowserTab) {
+  go_to_calls(tab)
+  first = css(".call:first-of-type li:first-child button:first-of-type")
+  while tab.count(first) > 0 { tab.click(first) }
 }

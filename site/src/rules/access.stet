@@ -148,6 +148,13 @@ pub fn visits(building: Building, desk: Desk) -> List<Visit> {
   all
 }
 
+pub fn homes_needed(building: Building, desk: Desk, id: JobId) -> List<Address> {
+  claim every home: Address { result.has(home) == is_needed(building, desk, id, home) }
+
+  job = summarize(desk, id) else return []
+  visits_for(building, desk, job).map(visit => visit.home)
+}
+
 pub spec fn is_needed(building: Building, desk: Desk, id: JobId, home: Address) -> Bool {
   summarize(desk, id) is some(job) and need_for(building, desk, job, home) is not none
 }

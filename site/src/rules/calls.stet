@@ -11,7 +11,11 @@ pub type News = held(Hold) | on_job(Terms) | repaired(job: JobId, at: Moment)
 pub News is Json
 
 // One thing to say on a call. A tenant who wrote twice about one job hears about it once.
-pub type Point = tell(News, reports: List<ReportId>) | ask_access(Visit) | ask_time(Ask, Need)
+pub type Point =
+  | call_off(Ask)
+  | tell(News, reports: List<ReportId>)
+  | ask_access(Visit)
+  | ask_time(Ask, Need)
 
 pub data Call { home: Address, points: List<Point> }
 
@@ -65,6 +69,7 @@ pub fn Contacts.answer(edit self, ask: Ask, answer: Answer?, now: Moment) {
 pub fn Contacts.cover(edit self, point: Point, now: Moment) {
   // A call only covers what was said on it.
   claim match point {
+    :call_off(ask) => @told == old @told and @agreed == old @agreed and not @diary.is_expected(ask)
     :tell(news, reports) => @agreed == old @agreed and every id: ReportId {
       @told.get(id) == if reports.has(id) { news } else { old @told.get(id) }
     }
@@ -76,14 +81,15 @@ pub fn Contacts.cover(edit self, point: Point, now: Moment) {
   }
 
   match point {
+    :call_off(ask) => @diary.forget(ask)
     :tell(news, reports) => for id in reports { @told[id] = news }
     :ask_access(visit) => @set_access(visit, true)
     :ask_time(ask, _) => @answer(ask, :agreed, now)
   }
 }
 
-// The calls that are owed, one to a home. Open jobs come first, by deadline, then reports on hold,
-// and last the checks on finished repairs.
+// The calls that are owed, one to a home. Visits that are off come first, then open jobs, by
+// deadline, then reports on hold, and last the checks on finished repairs.
 pub fn owed(building: Building, desk: Desk, contacts: Contacts, now: Moment) -> List<Call> {
   // A tenant is called about each report whose latest news they haven't heard.
   claim every id, entry in desk.entries {
@@ -101,6 +107,13 @@ pub fn owed(building: Building, desk: Desk, contacts: Contacts, now: Moment) -> 
       if question_for(building, desk, contacts, now, job, home) is some(point) {
         result.any(call => call.home == home and call.points.has(point))
       }
+    }
+  }
+
+  // A home that's expecting a visit that's off is on the list, until that visit's end.
+  claim every ask: Ask {
+    if is_let_down(building, desk, contacts.diary, now, ask) {
+      result.any(call => call.home == ask.home and call.points.has(:call_off(ask)))
     }
   }
 
@@ -128,15 +141,50 @@ fn points_owed(
   }
 
   claim every (home, point) in result { is_owed(building, desk, contacts, now, home, point) }
+  claim every ask: Ask {
+    if is_let_down(building, desk, contacts.diary, now, ask) {
+      result.has((ask.home, :call_off(ask)))
+    }
+  }
 
   jobs = summary.jobs(desk)
   prove every id in 0..desk.entries.size {
     desk.is_waiting(id) or jobs.any(job => job.reports.has(id))
   }
 
-  about_open(building, desk, contacts, now, jobs)
+  to_call_off(building, desk, contacts.diary, now)
+    + about_open(building, desk, contacts, now, jobs)
     + about_held(desk, contacts)
     + about_finished(desk, contacts, jobs)
+}
+
+// The visit that would have been soonest comes first, with its homes from the ground up.
+fn to_call_off(
+  building: Building,
+  desk: Desk,
+  diary: Diary,
+  now: Moment,
+) -> List<(Address, Point)> {
+  claim every ask: Ask {
+    if is_let_down(building, desk, diary, now, ask) { result.has((ask.home, :call_off(ask))) }
+  }
+
+  claim every (home, point) in result {
+    point is :call_off(ask) and ask.home == home and is_let_down(building, desk, diary, now, ask)
+  }
+
+  var asks = List<Ask>()
+  for reply in diary.replies {
+    ask = reply.ask
+    if reply.answer != :agreed or ask.slot.has_passed(now) or asks.has(ask) { continue }
+    is_on = diary.slots.get(ask.job) == ask.slot
+      and access.homes_needed(building, desk, ask.job).has(ask.home)
+    if not is_on { asks.push(ask) }
+  }
+
+  asks
+    .sorted_by(ask => (ask.slot.start, ask.home.floor, ask.home.door))
+    .map(ask => (ask.home, Point.call_off(ask)))
 }
 
 fn about_open(
@@ -417,6 +465,8 @@ spec fn is_owed(
   point: Point,
 ) -> Bool {
   id = match point {
+    :call_off(ask) =>
+      return ask.home == home and is_let_down(building, desk, contacts.diary, now, ask)
     :tell(_, _) => return is_news_for(desk, contacts, home, point)
     :ask_access(visit) => visit.terms.job
     :ask_time(ask, _) => ask.job
@@ -424,6 +474,15 @@ spec fn is_owed(
 
   summarize(desk, id) is some(job)
     and question_for(building, desk, contacts, now, job, home) == point
+}
+
+// The home is expecting a crew at a time that's still to come, and no crew is coming to it then. A
+// job that's finished or gone needs no home.
+spec fn is_let_down(building: Building, desk: Desk, diary: Diary, now: Moment, ask: Ask) -> Bool {
+  diary.is_expected(ask)
+    and now < ask.slot.end
+    and (diary.slots.get(ask.job) != ask.slot
+      or not access.is_needed(building, desk, ask.job, ask.home))
 }
 
 // The point is true of that home's own reports, and its tenant hasn't heard it.

@@ -11,6 +11,7 @@ fn ring_round(desk: Desk, edit contacts: Contacts) -> List<Text> {
         :tell(:on_job(_), _) => "on job"
         :tell(:repaired(_, _), _) => "repaired"
         :ask_access(_) => "access"
+        :call_off(_) => "off"
         :ask_time(_, _) => "time"
       }
 

@@ -27,14 +27,21 @@ pub table Answer | label: Str {
   no_answer      | "No answer"
 }
 
-pub data Reply is Json { ask: Ask, answer: Answer, at: Moment }
+// An agreement that's withdrawn no longer lets the crew in. It's kept because someone may still be
+// waiting in for that visit.
+pub data Reply is Json { ask: Ask, answer: Answer, at: Moment, is_withdrawn: Bool = false }
 
 // This is kept apart from the desk, which alone decides each job's urgency and deadline.
 // A reply isn't touched when its visit moves, so it counts again if the visit moves back.
 pub data Diary is Json { slots: Map<JobId, Slot> = Map(), replies: List<Reply> = [] }
 
 pub fn Diary.has(self, ask: Ask, answer: Answer) -> Bool {
-  @replies.any(it => it.ask == ask and it.answer == answer)
+  @replies.any(it => it.ask == ask and it.answer == answer and not it.is_withdrawn)
+}
+
+// The home's last word on that visit was Agreed, and it hasn't been told that it's off.
+pub spec fn Diary.is_expected(self, ask: Ask) -> Bool {
+  @replies.any(it => it.ask == ask and it.answer == :agreed)
 }
 
 // A merge can leave a home with two answers for one time, and then a refusal counts first.
@@ -46,7 +53,7 @@ pub fn Diary.answer_to(self, ask: Ask) -> Answer? {
 
 // When the home was tried, and didn't answer.
 pub fn Diary.tries(self, ask: Ask) -> List<Moment> {
-  @replies.filter(it => it.ask == ask and it.answer == :no_answer).map(it => it.at)
+  @replies.filter(it => it.ask == ask and it.answer == :no_answer and not it.is_withdrawn).map(it => it.at)
 }
 
 // Records an answer in place of the one that the home has, or with none, clears that.
@@ -65,9 +72,10 @@ pub fn Diary.record(edit self, ask: Ask, answer: Answer?, now: Moment) {
   }
 
   if answer is some(:agreed | :refused) {
+    @forget(ask)
     @withdraw(it => it.home == ask.home and it.job == ask.job)
   } else {
-    @replies.retain(it => it.ask != ask or (it.answer == :no_answer and answer == :no_answer))
+    @replies.retain(it => it.ask != ask or it.is_withdrawn or (it.answer == :no_answer and answer == :no_answer))
   }
 
   if answer is some(given) { @replies.push(Reply { ask, answer: given, at: now }) }
@@ -75,7 +83,19 @@ pub fn Diary.record(edit self, ask: Ask, answer: Answer?, now: Moment) {
 
 // These answers no longer count, so their homes are asked again.
 pub fn Diary.withdraw(edit self, is_meant: fn(Ask) -> Bool) {
-  @replies.retain(it => not is_meant(it.ask))
+  @replies = @replies.map(it => Reply { ..it, is_withdrawn: it.is_withdrawn or is_meant(it.ask) })
+    .filter(it => it.answer == :agreed or not it.is_withdrawn)
+}
+
+pub fn Diary.forget(edit self, ask: Ask) { @replies.retain(it => it.ask != ask) }
+
+// If the job's visit had begun, the crew has been to the homes that it needed.
+pub fn Diary.finish(edit self, job: JobId, needed: [Address], now: Moment) {
+  if @slots.get(job) is some(slot) and slot.start <= now {
+    @replies.retain(it => it.ask.job != job or it.ask.slot != slot or not needed.has(it.ask.home))
+  }
+
+  @close(job)
 }
 
 // The job has been finished or reopened, so whatever visit it has next is a new one.

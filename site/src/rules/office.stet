@@ -138,6 +138,9 @@ pub fn Office.apply(edit self, change: Change, real_time: Moment) {
 
   // Marking a call or an agreement records just that one.
   claim match change {
+    :cover(:call_off(ask)) => @contacts.told == old @contacts.told
+      and answers_only(old @contacts, @contacts, ask, none)
+      and not @contacts.diary.is_expected(ask)
     :cover(:tell(news, reports)) => @contacts.agreed == old @contacts.agreed
       and every id: ReportId {
         @contacts.told.get(id) == if reports.has(id) { news } else { old @contacts.told.get(id) }
@@ -202,8 +205,9 @@ pub fn Office.apply(edit self, change: Change, real_time: Moment) {
       @desk.join(plan)
     }
     :finish(id, note) => {
+      needed = access.homes_needed(@building, @desk, id)
       @desk.finish(id, Repair { at: now, note })
-      @contacts.diary.close(id)
+      @contacts.diary.finish(id, needed, now)
     }
     :reopen(id) => {
       @desk.reopen(id)
