@@ -1,7 +1,7 @@
 // When the crew is booked for each job, and what each home has said to that.
 import json { Json }
 import ./building { Address }
-import ./desk { JobId }
+import ./desk { Desk, JobId, Plan }
 
 // The time of one visit by the crew.
 pub data Slot is Json { start: Moment, end: Moment } where start < end
@@ -28,8 +28,15 @@ pub table Answer | label: Str {
 }
 
 // An agreement that's withdrawn no longer lets the crew in. It's kept because someone may still be
-// waiting in for that visit.
-pub data Reply is Json { ask: Ask, answer: Answer, at: Moment, is_withdrawn: Bool = false }
+// waiting in for that visit. `known_as` is the job that the home would know the visit by, which may
+// since have been merged into another.
+pub data Reply is Json {
+  ask: Ask,
+  answer: Answer,
+  at: Moment,
+  known_as: JobId,
+  is_withdrawn: Bool = false,
+}
 
 // This is kept apart from the desk, which alone decides each job's urgency and deadline.
 // A reply isn't touched when its visit moves, so it counts again if the visit moves back.
@@ -53,7 +60,14 @@ pub fn Diary.answer_to(self, ask: Ask) -> Answer? {
 
 // When the home was tried, and didn't answer.
 pub fn Diary.tries(self, ask: Ask) -> List<Moment> {
-  @replies.filter(it => it.ask == ask and it.answer == :no_answer and not it.is_withdrawn).map(it => it.at)
+  @replies
+    .filter(it => it.ask == ask and it.answer == :no_answer and not it.is_withdrawn)
+    .map(it => it.at)
+}
+
+// The job to name when telling a home that a visit is off.
+pub fn Diary.known_as(self, ask: Ask) -> JobId {
+  @replies.first_where(it => it.ask == ask and it.answer == :agreed)?.known_as else ask.job
 }
 
 // Records an answer in place of the one that the home has, or with none, clears that.
@@ -63,27 +77,35 @@ pub fn Diary.record(edit self, ask: Ask, answer: Answer?, now: Moment) {
 
   // Agreeing or refusing ends what the home said about the job's other times. A try doesn't.
   claim every other: Ask {
-    other == ask or @answer_to(other)
-      == if answer is some(:agreed | :refused) and other.home == ask.home and other.job == ask.job {
-        none
-      } else {
-        old @answer_to(other)
-      }
+    other == ask
+      or @answer_to(other)
+        == if answer is some(:agreed | :refused)
+            and other.home == ask.home
+            and other.job == ask.job {
+              none
+            } else {
+              old @answer_to(other)
+            }
   }
 
   if answer is some(:agreed | :refused) {
     @forget(ask)
     @withdraw(it => it.home == ask.home and it.job == ask.job)
   } else {
-    @replies.retain(it => it.ask != ask or it.is_withdrawn or (it.answer == :no_answer and answer == :no_answer))
+    @replies.retain(
+      it => it.ask != ask or it.is_withdrawn or (it.answer == :no_answer and answer == :no_answer)
+    )
   }
 
-  if answer is some(given) { @replies.push(Reply { ask, answer: given, at: now }) }
+  if answer is some(given) {
+    @replies.push(Reply { ask, answer: given, at: now, known_as: ask.job })
+  }
 }
 
 // These answers no longer count, so their homes are asked again.
 pub fn Diary.withdraw(edit self, is_meant: fn(Ask) -> Bool) {
-  @replies = @replies.map(it => Reply { ..it, is_withdrawn: it.is_withdrawn or is_meant(it.ask) })
+  @replies = @replies
+    .map(it => Reply { ..it, is_withdrawn: it.is_withdrawn or is_meant(it.ask) })
     .filter(it => it.answer == :agreed or not it.is_withdrawn)
 }
 
@@ -102,4 +124,65 @@ pub fn Diary.finish(edit self, job: JobId, needed: [Address], now: Moment) {
 pub fn Diary.close(edit self, job: JobId) {
   _ = @slots.swap_remove(job)
   @withdraw(it => it.job == job)
+}
+
+// What a plan does to the visits of its jobs. Each that's canceled is given with its job.
+pub data Merger { kept: Slot?, canceled: List<(JobId, Slot)> }
+
+pub fn Diary.merger(self, desk: Desk, plan: Plan, now: Moment) -> Merger {
+  // A new job has no visit, and nor has one that's reopened.
+  claim if result.kept is some(kept) {
+    any id in plan.jobs { desk.is_open(id) and @slots.get(id) == kept }
+  }
+
+  // A job keeps its visit when a report joins it, even if that has passed.
+  claim if plan.jobs.size == 1 and desk.is_open(plan.jobs[0]) {
+    result.kept == @slots.get(plan.jobs[0])
+  }
+
+  // Jobs that merge keep the earliest that hasn't passed, by start and then end.
+  claim if plan.jobs.size > 1 and result.kept is some(kept) { now < kept.end }
+  claim every id in plan.jobs {
+    if desk.is_open(id) and @slots.get(id) is some(slot) and now < slot.end {
+      result.kept is some(kept)
+        and (kept.start < slot.start or (kept.start == slot.start and kept.end <= slot.end))
+    }
+  }
+
+  claim every id: JobId {
+    every slot: Slot {
+      result.canceled.has((id, slot))
+        == (plan.jobs.has(id)
+          and desk.is_open(id)
+          and @slots.get(id) == slot
+          and result.kept != slot)
+    }
+  }
+
+  var booked = List<(JobId, Slot)>()
+  for id in plan.jobs {
+    if desk.is_open(id) and @slots.get(id) is some(slot) { booked.push((id, slot)) }
+  }
+
+  kept = booked
+    .map(((_, slot)) => slot)
+    .filter(slot => plan.jobs.size == 1 or not slot.has_passed(now))
+    .min_by(slot => (slot.start, slot.end))
+  Merger { kept, canceled: booked.filter(((_, slot)) => slot != kept) }
+}
+
+// `jobs` have become `target`, which needs these homes. It takes over every reply, so that the
+// answers for the time that's kept still count, and whoever agreed to another is told.
+pub fn Diary.join(edit self, jobs: [JobId], target: JobId, kept: Slot?, needed: [Address]) {
+  @slots.retain((id, _) => id != target and not jobs.has(id))
+  if kept is some(slot) { @slots[target] = slot }
+  @replies = @replies.map(it => {
+    if not jobs.has(it.ask.job) { return it }
+    is_on = it.ask.slot == kept and needed.has(it.ask.home)
+    Reply {
+      ..it,
+      ask: Ask { ..it.ask, job: target },
+      known_as: if is_on { target } else { it.known_as },
+    }
+  })
 }

@@ -162,7 +162,7 @@ pub fn Office.apply(edit self, change: Change, real_time: Moment) {
   // A job's visit only changes if the change names that job.
   claim if succeeds {
     every id: JobId {
-      @contacts.diary.slots.get(id) == slot_after(old self, change, id)
+      @contacts.diary.slots.get(id) == slot_after(old self, change, clock, id)
     }
   }
 
@@ -202,7 +202,9 @@ pub fn Office.apply(edit self, change: Change, real_time: Moment) {
     :return_to_inbox(id) => @desk.return_to_inbox(id)
     :join(plan) => {
       if not @building.has_part(plan.part) { fail Stale {} }
-      @desk.join(plan)
+      kept = @contacts.diary.merger(@desk, plan, now).kept
+      job = @desk.join(plan)
+      @contacts.diary.join(plan.jobs, job, kept, access.homes_needed(@building, @desk, job))
     }
     :finish(id, note) => {
       needed = access.homes_needed(@building, @desk, id)
@@ -287,10 +289,13 @@ spec fn place_after(desk: Desk, change: Change, id: ReportId, entry: Entry) -> P
   }
 }
 
-spec fn slot_after(office: Office, change: Change, id: JobId) -> Slot? {
+spec fn slot_after(office: Office, change: Change, now: Moment, id: JobId) -> Slot? {
   match change {
     :book(named, slot) if named == id => slot
     :cancel_visit(named) | :finish(named, _) | :reopen(named) if named == id => none
+    :join(plan) if id == (plan.jobs.first() else office.desk.jobs.size) =>
+      office.contacts.diary.merger(office.desk, plan, now).kept
+    :join(plan) if plan.jobs.has(id) => none
     else => office.contacts.diary.slots.get(id)
   }
 }

@@ -8,7 +8,7 @@ import ../rules/wording { job_number }
 import ../screen
 import ../state
 import ../times
-import ./parts { Deadline }
+import ./parts { Deadline, VisitTime }
 
 pub view Settle(plan: Plan) {
   live preview = outcome.of(state.building, state.desk, plan)
@@ -16,7 +16,7 @@ pub view Settle(plan: Plan) {
   result = @preview else return
 
   if result.after is some(after) {
-    <Work result={result} after={after}/>
+    <Work plan={plan} result={result} after={after}/>
   } else {
     <p class="alert warning">
       "Job {job_number(result.job)} stays finished, so no crew is sent. The tenant is called to check that the trouble has gone."
@@ -29,7 +29,9 @@ pub view Settle(plan: Plan) {
   </button>
 }
 
-view Work(result: Outcome, after: Summary) {
+view Work(plan: Plan, result: Outcome, after: Summary) {
+  live merger = state.diary.merger(state.desk, plan, state.now)
+
   before = result.before
 
   <dl class="outcome">
@@ -57,6 +59,15 @@ view Work(result: Outcome, after: Summary) {
         <small>" ({visit.home.label()} {visit.need.label.lower_ascii()})"</small>
       }
     </dd>
+    if @merger.kept is some(slot) {
+      <dt>"Visit"</dt>
+      <dd>"Keeps " <VisitTime slot={slot} due={after.due}/></dd>
+    }
+    for (id, slot) in @merger.canceled key id {
+      job = state.open_jobs.first_where(it => it.id == id) else continue
+      <dt>"Job {job_number(id)}"</dt>
+      <dd>"Cancels " <VisitTime slot={slot} due={job.due}/></dd>
+    }
   </dl>
 }
 
