@@ -151,6 +151,7 @@ body { background: var(--paper) }
 .rows > li + li { border-top: 1px solid var(--border) }
 .rows button { flex: none }
 .rows small { color: var(--muted-foreground) }
+.said { margin: 0; font: italic 0.98rem / 1.3 var(--font-heading); overflow-wrap: anywhere }
 
 .fields { display: grid; grid-template-columns: repeat(2, minmax(0, 1fr)); gap: 0.8rem }
 .actions { display: flex; flex-wrap: wrap; gap: 0.5rem }
@@ -174,6 +175,11 @@ select.answer { flex: none; width: 7.25rem; min-height: 0; height: 1.9rem; paddi
   .desk { height: 100dvh }
 }
 
+@media (min-width: 1100px) and (max-width: 1199px) {
+  .logo { display: none }
+  .top [role="tablist"] { gap: 0.8rem; margin-inline-start: 0.5rem }
+}
+
 /* On a narrower screen the list becomes a strip that scrolls sideways, above the rest. */
 @media (max-width: 1099px) {
   .top { padding: 0.7rem 1rem 0 }
@@ -193,11 +199,16 @@ select.answer { flex: none; width: 7.25rem; min-height: 0; height: 1.9rem; paddi
   .logo { display: none }
   .top hgroup { flex-basis: 100% }
   .top [role="tablist"] { justify-content: space-between; gap: 0.4rem }
-  .top [role="tab"] { gap: 0.25rem; font-size: 0.8rem }
+  .top [role="tab"] { flex: 0 1 auto; gap: 0.25rem; font-size: 0.8rem; line-height: 1.1; white-space: normal }
   .tools { flex: 1 }
   .tools > :last-child { margin-inline-start: auto }
   .workspace { grid-template-columns: minmax(0, 1fr) }
   .detail { padding-inline: 1rem; border-inline: 0 }
+}
+
+@media (max-width: 359px) {
+  .top [role="tablist"] { flex-wrap: wrap; justify-content: start; gap: 0 1rem }
+  .top [role="tab"] { min-height: 2.4rem }
 }
 
 @media print {

@@ -10,6 +10,7 @@ import ./commands
 import ./screen { Tab }
 import ./state
 import ./times
+import ./views/crew_sheet { CrewSheet }
 import ./views/day_sheet { DaySheet }
 import ./views/desk_menu { Backups, BuildingForm, UnreadableNotice }
 import ./views/help { Help }
@@ -54,6 +55,7 @@ view Page() {
           :jobs => <Jobs/>
           :day_sheet => <DaySheet/>
           :building => <Homes/>
+          :crew_sheet => <CrewSheet/>
         }
       </tabs.Panel>
     </main>
@@ -76,6 +78,6 @@ fn count_on(tab: Tab) -> Int? {
     :reports => state.waiting.size
     :jobs => state.open_jobs.size
     :day_sheet => state.calls_owed.size
-    :building => none
+    :building | :crew_sheet => none
   }
 }

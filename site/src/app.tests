@@ -35,7 +35,7 @@ test "every screen fits a phone, and the row that's picked is in view" {
   tab.click("Apartment 5A")
   expect 0.0 <= tab.bounding_box(css("#picked")).x < 300.0
   accept(tab, ["2B No heat"])
-  for position in 1..=4 {
+  for position in 1..=5 {
     tab.click(css("[role=tab]:nth-of-type({position})"))
     expect not tab.overflows_horizontally(css("html"))
     expect not tab.overflows_horizontally(css("[role=tablist]"))

@@ -37,6 +37,7 @@ pub fn go_to_reports(tab: BrowserTab) { go_to(tab, 1) }
 pub fn go_to_jobs(tab: BrowserTab) { go_to(tab, 2) }
 pub fn go_to_calls(tab: BrowserTab) { go_to(tab, 3) }
 pub fn go_to_building(tab: BrowserTab) { go_to(tab, 4) }
+pub fn go_to_visits(tab: BrowserTab) { go_to(tab, 5) }
 
 pub fn settle_monday(tab: BrowserTab) {
   accept(tab, [

@@ -8,6 +8,7 @@ pub table Tab | label: Str {
   jobs        | "Jobs"
   day_sheet   | "Calls and access"
   building    | "Building"
+  crew_sheet  | "Visits"
 }
 
 pub type Form = new_report | correction(ReportId) | help | new_building | backups

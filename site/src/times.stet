@@ -46,6 +46,9 @@ fn date_of(at: Moment) -> Text {
 // Such as "today 1:00 PM to 3:00 PM".
 pub fn span(slot: Slot) -> Text { "{label(slot.start)} to {clock(slot.end)}" }
 
+// Such as "Monday, January 11, 2027".
+pub fn full_date(day: time.Date) -> Text { locale.date(day, :full) }
+
 pub fn now_label() -> Text {
   day = day_of(state.now)
   "{locale.date(day, :weekday)}, {locale.date(day, :month_and_day)}, {clock(state.now)}"

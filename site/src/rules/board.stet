@@ -1,5 +1,6 @@
 // The four lists that the page draws. Between them, they keep every report in sight.
 import ./desk { Desk, ReportId }
+import ./diary { Diary, Slot }
 import ./summary { Summary, describes }
 
 pub data Board {
@@ -28,6 +29,24 @@ pub fn of(desk: Desk) -> Board {
   (unsettled, on_hold) = split_waiting(desk)
   (open_jobs, finished_jobs) = split_jobs(desk)
   Board { unsettled, on_hold, open_jobs, finished_jobs }
+}
+
+pub data Booked { job: Summary, slot: Slot }
+
+// The visits of these jobs, by start and then job number.
+pub fn booked(jobs: [Summary], diary: Diary) -> List<Booked> {
+  claim every it in result { jobs.has(it.job) and diary.slots.get(it.job.id) == it.slot }
+  claim every job in jobs {
+    if diary.slots.get(job.id) is some(slot) { result.has(Booked { job, slot }) }
+  }
+
+  claim every at in 1..result.size {
+    (result[at - 1].slot.start, result[at - 1].job.id) <= (result[at].slot.start, result[at].job.id)
+  }
+
+  jobs
+    .filter_map(job => Booked { job, slot: try diary.slots.get(job.id) })
+    .sorted_by(it => (it.slot.start, it.job.id))
 }
 
 fn split_waiting(desk: Desk) -> (List<ReportId>, List<ReportId>) {

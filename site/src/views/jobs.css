@@ -1,5 +1,4 @@
 .tile { font-size: 0.8rem; font-weight: 700 }
-.said { font: italic 0.98rem / 1.3 var(--font-heading); overflow-wrap: anywhere }
 
 .finish {
   display: flex;

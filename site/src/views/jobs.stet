@@ -11,7 +11,9 @@ import ../state
 import ../times
 import ./booking { Booking }
 import ./cutaway { Cutaway }
-import ./parts { AnswerField, Deadline, RailRow, StandingBadge, UrgencyBadge }
+import ./parts {
+  AnswerField, Deadline, FailedRepairs, RailRow, ReportWords, StandingBadge, UrgencyBadge,
+}
 import ./scene { Scene }
 
 pub view Jobs() {
@@ -87,16 +89,7 @@ view JobDetail(job: Summary) {
       </p>
     </header>
     if job.job.repair is none { <Booking job={job}/> }
-    for index, repair in job.job.inherited key index {
-      <p class="alert danger failure">
-        "The repair of {times.label(repair.at)}, on a job that this one took in, didn't hold. {repair.note}"
-      </p>
-    }
-    for index, repair in job.job.failed key index {
-      <p class="alert danger failure">
-        "The repair of {times.label(repair.at)} didn't hold. {repair.note}"
-      </p>
-    }
+    <FailedRepairs job={job.job}/>
     <h3 class="eyebrow">"Reports"</h3>
     <ul class="rows" id="job-reports">
       for id in job.reports { <JobReport id={id} job={job}/> }
@@ -130,11 +123,7 @@ view JobReport(id: ReportId, job: Summary) {
   name = "{report.home.label()} {report.symptom.label}"
 
   <li>
-    <div>
-      <strong>{name}</strong>
-      <small>" {report.urgency.label}, {times.label(report.received)}"</small>
-      if not report.message.is_blank() { <p class="said">{report.message}</p> }
-    </div>
+    <ReportWords report={report}/>
     <button
       class="ghost small"
       aria-label="Take off {name}, {times.label(report.received)}"

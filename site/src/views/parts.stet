@@ -1,8 +1,9 @@
 // Small pieces that several screens share.
 import icons { Icon }
 import ../rules/building { Address }
+import ../rules/desk { Job }
 import ../rules/diary { Answer, Ask, Slot }
-import ../rules/report { Symptom, Urgency }
+import ../rules/report { Report, Symptom, Urgency }
 import ../rules/standing
 import ../rules/suggest { Kind }
 import ../rules/summary { Summary }
@@ -85,6 +86,27 @@ pub view AnswerField(ask: Ask) {
     <option value="">"Not asked"</option>
     for answer in Answer.all { <option value={answer.name}>{answer.label}</option> }
   </select>
+}
+
+pub view FailedRepairs(job: Job) {
+  for index, repair in job.inherited key index {
+    <p class="alert danger failure">
+      "The repair of {times.label(repair.at)}, on a job that this one took in, didn't hold. {repair.note}"
+    </p>
+  }
+  for index, repair in job.failed key index {
+    <p class="alert danger failure">
+      "The repair of {times.label(repair.at)} didn't hold. {repair.note}"
+    </p>
+  }
+}
+
+pub view ReportWords(report: Report) {
+  <div>
+    <strong>"{report.home.label()} {report.symptom.label}"</strong>
+    <small>" {report.urgency.label}, {times.label(report.received)}"</small>
+    if not report.message.is_blank() { <p class="said">{report.message}</p> }
+  </div>
 }
 
 pub view KindBadge(kind: Kind) {
