@@ -1,11 +1,9 @@
-import random { Rng }
+import random
 import ./backup
-import ./building { Door, Floor, Part }
-import ./by_hand
-import ./choice { LeftOut }
-import ./report { Symptom, Urgency }
+import ./building { Part }
+import ./choice
 import ./suggest { Kind }
-import ./helpers { at, block, complaint, desk_with, hour, join }
+import ./helpers { any_change, at, block, complaint, desk_with, hour, join }
 
 test "the practice clock takes a minute for a change, and skips to nine the next day" {
   var office = Office { building: block(), practice_time: hour(23) }
@@ -65,70 +63,6 @@ test "a home that an old backup put on missing lines can be mended, a line at a 
   office.apply(:set_home(at("1A"), Home { stack: 1, riser: 9 }), hour(0))
   office.apply(:set_home(at("1A"), Home { stack: 1, riser: 1 }), hour(0))
   expect office.building.homes.get(at("1A")) == Home { stack: 1, riser: 1 }
-}
-
-// A day at the desk, with every kind of change. It has few homes and problems, so that reports
-// often have something in common, and several come in at once, so that there's something to choose
-// from.
-const problems = [Symptom.no_heat, :flicker, :wet_ceiling, :leak]
-
-fn any_report(edit rng: Rng, hours: Int) -> Report {
-  Report {
-    home: Address { floor: Floor(1 + rng.below(3)), door: Door(1 + rng.below(4)) },
-    symptom: problems[rng.below(problems.size)],
-    urgency: Urgency.all[rng.below(3)],
-    received: hour(hours),
-  }
-}
-
-// Something that the page would let the clerk do, if the dice land on anything.
-fn any_change(edit rng: Rng, office: Office, hours: Int) -> Change? {
-  (building, desk) = (office.building, office.desk)
-  waiting = summary.waiting(desk)
-  jobs = summary.jobs(desk)
-  match rng.below(15) {
-    0..=4 => :receive(any_report(edit rng, hours))
-    5 => {
-      id = try one_of(edit rng, waiting)
-      :correct(id, desk.entries[id].report, any_report(edit rng, hours))
-    }
-    6 => :hold(try one_of(edit rng, waiting), :no_answer)
-    7 => :return_to_inbox(try one_of(edit rng, (try one_of(edit rng, jobs)).reports))
-    8 | 9 => {
-      id = try one_of(edit rng, waiting)
-      index = rng.below(suggest.suggestions(building, desk, id).size)
-      left_out = LeftOut {
-        reports: Set.of([Size(rng.below(9))]),
-        jobs: Set.of([Size(rng.below(4))]),
-      }
-
-      :join((try choice.of(building, desk, id, index, left_out)).plan)
-    }
-    10 => {
-      id = try one_of(edit rng, waiting)
-      target = try one_of(edit rng, by_hand.targets(building, desk, desk.entries[id].report))
-      :join(try target.plan(desk, id))
-    }
-    11 | 12 => {
-      job = try one_of(edit rng, jobs)
-      if job.job.repair is none { :finish(job.id, "") } else { :reopen(job.id) }
-    }
-    13 => {
-      home = any_report(edit rng, hours).home
-      tenant = ["", "Ann Lee", "Ann Li"][rng.below(3)]
-      :set_home(home, Home { ..try building.homes.get(home), tenant })
-    }
-    else => {
-      home = any_report(edit rng, hours).home
-      service = Service.all[rng.below(3)]
-      line = if rng.below(3) == 0 { none } else { one_of(edit rng, building.lines(service)) }
-      :set_home(home, (try building.homes.get(home)).with_line(service, line))
-    }
-  }
-}
-
-fn one_of<T: Copy + Owned>(edit rng: Rng, items: [T]) -> T? {
-  if items.is_empty() { none } else { items[rng.below(items.size)] }
 }
 
 // Every change has to be accepted, and `check` sees the office after each.

@@ -1,0 +1,184 @@
+// Drawn days of booking and calling, against a record that's kept from the tenants' side.
+import random { Rng }
+import ./access
+import ./backup
+import ./building { Address }
+import ./calls
+import ./desk { JobId }
+import ./diary { Answer, Ask, Slot }
+import ./office { Change, Office }
+import ./standing { Standing }
+import ./summary { Summary }
+import ./helpers { any_change, block, hour, one_of }
+
+// It follows the changes, and never looks at the office's diary.
+data Model {
+  booked: Map<JobId, Slot> = Map(),
+  agreed: Set<Ask> = Set(),
+  refused: Set<Ask> = Set(),
+  waiting_in: Set<Ask> = Set(),
+}
+
+fn needed(office: Office, job: JobId) -> List<Address> {
+  access.visits(office.building, office.desk).filter(it => it.terms.job == job).map(it => it.home)
+}
+
+fn drop(edit asks: Set<Ask>, is_meant: fn(Ask) -> Bool) {
+  asks = Set.of(asks.map(it => it).filter(it => not is_meant(it)))
+}
+
+fn Model.ask_again(edit self, is_meant: fn(Ask) -> Bool) {
+  drop(edit @agreed, is_meant)
+  drop(edit @refused, is_meant)
+}
+
+fn moved(asks: Set<Ask>, jobs: [JobId]) -> Set<Ask> {
+  Set.of(asks.map(it => if jobs.has(it.job) { Ask { ..it, job: jobs[0] } } else { it }))
+}
+
+// `office` is as it was before the change.
+fn Model.follow(edit self, office: Office, change: Change, now: Moment) {
+  match change {
+    :book(job, slot) => @booked[job] = slot
+    :cancel_visit(job) => _ = @booked.swap_remove(job)
+    :answer(ask, answer) => @hear(ask, answer)
+    :cover(:ask_time(ask, _)) => @hear(ask, :agreed)
+    :cover(:ask_access(visit)) =>
+      @ask_again(it => it.home == visit.home and it.job == visit.terms.job)
+    :cover(:call_off(ask)) => {
+      drop(edit @waiting_in, it => it == ask)
+      @ask_again(it => it == ask)
+    }
+    :set_home(address, home) if office.building.homes.get(address)?.tenant != home.tenant =>
+      @ask_again(it => it.home == address)
+    :finish(job, _) => {
+      if @booked.swap_remove(job) is some(slot) and slot.start <= now {
+        for home in needed(office, job) { _ = @waiting_in.swap_remove(Ask { home, job, slot }) }
+      }
+
+      @ask_again(it => it.job == job)
+    }
+    :join(plan) if plan.jobs.size > 1 => {
+      slots = plan.jobs
+        .filter_map(job => @booked.get(job))
+        .sorted_by(it => it.end)
+        .sorted_by(it => it.start)
+      for job in plan.jobs { _ = @booked.swap_remove(job) }
+      if slots.first_where(it => it.end > now) is some(slot) { @booked[plan.jobs[0]] = slot }
+      @agreed = moved(@agreed, plan.jobs)
+      @refused = moved(@refused, plan.jobs)
+      @waiting_in = moved(@waiting_in, plan.jobs)
+    }
+    else => {}
+  }
+}
+
+fn Model.hear(edit self, ask: Ask, answer: Answer?) {
+  if @agreed.has(ask) or answer == :refused { _ = @waiting_in.swap_remove(ask) }
+  if answer is none | some(:no_answer) { return @ask_again(it => it == ask) }
+  @ask_again(it => it.home == ask.home and it.job == ask.job)
+  if answer == :refused {
+    _ = @refused.add(ask)
+  } else {
+    _ = @agreed.add(ask)
+    _ = @waiting_in.add(ask)
+  }
+}
+
+fn Model.asks(self, office: Office, job: JobId) -> List<Ask> {
+  slot = @booked.get(job) else return []
+  needed(office, job).map(home => Ask { home, job, slot })
+}
+
+fn Model.standing(self, office: Office, job: JobId, now: Moment) -> Standing {
+  slot = @booked.get(job) else return :not_booked
+  if now >= slot.end { return :passed }
+  asks = @asks(office, job)
+  if asks.any(it => @refused.has(it)) {
+    return :blocked(asks.filter(it => @refused.has(it)).map(it => it.home))
+  }
+
+  if asks.all(it => @agreed.has(it)) { return :ready }
+  :waiting(asks.count(it => @agreed.has(it)), asks.size)
+}
+
+fn Model.check(self, office: Office, now: Moment) {
+  (building, desk) = (office.building, office.desk)
+  jobs = summary.jobs(desk).filter(it => it.job.repair is none)
+  for job in jobs {
+    expect standing.of(building, desk, office.contacts.diary, job, now)
+      == @standing(office, job.id, now)
+  }
+
+  coming = jobs.flat_map(job => @asks(office, job.id)).filter(it => it.slot.end > now)
+  owed = calls.owed(building, desk, office.contacts, now)
+  var asked = List<Ask>(), called_off = List<Ask>()
+  for point in owed.flat_map(call => call.points) {
+    match point {
+      :ask_time(ask, _) => asked.push(ask)
+      :call_off(ask) => called_off.push(ask)
+      :ask_access(visit) => expect not @booked.has(visit.terms.job)
+      :tell(_, _) => {}
+    }
+  }
+
+  expect_same(asked, coming.filter(it => not @agreed.has(it) and not @refused.has(it)))
+  expect_same(
+    called_off,
+    @waiting_in.map(it => it).filter(it => it.slot.end > now and not coming.has(it)),
+  )
+
+  // Those lines lead their calls, and such calls lead the list.
+  for call in owed {
+    expect call.points == call.points.sorted_by(it => it is not :call_off(_))
+  }
+
+  expect owed == owed.sorted_by(call => call.points[0] is not :call_off(_))
+}
+
+fn expect_same(found: [Ask], wanted: [Ask]) {
+  expect found.size == wanted.size and Set.of(found) == Set.of(wanted)
+}
+
+// There are few times to choose from, so that visits often tie, or move back to where they were.
+fn any_visit_change(edit rng: Rng, office: Office, model: Model, hours: Int) -> Change? {
+  job = (try one_of(edit rng, summary.jobs(office.desk).filter(it => it.job.repair is none))).id
+  match rng.below(10) {
+    0..=2 => {
+      start = hours - hours % 12 + 12 * rng.below(2)
+      :book(job, Slot { start: hour(start), end: hour(start + 12 + rng.below(2)) })
+    }
+    3 if model.booked.has(job) => :cancel_visit(job)
+    4..=7 => {
+      answers: List<Answer?> = [:agreed, :agreed, :agreed, :refused, :no_answer, none]
+      :answer(try one_of(edit rng, model.asks(office, job)), answers[rng.below(answers.size)])
+    }
+    else => {
+      owed = calls.owed(office.building, office.desk, office.contacts, hour(hours))
+      points = owed.flat_map(call => call.points).filter(it => it is not :tell(_, _))
+      :cover(try one_of(edit rng, points))
+    }
+  }
+}
+
+test "whatever the clerk does, the standings and the calls are what the tenants would expect" (
+  seed: u32,
+) {
+  set_time_limit(120s)
+  var office = Office { building: block() }, model = Model {}, rng = random.new(seed)
+  for step in 0..150 {
+    hours = step / 4
+    drawn = if step % 2 == 0 {
+      any_change(edit rng, office, hours)
+    } else {
+      any_visit_change(edit rng, office, model, hours)
+    }
+
+    change = drawn else continue
+    model.follow(office, change, hour(hours))
+    office.apply(change, hour(hours))
+    model.check(office, hour(hours))
+  }
+
+  expect backup.parse(backup.write(office)) == office
+}
