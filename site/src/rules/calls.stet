@@ -173,18 +173,19 @@ fn to_call_off(
     point is :call_off(ask) and ask.home == home and is_let_down(building, desk, diary, now, ask)
   }
 
-  var asks = List<Ask>()
-  for reply in diary.replies {
-    ask = reply.ask
-    if reply.answer != :agreed or ask.slot.has_passed(now) or asks.has(ask) { continue }
-    is_on = diary.slots.get(ask.job) == ask.slot
-      and access.homes_needed(building, desk, ask.job).has(ask.home)
-    if not is_on { asks.push(ask) }
-  }
-
-  asks
+  diary.expected(now)
+    .filter(ask => not is_on(building, desk, diary, ask))
     .sorted_by(ask => (ask.slot.start, ask.home.floor, ask.home.door))
     .map(ask => (ask.home, Point.call_off(ask)))
+}
+
+fn is_on(building: Building, desk: Desk, diary: Diary, ask: Ask) -> Bool {
+  claim result
+    == (diary.slots.get(ask.job) == ask.slot
+      and access.is_needed(building, desk, ask.job, ask.home))
+
+  diary.slots.get(ask.job) == ask.slot
+    and access.homes_needed(building, desk, ask.job).has(ask.home)
 }
 
 fn about_open(

@@ -51,6 +51,16 @@ pub spec fn Diary.is_expected(self, ask: Ask) -> Bool {
   @replies.any(it => it.ask == ask and it.answer == :agreed)
 }
 
+// Each visit that a home is expecting and that hasn't passed, once, whether or not it's still on.
+pub fn Diary.expected(self, now: Moment) -> List<Ask> {
+  claim every ask: Ask {
+    result.has(ask) == (@is_expected(ask) and now < ask.slot.end)
+  }
+
+  agreed = @replies.filter(it => it.answer == :agreed and not it.ask.slot.has_passed(now))
+  Set.of(agreed.map(it => it.ask)).map(ask => ask)
+}
+
 // A merge can leave a home with two answers for one time, and then a refusal counts first.
 pub fn Diary.answer_to(self, ask: Ask) -> Answer? {
   if @has(ask, :refused) { return :refused }
@@ -174,6 +184,14 @@ pub fn Diary.merger(self, desk: Desk, plan: Plan, now: Moment) -> Merger {
 // `jobs` have become `target`, which needs these homes. It takes over every reply, so that the
 // answers for the time that's kept still count, and whoever agreed to another is told.
 pub fn Diary.join(edit self, jobs: [JobId], target: JobId, kept: Slot?, needed: [Address]) {
+  claim every ask: Ask {
+    every answer: Answer {
+      @has(ask, answer)
+        == ((not jobs.has(ask.job) and old @has(ask, answer))
+          or (ask.job == target and any job in jobs { (old self).has(Ask { ..ask, job }, answer) }))
+    }
+  }
+
   @slots.retain((id, _) => id != target and not jobs.has(id))
   if kept is some(slot) { @slots[target] = slot }
   @replies = @replies.map(it => {

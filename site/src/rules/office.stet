@@ -5,7 +5,7 @@ import ./access { Terms, Visit }
 import ./building { Address, Building, Home, Service }
 import ./calls { Contacts, Point }
 import ./desk { Desk, Entry, Hold, JobId, Place, Plan, Repair, ReportId, Stale, is_reopened }
-import ./diary { Answer, Ask, Slot }
+import ./diary { Answer, Ask, Diary, Slot }
 import ./report { Report }
 import ./summary { handling, summarize }
 import ./trace
@@ -166,6 +166,30 @@ pub fn Office.apply(edit self, change: Change, real_time: Moment) {
     }
   }
 
+  // No answer to a visit outlasts its tenant's name.
+  claim every ask: Ask {
+    if is_renamed(old @building, @building, ask.home) { @contacts.diary.answer_to(ask) is none }
+  }
+
+  // Apart from the clerk's marks, above, nothing makes an answer or gives it another time.
+  claim if succeeds and change is not :answer(_, _) | :cover(:ask_time(_, _) | :call_off(_)) {
+    every ask: Ask {
+      every answer: Answer {
+        @contacts.diary.has(ask, answer) == stands_after(old self, change, ask, answer)
+      }
+    }
+  }
+
+  // A home that agreed goes on expecting the crew, whatever becomes of the visit, the job or the
+  // tenant's name, until it's told, refuses or has had the visit. The clerk may also take its
+  // Agreed back.
+  claim if succeeds {
+    every ask: Ask {
+      is_taken_back(old @contacts.diary, change, ask)
+        or @contacts.diary.is_expected(ask) == is_expected_after(old self, change, clock, ask)
+    }
+  }
+
   // The model only changes where the clerk corrects it, and the sample stays the sample.
   claim if succeeds and change is :set_home(address, home) {
     every other: Address {
@@ -298,6 +322,39 @@ spec fn slot_after(office: Office, change: Change, now: Moment, id: JobId) -> Sl
     :join(plan) if plan.jobs.has(id) => none
     else => office.contacts.diary.slots.get(id)
   }
+}
+
+spec fn stands_after(office: Office, change: Change, ask: Ask, answer: Answer) -> Bool {
+  diary = office.contacts.diary
+  match change {
+    :join(plan) if plan.jobs.has(ask.job) => plan.jobs.first() == ask.job
+      and any job in plan.jobs { diary.has(Ask { ..ask, job }, answer) }
+    :finish(id, _) | :reopen(id) if id == ask.job => false
+    :cover(:ask_access(visit)) | :set_access(visit, true) if visit.ask(ask.slot) == ask => false
+    :set_home(address, home) if address == ask.home =>
+      office.building.homes.get(address)?.tenant == home.tenant and diary.has(ask, answer)
+    else => diary.has(ask, answer)
+  }
+}
+
+spec fn is_expected_after(office: Office, change: Change, now: Moment, ask: Ask) -> Bool {
+  diary = office.contacts.diary
+  has_had_visit = diary.slots.get(ask.job) == ask.slot
+    and ask.slot.start <= now
+    and access.is_needed(office.building, office.desk, ask.job, ask.home)
+  match change {
+    :answer(named, some(:agreed)) | :cover(:ask_time(named, _)) if named == ask => true
+    :answer(named, some(:refused)) | :cover(:call_off(named)) if named == ask => false
+    :finish(id, _) if id == ask.job and has_had_visit => false
+    :join(plan) if plan.jobs.has(ask.job) => plan.jobs.first() == ask.job
+      and any job in plan.jobs { diary.is_expected(Ask { ..ask, job }) }
+    else => diary.is_expected(ask)
+  }
+}
+
+// The clerk clears a home's Agreed, or changes it to No answer.
+spec fn is_taken_back(diary: Diary, change: Change, ask: Ask) -> Bool {
+  change is :answer(named, none | some(:no_answer)) and named == ask and diary.has(ask, :agreed)
 }
 
 spec fn may_ease(desk: Desk, change: Change, id: ReportId) -> Bool {

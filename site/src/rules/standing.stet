@@ -31,7 +31,8 @@ pub fn of(building: Building, desk: Desk, diary: Diary, job: Summary, now: Momen
   claim (result == :ready)
     == (diary.slots.get(job.id) is some(slot) and now < slot.end and every home: Address {
       need_for(building, desk, job, home) is none
-        or diary.answer_to(Ask { home, job: job.id, slot }) == :agreed
+        or (diary.has(Ask { home, job: job.id, slot }, :agreed)
+          and not diary.has(Ask { home, job: job.id, slot }, :refused))
     })
 
   slot = diary.slots.get(job.id) else return :not_booked
