@@ -1,5 +1,5 @@
 import test_tabs { css, open_blank_tab, open_tab }
-import ../helpers { book, choose, log_message, open_job, visit_shown }
+import ../helpers { book, choose, log_message, mark, open_job, standing_of, to_call, visit_shown }
 
 with test_tabs
 
@@ -77,4 +77,38 @@ test "the clerk's own building is booked in local time" {
   tab.type("End", "18:05")
   tab.click("Book visit")
   expect visit_shown(tab) == ["today 5:00 PM to 6:05 PM"]
+}
+
+test "a desk or a backup from before there were visits opens with nothing booked" {
+  tab = open_tab("/")
+  choose(tab, "Skip to tomorrow morning")
+  choose(tab, "Backups…")
+  tab.click("Download one")
+  (saved, backup) = (tab.stored(:local, "repairs-desk") else "", tab.downloads()[0].text())
+  diary = `,"diary":{"slots":[],"replies":[]}`
+  expect saved.contains(diary) and backup.contains(diary)
+
+  tab.store(:local, "repairs-desk", saved.replace(diary, ""))
+  tab.reload()
+  other = open_tab("/", browser: "laptop")
+  other.add_file("old.json", "application/json", backup.replace(diary, "").bytes)
+  choose(other, "Backups…")
+  other.type(css("input[type=file]"), "old.json")
+  for it in [tab, other] {
+    expect it.has_text(css("#where"), "Tuesday") and to_call(it) == ""
+    expect standing_of(it, 102) == "Not booked"
+  }
+}
+
+test "two tabs can work on one visit, and each sees what the other has done" {
+  (tab, other) = (open_tab("/"), open_tab("/"))
+  book(tab, 102, 12, "10:00", "11:00")
+  mark(other, "1A", "Agreed")
+  tab.type("Answer from 3A for job 102", "Agreed")
+  expect standing_of(other, 102) == "Ready"
+  book(tab, 102, 12, "14:00", "15:00")
+  expect other.value("Start") == "14:00" and standing_of(other, 102) == "Waiting, 0 of 2 agreed"
+  mark(other, "1A", "Done")
+  book(tab, 102, 12, "10:00", "11:00")
+  expect to_call(other) == "1A"
 }
