@@ -112,3 +112,23 @@ test "two tabs can work on one visit, and each sees what the other has done" {
   book(tab, 102, 12, "10:00", "11:00")
   expect to_call(other) == "1A"
 }
+
+test "a visit on the last day that can be typed doesn't spoil what's saved" {
+  tab = open_blank_tab()
+  tab.set_time_zone("America/Los_Angeles")
+  tab.visit("/")
+  choose(tab, "Set up your own building…")
+  tab.type("Name", "Birch House")
+  tab.click("Set it up")
+  log_message(tab, "No power in 2C")
+  tab.click("Open job 101")
+  open_job(tab, 101)
+  tab.type("Day", "9999-12-31")
+  tab.type("Start", "22:00")
+  tab.type("End", "23:00")
+  tab.click("Book visit")
+  tab.reload()
+  expect tab.count(css("#unreadable")) == 0
+  open_job(tab, 101)
+  expect visit_shown(tab) == ["Fri Dec 31, 9999, 10:00 PM to 11:00 PM After the deadline"]
+}
