@@ -160,7 +160,7 @@ body { background: var(--paper) }
 .all-done { display: grid; justify-items: center; gap: 0.7rem; margin: auto 0; padding: 2rem 0; text-align: center }
 .all-done > svg { width: 2.75rem; height: 2.75rem; color: var(--primary-text) }
 
-.standing { white-space: normal }
+.standing { flex: 0 1 auto; max-width: 100%; height: auto; white-space: normal }
 select.answer { flex: none; width: 7.25rem; min-height: 0; height: 1.9rem; padding-block: 0 }
 
 .overdue { color: var(--alarm); font-weight: 600 }

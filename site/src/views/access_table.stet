@@ -14,8 +14,8 @@ pub view AccessTable() {
   live columns = [
     data_table.column("home", "Home", width: 72),
     data_table.column("job", "Job", width: 64),
-    data_table.column("why", "Why", width: 190, cell_class: "wrap"),
-    data_table.column("due", "Needed by", width: 230, cell_class: "wrap"),
+    data_table.column("why", "Why", width: 208),
+    data_table.column("due", "Needed by", width: 236, cell_class: "wrap"),
     data_table.column("is_agreed", "Agreed", width: 132),
   ]
   live table =

@@ -1,6 +1,6 @@
 .day-sheet {
   display: grid;
-  grid-template-columns: minmax(0, 1fr) 44.5rem;
+  grid-template-columns: minmax(0, 1fr) 46rem;
   align-items: start;
   gap: 1.5rem 2rem;
   height: 100%;
@@ -28,9 +28,10 @@ h2 { margin: 0; font: 700 1.4rem var(--font-heading) }
 .call button { min-width: 5.6rem }
 .call .asking { flex-wrap: wrap; gap: 0.35rem 0.6rem }
 .asking .actions { margin-inline-start: auto; gap: 0.35rem }
+.asking button { min-width: 0 }
 .tries { display: block }
 
-@media (max-width: 1099px) {
+@media (max-width: 1199px) {
   .day-sheet { grid-template-columns: minmax(0, 1fr); padding: 1rem }
 }
 
