@@ -13,9 +13,10 @@ It's written in Stet, whose pages are experimental. It has only been tried in Ch
 It opens on a sample: Monday morning at Alder Court, with eight messages waiting.
 
 - **Reports.** Pick one, and the drawing traces it to the suggested cause. Each option shows the urgency, deadline and access that it would lead to, or says that its job stays finished. Any other report that it takes in is ticked to begin with, and its line says if it's on hold, and why. Take one, choose a job yourself, or put the report on hold. **Log a message** adds a report, and guesses the apartment and the problem from its words. Once anything in that form or in **Correct** has been changed, even if it's changed back, Escape leaves it open and it says to save or cancel. **The page doesn't judge danger from a message's words, and the clerk has to.** A burst pipe is only a Leaking pipe to it, and a smell of gas is Not clear yet.
-- **Jobs.** Finish a job, reopen it, or take a report off it. A job goes with its last report, so the page asks first if it has a repair on record.
-- **Calls and access.** Who to call and what to say, and which apartments the crew has to enter. It can be printed.
+- **Jobs.** Book, move or cancel an open job's visit, and see its standing. Finish a job, reopen it, or take a report off it. A job goes with its last report, so the page asks first if it has a repair on record.
+- **Calls and access.** Who to call and what to say, and which apartments the crew has to enter. A booked job's line takes Agreed, Refused or No answer, and the access list changes or clears that. It can be printed.
 - **Building.** Each home's tenant, water stack, heating riser and circuit. Move 2B to Riser 1, and see the suggestions change.
+- **Visits.** The crew's sheet for one day. Printing it starts each visit on a new page.
 
 The **⋯** menu sets up a building of your own beside the sample, and makes backups. Yours runs on the real clock. The sample's clock moves a minute for each change, and can skip to the next morning. The last 50 changes can be undone, until the page is reloaded or another tab makes one.
 
@@ -49,20 +50,33 @@ The **⋯** menu sets up a building of your own beside the sample, and makes bac
 - Only tested: that the form passes in the clerk's choice and the report as it is now, even if another tab has corrected it, and that it saves the answer or refuses to save without one.
 
 **An open job's access list has just the homes that it needs, once each, and a finished job has none.** Those are the home with its stack's valve or its riser's air vent, the home where the fault is likely to be, each home that has a report on it, and the home above each of its wet ceilings. That's so whatever the job's cause, and even if it was chosen by hand. A ceiling on the top floor adds no home, and a home with several reasons is given the first of those.
-- Proved: all of that, for the job's own list and for the whole access list, and that each visit has the job's present urgency and deadline.
+- Proved: all of that, for the job's own list and for the whole access list, and that each row has the job's present urgency and deadline.
 - Only tested: that the page draws the lists.
 
-**A tenant is called until they've heard the latest, and each home that a job needs is asked until it has agreed.**
-- Proved: each report that's on a job or on hold has a call to its own home, unless that news is marked as told. Each home on the access list is asked, unless it has agreed to the job's present terms. So both happen again when a job's urgency or deadline differs from what was said, or it has been reopened. A home has at most one call, with nothing in it but what's owed. Only the clerk marks anything as told or agreed, and a call only covers what was said on it. A report counts as untold again when it's put on hold or corrected to another home. Undo and restoring a backup aren't covered.
-- Only tested: the order of the calls, their wording, that a tenant who wrote twice hears once, and that each button marks its own line.
+**A tenant is called until they've heard the latest, and each home that a job needs is asked until it has agreed,** unless it has refused the job's visit or that has passed.
+- Proved: each report that's on a job or on hold has a call to its own home, unless that news is marked as told. On a job with no visit, each home on the access list is asked, unless it has agreed to the job's present terms. So both happen again when a job's urgency or deadline differs from what was said, or it has been reopened. On a booked job the news is still given, but each home is asked for the visit's time instead, just until it agrees or refuses or the visit ends. Agreeing or refusing replaces all that it had said about that job. A home has at most one call, with nothing in it but what's owed. Only the clerk marks anything as told or agreed, and a call only covers what was said on it. A report counts as untold again when it's put on hold or corrected to another home. Undo and restoring a backup aren't covered.
+- Only tested: the order of the calls, their wording, that a tenant who wrote twice hears once, the number and time of the tries, and that each button marks its own line.
 
 **An open job has at most one visit, and booking, moving or canceling it never changes a job's urgency or deadline.** A visit's end is after its start, and is still to come when it's booked. Outside the calls, it's marked After the deadline if it ends after its job's present deadline.
+- Proved: a booking is accepted just if the job is open, has a report, and the time's end is still to come. Booking, moving and canceling leave every job's urgency and deadline as they were. A job's visit is only changed by those, or by finishing, reopening or merging that job. The mark's test is that the end is later than the deadline.
+- Checked at run time: that a visit ends after it starts, also when it's read from saved data or a backup.
+- Only tested: the form, its reasons for refusing, and that each screen shows the mark.
 
-**A job is only Ready if every home that it needs has agreed to that very time, and its tenant's name hasn't changed since.** An open job is the first that applies of Not booked, Visit passed, Blocked, Waiting and Ready. A booked job asks each home for its time, until the home agrees or refuses or the visit has passed.
+**A job is only Ready if every home that it needs has agreed to that very time, and its tenant's name hasn't changed since.** An open job is the first that applies of Not booked, Visit passed, Blocked, Waiting and Ready.
+- Proved: a job is Ready just if its visit hasn't passed, and each home that it needs has an Agreed for that job and time, and no Refused. Not booked and Visit passed are said just where they're true, and Blocked names just the needed homes that refused. Only the clerk's mark makes an answer, and only a merge takes one to another job, for the same home and time. A change of name leaves that home no answer, and the old name doesn't bring any back. Undo and restoring a backup aren't covered.
+- Only tested: Waiting's two numbers, and that the job, its row and the crew's sheet show the standing.
 
 **A tenant who agreed to a visit that's off stays on the call list until told, or until that time has passed.** A visit is off for a home if it's moved or canceled, if its job goes or stops needing that home, or if the job is finished before its start. That line leads its call, and such calls lead the list. A change that's reversed before the home is told or answers again needs no call, and its answer stands.
+- Proved: a home that agreed counts as expecting the crew, under any name and through any merge, until its line is marked Done, it refuses that time, the clerk takes its Agreed back, or the job is finished after that visit began while it needed the home. It has the line just while that time hasn't passed and the job isn't booked for it or doesn't need the home. Booking, moving, canceling and taking a report off alter no answer. Undo and restoring a backup aren't covered.
+- Only tested: that the line and its call come first, its wording and job number, and that taking an Agreed back leaves no line.
 
 **A job keeps its visit when a report joins it, and a reopened job has none.** Jobs that merge keep the earliest visit that hasn't passed, by start and then end, with the answers for that time. The rest are canceled.
+- Proved: all of that, and that the visits worked out for an option as kept and canceled are those that taking it at that moment keeps and cancels.
+- Only tested: that the option shows them.
+
+**The crew's sheet has each open job's visit on its day, by start and then job number.**
+- Proved: given the open jobs, the list has just their visits, in that order.
+- Only tested: picking out the day, what each visit shows, that it fits a phone, and that it's printed without tabs or buttons. The page breaks were only checked by hand, in Chromium.
 
 **A home only gets an apology for a repair that came after its report.** It needs a report on the job that came in no later than the job's latest failed repair. Any other home is just told that its report is on the job. The repairs of a job that was merged into it don't count.
 - Proved: just those homes are owed one.
@@ -80,7 +94,7 @@ The **⋯** menu sets up a building of your own beside the sample, and makes bac
 **A backup is only restored if it's whole.** Its building has just the homes of its grid, on lines that exist, each report is from one of those homes, and each job is on a part of that building. Otherwise nothing changes, and the page says what's wrong.
 - Checked at run time, on each restore. That check is proved to accept exactly the files that can be read and are whole. It's also proved that a new building is whole, and that no change spoils one.
 - Only tested: that the page uses that check, that the sample is whole, and that a backup reads back as it was written.
-- Not checked: a backup's times, urgencies and record of calls. Nor is a desk that's already in the browser checked for being whole, so one that was restored before this check still opens. Its stray reports and homes have to be corrected before a job can be put on them, or its backup restored.
+- Not checked: a backup's times, urgencies, visits and record of calls, except that a visit has to end after it starts. Nor is a desk that's already in the browser checked for being whole, so one that was restored before this check still opens. Its stray reports and homes have to be corrected before a job can be put on them, or its backup restored.
 
 The drawing, the guesses from a message, saving and undo are only tested. Saved data is checked as it's read, and is set aside if, say, it has a report on a job that doesn't exist. The page then says so, and Backups offers it as a download. A proof says nothing about a call that panics.
 
@@ -94,23 +108,26 @@ The drawing, the guesses from a message, saving and undo are only tested. Saved 
 - A new fault at the boiler, the water main or the switchboard is only put ahead of one on a single line when at least two affected homes are off that line, or the line's is an Emergency's Already repaired job.
 - The clerk may put a report on a job that the model doesn't connect it to. The page warns of that, and never suggests it, though it points the job out if that tenant reports the same thing again.
 - A stack is shut off from its lowest home and a riser is bled from its highest, so those homes need access even if they haven't complained.
-- When a job's urgency or deadline changes, or it's reopened, its tenants are called again and access has to be agreed again. If its urgency and deadline go back to what a tenant last heard, or last agreed to, that still stands.
+- When a job's urgency or deadline changes, or it's reopened, its tenants are called again. Unless it's booked, access has to be agreed again. If its urgency and deadline go back to what a tenant last heard, or last agreed to, that still stands.
 - No answer is a try, and not an answer. So it doesn't replace what the home said about another time, or what was said under an earlier name.
 - Changing or clearing an answer in the access list corrects the record. A home whose Agreed is taken back that way isn't told if the visit is then called off.
 - If merged jobs had the same time, and a home agreed for one and refused for the other, the refusal counts.
 - A reopened job asks every home again, even if it's booked for the time that it had before.
+- A home that agrees to a new time still has the line about the old one, until that's marked Done.
+- A merge cancels a visit that has passed, so if they all have, the job is Not booked. A home that the merge leaves out hears its old job's number.
 - An option's title, label and reason follow what's ticked. A shared fault with only one home left becomes Your choice, and can still be taken.
 - A building is a grid of up to 12 floors of 8 homes. It has at most a stack for each column, a riser for each pair of columns and a circuit for each floor.
 
 ## Limits
 
+- A visit starts and ends on one day. The page doesn't know how many crews there are, so visits may overlap.
 - The guesses from a message are the clerk's to check, the apartment included. "No heat, and I can smell gas" is filled in as Urgent, and "since 3a.m." is taken for apartment 3A.
 - A backup's times aren't checked, so a repair that's dated next year makes each connected complaint Already repaired. A desk that was already restored from a bad backup still opens.
-- A reload drops unsaved words, and leaving a job drops its unsent note. A tenant's name or number is only saved on leaving its field.
+- A reload drops unsaved words, and leaving a job drops its unsent note and any time that hasn't been booked. A tenant's name or number is only saved on leaving its field.
 - A browser that's killed can lose a minute of saves, and two tabs that save in the same instant can lose one.
 
 ## The code
 
-site/src/rules/ has the rules and their claims, with no vars or views. Start with trace.stet, desk.stet and suggest.stet, whose claims are spelled out in suggest_spec.stet. Every change goes through `Office.apply`, in office.stet. state.stet has what's saved, screen.stet has what's being looked at, and views/ has the screens.
+site/src/rules/ has the rules and their claims, with no vars or views. Start with trace.stet, desk.stet and suggest.stet, whose claims are spelled out in suggest_spec.stet. diary.stet has the visits and their answers, and standing.stet a job's standing. Every change goes through `Office.apply`, in office.stet. state.stet has what's saved, screen.stet has what's being looked at, and views/ has the screens. In the code, the time of the crew's visit is a `Slot`, and a `Visit` is one home on the access list.
 
 It uses Stet's look, icons, tabs, menus, dialogs, toasts, tooltips, shortcuts, uploads, undo, data table and zoomable frame. It leaves out extra/panes, since the three columns have to restack on a phone, and the combobox, since a plain select of apartments can already be typed into. It leaves out extra/tree_view because the drawing shows the same tree in the building's own shape.
