@@ -114,6 +114,12 @@ pub fn Diary.record(edit self, ask: Ask, answer: Answer?, now: Moment) {
 
 // These answers no longer count, so their homes are asked again.
 pub fn Diary.withdraw(edit self, is_meant: fn(Ask) -> Bool) {
+  claim every ask: Ask {
+    every answer: Answer {
+      @has(ask, answer) == (not is_meant(ask) and old @has(ask, answer))
+    }
+  }
+
   @replies = @replies
     .map(it => Reply { ..it, is_withdrawn: it.is_withdrawn or is_meant(it.ask) })
     .filter(it => it.answer == :agreed or not it.is_withdrawn)
@@ -123,6 +129,12 @@ pub fn Diary.forget(edit self, ask: Ask) { @replies.retain(it => it.ask != ask) 
 
 // If the job's visit had begun, the crew has been to the homes that it needed.
 pub fn Diary.finish(edit self, job: JobId, needed: [Address], now: Moment) {
+  claim every ask: Ask {
+    every answer: Answer {
+      @has(ask, answer) == (ask.job != job and old @has(ask, answer))
+    }
+  }
+
   if @slots.get(job) is some(slot) and slot.start <= now {
     @replies.retain(it => it.ask.job != job or it.ask.slot != slot or not needed.has(it.ask.home))
   }
