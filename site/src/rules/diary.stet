@@ -98,6 +98,10 @@ pub fn Diary.record(edit self, ask: Ask, answer: Answer?, now: Moment) {
             }
   }
 
+  claim every other: Ask {
+    other == ask or @is_expected(other) == old @is_expected(other)
+  }
+
   if answer is some(:agreed | :refused) {
     @forget(ask)
     @withdraw(it => it.home == ask.home and it.job == ask.job)
@@ -120,6 +124,8 @@ pub fn Diary.withdraw(edit self, is_meant: fn(Ask) -> Bool) {
     }
   }
 
+  claim every ask: Ask { @is_expected(ask) == old @is_expected(ask) }
+
   @replies = @replies
     .map(it => Reply { ..it, is_withdrawn: it.is_withdrawn or is_meant(it.ask) })
     .filter(it => it.answer == :agreed or not it.is_withdrawn)
@@ -133,6 +139,15 @@ pub fn Diary.finish(edit self, job: JobId, needed: [Address], now: Moment) {
     every answer: Answer {
       @has(ask, answer) == (ask.job != job and old @has(ask, answer))
     }
+  }
+
+  claim every ask: Ask {
+    @is_expected(ask)
+      == (old @is_expected(ask)
+        and not (ask.job == job
+          and old @slots.get(job) == ask.slot
+          and ask.slot.start <= now
+          and needed.has(ask.home)))
   }
 
   if @slots.get(job) is some(slot) and slot.start <= now {
@@ -202,6 +217,12 @@ pub fn Diary.join(edit self, jobs: [JobId], target: JobId, kept: Slot?, needed: 
         == ((not jobs.has(ask.job) and old @has(ask, answer))
           or (ask.job == target and any job in jobs { (old self).has(Ask { ..ask, job }, answer) }))
     }
+  }
+
+  claim every ask: Ask {
+    @is_expected(ask)
+      == ((not jobs.has(ask.job) and old @is_expected(ask))
+        or (ask.job == target and any job in jobs { (old self).is_expected(Ask { ..ask, job }) }))
   }
 
   @slots.retain((id, _) => id != target and not jobs.has(id))
