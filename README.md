@@ -13,7 +13,7 @@ It's written in Stet, whose pages are experimental. It has only been tried in Ch
 It opens on a sample: Monday morning at Alder Court, with eight messages waiting.
 
 - **Reports.** Pick one, and the drawing traces it to the suggested cause. Each option shows the urgency, deadline and access that it would lead to, or says that its job stays finished. Any other report that it takes in is ticked to begin with, and its line says if it's on hold, and why. Take one, choose a job yourself, or put the report on hold. **Log a message** adds a report, and guesses the apartment and the problem from its words. Once anything in that form or in **Correct** has been changed, even if it's changed back, Escape leaves it open and it says to save or cancel. **The page doesn't judge danger from a message's words, and the clerk has to.** A burst pipe is only a Leaking pipe to it, and a smell of gas is Not clear yet.
-- **Jobs.** Book, move or cancel an open job's visit, and see its standing. Finish a job, reopen it, or take a report off it. A job goes with its last report, so the page asks first if it has a repair on record.
+- **Jobs.** Book, move or cancel an open job's visit, and see its standing. Finish a job, with the day and time of its repair if that was earlier. Reopen it, or take a report off it. A job goes with its last report, so the page asks first if it has a repair on record.
 - **Calls and access.** Who to call and what to say, and which apartments the crew has to enter. A booked job's line takes Agreed, Refused or No answer, and the access list changes or clears that. It can be printed.
 - **Building.** Each home's tenant, water stack, heating riser and circuit. Move 2B to Riser 1, and see the suggestions change.
 - **Visits.** The crew's sheet for one day. Printing it starts each visit on a new page.
@@ -66,7 +66,7 @@ The **⋯** menu sets up a building of your own beside the sample, and makes bac
 - Proved: a job is Ready just if its visit hasn't passed, and each home that it needs has an Agreed for that job and time, and no Refused. Not booked and Visit passed are said just where they're true, and Blocked names just the needed homes that refused. Only the clerk's mark makes an answer, and only a merge takes one to another job, for the same home and time. A change of name leaves that home no answer, and the old name doesn't bring any back. Undo and restoring a backup aren't covered.
 - Only tested: Waiting's two numbers, and that the job, its row and the crew's sheet show the standing.
 
-**A tenant who agreed to a visit that's off stays on the call list until told, or until that time has passed.** A visit is off for a home if it's moved or canceled, if its job goes or stops needing that home, or if the job is finished before its start. That line leads its call, and such calls lead the list. A change that's reversed before the home is told or answers again needs no call, and its answer stands.
+**A tenant who agreed to a visit that's off stays on the call list until told, or until that time has passed.** A visit is off for a home if it's moved or canceled, if its job goes or stops needing that home, or if the job is finished with a repair from before its start. That line leads its call, and such calls lead the list. A change that's reversed before the home is told or answers again needs no call, and its answer stands.
 - Proved: a home that agreed counts as expecting the crew, under any name and through any merge, until its line is marked Done, it refuses that time, the clerk takes its Agreed back, or the job is finished after that visit began while it needed the home. It has the line just while that time hasn't passed and the job isn't booked for it or doesn't need the home. Booking, moving, canceling and taking a report off alter no answer. Undo and restoring a backup aren't covered.
 - Only tested: that the line and its call come first, its wording and job number, and that taking an Agreed back leaves no line.
 
@@ -87,6 +87,8 @@ The **⋯** menu sets up a building of your own beside the sample, and makes bac
 - Only tested: that the page saves the name that's typed, and Undo.
 - Not ruled out: a desk or a backup from before this rule doesn't say whose word an agreement was, so its agreements stand until the name next changes.
 
+**A repair that's given a time is on record with exactly that time, which is never in the future.** With no day and no time, it's dated when it's marked finished. A time is refused if it's still to come, is before the job's first report came in, or isn't after the job's own last failed repair. So is a day with no time, or a time with no day. The Finished list, Already repaired, Failed repair, the 30 days and the apology all go by the repair's time. Giving one doesn't set the sample's clock back.
+
 **A repair stays on record.**
 - Proved: each repair that a job has on record, with its note, is still on the job of each of its reports after any change, including a merge. That leaves out a report that's taken off, and so a job that loses its last one. Undo and restoring a backup aren't covered.
 - Only tested: that the page shows them, and asks before a job's last report takes them with it.
@@ -101,7 +103,10 @@ The drawing, the guesses from a message, saving and undo are only tested. Saved 
 ## What it decides where the brief is silent
 
 - A report is due 4 hours, 24 hours or 7 days after it came in, by its urgency. A hold doesn't stop that clock, and nor does a failed repair, so a reopened job may be overdue at once.
-- A repair is dated when it's marked finished. So if Friday's repair is marked on Monday, Saturday's "it's dead again" reads as Already repaired.
+- Whether a job was finished before its visit began goes by the repair's time too. So if Friday's repair is marked during Monday's visit, the homes that are waiting in hear that the crew won't be coming.
+- A repair may be dated before some of its job's reports, so long as it isn't before the first. Those reports stay on the finished job, and their tenants get the usual check.
+- A repair may be dated in the minute that its first report came in, since the page shows no seconds.
+- A time that the clocks skipped, when they went forward, is refused for a repair, since it couldn't be kept exactly.
 - A connected complaint within 30 days of a repair suggests that the repair failed.
 - A correction ends a hold.
 - Undoing a logged message removes it.
