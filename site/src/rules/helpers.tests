@@ -3,6 +3,7 @@ import random { Rng }
 import ./building { Address, Building, Door, Floor, Home, Part, Service }
 import ./by_hand
 import ./choice { LeftOut }
+import ./dating
 import ./desk { Desk, JobId, Plan, ReportId }
 import ./office { Change, Office }
 import ./report { Report, Symptom, Urgency }
@@ -81,7 +82,10 @@ pub fn any_change(edit rng: Rng, office: Office, hours: Int) -> Change? {
     }
     11 | 12 => {
       job = try one_of(edit rng, jobs)
-      if job.job.repair is none { :finish(job.id, "") } else { :reopen(job.id) }
+      if job.job.repair is not none { return :reopen(job.id) }
+      earlier = hour(hours - rng.below(8))
+      is_allowed = dating.objection(desk, job.id, earlier, hour(hours)) is none
+      :finish(job.id, "", if is_allowed and rng.below(3) > 0 { earlier } else { none })
     }
     13 => {
       home = any_report(edit rng, hours).home

@@ -4,6 +4,7 @@ import time
 import ./access { Terms, Visit }
 import ./building { Address, Building, Home, Service }
 import ./calls { Contacts, Point }
+import ./dating
 import ./desk { Desk, Entry, Hold, JobId, Place, Plan, Repair, ReportId, Stale, is_reopened }
 import ./diary { Answer, Ask, Diary, Slot }
 import ./report { Report }
@@ -36,7 +37,7 @@ pub type Change =
   | hold(ReportId, Hold)
   | return_to_inbox(ReportId)
   | join(Plan)
-  | finish(JobId, note: Text)
+  | finish(JobId, note: Text, given_time: Moment?)
   | reopen(JobId)
   | cover(Point)
   | set_access(Visit, is_agreed: Bool)
@@ -94,21 +95,29 @@ pub fn Office.apply(edit self, change: Change, real_time: Moment) {
     }
   }
 
-  // A job is only closed by finishing it, at the time on the desk's clock.
+  // A job is only closed by finishing it.
   claim every id in 0..old @desk.jobs.size {
     if old @desk.is_open(id) and not @desk.is_open(id) {
-      change is :finish(finished, _) and finished == id
+      change is :finish(finished, _, _) and finished == id
     }
   }
 
+  // Its repair has exactly the time that was given, or else the time on the desk's clock.
   claim if succeeds {
     match change {
-      :finish(id, note) => @desk.jobs[id].repair
-        == Repair { at: old @practice_time else real_time, note }
+      :finish(id, note, given_time) => @desk.jobs[id].repair
+        == Repair { at: given_time else clock, note }
       :reopen(id) => is_reopened(old @desk.jobs[id], @desk.jobs[id])
       :join(_) => true
       else => @desk.jobs == old @desk.jobs
     }
+  }
+
+  // No repair is dated in the future, and dating one doesn't set the sample's clock back.
+  claim if succeeds and change is :finish(id, _, _) {
+    @desk.jobs[id].repair is some(repair)
+      and repair.at <= clock
+      and (not @is_practice() or @practice_time == clock + 1m)
   }
 
   // Only the clerk marks a tenant as told, or access as agreed. What a report's tenant was told is
@@ -230,9 +239,13 @@ pub fn Office.apply(edit self, change: Change, real_time: Moment) {
       job = @desk.join(plan)
       @contacts.diary.join(plan.jobs, job, kept, access.homes_needed(@building, @desk, job))
     }
-    :finish(id, note) => {
+    :finish(id, note, given_time) => {
+      if given_time is some(at) and dating.objection(@desk, id, at, now) is not none {
+        fail Stale {}
+      }
+
       needed = access.homes_needed(@building, @desk, id)
-      @desk.finish(id, Repair { at: now, note })
+      @desk.finish(id, Repair { at: given_time else now, note })
       @contacts.diary.finish(id, needed, now)
     }
     :reopen(id) => {
@@ -290,7 +303,8 @@ spec fn fits(office: Office, change: Change, now: Moment) -> Bool {
     :hold(id, _) => desk.is_waiting(id)
     :return_to_inbox(id) => id < desk.entries.size
     :join(plan) => desk.accepts(plan) and building.has_part(plan.part)
-    :finish(id, _) => desk.is_open(id)
+    :finish(id, _, none) => desk.is_open(id)
+    :finish(id, _, some(at)) => desk.is_open(id) and dating.is_possible(desk, id, at, now)
     :reopen(id) => id < desk.jobs.size and not desk.is_open(id)
     :book(id, slot) =>
       desk.is_open(id) and desk.entries.any(it => it.place == :job(id)) and slot.end > now
@@ -316,7 +330,7 @@ spec fn place_after(desk: Desk, change: Change, id: ReportId, entry: Entry) -> P
 spec fn slot_after(office: Office, change: Change, now: Moment, id: JobId) -> Slot? {
   match change {
     :book(named, slot) if named == id => slot
-    :cancel_visit(named) | :finish(named, _) | :reopen(named) if named == id => none
+    :cancel_visit(named) | :finish(named, _, _) | :reopen(named) if named == id => none
     :join(plan) if id == (plan.jobs.first() else office.desk.jobs.size) =>
       office.contacts.diary.merger(office.desk, plan, now).kept
     :join(plan) if plan.jobs.has(id) => none
@@ -329,7 +343,7 @@ spec fn stands_after(office: Office, change: Change, ask: Ask, answer: Answer) -
   match change {
     :join(plan) if plan.jobs.has(ask.job) => plan.jobs.first() == ask.job
       and any job in plan.jobs { diary.has(Ask { ..ask, job }, answer) }
-    :finish(id, _) | :reopen(id) if id == ask.job => false
+    :finish(id, _, _) | :reopen(id) if id == ask.job => false
     :cover(:ask_access(visit)) | :set_access(visit, true) if visit.ask(ask.slot) == ask => false
     :set_home(address, home) if address == ask.home =>
       office.building.homes.get(address)?.tenant == home.tenant and diary.has(ask, answer)
@@ -345,7 +359,7 @@ spec fn is_expected_after(office: Office, change: Change, now: Moment, ask: Ask)
   match change {
     :answer(named, some(:agreed)) | :cover(:ask_time(named, _)) if named == ask => true
     :answer(named, some(:refused)) | :cover(:call_off(named)) if named == ask => false
-    :finish(id, _) if id == ask.job and has_had_visit => false
+    :finish(id, _, _) if id == ask.job and has_had_visit => false
     :join(plan) if plan.jobs.has(ask.job) => plan.jobs.first() == ask.job
       and any job in plan.jobs { diary.is_expected(Ask { ..ask, job }) }
     else => diary.is_expected(ask)

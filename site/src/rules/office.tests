@@ -13,6 +13,29 @@ test "the practice clock takes a minute for a change, and skips to nine the next
   expect office.practice_time == hour(33)
 }
 
+test "a repair keeps the time that it's given, and one that's refused changes nothing" {
+  var office = Office {
+    building: block(),
+    desk: desk_with([complaint("1A", :leak, hours: 2)]),
+    practice_time: hour(9),
+  }
+
+  join(edit office.desk, [0], :inside(at("1A")))
+  before = copy office
+  for refused in [hour(1), hour(10)] {
+    expect office.apply(:finish(0, "New trap.", refused), hour(500)) fails Stale {}
+    expect office == before
+  }
+
+  office.apply(:finish(0, "New trap.", hour(5)), hour(500))
+  expect office.practice_time == hour(9) + 1m
+  office.apply(:reopen(0), hour(500))
+  expect office.apply(:finish(0, "", hour(5)), hour(500)) fails Stale {}
+  office.apply(:finish(0, "", none), hour(500))
+  expect office.desk.jobs[0].repairs()
+    == [Repair { at: hour(5), note: "New trap." }, Repair { at: hour(9) + 2m }]
+}
+
 test "a report that's held a second time is called about again" {
   var office = Office { building: block() }
   office.apply(:receive(complaint("1A", :unclear)), hour(0))

@@ -140,7 +140,7 @@ view FinishForm(id: JobId) {
   fn finish() {
     // The job stays on the screen, though it moves down the list.
     screen.show_job(id)
-    if state.apply(:finish(id, @note.trim())) {
+    if state.apply(:finish(id, @note.trim(), none)) {
       toasts.show(
         "Job {job_number(id)} is finished. Its tenants are on the call list.",
         kind: :success,
