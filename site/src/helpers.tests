@@ -75,6 +75,13 @@ pub fn book(tab: BrowserTab, job: Int, day: Int, start: Str, end: Str) {
   tab.click(css("#booking button:first-child"))
 }
 
+// Finishes the job that's showing. Either field may be left blank.
+pub fn finish_at(tab: BrowserTab, day: Str, clock: Str) {
+  tab.type("Repaired on", day)
+  tab.type("Repaired at", clock)
+  tab.click("Mark finished")
+}
+
 pub fn visit_shown(tab: BrowserTab) -> List<Text> { tab.texts(css("#booking .visit-time")) }
 
 pub fn to_say(tab: BrowserTab, home: Str) -> List<Text> {

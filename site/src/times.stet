@@ -18,6 +18,12 @@ pub fn moment_at(day: time.Date?, minute: time.TimeOfDay?) -> Moment? {
   locale.moment_at(try day, try minute, zone: state.time_zone)
 }
 
+// This is none for a time that the clocks skipped, which moment_at would move forward.
+pub fn exact_moment_at(day: time.Date?, minute: time.TimeOfDay?) -> Moment? {
+  at = try moment_at(day, minute)
+  if day_of(at) == day and minute_of(at) == minute { at } else { none }
+}
+
 fn clock(at: Moment) -> Text { locale.moment_time(at, zone: state.time_zone) }
 
 // Such as "today 6:50 AM" or "Thu Jan 14, 4:20 PM". The year is given unless it's this one.

@@ -10,5 +10,7 @@
   background: var(--paper);
 }
 
-.finish label { flex: 1 1 10rem }
+.finish label { flex: 1 1 8.5rem }
+.finish label:first-child, .finish small, .finish .alert { flex-basis: 100% }
+.finish small { margin: 0 }
 .finish button { align-self: end; margin: 0 }

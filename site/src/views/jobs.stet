@@ -1,8 +1,10 @@
 // The open and finished jobs, and the one that's being read.
 import icons { Icon }
+import time
 import widgets/dialog
 import widgets/toasts
 import ../rules/access
+import ../rules/dating { Objection }
 import ../rules/desk { JobId, ReportId }
 import ../rules/summary { Summary }
 import ../rules/wording { job_number }
@@ -136,11 +138,35 @@ view JobReport(id: ReportId, job: Summary) {
 
 view FinishForm(id: JobId) {
   var note = ""
+  var day: time.Date? = none
+  var clock: time.TimeOfDay? = none
+  var problem: Text? = none
 
-  fn finish() {
+  fn refuse(reason: Str) { @problem = reason }
+
+  fn submit() {
+    if @day is none and @clock is none { return finish(none) }
+    if @day is none {
+      return refuse("Give the day of the repair too, or leave both blank.")
+    }
+
+    if @clock is none {
+      return refuse("Give the time of the repair too, or leave both blank.")
+    }
+
+    at = times.exact_moment_at(@day, @clock)
+      else return refuse("There was no such time that day, since the clocks went forward.")
+    if dating.objection(state.desk, id, at, state.exact_time()) is some(objection) {
+      return refuse(explain(objection))
+    }
+
+    finish(at)
+  }
+
+  fn finish(given_time: Moment?) {
     // The job stays on the screen, though it moves down the list.
     screen.show_job(id)
-    if state.apply(:finish(id, @note.trim(), none)) {
+    if state.apply(:finish(id, @note.trim(), given_time)) {
       toasts.show(
         "Job {job_number(id)} is finished. Its tenants are on the call list.",
         kind: :success,
@@ -149,10 +175,24 @@ view FinishForm(id: JobId) {
     }
   }
 
-  <form class="finish" on.submit={finish()}>
+  <form class="finish" on.input={@problem = none} on.submit={submit()}>
     <label>"What was done" <input placeholder="Optional" value={edit @note}/></label>
+    <label>"Repaired on" <input type="date" value={edit @day}/></label>
+    <label>"Repaired at" <input type="time" value={edit @clock}/></label>
+    <small class="muted">"Leave both blank if it was done just now."</small>
+    if @problem is some(text) { <p class="alert danger" role="alert">{text}</p> }
     <button class="primary"><Icon name={icons.check}/>"Mark finished"</button>
   </form>
+}
+
+fn explain(objection: Objection) -> Text {
+  match objection {
+    :still_to_come => "That time is still to come."
+    :before_first_report(received) =>
+      "That's before the job's first report, which came in {times.label(received)}."
+    :not_after_failure(failed_at) =>
+      "It has to be after the repair of {times.label(failed_at)}, which didn't hold."
+  }
 }
 
 fn reopen(id: JobId) {
