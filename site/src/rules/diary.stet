@@ -133,8 +133,9 @@ pub fn Diary.withdraw(edit self, is_meant: fn(Ask) -> Bool) {
 
 pub fn Diary.forget(edit self, ask: Ask) { @replies.retain(it => it.ask != ask) }
 
-// If the job's visit had begun, the crew has been to the homes that it needed.
-pub fn Diary.finish(edit self, job: JobId, needed: [Address], now: Moment) {
+// If the job's visit had begun by the time of its repair, the crew has been to the homes that it
+// needed.
+pub fn Diary.finish(edit self, job: JobId, needed: [Address], repaired_at: Moment) {
   claim every ask: Ask {
     every answer: Answer {
       @has(ask, answer) == (ask.job != job and old @has(ask, answer))
@@ -146,11 +147,11 @@ pub fn Diary.finish(edit self, job: JobId, needed: [Address], now: Moment) {
       == (old @is_expected(ask)
         and not (ask.job == job
           and old @slots.get(job) == ask.slot
-          and ask.slot.start <= now
+          and ask.slot.start <= repaired_at
           and needed.has(ask.home)))
   }
 
-  if @slots.get(job) is some(slot) and slot.start <= now {
+  if @slots.get(job) is some(slot) and slot.start <= repaired_at {
     @replies.retain(it => it.ask.job != job or it.ask.slot != slot or not needed.has(it.ask.home))
   }
 

@@ -245,8 +245,9 @@ pub fn Office.apply(edit self, change: Change, real_time: Moment) {
       }
 
       needed = access.homes_needed(@building, @desk, id)
-      @desk.finish(id, Repair { at: given_time else now, note })
-      @contacts.diary.finish(id, needed, now)
+      repaired_at = given_time else now
+      @desk.finish(id, Repair { at: repaired_at, note })
+      @contacts.diary.finish(id, needed, repaired_at)
     }
     :reopen(id) => {
       @desk.reopen(id)
@@ -353,13 +354,13 @@ spec fn stands_after(office: Office, change: Change, ask: Ask, answer: Answer) -
 
 spec fn is_expected_after(office: Office, change: Change, now: Moment, ask: Ask) -> Bool {
   diary = office.contacts.diary
-  has_had_visit = diary.slots.get(ask.job) == ask.slot
-    and ask.slot.start <= now
+  is_on = diary.slots.get(ask.job) == ask.slot
     and access.is_needed(office.building, office.desk, ask.job, ask.home)
   match change {
     :answer(named, some(:agreed)) | :cover(:ask_time(named, _)) if named == ask => true
     :answer(named, some(:refused)) | :cover(:call_off(named)) if named == ask => false
-    :finish(id, _, _) if id == ask.job and has_had_visit => false
+    :finish(id, _, given_time)
+      if id == ask.job and is_on and ask.slot.start <= (given_time else now) => false
     :join(plan) if plan.jobs.has(ask.job) => plan.jobs.first() == ask.job
       and any job in plan.jobs { diary.is_expected(Ask { ..ask, job }) }
     else => diary.is_expected(ask)

@@ -51,8 +51,8 @@ fn Model.follow(edit self, office: Office, change: Change, now: Moment) {
     }
     :set_home(address, home) if office.building.homes.get(address)?.tenant != home.tenant =>
       @ask_again(it => it.home == address)
-    :finish(job, _, _) => {
-      if @booked.swap_remove(job) is some(slot) and slot.start <= now {
+    :finish(job, _, given_time) => {
+      if @booked.swap_remove(job) is some(slot) and slot.start <= (given_time else now) {
         for home in needed(office, job) { _ = @waiting_in.swap_remove(Ask { home, job, slot }) }
       }
 

@@ -1,13 +1,14 @@
 // Telling the homes that agreed to a visit that the crew won't be coming.
 import test_tabs { css, open_tab }
 import ../helpers {
-  accept, book, book_105, choose, go_to_calls, go_to_reports, make_calls, mark, open_job, rename,
-  standing_of, to_call, to_say, visit_shown,
+  accept, book, book_105, choose, finish_at, go_to_calls, go_to_reports, make_calls, mark, open_job,
+  rename, standing_of, to_call, to_say, visit_shown,
 }
 
 with test_tabs
 
 const off_105 = "Say that the crew won't be coming for job 105, today 1:00 PM to 3:00 PM."
+const check_104 = "Job 104 is finished. Check that the trouble (no heat) has gone."
 
 test "a move is called off, and moving back restores the answer unless the home has been told" {
   set_time_limit(120s)
@@ -70,7 +71,7 @@ test "a visit that had begun isn't called off when its job is finished, but is i
   open_job(tab, 104)
   tab.click("Mark finished")
   expect to_call(tab) == "4A"
-  expect to_say(tab, "4A") == ["Job 104 is finished. Check that the trouble (no heat) has gone."]
+  expect to_say(tab, "4A") == [check_104]
   open_job(tab, 104)
   tab.click("It didn't hold: reopen")
   expect standing_of(tab, 104) == "Not booked"
@@ -82,6 +83,34 @@ test "a visit that had begun isn't called off when its job is finished, but is i
   expect tab.texts(css("#open-jobs .tile")) == ["102", "103"] and to_call(tab) == "4A"
   expect to_say(tab, "4A")
     == ["Say that the crew won't be coming for job 104, today 9:00 AM to 10:00 AM."]
+}
+
+test "a repair that's marked after its visit has passed needs only the usual check" {
+  tab = open_tab("/")
+  book(tab, 104, 11, "10:00", "11:00")
+  mark(tab, "4A", "Agreed")
+  choose(tab, "Skip to tomorrow morning")
+  open_job(tab, 104)
+  finish_at(tab, "2027-01-11", "10:40")
+  expect tab.is_visible("Repaired yesterday 10:40 AM.") and to_call(tab) == "4A"
+  expect to_say(tab, "4A") == [check_104]
+}
+
+test "a visit that's under way is called off if the repair was done before it began" {
+  set_time_limit(120s)
+  tab = open_tab("/")
+  book(tab, 104, 11, "08:00", "12:00")
+  mark(tab, "4A", "Agreed")
+  off = "Say that the crew won't be coming for job 104, today 8:00 AM to 12:00 PM."
+  open_job(tab, 104)
+  finish_at(tab, "2027-01-11", "08:00")
+  expect to_call(tab) == "4A" and to_say(tab, "4A") == [check_104]
+  tab.click("Undo")
+  open_job(tab, 104)
+  finish_at(tab, "2027-01-11", "07:59")
+  expect to_call(tab) == "4A" and to_say(tab, "4A") == [off, check_104]
+  choose(tab, "Skip to tomorrow morning")
+  expect to_say(tab, "4A") == [check_104]
 }
 
 test "a call about a visit that's off comes before those about more urgent jobs" {
