@@ -26,6 +26,13 @@ pub fn of(desk: Desk) -> Board {
   claim every job in result.open_jobs { describes(desk, job) and desk.is_open(job.id) }
   claim every job in result.finished_jobs { describes(desk, job) and not desk.is_open(job.id) }
 
+  // The latest repair comes first, to the millisecond, whenever it was marked.
+  claim every at in 1..result.finished_jobs.size {
+    result.finished_jobs[at - 1].job.repair is some(above)
+      and result.finished_jobs[at].job.repair is some(below)
+      and above.at.ms() >= below.at.ms()
+  }
+
   (unsettled, on_hold) = split_waiting(desk)
   (open_jobs, finished_jobs) = split_jobs(desk)
   Board { unsettled, on_hold, open_jobs, finished_jobs }
@@ -66,7 +73,7 @@ fn split_waiting(desk: Desk) -> (List<ReportId>, List<ReportId>) {
   )
 }
 
-// The job that was finished last comes first.
+// The job that was repaired last comes first.
 fn split_jobs(desk: Desk) -> (List<Summary>, List<Summary>) {
   claim every id, entry in desk.entries {
     result.0.count(job => job.reports.has(id)) + result.1.count(job => job.reports.has(id))
