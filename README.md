@@ -67,7 +67,7 @@ The **⋯** menu sets up a building of your own beside the sample, and makes bac
 - Only tested: Waiting's two numbers, and that the job, its row and the crew's sheet show the standing.
 
 **A tenant who agreed to a visit that's off stays on the call list until told, or until that time has passed.** A visit is off for a home if it's moved or canceled, if its job goes or stops needing that home, or if the job is finished with a repair from before its start. That line leads its call, and such calls lead the list. A change that's reversed before the home is told or answers again needs no call, and its answer stands.
-- Proved: a home that agreed counts as expecting the crew, under any name and through any merge, until its line is marked Done, it refuses that time, the clerk takes its Agreed back, or the job is finished after that visit began while it needed the home. It has the line just while that time hasn't passed and the job isn't booked for it or doesn't need the home. Booking, moving, canceling and taking a report off alter no answer. Undo and restoring a backup aren't covered.
+- Proved: a home that agreed counts as expecting the crew, under any name and through any merge, until its line is marked Done, it refuses that time, the clerk takes its Agreed back, or the job is finished while it needed the home, with a repair from that visit's start or later. It has the line just while that time hasn't passed and the job isn't booked for it or doesn't need the home. Booking, moving, canceling and taking a report off alter no answer. Undo and restoring a backup aren't covered.
 - Only tested: that the line and its call come first, its wording and job number, and that taking an Agreed back leaves no line.
 
 **A job keeps its visit when a report joins it, and a reopened job has none.** Jobs that merge keep the earliest visit that hasn't passed, by start and then end, with the answers for that time. The rest are canceled.
@@ -88,6 +88,9 @@ The **⋯** menu sets up a building of your own beside the sample, and makes bac
 - Not ruled out: a desk or a backup from before this rule doesn't say whose word an agreement was, so its agreements stand until the name next changes.
 
 **A repair that's given a time is on record with exactly that time, which is never in the future.** With no day and no time, it's dated when it's marked finished. A time is refused if it's still to come, is before the job's first report came in, or isn't after the job's own last failed repair. So is a day with no time, or a time with no day. The Finished list, Already repaired, Failed repair, the 30 days and the apology all go by the repair's time. Giving one doesn't set the sample's clock back.
+- Proved: finishing a job records just the time that's passed in, or else the desk's clock, and never a later time than that clock. An open job's time is accepted just if none of those three reasons applies, counting the whole minute of the first report, and a refusal changes nothing. The sample's clock then moves on a minute. The Finished list has the latest repair first. The claims about suggestions and apologies are about the time on record. Undo and restoring a backup aren't covered.
+- Only tested: that the form turns the day and time into that moment in the desk's time zone, refuses one without the other, gives the right reason and keeps what's typed. So is that the job and its row show the time.
+- Not ruled out: a repair may be dated before some of its job's reports, so long as it isn't before the first. Those reports stay on the finished job, however urgent, and their tenants get the usual check. Nothing suggests that the repair failed unless one is taken off.
 
 **A repair stays on record.**
 - Proved: each repair that a job has on record, with its note, is still on the job of each of its reports after any change, including a merge. That leaves out a report that's taken off, and so a job that loses its last one. Undo and restoring a backup aren't covered.
@@ -104,9 +107,8 @@ The drawing, the guesses from a message, saving and undo are only tested. Saved 
 
 - A report is due 4 hours, 24 hours or 7 days after it came in, by its urgency. A hold doesn't stop that clock, and nor does a failed repair, so a reopened job may be overdue at once.
 - Whether a job was finished before its visit began goes by the repair's time too. So if Friday's repair is marked during Monday's visit, the homes that are waiting in hear that the crew won't be coming.
-- A repair may be dated before some of its job's reports, so long as it isn't before the first. Those reports stay on the finished job, and their tenants get the usual check.
-- A repair may be dated in the minute that its first report came in, since the page shows no seconds.
-- A time that the clocks skipped, when they went forward, is refused for a repair, since it couldn't be kept exactly.
+- A repair may be dated in the minute that its first report came in, since the page shows no seconds. It's recorded at the start of that minute, so a report that was logged some seconds into it counts as coming after the repair.
+- A time that the clocks skipped, when they went forward, is refused for a repair, since it couldn't be kept exactly. One that they repeated is taken the first time.
 - A connected complaint within 30 days of a repair suggests that the repair failed.
 - A correction ends a hold.
 - Undoing a logged message removes it.
@@ -125,14 +127,15 @@ The drawing, the guesses from a message, saving and undo are only tested. Saved 
 
 ## Limits
 
+- A repair's time can't be changed afterwards, except by Undo.
 - A visit starts and ends on one day. The page doesn't know how many crews there are, so visits may overlap.
 - The guesses from a message are the clerk's to check, the apartment included. "No heat, and I can smell gas" is filled in as Urgent, and "since 3a.m." is taken for apartment 3A.
 - A backup's times aren't checked, so a repair that's dated next year makes each connected complaint Already repaired. A desk that was already restored from a bad backup still opens.
-- A reload drops unsaved words, and leaving a job drops its unsent note and any time that hasn't been booked. A tenant's name or number is only saved on leaving its field.
+- A reload drops unsaved words, and leaving a job drops its unsent note, its repair's time and any time that hasn't been booked. A tenant's name or number is only saved on leaving its field.
 - A browser that's killed can lose a minute of saves, and two tabs that save in the same instant can lose one.
 
 ## The code
 
-site/src/rules/ has the rules and their claims, with no vars or views. Start with trace.stet, desk.stet and suggest.stet, whose claims are spelled out in suggest_spec.stet. diary.stet has the visits and their answers, and standing.stet a job's standing. Every change goes through `Office.apply`, in office.stet. state.stet has what's saved, screen.stet has what's being looked at, and views/ has the screens. In the code, the time of the crew's visit is a `Slot`, and a `Visit` is one home on the access list.
+site/src/rules/ has the rules and their claims, with no vars or views. Start with trace.stet, desk.stet and suggest.stet, whose claims are spelled out in suggest_spec.stet. diary.stet has the visits and their answers, standing.stet a job's standing, and dating.stet the times that a repair may be given. Every change goes through `Office.apply`, in office.stet. state.stet has what's saved, screen.stet has what's being looked at, and views/ has the screens. In the code, the time of the crew's visit is a `Slot`, and a `Visit` is one home on the access list.
 
 It uses Stet's look, icons, tabs, menus, dialogs, toasts, tooltips, shortcuts, uploads, undo, data table and zoomable frame. It leaves out extra/panes, since the three columns have to restack on a phone, and the combobox, since a plain select of apartments can already be typed into. It leaves out extra/tree_view because the drawing shows the same tree in the building's own shape.
