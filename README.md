@@ -22,31 +22,38 @@ The **⋯** menu sets up a building of your own beside the sample, and makes bac
 
 ## The rules that it keeps
 
+Several rules share these gaps:
+- **A repair that's given an earlier time also closes the later reports on its job, even an Emergency.** The page doesn't warn of that. They get no crew, only the usual check by phone. Only waiting reports get suggestions, so nothing says that the repair failed unless the clerk takes one off.
+- The proofs cover the clerk's changes to a desk. They don't cover Undo, restoring a backup or replacing a building, which swap the whole desk.
+- The drawing, the guesses from a message, saving and Undo are only tested.
+- A proof says that an answer is right if there is one, and not that the page can't crash.
+
 **Every report is on exactly one job, or is visibly waiting.**
-- Proved: each report is in just one row of the page's four lists (to settle, on hold, open jobs and finished jobs), under the right heading. No change loses a report, only a correction alters one, a correction is refused unless the report is still the one that it was made from, and a report only moves if the change names it or the job that it's on. A job is only finished when the clerk finishes it. A change that fits the desk is accepted, and any other changes nothing. Undo, restoring a backup and replacing a building swap the whole desk, and aren't covered.
+- Proved: each report is in just one row of the page's four lists (to settle, on hold, open jobs and finished jobs), under the right heading. No change loses a report, and one only moves if the change is to it or its job. Only a correction alters a report, and that's refused if the report has changed meanwhile. A job is only finished when the clerk finishes it. A valid change is accepted, and a refused one leaves everything as it was.
 - Only tested: that the page draws those lists in full, and that each button asks for the change that it names. So is the form: that a correction is made from the report as the form found it, apart from its urgency, that a message is only saved in a building of the name that it was begun in, that a refused save keeps its words, and that Escape only closes it while it's untouched.
 
 **Joining reports never lowers their urgency or postpones the earliest deadline.**
-- Proved: a report is due 4 hours, 24 hours or 7 days after it came in, and a job has the highest urgency and the earliest deadline of its reports. After any change, including a merge of jobs, no report is handled less urgently or with a later deadline than before. The exceptions are a report that's corrected, and those of a job that a report is taken off. Even then, each gets at least its own urgency and deadline. A report that came in after a job's repair can't be joined to that job without reopening it. An option's outcome has the urgency, deadline and access that taking it leads to, and has no urgency or deadline if its job would stay finished.
-- Not ruled out: the clerk can put a report that came in before a repair on that finished job, which closes it with no visit, however urgent it was. For an Emergency, that's never the first option.
+- Proved: a report is due 4 hours, 24 hours or 7 days after it came in, and a job has the highest urgency and the earliest deadline of its reports. No change, even a merge of jobs, gives a report a lower urgency or a later deadline, except correcting it or taking a report off its job. Even then, it gets at least its own urgency and deadline. Adding a report to a finished job reopens that job if the report came in after the repair. The urgency, deadline and access worked out for an option are those that taking it leads to, and there are none if its job would stay finished.
+- Not ruled out: urgency and deadline count for nothing on a finished job. The clerk can add a report that came in before the repair, which closes it with no visit, however urgent it was. That may be the first option, unless it's an Emergency.
 - Only tested: how the page shows those figures.
 
 **A shared cause is suggested only where the building model connects the homes.**
 - Proved: the model connects a suggestion's cause to each report that it would put on a job. For a shared fault, that includes the reports of the jobs that it takes in, and at least two homes are involved. All of that still holds when the clerk unticks some of them, and just what's unticked is left out. Two homes are only linked by a line or a source that serves both, by one being directly above the other, or by the roof. For a wet ceiling, the line is that of the home overhead.
 - Only tested: the table of which fault each problem points to and how far it's traced, which the proofs take as given. So are the titles and reasons, and that the page passes in what's ticked and carries out what's left.
 
-**A suggestion that should be made is made.** Something else only gets a separate job, and Not clear yet gets nothing.
-- Proved: a job for the same fault on a connected part is offered, if it has a report and wasn't finished over 30 days before this one came in. Duplicate, Known fault, Already repaired and Failed repair are only said where they're true. If one part would also explain another home's waiting report, or the whole of an open job nearer home that another home is on, a shared fault takes all of those in, or else a job is offered whose part is connected to them all. For an Emergency, an Already repaired job doesn't count as that.
-- Proved of repeats, apart from those two problems: if the same home has the same problem on a job that's open, or was finished no more than 30 days before, that job is either suggested or named. It's only named if it's for another fault, or the model doesn't connect it.
-- Proved of the order: if an open job would explain the report, the first suggestion is such a job. A separate job isn't first if the fault could be shared through a home, a line or the roof. A new fault at a source only comes ahead of anything nearer if two of its homes are off every line, or the nearer one is an Emergency's Already repaired job.
-- Only tested: the rest of the order, that a source does lead when two homes are off every line, when a source's repair is Less likely to have failed, when a separate job is offered beside the others, that it takes in the tenant's repeat messages, that the page shows the jobs that are named and which reports are on hold, and that a picked option stays picked while it's offered.
+**A suggestion that should be made is made.** That leaves out two problems: "Something else" only gets a separate job, and "Not clear yet" gets nothing.
+- Proved of existing jobs: a waiting report is offered each job for the same fault on a connected part, unless it was finished over 30 days before the report came in. An open job is called Duplicate if it has the same problem from the same home, and otherwise Known fault. A finished job is only called Failed repair if the report came in after the repair, and only Already repaired if it didn't. Those go by the times alone, so Already repaired doesn't mean that the trouble has gone.
+- Proved of shared faults: if one part would explain both this report and another home's, a shared fault is offered that takes in all that the part explains. That counts waiting reports, and open jobs that blame something nearer home, if the part explains all of their reports. An existing job may be offered instead, if its part is connected to them all, but not an Already repaired job for an Emergency.
+- Proved of repeats: if the same home has the same problem on a job that's open, or was finished no more than 30 days before, that job is suggested. If it's for another fault, or the model doesn't connect it, it's pointed out instead.
+- Proved of the order: if an open job would explain the report, the first suggestion is such a job. A separate job isn't first if the fault could be shared through a home, a line or the roof. A new fault at the boiler, water main or switchboard only comes ahead of a nearer one if no single line serves all, or all but one, of its homes, or if the nearer one is an Emergency's Already repaired job.
+- Only tested: the rest of the order, that the boiler, main or switchboard does lead when its homes are that spread out, when a repair there is Less likely to have failed, when a separate job is offered beside the others, that it takes in the tenant's repeat messages, that the page shows the jobs that are pointed out and which reports are on hold, and that a picked option stays picked while it's offered.
 
 **If an Emergency report has any options, the first one sends a crew.** Its options are worked out as if its Already repaired jobs weren't there, and those are then listed last. The clerk may still take one.
 - Proved: taking the first option leaves the report on an open job, whatever is unticked, and the Already repaired jobs come after all the other options.
 - Only tested: that the others are just what they'd be without those jobs, that those jobs keep their order, that the first option is picked to begin with, and that the waiting list shows its label.
 
 **A report only becomes Routine, or less urgent than it was, because the clerk chose that urgency.** A new report gets its problem's usual urgency if that's Urgent or Emergency, and otherwise can't be saved until the clerk chooses one. A correction keeps the report's own urgency, or with another problem takes the higher of that and the problem's usual one. Whatever the clerk chooses in the form stays, even if it's lower.
-- Proved: the urgency that's worked out from a problem, the clerk's choice and the report being corrected follows all of that. Undo, restoring a backup and the sample's own reports aren't covered.
+- Proved: the urgency that's worked out from a problem, the clerk's choice and the report being corrected follows all of that. The sample's own reports aren't covered.
 - Only tested: that the form passes in the clerk's choice and the report as it is now, even if another tab has corrected it, and that it saves the answer or refuses to save without one.
 
 **An open job's access list has just the homes that it needs, once each, and a finished job has none.** Those are the home with its stack's valve or its riser's air vent, the home where the fault is likely to be, each home that has a report on it, and the home above each of its wet ceilings. That's so whatever the job's cause, and even if it was chosen by hand. A ceiling on the top floor adds no home, and a home with several reasons is given the first of those.
@@ -54,20 +61,21 @@ The **⋯** menu sets up a building of your own beside the sample, and makes bac
 - Only tested: that the page draws the lists.
 
 **A tenant is called until they've heard the latest, and each home that a job needs is asked until it has agreed,** unless it has refused the job's visit or that has passed.
-- Proved: each report that's on a job or on hold has a call to its own home, unless that news is marked as told. On a job with no visit, each home on the access list is asked, unless it has agreed to the job's present terms. So both happen again when a job's urgency or deadline differs from what was said, or it has been reopened. On a booked job the news is still given, but each home is asked for the visit's time instead, just until it agrees or refuses or the visit ends. Agreeing or refusing replaces all that it had said about that job. A home has at most one call, with nothing in it but what's owed. Only the clerk marks anything as told or agreed, and a call only covers what was said on it. A report counts as untold again when it's put on hold or corrected to another home. Undo and restoring a backup aren't covered.
+- Proved: each report that's on a job or on hold has a call to its own home, unless that news is marked as told. On a job with no visit, each home on the access list is asked, unless it has agreed to the job's present urgency and deadline. So both happen again when either of those differs from what was said, or the job has been reopened. On a booked job the news is still given, but each home is asked for the visit's time instead, until it agrees or refuses or the visit ends. Agreeing or refusing replaces all that it had said about that job. A home has at most one call, with nothing in it but what's owed. Only the clerk marks anything as told or agreed, and a call only covers what was said on it. A report counts as untold again when it's put on hold or corrected to another home.
+- Not ruled out: nobody is called about a visit that the crew missed. Its homes aren't asked again until the clerk moves or cancels it.
 - Only tested: the order of the calls, their wording, that a tenant who wrote twice hears once, the number and time of the tries, and that each button marks its own line.
 
 **An open job has at most one visit, and booking, moving or canceling it never changes a job's urgency or deadline.** A visit's end is after its start, and is still to come when it's booked. Outside the calls, it's marked After the deadline if it ends after its job's present deadline.
-- Proved: a booking is accepted just if the job is open, has a report, and the time's end is still to come. Booking, moving and canceling leave every job's urgency and deadline as they were. A job's visit is only changed by those, or by finishing, reopening or merging that job. The mark's test is that the end is later than the deadline.
+- Proved: a booking is accepted just if the job is open, has a report, and the time's end is still to come. Booking, moving and canceling leave every job's urgency and deadline as they were. A job's visit is only changed by those, or by finishing, reopening or merging that job. A visit counts as After the deadline just if it ends later than that.
 - Checked at run time: that a visit ends after it starts, also when it's read from saved data or a backup.
 - Only tested: the form, its reasons for refusing, and that each screen shows the mark.
 
 **A job is only Ready if every home that it needs has agreed to that very time, and its tenant's name hasn't changed since.** An open job is the first that applies of Not booked, Visit passed, Blocked, Waiting and Ready.
-- Proved: a job is Ready just if its visit hasn't passed, and each home that it needs has an Agreed for that job and time, and no Refused. Not booked and Visit passed are said just where they're true, and Blocked names just the needed homes that refused. Only the clerk's mark makes an answer, and only a merge takes one to another job, for the same home and time. A change of name leaves that home no answer, and the old name doesn't bring any back. Undo and restoring a backup aren't covered.
+- Proved: a job is Ready just if its visit hasn't passed, and each home that it needs has an Agreed for that job and time, and no Refused. Not booked and Visit passed are said just where they're true, and Blocked names just the needed homes that refused. Only the clerk's mark makes an answer, and only a merge takes one to another job, for the same home and time. A change of name leaves that home no answer, and the old name doesn't bring any back.
 - Only tested: Waiting's two numbers, and that the job, its row and the crew's sheet show the standing.
 
 **A tenant who agreed to a visit that's off stays on the call list until told, or until that time has passed.** A visit is off for a home if it's moved or canceled, if its job goes or stops needing that home, or if the job is finished with a repair from before its start. That line leads its call, and such calls lead the list. A change that's reversed before the home is told or answers again needs no call, and its answer stands.
-- Proved: a home that agreed counts as expecting the crew, under any name and through any merge, until its line is marked Done, it refuses that time, the clerk takes its Agreed back, or the job is finished while it needed the home, with a repair from that visit's start or later. It has the line just while that time hasn't passed and the job isn't booked for it or doesn't need the home. Booking, moving, canceling and taking a report off alter no answer. Undo and restoring a backup aren't covered.
+- Proved: a home has that line just when it's expecting a visit that's off and hasn't passed. A home that agreed goes on expecting the crew through any merge or change of name. It only stops when the line is marked Done, it refuses that time, the clerk takes its Agreed back, or it has had the visit. It has had the visit if that was still on for it when the job was finished, with a repair from the visit's start or later. Booking, moving, canceling and taking a report off alter no answer.
 - Only tested: that the line and its call come first, its wording and job number, and that taking an Agreed back leaves no line.
 
 **A job keeps its visit when a report joins it, and a reopened job has none.** Jobs that merge keep the earliest visit that hasn't passed, by start and then end, with the answers for that time. The rest are canceled.
@@ -83,17 +91,17 @@ The **⋯** menu sets up a building of your own beside the sample, and makes bac
 - Only tested: that the call's line follows that.
 
 **Access only counts as agreed if the home's tenant name hasn't changed since.** The page can't tell a new tenant from a spelling, so any change to the name, even from or to a blank, withdraws all of that home's agreements, and each open job that needs the home asks again. Typing the old name back doesn't restore them, though Undo does. What was marked as told stays told.
-- Proved: a change of name leaves that home no agreement, and only the clerk's mark makes one. It leaves other homes' agreements alone, and saving the same name, a phone or a line withdraws none. Undo and restoring a backup aren't covered, since they bring back the names along with the agreements.
+- Proved: a change of name leaves that home no agreement, and only the clerk's mark makes one. It leaves other homes' agreements alone, and saving the same name, a phone or a line withdraws none.
 - Only tested: that the page saves the name that's typed, and Undo.
 - Not ruled out: a desk or a backup from before this rule doesn't say whose word an agreement was, so its agreements stand until the name next changes.
 
 **A repair that's given a time is on record with exactly that time, which is never in the future.** With no day and no time, it's dated when it's marked finished. A time is refused if it's still to come, is before the job's first report came in, or isn't after the job's own last failed repair. So is a day with no time, or a time with no day. The Finished list, Already repaired, Failed repair, the 30 days and the apology all go by the repair's time. Giving one doesn't set the sample's clock back.
-- Proved: finishing a job records just the time that's passed in, or else the desk's clock, and never a later time than that clock. An open job's time is accepted just if none of those three reasons applies, counting the whole minute of the first report, and a refusal changes nothing. The sample's clock then moves on a minute. The Finished list has the latest repair first. The claims about suggestions and apologies are about the time on record. Undo and restoring a backup aren't covered.
-- Only tested: that the form turns the day and time into that moment in the desk's time zone, refuses one without the other, gives the right reason and keeps what's typed. So is that the job and its row show the time.
-- Not ruled out: a repair may be dated before some of its job's reports, so long as it isn't before the first. Those reports stay on the finished job, however urgent, and their tenants get the usual check. Nothing suggests that the repair failed unless one is taken off.
+- Proved: finishing a job records the time that's given, or else the time on the desk's clock, and never a later one than that clock. An open job can be given any time unless it's still to come, is before the minute of the first report, or isn't after the job's own last failed repair. A refusal changes nothing, and a repair moves the sample's clock on a minute. The Finished list has the latest repair first. Suggestions and apologies go by the time on record.
+- Only tested: that the typed day and time are read as the right moment in the desk's time zone, and that the job and its row show it. So is that the form refuses one without the other, gives the right reason and keeps what's typed.
+- Not ruled out: only the first report limits the time, so a repair can close reports that came in after it. See the top of this section.
 
 **A repair stays on record.**
-- Proved: each repair that a job has on record, with its note, is still on the job of each of its reports after any change, including a merge. That leaves out a report that's taken off, and so a job that loses its last one. Undo and restoring a backup aren't covered.
+- Proved: each repair that a job has on record, with its time and note, is still on the job of each of its reports after any change, including a merge. That leaves out a report that's taken off, and so a job that loses its last one.
 - Only tested: that the page shows them, and asks before a job's last report takes them with it.
 
 **A backup is only restored if it's whole.** Its building has just the homes of its grid, on lines that exist, each report is from one of those homes, and each job is on a part of that building. Otherwise nothing changes, and the page says what's wrong.
@@ -101,7 +109,7 @@ The **⋯** menu sets up a building of your own beside the sample, and makes bac
 - Only tested: that the page uses that check, that the sample is whole, and that a backup reads back as it was written.
 - Not checked: a backup's times, urgencies, visits and record of calls, except that a visit has to end after it starts. Nor is a desk that's already in the browser checked for being whole, so one that was restored before this check still opens. Its stray reports and homes have to be corrected before a job can be put on them, or its backup restored.
 
-The drawing, the guesses from a message, saving and undo are only tested. Saved data is checked as it's read, and is set aside if, say, it has a report on a job that doesn't exist. The page then says so, and Backups offers it as a download. A proof says nothing about a call that panics.
+Saved data is checked as it's read, and is set aside if, say, it has a report on a job that doesn't exist. The page then says so, and Backups offers it as a download.
 
 ## What it decides where the brief is silent
 
