@@ -238,3 +238,25 @@ test "a time that the clocks skipped is refused, and one that they repeated is k
   finish_at(tab, "2026-11-01", "01:30")
   expect repair_shown(tab) == ["Repaired Sun Nov 1, 2026, 1:30 AM."]
 }
+
+test "a report from its repair's own minute gets the apology, whatever its seconds" {
+  set_time_limit(120s)
+  tab = own_job("UTC", none)
+  finish_at(tab, "2027-03-01", "09:00")
+  expect repair_shown(tab) == ["Repaired today 9:00 AM."]
+  tab.click("It didn't hold: reopen")
+  expect to_call(tab) == "2C" and to_say(tab, "2C")[0].starts_with("Apologize")
+}
+
+test "a report from a repair's own minute is Already repaired, and the next minute's isn't" {
+  set_time_limit(120s)
+  tab = own_job("UTC", none)
+  tab.click("Mark finished")
+  wait(20s)
+  log_message(tab, "No power in 2C")
+  expect tab.texts(css(".option .kind")) == ["Separate fault", "Already repaired"]
+  tab.click("Undo")
+  wait(40s)
+  log_message(tab, "No power in 2C")
+  expect tab.texts(css(".option .kind")) == ["Failed repair"]
+}
