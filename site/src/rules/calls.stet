@@ -318,7 +318,7 @@ pub fn is_owed_apology(desk: Desk, home: Address, job: JobId) -> Bool {
   claim result == any entry in desk.entries {
     entry.place == :job(job)
       and entry.report.home == home
-      and any repair in desk.jobs[job].failed { entry.report.received <= repair.at }
+      and any repair in desk.jobs[job].failed { not entry.report.came_after(repair.at) }
   }
 
   latest = desk.jobs.get(job)?.failed.map(repair => repair.at).max() else return false
@@ -336,7 +336,7 @@ pub proof fn apologies_go_to_those_let_down(desk: Desk, plan: Plan, job: JobId, 
   spec was = desk.jobs[job]
   spec is_newcomer = every entry in desk.entries {
     entry.report.home != home or every repair: Repair {
-      if was.repair == repair or was.failed.has(repair) { entry.report.received > repair.at }
+      if was.repair == repair or was.failed.has(repair) { entry.report.came_after(repair.at) }
     }
   }
 
@@ -344,7 +344,7 @@ pub proof fn apologies_go_to_those_let_down(desk: Desk, plan: Plan, job: JobId, 
 
   claim if was.repair is some(repair) and after.is_open(job) {
     every entry in desk.entries {
-      if entry.place == :job(job) and entry.report.received <= repair.at {
+      if entry.place == :job(job) and not entry.report.came_after(repair.at) {
         is_owed_apology(after, entry.report.home, job)
       }
     }

@@ -89,6 +89,6 @@ pub proof fn an_emergency_is_offered_a_crew_first(
 
   // If it's a finished job, the report came in after the repair, and so reopens it.
   prove every job in plan.jobs {
-    if desk.jobs[job].repair is some(repair) { desk.entries[id].report.received > repair.at }
+    if desk.jobs[job].repair is some(repair) { desk.entries[id].report.came_after(repair.at) }
   }
 }

@@ -167,7 +167,7 @@ pub fn Desk.join(edit self, plan: Plan) -> ignorable JobId {
 
   // A complaint is never buried in a repair that was finished before it came in.
   claim if succeeds and @jobs[result].repair is some(repair) {
-    every id in plan.reports { @entries[id].report.received <= repair.at }
+    every id in plan.reports { not @entries[id].report.came_after(repair.at) }
   }
 
   // Work that was under way isn't closed by a join, and a repair is only undone by a later report.
@@ -180,7 +180,7 @@ pub fn Desk.join(edit self, plan: Plan) -> ignorable JobId {
   claim if succeeds { keeps_other_jobs(old self, self, result) }
   claim if succeeds and (old @jobs).get(result) is some(was) {
     if was.repair is some(repair)
-        and plan.reports.any(id => @entries[id].report.received > repair.at) {
+        and plan.reports.any(id => @entries[id].report.came_after(repair.at)) {
       is_reopened(was, @jobs[result])
     } else {
       @jobs[result].repair == was.repair and @jobs[result].failed == was.failed

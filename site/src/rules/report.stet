@@ -55,6 +55,14 @@ pub fn Report.due(self) -> Moment {
   @received + @urgency.allowed
 }
 
+// Whether it came in after a time, such as a repair's. The page shows no seconds, so they don't
+// count.
+pub fn Report.came_after(self, at: Moment) -> Bool {
+  claim result == (@received.micros().floor_div(60_000_000) > at.micros().floor_div(60_000_000))
+
+  @received.round_down(1m) > at
+}
+
 // The order of the cases, which is how urgencies are compared, agrees with the time that they
 // allow.
 claim every one: Urgency {

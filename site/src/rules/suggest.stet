@@ -147,7 +147,7 @@ fn bearing(building: Building, desk: Desk, id: ReportId, job_id: JobId) -> Kind?
   claim (result is none)
     == (not desk.entries.any(entry => entry.place == :job(job_id))
       or (desk.jobs[job_id].repair is some(repair)
-        and desk.entries[id].report.received > repair.at + 24h * 30))
+        and desk.entries[id].report.came_after(repair.at + 24h * 30)))
 
   (report, job) = (desk.entries[id].report, desk.jobs[job_id])
   earlier = summary.reports_on(desk, job_id).map(other => desk.entries[other].report)

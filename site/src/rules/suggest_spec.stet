@@ -76,7 +76,7 @@ pub spec fn is_behind(building: Building, desk: Desk, id: ReportId, job_id: JobI
   job.fault == report.symptom.fault
     and connects(building, job.part, report)
     and desk.entries.any(entry => entry.place == :job(job_id))
-    and not (job.repair is some(repair) and report.received > repair.at + 24h * 30)
+    and not (job.repair is some(repair) and report.came_after(repair.at + 24h * 30))
 }
 
 // The job has the same complaint from the same home, and wasn't finished over 30 days before this
@@ -87,7 +87,7 @@ pub spec fn is_repeat_on(desk: Desk, id: ReportId, job_id: JobId) -> Bool {
     entry => entry.place == :job(job_id)
       and entry.report.home == report.home
       and entry.report.symptom == report.symptom
-  ) and not (job.repair is some(repair) and report.received > repair.at + 24h * 30)
+  ) and not (job.repair is some(repair) and report.came_after(repair.at + 24h * 30))
 }
 
 pub spec fn offers_job(desk: Desk, id: ReportId, job: JobId, suggestion: Suggestion) -> Bool {
@@ -105,7 +105,7 @@ pub spec fn is_true_of(desk: Desk, id: ReportId, job_id: JobId, kind: Kind) -> B
       and entry.report.home == report.home
       and entry.report.symptom == report.symptom
   )
-  is_after_repair = job.repair is some(repair) and report.received > repair.at
+  is_after_repair = job.repair is some(repair) and report.came_after(repair.at)
   match kind {
     :duplicate => job.repair is none and is_repeat
     :known_fault => job.repair is none and not is_repeat
