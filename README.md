@@ -100,6 +100,9 @@ Several rules share these gaps:
 - Only tested: that the typed day and time are read as the right moment in the desk's time zone, and that the job and its row show it. So is that the form refuses one without the other, gives the right reason and keeps what's typed.
 - Not ruled out: only the first report limits the time, so a repair can close reports that came in after it. See the top of this section.
 
+**A report from a repair's own minute never counts as after it.** Wherever the two are compared, it's by the minutes that the page shows. That goes for the 30 days too.
+- Proved: a report counts as after a time just if its minute is later. The proofs about reopening, the suggestions and the apology all go by that.
+
 **A repair stays on record.**
 - Proved: each repair that a job has on record, with its time and note, is still on the job of each of its reports after any change, including a merge. That leaves out a report that's taken off, and so a job that loses its last one.
 - Only tested: that the page shows them, and asks before a job's last report takes them with it.
@@ -115,7 +118,7 @@ Saved data is checked as it's read, and is set aside if, say, it has a report on
 
 - A report is due 4 hours, 24 hours or 7 days after it came in, by its urgency. A hold doesn't stop that clock, and nor does a failed repair, so a reopened job may be overdue at once.
 - Whether a job was finished before its visit began goes by the repair's time too. So if Friday's repair is marked during Monday's visit, the homes that are waiting in hear that the crew won't be coming.
-- A repair may be dated in the minute that its first report came in, since the page shows no seconds. It's recorded at the start of that minute, so a report that was logged some seconds into it counts as coming after the repair.
+- A repair may be dated in the minute that its first report came in, since the page shows no seconds.
 - A time that the clocks skipped, when they went forward, is refused for a repair, since it couldn't be kept exactly. One that they repeated is taken the first time.
 - A connected complaint within 30 days of a repair suggests that the repair failed.
 - A correction ends a hold.

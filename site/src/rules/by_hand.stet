@@ -44,7 +44,7 @@ pub fn unconnected_repeats(building: Building, desk: Desk, id: ReportId) -> List
     :job(job_id) = entry.place else continue
     if entry.report.home != report.home or entry.report.symptom != report.symptom { continue }
     job = desk.jobs[job_id]
-    if job.repair is some(repair) and report.received > repair.at + 24h * suggest.guarantee_days {
+    if job.repair is some(repair) and report.came_after(repair.at + 24h * suggest.guarantee_days) {
       continue
     }
 

@@ -324,7 +324,7 @@ pub fn is_owed_apology(desk: Desk, home: Address, job: JobId) -> Bool {
   latest = desk.jobs.get(job)?.failed.map(repair => repair.at).max() else return false
   summary.reports_on(desk, job)
     .map(id => desk.entries[id].report)
-    .any(report => report.home == home and report.received <= latest)
+    .any(report => report.home == home and not report.came_after(latest))
 }
 
 // A home that first complains after a repair reopens its job without an apology, and each home that

@@ -207,7 +207,7 @@ pub fn Desk.join(edit self, plan: Plan) -> ignorable JobId {
   taken_in = plan.jobs.filter(id => id != target).flat_map(id => @jobs[id].repairs())
   @jobs[target].inherited += taken_in
   if @jobs[target].repair is some(repair)
-      and plan.reports.any(id => @entries[id].report.received > repair.at) {
+      and plan.reports.any(id => @entries[id].report.came_after(repair.at)) {
     @jobs[target].reopen()
   }
 

@@ -159,8 +159,8 @@ fn bearing(building: Building, desk: Desk, id: ReportId, job_id: JobId) -> Kind?
     return if is_repeat { :duplicate } else { :known_fault }
   }
 
-  if report.received <= repair.at { return :already_fixed }
-  if report.received > repair.at + 24h * guarantee_days { return none }
+  if not report.came_after(repair.at) { return :already_fixed }
+  if report.came_after(repair.at + 24h * guarantee_days) { return none }
 
   // One new cold home is thin evidence against last week's boiler repair.
   is_remote = job.part is :source(_)

@@ -1,5 +1,5 @@
 import ./desk { Repair }
-import ./report { Symptom }
+import ./report { Report, Symptom }
 import ./helpers { at, block, complaint, desk_with, hour, join }
 
 // Risers 1 and 2 heat columns A and B, and C and D.
@@ -86,6 +86,22 @@ test "when a report came in decides what it says about a repair" {
   for (hours, kind) in expected {
     var later = copy desk
     later.receive(complaint("3D", :no_heat, hours: hours))
+    expect kinds(later, 1)[0] == kind
+  }
+}
+
+test "the seconds of a report and a repair decide nothing, even at the end of the 30 days" {
+  (repaired, received) = (each(0s, 30s, 59s), each(0s, 30s, 59s))
+  var desk = cold(["2C"])
+  join(edit desk, [0], east)
+  desk.finish(0, Repair { at: hour(10) + repaired })
+  expected: List<(Moment, Kind)> = [
+    (hour(10), :already_fixed), (hour(10) + 1m, :failed_fix),
+    (hour(730), :failed_fix), (hour(730) + 1m, :separate),
+  ]
+  for (minute, kind) in expected {
+    var later = copy desk
+    later.receive(Report { ..complaint("3D", :no_heat), received: minute + received })
     expect kinds(later, 1)[0] == kind
   }
 }

@@ -33,7 +33,7 @@ pub view ReportForm(id: ReportId?) {
   live symptom = @picked_symptom else reading.symptom_in(@message) else :unclear
   live urgency = urgency.to_file(@symptom, @picked_urgency, @filed)
 
-  // The fields drop the seconds, which matter if a repair was finished in the same minute.
+  // The fields drop the seconds, so a time that the clerk leaves alone is kept as it was.
   live received: Moment? = if @day == times.day_of(@start) and @clock == times.minute_of(@start) {
     @start
   } else {
