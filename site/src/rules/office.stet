@@ -102,6 +102,12 @@ pub fn Office.apply(edit self, change: Change, real_time: Moment) {
     }
   }
 
+  // No change closes a report with a repair from before it came in. This isn't a claim on the type,
+  // since a desk that was saved before this rule may have such a report, and has to open.
+  claim every id: ReportId {
+    if is_buried(@desk, id) { is_buried(old @desk, id) }
+  }
+
   // Its repair has exactly the time that was given, or else the time on the desk's clock.
   claim if succeeds {
     match change {
@@ -370,6 +376,14 @@ spec fn is_expected_after(office: Office, change: Change, now: Moment, ask: Ask)
 // The clerk clears a home's Agreed, or changes it to No answer.
 spec fn is_taken_back(diary: Diary, change: Change, ask: Ask) -> Bool {
   change is :answer(named, none | some(:no_answer)) and named == ask and diary.has(ask, :agreed)
+}
+
+// The report is on a finished job, and came in after its repair.
+spec fn is_buried(desk: Desk, id: ReportId) -> Bool {
+  desk.entries.get(id) is some(entry)
+    and entry.place is :job(job)
+    and desk.jobs[job].repair is some(repair)
+    and entry.report.came_after(repair.at)
 }
 
 spec fn may_ease(desk: Desk, change: Change, id: ReportId) -> Bool {
