@@ -13,7 +13,7 @@ It's written in Stet, whose pages are experimental. It has only been tried in Ch
 It opens on a sample: Monday morning at Alder Court, with eight messages waiting.
 
 - **Reports.** Pick one, and the drawing traces it to the suggested cause. Each option shows the urgency, deadline and access that it would lead to, or says that its job stays finished. Any other report that it takes in is ticked to begin with, and its line says if it's on hold, and why. Take one, choose a job yourself, or put the report on hold. **Log a message** adds a report, and guesses the apartment and the problem from its words. Once anything in that form or in **Correct** has been changed, even if it's changed back, Escape leaves it open and it says to save or cancel. **The page doesn't judge danger from a message's words, and the clerk has to.** A burst pipe is only a Leaking pipe to it, and a smell of gas is Not clear yet.
-- **Jobs.** Book, move or cancel an open job's visit, and see its standing. Finish a job, with the day and time of its repair if that was earlier. Reopen it, or take a report off it. A job goes with its last report, so the page asks first if it has a repair on record.
+- **Jobs.** Book, move or cancel an open job's visit, and see its standing. Finish a job, with the day and time of its repair if that was earlier. It stays open if one of its reports came in after that. Reopen it, or take a report off it. A job goes with its last report, so the page asks first if it has a repair on record.
 - **Calls and access.** Who to call and what to say, and which apartments the crew has to enter. A booked job's line takes Agreed, Refused or No answer, and the access list changes or clears that. It can be printed.
 - **Building.** Each home's tenant, water stack, heating riser and circuit. Move 2B to Riser 1, and see the suggestions change.
 - **Visits.** The crew's sheet for one day. Printing it starts each visit on a new page.
@@ -23,7 +23,6 @@ The **⋯** menu sets up a building of your own beside the sample, and makes bac
 ## The rules that it keeps
 
 Several rules share these gaps:
-- **A repair that's given an earlier time also closes the later reports on its job, even an Emergency.** The page doesn't warn of that. They get no crew, only the usual check by phone. Only waiting reports get suggestions, so nothing says that the repair failed unless the clerk takes one off.
 - The proofs cover the clerk's changes to a desk. They don't cover Undo, restoring a backup or replacing a building, which swap the whole desk.
 - The drawing, the guesses from a message, saving and Undo are only tested.
 - A proof says that an answer is right if there is one, and not that the page can't crash.
@@ -75,10 +74,10 @@ Several rules share these gaps:
 - Only tested: Waiting's two numbers, and that the job, its row and the crew's sheet show the standing.
 
 **A tenant who agreed to a visit that's off stays on the call list until told, or until that time has passed.** A visit is off for a home if it's moved or canceled, if its job goes or stops needing that home, or if the job is finished with a repair from before its start. That line leads its call, and such calls lead the list. A change that's reversed before the home is told or answers again needs no call, and its answer stands.
-- Proved: a home has that line just when it's expecting a visit that's off and hasn't passed. A home that agreed goes on expecting the crew through any merge or change of name. It only stops when the line is marked Done, it refuses that time, the clerk takes its Agreed back, or it has had the visit. It has had the visit if that was still on for it when the job was finished, with a repair from the visit's start or later. Booking, moving, canceling and taking a report off alter no answer.
+- Proved: a home has that line just when it's expecting a visit that's off and hasn't passed. A home that agreed goes on expecting the crew through any merge or change of name. It only stops when the line is marked Done, it refuses that time, the clerk takes its Agreed back, or it has had the visit. It has had the visit if that was still on for it when a repair from the visit's start or later was put on record, even as failed. Booking, moving, canceling and taking a report off alter no answer.
 - Only tested: that the line and its call come first, its wording and job number, and that taking an Agreed back leaves no line.
 
-**A job keeps its visit when a report joins it, and a reopened job has none.** Jobs that merge keep the earliest visit that hasn't passed, by start and then end, with the answers for that time. The rest are canceled.
+**A job keeps its visit when a report joins it, and a finished job that's reopened has none.** Jobs that merge keep the earliest visit that hasn't passed, by start and then end, with the answers for that time. The rest are canceled.
 - Proved: all of that, and that the visits worked out for an option as kept and canceled are those that taking it at that moment keeps and cancels.
 - Only tested: that the option shows them.
 
@@ -98,7 +97,11 @@ Several rules share these gaps:
 **A repair that's given a time is on record with exactly that time, which is never in the future.** With no day and no time, it's dated when it's marked finished. A time is refused if it's still to come, is before the job's first report came in, or isn't after the job's own last failed repair. So is a day with no time, or a time with no day. The Finished list, Already repaired, Failed repair, the 30 days and the apology all go by the repair's time. Giving one doesn't set the sample's clock back.
 - Proved: finishing a job records the time that's given, or else the time on the desk's clock, and never a later one than that clock. An open job can be given any time unless it's still to come, is before the minute of the first report, or isn't after the job's own last failed repair. A refusal changes nothing, and a repair moves the sample's clock on a minute. The Finished list has the latest repair first. Suggestions and apologies go by the time on record.
 - Only tested: that the typed day and time are read as the right moment in the desk's time zone, and that the job and its row show it. So is that the form refuses one without the other, gives the right reason and keeps what's typed.
-- Not ruled out: only the first report limits the time, so a repair can close reports that came in after it. See the top of this section.
+
+**Nothing that the clerk does closes a report with a repair from before it came in.** If a report on the job came in after the repair, finishing the job puts that repair on record as failed, with its time and note, and the job stays open. Its deadline, apologies and calls are those of any reopened job, except that a visit that starts after the repair's time stays booked, with its answers. One that had begun by then is over.
+- Proved: no change leaves a report on a finished job whose repair it came after, unless it was so already. Finishing records the repair as failed just if a report on the job came after it, and otherwise finishes the job. Just such a visit is kept, with just the answers for its own time.
+- Only tested: that the page says so and names the homes, that it empties the form, and that one Undo takes it all back.
+- Not ruled out: a job that was finished over a later report before this rule stays finished, in the browser or in a backup.
 
 **A report from a repair's own minute never counts as after it.** Wherever the two are compared, it's by the minutes that the page shows. That goes for the 30 days too.
 - Proved: a report counts as after a time just if its minute is later. The proofs about reopening, the suggestions and the apology all go by that.
@@ -117,7 +120,7 @@ Saved data is checked as it's read, and is set aside if, say, it has a report on
 ## What it decides where the brief is silent
 
 - A report is due 4 hours, 24 hours or 7 days after it came in, by its urgency. A hold doesn't stop that clock, and nor does a failed repair, so a reopened job may be overdue at once.
-- Whether a job was finished before its visit began goes by the repair's time too. So if Friday's repair is marked during Monday's visit, the homes that are waiting in hear that the crew won't be coming.
+- Whether a job was finished before its visit began goes by the repair's time too. So if Friday's repair finishes it during Monday's visit, the homes that are waiting in hear that the crew won't be coming.
 - A repair may be dated in the minute that its first report came in, since the page shows no seconds.
 - A time that the clocks skipped, when they went forward, is refused for a repair, since it couldn't be kept exactly. One that they repeated is taken the first time.
 - A connected complaint within 30 days of a repair suggests that the repair failed.
@@ -130,7 +133,8 @@ Saved data is checked as it's read, and is set aside if, say, it has a report on
 - No answer is a try, and not an answer. So it doesn't replace what the home said about another time, or what was said under an earlier name.
 - Changing or clearing an answer in the access list corrects the record. A home whose Agreed is taken back that way isn't told if the visit is then called off.
 - If merged jobs had the same time, and a home agreed for one and refused for the other, the refusal counts.
-- A reopened job asks every home again, even if it's booked for the time that it had before.
+- A reopened job asks every home again, even if it's booked for the time that it had before. If a failed repair leaves a visit booked, that goes for every other time.
+- A visit that starts after a failed repair stays booked even if it has since passed, and the job then says Visit passed.
 - A home that agrees to a new time still has the line about the old one, until that's marked Done.
 - A merge cancels a visit that has passed, so if they all have, the job is Not booked. A home that the merge leaves out hears its old job's number.
 - An option's title, label and reason follow what's ticked. A shared fault with only one home left becomes Your choice, and can still be taken.

@@ -89,7 +89,7 @@ test "an apology goes by the latest failed repair, and a report at that very mom
   expect not is_owed_apology(desk, at("1A"), 0)
   for hours in [0, 2] {
     desk.finish(0, Repair { at: hour(hours) })
-    desk.reopen(0)
+    expect desk.is_open(0)
     for index, home in homes {
       expect is_owed_apology(desk, at(home), 0) == (index <= hours)
     }

@@ -1,6 +1,6 @@
 // The repairs desk: every report that has come in, every job, and which belongs to which.
 import json { Json }
-import ./building { Part }
+import ./building { Address, Part }
 import ./report { Fault, Report }
 
 // Nothing is ever removed from the desk's lists, so a position serves as an id.
@@ -113,14 +113,24 @@ pub fn Desk.return_to_inbox(edit self, id: ReportId) {
   @entries[id].place = :inbox
 }
 
+// Puts a repair on record. If a report on the job came in after it, it failed, and the job stays
+// open.
 pub fn Desk.finish(edit self, id: JobId, repair: Repair) {
   claim succeeds == old @is_open(id)
-  claim if fails { identical(self, old self) } else { @jobs[id] == Job { ..old @jobs[id], repair } }
+  claim if fails { identical(self, old self) } else { is_recorded(old self, id, repair, @jobs[id]) }
   claim @entries == old @entries
   claim @jobs.size == old @jobs.size and keeps_other_jobs(old self, self, id)
 
   if not @is_open(id) { fail Stale {} }
   @jobs[id].repair = repair
+  if not @reported_after(id, repair.at).is_empty() { @jobs[id].reopen() }
+}
+
+// The home of each report on a job that came in after that time.
+pub fn Desk.reported_after(self, id: JobId, at: Moment) -> List<Address> {
+  @entries
+    .filter(entry => entry.place == :job(id) and entry.report.came_after(at))
+    .map(entry => entry.report.home)
 }
 
 pub fn Desk.reopen(edit self, id: JobId) {
@@ -257,6 +267,23 @@ spec fn keeps_all_but_report(before: Desk, after: Desk, changed: ReportId) -> Bo
 
 spec fn keeps_other_jobs(before: Desk, after: Desk, changed: JobId) -> Bool {
   every id, job in before.jobs { id == changed or after.jobs.get(id) == job }
+}
+
+pub spec fn has_later_report(desk: Desk, id: JobId, at: Moment) -> Bool {
+  any entry in desk.entries { entry.place == :job(id) and entry.report.came_after(at) }
+}
+
+// `after` is the job with this repair, which has failed just if a report on it came in later.
+pub spec fn is_recorded(before: Desk, id: JobId, repair: Repair, after: Job) -> Bool {
+  was = before.jobs[id]
+  after.fault == was.fault
+    and after.part == was.part
+    and after.inherited == was.inherited
+    and if has_later_report(before, id, repair.at) {
+      after.repair is none and after.failed == was.failed + [repair]
+    } else {
+      after.repair == repair and after.failed == was.failed
+    }
 }
 
 // The job is open again, and remembers the repair that didn't hold.

@@ -5,7 +5,10 @@ import ./access { Terms, Visit }
 import ./building { Address, Building, Home, Service }
 import ./calls { Contacts, Point }
 import ./dating
-import ./desk { Desk, Entry, Hold, JobId, Place, Plan, Repair, ReportId, Stale, is_reopened }
+import ./desk {
+  Desk, Entry, Hold, JobId, Place, Plan, Repair, ReportId, Stale, has_later_report, is_recorded,
+  is_reopened,
+}
 import ./diary { Answer, Ask, Diary, Slot }
 import ./report { Report }
 import ./summary { handling, summarize }
@@ -108,11 +111,12 @@ pub fn Office.apply(edit self, change: Change, real_time: Moment) {
     if is_buried(@desk, id) { is_buried(old @desk, id) }
   }
 
-  // Its repair has exactly the time that was given, or else the time on the desk's clock.
+  // Its repair has exactly the time that was given, or else the time on the desk's clock. It's on
+  // record as failed, and the job stays open, just if one of the job's reports came in after it.
   claim if succeeds {
     match change {
-      :finish(id, note, given_time) => @desk.jobs[id].repair
-        == Repair { at: given_time else clock, note }
+      :finish(id, note, given_time) =>
+        is_recorded(old @desk, id, Repair { at: given_time else clock, note }, @desk.jobs[id])
       :reopen(id) => is_reopened(old @desk.jobs[id], @desk.jobs[id])
       :join(_) => true
       else => @desk.jobs == old @desk.jobs
@@ -120,10 +124,8 @@ pub fn Office.apply(edit self, change: Change, real_time: Moment) {
   }
 
   // No repair is dated in the future, and dating one doesn't set the sample's clock back.
-  claim if succeeds and change is :finish(id, _, _) {
-    @desk.jobs[id].repair is some(repair)
-      and repair.at <= clock
-      and (not @is_practice() or @practice_time == clock + 1m)
+  claim if succeeds and change is :finish(_, _, given_time) {
+    (given_time else clock) <= clock and (not @is_practice() or @practice_time == clock + 1m)
   }
 
   // Only the clerk marks a tenant as told, or access as agreed. What a report's tenant was told is
@@ -190,7 +192,7 @@ pub fn Office.apply(edit self, change: Change, real_time: Moment) {
   claim if succeeds and change is not :answer(_, _) | :cover(:ask_time(_, _) | :call_off(_)) {
     every ask: Ask {
       every answer: Answer {
-        @contacts.diary.has(ask, answer) == stands_after(old self, change, ask, answer)
+        @contacts.diary.has(ask, answer) == stands_after(old self, change, clock, ask, answer)
       }
     }
   }
@@ -253,7 +255,15 @@ pub fn Office.apply(edit self, change: Change, real_time: Moment) {
       needed = access.homes_needed(@building, @desk, id)
       repaired_at = given_time else now
       @desk.finish(id, Repair { at: repaired_at, note })
-      @contacts.diary.finish(id, needed, repaired_at)
+
+      // If the repair failed, the job still needs the visit that was to come.
+      if @desk.is_open(id)
+          and @contacts.diary.slots.get(id) is some(slot)
+          and slot.start > repaired_at {
+        @contacts.diary.withdraw(it => it.job == id and it.slot != slot)
+      } else {
+        @contacts.diary.finish(id, needed, repaired_at)
+      }
     }
     :reopen(id) => {
       @desk.reopen(id)
@@ -337,7 +347,8 @@ spec fn place_after(desk: Desk, change: Change, id: ReportId, entry: Entry) -> P
 spec fn slot_after(office: Office, change: Change, now: Moment, id: JobId) -> Slot? {
   match change {
     :book(named, slot) if named == id => slot
-    :cancel_visit(named) | :finish(named, _, _) | :reopen(named) if named == id => none
+    :cancel_visit(named) | :reopen(named) if named == id => none
+    :finish(named, _, given_time) if named == id => slot_kept(office, id, given_time else now)
     :join(plan) if id == (plan.jobs.first() else office.desk.jobs.size) =>
       office.contacts.diary.merger(office.desk, plan, now).kept
     :join(plan) if plan.jobs.has(id) => none
@@ -345,12 +356,30 @@ spec fn slot_after(office: Office, change: Change, now: Moment, id: JobId) -> Sl
   }
 }
 
-spec fn stands_after(office: Office, change: Change, ask: Ask, answer: Answer) -> Bool {
+// A visit only outlasts a repair that failed, and only if it starts after that repair's time.
+spec fn slot_kept(office: Office, id: JobId, repaired_at: Moment) -> Slot? {
+  slot = try office.contacts.diary.slots.get(id)
+  if has_later_report(office.desk, id, repaired_at) and slot.start > repaired_at {
+    slot
+  } else {
+    none
+  }
+}
+
+spec fn stands_after(
+  office: Office,
+  change: Change,
+  now: Moment,
+  ask: Ask,
+  answer: Answer,
+) -> Bool {
   diary = office.contacts.diary
   match change {
     :join(plan) if plan.jobs.has(ask.job) => plan.jobs.first() == ask.job
       and any job in plan.jobs { diary.has(Ask { ..ask, job }, answer) }
-    :finish(id, _, _) | :reopen(id) if id == ask.job => false
+    :finish(id, _, given_time) if id == ask.job =>
+      slot_kept(office, id, given_time else now) == ask.slot and diary.has(ask, answer)
+    :reopen(id) if id == ask.job => false
     :cover(:ask_access(visit)) | :set_access(visit, true) if visit.ask(ask.slot) == ask => false
     :set_home(address, home) if address == ask.home =>
       office.building.homes.get(address)?.tenant == home.tenant and diary.has(ask, answer)

@@ -52,7 +52,14 @@ fn Model.follow(edit self, office: Office, change: Change, now: Moment) {
     :set_home(address, home) if office.building.homes.get(address)?.tenant != home.tenant =>
       @ask_again(it => it.home == address)
     :finish(job, _, given_time) => {
-      if @booked.swap_remove(job) is some(slot) and slot.start <= (given_time else now) {
+      at = given_time else now
+      has_failed =
+        office.desk.entries.any(it => it.place == :job(job) and it.report.received >= at + 1m)
+      if has_failed and @booked.get(job) is some(slot) and at < slot.start {
+        return @ask_again(it => it.job == job and it.slot != slot)
+      }
+
+      if @booked.swap_remove(job) is some(slot) and slot.start <= at {
         for home in needed(office, job) { _ = @waiting_in.swap_remove(Ask { home, job, slot }) }
       }
 

@@ -116,3 +116,30 @@ test "a repair from its last report's own minute finishes a job, and one a minut
   finish_at(tab, "2027-01-11", "08:09")
   expect facts(tab) == "Job 102 Routine due Wed Jan 13, 8:30 AM"
 }
+
+test "a visit that's kept has only the answers for its own time" {
+  set_time_limit(120s)
+  tab = open_tab("/")
+  accept(tab, ["3B Wet ceiling"])
+  book(tab, 103, 11, "13:00", "14:00")
+  mark(tab, "4B", "Agreed")
+  book(tab, 103, 11, "16:00", "17:00")
+  mark(tab, "3B", "Refused")
+  finish_103_on_friday(tab)
+  expect standing_of(tab, 103) == "Blocked by 3B"
+  book(tab, 103, 11, "13:00", "14:00")
+  expect standing_of(tab, 103) == "Waiting, 0 of 2 agreed"
+}
+
+test "a job that an older page finished over a later report stays finished" {
+  tab = open_tab("/")
+  accept(tab, ["1A Slow drain"])
+  open_job(tab, 102)
+  finish_at(tab, "2027-01-11", "08:15")
+  saved = tab.stored(:local, "repairs-desk") else ""
+  tab.store(:local, "repairs-desk", saved.replace("2027-01-11T08:15", "2027-01-08T15:00"))
+  tab.reload()
+  accept(tab, ["2B No heat"])
+  open_job(tab, 102)
+  expect facts(tab) == "Job 102 Routine finished Fri Jan 8, 3:00 PM" and failures(tab) == []
+}

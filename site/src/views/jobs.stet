@@ -167,10 +167,8 @@ view FinishForm(id: JobId) {
     // The job stays on the screen, though it moves down the list.
     screen.show_job(id)
     if state.apply(:finish(id, @note.trim(), given_time)) {
-      toasts.show(
-        "Job {job_number(id)} is finished. Its tenants are on the call list.",
-        kind: :success,
-      )
+      (@note, @day, @clock, @problem) = ("", none, none, none)
+      announce_repair(id)
       Window.focus("subject")
     }
   }
@@ -183,6 +181,23 @@ view FinishForm(id: JobId) {
     if @problem is some(text) { <p class="alert danger" role="alert">{text}</p> }
     <button class="primary"><Icon name={icons.check}/>"Mark finished"</button>
   </form>
+}
+
+fn announce_repair(id: JobId) {
+  job = state.desk.jobs[id]
+  if job.repair is none and job.failed.last() is some(repair) {
+    homes = wording.homes(state.desk.reported_after(id, repair.at))
+    toasts.show(
+      "Job {job_number(id)} stays open, since {homes} reported trouble after that repair. The repair is on record as failed.",
+      kind: :warning,
+      duration: 15s,
+    )
+  } else {
+    toasts.show(
+      "Job {job_number(id)} is finished. Its tenants are on the call list.",
+      kind: :success,
+    )
+  }
 }
 
 fn explain(objection: Objection) -> Text {

@@ -159,18 +159,6 @@ test "a reopened job's repair has to come after the one that failed" {
   expect first_option(tab, "2D Dead outlet") == ["Already repaired", title]
 }
 
-test "a repair may be dated before a later report on its job, whose tenant gets the usual check" {
-  tab = open_tab("/")
-  accept(tab, ["3B Wet ceiling"])
-  open_job(tab, 103)
-  finish_at(tab, "2027-01-08", "09:00")
-  expect repair_shown(tab) == ["Repaired Fri Jan 8, 9:00 AM."]
-  expect tab.texts(css("#job-reports strong")) == ["4B Leaking pipe", "3B Wet ceiling"]
-  expect to_call(tab) == "4B 3B"
-  expect to_say(tab, "3B")
-    == ["Job 103 is finished. Check that the trouble (wet ceiling) has gone."]
-}
-
 test "a typed time stays with its job, and is judged by what another tab has done meanwhile" {
   (tab, other) = (open_tab("/"), open_tab("/"))
   open_job(tab, 103)
