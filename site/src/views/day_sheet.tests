@@ -1,6 +1,6 @@
 import test_tabs { BrowserTab, css, open_tab }
 import ../helpers {
-  accept, go_to_calls, go_to_jobs, go_to_reports, log_message, pick, settle_monday, to_say,
+  accept, go_to_calls, go_to_jobs, go_to_reports, log_message, pick, settle_monday, to_call, to_say,
 }
 
 with test_tabs
@@ -193,4 +193,28 @@ test "a home that had the repair gets the apology, even on a call about a later 
   accept(tab, ["2D Dead outlet"])
   go_to_calls(tab)
   expect to_say(tab, "2D")[0].starts_with("Apologize that the repair didn't hold (dead outlet).")
+}
+
+test "an Emergency on hold is called by its deadline, with its urgency and the tenant's words" {
+  set_time_limit(120s)
+  tab = open_tab("/")
+  accept(tab, ["2B No heat", "1A Slow drain"])
+  tab.click("Log a message")
+  tab.type("What the tenant said", "I can smell gas in 1C")
+  tab.type("Urgency", "Emergency: within 4 hours")
+  tab.click("Save report")
+  for report in ["1C Not clear yet", "5A Not clear yet"] {
+    pick(tab, report)
+    tab.click("Hold it and call the tenant")
+  }
+
+  pick(tab, "3B Wet ceiling")
+  tab.click("Put on hold")
+  tab.click("Tenant didn't answer")
+  expect to_call(tab) == "1C 2B 4D 5C 5D 3B 1A 5A"
+  expect tab.texts(css(".call li:has(.held)")) == [
+    "Ask what is wrong, and where. Emergency due today 1:02 PM I can smell gas in 1C Done",
+    "Try them again about their report (wet ceiling). Urgent due tomorrow 6:50 AM There's a brown patch on my bathroom ceiling, and it has started to drip. Done",
+    "Ask what is wrong, and where. Routine due Mon Jan 18, 8:40 AM Hello, it's Mrs. Lund. It's doing that thing again. Could somebody call me? Done",
+  ]
 }
