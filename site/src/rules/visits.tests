@@ -135,12 +135,29 @@ fn Model.check(self, office: Office, now: Moment) {
     @waiting_in.map(it => it).filter(it => it.slot.end > now and not coming.has(it)),
   )
 
-  // Those lines lead their calls, and such calls lead the list.
+  // Each call begins with its most pressing line, and takes its place in the list by that.
   for call in owed {
-    expect call.points == call.points.sorted_by(it => it is not :call_off(_))
+    expect call.points == call.points.sorted_by(it => turn_of(office, it))
   }
 
-  expect owed == owed.sorted_by(call => call.points[0] is not :call_off(_))
+  expect owed == owed.sorted_by(call => turn_of(office, call.points[0]))
+}
+
+// Visits that are off lead, and checks on repairs are last. The rest go by deadline, and on a tie a
+// job comes before a report on hold.
+fn turn_of(office: Office, point: calls.Point) -> (Int, Moment, Bool) {
+  entries = office.desk.entries
+  job = match point {
+    :call_off(_) => return (0, hour(0), false)
+    :tell(:repaired(_, _), _) => return (2, hour(0), false)
+    :tell(:held(_), reports) => return (1, entries[reports[0]].report.due(), true)
+    :tell(:on_job(terms), _) => terms.job
+    :ask_access(visit) => visit.terms.job
+    :ask_time(ask, _) => ask.job
+  }
+
+  due = entries.filter(it => it.place == :job(job)).map(it => it.report.due()).min()
+  (1, due else panic("a job that's called about has a report"), false)
 }
 
 fn expect_same(found: [Ask], wanted: [Ask]) {
