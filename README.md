@@ -62,7 +62,11 @@ Several rules share these gaps:
 **A tenant is called until they've heard the latest, and each home that a job needs is asked until it has agreed,** unless it has refused the job's visit or that has passed.
 - Proved: each report that's on a job or on hold has a call to its own home, unless that news is marked as told. On a job with no visit, each home on the access list is asked, unless it has agreed to the job's present urgency and deadline. So both happen again when either of those differs from what was said, or the job has been reopened. On a booked job the news is still given, but each home is asked for the visit's time instead, until it agrees or refuses or the visit ends. Agreeing or refusing replaces all that it had said about that job. A home has at most one call, with nothing in it but what's owed. Only the clerk marks anything as told or agreed, and a call only covers what was said on it. A report counts as untold again when it's put on hold or corrected to another home.
 - Not ruled out: nobody is called about a visit that the crew missed. Its homes aren't asked again until the clerk moves or cancels it.
-- Only tested: the order of the calls, their wording, that a tenant who wrote twice hears once, the number and time of the tries, and that each button marks its own line.
+- Only tested: the calls' wording, that a tenant who wrote twice hears once, the number and time of the tries, and that each button marks its own line.
+
+**Calls about open jobs and reports on hold go together, by deadline.** If they're due in the same minute, the job comes first. Visits that are off lead, and checks on finished repairs are last. A home's call takes the place of its most pressing line. Each line about a report on hold shows its urgency, its deadline and any words of the tenant's.
+- Proved: the open jobs and the reports on hold are all put in that order.
+- Only tested: that the calls and their lines follow it, where the other calls go, and what each line shows.
 
 **An open job has at most one visit, and booking, moving or canceling it never changes a job's urgency or deadline.** A visit's end is after its start, and is still to come when it's booked. Outside the calls, it's marked After the deadline if it ends after its job's present deadline.
 - Proved: a booking is accepted just if the job is open, has a report, and the time's end is still to come. Booking, moving and canceling leave every job's urgency and deadline as they were. A job's visit is only changed by those, or by finishing, reopening or merging that job. A visit counts as After the deadline just if it ends later than that.

@@ -88,8 +88,8 @@ pub fn Contacts.cover(edit self, point: Point, now: Moment) {
   }
 }
 
-// The calls that are owed, one to a home. Visits that are off come first, then open jobs, by
-// deadline, then reports on hold, and last the checks on finished repairs.
+// The calls that are owed, one to a home. Visits that are off come first, then open jobs and
+// reports on hold, by deadline, and last the checks on finished repairs.
 pub fn owed(building: Building, desk: Desk, contacts: Contacts, now: Moment) -> List<Call> {
   // A tenant is called about each report whose latest news they haven't heard.
   claim every id, entry in desk.entries {
@@ -153,8 +153,7 @@ fn points_owed(
   }
 
   to_call_off(building, desk, contacts.diary, now)
-    + about_open(building, desk, contacts, now, jobs)
-    + about_held(desk, contacts)
+    + about_pending(building, desk, contacts, now, jobs)
     + about_finished(desk, contacts, jobs)
 }
 
@@ -188,7 +187,47 @@ fn is_on(building: Building, desk: Desk, diary: Diary, ask: Ask) -> Bool {
     and access.homes_needed(building, desk, ask.job).has(ask.home)
 }
 
-fn about_open(
+// Work that's still to be done, and so has a deadline.
+type Pending = open(Summary) | held(ReportId, Hold)
+
+// A tie goes by the minute that the page shows, and the job then comes first.
+fn turn_of(desk: Desk, pending: Pending) -> (Moment, Bool) {
+  match pending {
+    :open(job) => (job.due.round_down(1m), false)
+    :held(id, _) => (desk.entries[id].report.due().round_down(1m), true)
+  }
+}
+
+fn by_deadline(desk: Desk, jobs: [Summary]) -> List<Pending> {
+  claim every job in jobs { job.job.repair is not none or result.has(:open(job)) }
+  claim every id, entry in desk.entries {
+    if entry.place is :held(reason) { result.has(:held(id, reason)) }
+  }
+
+  claim every it in result {
+    match it {
+      :open(job) => jobs.has(job) and job.job.repair is none
+      :held(id, reason) => desk.entries.get(id)?.place == :held(reason)
+    }
+  }
+
+  claim every at in 1..result.size { turn_of(desk, result[at - 1]) <= turn_of(desk, result[at]) }
+
+  var found = jobs.filter(job => job.job.repair is none).map(job => Pending.open(job))
+  waiting = summary.waiting(desk)
+  prove every id, entry in desk.entries { entry.place is not :held(_) or waiting.has(id) }
+  for at, id in waiting {
+    invariant every done in waiting[..at] {
+      if desk.entries[done].place is :held(reason) { found.has(:held(done, reason)) }
+    }
+
+    if desk.entries[id].place is :held(reason) { found.push(:held(id, reason)) }
+  }
+
+  found.sorted_by(it => turn_of(desk, it))
+}
+
+fn about_pending(
   building: Building,
   desk: Desk,
   contacts: Contacts,
@@ -202,30 +241,31 @@ fn about_open(
     }
   }
 
-  claim every job in jobs { asks_for_access(building, desk, contacts, now, result, job) }
-  claim every (home, point) in result { is_owed(building, desk, contacts, now, home, point) }
-
-  var points = List<(Address, Point)>()
-  for job in jobs {
-    if job.job.repair is not none { continue }
-    points += to_tell(desk, contacts, job.reports, :on_job(access.terms_of(job)))
-    points += to_ask(building, desk, contacts, now, job)
-  }
-
-  points
-}
-
-fn about_held(desk: Desk, contacts: Contacts) -> List<(Address, Point)> {
   claim every id: ReportId {
     if desk.is_waiting(id) { brings_up_to_date(desk, contacts, result, id) }
   }
 
-  claim every (home, point) in result { is_news_for(desk, contacts, home, point) }
+  claim every job in jobs { asks_for_access(building, desk, contacts, now, result, job) }
+  claim every (home, point) in result { is_owed(building, desk, contacts, now, home, point) }
 
   var points = List<(Address, Point)>()
-  for id in summary.waiting(desk) {
-    :held(reason) = desk.entries[id].place else continue
-    points += to_tell(desk, contacts, [id], :held(reason))
+  agenda = by_deadline(desk, jobs)
+  for at, pending in agenda {
+    invariant every done in agenda[..at] {
+      match done {
+        :open(job) => asks_for_access(building, desk, contacts, now, points, job)
+          and every id in job.reports { brings_up_to_date(desk, contacts, points, id) }
+        :held(id, _) => brings_up_to_date(desk, contacts, points, id)
+      }
+    }
+
+    match pending {
+      :open(job) => {
+        points += to_tell(desk, contacts, job.reports, :on_job(access.terms_of(job)))
+        points += to_ask(building, desk, contacts, now, job)
+      }
+      :held(id, reason) => points += to_tell(desk, contacts, [id], :held(reason))
+    }
   }
 
   points

@@ -1,3 +1,4 @@
+import ./report { Report }
 import ./helpers { at, block, complaint, desk_with, hour, join }
 
 // Makes every call that's owed, and returns what each was about.
@@ -50,11 +51,16 @@ test "a repeat message is answered without asking for access again" {
   expect ring_round(desk, edit contacts) == ["1C on job"]
 }
 
-test "a report on hold is called about after the open jobs" {
-  var contacts = Contacts {}, desk = desk_with([complaint("1A", :unclear), complaint("2A", :leak)])
-  desk.hold(0, :details)
-  join(edit desk, [1], :inside(at("2A")))
-  expect ring_round(desk, edit contacts) == ["2A on job", "2A access", "1A held"]
+test "a report on hold is called about after a job that's due in the same minute, and no later" {
+  job_first: List<Text> = ["2A on job", "2A access", "1A held"]
+  hold_first: List<Text> = ["1A held", "2A on job", "2A access"]
+  for (later_by, order) in [(0s, job_first), (59s, job_first), (1m, hold_first)] {
+    leak = Report { ..complaint("2A", :leak), received: hour(0) + later_by }
+    var contacts = Contacts {}, desk = desk_with([complaint("1A", :unclear), leak])
+    desk.hold(0, :details)
+    join(edit desk, [1], :inside(at("2A")))
+    expect ring_round(desk, edit contacts) == order
+  }
 }
 
 test "a new deadline by itself means another call, and so does a new urgency" {

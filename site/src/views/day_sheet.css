@@ -30,6 +30,7 @@ h2 { margin: 0; font: 700 1.4rem var(--font-heading) }
 .asking .actions { margin-inline-start: auto; gap: 0.35rem }
 .asking button { min-width: 0 }
 .tries { display: block }
+.held { align-items: center; gap: 0.3rem 0.5rem; margin: 0.25rem 0 }
 
 @media (max-width: 1199px) {
   .day-sheet { grid-template-columns: minmax(0, 1fr); padding: 1rem }

@@ -9,7 +9,7 @@ import ../rules/wording { job_number }
 import ../state
 import ../times
 import ./access_table { AccessTable }
-import ./parts
+import ./parts { Deadline, UrgencyBadge }
 
 pub view DaySheet() {
   <div class="day-sheet">
@@ -56,7 +56,12 @@ view CallCard(call: Call) {
         }
 
         <li>
-          <span class="script">{words}</span>
+          <div>
+            <span class="script">{words}</span>
+            if point is :tell(:held(_), reports) {
+              for id in reports { <HeldReport id={id}/> }
+            }
+          </div>
           <button
             class="small"
             aria-label="{verb}, {home}: {words}"
@@ -69,6 +74,13 @@ view CallCard(call: Call) {
       }
     </ul>
   </article>
+}
+
+view HeldReport(id: ReportId) {
+  report = state.desk.entries.get(id)?.report else return
+
+  <p class="held tags"><UrgencyBadge urgency={report.urgency}/> <Deadline due={report.due()}/></p>
+  if not report.message.is_blank() { <p class="said">{report.message}</p> }
 }
 
 view TimeLine(ask: Ask, words: Str) {

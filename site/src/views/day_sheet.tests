@@ -1,6 +1,7 @@
 import test_tabs { BrowserTab, css, open_tab }
 import ../helpers {
-  accept, go_to_calls, go_to_jobs, go_to_reports, log_message, pick, settle_monday, to_call, to_say,
+  accept, choose, go_to_calls, go_to_jobs, go_to_reports, log_message, pick, settle_monday, to_call,
+  to_say,
 }
 
 with test_tabs
@@ -217,4 +218,16 @@ test "an Emergency on hold is called by its deadline, with its urgency and the t
     "Try them again about their report (wet ceiling). Urgent due tomorrow 6:50 AM There's a brown patch on my bathroom ceiling, and it has started to drip. Done",
     "Ask what is wrong, and where. Routine due Mon Jan 18, 8:40 AM Hello, it's Mrs. Lund. It's doing that thing again. Could somebody call me? Done",
   ]
+}
+
+test "a line about a report on hold says when it's overdue, and has no words if there were none" {
+  tab = open_tab("/")
+  tab.click("Correct")
+  tab.type("What the tenant said", "")
+  tab.click("Save report")
+  tab.click("Put on hold")
+  tab.click("Waiting for an inspection")
+  choose(tab, "Skip to tomorrow morning")
+  expect to_call(tab) == "2B" and tab.count(css(".call .said")) == 0
+  expect tab.texts(css(".call .held")) == ["Urgent overdue since yesterday 7:20 PM"]
 }
