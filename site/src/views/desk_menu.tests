@@ -166,3 +166,31 @@ test "the clerk's building keeps local time, and the sample is the same everywhe
   tab.click("Save report")
   expect tab.texts(css(".facts .deadline")) == ["due today 9:30 PM"]
 }
+
+fn restore_download(tab: BrowserTab, index: Int) {
+  tab.add_file("{index}.json", "application/json", tab.downloads()[index].body)
+  choose(tab, "Backups…")
+  tab.type(css("input[type=file]"), "{index}.json")
+}
+
+test "the backup that's offered before a building is replaced is of that building" {
+  set_time_limit(120s)
+  tab = open_tab("/")
+  set_up(tab, "Maple House")
+  choose(tab, "Backups…")
+  tab.click("Download one")
+  tab.press("escape")
+  log_message(tab, "Sparks in 1A")
+  choose(tab, "Switch to the sample")
+  restore_download(tab, 0)
+  expect tab.is_visible("Replace Maple House?")
+  tab.click("Download a backup")
+  tab.click("Replace")
+  expect is_at(tab, "Maple House") and tab.texts(css(".count")) == ["0", "0", "0"]
+  expect tab.downloads()[1].name == "repairs-Maple House-2027-03-01.json"
+
+  tab.reload()
+  restore_download(tab, 1)
+  tab.click("Replace")
+  expect unsettled(tab) == ["1A Sparks or burning"]
+}
