@@ -1,4 +1,7 @@
+import json
 import test_tabs { BrowserTab, css, open_blank_tab, open_tab, wait }
+import ../rules/backup
+import ../rules/shelf { Shelf }
 import ../helpers { accept, choose, go_to_calls, go_to_jobs, go_to_reports, log_message, unsettled }
 
 with test_tabs
@@ -193,4 +196,35 @@ test "the backup that's offered before a building is replaced is of that buildin
   restore_download(tab, 1)
   tab.click("Replace")
   expect unsettled(tab) == ["1A Sparks or burning"]
+}
+
+test "however a building is replaced, the question's download has all that goes" {
+  set_time_limit(120s)
+  (shows_sample, is_restoring) = (each(false, true), each(false, true))
+  (tab, other) = (open_blank_tab(), open_tab("/"))
+
+  // It's still February 28 there, and the sample's own day is January 11.
+  tab.set_time_zone("Pacific/Honolulu")
+  tab.visit("/")
+  set_up(tab, "Maple House")
+  choose(tab, "Backups…")
+  tab.click("Download one")
+  tab.press("escape")
+  if shows_sample { choose(tab, "Switch to the sample") }
+  if is_restoring { restore_download(tab, 0) } else { set_up(tab, "Cedar House") }
+
+  // The download has even what came in while the question was open.
+  if shows_sample { choose(other, "Switch to Maple House") }
+  log_message(other, "Sparks in 1A")
+  if shows_sample { choose(other, "Switch to the sample") }
+  saved = json.decode<Shelf>(tab.stored(:local, "repairs-desk") else "")
+  going = if shows_sample { saved.put_away } else { saved.current }
+  tab.click("Download a backup")
+  file = tab.downloads()[1]
+  expect backup.parse(file.text()) == going and going?.desk.entries.size == 1
+  expect file.name == "repairs-Maple House-2027-02-28.json"
+  expect tab.is_visible("Replace Maple House?")
+  tab.click("Replace")
+  expect is_at(tab, if is_restoring { "Maple House" } else { "Cedar House" })
+  expect tab.count(css("dialog")) == 0 and tab.texts(css(".count")) == ["0", "0", "0"]
 }
