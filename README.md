@@ -114,6 +114,9 @@ Several rules share these gaps:
 - Proved: each repair that a job has on record, with its time and note, is still on the job of each of its reports after any change, including a merge. That leaves out a report that's taken off, and so a job that loses its last one.
 - Only tested: that the page shows them, and asks before a job's last report takes them with it.
 
+**The question before a building is replaced offers a backup of that building,** whichever one is showing, and stays open after the download. Every backup's file name has its building's name, and the date by that building's clock.
+- Only tested: all of that, both for restoring and for setting up.
+
 **A backup is only restored if it's whole.** Its building has just the homes of its grid, on lines that exist, each report is from one of those homes, and each job is on a part of that building. Otherwise nothing changes, and the page says what's wrong.
 - Checked at run time, on each restore. That check is proved to accept exactly the files that can be read and are whole. It's also proved that a new building is whole, and that no change spoils one.
 - Only tested: that the page uses that check, that the sample is whole, and that a backup reads back as it was written.

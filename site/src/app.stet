@@ -12,7 +12,7 @@ import ./state
 import ./times
 import ./views/crew_sheet { CrewSheet }
 import ./views/day_sheet { DaySheet }
-import ./views/desk_menu { Backups, BuildingForm, UnreadableNotice }
+import ./views/desk_menu { Backups, BuildingForm, ReplaceQuestion, UnreadableNotice }
 import ./views/help { Help }
 import ./views/homes { Homes }
 import ./views/inbox { Inbox }
@@ -67,6 +67,7 @@ view Page() {
       some(:backups) => <Backups/>
       none => {}
     }
+    <ReplaceQuestion/>
     <dialog.ConfirmDialog/>
     <toasts.ToastList/>
     <tooltips.Tooltips/>

@@ -47,8 +47,15 @@ pub live is_practice = @office.is_practice()
 pub live name: Text = if @is_practice { "{@building.name} (sample)" } else { @building.name }
 pub live now = @office.practice_time else @real_time
 
+pub live time_zone = zone_of(@office)
+
 // Practice time is the same everywhere. An empty name stands for the device's own zone.
-pub live time_zone: Text = if @is_practice { "UTC" } else { "" }
+pub fn zone_of(it: Office) -> Text {
+  if it.is_practice() { "UTC" } else { "" }
+}
+
+// The clerk's own building, even while the sample is showing.
+pub fn own_office() -> Office? { @store.value.own() }
 
 // One of these ticks is on each minute, so that a visit is seen to pass as it ends.
 task keep_time {

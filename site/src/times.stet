@@ -2,10 +2,17 @@
 import locale
 import time
 import ./rules/diary { Slot }
+import ./rules/office { Office }
 import ./state
 
 pub fn day_of(at: Moment) -> time.Date {
   locale.local_date(at, zone: state.time_zone) else time.date(at)
+}
+
+// By that office's own clock, which isn't the desk's if it has been put away.
+pub fn today_at(office: Office) -> time.Date {
+  now = office.practice_time else Clock.now()
+  locale.local_date(now, zone: state.zone_of(office)) else time.date(now)
 }
 
 // The time of day, without its seconds.

@@ -40,24 +40,46 @@ fn start(take office: Office) {
   screen.start_over()
 }
 
+// What's to replace the clerk's own building, while they're being asked about that.
+var replacement: Office? = none
+
+// Another tab's Undo may leave no building to ask about.
+task drop_question {
+  run while state.own_name is none
+
+  @replacement = none
+}
+
 // Asks first if that would replace the clerk's own building.
-action start_if_sure(office: Office) {
-  skip if running
+fn start_if_sure(office: Office) {
+  if office.is_practice() or state.own_name is none { return move_in(office) }
+  @replacement = office
+}
 
-  if not office.is_practice() and state.own_name is some(name) {
-    detail = "Its homes, reports and jobs will go. You can download a backup of them first."
-    if not await dialog.confirm(
-      "Replace {name}?",
-      detail: detail,
-      accept: "Replace",
-      is_destructive: true,
-    ) {
-      return
-    }
-  }
-
+fn move_in(office: Office) {
   start(office)
   if office.desk.entries.is_empty() { screen.show_tab(:building) }
+}
+
+pub view ReplaceQuestion() {
+  if @replacement is not none and state.own_name is some(name) {
+    <dialog.AlertDialog class="confirm" aria-label="Replace {name}?" on.close={@replacement = none}>
+      <h2>"Replace {name}?"</h2>
+      <p>"Its homes, reports and jobs will go. You can download a backup of them first."</p>
+      <footer>
+        <button autofocus on.click={@replacement = none}>"Cancel"</button>
+        <button on.click={if state.own_office() is some(own) { download(own) }}>
+          "Download a backup"
+        </button>
+        <button
+          class="danger"
+          on.click={if @replacement.take() is some(office) { move_in(office) }}
+        >
+          "Replace"
+        </button>
+      </footer>
+    </dialog.AlertDialog>
+  }
 }
 
 pub view BuildingForm() {
@@ -134,13 +156,14 @@ pub view Backups() {
       >
         "Restore one"
       </uploads.FileButton>
-      <button class="primary" on.click={download()}>"Download one"</button>
+      <button class="primary" on.click={download(state.office)}>"Download one"</button>
     </footer>
   </dialog.Dialog>
 }
 
-fn download() {
-  Files.download(File([backup.write(state.office)], "repairs-{times.day_of(state.now)}.json"))
+fn download(office: Office) {
+  name = "repairs-{office.building.name}-{times.today_at(office)}.json"
+  Files.download(File([backup.write(office)], name))
 }
 
 action restore(file: File) {

@@ -120,7 +120,7 @@ test "a backup restores the desk in another browser, and any other file changes 
   choose(tab, "Backups…")
   tab.click("Download one")
   backup = tab.downloads()[0]
-  expect backup.name == "repairs-2027-01-11.json"
+  expect backup.name == "repairs-Alder Court-2027-01-11.json"
 
   other = open_tab("/", browser: "laptop")
   other.add_file("backup.json", "application/json", backup.body)
@@ -227,4 +227,18 @@ test "however a building is replaced, the question's download has all that goes"
   tab.click("Replace")
   expect is_at(tab, if is_restoring { "Maple House" } else { "Cedar House" })
   expect tab.count(css("dialog")) == 0 and tab.texts(css(".count")) == ["0", "0", "0"]
+}
+
+test "Escape only closes the question, and so does another tab's Undo of the building" {
+  (tab, other) = (open_tab("/"), open_tab("/"))
+  set_up(other, "Maple House")
+  set_up(tab, "Cedar House")
+  expect tab.texts(css("dialog h2")) == ["Your own building", "Replace Maple House?"]
+  tab.press("escape")
+  expect tab.texts(css("dialog h2")) == ["Your own building"] and is_at(tab, "Maple House")
+  tab.click("Set it up")
+  for button in ["Undo", "Redo"] {
+    other.click(button)
+    expect tab.texts(css("dialog h2")) == ["Your own building"]
+  }
 }
