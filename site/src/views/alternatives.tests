@@ -1,6 +1,6 @@
-import test_tabs { css, open_tab }
+import test_tabs { BrowserTab, css, open_tab }
 import ../helpers {
-  drawn_for, go_to_building, go_to_reports, log_message, pick, settle_monday, unsettled,
+  drawn_for, go_to_building, go_to_reports, log_message, open_job, pick, settle_monday, unsettled,
 }
 
 with test_tabs
@@ -81,4 +81,56 @@ test "a repeat is pointed out after its home has been moved off the job's line" 
   tab.click("Choose a job")
   tab.click("Job 101: Wiring fault on Circuit 2 (finished)")
   expect tab.is_visible("Reopen job 101")
+}
+
+fn choose_job(tab: BrowserTab, report: Str, job: Str) {
+  go_to_reports(tab)
+  pick(tab, report)
+  tab.click("Choose a job")
+  tab.click(job)
+  expect tab.texts(css(".option.chosen strong")) == [job]
+}
+
+fn take_off_4a(tab: BrowserTab) { tab.click("Take off 4A No heat, Fri Jan 8, 11:00 AM") }
+
+fn expect_usual_options_for_2b(tab: BrowserTab) {
+  expect tab.texts(css(".option.chosen strong")) == ["New job: Heating fault on Riser 2"]
+  expect not tab.has_text(css(".options"), "104")
+}
+
+test "a job that was chosen by hand is no longer offered once another tab has emptied it" {
+  (tab, other) = (open_tab("/"), open_tab("/"))
+  choose_job(tab, "2B No heat", "Job 104: Heating fault in 4A")
+  open_job(other, 104)
+  other.click("Mark finished")
+  expect tab.has_text(css(".options"), "Job 104 stays finished")
+  take_off_4a(other)
+  other.click("Take it off")
+  expect_usual_options_for_2b(tab)
+}
+
+test "a choice by hand is forgotten when Redo takes its job away, even if that comes back" {
+  tab = open_tab("/")
+  open_job(tab, 104)
+  take_off_4a(tab)
+  tab.click("Undo")
+  choose_job(tab, "2B No heat", "Job 104: Heating fault in 4A")
+  for button in ["Redo", "Undo"] {
+    tab.click(button)
+    expect_usual_options_for_2b(tab)
+  }
+}
+
+test "a job that was chosen by hand is no longer offered once it has been merged away" {
+  (tab, other) = (open_tab("/"), open_tab("/"))
+  for home in ["4D", "5C"] {
+    pick(tab, "{home} No heat")
+    tab.click("New job: Heating fault in {home}")
+    tab.click(css("#settle"))
+  }
+
+  choose_job(tab, "5A Not clear yet", "Job 106: Heating fault in 5C")
+  pick(other, "2B No heat")
+  other.click("Merge into job 105")
+  expect tab.count(css(".option")) == 0 and tab.is_visible("Hold it and call the tenant")
 }
