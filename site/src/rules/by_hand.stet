@@ -57,6 +57,9 @@ pub fn unconnected_repeats(building: Building, desk: Desk, id: ReportId) -> List
 }
 
 pub fn Target.plan(self, desk: Desk, id: ReportId) -> Plan? {
+  // A job can be chosen just while it's there.
+  claim if self is :job(job) { (result is not none) == desk.has_job(job) }
+
   // A choice by hand moves only that report, and doesn't change what an existing job is for.
   claim if result is some(plan) {
     plan.reports == [id] and match self {

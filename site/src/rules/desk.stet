@@ -64,6 +64,14 @@ pub fn Desk.is_waiting(self, id: ReportId) -> Bool {
   id < @entries.size and @entries[id].place is not :job(_)
 }
 
+// A job goes with its last report, or when it's merged into another, though it keeps its place in
+// `jobs`.
+pub fn Desk.has_job(self, id: JobId) -> Bool {
+  claim result == any entry in @entries { entry.place == :job(id) }
+
+  @entries.any(entry => entry.place == :job(id))
+}
+
 pub fn Desk.is_open(self, id: JobId) -> Bool {
   claim result == (@jobs.get(id) is some(job) and job.repair is none)
 
@@ -179,6 +187,9 @@ pub fn Desk.join(edit self, plan: Plan) -> ignorable JobId {
   claim if succeeds and @jobs[result].repair is some(repair) {
     every id in plan.reports { not @entries[id].report.came_after(repair.at) }
   }
+
+  // A job that has gone doesn't come back.
+  claim every id in 0..old @jobs.size { old @has_job(id) or not @has_job(id) }
 
   // Work that was under way isn't closed by a join, and a repair is only undone by a later report.
   claim every id, before in old @entries {

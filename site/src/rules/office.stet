@@ -98,6 +98,10 @@ pub fn Office.apply(edit self, change: Change, real_time: Moment) {
     }
   }
 
+  // No change brings back a job that has gone, or gives its number to another.
+  claim @desk.jobs.size >= old @desk.jobs.size
+  claim every id in 0..old @desk.jobs.size { old @desk.has_job(id) or not @desk.has_job(id) }
+
   // A job is only closed by finishing it.
   claim every id in 0..old @desk.jobs.size {
     if old @desk.is_open(id) and not @desk.is_open(id) {
