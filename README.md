@@ -31,6 +31,10 @@ Several rules share these gaps:
 - Proved: each report is in just one row of the page's four lists (to settle, on hold, open jobs and finished jobs), under the right heading. No change loses a report, and one only moves if the change is to it or its job. Only a correction alters a report, and that's refused if the report has changed meanwhile. A job is only finished when the clerk finishes it. A valid change is accepted, and a refused one leaves everything as it was.
 - Only tested: that the page draws those lists in full, and that each button asks for the change that it names. So is the form: that a correction is made from the report as the form found it, apart from its urgency, that a message is only saved in a building of the name that it was begun in, that a refused save keeps its words, and that Escape only closes it while it's untouched.
 
+**A job that has gone only comes back by Undo, Redo or a backup.** A job goes with its last report, or when it's merged into another. If the clerk had chosen it by hand, the report's options are then as if they hadn't, even if it comes back.
+- Proved: no change puts a report on a job that has gone, or gives its number to a new one. A choice by hand only gives an option while its job is there.
+- Only tested: that the page forgets the choice, and picks the option that it had before.
+
 **Joining reports never lowers their urgency or postpones the earliest deadline.**
 - Proved: a report is due 4 hours, 24 hours or 7 days after it came in, and a job has the highest urgency and the earliest deadline of its reports. No change, even a merge of jobs, gives a report a lower urgency or a later deadline, except correcting it or taking a report off its job. Even then, it gets at least its own urgency and deadline. Adding a report to a finished job reopens that job if the report came in after the repair. The urgency, deadline and access worked out for an option are those that taking it leads to, and there are none if its job would stay finished.
 - Not ruled out: urgency and deadline count for nothing on a finished job. The clerk can add a report that came in before the repair, which closes it with no visit, however urgent it was. That may be the first option, unless it's an Emergency.

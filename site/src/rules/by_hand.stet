@@ -72,7 +72,8 @@ pub fn Target.plan(self, desk: Desk, id: ReportId) -> Plan? {
 
   match self {
     :job(job_id) => {
-      job = try desk.jobs.get(job_id)
+      if not desk.has_job(job_id) { return none }
+      job = desk.jobs[job_id]
       Plan { reports: [id], jobs: [job_id], fault: job.fault, part: job.part }
     }
     :new_job(part) => {

@@ -160,7 +160,7 @@ fn Job.reopen(edit self) {
 pub fn Desk.accepts(self, plan: Plan) -> Bool {
   not plan.reports.is_empty()
     and plan.reports.all(id => @is_waiting(id))
-    and plan.jobs.all(id => id < @jobs.size)
+    and plan.jobs.all(id => @has_job(id))
     and (plan.jobs.size == 1 or plan.jobs.all(id => @is_open(id)))
 }
 

@@ -59,6 +59,17 @@ test "a report can't be settled twice, and waits again once it's taken off its j
   expect waiting(desk) == [1, 0] and jobs(desk) == []
 }
 
+test "a plan is refused if one of its jobs has been emptied, or merged into another" {
+  var desk = desk_with(["1A", "2A", "3A", "4A"].map(home => complaint(home, :no_heat)))
+  for id in 0..3 { join(edit desk, [Size(id)], riser) }
+  desk.return_to_inbox(2)
+  join(edit desk, [3], riser, jobs: [0, 1])
+  for gone in [1, 2] {
+    expect join(edit desk, [2], riser, jobs: [gone]) fails Stale {}
+    expect join(edit desk, [2], riser, jobs: [0, gone]) fails Stale {}
+  }
+}
+
 test "a saved desk that has a report on a missing job isn't loaded" {
   var desk = desk_with([complaint("1A", :no_heat)])
   join(edit desk, [0], riser)

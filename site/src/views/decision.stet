@@ -39,6 +39,13 @@ pub view Decision(id: ReportId, entry: Entry) {
 
   fn choose(subject: Subject) { (@picked, @left_out, @target) = (subject, LeftOut {}, none) }
 
+  // The choice goes with its job, since Undo can free that job's number for another.
+  task forget_gone_job {
+    run while @target is not none and @own_plan is none
+
+    @target = none
+  }
+
   report = entry.report
 
   <article class="detail">
