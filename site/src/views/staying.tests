@@ -1,6 +1,6 @@
 // The job that's showing stays, with what's typed on it, while the desk changes.
 import test_tabs { BrowserTab, css, open_tab }
-import ../helpers { accept, go_to_jobs }
+import ../helpers { accept, book, finish_at, go_to_jobs, go_to_reports, open_job }
 
 with test_tabs
 
@@ -27,4 +27,45 @@ test "a job whose row wasn't clicked stays when another tab opens a more pressin
   accept(other, ["2B No heat"])
   expect tab.texts(css("#open-jobs .tile")) == ["105", "102", "103", "104"]
   expect showing(tab) == "Job 102" and tab.value("What was done") == "Rodded the stack."
+}
+
+type Arrival = by_its_row | by_the_tab | after_another_went
+
+test "however a job came to be showing, it and all its fields outlast another tab's work" {
+  set_time_limit(120s)
+  (tab, other) = (open_tab("/"), open_tab("/"))
+  match each(Arrival.by_its_row, Arrival.by_the_tab, Arrival.after_another_went) {
+    :by_its_row => open_job(tab, 102)
+    :by_the_tab => go_to_jobs(tab)
+    :after_another_went => open_job(tab, 104)
+  }
+
+  open_job(other, 104)
+  other.click("Take off 4A No heat, Fri Jan 8, 11:00 AM")
+  typed = [
+    ("Day", "2027-01-13"), ("Start", "07:00"), ("End", "08:00"),
+    ("What was done", "Rodded the stack."), ("Repaired on", "2027-01-10"), ("Repaired at", "15:00"),
+  ]
+  for (field, text) in typed { tab.type(field, text) }
+  for step in 0..7 {
+    match step {
+      0 => other.click("Undo")
+      1 => {
+        go_to_reports(other)
+        accept(other, ["2B No heat", "1A Slow drain"])
+      }
+      2 => book(other, 102, 12, "10:00", "11:00")
+      3 => finish_at(other, "2027-01-08", "15:00")
+      4 => other.click("Cancel visit")
+      5 => {
+        other.click("Mark finished")
+        expect showing(tab) == "Job 102" and tab.count(css(".detail form")) == 0
+        other.click("It didn't hold: reopen")
+      }
+      else => other.click("Take off 1A Slow drain, Wed Jan 6, 8:30 AM")
+    }
+
+    expect showing(tab) == "Job 102"
+    for (field, text) in typed { expect tab.value(field) == text }
+  }
 }
