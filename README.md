@@ -118,6 +118,9 @@ Several rules share these gaps:
 - Proved: each repair that a job has on record, with its time and note, is still on the job of each of its reports after any change, including a merge. That leaves out a report that's taken off, and so a job that loses its last one.
 - Only tested: that the page shows them, and asks before a job's last report takes them with it.
 
+**The job that's showing stays, with all that's typed on it, until the clerk goes elsewhere or the job has gone.** That's so even if its row wasn't clicked, and whatever Undo or another tab does, short of changing buildings. A visit's fields follow its booking until something is typed in them, and again once that's booked.
+- Only tested: all of that.
+
 **The question before a building is replaced offers a backup of that building,** whichever one is showing, and stays open after the download. Every backup's file name has its building's name, and the date by that building's clock.
 - Only tested: all of that, both for restoring and for setting up.
 

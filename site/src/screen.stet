@@ -17,6 +17,7 @@ pub var tab = Tab.reports
 pub var form: Form? = none
 var picked_report: ReportId? = none
 var picked_job: JobId? = none
+var shown_job: JobId? = none
 var picked_home: Address? = none
 
 // When the report that was picked is settled, the most pressing of the rest takes its place.
@@ -26,9 +27,16 @@ pub live report: ReportId? = if @picked_report is some(id) and state.desk.is_wai
   state.unsettled.first()
 }
 
-pub live job = state.jobs.first_where(it => it.id == @picked_job)
+pub live job = state.jobs.first_where(it => it.id == (@shown_job else @picked_job))
   else state.open_jobs.first()
   else state.finished_jobs.first()
+
+// A job stays on the screen, even if nobody picked it, until the clerk leaves or the job has gone.
+task stay_on_job {
+  restart on @tab, @job?.id
+
+  @shown_job = if @tab == :jobs { @job?.id } else { none }
+}
 
 pub live home = if @picked_home is some(it) and state.building.homes.has(it) {
   it
@@ -50,7 +58,7 @@ pub fn close_form() { @form = none }
 
 pub fn show_report(id: ReportId) { (@tab, @picked_report) = (:reports, id) }
 
-pub fn show_job(id: JobId) { (@tab, @picked_job) = (:jobs, id) }
+pub fn show_job(id: JobId) { (@tab, @picked_job, @shown_job) = (:jobs, id, id) }
 
 // The button that was pressed is about to go, so the focus moves to the next report's heading.
 pub fn show_next_report() {

@@ -8,23 +8,26 @@ import ../state
 import ../times
 import ./parts { StandingBadge, VisitTime }
 
+// A finished job shows nothing, but this keeps what was typed, in case the job is reopened.
 pub view Booking(job: Summary) {
-  live slot = state.diary.slots.get(job.id)
-
-  <section id="booking" tabindex="-1" aria-label="The crew's visit">
-    <p class="tags">
-      <StandingBadge job={job}/>
-      if @slot is some(slot) { <VisitTime slot={slot} due={job.due}/> }
-    </p>
-    <BookingForm key={@slot} id={job.id} booked={@slot}/>
-  </section>
-}
-
-view BookingForm(id: JobId, booked: Slot?) {
-  var day: time.Date? = times.day_of(booked?.start else state.now)
-  var from: time.TimeOfDay? = if booked is some(it) { times.minute_of(it.start) } else { none }
-  var until: time.TimeOfDay? = if booked is some(it) { times.minute_of(it.end) } else { none }
+  var day: time.Date? = none
+  var from: time.TimeOfDay? = none
+  var until: time.TimeOfDay? = none
   var problem: Text? = none
+  var is_touched = false
+
+  live booked = state.diary.slots.get(job.id)
+
+  // The fields follow the visit, unless they have a time that the clerk has typed and not booked.
+  task follow_visit {
+    run while not @is_touched
+    restart on @booked
+
+    @day = times.day_of(@booked?.start else state.now)
+    @from = if @booked is some(it) { times.minute_of(it.start) } else { none }
+    @until = if @booked is some(it) { times.minute_of(it.end) } else { none }
+    @problem = none
+  }
 
   fn refuse(reason: Str) { @problem = reason }
 
@@ -36,24 +39,35 @@ view BookingForm(id: JobId, booked: Slot?) {
     slot = Slot { start, end }
     if slot.has_passed(state.exact_time()) { return refuse("That time has already passed.") }
     @problem = none
-    if state.apply(:book(id, slot)) { Window.focus("booking") }
+    if state.apply(:book(job.id, slot)) {
+      @is_touched = false
+      Window.focus("booking")
+    }
   }
 
-  <form on.submit={book()}>
-    <label>"Day" <input type="date" value={edit @day}/></label>
-    <label>"Start" <input type="time" value={edit @from}/></label>
-    <label>"End" <input type="time" value={edit @until}/></label>
-    if @problem is some(text) { <p class="alert danger" role="alert">{text}</p> }
-    <div class="actions">
-      <button>
-        <Icon name={icons.calendar_clock}/>
-        if booked is none { "Book visit" } else { "Move visit" }
-      </button>
-      if booked is not none {
-        <button type="button" class="ghost" on.click={cancel(id)}>"Cancel visit"</button>
-      }
-    </div>
-  </form>
+  if job.job.repair is not none { return }
+
+  <section id="booking" tabindex="-1" aria-label="The crew's visit">
+    <p class="tags">
+      <StandingBadge job={job}/>
+      if @booked is some(slot) { <VisitTime slot={slot} due={job.due}/> }
+    </p>
+    <form on.input={@is_touched = true} on.submit={book()}>
+      <label>"Day" <input type="date" value={edit @day}/></label>
+      <label>"Start" <input type="time" value={edit @from}/></label>
+      <label>"End" <input type="time" value={edit @until}/></label>
+      if @problem is some(text) { <p class="alert danger" role="alert">{text}</p> }
+      <div class="actions">
+        <button>
+          <Icon name={icons.calendar_clock}/>
+          if @booked is none { "Book visit" } else { "Move visit" }
+        </button>
+        if @booked is not none {
+          <button type="button" class="ghost" on.click={cancel(job.id)}>"Cancel visit"</button>
+        }
+      </div>
+    </form>
+  </section>
 }
 
 fn cancel(id: JobId) {

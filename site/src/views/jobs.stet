@@ -90,7 +90,7 @@ view JobDetail(job: Summary) {
         <Progress job={job}/>
       </p>
     </header>
-    if job.job.repair is none { <Booking job={job}/> }
+    <Booking job={job}/>
     <FailedRepairs job={job.job}/>
     <h3 class="eyebrow">"Reports"</h3>
     <ul class="rows" id="job-reports">
@@ -114,9 +114,8 @@ view JobDetail(job: Summary) {
           <Icon name={icons.rotate_ccw}/>"It didn't hold: reopen"
         </button>
       </div>
-    } else {
-      <FinishForm id={job.id}/>
     }
+    <FinishForm id={job.id}/>
   </article>
 }
 
@@ -136,6 +135,7 @@ view JobReport(id: ReportId, job: Summary) {
   </li>
 }
 
+// A finished job shows no form, but this keeps what was typed, in case the job is reopened.
 view FinishForm(id: JobId) {
   var note = ""
   var day: time.Date? = none
@@ -172,6 +172,8 @@ view FinishForm(id: JobId) {
       Window.focus("subject")
     }
   }
+
+  if not state.desk.is_open(id) { return }
 
   <form class="finish" on.input={@problem = none} on.submit={submit()}>
     <label>"What was done" <input placeholder="Optional" value={edit @note}/></label>

@@ -69,3 +69,16 @@ test "however a job came to be showing, it and all its fields outlast another ta
     for (field, text) in typed { expect tab.value(field) == text }
   }
 }
+
+test "once the clerk has left, Jobs opens on the most pressing job again, unless one was picked" {
+  tab = open_tab("/")
+  go_to_jobs(tab)
+  go_to_reports(tab)
+  accept(tab, ["3B Wet ceiling"])
+  go_to_jobs(tab)
+  expect showing(tab) == "Job 103"
+  open_job(tab, 104)
+  go_to_reports(tab)
+  go_to_jobs(tab)
+  expect showing(tab) == "Job 104"
+}
