@@ -188,43 +188,48 @@ fn is_on(building: Building, desk: Desk, diary: Diary, ask: Ask) -> Bool {
 }
 
 // Work that's still to be done, and so has a deadline.
-type Pending = open(Summary) | held(ReportId, Hold)
+type Pending = open(Summary) | held(ReportId, Hold, due: Moment)
 
 // A tie goes by the minute that the page shows, and the job then comes first.
-fn turn_of(desk: Desk, pending: Pending) -> (Moment, Bool) {
+fn turn_of(pending: Pending) -> (Moment, Bool) {
   match pending {
     :open(job) => (job.due.round_down(1m), false)
-    :held(id, _) => (desk.entries[id].report.due().round_down(1m), true)
+    :held(_, _, due) => (due.round_down(1m), true)
   }
 }
 
 fn by_deadline(desk: Desk, jobs: [Summary]) -> List<Pending> {
   claim every job in jobs { job.job.repair is not none or result.has(:open(job)) }
   claim every id, entry in desk.entries {
-    if entry.place is :held(reason) { result.has(:held(id, reason)) }
+    if entry.place is :held(reason) { result.has(:held(id, reason, entry.report.due())) }
   }
 
   claim every it in result {
     match it {
       :open(job) => jobs.has(job) and job.job.repair is none
-      :held(id, reason) => desk.entries.get(id)?.place == :held(reason)
+      :held(id, reason, due) => desk.entries.get(id) is some(entry)
+        and entry.place == :held(reason)
+        and entry.report.due() == due
     }
   }
 
-  claim every at in 1..result.size { turn_of(desk, result[at - 1]) <= turn_of(desk, result[at]) }
+  claim every at in 1..result.size { turn_of(result[at - 1]) <= turn_of(result[at]) }
 
   var found = jobs.filter(job => job.job.repair is none).map(job => Pending.open(job))
   waiting = summary.waiting(desk)
   prove every id, entry in desk.entries { entry.place is not :held(_) or waiting.has(id) }
   for at, id in waiting {
     invariant every done in waiting[..at] {
-      if desk.entries[done].place is :held(reason) { found.has(:held(done, reason)) }
+      if desk.entries[done].place is :held(reason) {
+        found.has(:held(done, reason, desk.entries[done].report.due()))
+      }
     }
 
-    if desk.entries[id].place is :held(reason) { found.push(:held(id, reason)) }
+    entry = desk.entries[id]
+    if entry.place is :held(reason) { found.push(:held(id, reason, entry.report.due())) }
   }
 
-  found.sorted_by(it => turn_of(desk, it))
+  found.sorted_by(it => turn_of(it))
 }
 
 fn about_pending(
@@ -255,7 +260,7 @@ fn about_pending(
       match done {
         :open(job) => asks_for_access(building, desk, contacts, now, points, job)
           and every id in job.reports { brings_up_to_date(desk, contacts, points, id) }
-        :held(id, _) => brings_up_to_date(desk, contacts, points, id)
+        :held(id, _, _) => brings_up_to_date(desk, contacts, points, id)
       }
     }
 
@@ -264,7 +269,7 @@ fn about_pending(
         points += to_tell(desk, contacts, job.reports, :on_job(access.terms_of(job)))
         points += to_ask(building, desk, contacts, now, job)
       }
-      :held(id, reason) => points += to_tell(desk, contacts, [id], :held(reason))
+      :held(id, reason, _) => points += to_tell(desk, contacts, [id], :held(reason))
     }
   }
 

@@ -212,6 +212,11 @@ pub fn Diary.merger(self, desk: Desk, plan: Plan, now: Moment) -> Merger {
 // `jobs` have become `target`, which needs these homes. It takes over every reply, so that the
 // answers for the time that's kept still count, and whoever agreed to another is told.
 pub fn Diary.join(edit self, jobs: [JobId], target: JobId, kept: Slot?, needed: [Address]) {
+  claim every id: JobId {
+    @slots.get(id)
+      == if id == target { kept } else if jobs.has(id) { none } else { old @slots.get(id) }
+  }
+
   claim every ask: Ask {
     every answer: Answer {
       @has(ask, answer)
