@@ -69,8 +69,8 @@ Several rules share these gaps:
 - Only tested: the calls' wording, that a tenant who wrote twice hears once, the number and time of the tries, and that each button marks its own line.
 
 **Calls about open jobs and reports on hold go together, by deadline.** If they're due in the same minute, the job comes first. Visits that are off lead, and checks on finished repairs are last. A home's call takes the place of its most pressing line. Each line about a report on hold shows its urgency, its deadline and any words of the tenant's.
-- Proved: the open jobs and the reports on hold are all put in that order.
-- Only tested: that the calls and their lines follow it, where the other calls go, and what each line shows.
+- Proved: the open jobs and the reports on hold are sorted into one list, which leaves none out.
+- Only tested: that it's sorted by that deadline and tie, that the calls and their lines follow it, where the other calls go, and what each line shows.
 
 **An open job has at most one visit, and booking, moving or canceling it never changes a job's urgency or deadline.** A visit's end is after its start, and is still to come when it's booked. Outside the calls, it's marked After the deadline if it ends after its job's present deadline.
 - Proved: a booking is accepted just if the job is open, has a report, and the time's end is still to come. Booking, moving and canceling leave every job's urgency and deadline as they were. A job's visit is only changed by those, or by finishing, reopening or merging that job. A visit counts as After the deadline just if it ends later than that.
@@ -157,9 +157,15 @@ Saved data is checked as it's read, and is set aside if, say, it has a report on
 ## Limits
 
 - A repair's time can't be changed afterwards, except by Undo.
+- Only Undo reverses a repair's being put on record as failed, as when a Failed repair is taken by mistake. Taking the report off again leaves the job open, and its tenants owed an apology. After a reload there's no Undo.
+- A job doesn't warn when a correction to the model disconnects one of its reports.
+- The calls don't mark a visit that's after the deadline, so one call can give a deadline and ask for a later time.
 - A visit starts and ends on one day. The page doesn't know how many crews there are, so visits may overlap.
-- The guesses from a message are the clerk's to check, the apartment included. "No heat, and I can smell gas" is filled in as Urgent, and "since 3a.m." is taken for apartment 3A.
+- The guesses from a message are the clerk's to check, the apartment included. "No heat, and I can smell gas" is filled in as Urgent, and "since 3a.m." is taken for apartment 3A. "2C has lost power, the fridge is getting warm and it's cold" is filled in as No heat, where No power would be an Emergency. "No heat and no hot water" is filled in as Little or no water, so it isn't traced to the riser or the boiler.
 - A backup's times aren't checked, so a repair that's dated next year makes each connected complaint Already repaired. A desk that was already restored from a bad backup still opens.
+- Saved data that couldn't be read can be downloaded, but once it's mended, that file is refused as not a backup. Its `current` and `put_away` parts can each be restored as a file of their own, though the page doesn't say so.
+- Until a report is picked, the Reports screen shows the most pressing one, so another tab's change can move it to another.
+- A very large desk is slow. With about 5,000 reports and 2,500 jobs, loading or making a change takes seconds.
 - A reload drops unsaved words, and leaving a job drops its unsent note, its repair's time and any time that hasn't been booked. A tenant's name or number is only saved on leaving its field.
 - A browser that's killed can lose a minute of saves, and two tabs that save in the same instant can lose one.
 
@@ -167,4 +173,4 @@ Saved data is checked as it's read, and is set aside if, say, it has a report on
 
 site/src/rules/ has the rules and their claims, with no vars or views. Start with trace.stet, desk.stet and suggest.stet, whose claims are spelled out in suggest_spec.stet. diary.stet has the visits and their answers, standing.stet a job's standing, and dating.stet the times that a repair may be given. Every change goes through `Office.apply`, in office.stet. state.stet has what's saved, screen.stet has what's being looked at, and views/ has the screens. In the code, the time of the crew's visit is a `Slot`, and a `Visit` is one home on the access list.
 
-It uses Stet's look, icons, tabs, menus, dialogs, toasts, tooltips, shortcuts, uploads, undo, data table and zoomable frame. It leaves out extra/panes, since the three columns have to restack on a phone, and the combobox, since a plain select of apartments can already be typed into. It leaves out extra/tree_view because the drawing shows the same tree in the building's own shape.
+It uses Stet's look, icons, tabs, menus, dialogs, toasts, tooltips, shortcuts, uploads, undo, data table and zoomable frame. The question about replacing a building isn't `dialog.confirm`, which has no room for a third button. It leaves out extra/panes, since the three columns have to restack on a phone, and the combobox, since a plain select of apartments can already be typed into. It leaves out extra/tree_view because the drawing shows the same tree in the building's own shape.
