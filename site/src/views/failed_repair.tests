@@ -143,3 +143,16 @@ test "a job that an older page finished over a later report stays finished" {
   open_job(tab, 102)
   expect facts(tab) == "Job 102 Routine finished Fri Jan 8, 3:00 PM" and failures(tab) == []
 }
+
+test "a double click that records a failed repair doesn't go on to finish the job" {
+  set_time_limit(120s)
+  tab = open_tab("/")
+  (width, height) = each((1400, 600), (1400, 1200), (390, 800))
+  tab.resize(width, height)
+  accept(tab, ["3B Wet ceiling"])
+  open_job(tab, 103)
+  tab.type("Repaired on", "2027-01-08")
+  tab.type("Repaired at", "09:00")
+  tab.double_click("Mark finished")
+  expect facts(tab) == "Job 103 Urgent due tomorrow 6:50 AM" and failures(tab).size == 1
+}
