@@ -181,8 +181,11 @@ view FinishForm(id: JobId) {
     <label>"Repaired at" <input type="time" value={edit @clock}/></label>
     <small class="muted">"Leave both blank if it was done just now."</small>
     if @problem is some(text) { <p class="alert danger" role="alert">{text}</p> }
-    // The key makes it a new button after a failed repair, so the rest of a double click is dropped.
-    <button class="primary" key={state.desk.jobs.get(id)?.failed.size}><Icon name={icons.check}/>"Mark finished"</button>
+    // The key makes it a new button after a failed repair, so the rest of a double click is
+    // dropped.
+    <button class="primary" key={state.desk.jobs.get(id)?.failed.size}>
+      <Icon name={icons.check}/>"Mark finished"
+    </button>
   </form>
 }
 
