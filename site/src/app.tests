@@ -1,5 +1,5 @@
 import test_tabs { css, open_tab }
-import ./helpers { accept, unsettled }
+import ./helpers { accept, choose, unsettled }
 
 with test_tabs
 
@@ -63,8 +63,7 @@ test "the clerk is told if saved data can't be read, and can download it then or
   tab.press("escape")
 
   accept(tab, ["2B No heat"])
-  tab.click("More")
-  tab.click("Backups…")
+  choose(tab, "Backups…")
   tab.click("Download what couldn't be read")
   expect tab.downloads().map(it => it.body.utf8_lossy()) == [`{"current": 3}`, `{"current": 3}`]
 }

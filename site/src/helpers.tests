@@ -1,5 +1,5 @@
 // Steps and questions that the page tests share.
-import test_tabs { BrowserTab, css }
+import test_tabs { BrowserTab, css, open_blank_tab, open_tab }
 
 with test_tabs
 
@@ -126,4 +126,52 @@ pub fn make_calls(tab: BrowserTab) {
   go_to_calls(tab)
   first = css(".call:first-of-type li:first-child button:first-of-type")
   while tab.count(first) > 0 { tab.click(first) }
+}
+
+pub fn open_tab_in(time_zone: Str) -> BrowserTab {
+  tab = open_blank_tab()
+  tab.set_time_zone(time_zone)
+  tab.visit("/")
+  tab
+}
+
+// Sets up a building of the clerk's own, whose clock starts on March 1, at 9:00 UTC. The form's own
+// size is four floors of four homes.
+pub fn set_up(tab: BrowserTab, name: Str, floors: Int? = none, doors: Int? = none) {
+  choose(tab, "Set up your own building…")
+  tab.type("Name", name)
+  if floors is some(count) { tab.type("Floors 1 to 12", "{count}") }
+  if doors is some(count) { tab.type("Homes on each floor 1 to 8", "{count}") }
+  tab.click("Set it up")
+}
+
+// Gives a new building its first job, 101, for a power cut in 2C, and shows that job.
+pub fn open_first_job(tab: BrowserTab, received_on: Str? = none) {
+  tab.click("Log a message")
+  tab.type("What the tenant said", "No power in 2C")
+  if received_on is some(day) { tab.type("Received on", day) }
+  tab.click("Save report")
+  tab.click("Open job 101")
+  open_job(tab, 101)
+}
+
+// Returns the backup's text.
+pub fn download_backup(tab: BrowserTab) -> ignorable Text {
+  choose(tab, "Backups…")
+  tab.click("Download one")
+  tab.press("escape")
+  tab.downloads().last()?.text() else panic("nothing was downloaded")
+}
+
+// A file that's refused leaves Backups open, and the next can be tried from there.
+pub fn restore_backup(tab: BrowserTab, text: Str) {
+  if not tab.is_visible("Download one") { choose(tab, "Backups…") }
+  tab.add_file("backup.json", "application/json", text.bytes)
+  tab.type(css("input[type=file]"), "backup.json")
+}
+
+pub fn restore_in_another_browser(text: Str) -> BrowserTab {
+  other = open_tab("/", browser: "laptop")
+  restore_backup(other, text)
+  other
 }

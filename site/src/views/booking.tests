@@ -1,5 +1,8 @@
-import test_tabs { css, open_blank_tab, open_tab }
-import ../helpers { book, choose, log_message, mark, open_job, standing_of, to_call, visit_shown }
+import test_tabs { css, open_tab }
+import ../helpers {
+  book, choose, download_backup, mark, open_first_job, open_job, open_tab_in,
+  restore_in_another_browser, set_up, standing_of, to_call, visit_shown,
+}
 
 with test_tabs
 
@@ -59,15 +62,9 @@ test "a finished job can't be booked, and has no visit when it's reopened" {
 }
 
 test "the clerk's own building is booked in local time" {
-  tab = open_blank_tab()
-  tab.set_time_zone("Asia/Tokyo")
-  tab.visit("/")
-  choose(tab, "Set up your own building…")
-  tab.type("Name", "Birch House")
-  tab.click("Set it up")
-  log_message(tab, "No power in 2C")
-  tab.click("Open job 101")
-  open_job(tab, 101)
+  tab = open_tab_in("Asia/Tokyo")
+  set_up(tab, "Birch House")
+  open_first_job(tab)
 
   // It's 6:00 in the evening there.
   tab.type("Start", "17:00")
@@ -82,18 +79,13 @@ test "the clerk's own building is booked in local time" {
 test "a desk or a backup from before there were visits opens with nothing booked" {
   tab = open_tab("/")
   choose(tab, "Skip to tomorrow morning")
-  choose(tab, "Backups…")
-  tab.click("Download one")
-  (saved, backup) = (tab.stored(:local, "repairs-desk") else "", tab.downloads()[0].text())
+  (saved, backup) = (tab.stored(:local, "repairs-desk") else "", download_backup(tab))
   diary = `,"diary":{"slots":[],"replies":[]}`
   expect saved.contains(diary) and backup.contains(diary)
 
   tab.store(:local, "repairs-desk", saved.replace(diary, ""))
   tab.reload()
-  other = open_tab("/", browser: "laptop")
-  other.add_file("old.json", "application/json", backup.replace(diary, "").bytes)
-  choose(other, "Backups…")
-  other.type(css("input[type=file]"), "old.json")
+  other = restore_in_another_browser(backup.replace(diary, ""))
   for it in [tab, other] {
     expect it.has_text(css("#where"), "Tuesday") and to_call(it) == ""
     expect standing_of(it, 102) == "Not booked"
@@ -114,15 +106,9 @@ test "two tabs can work on one visit, and each sees what the other has done" {
 }
 
 test "a visit on the last day that can be typed doesn't spoil what's saved" {
-  tab = open_blank_tab()
-  tab.set_time_zone("America/Los_Angeles")
-  tab.visit("/")
-  choose(tab, "Set up your own building…")
-  tab.type("Name", "Birch House")
-  tab.click("Set it up")
-  log_message(tab, "No power in 2C")
-  tab.click("Open job 101")
-  open_job(tab, 101)
+  tab = open_tab_in("America/Los_Angeles")
+  set_up(tab, "Birch House")
+  open_first_job(tab)
   tab.type("Day", "9999-12-31")
   tab.type("Start", "22:00")
   tab.type("End", "23:00")

@@ -1,24 +1,19 @@
 import json
-import test_tabs { BrowserTab, css, open_blank_tab, open_tab, wait }
+import test_tabs { BrowserTab, css, open_tab, wait }
 import ../rules/backup
 import ../rules/shelf { Shelf }
-import ../helpers { accept, choose, go_to_calls, go_to_jobs, go_to_reports, log_message, unsettled }
+import ../helpers {
+  accept, choose, download_backup, go_to_calls, go_to_jobs, go_to_reports, log_message, open_tab_in,
+  restore_backup, restore_in_another_browser, set_up, unsettled,
+}
 
 with test_tabs
-
-fn set_up(tab: BrowserTab, name: Str) {
-  choose(tab, "Set up your own building…")
-  tab.type("Name", name)
-  tab.type("Floors 1 to 12", "2")
-  tab.type("Homes on each floor 1 to 8", "3")
-  tab.click("Set it up")
-}
 
 fn is_at(tab: BrowserTab, name: Str) -> Bool { tab.texts(css("#where"))[0].starts_with("{name} ·") }
 
 test "a new building starts empty on every screen" {
   tab = open_tab("/")
-  set_up(tab, "Birch House")
+  set_up(tab, "Birch House", floors: 2, doors: 3)
   expect tab.texts(css(".room .number")) == ["1A", "1B", "1C", "2A", "2B", "2C"]
   go_to_reports(tab)
   expect tab.is_visible("No messages yet")
@@ -117,36 +112,25 @@ test "reports that are left until tomorrow fall overdue" {
 test "a backup restores the desk in another browser, and any other file changes nothing" {
   tab = open_tab("/")
   accept(tab, ["2B No heat"])
-  choose(tab, "Backups…")
-  tab.click("Download one")
-  backup = tab.downloads()[0]
-  expect backup.name == "repairs-Alder Court-2027-01-11.json"
+  good = download_backup(tab)
+  expect tab.downloads()[0].name == "repairs-Alder Court-2027-01-11.json"
 
-  other = open_tab("/", browser: "laptop")
-  other.add_file("backup.json", "application/json", backup.body)
-  other.add_file("other.json", "application/json", `{"building": 7}`.bytes)
-  choose(other, "Backups…")
-  other.type(css("input[type=file]"), "other.json")
+  other = restore_in_another_browser(`{"building": 7}`)
   expect other.is_visible("That file isn't a backup from this page, so nothing has changed.")
-  other.type(css("input[type=file]"), "backup.json")
+  restore_backup(other, good)
   expect other.texts(css(".count")) == ["5", "4", "4"]
 }
 
 test "a backup that doesn't fit its own building is refused, and the clerk is told why" {
   tab = open_tab("/")
-  choose(tab, "Backups…")
-  tab.click("Download one")
-  good = tab.downloads()[0].body.utf8_lossy()
-  tab.click(css("dialog footer button", text: "Close"))
+  good = download_backup(tab)
   accept(tab, ["2B No heat"])
-  choose(tab, "Backups…")
   edits = [
     (`"home":{"floor":5,"door":1}`, `"home":{"floor":9,"door":1}`, "a report from 9A"),
     (`"555-0111","stack":1,"riser":1`, `"555-0111","stack":1,"riser":7`, "1A on Riser 7"),
   ]
-  for index, (was, edited, flaw) in edits {
-    tab.add_file("{index}.json", "application/json", good.replace(was, edited).bytes)
-    tab.type(css("input[type=file]"), "{index}.json")
+  for (was, edited, flaw) in edits {
+    restore_backup(tab, good.replace(was, edited))
     expect tab.is_visible(
       "That backup has {flaw}, which isn't in its building, so nothing has changed."
     )
@@ -155,9 +139,7 @@ test "a backup that doesn't fit its own building is refused, and the clerk is to
 }
 
 test "the clerk's building keeps local time, and the sample is the same everywhere" {
-  tab = open_blank_tab()
-  tab.set_time_zone("Asia/Tokyo")
-  tab.visit("/")
+  tab = open_tab_in("Asia/Tokyo")
   expect tab.texts(css("#where")) == ["Alder Court (sample) · Monday, Jan 11, 9:00 AM"]
   set_up(tab, "Birch House")
 
@@ -170,22 +152,14 @@ test "the clerk's building keeps local time, and the sample is the same everywhe
   expect tab.texts(css(".facts .deadline")) == ["due today 9:30 PM"]
 }
 
-fn restore_download(tab: BrowserTab, index: Int) {
-  tab.add_file("{index}.json", "application/json", tab.downloads()[index].body)
-  choose(tab, "Backups…")
-  tab.type(css("input[type=file]"), "{index}.json")
-}
-
 test "the backup that's offered before a building is replaced is of that building" {
   set_time_limit(120s)
   tab = open_tab("/")
   set_up(tab, "Maple House")
-  choose(tab, "Backups…")
-  tab.click("Download one")
-  tab.press("escape")
+  empty = download_backup(tab)
   log_message(tab, "Sparks in 1A")
   choose(tab, "Switch to the sample")
-  restore_download(tab, 0)
+  restore_backup(tab, empty)
   expect tab.is_visible("Replace Maple House?")
   tab.click("Download a backup")
   tab.click("Replace")
@@ -193,7 +167,7 @@ test "the backup that's offered before a building is replaced is of that buildin
   expect tab.downloads()[1].name == "repairs-Maple House-2027-03-01.json"
 
   tab.reload()
-  restore_download(tab, 1)
+  restore_backup(tab, tab.downloads()[1].text())
   tab.click("Replace")
   expect unsettled(tab) == ["1A Sparks or burning"]
 }
@@ -201,17 +175,13 @@ test "the backup that's offered before a building is replaced is of that buildin
 test "however a building is replaced, the question's download has all that goes" {
   set_time_limit(120s)
   (shows_sample, is_restoring) = (each(false, true), each(false, true))
-  (tab, other) = (open_blank_tab(), open_tab("/"))
 
   // It's still February 28 there, and the sample's own day is January 11.
-  tab.set_time_zone("Pacific/Honolulu")
-  tab.visit("/")
+  (tab, other) = (open_tab_in("Pacific/Honolulu"), open_tab("/"))
   set_up(tab, "Maple House")
-  choose(tab, "Backups…")
-  tab.click("Download one")
-  tab.press("escape")
+  empty = download_backup(tab)
   if shows_sample { choose(tab, "Switch to the sample") }
-  if is_restoring { restore_download(tab, 0) } else { set_up(tab, "Cedar House") }
+  if is_restoring { restore_backup(tab, empty) } else { set_up(tab, "Cedar House") }
 
   // The download has even what came in while the question was open.
   if shows_sample { choose(other, "Switch to Maple House") }

@@ -1,7 +1,8 @@
 // Saying when a repair was really done. The sample opens on Monday, January 11, at 9:00.
-import test_tabs { BrowserTab, css, open_blank_tab, open_tab, wait }
+import test_tabs { BrowserTab, css, open_tab, wait }
 import ../helpers {
-  accept, choose, finish_at, go_to_reports, log_message, open_job, pick, to_call, to_say,
+  download_backup, finish_at, go_to_reports, log_message, open_first_job, open_job, open_tab_in,
+  pick, restore_in_another_browser, set_up, to_call, to_say,
 }
 
 with test_tabs
@@ -24,12 +25,7 @@ test "Friday's repair keeps its time, so Monday's report says that it failed" {
   tab.type("What was done", "Cleared the stack.")
   finish_at(tab, "2027-01-08", "15:00")
   expect tab.texts(css("#where")) == ["Alder Court (sample) · Monday, Jan 11, 9:01 AM"]
-  choose(tab, "Backups…")
-  tab.click("Download one")
-  other = open_tab("/", browser: "laptop")
-  other.add_file("backup.json", "application/json", tab.downloads()[0].body)
-  choose(other, "Backups…")
-  other.type(css("input[type=file]"), "backup.json")
+  other = restore_in_another_browser(download_backup(tab))
   tab.reload()
   for it in [tab, other] {
     open_job(it, 102)
@@ -173,21 +169,12 @@ test "a typed time stays with its job, and is judged by what another tab has don
   expect refusal(tab) == ["That's before the job's first report, which came in Wed Jan 6, 1:05 PM."]
 }
 
-// Opens job 101 in a building of the clerk's own, whose clock starts on March 1, at 9:00 UTC.
+// The wait gives the job's report some seconds, which the page doesn't show.
 fn own_job(zone: Str, received_on: Str?) -> BrowserTab {
-  tab = open_blank_tab()
-  tab.set_time_zone(zone)
-  tab.visit("/")
-  choose(tab, "Set up your own building…")
-  tab.type("Name", "Birch House")
-  tab.click("Set it up")
+  tab = open_tab_in(zone)
+  set_up(tab, "Birch House")
   wait(10s)
-  tab.click("Log a message")
-  tab.type("What the tenant said", "No power in 2C")
-  if received_on is some(day) { tab.type("Received on", day) }
-  tab.click("Save report")
-  tab.click("Open job 101")
-  open_job(tab, 101)
+  open_first_job(tab, received_on: received_on)
   tab
 }
 

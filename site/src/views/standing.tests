@@ -1,8 +1,8 @@
 // How a job's standing follows its visit and its homes' answers.
 import test_tabs { css, open_tab, wait }
 import ../helpers {
-  accept, book, book_105, choose, go_to_calls, log_message, mark, open_job, standing_of, to_call,
-  to_say, go_to_reports, visit_shown,
+  accept, book, book_105, choose, download_backup, go_to_calls, go_to_reports, mark, open_first_job,
+  restore_in_another_browser, set_up, standing_of, to_call, to_say, visit_shown,
 }
 
 with test_tabs
@@ -25,12 +25,7 @@ test "a job waits for its homes, is blocked by a refusal, and is Ready once that
   tab.reload()
   expect standing_of(tab, 105) == "Ready"
 
-  choose(tab, "Backups…")
-  tab.click("Download one")
-  other = open_tab("/", browser: "laptop")
-  other.add_file("backup.json", "application/json", tab.downloads()[0].body)
-  choose(other, "Backups…")
-  other.type(css("input[type=file]"), "backup.json")
+  other = restore_in_another_browser(download_backup(tab))
   expect standing_of(other, 105) == "Ready"
 }
 
@@ -77,12 +72,8 @@ test "on the real clock, a visit passes at its end, with nothing pressed" {
   tab = open_tab("/")
   wait(7s)
   tab.reload()
-  choose(tab, "Set up your own building…")
-  tab.type("Name", "Birch House")
-  tab.click("Set it up")
-  log_message(tab, "No power in 2C")
-  tab.click("Open job 101")
-  open_job(tab, 101)
+  set_up(tab, "Birch House")
+  open_first_job(tab)
   tab.type("Start", "08:00")
   tab.type("End", "09:02")
   tab.click("Book visit")
