@@ -20,12 +20,32 @@ pub fn drawn_for(tab: BrowserTab, selector: Str) -> Text {
 
 pub fn drawn_cause(tab: BrowserTab) -> Text? { tab.attribute(css(".drawing .cause"), "data-part") }
 
+// The line under the heading of the report or job that's showing.
+pub fn facts(tab: BrowserTab) -> Text { tab.texts(css(".facts"))[0] }
+
 // Accepts the best suggestion for each of these reports.
 pub fn accept(tab: BrowserTab, titles: [Str]) {
   for title in titles {
     pick(tab, title)
     tab.click(css("#settle"))
   }
+}
+
+// Takes another of the options for the report that's showing.
+pub fn take_option(tab: BrowserTab, title: Str) {
+  tab.click(title)
+  tab.click(css("#settle"))
+}
+
+// A report that's Not clear yet has no suggestion to accept.
+pub fn hold_unclear(tab: BrowserTab, title: Str) {
+  pick(tab, title)
+  tab.click("Hold it and call the tenant")
+}
+
+pub fn put_on_hold(tab: BrowserTab, reason: Str) {
+  tab.click("Put on hold")
+  tab.click(css("[role=menuitem]", text: reason))
 }
 
 pub fn unsettled(tab: BrowserTab) -> List<Text> { tab.texts(css("#unsettled strong")) }
@@ -46,8 +66,8 @@ pub fn settle_monday(tab: BrowserTab) {
     "2D Dead outlet",
     "3D Flickering lights",
     "1A Slow drain",
-    "5A Not clear yet",
   ])
+  hold_unclear(tab, "5A Not clear yet")
 }
 
 pub fn log_message(tab: BrowserTab, message: Str) {
@@ -106,10 +126,15 @@ pub fn book_105(tab: BrowserTab) {
   book(tab, 105, 11, "13:00", "15:00")
 }
 
-pub fn rename(tab: BrowserTab, home: Str, tenant: Str) {
+// What's typed is only saved by Enter, or by leaving the field.
+pub fn type_in_home(tab: BrowserTab, home: Str, field: Str, text: Str) {
   go_to_building(tab)
   tab.click("Apartment {home}")
-  tab.type("Tenant", tenant)
+  tab.type(field, text)
+}
+
+pub fn rename(tab: BrowserTab, home: Str, tenant: Str) {
+  type_in_home(tab, home, "Tenant", tenant)
   tab.press("enter")
 }
 

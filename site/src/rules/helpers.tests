@@ -38,9 +38,7 @@ pub fn join(edit desk: Desk, reports: [ReportId], part: Part, jobs: [JobId] = []
   desk.join(Plan { reports, jobs, fault, part })
 }
 
-// A day at the desk, with every kind of change. It has few homes and problems, so that reports
-// often have something in common, and several come in at once, so that there's something to choose
-// from.
+// A drawn day has few homes and problems, so that its reports often have something in common.
 const problems = [Symptom.no_heat, :flicker, :wet_ceiling, :leak]
 
 fn any_report(edit rng: Rng, hours: Int) -> Report {
@@ -52,7 +50,9 @@ fn any_report(edit rng: Rng, hours: Int) -> Report {
   }
 }
 
-// Something that the page would let the clerk do, if the dice land on anything.
+// Something that the page would let the clerk do to a report, a job or a home, if the dice land on
+// anything. A third are new reports, so that there's something to choose from. Changes to visits
+// and calls are drawn in visits.tests.
 pub fn any_change(edit rng: Rng, office: Office, hours: Int) -> Change? {
   (building, desk) = (office.building, office.desk)
   waiting = summary.waiting(desk)

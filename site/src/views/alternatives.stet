@@ -60,7 +60,7 @@ pub view HoldNotice(id: ReportId, entry: Entry) {
   } else if entry.report.symptom == :unclear {
     <div class="notice">
       <p>"This doesn't say what's wrong, so there's no pipe or circuit to follow yet."</p>
-      <button id="settle" class="primary" on.click={hold(id, :details)}>
+      <button class="primary" on.click={hold(id, :details)}>
         <Icon name={icons.phone}/>
         "Hold it and call the tenant"
       </button>

@@ -1,14 +1,14 @@
 import test_tabs { BrowserTab, css, open_tab }
 import ../helpers {
-  drawn_for, go_to_building, go_to_reports, log_message, open_job, pick, settle_monday, unsettled,
+  drawn_for, go_to_building, go_to_reports, log_message, open_job, pick, put_on_hold, settle_monday,
+  take_option, unsettled,
 }
 
 with test_tabs
 
 test "a report on hold stays in sight, with its deadline" {
   tab = open_tab("/")
-  tab.click("Put on hold")
-  tab.click("Tenant didn't answer")
+  put_on_hold(tab, "Tenant didn't answer")
   expect tab.texts(css("#on-hold li"))
     == ["2B No heat due today 7:20 PM Tenant didn't answer Urgent"]
   expect tab.texts(css(".detail h2")) == ["No heat in 4D"]
@@ -125,8 +125,7 @@ test "a job that was chosen by hand is no longer offered once it has been merged
   (tab, other) = (open_tab("/"), open_tab("/"))
   for home in ["4D", "5C"] {
     pick(tab, "{home} No heat")
-    tab.click("New job: Heating fault in {home}")
-    tab.click(css("#settle"))
+    take_option(tab, "New job: Heating fault in {home}")
   }
 
   choose_job(tab, "5A Not clear yet", "Job 106: Heating fault in 5C")

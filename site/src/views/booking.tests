@@ -1,6 +1,6 @@
 import test_tabs { css, open_tab }
 import ../helpers {
-  book, choose, download_backup, mark, open_first_job, open_job, open_tab_in,
+  book, choose, download_backup, facts, mark, open_first_job, open_job, open_tab_in,
   restore_in_another_browser, set_up, standing_of, to_call, visit_shown,
 }
 
@@ -35,7 +35,7 @@ test "a visit that ends after the deadline is marked, and the deadline stays as 
   expect visit_shown(tab) == ["Wed Jan 13, 7:00 AM to 8:30 AM"]
   book(tab, 102, 13, "07:00", "08:31")
   expect visit_shown(tab) == ["Wed Jan 13, 7:00 AM to 8:31 AM After the deadline"]
-  expect tab.texts(css(".facts > *")) == ["Job 102", "Routine", "due Wed Jan 13, 8:30 AM"]
+  expect facts(tab) == "Job 102 Routine due Wed Jan 13, 8:30 AM"
 }
 
 test "a visit can be canceled, undone and reloaded, and the form follows it" {

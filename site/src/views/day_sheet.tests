@@ -1,7 +1,7 @@
 import test_tabs { BrowserTab, css, open_tab }
 import ../helpers {
-  accept, choose, go_to_calls, go_to_jobs, go_to_reports, log_message, pick, settle_monday, to_call,
-  to_say,
+  accept, choose, facts, go_to_calls, go_to_jobs, go_to_reports, hold_unclear, log_message, pick,
+  put_on_hold, settle_monday, take_option, to_call, to_say,
 }
 
 with test_tabs
@@ -64,11 +64,6 @@ test "finishing a job swaps its access for calls to check on it" {
   expect to_say(tab, "3A") == ["Job 102 is finished. Check that the trouble (slow drain) has gone."]
 }
 
-fn take_option(tab: BrowserTab, title: Str) {
-  tab.click(title)
-  tab.click(css("#settle"))
-}
-
 fn access_on(tab: BrowserTab, job: Str) -> List<Text> {
   go_to_jobs(tab)
   pick(tab, job)
@@ -114,7 +109,7 @@ test "a home above a wet ceiling that's listed anyway keeps its reason" {
     "1B Has the stack's valve", "2B Reported the problem",
     "3B Reported the problem", "4B Reported the problem",
   ]
-  expect tab.texts(css(".facts > *"))[0] == "Job 103"
+  expect facts(tab).starts_with("Job 103 ")
 }
 
 test "a wet ceiling on the top floor adds no home" {
@@ -204,14 +199,9 @@ test "an Emergency on hold is called by its deadline, with its urgency and the t
   tab.type("What the tenant said", "I can smell gas in 1C")
   tab.type("Urgency", "Emergency: within 4 hours")
   tab.click("Save report")
-  for report in ["1C Not clear yet", "5A Not clear yet"] {
-    pick(tab, report)
-    tab.click("Hold it and call the tenant")
-  }
-
+  for report in ["1C Not clear yet", "5A Not clear yet"] { hold_unclear(tab, report) }
   pick(tab, "3B Wet ceiling")
-  tab.click("Put on hold")
-  tab.click("Tenant didn't answer")
+  put_on_hold(tab, "Tenant didn't answer")
   expect to_call(tab) == "1C 2B 4D 5C 5D 3B 1A 5A"
   expect tab.texts(css(".call li:has(.held)")) == [
     "Ask what is wrong, and where. Emergency due today 1:02 PM I can smell gas in 1C Done",
@@ -225,8 +215,7 @@ test "a line about a report on hold says when it's overdue, and has no words if 
   tab.click("Correct")
   tab.type("What the tenant said", "")
   tab.click("Save report")
-  tab.click("Put on hold")
-  tab.click("Waiting for an inspection")
+  put_on_hold(tab, "Waiting for an inspection")
   choose(tab, "Skip to tomorrow morning")
   expect to_call(tab) == "2B" and tab.count(css(".call .said")) == 0
   expect tab.texts(css(".call .held")) == ["Urgent overdue since yesterday 7:20 PM"]

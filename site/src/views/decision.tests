@@ -1,6 +1,7 @@
 import test_tabs { BrowserTab, css, open_tab }
 import ../helpers {
-  accept, drawn_cause, drawn_for, go_to_jobs, go_to_reports, log_message, pick, unsettled,
+  accept, drawn_cause, drawn_for, facts, go_to_jobs, go_to_reports, log_message, pick, put_on_hold,
+  take_option, unsettled,
 }
 
 with test_tabs
@@ -93,8 +94,7 @@ test "two jobs in single homes are merged when a third home on their riser goes 
   tab = open_tab("/")
   for home in ["2B", "4D"] {
     pick(tab, "{home} No heat")
-    tab.click("New job: Heating fault in {home}")
-    tab.click(css("#settle"))
+    take_option(tab, "New job: Heating fault in {home}")
   }
 
   pick(tab, "5C No heat")
@@ -273,7 +273,7 @@ test "an Emergency is offered a new job in a home whose last one has just been f
   go_to_jobs(tab)
   pick(tab, "Wiring fault in 1C")
   tab.click("Mark finished")
-  expect tab.texts(css(".facts")) == ["Job 105 Emergency finished today 9:02 AM"]
+  expect facts(tab) == "Job 105 Emergency finished today 9:02 AM"
 
   tab.click("Log a message")
   tab.type("What the tenant said", "It's 1C. Now there's smoke from the bedroom outlet.")
@@ -285,11 +285,6 @@ test "an Emergency is offered a new job in a home whose last one has just been f
   ]
   expect outcome_shown(tab) == ["Emergency", "due today 1:01 PM", "1C"]
   expect tab.texts(css("#settle")) == ["Open job 106"]
-}
-
-fn put_on_hold(tab: BrowserTab, reason: Str) {
-  tab.click("Put on hold")
-  tab.click(css("[role=menuitem]", text: reason))
 }
 
 test "a shared fault says that a report which it takes in is on hold" {

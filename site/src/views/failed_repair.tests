@@ -2,13 +2,11 @@
 // January 11, at 9:00.
 import test_tabs { BrowserTab, css, open_tab }
 import ../helpers {
-  accept, book, choose, finish_at, go_to_reports, log_message, mark, open_job, standing_of, to_call,
-  to_say, visit_shown,
+  accept, book, choose, facts, finish_at, go_to_reports, log_message, mark, open_job, standing_of,
+  to_call, to_say, visit_shown,
 }
 
 with test_tabs
-
-fn facts(tab: BrowserTab) -> Text { tab.texts(css(".facts"))[0] }
 
 fn failures(tab: BrowserTab) -> List<Text> { tab.texts(css(".failure")) }
 

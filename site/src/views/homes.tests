@@ -1,5 +1,7 @@
 import test_tabs { BrowserTab, css, open_tab }
-import ../helpers { accept, drawn_for, go_to_building, go_to_calls, go_to_reports, pick }
+import ../helpers {
+  accept, drawn_for, go_to_building, go_to_calls, go_to_reports, pick, type_in_home,
+}
 
 with test_tabs
 
@@ -59,20 +61,14 @@ fn agreed(tab: BrowserTab) -> List<Bool> {
   rows.map(((home, job)) => tab.is_checked("Access to {home} agreed for job {job}"))
 }
 
-// Ends on the calls and the access list.
-fn change_3a(tab: BrowserTab, field: Str, text: Str) {
-  go_to_building(tab)
-  pick(tab, "3A")
-  tab.type(field, text)
-  go_to_calls(tab)
-}
-
 test "a new name on a home withdraws its agreement to access, until that's undone" {
   tab = open_tab("/")
-  change_3a(tab, "Phone", "555-0199")
+  type_in_home(tab, "3A", "Phone", "555-0199")
+  go_to_calls(tab)
   expect tab.count(css(".call")) == 0 and agreed(tab) == [true, true, true, true]
 
-  change_3a(tab, "Tenant", "Paul Novak")
+  type_in_home(tab, "3A", "Tenant", "Paul Novak")
+  go_to_calls(tab)
   expect agreed(tab) == [true, false, true, true]
   expect tab.texts(css(".call header")) == ["3A Paul Novak 555-0199"]
   expect tab.texts(css(".script")) == ["Ask for access for job 102, due Wed Jan 13, 8:30 AM."]
@@ -83,8 +79,10 @@ test "a new name on a home withdraws its agreement to access, until that's undon
 
 test "typing the old name back doesn't restore an agreement, even after a reload" {
   tab = open_tab("/")
-  change_3a(tab, "Tenant", "Paul Novak")
-  change_3a(tab, "Tenant", "Dev Malhotra")
+  type_in_home(tab, "3A", "Tenant", "Paul Novak")
+  go_to_calls(tab)
+  type_in_home(tab, "3A", "Tenant", "Dev Malhotra")
+  go_to_calls(tab)
   expect agreed(tab) == [true, false, true, true]
   tab.reload()
   go_to_calls(tab)
@@ -96,10 +94,12 @@ test "typing the old name back doesn't restore an agreement, even after a reload
 test "the same name withdraws nothing, and a change to or from a blank does" {
   (tab, other) = (open_tab("/"), open_tab("/"))
   go_to_calls(other)
-  change_3a(tab, "Tenant", " Dev Malhotra ")
+  type_in_home(tab, "3A", "Tenant", " Dev Malhotra ")
+  go_to_calls(tab)
   expect agreed(other) == [true, true, true, true]
   for name in ["", "Paul Novak"] {
-    change_3a(tab, "Tenant", name)
+    type_in_home(tab, "3A", "Tenant", name)
+    go_to_calls(tab)
     expect agreed(other) == [true, false, true, true]
     other.click(css(".call[data-home='3A'] button", text: "Agreed"))
     expect agreed(tab) == [true, true, true, true]

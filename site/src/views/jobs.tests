@@ -1,6 +1,7 @@
 import test_tabs { BrowserTab, css, open_tab }
 import ../helpers {
-  drawn_cause, drawn_for, go_to_jobs, go_to_reports, pick, settle_monday, unsettled,
+  drawn_cause, drawn_for, go_to_jobs, go_to_reports, pick, put_on_hold, settle_monday, take_option,
+  unsettled,
 }
 
 with test_tabs
@@ -62,8 +63,7 @@ test "a repair that didn't hold is still shown once its job is merged into anoth
   tab = open_tab("/")
   for home in ["2B", "4D"] {
     pick(tab, "{home} No heat")
-    tab.click("New job: Heating fault in {home}")
-    tab.click(css("#settle"))
+    take_option(tab, "New job: Heating fault in {home}")
   }
 
   go_to_jobs(tab)
@@ -98,8 +98,7 @@ test "the clerk is asked before a job goes along with its record of a repair" {
 test "every report can be found in just one row, whichever list it's in" {
   tab = open_tab("/")
   for reason in ["Waiting for details", "Tenant didn't answer", "Waiting for an inspection"] {
-    tab.click("Put on hold")
-    tab.click(css("[role=menuitem]", text: reason))
+    put_on_hold(tab, reason)
   }
 
   expect tab.texts(css("#on-hold strong")) == ["2B No heat", "4D No heat", "3B Wet ceiling"]

@@ -1,14 +1,14 @@
 import random
 import test_tabs { BrowserTab, css, open_tab }
-import ../helpers { accept, go_to_jobs, go_to_reports, log_message, pick, unsettled }
+import ../helpers {
+  accept, facts, go_to_jobs, go_to_reports, hold_unclear, log_message, pick, unsettled,
+}
 
 with test_tabs
 
 fn filled_in(tab: BrowserTab) -> List<Text> {
   [tab.value("Apartment"), tab.value("Problem"), tab.value("Urgency")]
 }
-
-fn facts(tab: BrowserTab) -> List<Text> { tab.texts(css(".facts > *")) }
 
 fn correct(tab: BrowserTab, field: Str, choice: Str) {
   tab.click("Correct")
@@ -27,7 +27,7 @@ test "a message fills in its own apartment, problem and urgency" {
   tab = open_tab("/")
   log_message(tab, "1B here. There are sparks from the socket!")
   expect unsettled(tab)[0] == "1B Sparks or burning"
-  expect tab.texts(css(".facts > *")) == ["Emergency", "due today 1:00 PM"]
+  expect facts(tab) == "Emergency due today 1:00 PM"
 }
 
 test "what the clerk has set isn't changed by more typing" {
@@ -41,7 +41,7 @@ test "what the clerk has set isn't changed by more typing" {
   tab.type("Received at", "18:30")
   tab.click("Save report")
   expect tab.texts(css(".detail h2")) == ["No heat in 1C"]
-  expect tab.texts(css(".facts > *")) == ["Routine", "overdue since Sat Jan 9, 6:30 PM"]
+  expect facts(tab) == "Routine overdue since Sat Jan 9, 6:30 PM"
 }
 
 test "a message needs an apartment, and a time that has passed" {
@@ -70,18 +70,18 @@ test "a time in another year says so" {
   expect tab.texts(css(".message figcaption")) == ["Ivan Petrov, Sun Jan 11, 2026, 9:00 AM"]
   correct(tab, "Received on", "2026-12-31")
   expect tab.texts(css(".message figcaption")) == ["Ivan Petrov, Thu Dec 31, 2026, 9:00 AM"]
-  expect facts(tab) == ["Urgent", "overdue since Fri Jan 1, 9:00 AM"]
+  expect facts(tab) == "Urgent overdue since Fri Jan 1, 9:00 AM"
 }
 
 test "a held message that's made clear gets suggestions, and keeps the time it came in" {
   tab = open_tab("/")
-  accept(tab, ["5A Not clear yet"])
+  hold_unclear(tab, "5A Not clear yet")
   pick(tab, "5A Not clear yet")
   tab.click("Correct")
   tab.type("Problem", "No heat")
   tab.click("Save report")
   expect tab.count(css("#on-hold")) == 0
-  expect tab.texts(css(".facts > *")) == ["Urgent", "due tomorrow 8:40 AM"]
+  expect facts(tab) == "Urgent due tomorrow 8:40 AM"
 
   // With 4A and 5A on one riser and three homes on the other, the boiler is now the best guess.
   expect tab.texts(css(".option strong"))[..2]
@@ -142,7 +142,7 @@ test "an urgency that the clerk has raised survives a later correction" {
   tab.click("Correct")
   tab.type("What the tenant said", "Still cold.")
   tab.click("Save report")
-  expect tab.texts(css(".facts > *")) == ["Emergency", "overdue since yesterday 11:20 PM"]
+  expect facts(tab) == "Emergency overdue since yesterday 11:20 PM"
 }
 
 test "a burst pipe isn't saved until the clerk says how urgent it is" {
@@ -154,10 +154,10 @@ test "a burst pipe isn't saved until the clerk says how urgent it is" {
   expect tab.texts(css("[role=tab]"))[0] == "Reports 8"
   tab.type("Urgency", "Emergency: within 4 hours")
   tab.click("Save report")
-  expect facts(tab) == ["Emergency", "due today 1:00 PM"]
+  expect facts(tab) == "Emergency due today 1:00 PM"
   tab.click("Add to job 103")
   go_to_jobs(tab)
-  expect facts(tab) == ["Job 103", "Emergency", "due today 1:00 PM"]
+  expect facts(tab) == "Job 103 Emergency due today 1:00 PM"
 }
 
 test "a smell of gas gets no urgency, and the one that the clerk chooses stays" {
@@ -169,7 +169,7 @@ test "a smell of gas gets no urgency, and the one that the clerk chooses stays" 
   tab.type("What the tenant said", "1B: my sink drains slowly")
   tab.click("Save report")
   expect tab.texts(css("#subject")) == ["Slow drain in 1B"]
-  expect facts(tab) == ["Routine", "due Mon Jan 18, 9:00 AM"]
+  expect facts(tab) == "Routine due Mon Jan 18, 9:00 AM"
 }
 
 test "water on an outlet isn't filed as Routine" {
@@ -189,23 +189,23 @@ test "the urgency follows the problem, and is empty where that's usually Routine
   tab.type("Problem", "No heat")
   expect tab.value("Urgency") == "urgent"
   tab.click("Save report")
-  expect facts(tab) == ["Urgent", "due tomorrow 9:00 AM"]
+  expect facts(tab) == "Urgent due tomorrow 9:00 AM"
 }
 
 test "correcting the problem doesn't lower the urgency, though the clerk can" {
   tab = open_tab("/")
   correct(tab, "Problem", "Leaking pipe")
   expect tab.texts(css("#subject")) == ["Leaking pipe in 2B"]
-  expect facts(tab) == ["Urgent", "due today 7:20 PM"]
+  expect facts(tab) == "Urgent due today 7:20 PM"
   correct(tab, "Urgency", "Routine: within 7 days")
-  expect facts(tab) == ["Routine", "due Sun Jan 17, 7:20 PM"]
+  expect facts(tab) == "Routine due Sun Jan 17, 7:20 PM"
 }
 
 test "a correction only raises the urgency if it changes the problem" {
   tab = open_tab("/")
   pick(tab, "5A Not clear yet")
   correct(tab, "Problem", "No heat")
-  expect facts(tab) == ["Urgent", "due tomorrow 8:40 AM"]
+  expect facts(tab) == "Urgent due tomorrow 8:40 AM"
 
   go_to_jobs(tab)
   pick(tab, "Heating fault in 4A")
@@ -215,11 +215,11 @@ test "a correction only raises the urgency if it changes the problem" {
   tab.click("Correct")
   tab.click("Save report")
   expect tab.count(css("dialog form")) == 0
-  expect facts(tab) == ["Routine", "due Fri Jan 15, 11:00 AM"]
+  expect facts(tab) == "Routine due Fri Jan 15, 11:00 AM"
 
   // The clerk chose Routine for one cold radiator, and not for sparks.
   correct(tab, "Problem", "Sparks or burning")
-  expect facts(tab) == ["Emergency", "overdue since Fri Jan 8, 3:00 PM"]
+  expect facts(tab) == "Emergency overdue since Fri Jan 8, 3:00 PM"
 }
 
 test "a correction doesn't lower an urgency that another tab has raised meanwhile" {
@@ -228,7 +228,7 @@ test "a correction doesn't lower an urgency that another tab has raised meanwhil
   correct(other, "Urgency", "Emergency: within 4 hours")
   tab.type("What the tenant said", "Still cold.")
   tab.click("Save report")
-  expect facts(tab) == ["Emergency", "overdue since yesterday 11:20 PM"]
+  expect facts(tab) == "Emergency overdue since yesterday 11:20 PM"
 }
 
 test "picking the urgency that's already filled in is a choice too" {
@@ -298,7 +298,7 @@ test "only the clerk's choice makes a report Routine or less urgent" {
       continue
     }
 
-    expect tab.count(css("dialog form")) == 0 and facts(tab)[0] == saved.label
+    expect tab.count(css("dialog form")) == 0 and facts(tab).starts_with("{saved.label} ")
     match chosen {
       some(picked) => expect saved == picked
       none if is_new => expect saved != :routine

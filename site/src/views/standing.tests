@@ -1,8 +1,8 @@
 // How a job's standing follows its visit and its homes' answers.
 import test_tabs { css, open_tab, wait }
 import ../helpers {
-  accept, book, book_105, choose, download_backup, go_to_calls, go_to_reports, mark, open_first_job,
-  restore_in_another_browser, set_up, standing_of, to_call, to_say, visit_shown,
+  accept, book, book_105, choose, download_backup, facts, go_to_calls, go_to_reports, mark,
+  open_first_job, restore_in_another_browser, set_up, standing_of, to_call, to_say, visit_shown,
 }
 
 with test_tabs
@@ -12,7 +12,7 @@ test "a job waits for its homes, is blocked by a refusal, and is Ready once that
   tab = open_tab("/")
   book_105(tab)
   expect standing_of(tab, 105) == "Waiting, 0 of 4 agreed"
-  expect tab.texts(css(".facts > *")) == ["Job 105", "Urgent", "due today 7:20 PM"]
+  expect facts(tab) == "Job 105 Urgent due today 7:20 PM"
   for _ in 0..2 { mark(tab, "5D", "No answer") }
   expect tab.value(css("#access select[aria-label*='5D']")) == "no_answer"
   for home in ["2B", "4D", "5C"] { mark(tab, home, "Agreed") }
