@@ -1,5 +1,5 @@
 import test_tabs { css, open_tab }
-import ./helpers { accept, go_to_jobs, unsettled }
+import ./helpers { accept, choose, go_to_jobs, unsettled }
 
 with test_tabs
 
@@ -40,4 +40,14 @@ test "the keys open the form and the help" {
   tab.press("escape")
   tab.press("?")
   expect tab.texts(css("dialog h2")) == ["How it works"]
+}
+
+test "only the last 50 changes can be undone" {
+  set_time_limit(120s)
+  tab = open_tab("/")
+  for _ in 0..51 { choose(tab, "Skip to tomorrow morning") }
+  expect tab.texts(css("#where")) == ["Alder Court (sample) · Wednesday, Mar 3, 9:00 AM"]
+  for _ in 0..50 { tab.click("Undo") }
+  expect tab.texts(css("#where")) == ["Alder Court (sample) · Tuesday, Jan 12, 9:00 AM"]
+  expect tab.is_disabled("Undo")
 }

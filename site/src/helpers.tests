@@ -70,9 +70,11 @@ pub fn settle_monday(tab: BrowserTab) {
   hold_unclear(tab, "5A Not clear yet")
 }
 
-pub fn log_message(tab: BrowserTab, message: Str) {
+// `urgency` is an option's whole label, for a message whose words don't decide it.
+pub fn log_message(tab: BrowserTab, message: Str, urgency: Str? = none) {
   tab.click("Log a message")
   tab.type("What the tenant said", message)
+  if urgency is some(chosen) { tab.type("Urgency", chosen) }
   tab.click("Save report")
 }
 

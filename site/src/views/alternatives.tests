@@ -1,7 +1,7 @@
 import test_tabs { BrowserTab, css, open_tab }
 import ../helpers {
   drawn_for, go_to_building, go_to_reports, log_message, open_job, pick, put_on_hold, settle_monday,
-  take_option, unsettled,
+  take_option, to_call, to_say, unsettled,
 }
 
 with test_tabs
@@ -132,4 +132,24 @@ test "a job that was chosen by hand is no longer offered once it has been merged
   pick(other, "2B No heat")
   other.click("Merge into job 105")
   expect tab.count(css(".option")) == 0 and tab.is_visible("Hold it and call the tenant")
+}
+
+test "a report that's Not clear yet can still be held once a job is chosen, or be added to it" {
+  set_time_limit(120s)
+  tab = open_tab("/")
+  choose_job(tab, "5A Not clear yet", "Job 104: Heating fault in 4A")
+  expect tab.texts(css(".why")) == ["That job is for a different kind of fault."]
+  expect tab.texts(css("#settle")) == ["Add to job 104"]
+  tab.click("Hold it and call the tenant")
+  expect tab.texts(css("#on-hold li"))
+    == ["5A Not clear yet due Mon Jan 18, 8:40 AM Waiting for details"]
+
+  tab.click("Undo")
+  choose_job(tab, "5A Not clear yet", "Job 104: Heating fault in 4A")
+  tab.click("Add to job 104")
+  expect to_call(tab) == "5A"
+    and to_say(tab, "5A") == [
+      "Say that their report (not clear yet) is on job 104, due Fri Jan 15, 11:00 AM.",
+      "Ask for access for job 104, due Fri Jan 15, 11:00 AM.",
+    ]
 }

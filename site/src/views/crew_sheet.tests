@@ -1,5 +1,8 @@
 import test_tabs { BrowserTab, css, open_tab }
-import ../helpers { accept, book, book_105, go_to_reports, go_to_visits, mark, open_job, rename }
+import ../helpers {
+  accept, book, book_105, go_to_reports, go_to_visits, mark, open_first_job, open_job, rename,
+  set_up,
+}
 
 with test_tabs
 
@@ -86,4 +89,21 @@ test "visits that start together go by job number, and a job that's finished or 
   go_to_visits(tab)
   tab.type("Day", "2027-01-13")
   expect listed(tab) == ["Job 103: Leak in 4B"]
+}
+
+test "the sheet says so where a home has no name, no number and no answer" {
+  set_time_limit(120s)
+  tab = open_tab("/")
+  set_up(tab, "Maple House")
+  open_first_job(tab)
+  tab.type("Day", "2027-03-02")
+  tab.type("Start", "10:00")
+  tab.type("End", "11:00")
+  tab.click("Book visit")
+  go_to_visits(tab)
+  tab.type("Day", "2027-03-02")
+  expect on_101(tab, ".when") == ["tomorrow 10:00 AM to 11:00 AM After the deadline"]
+  expect on_101(tab, ".standing") == ["Waiting, 0 of 1 agreed"]
+  expect on_101(tab, "tbody tr:has(td strong)")
+    == ["2C The tenant of 2C No number on file The fault is likely here Not asked"]
 }

@@ -149,10 +149,7 @@ test "a report that's corrected to another home is news to that tenant, even on 
 
 test "a home whose first complaint reopens a job gets no apology for its repair" {
   tab = open_tab("/")
-  tab.click("Log a message")
-  tab.type("What the tenant said", "It's 2C. Our kitchen outlet is dead.")
-  tab.type("Urgency", "Routine: within 7 days")
-  tab.click("Save report")
+  log_message(tab, "It's 2C. Our kitchen outlet is dead.", urgency: "Routine: within 7 days")
   tab.click("Reopen job 101")
   go_to_calls(tab)
   ask = "Ask for access for job 101, due tomorrow 10:15 AM."
@@ -195,10 +192,7 @@ test "an Emergency on hold is called by its deadline, with its urgency and the t
   set_time_limit(120s)
   tab = open_tab("/")
   accept(tab, ["2B No heat", "1A Slow drain"])
-  tab.click("Log a message")
-  tab.type("What the tenant said", "I can smell gas in 1C")
-  tab.type("Urgency", "Emergency: within 4 hours")
-  tab.click("Save report")
+  log_message(tab, "I can smell gas in 1C", urgency: "Emergency: within 4 hours")
   for report in ["1C Not clear yet", "5A Not clear yet"] { hold_unclear(tab, report) }
   pick(tab, "3B Wet ceiling")
   put_on_hold(tab, "Tenant didn't answer")
@@ -219,4 +213,24 @@ test "a line about a report on hold says when it's overdue, and has no words if 
   choose(tab, "Skip to tomorrow morning")
   expect to_call(tab) == "2B" and tab.count(css(".call .said")) == 0
   expect tab.texts(css(".call .held")) == ["Urgent overdue since yesterday 7:20 PM"]
+}
+
+test "a home's lines go by deadline, and its call moves down when the most pressing is Done" {
+  set_time_limit(120s)
+  tab = open_tab("/")
+  accept(tab, ["1A Slow drain"])
+  log_message(tab, "No power in 1A")
+  put_on_hold(tab, "Waiting for an inspection")
+  log_message(tab, "1A: my window is stuck", urgency: "Routine: within 7 days")
+  tab.click("Hold it and call the tenant")
+  accept(tab, ["2B No heat"])
+  inspection = "Say that their report (no power) is waiting for an inspection."
+  expect to_call(tab) == "1A 2B 4D 5C 5D"
+  expect tab.texts(css(".call[data-home='1A'] li")) == [
+    "{inspection} Emergency due today 1:01 PM No power in 1A Done",
+    "Say that their report (slow drain) is on job 102, due Wed Jan 13, 8:30 AM. Done",
+    "Ask what is wrong, and where. Routine due Mon Jan 18, 9:03 AM 1A: my window is stuck Done",
+  ]
+  tab.click("Done, 1A: {inspection}")
+  expect to_call(tab) == "2B 4D 5C 5D 1A"
 }

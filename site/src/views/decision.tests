@@ -1,7 +1,7 @@
 import test_tabs { BrowserTab, css, open_tab }
 import ../helpers {
-  accept, drawn_cause, drawn_for, facts, go_to_jobs, go_to_reports, log_message, pick, put_on_hold,
-  take_option, unsettled,
+  accept, drawn_cause, drawn_for, facts, finish_at, go_to_jobs, go_to_reports, log_message,
+  open_job, pick, put_on_hold, take_option, unsettled,
 }
 
 with test_tabs
@@ -322,4 +322,27 @@ test "whichever option takes in a held report, its line says why it's held, and 
     other.click("Undo")
     expect tab.is_checked("With 2B: no heat, yesterday 7:20 PM")
   }
+}
+
+test "the roof, a tenant who writes twice and a repair at the boiler each have their reason" {
+  set_time_limit(120s)
+  tab = open_tab("/")
+  for home in ["5D", "5B"] { log_message(tab, "{home}: my ceiling is wet") }
+  expect options(tab)[0] == "New job: Leak in the roof Shared fault"
+  expect why(tab)
+    == "The roof is directly above 5B and 5D. One fault there would explain each report."
+
+  log_message(tab, "The lights flicker in 3D", urgency: "Routine: within 7 days")
+  expect options(tab) == ["New job: Wiring fault in 3D Separate fault"]
+  expect why(tab) == "3D has written 2 times about this, which is still only one home."
+
+  pick(tab, "2B No heat")
+  take_option(tab, "Wider job: Heating fault at the boiler")
+  open_job(tab, 104)
+  finish_at(tab, "", "")
+  log_message(tab, "No heat in 1A")
+  expect options(tab)[1] == "Job 104: Heating fault at the boiler Less likely"
+  tab.click("Job 104: Heating fault at the boiler")
+  expect why(tab)
+    == "The boiler serves 1A. This home wasn't affected last time, but there was a repair today 9:04 AM."
 }

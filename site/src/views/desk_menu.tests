@@ -212,3 +212,27 @@ test "Escape only closes the question, and so does another tab's Undo of the bui
     expect tab.texts(css("dialog h2")) == ["Your own building"]
   }
 }
+
+test "a backup of the sample leaves the clerk's building alone, and has to fit its own grid" {
+  set_time_limit(120s)
+  tab = open_tab("/")
+  accept(tab, ["2B No heat"])
+  good = download_backup(tab)
+  choose(tab, "Start the sample over")
+  set_up(tab, "Maple House")
+  log_message(tab, "Sparks in 1A")
+  restore_backup(tab, good)
+  expect tab.count(css("dialog")) == 0 and tab.texts(css(".count")) == ["5", "4", "4"]
+  expect tab.texts(css("#where")) == ["Alder Court (sample) · Monday, Jan 11, 9:01 AM"]
+  choose(tab, "Switch to Maple House")
+  expect unsettled(tab) == ["1A Sparks or burning"]
+
+  edits = [
+    (`"floors":5`, `"floors":6`, "That backup's building is missing 6A"),
+    (`"doors":4`, `"doors":3`, "That backup has a home, 1D, that's outside its building"),
+  ]
+  for (was, edited, flaw) in edits {
+    restore_backup(tab, good.replace(was, edited))
+    expect tab.is_visible("{flaw}, so nothing has changed.") and is_at(tab, "Maple House")
+  }
+}

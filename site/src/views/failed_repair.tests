@@ -2,8 +2,8 @@
 // January 11, at 9:00.
 import test_tabs { BrowserTab, css, open_tab }
 import ../helpers {
-  accept, book, choose, facts, finish_at, go_to_reports, log_message, mark, open_job, standing_of,
-  to_call, to_say, visit_shown,
+  accept, book, book_105, choose, facts, finish_at, go_to_reports, log_message, mark, open_job,
+  standing_of, to_call, to_say, visit_shown,
 }
 
 with test_tabs
@@ -153,4 +153,24 @@ test "a double click that records a failed repair doesn't go on to finish the jo
   tab.type("Repaired at", "09:00")
   tab.double_click("Mark finished")
   expect facts(tab) == "Job 103 Urgent due tomorrow 6:50 AM" and failures(tab).size == 1
+}
+
+test "a visit that starts after a failed repair stays booked, even if it has since passed" {
+  set_time_limit(120s)
+  tab = open_tab("/")
+  book_105(tab)
+  mark(tab, "2B", "Agreed")
+  choose(tab, "Skip to tomorrow morning")
+  open_job(tab, 105)
+  finish_at(tab, "2027-01-10", "21:00")
+  expect tab.is_visible(
+    "Job 105 stays open, since 4D and 5C reported trouble after that repair. The repair is on record as failed."
+  )
+  expect standing_of(tab, 105) == "Visit passed"
+  expect visit_shown(tab) == ["yesterday 1:00 PM to 3:00 PM"] and to_call(tab) == "2B 4D 5C"
+  expect tab.texts(css(".script")) == [
+    "Apologize that the repair didn't hold (no heat). Job 105 is open again, overdue since yesterday 7:20 PM.",
+    "Say that their report (no heat) is on job 105, overdue since yesterday 7:20 PM.",
+    "Say that their report (no heat) is on job 105, overdue since yesterday 7:20 PM.",
+  ]
 }

@@ -82,3 +82,24 @@ test "once the clerk has left, Jobs opens on the most pressing job again, unless
   go_to_jobs(tab)
   expect showing(tab) == "Job 104"
 }
+
+test "finishing a job picks it, and a home in the drawing leads to whatever there is about it" {
+  set_time_limit(120s)
+  tab = open_tab("/")
+  go_to_jobs(tab)
+  tab.click("Mark finished")
+  go_to_reports(tab)
+  go_to_jobs(tab)
+  expect showing(tab) == "Job 102"
+  presses = [
+    ("2B", "Reports 8", "No heat in 2B"),
+    ("4A", "Jobs 2", "Heating fault in 4A"),
+    ("1B", "Building", "Apartment 1B"),
+    ("2B", "Building", "Apartment 2B"),
+  ]
+  for (home, screen, subject) in presses {
+    tab.click("Apartment {home}")
+    expect tab.texts(css("[role=tab][aria-selected=true]")) == [screen]
+    expect tab.texts(css("#subject")) == [subject]
+  }
+}
