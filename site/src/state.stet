@@ -37,7 +37,7 @@ pub live finished_jobs = @lists.finished_jobs
 pub live waiting = summary.waiting(@desk)
 pub live jobs = @open_jobs + @finished_jobs
 
-pub live visits = access.visits(@building, @desk)
+pub live access_list = access.access_list(@building, @desk)
 pub live calls_owed = calls.owed(@building, @desk, @office.contacts, @now)
 
 pub live can_undo = @history.can_undo()

@@ -24,17 +24,17 @@ pub fn terms_of(job: Summary) -> Terms {
   Terms { job: job.id, failures: job.job.failed.size, urgency: job.urgency, due: job.due }
 }
 
-// One home that a job's crew has to enter. The time that the crew is booked for is a Slot.
-pub data Visit { home: Address, need: Need, terms: Terms }
+// One row of the access list: a home that a job's crew has to enter.
+pub data Access { home: Address, need: Need, terms: Terms }
 
-pub fn Visit.ask(self, slot: Slot) -> Ask { Ask { home: @home, job: @terms.job, slot } }
+pub fn Access.ask(self, slot: Slot) -> Ask { Ask { home: @home, job: @terms.job, slot } }
 
 // The homes to enter for one job, each named once. A finished job needs none.
-pub fn visits_for(building: Building, desk: Desk, job: Summary) -> List<Visit> {
-  claim every visit in result { visit.terms == terms_of(job) }
-  claim every visit in result { need_for(building, desk, job, visit.home) == visit.need }
+pub fn access_for(building: Building, desk: Desk, job: Summary) -> List<Access> {
+  claim every access in result { access.terms == terms_of(job) }
+  claim every access in result { need_for(building, desk, job, access.home) == access.need }
   claim every home: Address {
-    result.count(visit => visit.home == home)
+    result.count(access => access.home == home)
       == if need_for(building, desk, job, home) is none { 0 } else { 1 }
   }
 
@@ -43,15 +43,15 @@ pub fn visits_for(building: Building, desk: Desk, job: Summary) -> List<Visit> {
     every id in job.reports {
       every home: Address {
         if is_over_wet_ceiling(building, home, desk.entries[id].report) {
-          result.any(visit => visit.home == home)
+          result.any(access => access.home == home)
         }
       }
     }
   }
 
   // That's only the reason given to a home that really is above one, and hasn't complained itself.
-  claim every visit in result {
-    if visit.need == :above { is_only_above(building, desk, job, visit.home) }
+  claim every access in result {
+    if access.need == :above { is_only_above(building, desk, job, access.home) }
   }
 
   var needs = Map<Address, Need>()
@@ -79,7 +79,7 @@ pub fn visits_for(building: Building, desk: Desk, job: Summary) -> List<Visit> {
     }
   }
 
-  needs.map((home, need) => Visit { home, need, terms: terms_of(job) })
+  needs.map((home, need) => Access { home, need, terms: terms_of(job) })
 }
 
 // A stack is shut off from its lowest home, and a riser is bled from its highest, whether or not
@@ -97,15 +97,15 @@ fn fitting(building: Building, job: Summary) -> (Address, Need)? {
   }
 }
 
-// Every visit for every open job, with the earliest deadline first.
-pub fn visits(building: Building, desk: Desk) -> List<Visit> {
+// The homes to enter for every open job, with the earliest deadline first.
+pub fn access_list(building: Building, desk: Desk) -> List<Access> {
   // While a job is open, the home above each of its wet ceilings is on its access list, once.
   claim every entry in desk.entries {
     every home: Address {
       if entry.place is :job(id)
           and desk.is_open(id)
           and is_over_wet_ceiling(building, home, entry.report) {
-        result.count(visit => visit.terms.job == id and visit.home == home) == 1
+        result.count(access => access.terms.job == id and access.home == home) == 1
       }
     }
   }
@@ -113,29 +113,29 @@ pub fn visits(building: Building, desk: Desk) -> List<Visit> {
   // So is each tenant who has a report on it.
   claim every entry in desk.entries {
     if entry.place is :job(id) and desk.is_open(id) {
-      result.count(visit => visit.terms.job == id and visit.home == entry.report.home) == 1
+      result.count(access => access.terms.job == id and access.home == entry.report.home) == 1
     }
   }
 
   // Nobody is asked to let a crew in for a job that's finished.
-  claim every visit in result { desk.is_open(visit.terms.job) }
+  claim every access in result { desk.is_open(access.terms.job) }
 
   // The list has just the homes that each job needs, with the reason and the job's present terms.
   claim every id: JobId {
     every home: Address {
-      result.count(visit => visit.terms.job == id and visit.home == home)
+      result.count(access => access.terms.job == id and access.home == home)
         == if is_needed(building, desk, id, home) { 1 } else { 0 }
     }
   }
 
-  claim every visit in result {
-    summarize(desk, visit.terms.job) is some(job)
-      and visit.terms == terms_of(job)
-      and need_for(building, desk, job, visit.home) == visit.need
+  claim every access in result {
+    summarize(desk, access.terms.job) is some(job)
+      and access.terms == terms_of(job)
+      and need_for(building, desk, job, access.home) == access.need
   }
 
   jobs = summary.jobs(desk)
-  all = jobs.flat_map(job => visits_for(building, desk, job))
+  all = jobs.flat_map(job => access_for(building, desk, job))
   prove every id: JobId {
     every home: Address {
       all.count(it => it.terms.job == id and it.home == home)
@@ -152,7 +152,7 @@ pub fn homes_needed(building: Building, desk: Desk, id: JobId) -> List<Address> 
   claim every home: Address { result.has(home) == is_needed(building, desk, id, home) }
 
   job = summarize(desk, id) else return []
-  visits_for(building, desk, job).map(visit => visit.home)
+  access_for(building, desk, job).map(access => access.home)
 }
 
 pub spec fn is_needed(building: Building, desk: Desk, id: JobId, home: Address) -> Bool {
@@ -213,7 +213,7 @@ spec fn is_only_above(building: Building, desk: Desk, job: Summary, home: Addres
     and not job.involves(desk, home)
 }
 
-// Putting the jobs' lists together neither drops nor repeats a visit.
+// Putting the jobs' lists together neither drops nor repeats a home.
 proof fn listed_once_each(
   building: Building,
   desk: Desk,
@@ -223,17 +223,17 @@ proof fn listed_once_each(
 ) {
   require every job in jobs { summarize(desk, job.id) == job }
 
-  require every job in jobs { visits_for(building, desk, job) returns _ }
+  require every job in jobs { access_for(building, desk, job) returns _ }
 
-  spec all = jobs.flat_map(job => visits_for(building, desk, job))
+  spec all = jobs.flat_map(job => access_for(building, desk, job))
   claim all.count(it => it.terms.job == id and it.home == home)
     == if is_needed(building, desk, id, home) { jobs.count(job => job.id == id) } else { 0 }
 
   last = jobs.last() else return
   listed_once_each(building, desk, jobs[..jobs.size - 1], id, home)
-  prove visits_for(building, desk, last).count(it => it.terms.job == id and it.home == home)
+  prove access_for(building, desk, last).count(it => it.terms.job == id and it.home == home)
     == if last.id == id {
-      visits_for(building, desk, last).count(it => it.home == home)
+      access_for(building, desk, last).count(it => it.home == home)
     } else {
       0
     }

@@ -4,7 +4,7 @@ import ./helpers { at, block, complaint, desk_with, hour, join }
 import ./report { Symptom }
 
 fn needs(desk: Desk) -> List<Text> {
-  visits(block(), desk).map(visit => "{visit.home.label()} {visit.need.name}")
+  access_list(block(), desk).map(access => "{access.home.label()} {access.need.name}")
 }
 
 fn needs_for(symptom: Symptom, part: Part) -> List<Text> {
@@ -29,7 +29,7 @@ test "the valve and the vent follow the model, when a home at the end of a line 
   join(edit desk, [1], :line(:heating, 1))
   building.homes[at("1B")].stack = 1
   building.homes[at("5B")].riser = none
-  expect visits(building, desk).map(visit => "{visit.home.label()} {visit.need.name}")
+  expect access_list(building, desk).map(access => "{access.home.label()} {access.need.name}")
     == ["5A vent", "3B reported", "2B shutoff", "3B reported"]
 }
 

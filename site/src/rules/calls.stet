@@ -1,7 +1,7 @@
 // Who has to be called. A call is owed whenever what a tenant last heard is no longer true, so the
 // list is worked out afresh from the desk, and can't fall behind it.
 import json { Json }
-import ./access { Need, Terms, Visit }
+import ./access { Access, Need, Terms, access_for, homes_needed, is_needed, need_for, terms_of }
 import ./building { Address, Building }
 import ./desk { Desk, Hold, JobId, Plan, Repair, ReportId }
 import ./diary { Answer, Ask, Diary }
@@ -14,7 +14,7 @@ pub News is Json
 pub type Point =
   | call_off(Ask)
   | tell(News, reports: List<ReportId>)
-  | ask_access(Visit)
+  | ask_access(Access)
   | ask_time(Ask, Need)
 
 pub data Call { home: Address, points: List<Point> }
@@ -26,24 +26,24 @@ pub data Contacts is Json {
   diary: Diary = Diary {},
 }
 
-pub fn Contacts.has_access(self, visit: Visit) -> Bool {
+pub fn Contacts.has_access(self, access: Access) -> Bool {
   // An agreement only holds for the terms that it was made on.
-  claim if result { @agreed.has((visit.home, visit.terms)) }
+  claim if result { @agreed.has((access.home, access.terms)) }
 
-  @agreed.has((visit.home, visit.terms))
+  @agreed.has((access.home, access.terms))
     and not @agreed.any(
-      ((home, terms)) => home == visit.home
-        and terms.job == visit.terms.job
-        and terms != visit.terms
+      ((home, terms)) => home == access.home
+        and terms.job == access.terms.job
+        and terms != access.terms
     )
 }
 
-pub fn Contacts.set_access(edit self, visit: Visit, is_agreed: Bool) {
+pub fn Contacts.set_access(edit self, access: Access, is_agreed: Bool) {
   // Access is agreed for one home and one job, on just these terms.
-  claim every other: Visit {
+  claim every other: Access {
     @has_access(other)
-      == if other.home == visit.home and other.terms.job == visit.terms.job {
-        is_agreed and other.terms == visit.terms
+      == if other.home == access.home and other.terms.job == access.terms.job {
+        is_agreed and other.terms == access.terms
       } else {
         old @has_access(other)
       }
@@ -51,10 +51,10 @@ pub fn Contacts.set_access(edit self, visit: Visit, is_agreed: Bool) {
 
   claim @told == old @told
 
-  @agreed.retain(((home, terms)) => home != visit.home or terms.job != visit.terms.job)
+  @agreed.retain(((home, terms)) => home != access.home or terms.job != access.terms.job)
   if is_agreed {
-    @agreed.push((visit.home, visit.terms))
-    @diary.withdraw(it => it.home == visit.home and it.job == visit.terms.job)
+    @agreed.push((access.home, access.terms))
+    @diary.withdraw(it => it.home == access.home and it.job == access.terms.job)
   }
 }
 
@@ -73,8 +73,8 @@ pub fn Contacts.cover(edit self, point: Point, now: Moment) {
     :tell(news, reports) => @agreed == old @agreed and every id: ReportId {
       @told.get(id) == if reports.has(id) { news } else { old @told.get(id) }
     }
-    :ask_access(visit) => @told == old @told and @has_access(visit) and every other: Visit {
-      other.home == visit.home and other.terms.job == visit.terms.job
+    :ask_access(access) => @told == old @told and @has_access(access) and every other: Access {
+      other.home == access.home and other.terms.job == access.terms.job
         or @has_access(other) == old @has_access(other)
     }
     :ask_time(ask, _) => @told == old @told and @diary.answer_to(ask) == :agreed
@@ -83,7 +83,7 @@ pub fn Contacts.cover(edit self, point: Point, now: Moment) {
   match point {
     :call_off(ask) => @diary.forget(ask)
     :tell(news, reports) => for id in reports { @told[id] = news }
-    :ask_access(visit) => @set_access(visit, true)
+    :ask_access(access) => @set_access(access, true)
     :ask_time(ask, _) => @answer(ask, :agreed, now)
   }
 }
@@ -180,11 +180,9 @@ fn to_call_off(
 
 fn is_on(building: Building, desk: Desk, diary: Diary, ask: Ask) -> Bool {
   claim result
-    == (diary.slots.get(ask.job) == ask.slot
-      and access.is_needed(building, desk, ask.job, ask.home))
+    == (diary.slots.get(ask.job) == ask.slot and is_needed(building, desk, ask.job, ask.home))
 
-  diary.slots.get(ask.job) == ask.slot
-    and access.homes_needed(building, desk, ask.job).has(ask.home)
+  diary.slots.get(ask.job) == ask.slot and homes_needed(building, desk, ask.job).has(ask.home)
 }
 
 // Work that's still to be done, and so has a deadline.
@@ -266,7 +264,7 @@ fn about_pending(
 
     match pending {
       :open(job) => {
-        points += to_tell(desk, contacts, job.reports, :on_job(access.terms_of(job)))
+        points += to_tell(desk, contacts, job.reports, :on_job(terms_of(job)))
         points += to_ask(building, desk, contacts, now, job)
       }
       :held(id, reason, _) => points += to_tell(desk, contacts, [id], :held(reason))
@@ -306,16 +304,16 @@ fn to_ask(
   claim asks_for_access(building, desk, contacts, now, result, job)
   claim every (home, point) in result { is_owed(building, desk, contacts, now, home, point) }
 
-  visits = access.visits_for(building, desk, job)
+  needed = access_for(building, desk, job)
   slot = contacts.diary.slots.get(job.id)
-    else return visits
-      .filter(visit => not contacts.has_access(visit))
-      .map(visit => (visit.home, Point.ask_access(visit)))
+    else return needed
+      .filter(access => not contacts.has_access(access))
+      .map(access => (access.home, Point.ask_access(access)))
 
   if slot.has_passed(now) { return [] }
-  visits
-    .filter(visit => contacts.diary.answer_to(visit.ask(slot)) is none | some(:no_answer))
-    .map(visit => (visit.home, Point.ask_time(visit.ask(slot), visit.need)))
+  needed
+    .filter(access => contacts.diary.answer_to(access.ask(slot)) is none | some(:no_answer))
+    .map(access => (access.home, Point.ask_time(access.ask(slot), access.need)))
 }
 
 // A tenant who has several of these reports is told once.
@@ -417,14 +415,14 @@ pub proof fn new_terms_mean_another_call(
   claim if job.reports.has(id) and contacts.told.get(id) == :on_job(earlier) {
     calls.any(
       call => call.home == desk.entries[id].report.home
-        and call.points.any(point => tells(point, id, :on_job(access.terms_of(job))))
+        and call.points.any(point => tells(point, id, :on_job(terms_of(job))))
     )
   }
 
-  claim if visit_to(building, desk, job, home) is some(visit)
+  claim if access_to(building, desk, job, home) is some(access)
       and contacts.agreed.has((home, earlier))
       and not contacts.diary.slots.has(job.id) {
-    calls.any(call => call.home == home and call.points.has(:ask_access(visit)))
+    calls.any(call => call.home == home and call.points.has(:ask_access(access)))
   }
 }
 
@@ -438,7 +436,7 @@ spec fn latest_news(desk: Desk, id: ReportId) -> News? {
       if job.job.repair is some(repair) {
         :repaired(job_id, repair.at)
       } else {
-        :on_job(access.terms_of(job))
+        :on_job(terms_of(job))
       }
     }
   }
@@ -487,19 +485,19 @@ spec fn question_for(
   job: Summary,
   home: Address,
 ) -> Point? {
-  visit = try visit_to(building, desk, job, home)
+  access = try access_to(building, desk, job, home)
   slot = contacts.diary.slots.get(job.id)
-    else return if contacts.has_access(visit) { none } else { :ask_access(visit) }
+    else return if contacts.has_access(access) { none } else { :ask_access(access) }
   ask = Ask { home, job: job.id, slot }
   if now >= slot.end or contacts.diary.has(ask, :agreed) or contacts.diary.has(ask, :refused) {
     return none
   }
 
-  :ask_time(ask, visit.need)
+  :ask_time(ask, access.need)
 }
 
-spec fn visit_to(building: Building, desk: Desk, job: Summary, home: Address) -> Visit? {
-  Visit { home, need: try access.need_for(building, desk, job, home), terms: access.terms_of(job) }
+spec fn access_to(building: Building, desk: Desk, job: Summary, home: Address) -> Access? {
+  Access { home, need: try need_for(building, desk, job, home), terms: terms_of(job) }
 }
 
 spec fn is_owed(
@@ -514,7 +512,7 @@ spec fn is_owed(
     :call_off(ask) =>
       return ask.home == home and is_let_down(building, desk, contacts.diary, now, ask)
     :tell(_, _) => return is_news_for(desk, contacts, home, point)
-    :ask_access(visit) => visit.terms.job
+    :ask_access(access) => access.terms.job
     :ask_time(ask, _) => ask.job
   }
 
@@ -527,8 +525,7 @@ spec fn is_owed(
 spec fn is_let_down(building: Building, desk: Desk, diary: Diary, now: Moment, ask: Ask) -> Bool {
   diary.is_expected(ask)
     and now < ask.slot.end
-    and (diary.slots.get(ask.job) != ask.slot
-      or not access.is_needed(building, desk, ask.job, ask.home))
+    and (diary.slots.get(ask.job) != ask.slot or not is_needed(building, desk, ask.job, ask.home))
 }
 
 // The point is true of that home's own reports, and its tenant hasn't heard it.

@@ -1,7 +1,7 @@
 // Everything that's kept about one building, and each change that the clerk can make to it.
 import json { Json }
 import time
-import ./access { Terms, Visit }
+import ./access { Access, Terms, homes_needed, is_needed }
 import ./building { Address, Building, Home, Service }
 import ./calls { Contacts, Point }
 import ./dating
@@ -43,7 +43,7 @@ pub type Change =
   | finish(JobId, note: Text, given_time: Moment?)
   | reopen(JobId)
   | cover(Point)
-  | set_access(Visit, is_agreed: Bool)
+  | set_access(Access, is_agreed: Bool)
   | book(JobId, Slot)
   | cancel_visit(JobId)
   | answer(Ask, Answer?)
@@ -142,8 +142,8 @@ pub fn Office.apply(edit self, change: Change, real_time: Moment) {
   }
 
   // Whatever the change, no crew goes in on the word of a tenant whose name has left the home.
-  claim every visit: Visit {
-    if is_renamed(old @building, @building, visit.home) { not @contacts.has_access(visit) }
+  claim every access: Access {
+    if is_renamed(old @building, @building, access.home) { not @contacts.has_access(access) }
   }
 
   // Only that takes an agreement away unasked, and it leaves none for the old name to get back.
@@ -166,9 +166,9 @@ pub fn Office.apply(edit self, change: Change, real_time: Moment) {
       and every id: ReportId {
         @contacts.told.get(id) == if reports.has(id) { news } else { old @contacts.told.get(id) }
       }
-    :cover(:ask_access(visit)) =>
-      @contacts.told == old @contacts.told and sets_only(old @contacts, @contacts, visit, true)
-    :set_access(visit, is_agreed) => sets_only(old @contacts, @contacts, visit, is_agreed)
+    :cover(:ask_access(access)) =>
+      @contacts.told == old @contacts.told and sets_only(old @contacts, @contacts, access, true)
+    :set_access(access, is_agreed) => sets_only(old @contacts, @contacts, access, is_agreed)
     :cover(:ask_time(ask, _)) =>
       @contacts.told == old @contacts.told and answers_only(old @contacts, @contacts, ask, :agreed)
     :answer(ask, answer) => answers_only(old @contacts, @contacts, ask, answer)
@@ -249,14 +249,14 @@ pub fn Office.apply(edit self, change: Change, real_time: Moment) {
       if not @building.has_part(plan.part) { fail Stale {} }
       kept = @contacts.diary.merger(@desk, plan, now).kept
       job = @desk.join(plan)
-      @contacts.diary.join(plan.jobs, job, kept, access.homes_needed(@building, @desk, job))
+      @contacts.diary.join(plan.jobs, job, kept, homes_needed(@building, @desk, job))
     }
     :finish(id, note, given_time) => {
       if given_time is some(at) and dating.objection(@desk, id, at, now) is not none {
         fail Stale {}
       }
 
-      needed = access.homes_needed(@building, @desk, id)
+      needed = homes_needed(@building, @desk, id)
       repaired_at = given_time else now
       @desk.finish(id, Repair { at: repaired_at, note })
 
@@ -274,7 +274,7 @@ pub fn Office.apply(edit self, change: Change, real_time: Moment) {
       @contacts.diary.close(id)
     }
     :cover(point) => @contacts.cover(point, now)
-    :set_access(visit, is_agreed) => @contacts.set_access(visit, is_agreed)
+    :set_access(access, is_agreed) => @contacts.set_access(access, is_agreed)
     :book(id, slot) => {
       if not @desk.is_open(id) or summarize(@desk, id) is none or slot.has_passed(now) {
         fail Stale {}
@@ -384,7 +384,7 @@ spec fn stands_after(
     :finish(id, _, given_time) if id == ask.job =>
       slot_kept(office, id, given_time else now) == ask.slot and diary.has(ask, answer)
     :reopen(id) if id == ask.job => false
-    :cover(:ask_access(visit)) | :set_access(visit, true) if visit.ask(ask.slot) == ask => false
+    :cover(:ask_access(access)) | :set_access(access, true) if access.ask(ask.slot) == ask => false
     :set_home(address, home) if address == ask.home =>
       office.building.homes.get(address)?.tenant == home.tenant and diary.has(ask, answer)
     else => diary.has(ask, answer)
@@ -394,7 +394,7 @@ spec fn stands_after(
 spec fn is_expected_after(office: Office, change: Change, now: Moment, ask: Ask) -> Bool {
   diary = office.contacts.diary
   is_on = diary.slots.get(ask.job) == ask.slot
-    and access.is_needed(office.building, office.desk, ask.job, ask.home)
+    and is_needed(office.building, office.desk, ask.job, ask.home)
   match change {
     :answer(named, some(:agreed)) | :cover(:ask_time(named, _)) if named == ask => true
     :answer(named, some(:refused)) | :cover(:call_off(named)) if named == ask => false
@@ -441,9 +441,9 @@ spec fn is_renamed(before: Building, after: Building, home: Address) -> Bool {
   after.homes.get(home)?.tenant != before.homes.get(home)?.tenant
 }
 
-spec fn sets_only(before: Contacts, after: Contacts, visit: Visit, is_agreed: Bool) -> Bool {
-  after.has_access(visit) == is_agreed and every other: Visit {
-    (other.home == visit.home and other.terms.job == visit.terms.job)
+spec fn sets_only(before: Contacts, after: Contacts, access: Access, is_agreed: Bool) -> Bool {
+  after.has_access(access) == is_agreed and every other: Access {
+    (other.home == access.home and other.terms.job == access.terms.job)
       or after.has_access(other) == before.has_access(other)
   }
 }

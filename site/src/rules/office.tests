@@ -1,4 +1,5 @@
 import random
+import ./access { Terms, terms_of }
 import ./backup
 import ./building { Part }
 import ./choice
@@ -57,7 +58,7 @@ test "a correction only means another call about the same job if it's to another
     }
 
     join(edit office.desk, [0, 1], :line(:water, 1))
-    news = calls.News.on_job(access.terms_of(summary.jobs(office.desk)[0]))
+    news = calls.News.on_job(terms_of(summary.jobs(office.desk)[0]))
     office.apply(:cover(:tell(news, [0, 1])), hour(1))
     office.apply(:return_to_inbox(1), hour(1))
     office.apply(:correct(1, complaint("3A", :leak), complaint(home, :leak, hours: 1)), hour(1))
@@ -113,7 +114,7 @@ fn make_calls(edit office: Office) {
 
 test "whatever the clerk does, each tenant ends up knowing their own job's terms" (seed: u32) {
   // This is kept from the tenants' side, and never looks at the office's contacts.
-  var heard = Map<(Address, ReportId), calls.News>(), agreed = Map<(Address, JobId), access.Terms>()
+  var heard = Map<(Address, ReportId), calls.News>(), agreed = Map<(Address, JobId), Terms>()
   var homes = block().homes
   play_a_day(seed, (edit office) => {
     // Someone who has just moved in has agreed to nothing.
@@ -123,7 +124,7 @@ test "whatever the clerk does, each tenant ends up knowing their own job's terms
       for point in call.points {
         match point {
           :tell(news, reports) => for id in reports { heard[(call.home, id)] = news }
-          :ask_access(visit) => agreed[(call.home, visit.terms.job)] = visit.terms
+          :ask_access(access) => agreed[(call.home, access.terms.job)] = access.terms
           else => panic("nothing is booked on these days")
         }
       }
@@ -140,7 +141,7 @@ test "whatever the clerk does, each tenant ends up knowing their own job's terms
       }
 
       on_job = office.desk.entries.filter(it => it.place == entry.place).map(it => it.report)
-      terms = access.Terms {
+      terms = Terms {
         job: job_id,
         failures: job.failed.size,
         urgency: on_job.min_by(it => it.urgency.allowed)?.urgency else :routine,

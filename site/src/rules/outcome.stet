@@ -1,12 +1,12 @@
 // What a plan would lead to. It's found by carrying the plan out on a copy of the desk, so what the
 // clerk is shown can't differ from what then happens.
-import ./access { Visit }
+import ./access { Access, access_for }
 import ./building { Building }
 import ./desk { Desk, JobId, Plan }
 import ./summary { Summary }
 
 // `before` is none for a new job, and `after` is none for one that stays finished.
-pub data Outcome { job: JobId, before: Summary?, after: Summary?, visits: List<Visit> }
+pub data Outcome { job: JobId, before: Summary?, after: Summary?, access: List<Access> }
 
 pub fn of(building: Building, desk: Desk, plan: Plan) -> Outcome? {
   spec then = summary.joined(desk, plan)
@@ -16,7 +16,7 @@ pub fn of(building: Building, desk: Desk, plan: Plan) -> Outcome? {
       and plan.reports.all(id => job.reports.has(id))
       and outcome.before == summary.summarize(desk, outcome.job)
       and (outcome.after is none or outcome.after == job)
-      and outcome.visits == access.visits_for(building, then, job)
+      and outcome.access == access_for(building, then, job)
   }
 
   // An urgency and a deadline are promised just when a crew would be sent.
@@ -29,7 +29,7 @@ pub fn of(building: Building, desk: Desk, plan: Plan) -> Outcome? {
     job,
     before: summary.summarize(desk, job),
     after: if joined.is_open(job) { after } else { none },
-    visits: access.visits_for(building, joined, after),
+    access: access_for(building, joined, after),
   }
 }
 

@@ -1,5 +1,5 @@
 // How near an open job is to having its crew let in.
-import ./access { need_for }
+import ./access { access_for, need_for }
 import ./building { Address, Building }
 import ./desk { Desk }
 import ./diary { Ask, Diary }
@@ -37,9 +37,9 @@ pub fn of(building: Building, desk: Desk, diary: Diary, job: Summary, now: Momen
 
   slot = diary.slots.get(job.id) else return :not_booked
   if slot.has_passed(now) { return :passed }
-  visits = access.visits_for(building, desk, job)
-  refused = visits.filter(visit => diary.answer_to(visit.ask(slot)) == :refused)
-  if not refused.is_empty() { return :blocked(refused.map(visit => visit.home)) }
-  agreed = visits.count(visit => diary.answer_to(visit.ask(slot)) == :agreed)
-  if agreed < visits.size { :waiting(agreed, visits.size) } else { :ready }
+  needed = access_for(building, desk, job)
+  refused = needed.filter(access => diary.answer_to(access.ask(slot)) == :refused)
+  if not refused.is_empty() { return :blocked(refused.map(access => access.home)) }
+  agreed = needed.count(access => diary.answer_to(access.ask(slot)) == :agreed)
+  if agreed < needed.size { :waiting(agreed, needed.size) } else { :ready }
 }

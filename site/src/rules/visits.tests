@@ -1,6 +1,6 @@
 // Drawn days of booking and calling, against a record that's kept from the tenants' side.
 import random { Rng }
-import ./access
+import ./access { access_list }
 import ./backup
 import ./building { Address }
 import ./calls
@@ -20,7 +20,7 @@ data Model {
 }
 
 fn needed(office: Office, job: JobId) -> List<Address> {
-  access.visits(office.building, office.desk).filter(it => it.terms.job == job).map(it => it.home)
+  access_list(office.building, office.desk).filter(it => it.terms.job == job).map(it => it.home)
 }
 
 fn drop(edit asks: Set<Ask>, is_meant: fn(Ask) -> Bool) {
@@ -43,8 +43,8 @@ fn Model.follow(edit self, office: Office, change: Change, now: Moment) {
     :cancel_visit(job) => _ = @booked.swap_remove(job)
     :answer(ask, answer) => @hear(ask, answer)
     :cover(:ask_time(ask, _)) => @hear(ask, :agreed)
-    :cover(:ask_access(visit)) =>
-      @ask_again(it => it.home == visit.home and it.job == visit.terms.job)
+    :cover(:ask_access(access)) =>
+      @ask_again(it => it.home == access.home and it.job == access.terms.job)
     :cover(:call_off(ask)) => {
       drop(edit @waiting_in, it => it == ask)
       @ask_again(it => it == ask)
@@ -124,7 +124,7 @@ fn Model.check(self, office: Office, now: Moment) {
     match point {
       :ask_time(ask, _) => asked.push(ask)
       :call_off(ask) => called_off.push(ask)
-      :ask_access(visit) => expect not @booked.has(visit.terms.job)
+      :ask_access(access) => expect not @booked.has(access.terms.job)
       :tell(_, _) => {}
     }
   }
@@ -152,7 +152,7 @@ fn turn_of(office: Office, point: calls.Point) -> (Int, Moment, Bool) {
     :tell(:repaired(_, _), _) => return (2, hour(0), false)
     :tell(:held(_), reports) => return (1, entries[reports[0]].report.due(), true)
     :tell(:on_job(terms), _) => terms.job
-    :ask_access(visit) => visit.terms.job
+    :ask_access(access) => access.terms.job
     :ask_time(ask, _) => ask.job
   }
 

@@ -6,7 +6,7 @@ import ../state
 import ../times
 import ./parts { AnswerField, VisitTime }
 
-// The table sorts by these fields. `position` is the visit's place in the desk's list.
+// The table sorts by these fields. `position` is the row's place in the desk's access list.
 data AccessRow { position: Size, home: Text, job: Int, why: Text, due: Moment, is_agreed: Bool }
 pub AccessRow is fields.Fields
 
@@ -27,8 +27,8 @@ pub view AccessTable() {
     empty="No open job needs anyone let in."
   >
     view cell(row, field) {
-      visit = state.visits.get(row.position) else return
-      slot = state.diary.slots.get(visit.terms.job)
+      access = state.access_list.get(row.position) else return
+      slot = state.diary.slots.get(access.terms.job)
       match field {
         "home" => <strong>{row.home}</strong>
         "due" => <div>
@@ -37,12 +37,12 @@ pub view AccessTable() {
             <div><strong>"Visit "</strong><VisitTime slot={it} due={row.due}/></div>
           }
         </div>
-        "is_agreed" if slot is some(it) => <AnswerField ask={visit.ask(it)}/>
+        "is_agreed" if slot is some(it) => <AnswerField ask={access.ask(it)}/>
         "is_agreed" => <input
           type="checkbox"
           aria-label="Access to {row.home} agreed for job {row.job}"
           checked={row.is_agreed}
-          on.change={state.apply(:set_access(visit, checked))}
+          on.change={state.apply(:set_access(access, checked))}
         />
         "job" => "{row.job}"
         else => "{row.why}"
@@ -52,19 +52,19 @@ pub view AccessTable() {
 }
 
 fn access_rows() -> List<AccessRow> {
-  List.filled_by(state.visits.size, position => {
-    visit = state.visits[position]
-    slot = state.diary.slots.get(visit.terms.job)
+  List.filled_by(state.access_list.size, position => {
+    access = state.access_list[position]
+    slot = state.diary.slots.get(access.terms.job)
     AccessRow {
       position,
-      home: visit.home.label(),
-      job: job_number(visit.terms.job),
-      why: visit.need.label,
-      due: visit.terms.due,
+      home: access.home.label(),
+      job: job_number(access.terms.job),
+      why: access.need.label,
+      due: access.terms.due,
       is_agreed: if slot is some(it) {
-        state.diary.answer_to(visit.ask(it)) == :agreed
+        state.diary.answer_to(access.ask(it)) == :agreed
       } else {
-        state.office.contacts.has_access(visit)
+        state.office.contacts.has_access(access)
       },
     }
   })

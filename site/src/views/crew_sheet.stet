@@ -3,7 +3,7 @@ import fields
 import icons { Icon }
 import time
 import extra/data_table
-import ../rules/access { Visit }
+import ../rules/access { Access, access_for }
 import ../rules/board
 import ../rules/building { max_doors, max_floors }
 import ../rules/diary { Slot }
@@ -71,7 +71,7 @@ data HomeRow { home: Text, tenant: Text, phone: Text, why: Text, answer: Text }
 pub HomeRow is fields.Fields
 
 view HomeTable(job: Summary, slot: Slot) {
-  live rows = access.visits_for(state.building, state.desk, job).map(visit => row_for(visit, slot))
+  live rows = access_for(state.building, state.desk, job).map(access => row_for(access, slot))
   live columns = [
     data_table.column("home", "Home", sortable: false),
     data_table.column("tenant", "Tenant", sortable: false, cell_class: "wrap"),
@@ -96,12 +96,12 @@ view HomeTable(job: Summary, slot: Slot) {
   </data_table.Table>
 }
 
-fn row_for(visit: Visit, slot: Slot) -> HomeRow {
+fn row_for(access: Access, slot: Slot) -> HomeRow {
   HomeRow {
-    home: visit.home.label(),
-    tenant: parts.tenant_of(visit.home),
-    phone: state.building.homes.get(visit.home)?.phone else "",
-    why: visit.need.label,
-    answer: state.diary.answer_to(visit.ask(slot))?.label else "Not asked",
+    home: access.home.label(),
+    tenant: parts.tenant_of(access.home),
+    phone: state.building.homes.get(access.home)?.phone else "",
+    why: access.need.label,
+    answer: state.diary.answer_to(access.ask(slot))?.label else "Not asked",
   }
 }

@@ -123,7 +123,7 @@ fn script(home: Address, point: Point) -> Text {
   match point {
     :call_off(ask) => "Say that the crew won't be coming for job {job_number(state.diary.known_as(ask))}, {times.span(ask.slot)}."
     :tell(news, reports) => news_script(home, news, symptoms(reports))
-    :ask_access(visit) => "Ask for access for job {job_number(visit.terms.job)}, {times.deadline(visit.terms.due)}.{excuse(visit.need)}"
+    :ask_access(access) => "Ask for access for job {job_number(access.terms.job)}, {times.deadline(access.terms.due)}.{excuse(access.need)}"
     :ask_time(ask, need) =>
       "Ask for access for job {job_number(ask.job)}, {times.span(ask.slot)}.{excuse(need)}"
   }

@@ -3,7 +3,7 @@ import icons { Icon }
 import time
 import widgets/dialog
 import widgets/toasts
-import ../rules/access
+import ../rules/access { access_for }
 import ../rules/dating { Objection }
 import ../rules/desk { JobId, ReportId }
 import ../rules/summary { Summary }
@@ -79,7 +79,7 @@ view Progress(job: Summary) {
 }
 
 view JobDetail(job: Summary) {
-  live visits = access.visits_for(state.building, state.desk, job)
+  live needed = access_for(state.building, state.desk, job)
 
   <article class="detail">
     <header>
@@ -96,13 +96,13 @@ view JobDetail(job: Summary) {
     <ul class="rows" id="job-reports">
       for id in job.reports { <JobReport id={id} job={job}/> }
     </ul>
-    if not @visits.is_empty() {
+    if not @needed.is_empty() {
       <h3 class="eyebrow">"Access"</h3>
       <ul class="rows" id="job-access">
-        for visit in @visits key visit.home.label() {
+        for access in @needed key access.home.label() {
           <li>
-            <span><strong>{visit.home.label()}</strong> " {visit.need.label}"</span>
-            if state.diary.slots.get(job.id) is some(slot) { <AnswerField ask={visit.ask(slot)}/> }
+            <span><strong>{access.home.label()}</strong> " {access.need.label}"</span>
+            if state.diary.slots.get(job.id) is some(slot) { <AnswerField ask={access.ask(slot)}/> }
           </li>
         }
       </ul>

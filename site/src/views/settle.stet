@@ -53,10 +53,10 @@ view Work(plan: Plan, result: Outcome, after: Summary) {
     </dd>
     <dt>"Access"</dt>
     <dd>
-      homes = result.visits.map(visit => visit.home)
+      homes = result.access.map(access => access.home)
       if homes.is_empty() { "None needed" } else { "{wording.homes(homes)}" }
-      if result.visits.first_where(visit => visit.need is :vent | :shutoff) is some(visit) {
-        <small>" ({visit.home.label()} {visit.need.label.lower_ascii()})"</small>
+      if result.access.first_where(access => access.need is :vent | :shutoff) is some(access) {
+        <small>" ({access.home.label()} {access.need.label.lower_ascii()})"</small>
       }
     </dd>
     if @merger.kept is some(slot) {
