@@ -171,6 +171,6 @@ Saved data is checked as it's read, and is set aside if, say, it has a report on
 
 ## The code
 
-site/src/rules/ has the rules and their claims, with no vars or views. Start with trace.stet, desk.stet and suggest.stet, whose claims are spelled out in suggest_spec.stet. diary.stet has the visits and their answers, standing.stet a job's standing, and dating.stet the times that a repair may be given. Every change goes through `Office.apply`, in office.stet. state.stet has what's saved, screen.stet has what's being looked at, and views/ has the screens. In the code, the time of the crew's visit is a `Slot`, and a `Visit` is one home on the access list.
+site/src/rules/ has the rules and their claims, with no vars or views. Start with trace.stet, desk.stet and suggest.stet, whose claims are spelled out in suggest_spec.stet. diary.stet has the visits and their answers, standing.stet a job's standing, and dating.stet the times that a repair may be given. Every change goes through `Office.apply`, in office.stet. state.stet has what's saved, screen.stet has what's being looked at, and views/ has the screens.
 
 It uses Stet's look, icons, tabs, menus, dialogs, toasts, tooltips, shortcuts, uploads, undo, data table and zoomable frame. The question about replacing a building isn't `dialog.confirm`, which has no room for a third button. It leaves out extra/panes, since the three columns have to restack on a phone, and the combobox, since a plain select of apartments can already be typed into. It leaves out extra/tree_view because the drawing shows the same tree in the building's own shape.

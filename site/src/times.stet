@@ -1,7 +1,7 @@
 // Times as the clerk reads them, by the desk's clock.
 import locale
 import time
-import ./rules/diary { Slot }
+import ./rules/diary { Visit }
 import ./rules/office { Office }
 import ./state
 
@@ -57,7 +57,7 @@ fn date_of(at: Moment) -> Text {
 }
 
 // Such as "today 1:00 PM to 3:00 PM".
-pub fn span(slot: Slot) -> Text { "{label(slot.start)} to {clock(slot.end)}" }
+pub fn span(visit: Visit) -> Text { "{label(visit.start)} to {clock(visit.end)}" }
 
 // Such as "Monday, January 11, 2027".
 pub fn full_date(day: time.Date) -> Text { locale.date(day, :full) }

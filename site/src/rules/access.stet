@@ -2,7 +2,7 @@
 import json { Json }
 import ./building { Address, Building, Part }
 import ./desk { Desk, JobId, ReportId }
-import ./diary { Ask, Slot }
+import ./diary { Ask, Visit }
 import ./report { Report, Urgency }
 import ./summary { Summary, summarize }
 
@@ -27,7 +27,7 @@ pub fn terms_of(job: Summary) -> Terms {
 // One row of the access list: a home that a job's crew has to enter.
 pub data Access { home: Address, need: Need, terms: Terms }
 
-pub fn Access.ask(self, slot: Slot) -> Ask { Ask { home: @home, job: @terms.job, slot } }
+pub fn Access.ask(self, visit: Visit) -> Ask { Ask { home: @home, job: @terms.job, visit } }
 
 // The homes to enter for one job, each named once. A finished job needs none.
 pub fn access_for(building: Building, desk: Desk, job: Summary) -> List<Access> {

@@ -1,6 +1,6 @@
 // The four lists that the page draws. Between them, they keep every report in sight.
 import ./desk { Desk, ReportId }
-import ./diary { Diary, Slot }
+import ./diary { Diary, Visit }
 import ./summary { Summary, describes }
 
 pub data Board {
@@ -38,22 +38,23 @@ pub fn of(desk: Desk) -> Board {
   Board { unsettled, on_hold, open_jobs, finished_jobs }
 }
 
-pub data Booked { job: Summary, slot: Slot }
+pub data Booked { job: Summary, visit: Visit }
 
 // The visits of these jobs, by start and then job number.
 pub fn booked(jobs: [Summary], diary: Diary) -> List<Booked> {
-  claim every it in result { jobs.has(it.job) and diary.slots.get(it.job.id) == it.slot }
+  claim every it in result { jobs.has(it.job) and diary.visits.get(it.job.id) == it.visit }
   claim every job in jobs {
-    if diary.slots.get(job.id) is some(slot) { result.has(Booked { job, slot }) }
+    if diary.visits.get(job.id) is some(visit) { result.has(Booked { job, visit }) }
   }
 
   claim every at in 1..result.size {
-    (result[at - 1].slot.start, result[at - 1].job.id) <= (result[at].slot.start, result[at].job.id)
+    (result[at - 1].visit.start, result[at - 1].job.id)
+      <= (result[at].visit.start, result[at].job.id)
   }
 
   jobs
-    .filter_map(job => Booked { job, slot: try diary.slots.get(job.id) })
-    .sorted_by(it => (it.slot.start, it.job.id))
+    .filter_map(job => Booked { job, visit: try diary.visits.get(job.id) })
+    .sorted_by(it => (it.visit.start, it.job.id))
 }
 
 fn split_waiting(desk: Desk) -> (List<ReportId>, List<ReportId>) {

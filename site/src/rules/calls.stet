@@ -174,15 +174,15 @@ fn to_call_off(
 
   diary.expected(now)
     .filter(ask => not is_on(building, desk, diary, ask))
-    .sorted_by(ask => (ask.slot.start, ask.home.floor, ask.home.door))
+    .sorted_by(ask => (ask.visit.start, ask.home.floor, ask.home.door))
     .map(ask => (ask.home, Point.call_off(ask)))
 }
 
 fn is_on(building: Building, desk: Desk, diary: Diary, ask: Ask) -> Bool {
   claim result
-    == (diary.slots.get(ask.job) == ask.slot and is_needed(building, desk, ask.job, ask.home))
+    == (diary.visits.get(ask.job) == ask.visit and is_needed(building, desk, ask.job, ask.home))
 
-  diary.slots.get(ask.job) == ask.slot and homes_needed(building, desk, ask.job).has(ask.home)
+  diary.visits.get(ask.job) == ask.visit and homes_needed(building, desk, ask.job).has(ask.home)
 }
 
 // Work that's still to be done, and so has a deadline.
@@ -305,15 +305,15 @@ fn to_ask(
   claim every (home, point) in result { is_owed(building, desk, contacts, now, home, point) }
 
   needed = access_for(building, desk, job)
-  slot = contacts.diary.slots.get(job.id)
+  visit = contacts.diary.visits.get(job.id)
     else return needed
       .filter(access => not contacts.has_access(access))
       .map(access => (access.home, Point.ask_access(access)))
 
-  if slot.has_passed(now) { return [] }
+  if visit.has_passed(now) { return [] }
   needed
-    .filter(access => contacts.diary.answer_to(access.ask(slot)) is none | some(:no_answer))
-    .map(access => (access.home, Point.ask_time(access.ask(slot), access.need)))
+    .filter(access => contacts.diary.answer_to(access.ask(visit)) is none | some(:no_answer))
+    .map(access => (access.home, Point.ask_time(access.ask(visit), access.need)))
 }
 
 // A tenant who has several of these reports is told once.
@@ -421,7 +421,7 @@ pub proof fn new_terms_mean_another_call(
 
   claim if access_to(building, desk, job, home) is some(access)
       and contacts.agreed.has((home, earlier))
-      and not contacts.diary.slots.has(job.id) {
+      and not contacts.diary.visits.has(job.id) {
     calls.any(call => call.home == home and call.points.has(:ask_access(access)))
   }
 }
@@ -486,10 +486,10 @@ spec fn question_for(
   home: Address,
 ) -> Point? {
   access = try access_to(building, desk, job, home)
-  slot = contacts.diary.slots.get(job.id)
+  visit = contacts.diary.visits.get(job.id)
     else return if contacts.has_access(access) { none } else { :ask_access(access) }
-  ask = Ask { home, job: job.id, slot }
-  if now >= slot.end or contacts.diary.has(ask, :agreed) or contacts.diary.has(ask, :refused) {
+  ask = Ask { home, job: job.id, visit }
+  if now >= visit.end or contacts.diary.has(ask, :agreed) or contacts.diary.has(ask, :refused) {
     return none
   }
 
@@ -524,8 +524,8 @@ spec fn is_owed(
 // job that's finished or gone needs no home.
 spec fn is_let_down(building: Building, desk: Desk, diary: Diary, now: Moment, ask: Ask) -> Bool {
   diary.is_expected(ask)
-    and now < ask.slot.end
-    and (diary.slots.get(ask.job) != ask.slot or not is_needed(building, desk, ask.job, ask.home))
+    and now < ask.visit.end
+    and (diary.visits.get(ask.job) != ask.visit or not is_needed(building, desk, ask.job, ask.home))
 }
 
 // The point is true of that home's own reports, and its tenant hasn't heard it.

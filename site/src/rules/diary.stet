@@ -3,23 +3,24 @@ import json { Json }
 import ./building { Address }
 import ./desk { Desk, JobId, Plan }
 
-// The time of one visit by the crew.
-pub data Slot is Json { start: Moment, end: Moment } where start < end
+// The time that a job's crew is booked for. Saved desks and backups call it a slot.
+pub data Visit is Json { start: Moment, end: Moment } where start < end
 
-pub fn Slot.has_passed(self, now: Moment) -> Bool {
+pub fn Visit.has_passed(self, now: Moment) -> Bool {
   claim result == (now >= @end)
 
   @end <= now
 }
 
-pub fn Slot.is_after(self, deadline: Moment) -> Bool {
+pub fn Visit.is_after(self, deadline: Moment) -> Bool {
   claim result == (@end > deadline)
 
   deadline < @end
 }
 
 // What a home is asked: to let one job's crew in, at one time.
-pub data Ask is Json { home: Address, job: JobId, slot: Slot }
+pub data Ask { home: Address, job: JobId, visit: Visit }
+pub Ask is Json { visit as "slot" }
 
 pub table Answer | label: Str {
   agreed         | "Agreed"
@@ -40,7 +41,8 @@ pub data Reply is Json {
 
 // This is kept apart from the desk, which alone decides each job's urgency and deadline.
 // A reply isn't touched when its visit moves, so it counts again if the visit moves back.
-pub data Diary is Json { slots: Map<JobId, Slot> = Map(), replies: List<Reply> = [] }
+pub data Diary { visits: Map<JobId, Visit> = Map(), replies: List<Reply> = [] }
+pub Diary is Json { visits as "slots" }
 
 pub fn Diary.has(self, ask: Ask, answer: Answer) -> Bool {
   @replies.any(it => it.ask == ask and it.answer == answer and not it.is_withdrawn)
@@ -54,10 +56,10 @@ pub spec fn Diary.is_expected(self, ask: Ask) -> Bool {
 // Each visit that a home is expecting and that hasn't passed, once, whether or not it's still on.
 pub fn Diary.expected(self, now: Moment) -> List<Ask> {
   claim every ask: Ask {
-    result.has(ask) == (@is_expected(ask) and now < ask.slot.end)
+    result.has(ask) == (@is_expected(ask) and now < ask.visit.end)
   }
 
-  agreed = @replies.filter(it => it.answer == :agreed and not it.ask.slot.has_passed(now))
+  agreed = @replies.filter(it => it.answer == :agreed and not it.ask.visit.has_passed(now))
   Set.of(agreed.map(it => it.ask)).map(ask => ask)
 }
 
@@ -82,7 +84,7 @@ pub fn Diary.known_as(self, ask: Ask) -> JobId {
 
 // Records an answer in place of the one that the home has, or with none, clears that.
 pub fn Diary.record(edit self, ask: Ask, answer: Answer?, now: Moment) {
-  claim @slots == old @slots
+  claim @visits == old @visits
   claim @answer_to(ask) == answer
 
   // Agreeing or refusing ends what the home said about the job's other times. A try doesn't.
@@ -146,13 +148,13 @@ pub fn Diary.finish(edit self, job: JobId, needed: [Address], repaired_at: Momen
     @is_expected(ask)
       == (old @is_expected(ask)
         and not (ask.job == job
-          and old @slots.get(job) == ask.slot
-          and ask.slot.start <= repaired_at
+          and old @visits.get(job) == ask.visit
+          and ask.visit.start <= repaired_at
           and needed.has(ask.home)))
   }
 
-  if @slots.get(job) is some(slot) and slot.start <= repaired_at {
-    @replies.retain(it => it.ask.job != job or it.ask.slot != slot or not needed.has(it.ask.home))
+  if @visits.get(job) is some(visit) and visit.start <= repaired_at {
+    @replies.retain(it => it.ask.job != job or it.ask.visit != visit or not needed.has(it.ask.home))
   }
 
   @close(job)
@@ -160,61 +162,61 @@ pub fn Diary.finish(edit self, job: JobId, needed: [Address], repaired_at: Momen
 
 // The job has been finished or reopened, so whatever visit it has next is a new one.
 pub fn Diary.close(edit self, job: JobId) {
-  _ = @slots.swap_remove(job)
+  _ = @visits.swap_remove(job)
   @withdraw(it => it.job == job)
 }
 
 // What a plan does to the visits of its jobs. Each that's canceled is given with its job.
-pub data Merger { kept: Slot?, canceled: List<(JobId, Slot)> }
+pub data Merger { kept: Visit?, canceled: List<(JobId, Visit)> }
 
 pub fn Diary.merger(self, desk: Desk, plan: Plan, now: Moment) -> Merger {
   // A new job has no visit, and nor has one that's reopened.
   claim if result.kept is some(kept) {
-    any id in plan.jobs { desk.is_open(id) and @slots.get(id) == kept }
+    any id in plan.jobs { desk.is_open(id) and @visits.get(id) == kept }
   }
 
   // A job keeps its visit when a report joins it, even if that has passed.
   claim if plan.jobs.size == 1 and desk.is_open(plan.jobs[0]) {
-    result.kept == @slots.get(plan.jobs[0])
+    result.kept == @visits.get(plan.jobs[0])
   }
 
   // Jobs that merge keep the earliest that hasn't passed, by start and then end.
   claim if plan.jobs.size > 1 and result.kept is some(kept) { now < kept.end }
   claim every id in plan.jobs {
-    if desk.is_open(id) and @slots.get(id) is some(slot) and now < slot.end {
+    if desk.is_open(id) and @visits.get(id) is some(visit) and now < visit.end {
       result.kept is some(kept)
-        and (kept.start < slot.start or (kept.start == slot.start and kept.end <= slot.end))
+        and (kept.start < visit.start or (kept.start == visit.start and kept.end <= visit.end))
     }
   }
 
   claim every id: JobId {
-    every slot: Slot {
-      result.canceled.has((id, slot))
+    every visit: Visit {
+      result.canceled.has((id, visit))
         == (plan.jobs.has(id)
           and desk.is_open(id)
-          and @slots.get(id) == slot
-          and result.kept != slot)
+          and @visits.get(id) == visit
+          and result.kept != visit)
     }
   }
 
-  var booked = List<(JobId, Slot)>()
+  var booked = List<(JobId, Visit)>()
   for id in plan.jobs {
-    if desk.is_open(id) and @slots.get(id) is some(slot) { booked.push((id, slot)) }
+    if desk.is_open(id) and @visits.get(id) is some(visit) { booked.push((id, visit)) }
   }
 
   kept = booked
-    .map(((_, slot)) => slot)
-    .filter(slot => plan.jobs.size == 1 or not slot.has_passed(now))
-    .min_by(slot => (slot.start, slot.end))
-  Merger { kept, canceled: booked.filter(((_, slot)) => slot != kept) }
+    .map(((_, visit)) => visit)
+    .filter(visit => plan.jobs.size == 1 or not visit.has_passed(now))
+    .min_by(visit => (visit.start, visit.end))
+  Merger { kept, canceled: booked.filter(((_, visit)) => visit != kept) }
 }
 
 // `jobs` have become `target`, which needs these homes. It takes over every reply, so that the
 // answers for the time that's kept still count, and whoever agreed to another is told.
-pub fn Diary.join(edit self, jobs: [JobId], target: JobId, kept: Slot?, needed: [Address]) {
+pub fn Diary.join(edit self, jobs: [JobId], target: JobId, kept: Visit?, needed: [Address]) {
   claim every id: JobId {
-    @slots.get(id)
-      == if id == target { kept } else if jobs.has(id) { none } else { old @slots.get(id) }
+    @visits.get(id)
+      == if id == target { kept } else if jobs.has(id) { none } else { old @visits.get(id) }
   }
 
   claim every ask: Ask {
@@ -231,11 +233,11 @@ pub fn Diary.join(edit self, jobs: [JobId], target: JobId, kept: Slot?, needed: 
         or (ask.job == target and any job in jobs { (old self).is_expected(Ask { ..ask, job }) }))
   }
 
-  @slots.retain((id, _) => id != target and not jobs.has(id))
-  if kept is some(slot) { @slots[target] = slot }
+  @visits.retain((id, _) => id != target and not jobs.has(id))
+  if kept is some(visit) { @visits[target] = visit }
   @replies = @replies.map(it => {
     if not jobs.has(it.ask.job) { return it }
-    is_on = it.ask.slot == kept and needed.has(it.ask.home)
+    is_on = it.ask.visit == kept and needed.has(it.ask.home)
     Reply {
       ..it,
       ask: Ask { ..it.ask, job: target },

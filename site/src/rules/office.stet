@@ -9,7 +9,7 @@ import ./desk {
   Desk, Entry, Hold, JobId, Place, Plan, Repair, ReportId, Stale, has_later_report, is_recorded,
   is_reopened,
 }
-import ./diary { Answer, Ask, Diary, Slot }
+import ./diary { Answer, Ask, Diary, Visit }
 import ./report { Report }
 import ./summary { handling, summarize }
 import ./trace
@@ -44,7 +44,7 @@ pub type Change =
   | reopen(JobId)
   | cover(Point)
   | set_access(Access, is_agreed: Bool)
-  | book(JobId, Slot)
+  | book(JobId, Visit)
   | cancel_visit(JobId)
   | answer(Ask, Answer?)
   | set_home(Address, Home)
@@ -183,7 +183,7 @@ pub fn Office.apply(edit self, change: Change, real_time: Moment) {
   // A job's visit only changes if the change names that job.
   claim if succeeds {
     every id: JobId {
-      @contacts.diary.slots.get(id) == slot_after(old self, change, clock, id)
+      @contacts.diary.visits.get(id) == visit_after(old self, change, clock, id)
     }
   }
 
@@ -262,9 +262,9 @@ pub fn Office.apply(edit self, change: Change, real_time: Moment) {
 
       // If the repair failed, the job still needs the visit that was to come.
       if @desk.is_open(id)
-          and @contacts.diary.slots.get(id) is some(slot)
-          and slot.start > repaired_at {
-        @contacts.diary.withdraw(it => it.job == id and it.slot != slot)
+          and @contacts.diary.visits.get(id) is some(visit)
+          and visit.start > repaired_at {
+        @contacts.diary.withdraw(it => it.job == id and it.visit != visit)
       } else {
         @contacts.diary.finish(id, needed, repaired_at)
       }
@@ -275,14 +275,14 @@ pub fn Office.apply(edit self, change: Change, real_time: Moment) {
     }
     :cover(point) => @contacts.cover(point, now)
     :set_access(access, is_agreed) => @contacts.set_access(access, is_agreed)
-    :book(id, slot) => {
-      if not @desk.is_open(id) or summarize(@desk, id) is none or slot.has_passed(now) {
+    :book(id, visit) => {
+      if not @desk.is_open(id) or summarize(@desk, id) is none or visit.has_passed(now) {
         fail Stale {}
       }
 
-      @contacts.diary.slots[id] = slot
+      @contacts.diary.visits[id] = visit
     }
-    :cancel_visit(id) => _ = @contacts.diary.slots.swap_remove(id) else fail Stale {}
+    :cancel_visit(id) => _ = @contacts.diary.visits.swap_remove(id) else fail Stale {}
     :answer(ask, answer) => @contacts.answer(ask, answer, now)
     :set_home(address, home) => {
       tenant = @building.homes.get(address)?.tenant else fail Stale {}
@@ -327,9 +327,9 @@ spec fn fits(office: Office, change: Change, now: Moment) -> Bool {
     :finish(id, _, none) => desk.is_open(id)
     :finish(id, _, some(at)) => desk.is_open(id) and dating.is_possible(desk, id, at, now)
     :reopen(id) => id < desk.jobs.size and not desk.is_open(id)
-    :book(id, slot) =>
-      desk.is_open(id) and desk.entries.any(it => it.place == :job(id)) and slot.end > now
-    :cancel_visit(id) => office.contacts.diary.slots.has(id)
+    :book(id, visit) =>
+      desk.is_open(id) and desk.entries.any(it => it.place == :job(id)) and visit.end > now
+    :cancel_visit(id) => office.contacts.diary.visits.has(id)
     :set_home(address, home) => building.homes.has(address) and every service: Service {
       if home.line(service) is some(line) {
         building.has_line(service, line) or building.line_of(address, service) == line
@@ -348,23 +348,23 @@ spec fn place_after(desk: Desk, change: Change, id: ReportId, entry: Entry) -> P
   }
 }
 
-spec fn slot_after(office: Office, change: Change, now: Moment, id: JobId) -> Slot? {
+spec fn visit_after(office: Office, change: Change, now: Moment, id: JobId) -> Visit? {
   match change {
-    :book(named, slot) if named == id => slot
+    :book(named, visit) if named == id => visit
     :cancel_visit(named) | :reopen(named) if named == id => none
-    :finish(named, _, given_time) if named == id => slot_kept(office, id, given_time else now)
+    :finish(named, _, given_time) if named == id => visit_kept(office, id, given_time else now)
     :join(plan) if id == (plan.jobs.first() else office.desk.jobs.size) =>
       office.contacts.diary.merger(office.desk, plan, now).kept
     :join(plan) if plan.jobs.has(id) => none
-    else => office.contacts.diary.slots.get(id)
+    else => office.contacts.diary.visits.get(id)
   }
 }
 
 // A visit only outlasts a repair that failed, and only if it starts after that repair's time.
-spec fn slot_kept(office: Office, id: JobId, repaired_at: Moment) -> Slot? {
-  slot = try office.contacts.diary.slots.get(id)
-  if has_later_report(office.desk, id, repaired_at) and slot.start > repaired_at {
-    slot
+spec fn visit_kept(office: Office, id: JobId, repaired_at: Moment) -> Visit? {
+  visit = try office.contacts.diary.visits.get(id)
+  if has_later_report(office.desk, id, repaired_at) and visit.start > repaired_at {
+    visit
   } else {
     none
   }
@@ -382,9 +382,9 @@ spec fn stands_after(
     :join(plan) if plan.jobs.has(ask.job) => plan.jobs.first() == ask.job
       and any job in plan.jobs { diary.has(Ask { ..ask, job }, answer) }
     :finish(id, _, given_time) if id == ask.job =>
-      slot_kept(office, id, given_time else now) == ask.slot and diary.has(ask, answer)
+      visit_kept(office, id, given_time else now) == ask.visit and diary.has(ask, answer)
     :reopen(id) if id == ask.job => false
-    :cover(:ask_access(access)) | :set_access(access, true) if access.ask(ask.slot) == ask => false
+    :cover(:ask_access(access)) | :set_access(access, true) if access.ask(ask.visit) == ask => false
     :set_home(address, home) if address == ask.home =>
       office.building.homes.get(address)?.tenant == home.tenant and diary.has(ask, answer)
     else => diary.has(ask, answer)
@@ -393,13 +393,13 @@ spec fn stands_after(
 
 spec fn is_expected_after(office: Office, change: Change, now: Moment, ask: Ask) -> Bool {
   diary = office.contacts.diary
-  is_on = diary.slots.get(ask.job) == ask.slot
+  is_on = diary.visits.get(ask.job) == ask.visit
     and is_needed(office.building, office.desk, ask.job, ask.home)
   match change {
     :answer(named, some(:agreed)) | :cover(:ask_time(named, _)) if named == ask => true
     :answer(named, some(:refused)) | :cover(:call_off(named)) if named == ask => false
     :finish(id, _, given_time)
-      if id == ask.job and is_on and ask.slot.start <= (given_time else now) => false
+      if id == ask.job and is_on and ask.visit.start <= (given_time else now) => false
     :join(plan) if plan.jobs.has(ask.job) => plan.jobs.first() == ask.job
       and any job in plan.jobs { diary.is_expected(Ask { ..ask, job }) }
     else => diary.is_expected(ask)

@@ -5,7 +5,7 @@ import ./backup
 import ./building { Address }
 import ./calls
 import ./desk { JobId }
-import ./diary { Answer, Ask, Slot }
+import ./diary { Answer, Ask, Visit }
 import ./office { Change, Office }
 import ./standing { Standing }
 import ./summary { Summary }
@@ -13,7 +13,7 @@ import ./helpers { any_change, block, hour, one_of }
 
 // It follows the changes, and never looks at the office's diary.
 data Model {
-  booked: Map<JobId, Slot> = Map(),
+  booked: Map<JobId, Visit> = Map(),
   agreed: Set<Ask> = Set(),
   refused: Set<Ask> = Set(),
   waiting_in: Set<Ask> = Set(),
@@ -39,7 +39,7 @@ fn moved(asks: Set<Ask>, jobs: [JobId]) -> Set<Ask> {
 // `office` is as it was before the change.
 fn Model.follow(edit self, office: Office, change: Change, now: Moment) {
   match change {
-    :book(job, slot) => @booked[job] = slot
+    :book(job, visit) => @booked[job] = visit
     :cancel_visit(job) => _ = @booked.swap_remove(job)
     :answer(ask, answer) => @hear(ask, answer)
     :cover(:ask_time(ask, _)) => @hear(ask, :agreed)
@@ -55,23 +55,23 @@ fn Model.follow(edit self, office: Office, change: Change, now: Moment) {
       at = given_time else now
       has_failed =
         office.desk.entries.any(it => it.place == :job(job) and it.report.received >= at + 1m)
-      if has_failed and @booked.get(job) is some(slot) and at < slot.start {
-        return @ask_again(it => it.job == job and it.slot != slot)
+      if has_failed and @booked.get(job) is some(visit) and at < visit.start {
+        return @ask_again(it => it.job == job and it.visit != visit)
       }
 
-      if @booked.swap_remove(job) is some(slot) and slot.start <= at {
-        for home in needed(office, job) { _ = @waiting_in.swap_remove(Ask { home, job, slot }) }
+      if @booked.swap_remove(job) is some(visit) and visit.start <= at {
+        for home in needed(office, job) { _ = @waiting_in.swap_remove(Ask { home, job, visit }) }
       }
 
       @ask_again(it => it.job == job)
     }
     :join(plan) if plan.jobs.size > 1 => {
-      slots = plan.jobs
+      visits = plan.jobs
         .filter_map(job => @booked.get(job))
         .sorted_by(it => it.end)
         .sorted_by(it => it.start)
       for job in plan.jobs { _ = @booked.swap_remove(job) }
-      if slots.first_where(it => it.end > now) is some(slot) { @booked[plan.jobs[0]] = slot }
+      if visits.first_where(it => it.end > now) is some(visit) { @booked[plan.jobs[0]] = visit }
       @agreed = moved(@agreed, plan.jobs)
       @refused = moved(@refused, plan.jobs)
       @waiting_in = moved(@waiting_in, plan.jobs)
@@ -93,13 +93,13 @@ fn Model.hear(edit self, ask: Ask, answer: Answer?) {
 }
 
 fn Model.asks(self, office: Office, job: JobId) -> List<Ask> {
-  slot = @booked.get(job) else return []
-  needed(office, job).map(home => Ask { home, job, slot })
+  visit = @booked.get(job) else return []
+  needed(office, job).map(home => Ask { home, job, visit })
 }
 
 fn Model.standing(self, office: Office, job: JobId, now: Moment) -> Standing {
-  slot = @booked.get(job) else return :not_booked
-  if now >= slot.end { return :passed }
+  visit = @booked.get(job) else return :not_booked
+  if now >= visit.end { return :passed }
   asks = @asks(office, job)
   if asks.any(it => @refused.has(it)) {
     return :blocked(asks.filter(it => @refused.has(it)).map(it => it.home))
@@ -117,7 +117,7 @@ fn Model.check(self, office: Office, now: Moment) {
       == @standing(office, job.id, now)
   }
 
-  coming = jobs.flat_map(job => @asks(office, job.id)).filter(it => it.slot.end > now)
+  coming = jobs.flat_map(job => @asks(office, job.id)).filter(it => it.visit.end > now)
   owed = calls.owed(building, desk, office.contacts, now)
   var asked = List<Ask>(), called_off = List<Ask>()
   for point in owed.flat_map(call => call.points) {
@@ -132,7 +132,7 @@ fn Model.check(self, office: Office, now: Moment) {
   expect_same(asked, coming.filter(it => not @agreed.has(it) and not @refused.has(it)))
   expect_same(
     called_off,
-    @waiting_in.map(it => it).filter(it => it.slot.end > now and not coming.has(it)),
+    @waiting_in.map(it => it).filter(it => it.visit.end > now and not coming.has(it)),
   )
 
   // Each call begins with its most pressing line, and takes its place in the list by that.
@@ -170,7 +170,7 @@ fn any_visit_change(edit rng: Rng, office: Office, model: Model, hours: Int) -> 
   match rng.below(10) {
     0..=2 => {
       start = hours - hours % 12 + 12 * rng.below(2)
-      :book(job, Slot { start: hour(start), end: hour(start + 12 + rng.below(2)) })
+      :book(job, Visit { start: hour(start), end: hour(start + 12 + rng.below(2)) })
     }
     3 if model.booked.has(job) => :cancel_visit(job)
     4..=7 => {

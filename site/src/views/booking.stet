@@ -2,7 +2,7 @@
 import icons { Icon }
 import time
 import ../rules/desk { JobId }
-import ../rules/diary { Slot }
+import ../rules/diary { Visit }
 import ../rules/summary { Summary }
 import ../state
 import ../times
@@ -16,7 +16,7 @@ pub view Booking(job: Summary) {
   var problem: Text? = none
   var is_touched = false
 
-  live booked = state.diary.slots.get(job.id)
+  live booked = state.diary.visits.get(job.id)
 
   // The fields follow the visit, unless they have a time that the clerk has typed and not booked.
   task follow_visit {
@@ -36,10 +36,10 @@ pub view Booking(job: Summary) {
     start = times.moment_at(@day, @from) else return refuse("Say when the visit starts.")
     end = times.moment_at(@day, @until) else return refuse("Say when the visit ends.")
     if end <= start { return refuse("The visit has to end after it starts.") }
-    slot = Slot { start, end }
-    if slot.has_passed(state.exact_time()) { return refuse("That time has already passed.") }
+    visit = Visit { start, end }
+    if visit.has_passed(state.exact_time()) { return refuse("That time has already passed.") }
     @problem = none
-    if state.apply(:book(job.id, slot)) {
+    if state.apply(:book(job.id, visit)) {
       @is_touched = false
       Window.focus("booking")
     }
@@ -50,7 +50,7 @@ pub view Booking(job: Summary) {
   <section id="booking" tabindex="-1" aria-label="The crew's visit">
     <p class="tags">
       <StandingBadge job={job}/>
-      if @booked is some(slot) { <VisitTime slot={slot} due={job.due}/> }
+      if @booked is some(visit) { <VisitTime visit={visit} due={job.due}/> }
     </p>
     <form on.input={@is_touched = true} on.submit={book()}>
       <label>"Day" <input type="date" value={edit @day}/></label>

@@ -6,7 +6,7 @@ import extra/data_table
 import ../rules/access { Access, access_for }
 import ../rules/board
 import ../rules/building { max_doors, max_floors }
-import ../rules/diary { Slot }
+import ../rules/diary { Visit }
 import ../rules/summary { Summary }
 import ../rules/wording { job_number }
 import ../state
@@ -17,7 +17,7 @@ pub view CrewSheet() {
   var day: time.Date? = times.day_of(state.now)
 
   live booked =
-    board.booked(state.open_jobs, state.diary).filter(it => times.day_of(it.slot.start) == @day)
+    board.booked(state.open_jobs, state.diary).filter(it => times.day_of(it.visit.start) == @day)
 
   <div class="crew-sheet">
     <header>
@@ -35,17 +35,17 @@ pub view CrewSheet() {
     if @booked.is_empty() {
       <p class="notice">"Nothing is booked for {times.full_date(day)}."</p>
     }
-    for it in @booked key it.job.id { <VisitPage job={it.job} slot={it.slot}/> }
+    for it in @booked key it.job.id { <VisitPage job={it.job} visit={it.visit}/> }
   </div>
 }
 
 // On paper this is a page to itself, which may be read on another day. So it has the visit's date,
 // and the date that "today" and "tomorrow" count from.
-view VisitPage(job: Summary, slot: Slot) {
+view VisitPage(job: Summary, visit: Visit) {
   <article class="visit" data-job={job_number(job.id)}>
     <header>
-      <p class="eyebrow">"{state.name} · {times.full_date(times.day_of(slot.start))}"</p>
-      <p class="when"><VisitTime slot={slot} due={job.due}/></p>
+      <p class="eyebrow">"{state.name} · {times.full_date(times.day_of(visit.start))}"</p>
+      <p class="when"><VisitTime visit={visit} due={job.due}/></p>
       <h3>"Job {job_number(job.id)}: {wording.job_title(job.job.fault, job.job.part)}"</h3>
       <p class="facts">
         <UrgencyBadge urgency={job.urgency}/>
@@ -62,7 +62,7 @@ view VisitPage(job: Summary, slot: Slot) {
       }
     </ul>
     <h4 class="eyebrow">"Access"</h4>
-    <HomeTable job={job} slot={slot}/>
+    <HomeTable job={job} visit={visit}/>
     <small class="printed muted">"Printed {times.now_label()}"</small>
   </article>
 }
@@ -70,8 +70,8 @@ view VisitPage(job: Summary, slot: Slot) {
 data HomeRow { home: Text, tenant: Text, phone: Text, why: Text, answer: Text }
 pub HomeRow is fields.Fields
 
-view HomeTable(job: Summary, slot: Slot) {
-  live rows = access_for(state.building, state.desk, job).map(access => row_for(access, slot))
+view HomeTable(job: Summary, visit: Visit) {
+  live rows = access_for(state.building, state.desk, job).map(access => row_for(access, visit))
   live columns = [
     data_table.column("home", "Home", sortable: false),
     data_table.column("tenant", "Tenant", sortable: false, cell_class: "wrap"),
@@ -96,12 +96,12 @@ view HomeTable(job: Summary, slot: Slot) {
   </data_table.Table>
 }
 
-fn row_for(access: Access, slot: Slot) -> HomeRow {
+fn row_for(access: Access, visit: Visit) -> HomeRow {
   HomeRow {
     home: access.home.label(),
     tenant: parts.tenant_of(access.home),
     phone: state.building.homes.get(access.home)?.phone else "",
     why: access.need.label,
-    answer: state.diary.answer_to(access.ask(slot))?.label else "Not asked",
+    answer: state.diary.answer_to(access.ask(visit))?.label else "Not asked",
   }
 }

@@ -121,11 +121,11 @@ fn answer_icon(answer: Answer) -> icons.Drawing {
 // What to say on the phone.
 fn script(home: Address, point: Point) -> Text {
   match point {
-    :call_off(ask) => "Say that the crew won't be coming for job {job_number(state.diary.known_as(ask))}, {times.span(ask.slot)}."
+    :call_off(ask) => "Say that the crew won't be coming for job {job_number(state.diary.known_as(ask))}, {times.span(ask.visit)}."
     :tell(news, reports) => news_script(home, news, symptoms(reports))
     :ask_access(access) => "Ask for access for job {job_number(access.terms.job)}, {times.deadline(access.terms.due)}.{excuse(access.need)}"
     :ask_time(ask, need) =>
-      "Ask for access for job {job_number(ask.job)}, {times.span(ask.slot)}.{excuse(need)}"
+      "Ask for access for job {job_number(ask.job)}, {times.span(ask.visit)}.{excuse(need)}"
   }
 }
 

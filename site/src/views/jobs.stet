@@ -102,7 +102,9 @@ view JobDetail(job: Summary) {
         for access in @needed key access.home.label() {
           <li>
             <span><strong>{access.home.label()}</strong> " {access.need.label}"</span>
-            if state.diary.slots.get(job.id) is some(slot) { <AnswerField ask={access.ask(slot)}/> }
+            if state.diary.visits.get(job.id) is some(visit) {
+              <AnswerField ask={access.ask(visit)}/>
+            }
           </li>
         }
       </ul>

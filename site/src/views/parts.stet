@@ -2,7 +2,7 @@
 import icons { Icon }
 import ../rules/building { Address }
 import ../rules/desk { Job }
-import ../rules/diary { Answer, Ask, Slot }
+import ../rules/diary { Answer, Ask, Visit }
 import ../rules/report { Report, Symptom, Urgency }
 import ../rules/standing
 import ../rules/suggest { Kind }
@@ -49,10 +49,10 @@ pub view Deadline(due: Moment) {
 }
 
 // `due` is the deadline of the visit's job.
-pub view VisitTime(slot: Slot, due: Moment) {
+pub view VisitTime(visit: Visit, due: Moment) {
   <span class="visit-time">
-    {times.span(slot)}
-    if slot.is_after(due) { " " <span class="badge danger">"After the deadline"</span> }
+    {times.span(visit)}
+    if visit.is_after(due) { " " <span class="badge danger">"After the deadline"</span> }
   </span>
 }
 

@@ -59,14 +59,14 @@ view Work(plan: Plan, result: Outcome, after: Summary) {
         <small>" ({access.home.label()} {access.need.label.lower_ascii()})"</small>
       }
     </dd>
-    if @merger.kept is some(slot) {
+    if @merger.kept is some(visit) {
       <dt>"Visit"</dt>
-      <dd>"Keeps " <VisitTime slot={slot} due={after.due}/></dd>
+      <dd>"Keeps " <VisitTime visit={visit} due={after.due}/></dd>
     }
-    for (id, slot) in @merger.canceled key id {
+    for (id, visit) in @merger.canceled key id {
       job = state.open_jobs.first_where(it => it.id == id) else continue
       <dt>"Job {job_number(id)}"</dt>
-      <dd>"Cancels " <VisitTime slot={slot} due={job.due}/></dd>
+      <dd>"Cancels " <VisitTime visit={visit} due={job.due}/></dd>
     }
   </dl>
 }
