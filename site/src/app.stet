@@ -10,8 +10,7 @@ import ./commands
 import ./screen { Tab }
 import ./state
 import ./times
-import ./views/crew_sheet { CrewSheet }
-import ./views/day_sheet { DaySheet }
+import ./views/calls_and_access { CallsAndAccess }
 import ./views/desk_menu { Backups, BuildingForm, ReplaceQuestion, UnreadableNotice }
 import ./views/help { Help }
 import ./views/homes { Homes }
@@ -19,6 +18,7 @@ import ./views/inbox { Inbox }
 import ./views/jobs { Jobs }
 import ./views/report_form { ReportForm }
 import ./views/tools { Tools }
+import ./views/visits { Visits }
 
 view Page() {
   var listener = shortcuts.Listener()
@@ -53,9 +53,9 @@ view Page() {
         match screen.tab {
           :reports => <Inbox/>
           :jobs => <Jobs/>
-          :day_sheet => <DaySheet/>
+          :calls => <CallsAndAccess/>
           :building => <Homes/>
-          :crew_sheet => <CrewSheet/>
+          :visits => <Visits/>
         }
       </tabs.Panel>
     </main>
@@ -78,7 +78,7 @@ fn count_on(tab: Tab) -> Int? {
   match tab {
     :reports => state.waiting.size
     :jobs => state.open_jobs.size
-    :day_sheet => state.calls_owed.size
-    :building | :crew_sheet => none
+    :calls => state.calls_owed.size
+    :building | :visits => none
   }
 }

@@ -6,9 +6,9 @@ import ./state
 pub table Tab | label: Str {
   reports     | "Reports"
   jobs        | "Jobs"
-  day_sheet   | "Calls and access"
+  calls       | "Calls and access"
   building    | "Building"
-  crew_sheet  | "Visits"
+  visits      | "Visits"
 }
 
 pub type Form = new_report | correction(ReportId) | help | new_building | backups

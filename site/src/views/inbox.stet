@@ -50,7 +50,7 @@ view AllSettled() {
           "{on_jobs.with_noun("report is", "reports are")} on jobs, "
           "and {state.on_hold.size.with_noun("is", "are")} on hold."
         </p>
-        <button class="primary" on.click={screen.show_tab(:day_sheet)}>"See who to call"</button>
+        <button class="primary" on.click={screen.show_tab(:calls)}>"See who to call"</button>
       }
     </div>
   </article>

@@ -11,8 +11,8 @@ import ../times
 import ./access_table { AccessTable }
 import ./parts { Deadline, UrgencyBadge }
 
-pub view DaySheet() {
-  <div class="day-sheet">
+pub view CallsAndAccess() {
+  <div class="calls-and-access">
     <section id="calls" tabindex="-1">
       <header>
         <h2>"Tenants to call"</h2>

@@ -58,7 +58,7 @@ test "the sheet fits a small phone, and is printed without the page's tabs or bu
   rename(tab, "2D", "Marta {"Kowalski".repeat(9)}")
   go_to_visits(tab)
   tab.resize(320, 700)
-  for target in ["html", "[role=tablist]", ".crew-sheet"] {
+  for target in ["html", "[role=tablist]", ".visits"] {
     expect not tab.overflows_horizontally(css(target))
   }
 

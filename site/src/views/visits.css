@@ -1,6 +1,6 @@
-.crew-sheet { height: 100%; overflow-y: auto; padding: 1.25rem max(1rem, 50vw - 26rem) 2rem }
-.crew-sheet > header { display: flex; flex-wrap: wrap; align-items: center; gap: 0.5rem }
-.crew-sheet > header input { width: auto }
+.visits { height: 100%; overflow-y: auto; padding: 1.25rem max(1rem, 50vw - 26rem) 2rem }
+.visits > header { display: flex; flex-wrap: wrap; align-items: center; gap: 0.5rem }
+.visits > header input { width: auto }
 h2 { flex: 1; margin: 0; font: 700 1.4rem var(--font-heading) }
 
 .visit, .notice {
@@ -21,8 +21,8 @@ li { break-inside: avoid }
 .printed { display: none }
 
 @media print {
-  .crew-sheet { height: auto; overflow: visible; padding: 0 }
-  .crew-sheet > header { display: none }
+  .visits { height: auto; overflow: visible; padding: 0 }
+  .visits > header { display: none }
   .printed { display: block; margin-top: 0.75rem }
   .visit { padding: 0 1rem; border: 0; background: none }
   .visit + .visit { break-before: page }

@@ -1,4 +1,4 @@
-.day-sheet {
+.calls-and-access {
   display: grid;
   grid-template-columns: minmax(0, 1fr) 46rem;
   align-items: start;
@@ -33,11 +33,11 @@ h2 { margin: 0; font: 700 1.4rem var(--font-heading) }
 .held { align-items: center; gap: 0.3rem 0.5rem; margin: 0.25rem 0 }
 
 @media (max-width: 1199px) {
-  .day-sheet { grid-template-columns: minmax(0, 1fr); padding: 1rem }
+  .calls-and-access { grid-template-columns: minmax(0, 1fr); padding: 1rem }
 }
 
 @media print {
-  .day-sheet { display: block; height: auto; overflow: visible; padding: 0 }
+  .calls-and-access { display: block; height: auto; overflow: visible; padding: 0 }
   section { margin-top: 1rem }
   button { display: none }
 }

@@ -13,13 +13,13 @@ import ../state
 import ../times
 import ./parts { Deadline, FailedRepairs, ReportWords, StandingBadge, UrgencyBadge, VisitTime }
 
-pub view CrewSheet() {
+pub view Visits() {
   var day: time.Date? = times.day_of(state.now)
 
   live booked =
     board.booked(state.open_jobs, state.diary).filter(it => times.day_of(it.visit.start) == @day)
 
-  <div class="crew-sheet">
+  <div class="visits">
     <header>
       <h2>"Visits"</h2>
       <input type="date" aria-label="Day" value={edit @day}/>
