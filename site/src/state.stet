@@ -26,7 +26,8 @@ pub live put_away = @store.value.put_away
 pub live own_name = @store.value.own()?.building.name
 pub live building = @office.building
 pub live desk = @office.desk
-pub live diary = @office.contacts.diary
+pub live contacts = @office.contacts
+pub live diary = @contacts.diary
 
 live lists = board.of(@desk)
 pub live unsettled = @lists.unsettled
@@ -38,7 +39,7 @@ pub live waiting = summary.waiting(@desk)
 pub live jobs = @open_jobs + @finished_jobs
 
 pub live access_list = access.access_list(@building, @desk)
-pub live calls_owed = calls.owed(@building, @desk, @office.contacts, @now)
+pub live calls_owed = calls.owed(@building, @desk, @contacts, @now)
 
 pub live can_undo = @history.can_undo()
 pub live can_redo = @history.can_redo()

@@ -26,6 +26,18 @@ pub data Contacts is Json {
   diary: Diary = Diary {},
 }
 
+// While a job is booked, its homes are asked for that visit, and not for the job's deadline.
+pub fn Contacts.ask_for(self, access: Access) -> Ask? {
+  access.ask(try @diary.visits.get(access.terms.job))
+}
+
+// Whether the home has said yes to whichever of those it's being asked for.
+pub fn Contacts.counts_as_agreed(self, access: Access) -> Bool {
+  ask = @ask_for(access) else return @has_access(access)
+  @diary.answer_to(ask) == :agreed
+}
+
+// Whether the home has agreed to the job's deadline.
 pub fn Contacts.has_access(self, access: Access) -> Bool {
   // An agreement only holds for the terms that it was made on.
   claim if result { @agreed.has((access.home, access.terms)) }
@@ -60,32 +72,27 @@ pub fn Contacts.set_access(edit self, access: Access, is_agreed: Bool) {
 
 // Once a home has agreed to a time or refused it, its agreement to the job's deadline is gone.
 pub fn Contacts.answer(edit self, ask: Ask, answer: Answer?, now: Moment) {
+  claim @told == old @told and @diary.answer_to(ask) == answer
+
   @diary.record(ask, answer, now)
   if answer is some(:agreed | :refused) {
     @agreed.retain(((home, terms)) => home != ask.home or terms.job != ask.job)
   }
 }
 
-pub fn Contacts.cover(edit self, point: Point, now: Moment) {
+pub fn Contacts.mark_told(edit self, news: News, reports: [ReportId]) {
   // A call only covers what was said on it.
-  claim match point {
-    :call_off(ask) => @told == old @told and @agreed == old @agreed and not @diary.is_expected(ask)
-    :tell(news, reports) => @agreed == old @agreed and every id: ReportId {
-      @told.get(id) == if reports.has(id) { news } else { old @told.get(id) }
-    }
-    :ask_access(access) => @told == old @told and @has_access(access) and every other: Access {
-      other.home == access.home and other.terms.job == access.terms.job
-        or @has_access(other) == old @has_access(other)
-    }
-    :ask_time(ask, _) => @told == old @told and @diary.answer_to(ask) == :agreed
+  claim @agreed == old @agreed and every id: ReportId {
+    @told.get(id) == if reports.has(id) { news } else { old @told.get(id) }
   }
 
-  match point {
-    :call_off(ask) => @diary.forget(ask)
-    :tell(news, reports) => for id in reports { @told[id] = news }
-    :ask_access(access) => @set_access(access, true)
-    :ask_time(ask, _) => @answer(ask, :agreed, now)
-  }
+  for id in reports { @told[id] = news }
+}
+
+pub fn Contacts.mark_called_off(edit self, ask: Ask) {
+  claim @told == old @told and @agreed == old @agreed and not @diary.is_expected(ask)
+
+  @diary.forget(ask)
 }
 
 // The calls that are owed, one to a home. Visits that are off come first, then open jobs and

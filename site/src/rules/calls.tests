@@ -1,12 +1,13 @@
+import ./office { Office }
 import ./report { Report }
-import ./helpers { at, block, complaint, desk_with, hour, join }
+import ./helpers { at, block, complaint, desk_with, hour, join, marking }
 
 // Makes every call that's owed, and returns what each was about.
 fn ring_round(desk: Desk, edit contacts: Contacts) -> List<Text> {
-  var said = List<Text>()
+  var said = List<Text>(), office = Office { building: block(), desk, contacts }
   for call in owed(block(), desk, contacts, hour(0)) {
     for point in call.points {
-      contacts.cover(point, hour(0))
+      office.apply(marking(point), hour(0))
       topic = match point {
         :tell(:held(_), _) => "held"
         :tell(:on_job(_), _) => "on job"
@@ -20,6 +21,7 @@ fn ring_round(desk: Desk, edit contacts: Contacts) -> List<Text> {
     }
   }
 
+  contacts = office.contacts
   expect owed(block(), desk, contacts, hour(0)) == []
   said
 }

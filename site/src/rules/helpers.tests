@@ -2,6 +2,7 @@
 import random { Rng }
 import ./building { Address, Building, Door, Floor, Home, Part, Service }
 import ./by_hand
+import ./calls { Point }
 import ./choice { LeftOut }
 import ./dating
 import ./desk { Desk, JobId, Plan, ReportId }
@@ -36,6 +37,16 @@ pub fn desk_with(reports: [Report]) -> Desk {
 pub fn join(edit desk: Desk, reports: [ReportId], part: Part, jobs: [JobId] = []) {
   fault = desk.entries[reports[0]].report.symptom.fault
   desk.join(Plan { reports, jobs, fault, part })
+}
+
+// What marking a line of a call Done or Agreed asks for.
+pub fn marking(point: Point) -> Change {
+  match point {
+    :call_off(ask) => :mark_called_off(ask)
+    :tell(news, reports) => :mark_told(news, reports)
+    :ask_access(access) => :set_access(access, true)
+    :ask_time(ask, _) => :answer(ask, :agreed)
+  }
 }
 
 // A drawn day has few homes and problems, so that its reports often have something in common.

@@ -3,7 +3,7 @@ import json { Json }
 import time
 import ./access { Access, Terms, homes_needed, is_needed }
 import ./building { Address, Building, Home, Service }
-import ./calls { Contacts, Point }
+import ./calls { Contacts, News }
 import ./dating
 import ./desk {
   Desk, Entry, Hold, JobId, Place, Plan, Repair, ReportId, Stale, has_later_report, is_recorded,
@@ -42,7 +42,8 @@ pub type Change =
   | join(Plan)
   | finish(JobId, note: Text, given_time: Moment?)
   | reopen(JobId)
-  | cover(Point)
+  | mark_told(News, reports: List<ReportId>)
+  | mark_called_off(Ask)
   | set_access(Access, is_agreed: Bool)
   | book(JobId, Visit)
   | cancel_visit(JobId)
@@ -134,7 +135,7 @@ pub fn Office.apply(edit self, change: Change, real_time: Moment) {
 
   // Only the clerk marks a tenant as told, or access as agreed. What a report's tenant was told is
   // forgotten when it's put on hold, or turns out to be another home's.
-  claim if succeeds and change is not :cover(_) {
+  claim if succeeds and change is not :mark_told(_, _) {
     every id: ReportId {
       @contacts.told.get(id)
         == if is_news_again(old @desk, change, id) { none } else { old @contacts.told.get(id) }
@@ -147,7 +148,7 @@ pub fn Office.apply(edit self, change: Change, real_time: Moment) {
   }
 
   // Only that takes an agreement away unasked, and it leaves none for the old name to get back.
-  claim if change is not :cover(_) | :set_access(_, _) | :answer(_, _) {
+  claim if change is not :set_access(_, _) | :answer(_, _) {
     every home: Address {
       every terms: Terms {
         @contacts.agreed.has((home, terms))
@@ -159,18 +160,12 @@ pub fn Office.apply(edit self, change: Change, real_time: Moment) {
 
   // Marking a call or an agreement records just that one.
   claim match change {
-    :cover(:call_off(ask)) => @contacts.told == old @contacts.told
-      and answers_only(old @contacts, @contacts, ask, none)
-      and not @contacts.diary.is_expected(ask)
-    :cover(:tell(news, reports)) => @contacts.agreed == old @contacts.agreed
-      and every id: ReportId {
-        @contacts.told.get(id) == if reports.has(id) { news } else { old @contacts.told.get(id) }
-      }
-    :cover(:ask_access(access)) =>
-      @contacts.told == old @contacts.told and sets_only(old @contacts, @contacts, access, true)
+    :mark_told(news, reports) => @contacts.agreed == old @contacts.agreed and every id: ReportId {
+      @contacts.told.get(id) == if reports.has(id) { news } else { old @contacts.told.get(id) }
+    }
+    :mark_called_off(ask) =>
+      answers_only(old @contacts, @contacts, ask, none) and not @contacts.diary.is_expected(ask)
     :set_access(access, is_agreed) => sets_only(old @contacts, @contacts, access, is_agreed)
-    :cover(:ask_time(ask, _)) =>
-      @contacts.told == old @contacts.told and answers_only(old @contacts, @contacts, ask, :agreed)
     :answer(ask, answer) => answers_only(old @contacts, @contacts, ask, answer)
     else => true
   }
@@ -193,7 +188,7 @@ pub fn Office.apply(edit self, change: Change, real_time: Moment) {
   }
 
   // Apart from the clerk's marks, above, nothing makes an answer or gives it another time.
-  claim if succeeds and change is not :answer(_, _) | :cover(:ask_time(_, _) | :call_off(_)) {
+  claim if succeeds and change is not :answer(_, _) | :mark_called_off(_) {
     every ask: Ask {
       every answer: Answer {
         @contacts.diary.has(ask, answer) == stands_after(old self, change, clock, ask, answer)
@@ -273,7 +268,8 @@ pub fn Office.apply(edit self, change: Change, real_time: Moment) {
       @desk.reopen(id)
       @contacts.diary.close(id)
     }
-    :cover(point) => @contacts.cover(point, now)
+    :mark_told(news, reports) => @contacts.mark_told(news, reports)
+    :mark_called_off(ask) => @contacts.mark_called_off(ask)
     :set_access(access, is_agreed) => @contacts.set_access(access, is_agreed)
     :book(id, visit) => {
       if not @desk.is_open(id) or summarize(@desk, id) is none or visit.has_passed(now) {
@@ -335,7 +331,8 @@ spec fn fits(office: Office, change: Change, now: Moment) -> Bool {
         building.has_line(service, line) or building.line_of(address, service) == line
       }
     }
-    :cover(_) | :set_access(_, _) | :answer(_, _) | :skip_to_morning => true
+    :mark_told(_, _) | :mark_called_off(_) | :set_access(_, _) | :answer(_, _) => true
+    :skip_to_morning => true
   }
 }
 
@@ -384,7 +381,7 @@ spec fn stands_after(
     :finish(id, _, given_time) if id == ask.job =>
       visit_kept(office, id, given_time else now) == ask.visit and diary.has(ask, answer)
     :reopen(id) if id == ask.job => false
-    :cover(:ask_access(access)) | :set_access(access, true) if access.ask(ask.visit) == ask => false
+    :set_access(access, true) if access.ask(ask.visit) == ask => false
     :set_home(address, home) if address == ask.home =>
       office.building.homes.get(address)?.tenant == home.tenant and diary.has(ask, answer)
     else => diary.has(ask, answer)
@@ -396,8 +393,8 @@ spec fn is_expected_after(office: Office, change: Change, now: Moment, ask: Ask)
   is_on = diary.visits.get(ask.job) == ask.visit
     and is_needed(office.building, office.desk, ask.job, ask.home)
   match change {
-    :answer(named, some(:agreed)) | :cover(:ask_time(named, _)) if named == ask => true
-    :answer(named, some(:refused)) | :cover(:call_off(named)) if named == ask => false
+    :answer(named, some(:agreed)) if named == ask => true
+    :answer(named, some(:refused)) | :mark_called_off(named) if named == ask => false
     :finish(id, _, given_time)
       if id == ask.job and is_on and ask.visit.start <= (given_time else now) => false
     :join(plan) if plan.jobs.has(ask.job) => plan.jobs.first() == ask.job

@@ -4,7 +4,7 @@ import ./backup
 import ./building { Part }
 import ./choice
 import ./suggest { Kind }
-import ./helpers { any_change, at, block, complaint, desk_with, hour, join }
+import ./helpers { any_change, at, block, complaint, desk_with, hour, join, marking }
 
 test "the practice clock takes a minute for a change, and skips to nine the next day" {
   var office = Office { building: block(), practice_time: hour(23) }
@@ -42,7 +42,7 @@ test "a report that's held a second time is called about again" {
   office.apply(:receive(complaint("1A", :unclear)), hour(0))
   for _ in 0..2 {
     office.apply(:hold(0, :details), hour(0))
-    office.apply(:cover(:tell(:held(:details), [0])), hour(0))
+    office.apply(:mark_told(:held(:details), [0]), hour(0))
     expect calls.owed(office.building, office.desk, office.contacts, hour(0)) == []
   }
 
@@ -59,7 +59,7 @@ test "a correction only means another call about the same job if it's to another
 
     join(edit office.desk, [0, 1], :line(:water, 1))
     news = calls.News.on_job(terms_of(summary.jobs(office.desk)[0]))
-    office.apply(:cover(:tell(news, [0, 1])), hour(1))
+    office.apply(:mark_told(news, [0, 1]), hour(1))
     office.apply(:return_to_inbox(1), hour(1))
     office.apply(:correct(1, complaint("3A", :leak), complaint(home, :leak, hours: 1)), hour(1))
     join(edit office.desk, [1], :line(:water, 1), jobs: [0])
@@ -108,7 +108,7 @@ test "whatever the clerk does, the backup restores it all" (seed: u32) {
 
 fn make_calls(edit office: Office) {
   for call in calls.owed(office.building, office.desk, office.contacts, hour(0)) {
-    for point in call.points { office.apply(:cover(point), hour(0)) }
+    for point in call.points { office.apply(marking(point), hour(0)) }
   }
 }
 

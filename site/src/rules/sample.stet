@@ -63,7 +63,13 @@ fn add_last_week(edit office: Office) {
   office.desk.finish(0, repair) catch _ { panic("the sample's first job is open") }
   friday = january(8, "17:00")
   for call in calls.owed(office.building, office.desk, office.contacts, friday) {
-    for point in call.points { office.contacts.cover(point, friday) }
+    for point in call.points {
+      match point {
+        :tell(news, reports) => office.contacts.mark_told(news, reports)
+        :ask_access(access) => office.contacts.set_access(access, true)
+        :call_off(_) | :ask_time(_, _) => panic("none of the sample's jobs is booked")
+      }
+    }
   }
 }
 

@@ -9,7 +9,7 @@ import ./diary { Answer, Ask, Visit }
 import ./office { Change, Office }
 import ./standing { Standing }
 import ./summary { Summary }
-import ./helpers { any_change, block, hour, one_of }
+import ./helpers { any_change, block, hour, marking, one_of }
 
 // It follows the changes, and never looks at the office's diary.
 data Model {
@@ -42,10 +42,9 @@ fn Model.follow(edit self, office: Office, change: Change, now: Moment) {
     :book(job, visit) => @booked[job] = visit
     :cancel_visit(job) => _ = @booked.swap_remove(job)
     :answer(ask, answer) => @hear(ask, answer)
-    :cover(:ask_time(ask, _)) => @hear(ask, :agreed)
-    :cover(:ask_access(access)) =>
+    :set_access(access, true) =>
       @ask_again(it => it.home == access.home and it.job == access.terms.job)
-    :cover(:call_off(ask)) => {
+    :mark_called_off(ask) => {
       drop(edit @waiting_in, it => it == ask)
       @ask_again(it => it == ask)
     }
@@ -180,7 +179,7 @@ fn any_visit_change(edit rng: Rng, office: Office, model: Model, hours: Int) -> 
     else => {
       owed = calls.owed(office.building, office.desk, office.contacts, hour(hours))
       points = owed.flat_map(call => call.points).filter(it => it is not :tell(_, _))
-      :cover(try one_of(edit rng, points))
+      marking(try one_of(edit rng, points))
     }
   }
 }

@@ -28,16 +28,16 @@ pub view AccessTable() {
   >
     view cell(row, field) {
       access = state.access_list.get(row.position) else return
-      visit = state.diary.visits.get(access.terms.job)
+      ask = state.contacts.ask_for(access)
       match field {
         "home" => <strong>{row.home}</strong>
         "due" => <div>
           <span class.overdue={row.due < state.now}>{times.label(row.due)}</span>
-          if visit is some(it) {
-            <div><strong>"Visit "</strong><VisitTime visit={it} due={row.due}/></div>
+          if ask is some(it) {
+            <div><strong>"Visit "</strong><VisitTime visit={it.visit} due={row.due}/></div>
           }
         </div>
-        "is_agreed" if visit is some(it) => <AnswerField ask={access.ask(it)}/>
+        "is_agreed" if ask is some(it) => <AnswerField ask={it}/>
         "is_agreed" => <input
           type="checkbox"
           aria-label="Access to {row.home} agreed for job {row.job}"
@@ -54,18 +54,13 @@ pub view AccessTable() {
 fn access_rows() -> List<AccessRow> {
   List.filled_by(state.access_list.size, position => {
     access = state.access_list[position]
-    visit = state.diary.visits.get(access.terms.job)
     AccessRow {
       position,
       home: access.home.label(),
       job: job_number(access.terms.job),
       why: access.need.label,
       due: access.terms.due,
-      is_agreed: if visit is some(it) {
-        state.diary.answer_to(access.ask(it)) == :agreed
-      } else {
-        state.office.contacts.has_access(access)
-      },
+      is_agreed: state.contacts.counts_as_agreed(access),
     }
   })
 }

@@ -5,6 +5,7 @@ import ../rules/building { Address }
 import ../rules/calls { Call, News, Point }
 import ../rules/desk { ReportId }
 import ../rules/diary { Answer, Ask }
+import ../rules/office { Change }
 import ../rules/wording { job_number }
 import ../state
 import ../times
@@ -47,33 +48,52 @@ view CallCard(call: Call) {
       }
     </header>
     <ul class="rows">
-      for point in call.points key point {
-        verb = if point is :ask_access(_) { "Agreed" } else { "Done" }
-        words = script(call.home, point)
-        if point is :ask_time(ask, _) {
-          <TimeLine ask={ask} words={words}/>
-          continue
-        }
-
-        <li>
-          <div>
-            <span class="script">{words}</span>
-            if point is :tell(:held(_), reports) {
-              for id in reports { <HeldReport id={id}/> }
-            }
-          </div>
-          <button
-            class="small"
-            aria-label="{verb}, {home}: {words}"
-            on.click={state.apply(:cover(point))}
-          >
-            <Icon name={icons.check}/>
-            {verb}
-          </button>
-        </li>
-      }
+      for point in call.points key point { <CallLine home={call.home} point={point}/> }
     </ul>
   </article>
+}
+
+view CallLine(home: Address, point: Point) {
+  words = script(home, point)
+
+  match point {
+    :ask_time(ask, _) => <TimeLine ask={ask} words={words}/>
+    :ask_access(access) => <Line
+      home={home}
+      words={words}
+      verb="Agreed"
+      change={:set_access(access, true)}
+    />
+    :call_off(ask) => <Line home={home} words={words} verb="Done" change={:mark_called_off(ask)}/>
+    :tell(news, reports) => <Line
+      home={home}
+      words={words}
+      verb="Done"
+      change={:mark_told(news, reports)}
+    >
+      if news is :held(_) {
+        for id in reports { <HeldReport id={id}/> }
+      }
+    </Line>
+  }
+}
+
+// A line that has just one button, which makes that change.
+view Line(home: Address, words: Str, verb: Str, change: Change, children: view() = view() {}) {
+  <li>
+    <div>
+      <span class="script">{words}</span>
+      children()
+    </div>
+    <button
+      class="small"
+      aria-label="{verb}, {home.label()}: {words}"
+      on.click={state.apply(change)}
+    >
+      <Icon name={icons.check}/>
+      {verb}
+    </button>
+  </li>
 }
 
 view HeldReport(id: ReportId) {

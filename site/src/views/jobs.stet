@@ -102,9 +102,7 @@ view JobDetail(job: Summary) {
         for access in @needed key access.home.label() {
           <li>
             <span><strong>{access.home.label()}</strong> " {access.need.label}"</span>
-            if state.diary.visits.get(job.id) is some(visit) {
-              <AnswerField ask={access.ask(visit)}/>
-            }
+            if state.contacts.ask_for(access) is some(ask) { <AnswerField ask={ask}/> }
           </li>
         }
       </ul>
