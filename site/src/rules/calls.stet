@@ -1,14 +1,15 @@
 // Who has to be called. A call is owed whenever what a tenant last heard is no longer true, so the
 // list is worked out afresh from the desk, and can't fall behind it.
-import json { Json }
-import ./access { Access, Need, Terms, access_for, homes_needed, is_needed, need_for, terms_of }
+import ./access { Access, Need, Terms, access_for, homes_needed, is_needed, terms_of }
 import ./building { Address, Building }
-import ./desk { Desk, Hold, JobId, Plan, Repair, ReportId }
-import ./diary { Answer, Ask, Diary }
+import ./calls_spec {
+  access_to, asks_for_access, brings_up_to_date, is_let_down, is_news_for, is_owed, latest_news,
+  question_for, tells,
+}
+import ./contacts { Contacts, News }
+import ./desk { Desk, Hold, ReportId }
+import ./diary { Ask, Diary }
 import ./summary { Summary, summarize }
-
-pub type News = held(Hold) | on_job(Terms) | repaired(job: JobId, at: Moment)
-pub News is Json
 
 // One thing to say on a call. A tenant who wrote twice about one job hears about it once.
 pub type Point =
@@ -18,82 +19,6 @@ pub type Point =
   | ask_time(Ask, Need)
 
 pub data Call { home: Address, points: List<Point> }
-
-// `agreed` has the homes that agreed to a job's deadline, and to no particular time.
-pub data Contacts is Json {
-  told: Map<ReportId, News> = Map(),
-  agreed: List<(Address, Terms)> = [],
-  diary: Diary = Diary {},
-}
-
-// While a job is booked, its homes are asked for that visit, and not for the job's deadline.
-pub fn Contacts.ask_for(self, access: Access) -> Ask? {
-  access.ask(try @diary.visits.get(access.terms.job))
-}
-
-// Whether the home has said yes to whichever of those it's being asked for.
-pub fn Contacts.counts_as_agreed(self, access: Access) -> Bool {
-  ask = @ask_for(access) else return @has_access(access)
-  @diary.answer_to(ask) == :agreed
-}
-
-// Whether the home has agreed to the job's deadline.
-pub fn Contacts.has_access(self, access: Access) -> Bool {
-  // An agreement only holds for the terms that it was made on.
-  claim if result { @agreed.has((access.home, access.terms)) }
-
-  @agreed.has((access.home, access.terms))
-    and not @agreed.any(
-      ((home, terms)) => home == access.home
-        and terms.job == access.terms.job
-        and terms != access.terms
-    )
-}
-
-pub fn Contacts.set_access(edit self, access: Access, is_agreed: Bool) {
-  // Access is agreed for one home and one job, on just these terms.
-  claim every other: Access {
-    @has_access(other)
-      == if other.home == access.home and other.terms.job == access.terms.job {
-        is_agreed and other.terms == access.terms
-      } else {
-        old @has_access(other)
-      }
-  }
-
-  claim @told == old @told
-
-  @agreed.retain(((home, terms)) => home != access.home or terms.job != access.terms.job)
-  if is_agreed {
-    @agreed.push((access.home, access.terms))
-    @diary.withdraw(it => it.home == access.home and it.job == access.terms.job)
-  }
-}
-
-// Once a home has agreed to a time or refused it, its agreement to the job's deadline is gone.
-pub fn Contacts.answer(edit self, ask: Ask, answer: Answer?, now: Moment) {
-  claim @told == old @told and @diary.answer_to(ask) == answer
-
-  @diary.record(ask, answer, now)
-  if answer is some(:agreed | :refused) {
-    @agreed.retain(((home, terms)) => home != ask.home or terms.job != ask.job)
-  }
-}
-
-pub fn Contacts.mark_told(edit self, news: News, reports: [ReportId]) {
-  // A call only covers what was said on it.
-  claim @agreed == old @agreed and every id: ReportId {
-    @told.get(id) == if reports.has(id) { news } else { old @told.get(id) }
-  }
-
-  for id in reports { @told[id] = news }
-}
-
-pub fn Contacts.mark_called_off(edit self, ask: Ask) {
-  claim @told == old @told and @agreed == old @agreed and not @diary.is_expected(ask)
-
-  @diary.forget(ask)
-}
 
 // The calls that are owed, one to a home. Visits that are off come first, then open jobs and
 // reports on hold, by deadline, and last the checks on finished repairs.
@@ -362,45 +287,6 @@ fn by_home(points: [(Address, Point)]) -> List<Call> {
   grouped.map((home, listed) => Call { home, points: listed })
 }
 
-// Whether a home that's told of an open job gets an apology for its repair.
-pub fn is_owed_apology(desk: Desk, home: Address, job: JobId) -> Bool {
-  // It does just if one of the job's own repairs came after a report of theirs on it, and failed.
-  claim result == any entry in desk.entries {
-    entry.place == :job(job)
-      and entry.report.home == home
-      and any repair in desk.jobs[job].failed { not entry.report.came_after(repair.at) }
-  }
-
-  latest = desk.jobs.get(job)?.failed.map(repair => repair.at).max() else return false
-  summary.reports_on(desk, job)
-    .map(id => desk.entries[id].report)
-    .any(report => report.home == home and not report.came_after(latest))
-}
-
-// A home that first complains after a repair reopens its job without an apology, and each home that
-// was waiting for that repair gets one.
-pub proof fn apologies_go_to_those_let_down(desk: Desk, plan: Plan, job: JobId, home: Address) {
-  require desk.accepts(plan) and plan.jobs == [job]
-
-  spec after = summary.joined(desk, plan)
-  spec was = desk.jobs[job]
-  spec is_newcomer = every entry in desk.entries {
-    entry.report.home != home or every repair: Repair {
-      if was.repair == repair or was.failed.has(repair) { entry.report.came_after(repair.at) }
-    }
-  }
-
-  claim if is_newcomer { not is_owed_apology(after, home, job) }
-
-  claim if was.repair is some(repair) and after.is_open(job) {
-    every entry in desk.entries {
-      if entry.place == :job(job) and not entry.report.came_after(repair.at) {
-        is_owed_apology(after, entry.report.home, job)
-      }
-    }
-  }
-}
-
 // If an open job's urgency or deadline isn't what it was, or it has been reopened since, whoever
 // heard the earlier terms is told again. Unless it's booked, whoever agreed to them is asked again.
 pub proof fn new_terms_mean_another_call(
@@ -430,116 +316,5 @@ pub proof fn new_terms_mean_another_call(
       and contacts.agreed.has((home, earlier))
       and not contacts.diary.visits.has(job.id) {
     calls.any(call => call.home == home and call.points.has(:ask_access(access)))
-  }
-}
-
-// What's true of a report now. There's nothing to say while it's still to be settled.
-spec fn latest_news(desk: Desk, id: ReportId) -> News? {
-  match (try desk.entries.get(id)).place {
-    :inbox => none
-    :held(reason) => :held(reason)
-    :job(job_id) => {
-      job = try summarize(desk, job_id)
-      if job.job.repair is some(repair) {
-        :repaired(job_id, repair.at)
-      } else {
-        :on_job(terms_of(job))
-      }
-    }
-  }
-}
-
-spec fn tells(point: Point, id: ReportId, news: News) -> Bool {
-  point is :tell(said, reports) and said == news and reports.has(id)
-}
-
-spec fn brings_up_to_date(
-  desk: Desk,
-  contacts: Contacts,
-  points: [(Address, Point)],
-  id: ReportId,
-) -> Bool {
-  if latest_news(desk, id) is some(news) and contacts.told.get(id) != news {
-    points.any(
-      ((home, point)) => desk.entries.get(id)?.report.home == home and tells(point, id, news)
-    )
-  } else {
-    true
-  }
-}
-
-spec fn asks_for_access(
-  building: Building,
-  desk: Desk,
-  contacts: Contacts,
-  now: Moment,
-  points: [(Address, Point)],
-  job: Summary,
-) -> Bool {
-  every home: Address {
-    if question_for(building, desk, contacts, now, job, home) is some(point) {
-      points.has((home, point))
-    }
-  }
-}
-
-// What a job still has to ask a home, if anything.
-spec fn question_for(
-  building: Building,
-  desk: Desk,
-  contacts: Contacts,
-  now: Moment,
-  job: Summary,
-  home: Address,
-) -> Point? {
-  access = try access_to(building, desk, job, home)
-  visit = contacts.diary.visits.get(job.id)
-    else return if contacts.has_access(access) { none } else { :ask_access(access) }
-  ask = Ask { home, job: job.id, visit }
-  if now >= visit.end or contacts.diary.has(ask, :agreed) or contacts.diary.has(ask, :refused) {
-    return none
-  }
-
-  :ask_time(ask, access.need)
-}
-
-spec fn access_to(building: Building, desk: Desk, job: Summary, home: Address) -> Access? {
-  Access { home, need: try need_for(building, desk, job, home), terms: terms_of(job) }
-}
-
-spec fn is_owed(
-  building: Building,
-  desk: Desk,
-  contacts: Contacts,
-  now: Moment,
-  home: Address,
-  point: Point,
-) -> Bool {
-  id = match point {
-    :call_off(ask) =>
-      return ask.home == home and is_let_down(building, desk, contacts.diary, now, ask)
-    :tell(_, _) => return is_news_for(desk, contacts, home, point)
-    :ask_access(access) => access.terms.job
-    :ask_time(ask, _) => ask.job
-  }
-
-  summarize(desk, id) is some(job)
-    and question_for(building, desk, contacts, now, job, home) == point
-}
-
-// The home is expecting a crew at a time that's still to come, and no crew is coming to it then. A
-// job that's finished or gone needs no home.
-spec fn is_let_down(building: Building, desk: Desk, diary: Diary, now: Moment, ask: Ask) -> Bool {
-  diary.is_expected(ask)
-    and now < ask.visit.end
-    and (diary.visits.get(ask.job) != ask.visit or not is_needed(building, desk, ask.job, ask.home))
-}
-
-// The point is true of that home's own reports, and its tenant hasn't heard it.
-spec fn is_news_for(desk: Desk, contacts: Contacts, home: Address, point: Point) -> Bool {
-  point is :tell(news, reports) and not reports.is_empty() and every id in reports {
-    desk.entries.get(id)?.report.home == home
-      and latest_news(desk, id) == news
-      and contacts.told.get(id) != news
   }
 }

@@ -1,3 +1,4 @@
+import ./desk { Repair }
 import ./office { Office }
 import ./report { Report }
 import ./helpers { at, block, complaint, desk_with, hour, join, marking }
@@ -88,18 +89,4 @@ test "nothing is owed if a job's terms change and change back before anyone is c
   join(edit desk, [1], :line(:wiring, 1), jobs: [0])
   desk.return_to_inbox(1)
   expect ring_round(desk, edit contacts) == []
-}
-
-test "an apology goes by the latest failed repair, and a report at that very moment counts" {
-  homes = ["1A", "1B", "1C", "1D"]
-  var desk = desk_with(List.filled_by(4, index => complaint(homes[index], :flicker, hours: index)))
-  join(edit desk, [0, 1, 2, 3], :line(:wiring, 1))
-  expect not is_owed_apology(desk, at("1A"), 0)
-  for hours in [0, 2] {
-    desk.finish(0, Repair { at: hour(hours) })
-    expect desk.is_open(0)
-    for index, home in homes {
-      expect is_owed_apology(desk, at(home), 0) == (index <= hours)
-    }
-  }
 }

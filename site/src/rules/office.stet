@@ -3,7 +3,7 @@ import json { Json }
 import time
 import ./access { Access, Terms, homes_needed, is_needed }
 import ./building { Address, Building, Home, Service }
-import ./calls { Contacts, News }
+import ./contacts { Contacts, News }
 import ./dating
 import ./desk {
   Desk, Entry, Hold, JobId, Place, Plan, Repair, ReportId, Stale, has_later_report, is_recorded,

@@ -2,6 +2,7 @@ import random
 import ./access { Terms, terms_of }
 import ./backup
 import ./building { Part }
+import ./calls
 import ./choice
 import ./suggest { Kind }
 import ./helpers { any_change, at, block, complaint, desk_with, hour, join, marking }
@@ -58,7 +59,7 @@ test "a correction only means another call about the same job if it's to another
     }
 
     join(edit office.desk, [0, 1], :line(:water, 1))
-    news = calls.News.on_job(terms_of(summary.jobs(office.desk)[0]))
+    news = News.on_job(terms_of(summary.jobs(office.desk)[0]))
     office.apply(:mark_told(news, [0, 1]), hour(1))
     office.apply(:return_to_inbox(1), hour(1))
     office.apply(:correct(1, complaint("3A", :leak), complaint(home, :leak, hours: 1)), hour(1))
@@ -114,7 +115,7 @@ fn make_calls(edit office: Office) {
 
 test "whatever the clerk does, each tenant ends up knowing their own job's terms" (seed: u32) {
   // This is kept from the tenants' side, and never looks at the office's contacts.
-  var heard = Map<(Address, ReportId), calls.News>(), agreed = Map<(Address, JobId), Terms>()
+  var heard = Map<(Address, ReportId), News>(), agreed = Map<(Address, JobId), Terms>()
   var homes = block().homes
   play_a_day(seed, (edit office) => {
     // Someone who has just moved in has agreed to nothing.
