@@ -28,7 +28,7 @@ fn ring_round(desk: Desk, edit contacts: Contacts) -> List<Text> {
 }
 
 test "tenants hear of each turn that their job takes, once" {
-  var contacts = Contacts {}, desk = desk_with([complaint("4B", :leak), complaint("4B", :leak)])
+  var contacts = Contacts(), desk = desk_with([complaint("4B", :leak), complaint("4B", :leak)])
   bath = at("4B")
   expect ring_round(desk, edit contacts) == []
   join(edit desk, [0, 1], :inside(bath))
@@ -46,7 +46,7 @@ test "tenants hear of each turn that their job takes, once" {
 }
 
 test "a repeat message is answered without asking for access again" {
-  var contacts = Contacts {}, desk = desk_with([complaint("1C", :slow_drain)])
+  var contacts = Contacts(), desk = desk_with([complaint("1C", :slow_drain)])
   join(edit desk, [0], :inside(at("1C")))
   _ = ring_round(desk, edit contacts)
   desk.receive(complaint("1C", :slow_drain, hours: 5))
@@ -59,7 +59,7 @@ test "a report on hold is called about after a job that's due in the same minute
   hold_first: List<Text> = ["1A held", "2A on job", "2A access"]
   for (later_by, order) in [(0s, job_first), (59s, job_first), (1m, hold_first)] {
     leak = Report { ..complaint("2A", :leak), received: hour(0) + later_by }
-    var contacts = Contacts {}, desk = desk_with([complaint("1A", :unclear), leak])
+    var contacts = Contacts(), desk = desk_with([complaint("1A", :unclear), leak])
     desk.hold(0, :details)
     join(edit desk, [1], :inside(at("2A")))
     expect ring_round(desk, edit contacts) == order
@@ -67,7 +67,7 @@ test "a report on hold is called about after a job that's due in the same minute
 }
 
 test "a new deadline by itself means another call, and so does a new urgency" {
-  var contacts = Contacts {}
+  var contacts = Contacts()
   var desk = desk_with([
     complaint("1A", :flicker, hours: 5),
     complaint("1B", :flicker),
@@ -82,7 +82,7 @@ test "a new deadline by itself means another call, and so does a new urgency" {
 }
 
 test "nothing is owed if a job's terms change and change back before anyone is called" {
-  var contacts = Contacts {}
+  var contacts = Contacts()
   var desk = desk_with([complaint("1A", :flicker), complaint("1B", :no_power)])
   join(edit desk, [0], :line(:wiring, 1))
   _ = ring_round(desk, edit contacts)

@@ -9,11 +9,15 @@ pub type News = held(Hold) | on_job(Terms) | repaired(job: JobId, at: Moment)
 pub News is Json
 
 // `agreed` has the homes that agreed to a job's deadline, and to no particular time.
-pub data Contacts is Json {
-  told: Map<ReportId, News> = Map(),
-  agreed: List<(Address, Terms)> = [],
-  diary: Diary = Diary {},
+pub type Contacts {
+  pub readonly told: Map<ReportId, News> = Map(),
+  pub readonly agreed: List<(Address, Terms)> = [],
+  pub diary: Diary = Diary {},
 }
+
+pub Contacts is Json
+
+pub fn Contacts.new() -> Contacts { Contacts {} }
 
 // While a job is booked, its homes are asked for that visit, and not for the job's deadline.
 pub fn Contacts.ask_for(self, access: Access) -> Ask? {
@@ -69,6 +73,12 @@ pub fn Contacts.answer(edit self, ask: Ask, answer: Answer?, now: Moment) {
   }
 }
 
+// Nothing that the home has agreed to or refused counts any longer, for any job.
+pub fn Contacts.withdraw_home(edit self, home: Address) {
+  @agreed.retain(((other, _)) => other != home)
+  @diary.withdraw(it => it.home == home)
+}
+
 pub fn Contacts.mark_told(edit self, news: News, reports: [ReportId]) {
   // A call only covers what was said on it.
   claim @agreed == old @agreed and every id: ReportId {
@@ -77,6 +87,9 @@ pub fn Contacts.mark_told(edit self, news: News, reports: [ReportId]) {
 
   for id in reports { @told[id] = news }
 }
+
+// The report's tenant will be called again, whatever they've heard.
+pub fn Contacts.mark_untold(edit self, id: ReportId) { _ = @told.swap_remove(id) }
 
 pub fn Contacts.mark_called_off(edit self, ask: Ask) {
   claim @told == old @told and @agreed == old @agreed and not @diary.is_expected(ask)

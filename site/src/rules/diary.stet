@@ -1,7 +1,7 @@
 // When the crew is booked for each job, and what each home has said to that.
 import json { Json }
 import ./building { Address }
-import ./desk { Desk, JobId, Plan }
+import ./desk { Desk, JobId, Plan, Stale }
 
 // The time that a job's crew is booked for. Saved desks and backups call it a slot.
 pub data Visit is Json { start: Moment, end: Moment } where start < end
@@ -82,6 +82,11 @@ pub fn Diary.known_as(self, ask: Ask) -> JobId {
   @replies.first_where(it => it.ask == ask and it.answer == :agreed)?.known_as else ask.job
 }
 
+// A job that's already booked has its visit moved.
+pub fn Diary.book(edit self, job: JobId, visit: Visit) { @visits[job] = visit }
+
+pub fn Diary.cancel(edit self, job: JobId) { _ = @visits.swap_remove(job) else fail Stale {} }
+
 // Records an answer in place of the one that the home has, or with none, clears that.
 pub fn Diary.record(edit self, ask: Ask, answer: Answer?, now: Moment) {
   claim @visits == old @visits
@@ -135,12 +140,23 @@ pub fn Diary.withdraw(edit self, is_meant: fn(Ask) -> Bool) {
 
 pub fn Diary.forget(edit self, ask: Ask) { @replies.retain(it => it.ask != ask) }
 
-// If the job's visit had begun by the time of its repair, the crew has been to the homes that it
-// needed.
-pub fn Diary.finish(edit self, job: JobId, needed: [Address], repaired_at: Moment) {
+// All that a repair does to its job's visit. `needed` has the homes that the job needed until then.
+pub fn Diary.finish(
+  edit self,
+  job: JobId,
+  needed: [Address],
+  repaired_at: Moment,
+  has_failed: Bool,
+) {
+  // An answer for the job only outlasts a failed repair, and only if it's to a visit after that.
   claim every ask: Ask {
     every answer: Answer {
-      @has(ask, answer) == (ask.job != job and old @has(ask, answer))
+      @has(ask, answer)
+        == (old @has(ask, answer)
+          and (ask.job != job
+            or (has_failed
+              and old @visits.get(job) == ask.visit
+              and ask.visit.start > repaired_at)))
     }
   }
 
@@ -153,11 +169,17 @@ pub fn Diary.finish(edit self, job: JobId, needed: [Address], repaired_at: Momen
           and needed.has(ask.home)))
   }
 
-  if @visits.get(job) is some(visit) and visit.start <= repaired_at {
+  visit = @visits.get(job) else return @close(job)
+  if visit.start <= repaired_at {
+    // The crew has been, so those homes aren't told that it won't be coming.
     @replies.retain(it => it.ask.job != job or it.ask.visit != visit or not needed.has(it.ask.home))
+    @close(job)
+  } else if has_failed {
+    // The job still needs the visit that was to come, but asks again about any other time.
+    @withdraw(it => it.job == job and it.visit != visit)
+  } else {
+    @close(job)
   }
-
-  @close(job)
 }
 
 // The job has been finished or reopened, so whatever visit it has next is a new one.

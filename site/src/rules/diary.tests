@@ -8,7 +8,7 @@ fn merger_of(visits: [Visit]) -> Merger {
   var desk = desk_with(List.filled(visits.size + 1, complaint("1A", :no_heat))), diary = Diary {}
   for id, visit in visits {
     join(edit desk, [id], :inside(at("1A")))
-    diary.visits[id] = visit
+    diary.book(id, visit)
   }
 
   plan = Plan {
@@ -48,7 +48,7 @@ test "jobs that merge at one time bring the answers of both, and a refusal count
 
 test "a visit is saved and read as a slot, as it is in every desk and backup so far" {
   var diary = Diary {}
-  diary.visits[3] = hours(12, 13)
+  diary.book(3, hours(12, 13))
   diary.record(Ask { home: at("1A"), job: 3, visit: hours(12, 13) }, :agreed, hour(0))
   time = `{"start":"1970-01-01T12:00:00.000Z","end":"1970-01-01T13:00:00.000Z"}`
   ask = `{"home":{"floor":1,"door":1},"job":3,"slot":` + time + "}"

@@ -17,7 +17,7 @@ import ./trace
 pub data Office is Json {
   building: Building,
   desk: Desk = Desk(),
-  contacts: Contacts = Contacts {},
+  contacts: Contacts = Contacts(),
   // The sample keeps a clock of its own, so that it's Monday morning whenever someone first sees
   // it.
   practice_time: Moment? = none,
@@ -219,84 +219,22 @@ pub fn Office.apply(edit self, change: Change, real_time: Moment) {
   claim @is_practice() == old @is_practice()
   claim if old @is_whole() { @is_whole() }
 
-  if change is :receive(report) | :correct(_, _, report) and not @building.homes.has(report.home) {
-    fail Stale {}
-  }
-
   now = @practice_time else real_time
   match change {
-    :receive(report) => @desk.receive(report)
-    :correct(id, seen, report) => {
-      if @desk.entries.get(id)?.report != seen { fail Stale {} }
-      @desk.correct(id, report)
-
-      // What was said to one tenant hasn't reached the other.
-      if report.home != seen.home { _ = @contacts.told.swap_remove(id) }
-    }
-    :hold(id, reason) => {
-      @desk.hold(id, reason)
-
-      // Each new hold is worth a call, even if its reason is the same as last time.
-      _ = @contacts.told.swap_remove(id)
-    }
+    :receive(report) => @receive(report)
+    :correct(id, seen, report) => @correct(id, seen, report)
+    :hold(id, reason) => @hold(id, reason)
     :return_to_inbox(id) => @desk.return_to_inbox(id)
-    :join(plan) => {
-      if not @building.has_part(plan.part) { fail Stale {} }
-      kept = @contacts.diary.merger(@desk, plan, now).kept
-      job = @desk.join(plan)
-      @contacts.diary.join(plan.jobs, job, kept, homes_needed(@building, @desk, job))
-    }
-    :finish(id, note, given_time) => {
-      if given_time is some(at) and dating.objection(@desk, id, at, now) is not none {
-        fail Stale {}
-      }
-
-      needed = homes_needed(@building, @desk, id)
-      repaired_at = given_time else now
-      @desk.finish(id, Repair { at: repaired_at, note })
-
-      // If the repair failed, the job still needs the visit that was to come.
-      if @desk.is_open(id)
-          and @contacts.diary.visits.get(id) is some(visit)
-          and visit.start > repaired_at {
-        @contacts.diary.withdraw(it => it.job == id and it.visit != visit)
-      } else {
-        @contacts.diary.finish(id, needed, repaired_at)
-      }
-    }
-    :reopen(id) => {
-      @desk.reopen(id)
-      @contacts.diary.close(id)
-    }
+    :join(plan) => @join(plan, now)
+    :finish(id, note, given_time) => @finish(id, note, given_time, now)
+    :reopen(id) => @reopen(id)
     :mark_told(news, reports) => @contacts.mark_told(news, reports)
     :mark_called_off(ask) => @contacts.mark_called_off(ask)
     :set_access(access, is_agreed) => @contacts.set_access(access, is_agreed)
-    :book(id, visit) => {
-      if not @desk.is_open(id) or summarize(@desk, id) is none or visit.has_passed(now) {
-        fail Stale {}
-      }
-
-      @contacts.diary.visits[id] = visit
-    }
-    :cancel_visit(id) => _ = @contacts.diary.visits.swap_remove(id) else fail Stale {}
+    :book(id, visit) => @book(id, visit, now)
+    :cancel_visit(id) => @contacts.diary.cancel(id)
     :answer(ask, answer) => @contacts.answer(ask, answer, now)
-    :set_home(address, home) => {
-      tenant = @building.homes.get(address)?.tenant else fail Stale {}
-      for service in Service.all {
-        line = home.line(service) else continue
-        if line != @building.line_of(address, service) and not @building.has_line(service, line) {
-          fail Stale {}
-        }
-      }
-
-      // A new tenant can't be told from a new spelling, so either has to be asked again.
-      if home.tenant != tenant {
-        @contacts.agreed.retain(((other, _)) => other != address)
-        @contacts.diary.withdraw(it => it.home == address)
-      }
-
-      @building.homes[address] = home
-    }
+    :set_home(address, home) => @set_home(address, home)
     :skip_to_morning => {}
   }
 
@@ -308,6 +246,71 @@ pub fn Office.apply(edit self, change: Change, real_time: Moment) {
       now + 1m
     }
   }
+}
+
+fn Office.receive(edit self, report: Report) {
+  if not @building.homes.has(report.home) { fail Stale {} }
+  @desk.receive(report)
+}
+
+// `seen` is the report that the clerk had in front of them.
+fn Office.correct(edit self, id: ReportId, seen: Report, report: Report) {
+  if not @building.homes.has(report.home) or @desk.entries.get(id)?.report != seen { fail Stale {} }
+  @desk.correct(id, report)
+
+  // What was said to one tenant hasn't reached the other.
+  if report.home != seen.home { @contacts.mark_untold(id) }
+}
+
+fn Office.hold(edit self, id: ReportId, reason: Hold) {
+  @desk.hold(id, reason)
+
+  // Each new hold is worth a call, even if its reason is the same as last time.
+  @contacts.mark_untold(id)
+}
+
+fn Office.join(edit self, plan: Plan, now: Moment) {
+  if not @building.has_part(plan.part) { fail Stale {} }
+  kept = @contacts.diary.merger(@desk, plan, now).kept
+  job = @desk.join(plan)
+  @contacts.diary.join(plan.jobs, job, kept, homes_needed(@building, @desk, job))
+}
+
+fn Office.finish(edit self, id: JobId, note: Str, given_time: Moment?, now: Moment) {
+  if given_time is some(at) and dating.objection(@desk, id, at, now) is not none { fail Stale {} }
+
+  // A finished job needs no homes, so they're found first.
+  needed = homes_needed(@building, @desk, id)
+  repaired_at = given_time else now
+  @desk.finish(id, Repair { at: repaired_at, note })
+  @contacts.diary.finish(id, needed, repaired_at, has_failed: @desk.is_open(id))
+}
+
+fn Office.reopen(edit self, id: JobId) {
+  @desk.reopen(id)
+  @contacts.diary.close(id)
+}
+
+fn Office.book(edit self, id: JobId, visit: Visit, now: Moment) {
+  if not @desk.is_open(id) or summarize(@desk, id) is none or visit.has_passed(now) {
+    fail Stale {}
+  }
+
+  @contacts.diary.book(id, visit)
+}
+
+fn Office.set_home(edit self, address: Address, home: Home) {
+  tenant = @building.homes.get(address)?.tenant else fail Stale {}
+  for service in Service.all {
+    line = home.line(service) else continue
+    if line != @building.line_of(address, service) and not @building.has_line(service, line) {
+      fail Stale {}
+    }
+  }
+
+  // A new tenant can't be told from a new spelling, so either has to be asked again.
+  if home.tenant != tenant { @contacts.withdraw_home(address) }
+  @building.homes[address] = home
 }
 
 // The changes that are accepted. Any other was meant for a desk that has since moved on.
