@@ -39,7 +39,7 @@ pub fn access_for(building: Building, desk: Desk, job: Summary) -> List<Access> 
   }
 
   // Whatever the job blames, the crew can get in above each of its wet ceilings.
-  claim if job.job.repair is none {
+  claim if job.is_open() {
     every id in job.reports {
       every home: Address {
         if is_over_wet_ceiling(building, home, desk.entries[id].report) {
@@ -55,7 +55,7 @@ pub fn access_for(building: Building, desk: Desk, job: Summary) -> List<Access> 
   }
 
   var needs = Map<Address, Need>()
-  if job.job.repair is not none { return [] }
+  if not job.is_open() { return [] }
   if job.job.part is :inside(home) { needs[home] = :cause }
   if fitting(building, job) is some((home, need)) { needs[home] = need }
   for at, id in job.reports {

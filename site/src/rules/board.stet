@@ -82,8 +82,8 @@ fn split_jobs(desk: Desk) -> (List<Summary>, List<Summary>) {
   }
 
   jobs = summary.jobs(desk)
-  open_jobs = jobs.filter(it => it.job.repair is none)
-  finished_jobs = jobs.filter(it => it.job.repair is not none)
+  open_jobs = jobs.filter(it => it.is_open())
+  finished_jobs = jobs.filter(it => not it.is_open())
   prove every id, entry in desk.entries {
     open_jobs.count(job => job.reports.has(id)) + finished_jobs.count(job => job.reports.has(id))
       == if entry.place is :job(_) { 1 } else { 0 }
@@ -97,8 +97,8 @@ fn split_jobs(desk: Desk) -> (List<Summary>, List<Summary>) {
 // A report is in the open and finished jobs as often as its own job is in the whole list.
 proof fn found_on_its_job(desk: Desk, jobs: [Summary], id: ReportId) {
   require id < desk.entries.size and jobs.all(job => describes(desk, job))
-  claim jobs.filter(it => it.job.repair is none).count(job => job.reports.has(id))
-      + jobs.filter(it => it.job.repair is not none).count(job => job.reports.has(id))
+  claim jobs.filter(it => it.is_open()).count(job => job.reports.has(id))
+      + jobs.filter(it => not it.is_open()).count(job => job.reports.has(id))
     == if desk.entries[id].place is :job(own) { jobs.count(job => job.id == own) } else { 0 }
 
   if not jobs.is_empty() { found_on_its_job(desk, jobs[..jobs.size - 1], id) }

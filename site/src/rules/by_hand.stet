@@ -13,7 +13,7 @@ pub type Target = job(JobId) | new_job(Part)
 // Every open job, the finished ones that this home was part of, and a new job on each suspect.
 pub fn targets(building: Building, desk: Desk, report: Report) -> List<Target> {
   jobs = summary.jobs(desk)
-    .filter(job => job.job.repair is none or job.involves(desk, report.home))
+    .filter(job => job.is_open() or job.involves(desk, report.home))
     .sorted_by(job => job.id)
   jobs.map(job => Target.job(job.id))
     + trace.suspects(building, report).map(part => Target.new_job(part))
@@ -44,10 +44,7 @@ pub fn unconnected_repeats(building: Building, desk: Desk, id: ReportId) -> List
     :job(job_id) = entry.place else continue
     if entry.report.home != report.home or entry.report.symptom != report.symptom { continue }
     job = desk.jobs[job_id]
-    if job.repair is some(repair) and report.came_after(repair.at + 24h * suggest.guarantee_days) {
-      continue
-    }
-
+    if suggest.is_past_guarantee(job, report) { continue }
     is_connected =
       job.fault == report.symptom.fault and trace.could_cause(building, job.part, report)
     if not is_connected and not found.has(job_id) { found.push(job_id) }

@@ -129,14 +129,14 @@ fn turn_of(pending: Pending) -> (Moment, Bool) {
 }
 
 fn by_deadline(desk: Desk, jobs: [Summary]) -> List<Pending> {
-  claim every job in jobs { job.job.repair is not none or result.has(:open(job)) }
+  claim every job in jobs { not job.is_open() or result.has(:open(job)) }
   claim every id, entry in desk.entries {
     if entry.place is :held(reason) { result.has(:held(id, reason, entry.report.due())) }
   }
 
   claim every it in result {
     match it {
-      :open(job) => jobs.has(job) and job.job.repair is none
+      :open(job) => jobs.has(job) and job.is_open()
       :held(id, reason, due) => desk.entries.get(id) is some(entry)
         and entry.place == :held(reason)
         and entry.report.due() == due
@@ -145,7 +145,7 @@ fn by_deadline(desk: Desk, jobs: [Summary]) -> List<Pending> {
 
   claim every at in 1..result.size { turn_of(result[at - 1]) <= turn_of(result[at]) }
 
-  var found = jobs.filter(job => job.job.repair is none).map(job => Pending.open(job))
+  var found = jobs.filter(job => job.is_open()).map(job => Pending.open(job))
   waiting = summary.waiting(desk)
   prove every id, entry in desk.entries { entry.place is not :held(_) or waiting.has(id) }
   for at, id in waiting {
@@ -172,7 +172,7 @@ fn about_pending(
   proved require every job in jobs { summarize(desk, job.id) == job }
   claim every job in jobs {
     every id in job.reports {
-      job.job.repair is not none or brings_up_to_date(desk, contacts, result, id)
+      not job.is_open() or brings_up_to_date(desk, contacts, result, id)
     }
   }
 
@@ -210,7 +210,7 @@ fn about_finished(desk: Desk, contacts: Contacts, jobs: [Summary]) -> List<(Addr
   proved require every job in jobs { summarize(desk, job.id) == job }
   claim every job in jobs {
     every id in job.reports {
-      job.job.repair is none or brings_up_to_date(desk, contacts, result, id)
+      job.is_open() or brings_up_to_date(desk, contacts, result, id)
     }
   }
 
@@ -299,7 +299,7 @@ pub proof fn new_terms_mean_another_call(
   id: ReportId,
   home: Address,
 ) {
-  require summary.jobs(desk).has(job) and job.job.repair is none and earlier.job == job.id
+  require summary.jobs(desk).has(job) and job.is_open() and earlier.job == job.id
   require earlier.urgency != job.urgency
     or earlier.due != job.due
     or earlier.failures < job.job.failed.size

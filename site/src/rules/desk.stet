@@ -32,6 +32,12 @@ pub data Job is Json {
   inherited: List<Repair> = [],
 }
 
+pub fn Job.is_open(self) -> Bool {
+  claim result == (@repair is none)
+
+  @repair is none
+}
+
 // Every repair that the job has on record, whether or not it held.
 pub fn Job.repairs(self) -> List<Repair> {
   claim every it: Repair {
@@ -75,7 +81,7 @@ pub fn Desk.has_job(self, id: JobId) -> Bool {
 pub fn Desk.is_open(self, id: JobId) -> Bool {
   claim result == (@jobs.get(id) is some(job) and job.repair is none)
 
-  id < @jobs.size and @jobs[id].repair is none
+  id < @jobs.size and @jobs[id].is_open()
 }
 
 pub fn Desk.receive(edit self, report: Report) -> ignorable ReportId {

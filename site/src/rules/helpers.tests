@@ -93,7 +93,7 @@ pub fn any_change(edit rng: Rng, office: Office, hours: Int) -> Change? {
     }
     11 | 12 => {
       job = try one_of(edit rng, jobs)
-      if job.job.repair is not none { return :reopen(job.id) }
+      if not job.is_open() { return :reopen(job.id) }
       earlier = hour(hours - rng.below(8))
       is_allowed = dating.objection(desk, job.id, earlier, hour(hours)) is none
       :finish(job.id, "", if is_allowed and rng.below(3) > 0 { earlier } else { none })

@@ -131,9 +131,7 @@ fn Office.reopen(edit self, id: JobId) {
 }
 
 fn Office.book(edit self, id: JobId, visit: Visit, now: Moment) {
-  if not @desk.is_open(id) or summarize(@desk, id) is none or visit.has_passed(now) {
-    fail Stale {}
-  }
+  if not @desk.is_open(id) or not @desk.has_job(id) or visit.has_passed(now) { fail Stale {} }
 
   @contacts.diary.book(id, visit)
 }

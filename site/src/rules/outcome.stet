@@ -33,4 +33,6 @@ pub fn of(building: Building, desk: Desk, plan: Plan) -> Outcome? {
   }
 }
 
-pub fn Outcome.reopens(self) -> Bool { @before?.job.repair is not none and @after is not none }
+pub fn Outcome.reopens(self) -> Bool {
+  @before is some(was) and not was.is_open() and @after is not none
+}

@@ -1,8 +1,8 @@
 // Works out what a waiting report might belong to. The clerk decides, and nothing here changes the
 // desk.
 import ./building { Address, Building, Line, Part }
-import ./desk { Desk, JobId, Plan, ReportId }
-import ./report { Urgency }
+import ./desk { Desk, Job, JobId, Plan, ReportId }
+import ./report { Report, Urgency }
 import ./suggest_spec {
   answers_for, could_be_shared, explains_all, is_behind, is_free_to_share, is_labeled_truly,
   is_off_every_line, is_set_aside, is_sound, is_traced, is_true_of, offers_job,
@@ -12,6 +12,13 @@ import ./trace { could_cause }
 
 // A complaint that comes back within this time counts against the repair.
 pub const guarantee_days = 30
+
+// The job was finished too long before the report came in to have any bearing on it.
+pub fn is_past_guarantee(job: Job, report: Report) -> Bool {
+  claim result == (job.repair is some(repair) and report.came_after(repair.at + 24h * 30))
+
+  job.repair is some(repair) and report.came_after(repair.at + 24h * guarantee_days)
+}
 
 // The cases run from the most convincing to the least.
 pub table Kind   | label: Str {
@@ -150,23 +157,23 @@ fn bearing(building: Building, desk: Desk, id: ReportId, job_id: JobId) -> Kind?
         and desk.entries[id].report.came_after(repair.at + 24h * 30)))
 
   (report, job) = (desk.entries[id].report, desk.jobs[job_id])
-  earlier = summary.reports_on(desk, job_id).map(other => desk.entries[other].report)
-  if earlier.is_empty() { return none }
-  from_this_home = earlier.filter(other => other.home == report.home)
-
+  if is_past_guarantee(job, report) or not desk.has_job(job_id) { return none }
   repair = job.repair else {
-    is_repeat = from_this_home.any(other => other.symptom == report.symptom)
+    is_repeat = reports_from(desk, report.home, job_id).any(it => it.symptom == report.symptom)
     return if is_repeat { :duplicate } else { :known_fault }
   }
 
   if not report.came_after(repair.at) { return :already_fixed }
-  if report.came_after(repair.at + 24h * guarantee_days) { return none }
 
   // One new cold home is thin evidence against last week's boiler repair.
   is_remote = job.part is :source(_)
-    and from_this_home.is_empty()
+    and reports_from(desk, report.home, job_id).is_empty()
     and not is_widespread(building, desk, gather(building, desk, id, job.part))
   if is_remote { :remote_failure } else { :failed_fix }
+}
+
+fn reports_from(desk: Desk, home: Address, job: JobId) -> List<Report> {
+  desk.entries.filter(it => it.place == :job(job) and it.report.home == home).map(it => it.report)
 }
 
 // Follows the report's trace outward, and stops at each part that explains more than the last.
@@ -251,8 +258,8 @@ fn gather(building: Building, desk: Desk, id: ReportId, part: Part) -> Plan {
     }
 
     if not desk.is_open(job_id) or distance(job.part) >= distance(part) { continue }
-    reports = summary.reports_on(desk, job_id)
-    if not reports.is_empty() and reports.all(other => explained[other]) { jobs.push(job_id) }
+    is_explained = summary.reports_on(desk, job_id).all(other => explained[other])
+    if is_explained and desk.has_job(job_id) { jobs.push(job_id) }
   }
 
   Plan { reports: summary.waiting(desk).filter(other => explained[other]), jobs, fault, part }

@@ -45,7 +45,7 @@ pub view Booking(job: Summary) {
     }
   }
 
-  if job.job.repair is not none { return }
+  if not job.is_open() { return }
 
   <section id="booking" tabindex="-1" aria-label="The crew's visit">
     <p class="tags">

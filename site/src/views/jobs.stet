@@ -61,7 +61,7 @@ view JobRow(job: Summary) {
     <small><Progress job={job}/></small>
     <span class="tags">
       <span class="badge">{job.reports.size.with_noun("report", "reports")}</span>
-      if job.job.repair is none {
+      if job.is_open() {
         if job.urgency != :routine { <UrgencyBadge urgency={job.urgency}/> }
         if not job.job.failed.is_empty() { <span class="badge danger">"Reopened"</span> }
         <StandingBadge job={job}/>
@@ -191,7 +191,7 @@ view FinishForm(id: JobId) {
 
 fn announce_repair(id: JobId) {
   job = state.desk.jobs[id]
-  if job.repair is none and job.failed.last() is some(repair) {
+  if job.is_open() and job.failed.last() is some(repair) {
     homes = wording.homes(state.desk.reported_after(id, repair.at))
     toasts.show(
       "Job {job_number(id)} stays open, since {homes} reported trouble after that repair. The repair is on record as failed.",
