@@ -32,11 +32,7 @@ pub data Job is Json {
   inherited: List<Repair> = [],
 }
 
-pub fn Job.is_open(self) -> Bool {
-  claim result == (@repair is none)
-
-  @repair is none
-}
+pub fn Job.is_open(self) -> Bool { @repair is none }
 
 // Every repair that the job has on record, whether or not it held.
 pub fn Job.repairs(self) -> List<Repair> {

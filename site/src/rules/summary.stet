@@ -5,7 +5,11 @@ import ./report { Urgency }
 
 pub data Summary { key id: JobId, job: Job, reports: List<ReportId>, urgency: Urgency, due: Moment }
 
-pub fn Summary.is_open(self) -> Bool { @job.is_open() }
+pub fn Summary.is_open(self) -> Bool {
+  claim result == (@job.repair is none)
+
+  @job.is_open()
+}
 
 // Whether a home has a report on this job, or is where its fault is thought to be.
 pub fn Summary.involves(self, desk: Desk, home: Address) -> Bool {
