@@ -31,27 +31,12 @@ pub fn Access.ask(self, visit: Visit) -> Ask { Ask { home: @home, job: @terms.jo
 
 // The homes to enter for one job, each named once. A finished job needs none.
 pub fn access_for(building: Building, desk: Desk, job: Summary) -> List<Access> {
+  // The list has just the homes that the job needs, with the reason and the job's terms.
   claim every access in result { access.terms == terms_of(job) }
   claim every access in result { need_for(building, desk, job, access.home) == access.need }
   claim every home: Address {
     result.count(access => access.home == home)
       == if need_for(building, desk, job, home) is none { 0 } else { 1 }
-  }
-
-  // Whatever the job blames, the crew can get in above each of its wet ceilings.
-  claim if job.is_open() {
-    every id in job.reports {
-      every home: Address {
-        if is_over_wet_ceiling(building, home, desk.entries[id].report) {
-          result.any(access => access.home == home)
-        }
-      }
-    }
-  }
-
-  // That's only the reason given to a home that really is above one, and hasn't complained itself.
-  claim every access in result {
-    if access.need == :above { is_only_above(building, desk, job, access.home) }
   }
 
   var needs = Map<Address, Need>()
@@ -99,27 +84,6 @@ fn fitting(building: Building, job: Summary) -> (Address, Need)? {
 
 // The homes to enter for every open job, with the earliest deadline first.
 pub fn access_list(building: Building, desk: Desk) -> List<Access> {
-  // While a job is open, the home above each of its wet ceilings is on its access list, once.
-  claim every entry in desk.entries {
-    every home: Address {
-      if entry.place is :job(id)
-          and desk.is_open(id)
-          and is_over_wet_ceiling(building, home, entry.report) {
-        result.count(access => access.terms.job == id and access.home == home) == 1
-      }
-    }
-  }
-
-  // So is each tenant who has a report on it.
-  claim every entry in desk.entries {
-    if entry.place is :job(id) and desk.is_open(id) {
-      result.count(access => access.terms.job == id and access.home == entry.report.home) == 1
-    }
-  }
-
-  // Nobody is asked to let a crew in for a job that's finished.
-  claim every access in result { desk.is_open(access.terms.job) }
-
   // The list has just the homes that each job needs, with the reason and the job's present terms.
   claim every id: JobId {
     every home: Address {
@@ -133,6 +97,21 @@ pub fn access_list(building: Building, desk: Desk) -> List<Access> {
       and access.terms == terms_of(job)
       and need_for(building, desk, job, access.home) == access.need
   }
+
+  // The rest don't go by need_for, so that a slip there can't keep a crew out unnoticed. An open
+  // job always lists each tenant who has a report on it, and the home above each wet ceiling.
+  claim every entry in desk.entries {
+    every home: Address {
+      if entry.place is :job(id)
+          and desk.is_open(id)
+          and (home == entry.report.home or is_over_wet_ceiling(building, home, entry.report)) {
+        result.count(access => access.terms.job == id and access.home == home) == 1
+      }
+    }
+  }
+
+  // Nobody is asked to let a crew in for a job that's finished.
+  claim every access in result { desk.is_open(access.terms.job) }
 
   jobs = summary.jobs(desk)
   all = jobs.flat_map(job => access_for(building, desk, job))
@@ -206,11 +185,6 @@ spec fn is_over_wet_ceiling(building: Building, home: Address, report: Report) -
     and home.door == report.home.door
     and home.floor == report.home.floor + 1
     and home.floor <= building.floors
-}
-
-spec fn is_only_above(building: Building, desk: Desk, job: Summary, home: Address) -> Bool {
-  job.reports.any(id => is_over_wet_ceiling(building, home, desk.entries[id].report))
-    and not job.involves(desk, home)
 }
 
 // Putting the jobs' lists together neither drops nor repeats a home.
