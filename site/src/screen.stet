@@ -16,9 +16,13 @@ pub type Form = new_report | correction(ReportId) | help | new_building | backup
 pub var tab = Tab.reports
 pub var form: Form? = none
 var picked_report: ReportId? = none
-var picked_job: JobId? = none
-var shown_job: JobId? = none
 var picked_home: Address? = none
+
+// The last job that the clerk picked, which Jobs opens on whenever they come back to it.
+var job_to_return_to: JobId? = none
+
+// The job that Jobs is showing now, picked or not. It's none while another screen is showing.
+var job_on_screen: JobId? = none
 
 // When the report that was picked is settled, the most pressing of the rest takes its place.
 pub live report: ReportId? = if @picked_report is some(id) and state.desk.is_waiting(id) {
@@ -27,7 +31,7 @@ pub live report: ReportId? = if @picked_report is some(id) and state.desk.is_wai
   state.unsettled.first()
 }
 
-pub live job = state.jobs.first_where(it => it.id == (@shown_job else @picked_job))
+pub live job = state.jobs.first_where(it => it.id == (@job_on_screen else @job_to_return_to))
   else state.open_jobs.first()
   else state.finished_jobs.first()
 
@@ -35,7 +39,7 @@ pub live job = state.jobs.first_where(it => it.id == (@shown_job else @picked_jo
 task stay_on_job {
   restart on @tab, @job?.id
 
-  @shown_job = if @tab == :jobs { @job?.id } else { none }
+  @job_on_screen = if @tab == :jobs { @job?.id } else { none }
 }
 
 pub live home = if @picked_home is some(it) and state.building.homes.has(it) {
@@ -47,7 +51,7 @@ pub live home = if @picked_home is some(it) and state.building.homes.has(it) {
 // Forgets what was picked, when another building comes into use.
 pub fn start_over() {
   (@tab, @form) = (:reports, none)
-  (@picked_report, @picked_job, @picked_home) = (none, none, none)
+  (@picked_report, @job_to_return_to, @picked_home) = (none, none, none)
 }
 
 pub fn show_tab(chosen: Tab) { @tab = chosen }
@@ -58,7 +62,7 @@ pub fn close_form() { @form = none }
 
 pub fn show_report(id: ReportId) { (@tab, @picked_report) = (:reports, id) }
 
-pub fn show_job(id: JobId) { (@tab, @picked_job, @shown_job) = (:jobs, id, id) }
+pub fn show_job(id: JobId) { (@tab, @job_to_return_to, @job_on_screen) = (:jobs, id, id) }
 
 // The button that was pressed is about to go, so the focus moves to the next report's heading.
 pub fn show_next_report() {

@@ -48,6 +48,15 @@ pub view Deadline(due: Moment) {
   <span class="deadline" class.overdue={due < state.now}>{times.deadline(due)}</span>
 }
 
+// An open job's deadline, or when a finished one was repaired.
+pub view Progress(job: Summary) {
+  if job.job.repair is some(repair) {
+    "finished {times.label(repair.at)}"
+  } else {
+    <Deadline due={job.due}/>
+  }
+}
+
 // `due` is the deadline of the visit's job.
 pub view VisitTime(visit: Visit, due: Moment) {
   <span class="visit-time">
