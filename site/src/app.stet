@@ -10,13 +10,15 @@ import ./commands
 import ./screen { Tab }
 import ./state
 import ./times
+import ./views/backups { Backups, UnreadableNotice }
+import ./views/building_form { BuildingForm }
 import ./views/calls_and_access { CallsAndAccess }
-import ./views/desk_menu { Backups, BuildingForm, ReplaceQuestion, UnreadableNotice }
 import ./views/help { Help }
 import ./views/homes { Homes }
 import ./views/inbox { Inbox }
 import ./views/jobs { Jobs }
 import ./views/report_form { ReportForm }
+import ./views/switching { ReplaceQuestion }
 import ./views/tools { Tools }
 import ./views/visits { Visits }
 

@@ -172,6 +172,11 @@ pub fn set_up(tab: BrowserTab, name: Str, floors: Int? = none, doors: Int? = non
   tab.click("Set it up")
 }
 
+// Whether that building is the one in use.
+pub fn is_at(tab: BrowserTab, name: Str) -> Bool {
+  tab.texts(css("#where"))[0].starts_with("{name} ·")
+}
+
 // Gives a new building its first job, 101, for a power cut in 2C, and shows that job.
 pub fn open_first_job(tab: BrowserTab, received_on: Str? = none) {
   tab.click("Log a message")
