@@ -4,7 +4,6 @@ import ./desk { Desk, JobId, Plan, ReportId }
 import ./outcome
 import ./suggest { Kind, Suggestion }
 import ./suggest_spec { explains_all, has_another_home, is_labeled_truly, is_sound }
-import ./summary
 
 // What tells a suggestion from the others. Unlike its position, this outlasts a change to the desk.
 pub type Subject = shared(Part) | job(JobId) | separate

@@ -8,7 +8,7 @@ import ./desk { JobId }
 import ./diary { Answer, Ask, Visit }
 import ./office { Change, Office }
 import ./standing { Standing }
-import ./summary { Summary }
+import ./summary
 import ./helpers { any_change, block, hour, marking, one_of }
 
 // It follows the changes, and never looks at the office's diary.

@@ -1,7 +1,7 @@
 // One waiting report, the ways to settle it, and the drawing of whichever is chosen.
 import ../rules/by_hand { Target }
 import ../rules/choice { Choice, LeftOut, Subject }
-import ../rules/desk { Entry, JobId, Plan, ReportId }
+import ../rules/desk { Entry, Plan, ReportId }
 import ../rules/report { Report }
 import ../rules/suggest { Kind, Suggestion }
 import ../rules/wording { job_number }

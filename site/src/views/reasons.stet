@@ -4,7 +4,6 @@ import ../rules/choice { Choice }
 import ../rules/desk { Plan }
 import ../rules/report { Report }
 import ../rules/suggest
-import ../rules/summary
 import ../rules/trace
 import ../rules/wording { job_number }
 import ../state
