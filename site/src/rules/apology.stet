@@ -4,7 +4,7 @@ import ./desk { Desk, JobId, Plan, Repair }
 import ./summary
 
 // Whether a home that's told of an open job gets an apology for its repair.
-pub fn is_owed(desk: Desk, home: Address, job: JobId) -> Bool {
+pub fn is_owed_apology(desk: Desk, home: Address, job: JobId) -> Bool {
   // It does just if one of the job's own repairs came after a report of theirs on it, and failed.
   claim result == any entry in desk.entries {
     entry.place == :job(job)
@@ -31,12 +31,12 @@ pub proof fn apologies_go_to_those_let_down(desk: Desk, plan: Plan, job: JobId, 
     }
   }
 
-  claim if is_newcomer { not is_owed(after, home, job) }
+  claim if is_newcomer { not is_owed_apology(after, home, job) }
 
   claim if was.repair is some(repair) and after.is_open(job) {
     every entry in desk.entries {
       if entry.place == :job(job) and not entry.report.came_after(repair.at) {
-        is_owed(after, entry.report.home, job)
+        is_owed_apology(after, entry.report.home, job)
       }
     }
   }

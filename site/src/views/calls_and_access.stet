@@ -1,7 +1,7 @@
 // What the clerk takes away from the desk: the tenants to call, and the apartments to get into.
 import icons { Icon }
 import ../rules/access { Need }
-import ../rules/apology
+import ../rules/apology { is_owed_apology }
 import ../rules/building { Address }
 import ../rules/calls { Call, Point }
 import ../rules/contacts { News }
@@ -165,7 +165,7 @@ fn news_script(home: Address, news: News, about: Str) -> Text {
     :held(:details) => "Ask what is wrong, and where."
     :held(:no_answer) => "Try them again about their report ({about})."
     :held(:inspection) => "Say that their report ({about}) is waiting for an inspection."
-    :on_job(terms) if apology.is_owed(state.desk, home, terms.job) => "Apologize that the repair didn't hold ({about}). Job {job_number(terms.job)} is open again, {times.deadline(terms.due)}."
+    :on_job(terms) if is_owed_apology(state.desk, home, terms.job) => "Apologize that the repair didn't hold ({about}). Job {job_number(terms.job)} is open again, {times.deadline(terms.due)}."
     :on_job(terms) => "Say that their report ({about}) is on job {job_number(terms.job)}, {times.deadline(terms.due)}."
     :repaired(job, _) =>
       "Job {job_number(job)} is finished. Check that the trouble ({about}) has gone."
