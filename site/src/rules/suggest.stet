@@ -249,6 +249,18 @@ fn gather(building: Building, desk: Desk, id: ReportId, part: Part) -> Plan {
     entry.report.symptom.fault == fault and could_cause(building, part, entry.report)
   })
 
+  // One report that this wouldn't explain rules out its whole job.
+  var is_ruled_out = List.filled(desk.jobs.size, false)
+  for other, entry in desk.entries {
+    invariant every job in 0..desk.jobs.size {
+      is_ruled_out[job] == any done in 0..other {
+        desk.entries[done].place == :job(job) and not explained[done]
+      }
+    }
+
+    if entry.place is :job(its) and not explained[other] { is_ruled_out[its] = true }
+  }
+
   var jobs = List<JobId>()
   for job_id, job in desk.jobs {
     invariant every other, entry in desk.entries {
@@ -258,8 +270,7 @@ fn gather(building: Building, desk: Desk, id: ReportId, part: Part) -> Plan {
     }
 
     if not desk.is_open(job_id) or distance(job.part) >= distance(part) { continue }
-    is_explained = summary.reports_on(desk, job_id).all(other => explained[other])
-    if is_explained and desk.has_job(job_id) { jobs.push(job_id) }
+    if not is_ruled_out[job_id] and desk.has_job(job_id) { jobs.push(job_id) }
   }
 
   Plan { reports: summary.waiting(desk).filter(other => explained[other]), jobs, fault, part }
